@@ -1,0 +1,18 @@
+// These tests break each rule in `State.rules` on purpose. The routes never do, so nothing else
+// would notice if a rule were weakened or removed.
+
+// Returns the rule that this edit breaks, if Ann makes it with this role.
+fn broken_rule(role: Int, make_edit: fn(edit State)) -> Text? {
+  before = State {}
+  var after = copy before, tx = saved_state.fake_tx("ann", Moment.epoch(), role: role)
+  make_edit(edit after)
+  saved_state.run_rules(before, after, edit tx)
+  tx.broken_rule.map(rule => "{rule.text()}")
+}
+
+test "only editors change what's published" {
+  title = Title { name: "Coast" }
+  expect broken_rule(editor_role, state => state.titles.put("coast", title)) is none
+  expect broken_rule(0, state => state.titles.put("coast", title))
+    == "only editors change what's published"
+}

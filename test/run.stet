@@ -1,0 +1,36 @@
+// Checks the built server for what a simulation can't show: real sockets and files.
+import exec
+import json { Json }
+import settings
+import unix
+import web
+
+data Login is Json { name: Text, password: Text }
+data Joined is Json { token: Text }
+
+// Starts the server, and waits until it says that it's ready.
+fn start() -> exec.Child {
+  program = settings.program("PROGRAM") else panic("PROGRAM isn't set")
+  options = exec.Start { output: :pipe, error: :inherit, overrides: exec.any_environment() }
+  :started(server) = exec.start(program, options) else panic("the server didn't start")
+  if Exec.stream(server, :output)?.next() is none { panic("the server didn't start") }
+  server
+}
+
+fn main() {
+  url = settings.url("URL") else panic("URL isn't set")
+  var api = web.Client { site: web.site(url) }, server = start()
+  login = Login { name: "ann", password: "a long password" }
+  _ = api.post_json<Joined>("/join", json.encode(login))
+
+  // The account is really on the disk.
+  _ = exec.stop(server, :kill, 0s)
+  server = start()
+  _ = api.post_json<Joined>("/login", json.encode(login))
+
+  // On Windows, :term is a kill.
+  stopped = exec.stop(server, :term, 10s)
+  if stopped is not :exited(0) and Process.system() is not :windows {
+    panic("the server didn't stop cleanly")
+  }
+}
