@@ -10,11 +10,13 @@ import server/http
 import server/members
 import server/saved_state
 import ./accounts
+import ./editors
 import ./state { admin_role, database, editor_role }
 import ./titles
 
 fn add_routes(edit router: http.Router<Text>) {
   accounts.add_routes(edit router)
+  editors.add_routes(edit router)
   titles.add_routes(edit router)
   router.health("/healthz", () => true)
 }

@@ -23,6 +23,22 @@ test "only an editor adds a title, and its id stays taken after a crash" {
   })
 }
 
+test "only the admin appoints and dismisses editors" {
+  with_server(() => {
+    (chief, eve) = (log_in("chief"), sign_up("eve"))
+    _ = sign_up("ann")
+    expect chief.put("/editors/nobody", "").status() == 404
+    expect chief.delete("/editors/chief").status() == 409
+
+    expect chief.put("/editors/eve", "").status() == 204
+    add_title(eve, "coast")
+    expect eve.put("/editors/ann", "").status() == 403
+
+    expect chief.delete("/editors/eve").status() == 204
+    expect eve.post("/titles", `{"id":"hill","name":"Hill"}`).status() == 403
+  })
+}
+
 test "an old session needs the password to delete the account" {
   with_server(() => {
     ann = sign_up("ann")
@@ -36,7 +52,7 @@ test "an old session needs the password to delete the account" {
 fn set_up_customer(name: Str) -> Customer {
   (subscriber, chief) = (sign_up(name), log_in("chief"))
   add_title(chief, "title-{access_test.names.find(name) else 9}")
-  Customer { people: [subscriber], staff: [chief], staff_only: ["POST /titles"] }
+  Customer { people: [subscriber], staff: [chief], staff_only: ["POST /titles", "/editors/*"] }
 }
 
 test "each route keeps subscribers apart, and out of the editors' routes" {
