@@ -1,0 +1,97 @@
+// Reduces text to its words, and to overlapping runs of them, so that case, punctuation and spacing
+// make no difference when two articles are compared.
+//
+// The hashes are saved with each article, so a change to how they're made needs a migration.
+import fnv
+import splitmix
+import unicode
+
+// The hash of a word, and of `run_length` words in a row.
+pub type Word = u64
+pub type Run = u64
+
+pub const run_length = 5
+
+pub data Paragraph { sentences: List<List<Word>> }
+
+pub fn Paragraph.new(text: Str) -> Paragraph {
+  hashed =
+    split_sentences(text).map(sentence => { split_words(sentence).map(word => fnv.hash_64(word)) })
+
+  Paragraph { sentences: hashed }
+}
+
+pub fn Paragraph.words(self) -> List<Word> { @sentences.flatten() }
+
+// The run at each position starts with the word at that position. Runs stay within a paragraph, so
+// cutting or moving one leaves the others' runs alone. One that's too short is a single run.
+pub fn Paragraph.runs(self) -> List<Run> {
+  words = @words()
+  if words.is_empty() { return [] }
+  length = min(run_length, words.size)
+  List.filled_by(words.size - length + 1, at => hash_run(words[at..at + length]))
+}
+
+fn hash_run(words: [Word]) -> Run {
+  var hash: u64 = 0
+  for word in words { hash = splitmix.mix(hash ^ word) }
+  hash
+}
+
+// An abbreviation's period ends a sentence too. That's harmless, since it does so in each version.
+pub fn split_sentences(text: Str) -> List<Str> {
+  var sentences = List<Str>(), start = 0, is_ending = false
+  for (at, char) in unicode.char_indices(text) {
+    if char is '。' | '！' | '？' or (is_ending and char.is_space()) {
+      end = at + char.utf8_size()
+      sentences.push(unicode.trim(text[start..end]))
+      start = end
+    }
+
+    is_closer = char is '"' | '\'' | '”' | '’' | '»' | ')' | ']'
+    is_ending = char is '.' | '!' | '?' | '…' or (is_ending and is_closer)
+  }
+
+  sentences.push(unicode.trim(text[start..]))
+  sentences.filter(sentence => not sentence.is_empty())
+}
+
+type Role = in_word | whole_word | ignored | gap
+
+fn role_of(char: Char) -> Role {
+  if char is 'a'..='z' | '0'..='9' { return :in_word }
+  if char is '\'' | '’' or unicode.is_default_ignorable(char) { return :ignored }
+
+  match unicode.category(char).label[0] {
+    'L' => if is_written_without_spaces(char) { :whole_word } else { :in_word }
+    'M' | 'N' => :in_word
+    'S' => :whole_word  // so that $5 and £5 differ
+    else => :gap
+  }
+}
+
+fn is_written_without_spaces(char: Char) -> Bool {
+  unicode.script(char) is :han | :hiragana | :katakana | :thai | :lao | :khmer | :myanmar
+}
+
+fn split_words(sentence: Str) -> List<Text> {
+  chars = unicode.fold_full(unicode.nfkc(sentence)).char_list()
+  var words = List<Text>(), word = ""
+  for at, char in chars {
+    is_in_number = char is '.' | ','
+      and 0 < at < chars.size - 1
+      and chars[at - 1].is_digit()
+      and chars[at + 1].is_digit()
+
+    match if is_in_number { Role.in_word } else { role_of(char) } {
+      :in_word => word.push_char(char)
+      :whole_word => words.extend([replace(edit word, ""), "{char}"])
+      :gap => words.push(replace(edit word, ""))
+      :ignored => {}
+    }
+  }
+
+  words.push(word)
+  words.retain(each => not each.is_empty())
+  words
+}
