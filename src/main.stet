@@ -10,12 +10,14 @@ import server/http
 import server/members
 import server/saved_state
 import ./accounts
+import ./articles
 import ./editors
 import ./state { admin_role, database, editor_role }
 import ./titles
 
 fn add_routes(edit router: http.Router<Text>) {
   accounts.add_routes(edit router)
+  articles.add_routes(edit router)
   editors.add_routes(edit router)
   titles.add_routes(edit router)
   router.health("/healthz", () => true)

@@ -1,8 +1,10 @@
 // These tests run the real server on a simulated network, disk and clock.
+import json
 import server/access_test { Customer }
 import server/request_search
 import server/scenarios { anonymous, day, kill, start, wait }
-import ./scenes { add_title, admin_settings, log_in, sign_up }
+import ./samples { bees, harbor }
+import ./scenes { add_title, admin_settings, article_json, log_in, open_newsroom, post, sign_up }
 
 with scenarios
 
@@ -39,6 +41,28 @@ test "only the admin appoints and dismisses editors" {
   })
 }
 
+test "an article is kept as it was posted" {
+  with_server(() => {
+    editor = open_newsroom()
+    id = post(editor, "coast", harbor)
+
+    kill()
+    start([])
+    article = editor.get("/articles/{id}")
+    expect article.text_at("headline") == "As told in coast"
+    expect article.json_at("paragraphs") == json.encode(harbor)
+  })
+}
+
+test "an article needs a known title and some text" {
+  with_server(() => {
+    editor = open_newsroom()
+    expect editor.post("/articles", article_json("moon", bees)).text_at("error") == "unknown_title"
+    expect editor.post("/articles", article_json("coast", [])).status() == 400
+    expect editor.post("/articles", article_json("coast", ["Hello.", " "])).status() == 400
+  })
+}
+
 test "an old session needs the password to delete the account" {
   with_server(() => {
     ann = sign_up("ann")
@@ -51,8 +75,14 @@ test "an old session needs the password to delete the account" {
 // A customer is one subscriber. The tests below find each route by themselves.
 fn set_up_customer(name: Str) -> Customer {
   (subscriber, chief) = (sign_up(name), log_in("chief"))
-  add_title(chief, "title-{access_test.names.find(name) else 9}")
-  Customer { people: [subscriber], staff: [chief], staff_only: ["POST /titles", "/editors/*"] }
+  title = "title-{access_test.names.find(name) else 9}"
+  add_title(chief, title)
+  _ = post(chief, title, harbor)
+  Customer {
+    people: [subscriber],
+    staff: [chief],
+    staff_only: ["POST /titles", "/editors/*", "/articles/*"],
+  }
 }
 
 test "each route keeps subscribers apart, and out of the editors' routes" {

@@ -17,3 +17,25 @@ pub fn add_title(editor: TestClient, id: Str) {
   title = json.object().put("id", id).put("name", "The {id}").finish()
   expect editor.post("/titles", title).status() == 201
 }
+
+pub fn article_json(title: Str, paragraphs: List<Text>) -> Text {
+  json.object()
+    .put("title", title)
+    .put("headline", "As told in {title}")
+    .put("paragraphs", paragraphs)
+    .finish()
+}
+
+// Returns the new article's id.
+pub fn post(editor: TestClient, title: Str, paragraphs: List<Text>) -> Text {
+  reply = editor.post("/articles", article_json(title, paragraphs))
+  expect reply.status() == 201
+  reply.text_at("id")
+}
+
+// Returns an editor, of a publisher whose titles are coast, hill and city.
+pub fn open_newsroom() -> TestClient {
+  chief = log_in("chief")
+  for title in ["coast", "hill", "city"] { add_title(chief, title) }
+  chief
+}

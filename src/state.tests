@@ -3,7 +3,8 @@
 
 // Returns the rule that this edit breaks, if Ann makes it with this role.
 fn broken_rule(role: Int, make_edit: fn(edit State)) -> Text? {
-  before = State {}
+  var before = State {}
+  before.bodies.put("a", Body { paragraphs: ["Once."] })
   var after = copy before, tx = saved_state.fake_tx("ann", Moment.epoch(), role: role)
   make_edit(edit after)
   saved_state.run_rules(before, after, edit tx)
@@ -15,4 +16,9 @@ test "only editors change what's published" {
   expect broken_rule(editor_role, state => state.titles.put("coast", title)) is none
   expect broken_rule(0, state => state.titles.put("coast", title))
     == "only editors change what's published"
+}
+
+test "an article's text never changes" {
+  expect broken_rule(editor_role, state => state.bodies.put("a", Body { paragraphs: ["Twice."] }))
+    == "an article's text never changes"
 }

@@ -1,0 +1,49 @@
+// The routes for posting and fetching one version of a story.
+import error
+import json { Json }
+import server/http { Created, Request, Response, Staff }
+import server/verbs { Verbs }
+import ./state { Article, Body, database, Headline, ParagraphText, TitleId }
+
+// This has room for about 40,000 words.
+const max_article_bytes = 256 * 1024
+
+pub fn add_routes(edit router: http.Router<Text>) {
+  router.read("GET /articles/:id", show)
+  router.with(http.Options { max_body: max_article_bytes }, group => {
+    group.write("POST /articles", post)
+  })
+}
+
+type Paragraphs = List<ParagraphText> where not it.is_empty(), "can't be empty"
+data NewArticle is Json { title: TitleId, headline: Headline, paragraphs: Paragraphs }
+data Posted is Json { id: Text }
+
+fn post(editor: Staff<Text>, request: Request, new: NewArticle) -> Response {
+  database.write(request, editor, (state, tx) => {
+    if not state.titles.has(new.title) {
+      fail error.bad_request("there's no such title", code: "unknown_title")
+    }
+
+    id = tx.new_id()
+    article = Article { title: new.title, headline: new.headline, posted_at: tx.now }
+    state.articles.insert(id, article)
+    state.bodies.insert(id, Body { paragraphs: new.paragraphs })
+    Created(Posted { id }).respond()
+  })
+}
+
+data WholeArticle is Json {
+  id: Text,
+  title: Text,
+  headline: Text,
+  posted_at: Moment,
+  paragraphs: List<Text>,
+}
+
+fn show(_: Staff<Text>, request: Request, id: Str) -> WholeArticle {
+  database.read(request, state => {
+    Article { title, headline, posted_at } = error.found(state.articles.get(id))
+    WholeArticle { id, title, headline, posted_at, paragraphs: state.text_of(id) }
+  })
+}
