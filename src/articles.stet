@@ -4,6 +4,7 @@ import json { Json }
 import server/http { Created, Request, Response, Staff }
 import server/verbs { Verbs }
 import ./state { Article, Body, database, Headline, ParagraphText, TitleId }
+import ./stories
 
 // This has room for about 40,000 words.
 const max_article_bytes = 256 * 1024
@@ -17,7 +18,7 @@ pub fn add_routes(edit router: http.Router<Text>) {
 
 type Paragraphs = List<ParagraphText> where not it.is_empty(), "can't be empty"
 data NewArticle is Json { title: TitleId, headline: Headline, paragraphs: Paragraphs }
-data Posted is Json { id: Text }
+data Posted is Json { id: Text, story: Text }
 
 fn post(editor: Staff<Text>, request: Request, new: NewArticle) -> Response {
   database.write(request, editor, (state, tx) => {
@@ -27,9 +28,8 @@ fn post(editor: Staff<Text>, request: Request, new: NewArticle) -> Response {
 
     id = tx.new_id()
     article = Article { title: new.title, headline: new.headline, posted_at: tx.now }
-    state.articles.insert(id, article)
-    state.bodies.insert(id, Body { paragraphs: new.paragraphs })
-    Created(Posted { id }).respond()
+    stories.add_article(edit state, id, article, Body { paragraphs: new.paragraphs })
+    Created(Posted { id, story: state.story_of(id) }).respond()
   })
 }
 

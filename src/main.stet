@@ -11,6 +11,7 @@ import server/members
 import server/saved_state
 import ./accounts
 import ./articles
+import ./desk
 import ./editors
 import ./state { admin_role, database, editor_role }
 import ./titles
@@ -18,6 +19,7 @@ import ./titles
 fn add_routes(edit router: http.Router<Text>) {
   accounts.add_routes(edit router)
   articles.add_routes(edit router)
+  desk.add_routes(edit router)
   editors.add_routes(edit router)
   titles.add_routes(edit router)
   router.health("/healthz", () => true)

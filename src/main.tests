@@ -1,5 +1,6 @@
 // These tests run the real server on a simulated network, disk and clock.
 import json
+import tasks
 import server/access_test { Customer }
 import server/request_search
 import server/scenarios { anonymous, day, kill, start, wait }
@@ -63,6 +64,39 @@ test "an article needs a known title and some text" {
   })
 }
 
+test "editors see the stories, newest first, each with its versions" {
+  with_server(() => {
+    editor = open_newsroom()
+    (first, other) = (post(editor, "coast", harbor), post(editor, "city", bees))
+    reprint = post(editor, "hill", harbor[..4].list())
+    expect editor.get("/stories/{reprint}").text_at("id") == first
+    expect editor.get("/stories/nothing").status() == 404
+
+    page = editor.get("/stories?limit=1")
+    expect page.text_at("stories.0.id") == other
+    rest = editor.get("/stories?from={page.text_at("next")}")
+    expect rest.int_at("stories.size") == 1 and rest.text_at("stories.0.versions.1.id") == reprint
+  })
+}
+
+// This runs many times, with a crash, a power loss or a bad disk at each write in turn.
+test "versions that are posted at once end up in one story, whatever fails" {
+  with_server(() => {
+    editor = open_newsroom()
+    send = article_json("coast", harbor)
+    senders = ["a", "b", "c"].map(key => editor.with_header("idempotency-key", key))
+    replies = simulate(() => tasks.map_index(3, at => senders[at].post("/articles", send)))
+    for reply in replies {
+      if reply.end is :status(201) { expect editor.get("/stories").contains(reply.text_at("id")) }
+    }
+
+    // A client that got no reply can't tell if its article was saved, so it tries again.
+    for sender in senders { expect sender.post("/articles", send).status() == 201 }
+    saved = editor.get("/stories")
+    expect saved.int_at("stories.size") == 1 and saved.int_at("stories.0.versions.size") == 3
+  })
+}
+
 test "an old session needs the password to delete the account" {
   with_server(() => {
     ann = sign_up("ann")
@@ -81,7 +115,7 @@ fn set_up_customer(name: Str) -> Customer {
   Customer {
     people: [subscriber],
     staff: [chief],
-    staff_only: ["POST /titles", "/editors/*", "/articles/*"],
+    staff_only: ["POST /titles", "/editors/*", "/articles/*", "/stories/*"],
   }
 }
 

@@ -1,6 +1,7 @@
 // The stored data, and the rules that every change to it has to follow.
 import server/saved_state { Tx }
 import server/store
+import ./wording { Paragraph, Run }
 
 pub const editor_role = 1
 pub const admin_role = 2
@@ -24,19 +25,60 @@ pub data Article { title: Text, headline: Headline, posted_at: Moment }
 
 pub data Body { paragraphs: List<ParagraphText> }
 
+// A body's paragraphs, in the same order, in the form that they're compared in.
+pub data Wording { paragraphs: List<Paragraph> }
+pub data WordingIndexes { anchor: store.Index<Run> }
+
+pub WordingIndexes is store.Indexes<Text, Wording> {
+  fn add_keys(edit self, _id: Text, row: Wording) {
+    for anchor in Set.of(row.paragraphs.flat_map(paragraph => paragraph.anchors())) {
+      @anchor.add(anchor)
+    }
+  }
+}
+
+// A story's id is that of its oldest article.
+pub data Placement { story: Text }
+pub data PlacementIndexes { story: store.Index<Text> }
+
+pub PlacementIndexes is store.Indexes<Text, Placement> {
+  fn add_keys(edit self, _id: Text, placement: Placement) { @story.add(placement.story) }
+}
+
 // Articles' ids sort in the order that they were posted.
 pub type State {
   pub titles: store.Table<Text, Title> = store.Table(),
   pub articles: store.Table<Text, Article> = store.Table(),
-  pub bodies: store.Table<Text, Body> = store.Table(),  // by article
+
+  // These have a row for each article.
+  pub bodies: store.Table<Text, Body> = store.Table(),
+  pub wordings: store.Table<Text, Wording, store.InMemory, WordingIndexes> = store.Table(),
+  pub placements: store.Table<Text, Placement, store.InMemory, PlacementIndexes> = store.Table(),
 }
 
 pub State is store.Tables
 
 pub const database = saved_state.Database<State>.new()
 
+pub fn State.article(self, id: Str) -> Article {
+  @articles.get(id) else panic("articles are never removed")
+}
+
 pub fn State.text_of(self, article: Str) -> List<Text> {
   (@bodies.get(article) else panic("every article has a body")).paragraphs
+}
+
+pub fn State.wording_of(self, article: Str) -> List<Paragraph> {
+  (@wordings.get(article) else panic("every article has a wording")).paragraphs
+}
+
+pub fn State.story_of(self, article: Str) -> Text {
+  (@placements.get(article) else panic("every article is in a story")).story
+}
+
+// Returns a story's articles, oldest first.
+pub fn State.versions_of(self, story: Str) -> List<Text> {
+  @placements.all_with_key(it => it.story, story).keys()
 }
 
 pub State is saved_state.Stored {
@@ -45,16 +87,19 @@ pub State is saved_state.Stored {
   // This runs after every change. If a rule is broken, nothing is saved.
   fn rules(before: State, after: State, edit tx: Tx) {
     // A new table won't compile until it's listed here.
-    State { titles, articles, bodies } = after
+    State { titles, articles, bodies, wordings, placements } = after
 
     is_editor = tx.role >= editor_role
     only_editors = titles.all_changes(before.titles, (_, _, _) => is_editor)
       and articles.all_changes(before.articles, (_, _, _) => is_editor)
       and bodies.all_changes(before.bodies, (_, _, _) => is_editor)
+      and wordings.all_changes(before.wordings, (_, _, _) => is_editor)
+      and placements.all_changes(before.placements, (_, _, _) => is_editor)
     tx.guard_rule("only editors change what's published", only_editors)
 
     // What a subscriber has seen is worked out from the articles that they've read.
     text_is_fixed = bodies.all_old_rows(before.bodies, _ => false)
+      and wordings.all_old_rows(before.wordings, _ => false)
     tx.guard_rule("an article's text never changes", text_is_fixed)
   }
 }

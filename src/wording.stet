@@ -11,6 +11,7 @@ pub type Word = u64
 pub type Run = u64
 
 pub const run_length = 5
+const anchor_window = 8
 
 pub data Paragraph { sentences: List<List<Word>> }
 
@@ -30,6 +31,20 @@ pub fn Paragraph.runs(self) -> List<Run> {
   if words.is_empty() { return [] }
   length = min(run_length, words.size)
   List.filled_by(words.size - length + 1, at => hash_run(words[at..at + length]))
+}
+
+// The runs that an article is indexed by, which are the lowest of each `anchor_window` in a row.
+// That's about a fifth of them, yet any two paragraphs that share 12 words in a row share an
+// anchor.
+pub fn Paragraph.anchors(self) -> List<Run> {
+  runs = @runs()
+  var anchors = List<Run>()
+  for at in 0..=max(runs.size - anchor_window, 0) {
+    if runs[at..].first_items(anchor_window).min() is some(lowest) { anchors.push(lowest) }
+  }
+
+  anchors.dedup()
+  anchors
 }
 
 fn hash_run(words: [Word]) -> Run {

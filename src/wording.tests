@@ -26,3 +26,13 @@ test "a short paragraph is one run, and one with no words has none" {
 test "splitting into sentences loses no word" (text: Text) {
   expect split_sentences(text).flat_map(sentence => split_words(sentence)) == split_words(text)
 }
+
+test "paragraphs that share twelve words share an anchor" (
+  before: List<Word>,
+  shared: [Word; 12],
+  after: List<Word>,
+) {
+  left = Paragraph { sentences: [before, shared.list()] }
+  right = Paragraph { sentences: [shared.list(), after] }
+  expect left.anchors().any(anchor => right.anchors().has(anchor))
+}
