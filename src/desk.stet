@@ -1,23 +1,39 @@
-// The routes by which editors review how articles have been grouped.
+// The routes by which editors review how articles have been grouped, and overrule it.
 import error
 import json { Json }
-import server/http { Request, Staff }
+import server/http { Request, Response, Staff }
+import server/saved_state { Tx }
 import server/verbs { Verbs }
 import ./paging
-import ./state { database, State }
+import ./state { database, Ruling, State }
+import ./stories
 
 pub fn add_routes(edit router: http.Router<Text>) {
   router.read("GET /stories", list)
   router.read("GET /stories/:id", show)
+  router.write("POST /separations", separate)
 }
 
-data Version is Json { id: Text, title: Text, headline: Text, posted_at: Moment }
+data Version is Json {
+  id: Text,
+  title: Text,
+  headline: Text,
+  posted_at: Moment,
+  separated_from: List<Text>,
+}
+
 data Story is Json { id: Text, versions: List<Version> }
 
 fn describe(state: State, story: Str) -> Story {
   versions = state.versions_of(story).map(id => {
     article = state.article(id)
-    Version { id, title: article.title, headline: article.headline, posted_at: article.posted_at }
+    Version {
+      id,
+      title: article.title,
+      headline: article.headline,
+      posted_at: article.posted_at,
+      separated_from: state.separations_of(id).map(((a, b)) => if a == id { b } else { a }),
+    }
   })
 
   Story { id: story, versions }
@@ -38,5 +54,27 @@ fn list(_: Staff<Text>, request: Request, wanted: paging.Wanted) -> StoryPage {
     })
 
     StoryPage { stories: page.items, next: page.next }
+  })
+}
+
+data TwoArticles is Json { a: Text, b: Text }
+
+fn TwoArticles.check(self, state: State) {
+  error.check(@a != @b, "name two different articles", code: "same_article")
+  if not (state.articles.has(@a) and state.articles.has(@b)) { fail error.not_found() }
+}
+
+fn new_ruling(edit tx: Tx) -> Ruling {
+  Ruling { id: tx.new_id(), editor: tx.user_id, made_at: tx.now }
+}
+
+data Separated is Json { a: Story, b: Story }
+
+fn separate(editor: Staff<Text>, request: Request, pair: TwoArticles) -> Response {
+  database.write(request, editor, (state, tx) => {
+    pair.check(state)
+    stories.separate(edit state, pair.a, pair.b, new_ruling(edit tx))
+    (a, b) = (state.story_of(pair.a), state.story_of(pair.b))
+    http.json_of(200, Separated { a: describe(state, a), b: describe(state, b) })
   })
 }

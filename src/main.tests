@@ -5,7 +5,10 @@ import server/access_test { Customer }
 import server/request_search
 import server/scenarios { anonymous, day, kill, start, wait }
 import ./samples { bees, harbor }
-import ./scenes { add_title, admin_settings, article_json, log_in, open_newsroom, post, sign_up }
+import ./scenes {
+  add_title, admin_settings, are_grouped, rule_on, article_json, log_in, open_newsroom, post,
+  sign_up,
+}
 
 with scenarios
 
@@ -97,6 +100,36 @@ test "versions that are posted at once end up in one story, whatever fails" {
   })
 }
 
+test "a separation needs two different articles, and can be repeated" {
+  with_server(() => {
+    editor = open_newsroom()
+    (a, b) = (post(editor, "coast", harbor), post(editor, "hill", harbor))
+    expect rule_on(editor, "/separations", a, a).status() == 400
+    expect rule_on(editor, "/separations", a, "nothing").status() == 404
+    for _ in 0..2 {
+      reply = rule_on(editor, "/separations", b, a)
+      expect reply.text_at("a.id") == b and reply.text_at("b.versions.0.separated_from.0") == b
+    }
+  })
+}
+
+test "a separation holds against a post that races it, and after a crash" {
+  with_server(() => {
+    editor = open_newsroom()
+    (a, b) = (post(editor, "coast", harbor), post(editor, "hill", harbor))
+    statuses = simulate(only: [], () => tasks.map_index(2, at => {
+      if at == 0 { return rule_on(editor, "/separations", a, b).status() }
+      editor.post("/articles", article_json("city", harbor)).status()
+    }))
+
+    expect statuses == [200, 201]
+    kill()
+    start([])
+    _ = post(editor, "city", harbor)
+    expect not are_grouped(editor, a, b)
+  })
+}
+
 test "an old session needs the password to delete the account" {
   with_server(() => {
     ann = sign_up("ann")
@@ -111,11 +144,12 @@ fn set_up_customer(name: Str) -> Customer {
   (subscriber, chief) = (sign_up(name), log_in("chief"))
   title = "title-{access_test.names.find(name) else 9}"
   add_title(chief, title)
-  _ = post(chief, title, harbor)
+  (first, second) = (post(chief, title, harbor), post(chief, title, harbor[..3].list()))
+  _ = rule_on(chief, "/separations", first, second)
   Customer {
     people: [subscriber],
     staff: [chief],
-    staff_only: ["POST /titles", "/editors/*", "/articles/*", "/stories/*"],
+    staff_only: ["POST /titles", "/editors/*", "/articles/*", "/stories/*", "/separations"],
   }
 }
 
@@ -126,5 +160,6 @@ test "each route keeps subscribers apart, and out of the editors' routes" {
 
 // This fails if a generated request breaks a rule in state.stet, causes a panic or gets a 500.
 test "no sequence of requests breaks a rule" (seed: request_search.Seed) {
+  set_time_limit(5m)
   request_search.run(with_server, seed, set_up_customer)
 }

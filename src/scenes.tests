@@ -1,6 +1,6 @@
 // Steps for the tests that run the real server on a simulated network, disk and clock.
 import json
-import server/scenarios { TestClient, anonymous, as_user }
+import server/scenarios { Reply, TestClient, anonymous, as_user }
 
 pub const admin_settings: List<Text> = ["ADMIN_NAME=chief", "ADMIN_PASSWORD=chief password"]
 
@@ -38,4 +38,12 @@ pub fn open_newsroom() -> TestClient {
   chief = log_in("chief")
   for title in ["coast", "hill", "city"] { add_title(chief, title) }
   chief
+}
+
+pub fn rule_on(editor: TestClient, path: Str, a: Str, b: Str) -> Reply {
+  editor.post(path, json.object().put("a", a).put("b", b).finish())
+}
+
+pub fn are_grouped(editor: TestClient, a: Str, b: Str) -> Bool {
+  editor.get("/stories/{a}").text_at("id") == editor.get("/stories/{b}").text_at("id")
 }

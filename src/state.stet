@@ -45,6 +45,20 @@ pub PlacementIndexes is store.Indexes<Text, Placement> {
   fn add_keys(edit self, _id: Text, placement: Placement) { @story.add(placement.story) }
 }
 
+// An editor's decision about two articles. `id` sorts in the order that rulings were made.
+pub data Ruling { id: Text, editor: Text, made_at: Moment }
+
+// Rulings are kept under the older article's id and then the newer one's, and found by either.
+pub type Rulings = store.Table<(Text, Text), Ruling, store.InMemory, RulingIndexes>
+pub data RulingIndexes { article: store.Index<Text> }
+
+pub RulingIndexes is store.Indexes<(Text, Text), Ruling> {
+  fn add_keys(edit self, pair: (Text, Text), _ruling: Ruling) {
+    @article.add(pair.0)
+    @article.add(pair.1)
+  }
+}
+
 // Articles' ids sort in the order that they were posted.
 pub type State {
   pub titles: store.Table<Text, Title> = store.Table(),
@@ -54,6 +68,8 @@ pub type State {
   pub bodies: store.Table<Text, Body> = store.Table(),
   pub wordings: store.Table<Text, Wording, store.InMemory, WordingIndexes> = store.Table(),
   pub placements: store.Table<Text, Placement, store.InMemory, PlacementIndexes> = store.Table(),
+
+  pub separations: Rulings = store.Table(),
 }
 
 pub State is store.Tables
@@ -81,13 +97,19 @@ pub fn State.versions_of(self, story: Str) -> List<Text> {
   @placements.all_with_key(it => it.story, story).keys()
 }
 
+pub fn State.separations_of(self, article: Str) -> List<(Text, Text)> {
+  @separations.all_with_key(it => it.article, article).keys()
+}
+
+fn State.are_apart(self, pair: (Text, Text)) -> Bool { @story_of(pair.0) != @story_of(pair.1) }
+
 pub State is saved_state.Stored {
   keeps_members = true
 
   // This runs after every change. If a rule is broken, nothing is saved.
   fn rules(before: State, after: State, edit tx: Tx) {
     // A new table won't compile until it's listed here.
-    State { titles, articles, bodies, wordings, placements } = after
+    State { titles, articles, bodies, wordings, placements, separations } = after
 
     is_editor = tx.role >= editor_role
     only_editors = titles.all_changes(before.titles, (_, _, _) => is_editor)
@@ -95,11 +117,25 @@ pub State is saved_state.Stored {
       and bodies.all_changes(before.bodies, (_, _, _) => is_editor)
       and wordings.all_changes(before.wordings, (_, _, _) => is_editor)
       and placements.all_changes(before.placements, (_, _, _) => is_editor)
+      and separations.all_changes(before.separations, (_, _, _) => is_editor)
     tx.guard_rule("only editors change what's published", only_editors)
 
     // What a subscriber has seen is worked out from the articles that they've read.
     text_is_fixed = bodies.all_old_rows(before.bodies, _ => false)
       and wordings.all_old_rows(before.wordings, _ => false)
     tx.guard_rule("an article's text never changes", text_is_fixed)
+
+    is_final = tx.keeps_rule(
+      "a separation is final",
+      separations.all_old_rows(before.separations, _ => false),
+    )
+    proved require is_final
+
+    stay_apart = separations.all_changes(before.separations, (pair, _, _) => after.are_apart(pair))
+      and placements.all_changes(before.placements, (id, _, _) => {
+        after.separations_of(id).all(pair => after.are_apart(pair))
+      })
+
+    tx.guard_rule("separated articles are in different stories", stay_apart)
   }
 }

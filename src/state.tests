@@ -5,6 +5,11 @@
 fn broken_rule(role: Int, make_edit: fn(edit State)) -> Text? {
   var before = State {}
   before.bodies.put("a", Body { paragraphs: ["Once."] })
+  for (id, story) in [("a", "a"), ("b", "b"), ("c", "a")] {
+    before.placements.put(id, Placement { story })
+  }
+
+  before.separations.put(("a", "b"), ruling())
   var after = copy before, tx = saved_state.fake_tx("ann", Moment.epoch(), role: role)
   make_edit(edit after)
   saved_state.run_rules(before, after, edit tx)
@@ -21,4 +26,21 @@ test "only editors change what's published" {
 test "an article's text never changes" {
   expect broken_rule(editor_role, state => state.bodies.put("a", Body { paragraphs: ["Twice."] }))
     == "an article's text never changes"
+}
+
+fn ruling() -> Ruling { Ruling { id: "1", editor: "eve", made_at: Moment.epoch() } }
+
+test "a separation is final" {
+  expect broken_rule(editor_role, state => state.separations.remove(("a", "b")))
+    == "a separation is final"
+}
+
+test "separated articles are in different stories" {
+  rule = "separated articles are in different stories"
+  expect broken_rule(editor_role, state => state.placements.put("b", Placement { story: "a" }))
+    == rule
+  expect broken_rule(editor_role, state => state.placements.put("a", Placement { story: "b" }))
+    == rule
+  expect broken_rule(editor_role, state => state.separations.put(("a", "c"), ruling())) == rule
+  expect broken_rule(editor_role, state => state.separations.put(("b", "c"), ruling())) is none
 }

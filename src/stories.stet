@@ -1,7 +1,7 @@
 // Keeps each stored article in the right story.
 import ./grouping { Pair }
 import ./matching { Fingerprint }
-import ./state { Article, Body, Placement, State, Wording }
+import ./state { Article, Body, Placement, Ruling, State, Wording }
 import ./wording { Paragraph, Run }
 
 // A stock phrase can be in much of the archive, so only its newest holders are compared. A real
@@ -16,6 +16,19 @@ pub fn add_article(edit state: State, id: Str, take article: Article, take body:
   regroup(edit state, [id])
 }
 
+// The two needn't be in one story yet. Each other version goes with the one that it's most like.
+pub fn separate(edit state: State, a: Str, b: Str, take ruling: Ruling) {
+  require a != b
+
+  if state.separations.has(by_age(a, b)) { return }
+  state.separations.insert(by_age(a, b), ruling)
+  regroup(edit state, [a, b])
+}
+
+fn by_age(a: Str, b: Str) -> (Text, Text) {
+  if a < b { (a, b) } else { (b, a) }
+}
+
 // Works out afresh the stories of these articles and of all that they're connected to. Matches
 // aren't saved, so none can outlast the reason for it.
 fn regroup(edit state: State, starts: [Text]) {
@@ -27,7 +40,12 @@ fn regroup(edit state: State, starts: [Text]) {
     .sorted_by(found => (-found.likeness, found.older[..], found.newer[..]))
     .map(found => Pair { a: positions[found.older], b: positions[found.newer] })
 
-  for at, first in grouping.group(ids.size, links, []) {
+  // Nothing can bring in an article from outside the family, so its separations don't matter.
+  separated = ids
+    .flat_map(id => state.separations_of(id))
+    .filter_map(((a, b)) => { Pair { a: try positions.get(a), b: try positions.get(b) } })
+
+  for at, first in grouping.group(ids.size, links, separated) {
     if state.story_of(ids[at]) != ids[first] {
       state.placements.put(ids[at], Placement { story: ids[first] })
     }
@@ -50,7 +68,7 @@ fn find_family(state: State, starts: [Text]) -> Family {
     _ = prints.get_or_insert_by(id, () => fingerprint(state, id))
     anchors = state.wording_of(id).flat_map(paragraph => paragraph.anchors())
     for other in holders(state, anchors.filter(run => prints[id].runs.has(run))) {
-      (older, newer) = if id < other { (id, other) } else { (other, id) }
+      (older, newer) = by_age(id, other)
       if other == id or not compared.add((older, newer)) { continue }
 
       _ = prints.get_or_insert_by(other, () => fingerprint(state, other))

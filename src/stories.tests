@@ -30,3 +30,30 @@ test "the whole article brings two earlier excerpts together" {
   post(edit state, harbor)
   expect layout(state) == "aaa"
 }
+
+fn ruling(id: Str = "1") -> Ruling { Ruling { id, editor: "eve", made_at: Moment.epoch() } }
+
+test "separated articles stay apart, and a third goes with the one that it's most like" {
+  var state = archive([harbor, harbor[..3].list()])
+  separate(edit state, "b", "a", ruling())
+  expect layout(state) == "ab"
+
+  post(edit state, harbor[..2].list())
+  post(edit state, harbor + [harbor_news])
+  expect layout(state) == "abba"
+}
+
+test "articles can be separated before anything links them" {
+  var state = archive([[harbor[0]], [harbor[3]]])
+  separate(edit state, "a", "b", ruling())
+  post(edit state, [harbor[0], harbor[3]])
+  expect layout(state) == "aba"
+}
+
+test "an article that's separated from its best match goes to its next best" {
+  var state = archive([harbor, harbor, harbor])
+  separate(edit state, "a", "b", ruling())
+  expect layout(state) == "aba"
+  separate(edit state, "a", "c", ruling())
+  expect layout(state) == "abb"
+}
