@@ -12,6 +12,7 @@ pub fn add_routes(edit router: http.Router<Text>) {
   router.read("GET /stories", list)
   router.read("GET /stories/:id", show)
   router.write("POST /separations", separate)
+  router.write("POST /joins", join)
 }
 
 data Version is Json {
@@ -76,5 +77,16 @@ fn separate(editor: Staff<Text>, request: Request, pair: TwoArticles) -> Respons
     stories.separate(edit state, pair.a, pair.b, new_ruling(edit tx))
     (a, b) = (state.story_of(pair.a), state.story_of(pair.b))
     http.json_of(200, Separated { a: describe(state, a), b: describe(state, b) })
+  })
+}
+
+fn join(editor: Staff<Text>, request: Request, pair: TwoArticles) -> Response {
+  database.write(request, editor, (state, tx) => {
+    pair.check(state)
+    if not stories.join(edit state, pair.a, pair.b, new_ruling(edit tx)) {
+      fail error.conflict("that would group articles that have been separated", code: "separated")
+    }
+
+    http.json_of(200, describe(state, state.story_of(pair.a)))
   })
 }

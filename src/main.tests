@@ -130,6 +130,22 @@ test "a separation holds against a post that races it, and after a crash" {
   })
 }
 
+test "an editor joins two stories, unless that would undo a separation" {
+  with_server(() => {
+    editor = open_newsroom()
+    (a, b) = (post(editor, "coast", harbor), post(editor, "hill", harbor))
+    third = post(editor, "city", bees)
+    _ = rule_on(editor, "/separations", a, b)
+    expect rule_on(editor, "/joins", a, third).int_at("versions.size") == 2
+    expect rule_on(editor, "/joins", b, third).text_at("error") == "separated"
+    expect rule_on(editor, "/joins", a, b).status() == 409
+
+    // The refused join wasn't kept.
+    _ = rule_on(editor, "/separations", a, third)
+    expect not are_grouped(editor, b, third)
+  })
+}
+
 test "an old session needs the password to delete the account" {
   with_server(() => {
     ann = sign_up("ann")
@@ -146,10 +162,13 @@ fn set_up_customer(name: Str) -> Customer {
   add_title(chief, title)
   (first, second) = (post(chief, title, harbor), post(chief, title, harbor[..3].list()))
   _ = rule_on(chief, "/separations", first, second)
+  _ = rule_on(chief, "/joins", second, post(chief, title, bees))
   Customer {
     people: [subscriber],
     staff: [chief],
-    staff_only: ["POST /titles", "/editors/*", "/articles/*", "/stories/*", "/separations"],
+    staff_only: [
+      "POST /titles", "/editors/*", "/articles/*", "/stories/*", "/separations", "/joins",
+    ],
   }
 }
 

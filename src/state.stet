@@ -70,6 +70,7 @@ pub type State {
   pub placements: store.Table<Text, Placement, store.InMemory, PlacementIndexes> = store.Table(),
 
   pub separations: Rulings = store.Table(),
+  pub joins: Rulings = store.Table(),
 }
 
 pub State is store.Tables
@@ -101,6 +102,10 @@ pub fn State.separations_of(self, article: Str) -> List<(Text, Text)> {
   @separations.all_with_key(it => it.article, article).keys()
 }
 
+pub fn State.joins_of(self, article: Str) -> List<((Text, Text), Ruling)> {
+  @joins.all_with_key(it => it.article, article).to_list()
+}
+
 fn State.are_apart(self, pair: (Text, Text)) -> Bool { @story_of(pair.0) != @story_of(pair.1) }
 
 pub State is saved_state.Stored {
@@ -109,7 +114,7 @@ pub State is saved_state.Stored {
   // This runs after every change. If a rule is broken, nothing is saved.
   fn rules(before: State, after: State, edit tx: Tx) {
     // A new table won't compile until it's listed here.
-    State { titles, articles, bodies, wordings, placements, separations } = after
+    State { titles, articles, bodies, wordings, placements, separations, joins } = after
 
     is_editor = tx.role >= editor_role
     only_editors = titles.all_changes(before.titles, (_, _, _) => is_editor)
@@ -118,6 +123,7 @@ pub State is saved_state.Stored {
       and wordings.all_changes(before.wordings, (_, _, _) => is_editor)
       and placements.all_changes(before.placements, (_, _, _) => is_editor)
       and separations.all_changes(before.separations, (_, _, _) => is_editor)
+      and joins.all_changes(before.joins, (_, _, _) => is_editor)
     tx.guard_rule("only editors change what's published", only_editors)
 
     // What a subscriber has seen is worked out from the articles that they've read.

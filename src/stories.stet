@@ -25,6 +25,16 @@ pub fn separate(edit state: State, a: Str, b: Str, take ruling: Ruling) {
   regroup(edit state, [a, b])
 }
 
+// Returns false if the two can't be joined without undoing a separation or an earlier join. The
+// caller then has to discard the change.
+pub fn join(edit state: State, a: Str, b: Str, take ruling: Ruling) -> Bool {
+  require a != b
+
+  if not state.joins.has(by_age(a, b)) { state.joins.insert(by_age(a, b), ruling) }
+  regroup(edit state, [a, b])
+  state.story_of(a) == state.story_of(b)
+}
+
 fn by_age(a: Str, b: Str) -> (Text, Text) {
   if a < b { (a, b) } else { (b, a) }
 }
@@ -35,10 +45,11 @@ fn regroup(edit state: State, starts: [Text]) {
   Family { ids, matches } = find_family(state, starts)
   positions = Map.of_pairs(List.filled_by(ids.size, at => (ids[at], Size(at))))
 
-  // Between equally good matches, the older articles win.
-  links = matches
-    .sorted_by(found => (-found.likeness, found.older[..], found.newer[..]))
-    .map(found => Pair { a: positions[found.older], b: positions[found.newer] })
+  // Joins come first, in the order that they were made. Of equal matches, the older articles' win.
+  joins = ids.flat_map(id => state.joins_of(id)).sorted_by(((_, ruling)) => ruling.id[..])
+  best_first = matches.sorted_by(found => (-found.likeness, found.older[..], found.newer[..]))
+  links = joins.map((((a, b), _)) => Pair { a: positions[a], b: positions[b] })
+    + best_first.map(found => Pair { a: positions[found.older], b: positions[found.newer] })
 
   // Nothing can bring in an article from outside the family, so its separations don't matter.
   separated = ids
@@ -54,7 +65,7 @@ fn regroup(edit state: State, starts: [Text]) {
 
 data Match { older: Text, newer: Text, likeness: Int }
 
-// Articles, oldest first, along with every article that shares a story with one or matches one.
+// Articles, oldest first, and every article that matches, is joined to or shares a story with one.
 data Family { ids: List<Text>, matches: List<Match> }
 
 fn find_family(state: State, starts: [Text]) -> Family {
@@ -64,6 +75,7 @@ fn find_family(state: State, starts: [Text]) -> Family {
     id = copy found.key_at(done)
     done += 1
     found.extend(state.versions_of(state.story_of(id)))
+    for ((a, b), _) in state.joins_of(id) { found.extend([a, b]) }
 
     _ = prints.get_or_insert_by(id, () => fingerprint(state, id))
     anchors = state.wording_of(id).flat_map(paragraph => paragraph.anchors())

@@ -57,3 +57,26 @@ test "an article that's separated from its best match goes to its next best" {
   separate(edit state, "a", "c", ruling())
   expect layout(state) == "abb"
 }
+
+test "a join brings both articles' versions together, and lasts" {
+  var state = archive([harbor, bees, harbor, bees])
+  expect join(edit state, "d", "c", ruling())
+  post(edit state, bees)
+  expect layout(state) == "aaaaa"
+}
+
+test "a join outranks a match" {
+  var state = archive([harbor, harbor, bees])
+  separate(edit state, "a", "c", ruling("1"))
+  expect join(edit state, "b", "c", ruling("2"))
+  expect layout(state) == "abb"
+}
+
+test "a separation outranks any chain of joins, made before it or after" {
+  var state = archive([harbor, bees, [harbor_news]])
+  expect join(edit state, "b", "c", ruling("1")) and join(edit state, "a", "c", ruling("2"))
+  separate(edit state, "a", "b", ruling("3"))
+  expect layout(state) == "abb"
+  expect not join(edit state, "a", "c", ruling("4")) and not join(edit state, "a", "b", ruling("5"))
+  expect layout(state) == "abb"
+}
