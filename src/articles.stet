@@ -1,8 +1,9 @@
 // The routes for posting and fetching one version of a story.
 import error
 import json { Json }
-import server/http { Created, Request, Response, Staff }
+import server/http { Created, Request, Response, SignedIn, Staff }
 import server/verbs { Verbs }
+import ./access
 import ./state { Article, Body, database, Headline, ParagraphText, TitleId }
 import ./stories
 
@@ -41,9 +42,9 @@ data WholeArticle is Json {
   paragraphs: List<Text>,
 }
 
-fn show(_: Staff<Text>, request: Request, id: Str) -> WholeArticle {
+fn show(caller: SignedIn<Text>, request: Request, id: Str) -> WholeArticle {
   database.read(request, state => {
-    Article { title, headline, posted_at } = error.found(state.articles.get(id))
+    Article { title, headline, posted_at } = access.article(state, caller, id)
     WholeArticle { id, title, headline, posted_at, paragraphs: state.text_of(id) }
   })
 }

@@ -14,6 +14,7 @@ import ./articles
 import ./desk
 import ./editors
 import ./state { admin_role, database, editor_role }
+import ./subscriptions
 import ./titles
 
 fn add_routes(edit router: http.Router<Text>) {
@@ -21,6 +22,7 @@ fn add_routes(edit router: http.Router<Text>) {
   articles.add_routes(edit router)
   desk.add_routes(edit router)
   editors.add_routes(edit router)
+  subscriptions.add_routes(edit router)
   titles.add_routes(edit router)
   router.health("/healthz", () => true)
 }

@@ -7,7 +7,7 @@ import server/scenarios { anonymous, day, kill, start, wait }
 import ./samples { bees, harbor }
 import ./scenes {
   add_title, admin_settings, are_grouped, rule_on, article_json, log_in, open_newsroom, post,
-  sign_up,
+  sign_up, subscriber,
 }
 
 with scenarios
@@ -146,6 +146,23 @@ test "an editor joins two stories, unless that would undo a separation" {
   })
 }
 
+test "a subscriber can fetch an article only while they take its title" {
+  with_server(() => {
+    editor = open_newsroom()
+    (ours, theirs) = (post(editor, "coast", harbor), post(editor, "hill", harbor))
+    (ann, bo) = (subscriber("ann", ["coast"]), subscriber("bo", ["hill"]))
+    expect ann.get("/titles").int_at("titles.size") == 3
+    expect ann.put("/subscriptions/moon", "").status() == 404
+    expect ann.get("/subscriptions").json_at("titles") == `["coast"]`
+    expect ann.get("/articles/{ours}").status() == 200
+    expect ann.get("/articles/{theirs}").status() == 404
+
+    for title in ["coast", "hill"] { expect ann.delete("/subscriptions/{title}").status() == 204 }
+    expect ann.get("/articles/{ours}").status() == 404
+    expect bo.get("/articles/{theirs}").status() == 200
+  })
+}
+
 test "an old session needs the password to delete the account" {
   with_server(() => {
     ann = sign_up("ann")
@@ -157,24 +174,31 @@ test "an old session needs the password to delete the account" {
 
 // A customer is one subscriber. The tests below find each route by themselves.
 fn set_up_customer(name: Str) -> Customer {
-  (subscriber, chief) = (sign_up(name), log_in("chief"))
-  title = "title-{access_test.names.find(name) else 9}"
+  (chief, title) = (log_in("chief"), "title-{access_test.names.find(name) else 9}")
   add_title(chief, title)
   (first, second) = (post(chief, title, harbor), post(chief, title, harbor[..3].list()))
   _ = rule_on(chief, "/separations", first, second)
   _ = rule_on(chief, "/joins", second, post(chief, title, bees))
+
+  (reader, spare) = (subscriber(name, [title]), log_in(name))
   Customer {
-    people: [subscriber],
+    people: [reader],
     staff: [chief],
     staff_only: [
-      "POST /titles", "/editors/*", "/articles/*", "/stories/*", "/separations", "/joins",
+      "POST /titles", "POST /articles", "/editors/*", "/stories/*", "/separations", "/joins",
     ],
+    leavers: [(spare, spare.new_request("POST", "/logout", ""))],
   }
 }
 
 test "each route keeps subscribers apart, and out of the editors' routes" {
   set_time_limit(5m)
-  access_test.run(with_server, set_up_customer)
+
+  // Titles are the publisher's, and anyone may take any of them.
+  access_test.run(with_server, set_up_customer, [
+    :shared_input("/subscriptions/:title", "title"),
+    :shared_reply("GET /titles"),
+  ])
 }
 
 // This fails if a generated request breaks a rule in state.stet, causes a panic or gets a 500.

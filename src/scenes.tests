@@ -47,3 +47,12 @@ pub fn rule_on(editor: TestClient, path: Str, a: Str, b: Str) -> Reply {
 pub fn are_grouped(editor: TestClient, a: Str, b: Str) -> Bool {
   editor.get("/stories/{a}").text_at("id") == editor.get("/stories/{b}").text_at("id")
 }
+
+pub fn subscriber(name: Str, titles: [Str]) -> TestClient {
+  client = sign_up(name)
+  for title in titles {
+    expect client.put("/subscriptions/{title}", "").status() == 204
+  }
+
+  client
+}

@@ -71,6 +71,9 @@ pub type State {
 
   pub separations: Rulings = store.Table(),
   pub joins: Rulings = store.Table(),
+
+  // When each subscriber began to take each title.
+  pub subscriptions: store.Table<(Text, Text), Moment> = store.Table(),
 }
 
 pub State is store.Tables
@@ -108,13 +111,23 @@ pub fn State.joins_of(self, article: Str) -> List<((Text, Text), Ruling)> {
 
 fn State.are_apart(self, pair: (Text, Text)) -> Bool { @story_of(pair.0) != @story_of(pair.1) }
 
+pub fn State.titles_taken_by(self, subscriber: Str) -> List<Text> {
+  @subscriptions.all().under(subscriber).keys().map(((_, title)) => title)
+}
+
+// The library calls this as the member who has left. An editor's articles and rulings stay.
+pub fn State.remove_member(edit self, edit tx: Tx, _member_id: Str) {
+  _ = @subscriptions.remove_range(:under(tx.user_id))
+}
+
 pub State is saved_state.Stored {
   keeps_members = true
 
   // This runs after every change. If a rule is broken, nothing is saved.
   fn rules(before: State, after: State, edit tx: Tx) {
     // A new table won't compile until it's listed here.
-    State { titles, articles, bodies, wordings, placements, separations, joins } = after
+    State { titles, articles, bodies, wordings, placements, separations, joins, subscriptions } =
+      after
 
     is_editor = tx.role >= editor_role
     only_editors = titles.all_changes(before.titles, (_, _, _) => is_editor)
@@ -143,5 +156,9 @@ pub State is saved_state.Stored {
       })
 
     tx.guard_rule("separated articles are in different stories", stay_apart)
+
+    only_own = subscriptions.all_changes(before.subscriptions, ((id, _), _, _) => id == tx.user_id)
+    kept_only_own = tx.keeps_rule("subscribers change only their own rows", only_own)
+    proved require kept_only_own
   }
 }

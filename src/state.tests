@@ -44,3 +44,17 @@ test "separated articles are in different stories" {
   expect broken_rule(editor_role, state => state.separations.put(("a", "c"), ruling())) == rule
   expect broken_rule(editor_role, state => state.separations.put(("b", "c"), ruling())) is none
 }
+
+test "subscribers change only their own rows" {
+  now = Moment.epoch()
+  expect broken_rule(0, state => state.subscriptions.put(("ann", "coast"), now)) is none
+  expect broken_rule(admin_role, state => state.subscriptions.put(("bo", "coast"), now))
+    == "subscribers change only their own rows"
+}
+
+test "a member's rows are deleted when they leave, and nobody else's are" {
+  var state = State {}, tx = saved_state.fake_tx("ann", Moment.epoch())
+  for id in ["ann", "anna"] { state.subscriptions.put((id, "coast"), Moment.epoch()) }
+  state.remove_member(edit tx, "ann")
+  expect state.subscriptions.all().keys() == [("anna", "coast")]
+}
