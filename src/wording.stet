@@ -47,6 +47,30 @@ pub fn Paragraph.anchors(self) -> List<Run> {
   anchors
 }
 
+// Leaves out each sentence whose words are all within runs of boilerplate, or that has no words.
+pub fn Paragraph.own_sentences(self, is_boilerplate: pure fn(Run) -> Bool) -> List<List<Word>> {
+  claim every sentence in result { @sentences.has(sentence) }
+
+  marks = @runs().map(run => is_boilerplate(run))
+  var own = List<List<Word>>(), start = 0
+  for sentence in @sentences {
+    for at in start..start + sentence.size {
+      if not marks[max(at - run_length + 1, 0)..min(at + 1, marks.size)].has(true) {
+        own.push(sentence)
+        break
+      }
+    }
+
+    start += sentence.size
+  }
+
+  own
+}
+
+const negations: List<Word> = [fnv.hash_64("not"), fnv.hash_64("no"), fnv.hash_64("never")]
+
+pub fn is_negated(sentence: [Word], at: Size) -> Bool { at > 0 and negations.has(sentence[at - 1]) }
+
 fn hash_run(words: [Word]) -> Run {
   var hash: u64 = 0
   for word in words { hash = splitmix.mix(hash ^ word) }

@@ -1,0 +1,124 @@
+// Decides which of an article's paragraphs are new to someone who has read other versions of it.
+import ./wording { is_negated, Paragraph, Run, Word }
+
+// A sentence that's shorter than this could be picked out of a long paragraph by chance.
+const min_cut_words = 5
+
+// A later version has a greater id.
+pub data Version { id: Text, paragraphs: List<Paragraph> }
+
+// Returns their positions, in order.
+pub fn new_paragraphs(
+  version: Version,
+  seen: [Version],
+  is_boilerplate: pure fn(Run) -> Bool,
+) -> List<Size> {
+  claim every at in result {
+    at < version.paragraphs.size and is_unseen(version.paragraphs[at], seen)
+  }
+
+  claim every at, paragraph in version.paragraphs {
+    if is_new(paragraph, version, seen, is_boilerplate) returns true { result.has(at) }
+  }
+
+  var found = List<Size>()
+  for at, paragraph in version.paragraphs {
+    if is_new(paragraph, version, seen, is_boilerplate) { found.push(at) }
+  }
+
+  found
+}
+
+fn is_new(
+  paragraph: Paragraph,
+  version: Version,
+  seen: [Version],
+  is_boilerplate: pure fn(Run) -> Bool,
+) -> Bool {
+  claim if result { is_unseen(paragraph, seen) }
+
+  // In a later version, a word that the reader hasn't seen is never hidden, unless it's
+  // boilerplate.
+  claim if paragraph.own_sentences(is_boilerplate) returns own {
+    if is_latest(version, seen) and has_unseen_word(own, seen) { result }
+  }
+
+  if seen.any(other => other.paragraphs.has(paragraph)) { return false }
+  paragraph.own_sentences(is_boilerplate).any(sentence => {
+    not seen.any(other => other.has(sentence) or other.supersedes(sentence, version))
+  })
+}
+
+pub spec fn is_unseen(paragraph: Paragraph, seen: [Version]) -> Bool {
+  every other in seen { not other.paragraphs.has(paragraph) }
+}
+
+spec fn is_latest(version: Version, seen: [Version]) -> Bool {
+  every other in seen { other.id <= version.id }
+}
+
+spec fn has_unseen_word(sentences: [List<Word>], seen: [Version]) -> Bool {
+  any sentence in sentences {
+    any word in sentence {
+      every other in seen {
+        every paragraph in other.paragraphs { not has_word(paragraph, word) }
+      }
+    }
+  }
+}
+
+spec fn has_word(paragraph: Paragraph, word: Word) -> Bool {
+  any sentence in paragraph.sentences { sentence.has(word) }
+}
+
+// Comparing sentences lets a reprint split, merge and trim paragraphs without their becoming new.
+fn Version.has(self, sentence: [Word]) -> Bool {
+  @paragraphs.any(paragraph => {
+    is_cut_from(sentence, paragraph)
+      and (sentence.size >= min_cut_words or is_quoted_from(sentence, paragraph))
+  })
+}
+
+// Whether the paragraph has the sentence's words in order. Cutting a "not" makes a new sentence.
+fn is_cut_from(sentence: [Word], paragraph: Paragraph) -> Bool {
+  claim if result {
+    every word in sentence { has_word(paragraph, word) }
+  }
+
+  var kept = 0
+  for whole in paragraph.sentences {
+    invariant 0 <= kept <= sentence.size
+      and every done in sentence[..kept] { has_word(paragraph, done) }
+
+    for at, word in whole {
+      invariant 0 <= kept <= sentence.size
+        and every done in sentence[..kept] { has_word(paragraph, done) }
+
+      if sentence.get(kept) == word and is_negated(sentence, kept) == is_negated(whole, at) {
+        kept += 1
+      }
+    }
+  }
+
+  kept == sentence.size
+}
+
+fn is_quoted_from(sentence: [Word], paragraph: Paragraph) -> Bool {
+  words = paragraph.words()
+  for at in 0..words.size {
+    if words[at..].starts_with(sentence) { return true }
+  }
+
+  false
+}
+
+// Whether this version came later, and rewrote the sentence. Otherwise someone who read a
+// correction would then be shown the mistake as news.
+fn Version.supersedes(self, sentence: [Word], source: Version) -> Bool {
+  if @id <= source.id { return false }
+  words = Set.of(sentence)
+  @paragraphs.any(paragraph => paragraph.sentences.any(later => {
+    later.count(word => words.has(word)) * 3 >= max(later.size, sentence.size) * 2
+      and not source.has(later)
+  }))
+}

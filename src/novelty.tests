@@ -1,0 +1,64 @@
+import ./samples { harbor, harbor_news, notice }
+
+fn version(id: Str, texts: [Text]) -> Version {
+  Version { id, paragraphs: texts.map(text => Paragraph(text)) }
+}
+
+// What's new in a later version, for someone who has read an earlier one.
+fn news(later: [Text], earlier: [Text]) -> List<Size> {
+  known = Paragraph(notice).runs()
+  new_paragraphs(version("2", later), [version("1", earlier)], run => known.has(run))
+}
+
+// The reverse: what's new in an earlier version, for someone who has read a later one.
+fn missed(earlier: [Text], later: [Text]) -> List<Size> {
+  new_paragraphs(version("1", earlier), [version("2", later)], _ => false)
+}
+
+test "added paragraphs are new" {
+  expect news([harbor_news] + harbor, harbor) == [0]
+  expect news(harbor, [harbor[0], harbor[2]]) == [1, 3, 4]
+  expect news([harbor[0], "{harbor[1]} Two sank."], harbor) == [1]
+}
+
+test "restyled, moved, merged, split and trimmed paragraphs aren't new" {
+  expect news(harbor.reversed().map(text => text.upper_ascii().replace(",", " -")), harbor)
+    .is_empty()
+  expect news([harbor.join(" ")], harbor).is_empty()
+  expect news(harbor, [harbor.join(" ")]).is_empty()
+  expect news(["Their owners spent the morning hauling wreckage.", "Nobody was hurt."], harbor)
+    .is_empty()
+}
+
+test "a correction is new" {
+  expect news([harbor[1].replace("Twelve", "Twenty")], harbor) == [0]
+  expect news([harbor[2].replace("did not", "did")], harbor) == [0]
+  expect news(["It will cost 5 million in all."], ["It will cost 1.5 million in all."]) == [0]
+}
+
+test "a short sentence isn't taken for a cut of a long one" {
+  expect news(["The council fell."], harbor) == [0]
+}
+
+test "boilerplate and ornaments aren't new" {
+  expect news(harbor + ["* * *", notice], harbor).is_empty()
+  expect news(["{harbor[0]} {notice}"], harbor).is_empty()
+  expect news(["{notice} Two sank."], harbor) == [0]
+}
+
+test "a mistake isn't new to someone who has read its correction" {
+  expect missed(harbor, harbor.map(text => text.replace("Twelve", "Twenty"))).is_empty()
+}
+
+test "what a later excerpt left out is new" {
+  expect missed(harbor, harbor[..3]) == [3, 4]
+  expect missed([harbor[0]], [harbor[0].replace("after three days of easterly gales", "")]) == [0]
+  scores: List<Text> = ["The first match was won by Coast.", "The second match was won by Coast."]
+  expect missed(scores, scores[..1]) == [1]
+}
+
+test "nothing is new after any cuts that leave five words in each sentence" (kept: [Bool; 40]) {
+  words = List.filled_by(40, at => "word{at}")
+  cut = List.filled_by(40, at => at).filter(at => kept[at] or at % 8 == 0).map(at => words[at])
+  expect news([cut.join(" ")], [words.join(" ")]).is_empty()
+}
