@@ -1,0 +1,34 @@
+import ./samples { chess, harbor, harbor_news, notice }
+import ./wording { Paragraph }
+
+// Returns the card for someone who can get all of these versions, and has read those at `read`.
+fn card(articles: [List<Text>], read: [Size]) -> Card? {
+  versions = List.filled_by(articles.size, at => {
+    Version { id: "{at}", paragraphs: articles[at].map(text => Paragraph(text)) }
+  })
+
+  known = Paragraph(notice).runs()
+  choose(versions, read.map(at => versions[at]), run => known.has(run))
+}
+
+test "an unread story shows the whole of its fullest version" {
+  expect card([[harbor[0]], harbor, harbor[..2].list()], [])
+    == Card { version: 1, paragraphs: [0, 1, 2, 3, 4] }
+  expect card([], []) is none
+}
+
+test "boilerplate doesn't make a version fuller, and the later of two equals wins" {
+  expect card([[harbor[0], harbor[3]], [harbor[0], notice]], [])?.version == 0
+  expect card([harbor, harbor], [])?.version == 1
+}
+
+test "a story that's been read comes back only with what's new" {
+  expect card([harbor, harbor[..3].list()], [0]) is none
+  expect card([harbor, harbor[..3].list()], [1]) == Card { version: 0, paragraphs: [3, 4] }
+}
+
+test "a shorter version is used if the fullest has nothing new" {
+  versions: List<List<Text>> = [harbor, [harbor[0], harbor_news], [harbor[1], harbor_news, chess]]
+  expect card(versions, [0]) == Card { version: 2, paragraphs: [1, 2] }
+  expect card(versions, [0, 2]) is none
+}
