@@ -13,6 +13,7 @@ import ./accounts
 import ./articles
 import ./desk
 import ./editors
+import ./feed
 import ./state { admin_role, database, editor_role }
 import ./subscriptions
 import ./titles
@@ -22,6 +23,7 @@ fn add_routes(edit router: http.Router<Text>) {
   articles.add_routes(edit router)
   desk.add_routes(edit router)
   editors.add_routes(edit router)
+  feed.add_routes(edit router)
   subscriptions.add_routes(edit router)
   titles.add_routes(edit router)
   router.health("/healthz", () => true)

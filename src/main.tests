@@ -4,10 +4,10 @@ import tasks
 import server/access_test { Customer }
 import server/request_search
 import server/scenarios { anonymous, day, kill, start, wait }
-import ./samples { bees, harbor }
+import ./samples { bees, harbor, harbor_news }
 import ./scenes {
   add_title, admin_settings, are_grouped, rule_on, article_json, log_in, open_newsroom, post,
-  sign_up, subscriber,
+  sign_up, subscriber, feed_of, mark_read,
 }
 
 with scenarios
@@ -163,6 +163,72 @@ test "a subscriber can fetch an article only while they take its title" {
   })
 }
 
+test "each subscriber gets one card, from the fullest version in their titles" {
+  with_server(() => {
+    editor = open_newsroom()
+    (whole, trimmed) = (post(editor, "coast", harbor), post(editor, "hill", harbor[..3].list()))
+    excerpt = post(editor, "city", [harbor[0]])
+    (ann, bo) = (subscriber("ann", ["coast", "hill", "city"]), subscriber("bo", ["hill", "city"]))
+    expect feed_of(ann) == [(whole, harbor)]
+    expect feed_of(bo) == [(trimmed, harbor[..3].list())]
+    expect feed_of(subscriber("cy", [])).is_empty()
+
+    card = bo.get("/feed")
+    expect card.text_at("cards.0.status") == "unread"
+      and card.int_at("cards.0.other_versions.size") == 1
+    expect card.text_at("cards.0.other_versions.0.article") == excerpt
+    expect bo.put("/reads/{whole}", "").status() == 404
+  })
+}
+
+test "a story that's been read returns only with new paragraphs from a title that's taken" {
+  with_server(() => {
+    (editor, ann) = (open_newsroom(), subscriber("ann", ["coast", "hill"]))
+    mark_read(ann, post(editor, "coast", harbor))
+    _ = post(editor, "hill", harbor[..4].list())
+    update = post(editor, "city", harbor + [harbor_news])
+    expect feed_of(ann).is_empty()
+
+    // What she read still counts once she has dropped its title.
+    _ = ann.delete("/subscriptions/coast")
+    _ = ann.put("/subscriptions/city", "")
+    expect feed_of(ann) == [(update, [harbor_news])]
+    expect ann.get("/feed").text_at("cards.0.status") == "new_paragraphs"
+    expect ann.get("/feed").int_at("cards.0.paragraphs.0.position") == 5
+
+    mark_read(ann, update)
+    kill()
+    start([])
+    expect feed_of(ann).is_empty()
+  })
+}
+
+test "an update that's posted as a card is marked read isn't lost" {
+  with_server(() => {
+    (editor, ann) = (open_newsroom(), subscriber("ann", ["coast"]))
+    first = post(editor, "coast", harbor)
+    _ = simulate(only: [], () => tasks.map_index(3, at => {
+      if at == 0 {
+        _ = post(editor, "coast", harbor + [harbor_news])
+      } else {
+        mark_read(ann, first)
+      }
+    }))
+
+    expect feed_of(ann).map(((_, text)) => text) == [[harbor_news]]
+  })
+}
+
+test "a story that a bad grouping hid appears once it's separated" {
+  with_server(() => {
+    (editor, ann) = (open_newsroom(), subscriber("ann", ["coast"]))
+    (first, second) = (post(editor, "coast", harbor), post(editor, "coast", [harbor[0]]))
+    mark_read(ann, first)
+    _ = rule_on(editor, "/separations", first, second)
+    expect feed_of(ann) == [(second, [harbor[0]])]
+  })
+}
+
 test "an old session needs the password to delete the account" {
   with_server(() => {
     ann = sign_up("ann")
@@ -181,6 +247,7 @@ fn set_up_customer(name: Str) -> Customer {
   _ = rule_on(chief, "/joins", second, post(chief, title, bees))
 
   (reader, spare) = (subscriber(name, [title]), log_in(name))
+  mark_read(reader, second)
   Customer {
     people: [reader],
     staff: [chief],

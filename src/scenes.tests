@@ -56,3 +56,14 @@ pub fn subscriber(name: Str, titles: [Str]) -> TestClient {
 
   client
 }
+
+pub fn mark_read(reader: TestClient, article: Str) {
+  expect reader.put("/reads/{article}", "").status() == 204
+}
+
+// Returns each card's article, and the text that it shows.
+pub fn feed_of(reader: TestClient) -> List<(Text, List<Text>)> {
+  json.parse(reader.get("/feed").body).at("cards").items().map(card => {
+    (card.at("article").text(), card.at("paragraphs").items().map(shown => shown.at("text").text()))
+  })
+}

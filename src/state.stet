@@ -72,8 +72,9 @@ pub type State {
   pub separations: Rulings = store.Table(),
   pub joins: Rulings = store.Table(),
 
-  // When each subscriber began to take each title.
+  // When each subscriber began to take each title, and first read each article.
   pub subscriptions: store.Table<(Text, Text), Moment> = store.Table(),
+  pub reads: store.Table<(Text, Text), Moment> = store.Table(),
 }
 
 pub State is store.Tables
@@ -118,6 +119,7 @@ pub fn State.titles_taken_by(self, subscriber: Str) -> List<Text> {
 // The library calls this as the member who has left. An editor's articles and rulings stay.
 pub fn State.remove_member(edit self, edit tx: Tx, _member_id: Str) {
   _ = @subscriptions.remove_range(:under(tx.user_id))
+  _ = @reads.remove_range(:under(tx.user_id))
 }
 
 pub State is saved_state.Stored {
@@ -126,8 +128,17 @@ pub State is saved_state.Stored {
   // This runs after every change. If a rule is broken, nothing is saved.
   fn rules(before: State, after: State, edit tx: Tx) {
     // A new table won't compile until it's listed here.
-    State { titles, articles, bodies, wordings, placements, separations, joins, subscriptions } =
-      after
+    State {
+      titles,
+      articles,
+      bodies,
+      wordings,
+      placements,
+      separations,
+      joins,
+      subscriptions,
+      reads,
+    } = after
 
     is_editor = tx.role >= editor_role
     only_editors = titles.all_changes(before.titles, (_, _, _) => is_editor)
@@ -158,6 +169,7 @@ pub State is saved_state.Stored {
     tx.guard_rule("separated articles are in different stories", stay_apart)
 
     only_own = subscriptions.all_changes(before.subscriptions, ((id, _), _, _) => id == tx.user_id)
+      and reads.all_changes(before.reads, ((id, _), _, _) => id == tx.user_id)
     kept_only_own = tx.keeps_rule("subscribers change only their own rows", only_own)
     proved require kept_only_own
   }

@@ -50,11 +50,18 @@ test "subscribers change only their own rows" {
   expect broken_rule(0, state => state.subscriptions.put(("ann", "coast"), now)) is none
   expect broken_rule(admin_role, state => state.subscriptions.put(("bo", "coast"), now))
     == "subscribers change only their own rows"
+  expect broken_rule(0, state => state.reads.put(("bo", "a"), now))
+    == "subscribers change only their own rows"
 }
 
 test "a member's rows are deleted when they leave, and nobody else's are" {
   var state = State {}, tx = saved_state.fake_tx("ann", Moment.epoch())
-  for id in ["ann", "anna"] { state.subscriptions.put((id, "coast"), Moment.epoch()) }
+  for id in ["ann", "anna"] {
+    state.subscriptions.put((id, "coast"), Moment.epoch())
+    state.reads.put((id, "a"), Moment.epoch())
+  }
+
   state.remove_member(edit tx, "ann")
   expect state.subscriptions.all().keys() == [("anna", "coast")]
+  expect state.reads.all().keys() == [("anna", "a")]
 }
