@@ -67,13 +67,20 @@ fn available_versions(state: State, subscriber: Str, story: Str) -> List<Text> {
   state.versions_of(story).filter(id => is_available(state, subscriber, state.article(id)))
 }
 
+// Returns nothing if the story is unread. Otherwise it includes articles that were read and then
+// regrouped, so that an editor's ruling can't make their paragraphs new again.
+fn seen_versions(state: State, subscriber: Str, story: Str) -> List<Text> {
+  seen = state.relatives_of(story).filter(id => state.reads.has((subscriber, id)))
+  if seen.any(id => state.story_of(id) == story) { seen } else { [] }
+}
+
 fn card_for(state: State, subscriber: Str, story: Str) -> Card? {
   claim if result is some(card) {
     state.subscriptions.row((subscriber, card.title)) is not none
   }
 
   available = available_versions(state, subscriber, story)
-  seen = state.versions_of(story).filter(id => state.reads.has((subscriber, id)))
+  seen = seen_versions(state, subscriber, story)
   chosen = try cards.choose(load(state, available), load(state, seen), _ => false)
 
   id = available[chosen.version]

@@ -229,6 +229,17 @@ test "a story that a bad grouping hid appears once it's separated" {
   })
 }
 
+test "what was read in an article stays seen once it's separated from the story" {
+  with_server(() => {
+    (editor, ann) = (open_newsroom(), subscriber("ann", ["coast"]))
+    (first, update) = (post(editor, "coast", harbor), post(editor, "coast", harbor + [harbor_news]))
+    for id in [first, update] { mark_read(ann, id) }
+    reprint = post(editor, "coast", harbor + [harbor_news])
+    for id in [first, reprint] { _ = rule_on(editor, "/separations", id, update) }
+    expect are_grouped(editor, first, reprint) and feed_of(ann).is_empty()
+  })
+}
+
 test "an old session needs the password to delete the account" {
   with_server(() => {
     ann = sign_up("ann")

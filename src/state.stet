@@ -37,12 +37,16 @@ pub WordingIndexes is store.Indexes<Text, Wording> {
   }
 }
 
-// A story's id is that of its oldest article.
-pub data Placement { story: Text }
-pub data PlacementIndexes { story: store.Index<Text> }
+// A lineage is all the articles that have ever been grouped together, directly or through others.
+// Unlike a story, it never splits. Each takes its id from its oldest article.
+pub data Placement { story: Text, lineage: Text }
+pub data PlacementIndexes { story: store.Index<Text>, lineage: store.Index<Text> }
 
 pub PlacementIndexes is store.Indexes<Text, Placement> {
-  fn add_keys(edit self, _id: Text, placement: Placement) { @story.add(placement.story) }
+  fn add_keys(edit self, _id: Text, placement: Placement) {
+    @story.add(placement.story)
+    @lineage.add(placement.lineage)
+  }
 }
 
 // An editor's decision about two articles. `id` sorts in the order that rulings were made.
@@ -93,8 +97,15 @@ pub fn State.wording_of(self, article: Str) -> List<Paragraph> {
   (@wordings.get(article) else panic("every article has a wording")).paragraphs
 }
 
-pub fn State.story_of(self, article: Str) -> Text {
-  (@placements.get(article) else panic("every article is in a story")).story
+pub fn State.placement(self, article: Str) -> Placement {
+  @placements.get(article) else panic("every article is in a story")
+}
+
+pub fn State.story_of(self, article: Str) -> Text { @placement(article).story }
+
+// Returns the articles in this one's lineage, including itself.
+pub fn State.relatives_of(self, article: Str) -> List<Text> {
+  @placements.all_with_key(it => it.lineage, @placement(article).lineage).keys()
 }
 
 // Returns a story's articles, oldest first.

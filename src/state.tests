@@ -6,7 +6,7 @@ fn broken_rule(role: Int, make_edit: fn(edit State)) -> Text? {
   var before = State {}
   before.bodies.put("a", Body { paragraphs: ["Once."] })
   for (id, story) in [("a", "a"), ("b", "b"), ("c", "a")] {
-    before.placements.put(id, Placement { story })
+    before.placements.put(id, Placement { story, lineage: "a" })
   }
 
   before.separations.put(("a", "b"), ruling())
@@ -37,10 +37,16 @@ test "a separation is final" {
 
 test "separated articles are in different stories" {
   rule = "separated articles are in different stories"
-  expect broken_rule(editor_role, state => state.placements.put("b", Placement { story: "a" }))
-    == rule
-  expect broken_rule(editor_role, state => state.placements.put("a", Placement { story: "b" }))
-    == rule
+  expect broken_rule(editor_role, state => state.placements.put("b", Placement {
+    story: "a",
+    lineage: "a",
+  })) == rule
+
+  expect broken_rule(editor_role, state => state.placements.put("a", Placement {
+    story: "b",
+    lineage: "a",
+  })) == rule
+
   expect broken_rule(editor_role, state => state.separations.put(("a", "c"), ruling())) == rule
   expect broken_rule(editor_role, state => state.separations.put(("b", "c"), ruling())) is none
 }

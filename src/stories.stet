@@ -12,7 +12,7 @@ pub fn add_article(edit state: State, id: Str, take article: Article, take body:
   state.wordings.insert(id, Wording { paragraphs: body.paragraphs.map(text => Paragraph(text)) })
   state.articles.insert(id, article)
   state.bodies.insert(id, body)
-  state.placements.insert(id, Placement { story: id })
+  state.placements.insert(id, Placement { story: id, lineage: id })
   regroup(edit state, [id])
 }
 
@@ -57,9 +57,18 @@ fn regroup(edit state: State, starts: [Text]) {
     .filter_map(((a, b)) => { Pair { a: try positions.get(a), b: try positions.get(b) } })
 
   for at, first in grouping.group(ids.size, links, separated) {
-    if state.story_of(ids[at]) != ids[first] {
-      state.placements.put(ids[at], Placement { story: ids[first] })
-    }
+    place(edit state, ids[at], ids[first])
+  }
+}
+
+fn place(edit state: State, id: Str, story: Str) {
+  if state.story_of(id) == story { return }
+  _ = state.placements.update(id, row => { row.story = story })
+
+  (kept, merged) = by_age(state.placement(id).lineage, state.placement(story).lineage)
+  if kept == merged { return }
+  for relative in state.relatives_of(merged) {
+    _ = state.placements.update(relative, row => { row.lineage = kept })
   }
 }
 

@@ -80,3 +80,10 @@ test "a separation outranks any chain of joins, made before it or after" {
   expect not join(edit state, "a", "c", ruling("4")) and not join(edit state, "a", "b", ruling("5"))
   expect layout(state) == "abb"
 }
+
+test "a lineage merges with its story, and doesn't split with it" {
+  var state = archive([harbor, bees, bees, [harbor_news]])
+  separate(edit state, "b", "c", ruling("1"))
+  expect join(edit state, "a", "c", ruling("2"))
+  expect layout(state) == "abad" and state.relatives_of("b") == ["a", "b", "c"]
+}
