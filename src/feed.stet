@@ -81,7 +81,8 @@ fn card_for(state: State, subscriber: Str, story: Str) -> Card? {
 
   available = available_versions(state, subscriber, story)
   seen = seen_versions(state, subscriber, story)
-  chosen = try cards.choose(load(state, available), load(state, seen), _ => false)
+  chosen =
+    try cards.choose(load(state, available), load(state, seen), run => state.is_boilerplate(run))
 
   id = available[chosen.version]
   (article, text) = (state.article(id), state.text_of(id))

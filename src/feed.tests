@@ -1,17 +1,9 @@
+import ./archives
 import ./samples { bakery, bees, chess, comet, harbor }
-import ./state { Article, Body, ParagraphText }
-import ./stories
 
-// Posts articles whose ids are a, b, c and so on, in a title that Ann takes.
 fn archive(articles: [List<Text>]) -> State {
-  var state = State {}
+  var state = archives.archive(articles)
   state.subscriptions.put(("ann", "coast"), Moment.epoch())
-  for at, texts in articles {
-    article = Article { title: "coast", headline: "News", posted_at: Moment.epoch() }
-    body = Body { paragraphs: texts.map(text => ParagraphText(text)) }
-    stories.add_article(edit state, "{Char(u8('a' + at))}", article, body)
-  }
-
   state
 }
 

@@ -14,6 +14,7 @@ import ./articles
 import ./desk
 import ./editors
 import ./feed
+import ./passages
 import ./state { admin_role, database, editor_role }
 import ./subscriptions
 import ./titles
@@ -24,6 +25,7 @@ fn add_routes(edit router: http.Router<Text>) {
   desk.add_routes(edit router)
   editors.add_routes(edit router)
   feed.add_routes(edit router)
+  passages.add_routes(edit router)
   subscriptions.add_routes(edit router)
   titles.add_routes(edit router)
   router.health("/healthz", () => true)

@@ -3,11 +3,11 @@ import json
 import tasks
 import server/access_test { Customer }
 import server/request_search
-import server/scenarios { anonymous, day, kill, start, wait }
-import ./samples { bees, harbor, harbor_news }
+import server/scenarios { anonymous, becomes_true, day, kill, start, wait }
+import ./samples { bakery, bees, chess, harbor, harbor_news, notice }
 import ./scenes {
   add_title, admin_settings, are_grouped, rule_on, article_json, log_in, open_newsroom, post,
-  sign_up, subscriber, feed_of, mark_read,
+  sign_up, subscriber, list_boilerplate, feed_of, mark_read,
 }
 
 with scenarios
@@ -240,6 +240,40 @@ test "what was read in an article stays seen once it's separated from the story"
   })
 }
 
+test "listed boilerplate makes no match, and doesn't bring a story back" {
+  with_server(() => {
+    (editor, ann) = (open_newsroom(), subscriber("ann", ["coast", "hill"]))
+    expect list_boilerplate(editor, "* * *").status() == 400
+    id = list_boilerplate(editor, notice).text_at("id")
+    expect list_boilerplate(editor, notice.upper_ascii()).text_at("id") == id
+
+    (a, b) = (post(editor, "city", [notice, chess]), post(editor, "city", [notice, bakery]))
+    mark_read(ann, post(editor, "coast", harbor))
+    reprint = post(editor, "hill", harbor + [notice])
+    expect not are_grouped(editor, a, b) and feed_of(ann).is_empty()
+
+    expect editor.delete("/boilerplate/{id}").text_at("status") == "dismissed"
+    expect are_grouped(editor, a, b) and feed_of(ann) == [(reprint, [notice])]
+  })
+}
+
+test "a recheck that's too long for one request goes on after a crash" {
+  with_server(() => {
+    editor = open_newsroom()
+    (a, b) = (post(editor, "city", [notice, chess]), post(editor, "city", [notice, bakery]))
+    for letter in ["x", "y"] {
+      _ = post(editor, "coast", [List.filled_by(30_000, at => "{letter}{at}").join(" "), notice])
+    }
+
+    expect list_boilerplate(editor, notice).json_at("is_regrouping") == "true"
+
+    kill()
+    start([])
+    expect becomes_true(1m, () => not are_grouped(editor, a, b))
+    expect editor.get("/boilerplate").json_at("passages.0.is_regrouping") == "false"
+  })
+}
+
 test "an old session needs the password to delete the account" {
   with_server(() => {
     ann = sign_up("ann")
@@ -256,6 +290,7 @@ fn set_up_customer(name: Str) -> Customer {
   (first, second) = (post(chief, title, harbor), post(chief, title, harbor[..3].list()))
   _ = rule_on(chief, "/separations", first, second)
   _ = rule_on(chief, "/joins", second, post(chief, title, bees))
+  _ = list_boilerplate(chief, harbor[0])
 
   (reader, spare) = (subscriber(name, [title]), log_in(name))
   mark_read(reader, second)
@@ -264,6 +299,7 @@ fn set_up_customer(name: Str) -> Customer {
     staff: [chief],
     staff_only: [
       "POST /titles", "POST /articles", "/editors/*", "/stories/*", "/separations", "/joins",
+      "/boilerplate/*",
     ],
     leavers: [(spare, spare.new_request("POST", "/logout", ""))],
   }

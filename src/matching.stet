@@ -2,7 +2,7 @@
 import ./wording { Paragraph, Run, run_length }
 
 // This is 12 words in a row. Unrelated articles often share shorter phrases.
-const min_shared_runs = 8
+pub const min_shared_runs = 8
 
 // Sharing this much makes a match wherever it is, since few footers are so long.
 const long_passage_runs = 200

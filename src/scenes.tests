@@ -67,3 +67,7 @@ pub fn feed_of(reader: TestClient) -> List<(Text, List<Text>)> {
     (card.at("article").text(), card.at("paragraphs").items().map(shown => shown.at("text").text()))
   })
 }
+
+pub fn list_boilerplate(editor: TestClient, text: Str) -> Reply {
+  editor.post("/boilerplate", json.object().put("text", text).finish())
+}

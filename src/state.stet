@@ -63,6 +63,23 @@ pub RulingIndexes is store.Indexes<(Text, Text), Ruling> {
   }
 }
 
+// A dismissed passage isn't boilerplate.
+pub type PassageStatus = listed | dismissed
+
+// The articles that are older than `before` have yet to be regrouped, or all of them if it's none.
+pub data Recheck { due: Moment, before: Text? = none }
+
+pub data Passage { text: ParagraphText, status: PassageStatus, recheck: Recheck? }
+pub data PassageIndexes { run: store.Index<Run>, recheck: store.Due }
+
+pub PassageIndexes is store.Indexes<Text, Passage> {
+  fn add_keys(edit self, _id: Text, passage: Passage) {
+    @recheck.add(passage.recheck?.due)
+    if passage.status is :dismissed { return }
+    for run in Set.of(Paragraph(passage.text).runs()) { @run.add(run) }
+  }
+}
+
 // Articles' ids sort in the order that they were posted.
 pub type State {
   pub titles: store.Table<Text, Title> = store.Table(),
@@ -75,6 +92,7 @@ pub type State {
 
   pub separations: Rulings = store.Table(),
   pub joins: Rulings = store.Table(),
+  pub passages: store.Table<Text, Passage, store.InMemory, PassageIndexes> = store.Table(),
 
   // When each subscriber began to take each title, and first read each article.
   pub subscriptions: store.Table<(Text, Text), Moment> = store.Table(),
@@ -96,6 +114,23 @@ pub fn State.text_of(self, article: Str) -> List<Text> {
 pub fn State.wording_of(self, article: Str) -> List<Paragraph> {
   (@wordings.get(article) else panic("every article has a wording")).paragraphs
 }
+
+// A stock phrase can be in much of the archive, so only its newest holders are looked at. A real
+// match shares many anchors, and is found by the rarer ones.
+pub const max_holders = 100
+
+// Returns the articles that have any of these anchors, and are older than `before` if it's given.
+pub fn State.holders(self, anchors: [Run], before: Text? = none) -> Set<Text> {
+  var found = Set<Text>()
+  for anchor in anchors {
+    having = @wordings.all_with_key(it => it.anchor, anchor).before(before)
+    found.extend(having.reversed().limit(max_holders).keys())
+  }
+
+  found
+}
+
+pub fn State.is_boilerplate(self, run: Run) -> Bool { @passages.count_by(it => it.run, run) > 0 }
 
 pub fn State.placement(self, article: Str) -> Placement {
   @placements.get(article) else panic("every article is in a story")
@@ -147,16 +182,22 @@ pub State is saved_state.Stored {
       placements,
       separations,
       joins,
+      passages,
       subscriptions,
       reads,
     } = after
 
+    // The job that carries on a recheck has no role. It may regroup, and note how far it has got.
     is_editor = tx.role >= editor_role
+    is_rechecking = not passages.all_old_rows(before.passages, passage => passage.recheck is none)
     only_editors = titles.all_changes(before.titles, (_, _, _) => is_editor)
       and articles.all_changes(before.articles, (_, _, _) => is_editor)
       and bodies.all_changes(before.bodies, (_, _, _) => is_editor)
       and wordings.all_changes(before.wordings, (_, _, _) => is_editor)
-      and placements.all_changes(before.placements, (_, _, _) => is_editor)
+      and placements.all_changes(before.placements, (_, _, _) => is_editor or is_rechecking)
+      and passages.all_changes(before.passages, (_, was, now) => {
+        is_editor or (was?.text == now?.text and was?.status == now?.status)
+      })
       and separations.all_changes(before.separations, (_, _, _) => is_editor)
       and joins.all_changes(before.joins, (_, _, _) => is_editor)
     tx.guard_rule("only editors change what's published", only_editors)

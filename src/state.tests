@@ -19,8 +19,13 @@ fn broken_rule(role: Int, make_edit: fn(edit State)) -> Text? {
 test "only editors change what's published" {
   title = Title { name: "Coast" }
   expect broken_rule(editor_role, state => state.titles.put("coast", title)) is none
-  expect broken_rule(0, state => state.titles.put("coast", title))
-    == "only editors change what's published"
+
+  rule = "only editors change what's published"
+  passage = Passage { text: "All rights reserved.", status: :listed, recheck: none }
+  expect broken_rule(0, state => state.titles.put("coast", title)) == rule
+  expect broken_rule(0, state => state.passages.put("p", passage)) == rule
+  expect broken_rule(0, state => state.placements.put("c", Placement { story: "c", lineage: "a" }))
+    == rule
 }
 
 test "an article's text never changes" {

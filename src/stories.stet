@@ -2,11 +2,7 @@
 import ./grouping { Pair }
 import ./matching { Fingerprint }
 import ./state { Article, Body, Placement, Ruling, State, Wording }
-import ./wording { Paragraph, Run }
-
-// A stock phrase can be in much of the archive, so only its newest holders are compared. A real
-// match shares many anchors, and is found by the rarer ones.
-const max_holders = 100
+import ./wording { Paragraph }
 
 pub fn add_article(edit state: State, id: Str, take article: Article, take body: Body) {
   state.wordings.insert(id, Wording { paragraphs: body.paragraphs.map(text => Paragraph(text)) })
@@ -41,7 +37,7 @@ fn by_age(a: Str, b: Str) -> (Text, Text) {
 
 // Works out afresh the stories of these articles and of all that they're connected to. Matches
 // aren't saved, so none can outlast the reason for it.
-fn regroup(edit state: State, starts: [Text]) {
+pub fn regroup(edit state: State, starts: [Text]) {
   Family { ids, matches } = find_family(state, starts)
   positions = Map.of_pairs(List.filled_by(ids.size, at => (ids[at], Size(at))))
 
@@ -88,7 +84,7 @@ fn find_family(state: State, starts: [Text]) -> Family {
 
     _ = prints.get_or_insert_by(id, () => fingerprint(state, id))
     anchors = state.wording_of(id).flat_map(paragraph => paragraph.anchors())
-    for other in holders(state, anchors.filter(run => prints[id].runs.has(run))) {
+    for other in state.holders(anchors.filter(run => prints[id].runs.has(run))) {
       (older, newer) = by_age(id, other)
       if other == id or not compared.add((older, newer)) { continue }
 
@@ -103,17 +99,6 @@ fn find_family(state: State, starts: [Text]) -> Family {
   Family { ids: found.keys().sorted(), matches }
 }
 
-fn fingerprint(state: State, id: Str) -> Fingerprint {
-  Fingerprint(state.wording_of(id), _ => false)
-}
-
-// Returns the articles that have any of these anchors.
-fn holders(state: State, anchors: [Run]) -> Set<Text> {
-  var found = Set<Text>()
-  for anchor in anchors {
-    having = state.wordings.all_with_key(it => it.anchor, anchor)
-    found.extend(having.reversed().limit(max_holders).keys())
-  }
-
-  found
+pub fn fingerprint(state: State, id: Str) -> Fingerprint {
+  Fingerprint(state.wording_of(id), run => state.is_boilerplate(run))
 }

@@ -1,24 +1,5 @@
+import ./archives { archive, layout, post }
 import ./samples { bees, harbor, harbor_news }
-
-// Posts articles whose ids are a, b, c and so on.
-fn archive(articles: [List<Text>]) -> State {
-  var state = State {}
-  for paragraphs in articles { post(edit state, paragraphs) }
-  state
-}
-
-fn post(edit state: State, paragraphs: List<Text>) {
-  id = "{Char(u8('a' + state.articles.size()))}"
-  article = Article { title: "coast", headline: "News", posted_at: Moment.epoch() }
-  add_article(edit state, id, article, Body {
-    paragraphs: paragraphs.map(text => state.ParagraphText(text)),
-  })
-}
-
-// Returns each article's story, as one letter.
-fn layout(state: State) -> Text {
-  state.placements.all().values().map(row => row.story).join("")
-}
 
 test "versions of a story are grouped under the first" {
   expect layout(archive([harbor, bees, [harbor[1]], harbor + [harbor_news], bees])) == "abaab"

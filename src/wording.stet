@@ -24,6 +24,8 @@ pub fn Paragraph.new(text: Str) -> Paragraph {
 
 pub fn Paragraph.words(self) -> List<Word> { @sentences.flatten() }
 
+pub fn Paragraph.id(self) -> Text { hash_run(@words()).hex(16) }
+
 // The run at each position starts with the word at that position. Runs stay within a paragraph, so
 // cutting or moving one leaves the others' runs alone. One that's too short is a single run.
 pub fn Paragraph.runs(self) -> List<Run> {

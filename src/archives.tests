@@ -1,0 +1,25 @@
+// Builds a State for a test, without a server.
+import ./state { Article, Body, ParagraphText, State }
+import ./stories
+
+// Posts articles in the title "coast", with the ids a, b, c and so on.
+pub fn archive(articles: [List<Text>]) -> State {
+  var state = State {}
+  for paragraphs in articles { post(edit state, paragraphs) }
+  state
+}
+
+pub fn post(edit state: State, paragraphs: List<Text>, title: Str = "coast") {
+  article = Article { title, headline: "News", posted_at: Moment.epoch() }
+  body = Body { paragraphs: paragraphs.map(text => ParagraphText(text)) }
+  stories.add_article(edit state, id_of(state.articles.size()), article, body)
+}
+
+pub fn id_of(number: Size) -> Text {
+  "{Char.of(u32(97 + number)) else panic("too many articles")}"
+}
+
+// Returns each article's story, as one letter.
+pub fn layout(state: State) -> Text {
+  state.placements.all().values().map(row => row.story).join("")
+}
