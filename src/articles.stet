@@ -4,6 +4,7 @@ import json { Json }
 import server/http { Created, Request, Response, SignedIn, Staff }
 import server/verbs { Verbs }
 import ./access
+import ./boilerplate
 import ./state { Article, Body, database, Headline, ParagraphText, TitleId }
 import ./stories
 
@@ -30,6 +31,7 @@ fn post(editor: Staff<Text>, request: Request, new: NewArticle) -> Response {
     id = tx.new_id()
     article = Article { title: new.title, headline: new.headline, posted_at: tx.now }
     stories.add_article(edit state, id, article, Body { paragraphs: new.paragraphs })
+    boilerplate.learn_from(edit state, id, tx.now)
     Created(Posted { id, story: state.story_of(id) }).respond()
   })
 }

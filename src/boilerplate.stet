@@ -3,10 +3,14 @@
 import ./matching { min_shared_runs }
 import ./state { max_holders, ParagraphText, Passage, PassageStatus, Recheck, State }
 import ./stories
-import ./wording { Paragraph }
+import ./wording { Paragraph, split_sentences, Word }
 
 // Other writers wait for each batch of a recheck, so it stops after about this many words.
 pub const batch_words = 50_000
+
+// Text is learned once this many unrelated stories have it, if it's long enough not to be chance.
+const min_lineages = 3
+const min_learned_words = 8
 
 // Returns the passage's id, which is the same for any text with the same words.
 pub fn save(edit state: State, text: ParagraphText, status: PassageStatus, now: Moment) -> Text {
@@ -40,4 +44,46 @@ pub fn recheck(edit state: State, id: Str, now: Moment, max_words: Int = batch_w
   }
 
   state.passages.put(id, passage)
+}
+
+// Saves each stretch of sentences that a new article shares with enough unrelated stories.
+pub fn learn_from(edit state: State, article: Str, now: Moment) {
+  stock = stock_sentences(state, article)
+  if stock.is_empty() { return }
+
+  for paragraph in state.text_of(article) {
+    for stretch in split_sentences(paragraph)
+        .split_where(text => not stock.has(Paragraph(text).words())) {
+      text = stretch.join(" ")
+      if Paragraph(text).words().size >= min_learned_words {
+        _ = save(edit state, ParagraphText(text), :learned, now)
+      }
+    }
+  }
+}
+
+// This counts lineages and not stories, or separating two reprints from a story would turn its
+// whole text into boilerplate.
+fn stock_sentences(state: State, article: Str) -> Set<List<Word>> {
+  paragraphs = state.wording_of(article)
+  own_lineage = state.placement(article).lineage
+  var lineages = Map<List<Word>, Set<Text>>()
+  for paragraph in paragraphs {
+    for sentence in paragraph.own_sentences(run => state.is_in_a_passage(run)) {
+      lineages[sentence] = Set.of([own_lineage])
+    }
+  }
+
+  anchors = paragraphs.flat_map(paragraph => paragraph.anchors())
+  for other in state.holders(anchors.filter(run => not state.is_boilerplate(run))) {
+    lineage = state.placement(other).lineage
+    for paragraph in state.wording_of(other) {
+      for sentence in paragraph.sentences {
+        if edit lineages.get(sentence) is some(having) { having.add(lineage) }
+      }
+    }
+  }
+
+  lineages.retain((_, having) => having.size >= min_lineages)
+  Set.of(lineages.keys())
 }

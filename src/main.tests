@@ -4,7 +4,7 @@ import tasks
 import server/access_test { Customer }
 import server/request_search
 import server/scenarios { anonymous, becomes_true, day, kill, start, wait }
-import ./samples { bakery, bees, chess, harbor, harbor_news, notice }
+import ./samples { bakery, bees, chess, comet, harbor, harbor_news, notice }
 import ./scenes {
   add_title, admin_settings, are_grouped, rule_on, article_json, log_in, open_newsroom, post,
   sign_up, subscriber, list_boilerplate, feed_of, mark_read,
@@ -271,6 +271,23 @@ test "a recheck that's too long for one request goes on after a crash" {
     start([])
     expect becomes_true(1m, () => not are_grouped(editor, a, b))
     expect editor.get("/boilerplate").json_at("passages.0.is_regrouping") == "false"
+  })
+}
+
+test "a footer is learned from three stories, and then doesn't bring one back" {
+  with_server(() => {
+    (editor, ann) = (open_newsroom(), subscriber("ann", ["coast", "hill"]))
+    for brief in [chess, bakery, comet] { _ = post(editor, "city", [brief, notice]) }
+    expect becomes_true(
+      1m,
+      () => editor.get("/boilerplate").json_at("passages.0.is_regrouping") == "false",
+    )
+    expect editor.get("/boilerplate").text_at("passages.0.status") == "learned"
+    expect editor.get("/stories").int_at("stories.size") == 3
+
+    mark_read(ann, post(editor, "coast", harbor))
+    _ = post(editor, "hill", harbor + [notice])
+    expect feed_of(ann).is_empty()
   })
 }
 

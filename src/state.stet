@@ -63,20 +63,27 @@ pub RulingIndexes is store.Indexes<(Text, Text), Ruling> {
   }
 }
 
-// A dismissed passage isn't boilerplate.
-pub type PassageStatus = listed | dismissed
+// An editor lists a passage, or the server learns it. One that's dismissed isn't boilerplate, and
+// is kept so that it isn't learned again.
+pub type PassageStatus = listed | learned | dismissed
 
 // The articles that are older than `before` have yet to be regrouped, or all of them if it's none.
 pub data Recheck { due: Moment, before: Text? = none }
 
 pub data Passage { text: ParagraphText, status: PassageStatus, recheck: Recheck? }
-pub data PassageIndexes { run: store.Index<Run>, recheck: store.Due }
+
+pub data PassageIndexes {
+  run: store.Index<Run>,
+  dismissed_run: store.Index<Run>,
+  recheck: store.Due,
+}
 
 pub PassageIndexes is store.Indexes<Text, Passage> {
   fn add_keys(edit self, _id: Text, passage: Passage) {
     @recheck.add(passage.recheck?.due)
-    if passage.status is :dismissed { return }
-    for run in Set.of(Paragraph(passage.text).runs()) { @run.add(run) }
+    for run in Set.of(Paragraph(passage.text).runs()) {
+      if passage.status is :dismissed { @dismissed_run.add(run) } else { @run.add(run) }
+    }
   }
 }
 
@@ -131,6 +138,10 @@ pub fn State.holders(self, anchors: [Run], before: Text? = none) -> Set<Text> {
 }
 
 pub fn State.is_boilerplate(self, run: Run) -> Bool { @passages.count_by(it => it.run, run) > 0 }
+
+pub fn State.is_in_a_passage(self, run: Run) -> Bool {
+  @is_boilerplate(run) or @passages.count_by(it => it.dismissed_run, run) > 0
+}
 
 pub fn State.placement(self, article: Str) -> Placement {
   @placements.get(article) else panic("every article is in a story")
