@@ -1,5 +1,5 @@
 import ./archives { archive, id_of, layout, post }
-import ./samples { bakery, chess, comet, harbor, notice }
+import ./samples { bakery, chess, comet, harbor, notice, preamble }
 import ./state { Ruling }
 
 const now = Moment.epoch()
@@ -18,7 +18,7 @@ fn finish_rechecks(edit state: State, max_words: Int = batch_words) -> Int {
 }
 
 test "listing a passage undoes the matches that rested on it, and dismissing it restores them" {
-  var state = archive([[notice, chess], [notice, bakery], [notice, chess]])
+  var state = archive([preamble + [chess], preamble + [bakery], preamble + [chess]])
   expect layout(state) == "aaa"
   _ = save(edit state, notice, :listed, now)
   expect finish_rechecks(edit state) == 1 and layout(state) == "aba"
@@ -27,7 +27,7 @@ test "listing a passage undoes the matches that rested on it, and dismissing it 
 }
 
 test "a recheck goes on in batches until it reaches the oldest article" {
-  var state = archive([[notice, chess], [notice, bakery]])
+  var state = archive([preamble + [chess], preamble + [bakery]])
   for number in 0..120 {
     post(edit state, ["Item {number} is all that there is today.", notice])
   }

@@ -4,7 +4,7 @@ import tasks
 import server/access_test { Customer }
 import server/request_search
 import server/scenarios { anonymous, becomes_true, day, kill, start, wait }
-import ./samples { bakery, bees, chess, comet, harbor, harbor_news, notice }
+import ./samples { bakery, bees, chess, comet, harbor, harbor_news, notice, preamble }
 import ./scenes {
   add_title, admin_settings, are_grouped, rule_on, article_json, log_in, open_newsroom, post,
   sign_up, subscriber, list_boilerplate, feed_of, mark_read,
@@ -247,7 +247,7 @@ test "listed boilerplate makes no match, and doesn't bring a story back" {
     id = list_boilerplate(editor, notice).text_at("id")
     expect list_boilerplate(editor, notice.upper_ascii()).text_at("id") == id
 
-    (a, b) = (post(editor, "city", [notice, chess]), post(editor, "city", [notice, bakery]))
+    (a, b) = (post(editor, "city", preamble + [chess]), post(editor, "city", preamble + [bakery]))
     mark_read(ann, post(editor, "coast", harbor))
     reprint = post(editor, "hill", harbor + [notice])
     expect not are_grouped(editor, a, b) and feed_of(ann).is_empty()
@@ -260,7 +260,7 @@ test "listed boilerplate makes no match, and doesn't bring a story back" {
 test "a recheck that's too long for one request goes on after a crash" {
   with_server(() => {
     editor = open_newsroom()
-    (a, b) = (post(editor, "city", [notice, chess]), post(editor, "city", [notice, bakery]))
+    (a, b) = (post(editor, "city", preamble + [chess]), post(editor, "city", preamble + [bakery]))
     for letter in ["x", "y"] {
       _ = post(editor, "coast", [List.filled_by(30_000, at => "{letter}{at}").join(" "), notice])
     }

@@ -7,12 +7,13 @@ pub const min_shared_runs = 8
 // Sharing this much makes a match wherever it is, since few footers are so long.
 const long_passage_runs = 200
 
-// The lead is the first paragraph with `min_lead_runs`, and only its start is compared.
-const min_lead_runs = 4
+// An article's opening goes as far as its second full paragraph, since the first may be a standing
+// introduction. A byline doesn't count as a full one. Only the start of each is compared.
+const opening_paragraphs = 2
+const min_paragraph_runs = 4
 const opening_runs = 16
 
-// An article's own runs, which leave out its boilerplate. `opening` has the first few from the lead
-// and from each short paragraph before it, such as a byline.
+// An article's own runs, which leave out its boilerplate. `opening` has a list for each paragraph.
 pub type Fingerprint { pub readonly runs: Set<Run>, opening: List<List<Run>> }
 
 pub fn Fingerprint.new(
@@ -23,12 +24,12 @@ pub fn Fingerprint.new(
     not is_boilerplate(run) and any paragraph in paragraphs { paragraph.runs().has(run) }
   }
 
-  var runs = Set<Run>(), opening = List<List<Run>>(), has_lead = false
+  var runs = Set<Run>(), opening = List<List<Run>>(), full_paragraphs = 0
   for paragraph in paragraphs {
     own = own_runs(paragraph.runs(), is_boilerplate)
     runs.extend(own)
-    if not has_lead { opening.push(copy own.first_items(opening_runs)) }
-    has_lead = has_lead or own.size >= min_lead_runs
+    if full_paragraphs < opening_paragraphs { opening.push(copy own.first_items(opening_runs)) }
+    if own.size >= min_paragraph_runs { full_paragraphs += 1 }
   }
 
   Fingerprint { runs, opening }

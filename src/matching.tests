@@ -34,8 +34,9 @@ test "different stories don't match, even if one quotes the other" {
 test "a match takes twelve words, and half of the shorter article" {
   expect matches([filler("a", 8)], [filler("a", 8)])
   expect not matches([filler("a", 7)], [filler("a", 7)])
-  expect matches([filler("a", 20), filler("b", 20)], [filler("a", 20), filler("c", 99)])
-  expect not matches([filler("a", 20), filler("b", 21)], [filler("a", 20), filler("c", 99)])
+  shared: List<Text> = [filler("a", 10), filler("b", 10)]
+  expect matches(shared + [filler("c", 20)], shared + [filler("d", 99)])
+  expect not matches(shared + [filler("c", 21)], shared + [filler("d", 99)])
 }
 
 test "a shared footer isn't a match, even before it's known as boilerplate" {
@@ -43,6 +44,12 @@ test "a shared footer isn't a match, even before it's known as boilerplate" {
   expect not matches(["{chess} {notice}"], ["{bakery} {notice}"])
   expect not matches(["By our staff", chess, notice], ["By our staff", bakery, notice])
   expect not matches(["Markets rose.", notice], ["It will snow.", notice])
+}
+
+test "nor is a shared introduction" {
+  expect not matches([notice, chess], [notice, bakery])
+  expect not matches([notice, chess], [bakery, notice])
+  expect not matches([harbor[0], chess, notice], [harbor[0], bakery, notice])
 }
 
 test "a long story matches even if both versions have their own lead" {
@@ -53,6 +60,7 @@ test "a long story matches even if both versions have their own lead" {
 test "known boilerplate doesn't count for a match, or against one" {
   expect not matches([notice, chess], [notice, bakery], [notice])
   expect not matches([notice], [notice], [notice])
+  expect not matches([notice, harbor[0], chess], [notice, harbor[0], bakery], [notice, harbor[0]])
   (ours, theirs) = (filler("ours", 99), filler("theirs", 99))
   expect not matches([ours, chess], [theirs, chess])
   expect matches([ours, chess], [theirs, chess], [ours, theirs])

@@ -25,3 +25,9 @@ pub const comet =
 
 // This is three times as long as each of the three briefs above.
 pub const notice = "All material in this magazine is protected by copyright and may not be reproduced without written permission from the publisher. Opinions expressed by contributors are their own. To subscribe, renew or give a subscription as a gift, visit our website or telephone the circulation desk on any weekday between nine and five."
+
+// Two paragraphs of this look just like a story's opening, until they're known as boilerplate.
+pub const preamble: List<Text> = [
+  notice,
+  "Each week this column picks one small piece of news from the readers' letters.",
+]
