@@ -4,6 +4,7 @@ import json { Json }
 import server/http { Request, Response, Staff }
 import server/saved_state { Tx }
 import server/verbs { Verbs }
+import ./kinds { Kind }
 import ./paging
 import ./state { database, Ruling, State }
 import ./stories
@@ -20,19 +21,25 @@ data Version is Json {
   title: Text,
   headline: Text,
   posted_at: Moment,
+  kind: Kind,
+  source: Text?,
   separated_from: List<Text>,
 }
 
 data Story is Json { id: Text, versions: List<Version> }
 
 fn describe(state: State, story: Str) -> Story {
-  versions = state.versions_of(story).map(id => {
-    article = state.article(id)
+  ids = state.versions_of(story)
+  origins = kinds.origins(state.load_versions(ids), run => state.is_boilerplate(run))
+  versions = List.filled_by(ids.size, at => {
+    (id, article) = (ids[at], state.article(ids[at]))
     Version {
       id,
       title: article.title,
       headline: article.headline,
       posted_at: article.posted_at,
+      kind: origins[at].kind,
+      source: origins[at].source,
       separated_from: state.separations_of(id).map(((a, b)) => if a == id { b } else { a }),
     }
   })

@@ -4,7 +4,6 @@ import server/http { Request, Response, SignedIn }
 import server/verbs { Verbs }
 import ./access { is_available }
 import ./cards
-import ./novelty { Version }
 import ./paging
 import ./state { database, State }
 
@@ -81,8 +80,11 @@ fn card_for(state: State, subscriber: Str, story: Str) -> Card? {
 
   available = available_versions(state, subscriber, story)
   seen = seen_versions(state, subscriber, story)
-  chosen =
-    try cards.choose(load(state, available), load(state, seen), run => state.is_boilerplate(run))
+  chosen = try cards.choose(
+    state.load_versions(available),
+    state.load_versions(seen),
+    run => state.is_boilerplate(run),
+  )
 
   id = available[chosen.version]
   (article, text) = (state.article(id), state.text_of(id))
@@ -99,10 +101,6 @@ fn card_for(state: State, subscriber: Str, story: Str) -> Card? {
     }),
     other_versions: available.filter(other => other != id).map(other => describe(state, other)),
   }
-}
-
-fn load(state: State, ids: [Text]) -> List<Version> {
-  ids.map(id => Version { id, paragraphs: state.wording_of(id) })
 }
 
 fn describe(state: State, id: Str) -> OtherVersion {

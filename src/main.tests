@@ -79,6 +79,8 @@ test "editors see the stories, newest first, each with its versions" {
     expect page.text_at("stories.0.id") == other
     rest = editor.get("/stories?from={page.text_at("next")}")
     expect rest.int_at("stories.size") == 1 and rest.text_at("stories.0.versions.1.id") == reprint
+    expect rest.text_at("stories.0.versions.1.kind") == "reprint"
+    expect rest.text_at("stories.0.versions.1.source") == first
   })
 }
 

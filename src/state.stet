@@ -1,6 +1,7 @@
 // The stored data, and the rules that every change to it has to follow.
 import server/saved_state { Tx }
 import server/store
+import ./novelty { Version }
 import ./wording { Paragraph, Run }
 
 pub const editor_role = 1
@@ -120,6 +121,10 @@ pub fn State.text_of(self, article: Str) -> List<Text> {
 
 pub fn State.wording_of(self, article: Str) -> List<Paragraph> {
   (@wordings.get(article) else panic("every article has a wording")).paragraphs
+}
+
+pub fn State.load_versions(self, ids: [Text]) -> List<Version> {
+  ids.map(id => Version { id, paragraphs: @wording_of(id) })
 }
 
 // A stock phrase can be in much of the archive, so only its newest holders are looked at. A real

@@ -99,6 +99,6 @@ fn find_family(state: State, starts: [Text]) -> Family {
   Family { ids: found.keys().sorted(), matches }
 }
 
-pub fn fingerprint(state: State, id: Str) -> Fingerprint {
+fn fingerprint(state: State, id: Str) -> Fingerprint {
   Fingerprint(state.wording_of(id), run => state.is_boilerplate(run))
 }

@@ -1,0 +1,29 @@
+// Tells reprints, excerpts and updates apart.
+import ./cards { fullness }
+import ./matching { Fingerprint, likeness }
+import ./novelty { new_paragraphs, Version }
+import ./wording { Run }
+
+pub type Kind = original | reprint | excerpt | update
+
+// `source` is the earlier version that this one is most like.
+pub data Origin { kind: Kind, source: Text? }
+
+// Takes a story's versions, oldest first.
+pub fn origins(versions: [Version], is_boilerplate: pure fn(Run) -> Bool) -> List<Origin> {
+  prints = versions.map(version => Fingerprint(version.paragraphs, is_boilerplate))
+  List.filled_by(versions.size, at => {
+    closest = prints[..at].find_max_by(earlier => likeness(earlier, prints[at]))
+      else return Origin { kind: :original, source: none }
+
+    source = versions[closest]
+    Origin { kind: kind_of(versions[at], source, is_boilerplate), source: source.id }
+  })
+}
+
+// An update has something new for a reader of its source. A reprint keeps at least two thirds.
+fn kind_of(version: Version, source: Version, is_boilerplate: pure fn(Run) -> Bool) -> Kind {
+  if not new_paragraphs(version, [source], is_boilerplate).is_empty() { return :update }
+  is_most = fullness(version, is_boilerplate) * 3 >= fullness(source, is_boilerplate) * 2
+  if is_most { :reprint } else { :excerpt }
+}
