@@ -15,13 +15,13 @@ pub fn add_routes(edit router: http.Router<Text>) {
   router.write("PUT /reads/:id", mark_read)
 }
 
-type Status = unread | new_paragraphs
+pub type Status = unread | new_paragraphs
 
 // `position` counts from 0 in the whole article.
-data ShownParagraph is Json { position: Int, text: Text }
-data OtherVersion is Json { article: Text, title: Text, headline: Text }
+pub data ShownParagraph is Json { position: Int, text: Text }
+pub data OtherVersion is Json { article: Text, title: Text, headline: Text }
 
-data Card is Json {
+pub data Card is Json {
   story: Text,
   status: Status,
   article: Text,
@@ -32,7 +32,7 @@ data Card is Json {
   other_versions: List<OtherVersion>,
 }
 
-data Feed { cards: List<Card>, next: Text? }
+pub data Feed { cards: List<Card>, next: Text? }
 Feed is Json { writes_null = true }
 
 fn show(caller: SignedIn<Text>, request: Request, wanted: paging.Wanted) -> Feed {
@@ -41,7 +41,7 @@ fn show(caller: SignedIn<Text>, request: Request, wanted: paging.Wanted) -> Feed
 
 // A story takes the place of its newest available version, so it has just one. The cursor is the
 // id of the last such version that was looked at.
-fn page(state: State, subscriber: Str, wanted: paging.Wanted, max_stories: Int) -> Feed {
+pub fn page(state: State, subscriber: Str, wanted: paging.Wanted, max_stories: Int) -> Feed {
   var feed = Feed { cards: [], next: none }, stories = 0, last = ""
   cursor: Text? = if wanted.from.is_empty() { none } else { wanted.from }
   for row in state.articles.all().before(cursor).reversed() {
