@@ -8,8 +8,9 @@ import ./boilerplate
 import ./state { Article, Body, database, Headline, ParagraphText, TitleId }
 import ./stories
 
-// This has room for about 40,000 words.
-const max_article_bytes = 256 * 1024
+// This has room for about 20,000 words. Much more couldn't be compared in the time that one change
+// to the store may take.
+const max_article_bytes = 128 * 1024
 
 pub fn add_routes(edit router: http.Router<Text>) {
   router.read("GET /articles/:id", show)

@@ -6,7 +6,7 @@ import ./stories
 import ./wording { Paragraph, split_sentences, Word }
 
 // Other writers wait for each batch of a recheck, so it stops after about this many words.
-pub const batch_words = 50_000
+pub const batch_words = 20_000
 
 // Text is learned once this many unrelated stories have it, if it's long enough not to be chance.
 const min_lineages = 3
@@ -36,7 +36,7 @@ pub fn recheck(edit state: State, id: Str, now: Moment, max_words: Int = batch_w
     done += 1
   }
 
-  stories.regroup(edit state, affected)
+  stories.rematch(edit state, affected)
   passage.recheck = if done == holders.size and done < max_holders {
     none
   } else {

@@ -264,7 +264,7 @@ test "a recheck that's too long for one request goes on after a crash" {
     editor = open_newsroom()
     (a, b) = (post(editor, "city", preamble + [chess]), post(editor, "city", preamble + [bakery]))
     for letter in ["x", "y"] {
-      _ = post(editor, "coast", [List.filled_by(30_000, at => "{letter}{at}").join(" "), notice])
+      _ = post(editor, "coast", [List.filled_by(12_000, at => "{letter}{at}").join(" "), notice])
     }
 
     expect list_boilerplate(editor, notice).json_at("is_regrouping") == "true"

@@ -69,6 +69,25 @@ pub fn is_match(a: Fingerprint, b: Fingerprint) -> Bool {
     and (shared >= long_passage_runs or a.has_opening_in(b) or b.has_opening_in(a))
 }
 
+// Quickly rules out most articles, which only share a few phrases with this one.
+pub fn Fingerprint.could_match(
+  self,
+  paragraphs: [Paragraph],
+  is_boilerplate: pure fn(Run) -> Bool,
+) -> Bool {
+  most_shared = paragraphs.sum(paragraph => paragraph.runs().count(run => @runs.has(run)))
+  if most_shared < min_shared_runs { return false }
+  if most_shared * 2 >= @runs.size { return true }
+
+  var theirs = Set<Run>()
+  for paragraph in paragraphs {
+    theirs.extend(own_runs(paragraph.runs(), is_boilerplate))
+    if theirs.size > most_shared * 2 { return false }
+  }
+
+  true
+}
+
 fn count_shared(a: Fingerprint, b: Fingerprint) -> Int { a.runs.count(run => b.runs.has(run)) }
 
 // A third is enough, since changing one word spoils five runs.

@@ -8,6 +8,12 @@ fn fingerprint(texts: [Text], boilerplate: [Text] = []) -> Fingerprint {
 fn matches(a: [Text], b: [Text], boilerplate: [Text] = []) -> Bool {
   (first, second) = (fingerprint(a, boilerplate), fingerprint(b, boilerplate))
   expect is_match(first, second) == is_match(second, first)
+  if is_match(first, second) {
+    known = Set.of(boilerplate.flat_map(text => Paragraph(text).runs()))
+    expect first.could_match(b.map(text => Paragraph(text)), run => known.has(run))
+    expect second.could_match(a.map(text => Paragraph(text)), run => known.has(run))
+  }
+
   is_match(first, second)
 }
 

@@ -137,7 +137,7 @@ fn check_stories(state: State, edit model: Model) {
 
   // Regrouping only what each step touches gives the same stories as regrouping everything.
   var afresh = copy state
-  stories.regroup(edit afresh, state.articles.all().keys())
+  stories.rematch(edit afresh, state.articles.all().keys())
   expect layout(afresh) == layout(state)
 }
 

@@ -50,6 +50,17 @@ pub PlacementIndexes is store.Indexes<Text, Placement> {
   }
 }
 
+// Two articles whose text matches. Like rulings, these are kept under a pair of ids.
+pub data Match { likeness: Int }
+pub data MatchIndexes { article: store.Index<Text> }
+
+pub MatchIndexes is store.Indexes<(Text, Text), Match> {
+  fn add_keys(edit self, pair: (Text, Text), _match: Match) {
+    @article.add(pair.0)
+    @article.add(pair.1)
+  }
+}
+
 // An editor's decision about two articles. `id` sorts in the order that rulings were made.
 pub data Ruling { id: Text, editor: Text, made_at: Moment }
 
@@ -98,6 +109,7 @@ pub type State {
   pub wordings: store.Table<Text, Wording, store.InMemory, WordingIndexes> = store.Table(),
   pub placements: store.Table<Text, Placement, store.InMemory, PlacementIndexes> = store.Table(),
 
+  pub matches: store.Table<(Text, Text), Match, store.InMemory, MatchIndexes> = store.Table(),
   pub separations: Rulings = store.Table(),
   pub joins: Rulings = store.Table(),
   pub passages: store.Table<Text, Passage, store.InMemory, PassageIndexes> = store.Table(),
@@ -129,7 +141,7 @@ pub fn State.load_versions(self, ids: [Text]) -> List<Version> {
 
 // A stock phrase can be in much of the archive, so only its newest holders are looked at. A real
 // match shares many anchors, and is found by the rarer ones.
-pub const max_holders = 100
+pub const max_holders = 25
 
 // Returns the articles that have any of these anchors, and are older than `before` if it's given.
 pub fn State.holders(self, anchors: [Run], before: Text? = none) -> Set<Text> {
@@ -164,6 +176,10 @@ pub fn State.versions_of(self, story: Str) -> List<Text> {
   @placements.all_with_key(it => it.story, story).keys()
 }
 
+pub fn State.matches_of(self, article: Str) -> List<((Text, Text), Match)> {
+  @matches.all_with_key(it => it.article, article).to_list()
+}
+
 pub fn State.separations_of(self, article: Str) -> List<(Text, Text)> {
   @separations.all_with_key(it => it.article, article).keys()
 }
@@ -196,6 +212,7 @@ pub State is saved_state.Stored {
       bodies,
       wordings,
       placements,
+      matches,
       separations,
       joins,
       passages,
@@ -211,6 +228,7 @@ pub State is saved_state.Stored {
       and bodies.all_changes(before.bodies, (_, _, _) => is_editor)
       and wordings.all_changes(before.wordings, (_, _, _) => is_editor)
       and placements.all_changes(before.placements, (_, _, _) => is_editor or is_rechecking)
+      and matches.all_changes(before.matches, (_, _, _) => is_editor or is_rechecking)
       and passages.all_changes(before.passages, (_, was, now) => {
         is_editor or (was?.text == now?.text and was?.status == now?.status)
       })

@@ -1,7 +1,7 @@
 // Keeps each stored article in the right story.
 import ./grouping { Pair }
 import ./matching { Fingerprint }
-import ./state { Article, Body, Placement, Ruling, State, Wording }
+import ./state { Article, Body, Match, Placement, Ruling, State, Wording }
 import ./wording { Paragraph }
 
 pub fn add_article(edit state: State, id: Str, take article: Article, take body: Body) {
@@ -9,7 +9,42 @@ pub fn add_article(edit state: State, id: Str, take article: Article, take body:
   state.articles.insert(id, article)
   state.bodies.insert(id, body)
   state.placements.insert(id, Placement { story: id, lineage: id })
-  regroup(edit state, [id])
+  rematch(edit state, [id])
+}
+
+// Compares these articles with the archive, and regroups them by what they match now.
+pub fn rematch(edit state: State, ids: [Text]) {
+  for id in ids {
+    found = find_matches(state, id)
+    for (pair, _) in state.matches_of(id) { state.matches.remove(pair) }
+    for other, likeness in found { state.matches.put(by_age(id, other), Match { likeness }) }
+  }
+
+  regroup(edit state, ids)
+}
+
+// Returns each article that matches this one, and their likeness.
+fn find_matches(state: State, id: Str) -> Map<Text, Int> {
+  paragraphs = state.wording_of(id)
+  print = Fingerprint(paragraphs, run => state.is_boilerplate(run))
+  anchors = paragraphs.flat_map(paragraph => paragraph.anchors())
+  var candidates = state.holders(anchors.filter(run => print.runs.has(run)))
+  for ((a, b), _) in state.matches_of(id) { candidates.extend([a, b]) }
+  candidates.swap_remove(id)
+
+  var found = Map<Text, Int>()
+  for other in candidates {
+    theirs = state.wording_of(other)
+    if not print.could_match(theirs, run => state.is_boilerplate(run)) { continue }
+
+    // A run in `print` is known not to be boilerplate, which saves most of the lookups.
+    their_print = Fingerprint(theirs, run => not print.runs.has(run) and state.is_boilerplate(run))
+    if matching.is_match(print, their_print) {
+      found[other] = matching.likeness(print, their_print)
+    }
+  }
+
+  found
 }
 
 // The two needn't be in one story yet. Each other version goes with the one that it's most like.
@@ -35,17 +70,20 @@ fn by_age(a: Str, b: Str) -> (Text, Text) {
   if a < b { (a, b) } else { (b, a) }
 }
 
-// Works out afresh the stories of these articles and of all that they're connected to. Matches
-// aren't saved, so none can outlast the reason for it.
-pub fn regroup(edit state: State, starts: [Text]) {
-  Family { ids, matches } = find_family(state, starts)
+// Works out afresh the stories of these articles and of all that they're connected to.
+fn regroup(edit state: State, starts: [Text]) {
+  ids = find_family(state, starts)
   positions = Map.of_pairs(List.filled_by(ids.size, at => (ids[at], Size(at))))
 
   // Joins come first, in the order that they were made. Of equal matches, the older articles' win.
   joins = ids.flat_map(id => state.joins_of(id)).sorted_by(((_, ruling)) => ruling.id[..])
-  best_first = matches.sorted_by(found => (-found.likeness, found.older[..], found.newer[..]))
-  links = joins.map((((a, b), _)) => Pair { a: positions[a], b: positions[b] })
-    + best_first.map(found => Pair { a: positions[found.older], b: positions[found.newer] })
+  matches = ids
+    .flat_map(id => state.matches_of(id).filter((((older, _), _)) => older == id))
+    .sorted_by(((_, found)) => -found.likeness)
+  links = (joins.map(((pair, _)) => pair) + matches.map(((pair, _)) => pair)).map(((a, b)) => Pair {
+    a: positions[a],
+    b: positions[b],
+  })
 
   // Nothing can bring in an article from outside the family, so its separations don't matter.
   separated = ids
@@ -68,37 +106,15 @@ fn place(edit state: State, id: Str, story: Str) {
   }
 }
 
-data Match { older: Text, newer: Text, likeness: Int }
-
-// Articles, oldest first, and every article that matches, is joined to or shares a story with one.
-data Family { ids: List<Text>, matches: List<Match> }
-
-fn find_family(state: State, starts: [Text]) -> Family {
-  var found = Set.of(starts), matches = List<Match>(), done = 0
-  var prints = Map<Text, Fingerprint>(), compared = Set<(Text, Text)>()
+// Returns these articles' stories, and all that matches or joins lead to from there, oldest first.
+fn find_family(state: State, starts: [Text]) -> List<Text> {
+  var found = Set.of(starts.flat_map(id => state.versions_of(state.story_of(id)))), done = 0
   while done < found.size {
     id = copy found.key_at(done)
     done += 1
-    found.extend(state.versions_of(state.story_of(id)))
+    for ((a, b), _) in state.matches_of(id) { found.extend([a, b]) }
     for ((a, b), _) in state.joins_of(id) { found.extend([a, b]) }
-
-    _ = prints.get_or_insert_by(id, () => fingerprint(state, id))
-    anchors = state.wording_of(id).flat_map(paragraph => paragraph.anchors())
-    for other in state.holders(anchors.filter(run => prints[id].runs.has(run))) {
-      (older, newer) = by_age(id, other)
-      if other == id or not compared.add((older, newer)) { continue }
-
-      _ = prints.get_or_insert_by(other, () => fingerprint(state, other))
-      if matching.is_match(prints[id], prints[other]) {
-        matches.push(Match { older, newer, likeness: matching.likeness(prints[id], prints[other]) })
-        found.add(other)
-      }
-    }
   }
 
-  Family { ids: found.keys().sorted(), matches }
-}
-
-fn fingerprint(state: State, id: Str) -> Fingerprint {
-  Fingerprint(state.wording_of(id), run => state.is_boilerplate(run))
+  found.keys().sorted()
 }

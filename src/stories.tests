@@ -1,5 +1,6 @@
 import ./archives { archive, layout, post }
 import ./samples { bees, harbor, harbor_news }
+import ./state { max_holders }
 
 test "versions of a story are grouped under the first" {
   expect layout(archive([harbor, bees, [harbor[1]], harbor + [harbor_news], bees])) == "abaab"
@@ -67,4 +68,12 @@ test "a lineage merges with its story, and doesn't split with it" {
   separate(edit state, "b", "c", ruling("1"))
   expect join(edit state, "a", "c", ruling("2"))
   expect layout(state) == "abad" and state.relatives_of("b") == ["a", "b", "c"]
+}
+
+test "an old excerpt keeps its match, however many versions come after it" {
+  var state = archive([harbor, [harbor[4]]])
+  for _ in 0..max_holders + 5 { post(edit state, harbor) }
+  before = state.matches_of("b")
+  rematch(edit state, ["a"])
+  expect state.matches_of("b") == before and state.versions_of("a").size == state.articles.size()
 }
