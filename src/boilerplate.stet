@@ -23,10 +23,10 @@ pub fn save(edit state: State, text: ParagraphText, status: PassageStatus, now: 
 pub fn recheck(edit state: State, id: Str, now: Moment, max_words: Int = batch_words) {
   var passage = state.passages.get(id) else panic("passages are never removed")
   progress = passage.recheck else return
-  paragraph = Paragraph(passage.text)
-  runs = Set.of(paragraph.runs())
+  runs = Set.of(Paragraph(passage.text).runs())
 
-  holders = state.holders(paragraph.anchors(), progress.before).keys().sorted().reversed()
+  // An article may break the passage into other paragraphs, so any of its runs may be an anchor.
+  holders = state.holders(runs.keys(), progress.before).keys().sorted().reversed()
   var affected = List<Text>(), words = 0, done = 0
   for holder in holders.first_items(max_holders) {
     if words >= max_words { break }

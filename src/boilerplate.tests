@@ -75,3 +75,12 @@ test "a short sentence isn't learned, and nor is a dismissed passage" {
   _ = save(edit state, notice, :dismissed, now)
   expect post_and_learn(edit state, [comet, "He died on Tuesday.", notice]).is_empty()
 }
+
+test "a passage that's listed whole is found where it's printed as short lines" (seed: u8) {
+  lines = List.filled_by(3, line => List.filled_by(8, at => "w{seed}x{line}x{at}").join(" "))
+  var state = archive([lines + [chess], lines + [bakery]])
+  expect layout(state) == "aa"
+  _ = save(edit state, ParagraphText(lines.join("\n")), :listed, now)
+  _ = finish_rechecks(edit state)
+  expect layout(state) == "ab"
+}
