@@ -3,6 +3,12 @@
 ## Open questions
 - **Who decides which titles a subscriber takes?** The brief has no billing, so anyone may join and
   take any title. If titles are paid for, the routes under /subscriptions have to move to staff.
+- **How is boilerplate known?** The brief doesn't say. Editors list it, and the server learns it.
+  Until then, a shared footer or a one-paragraph introduction still makes no match. But an unknown
+  passage that's half of the shorter article does, if it's that article's first two paragraphs, all
+  of it, or over 200 words, since that's just what an excerpt looks like. Listing it undoes the match.
+- **Can an article be taken down?** The brief doesn't ask for that, so it can't. A correction is
+  posted as a new version.
 - **Can a separation be undone?** The brief says "never grouped again", so it can't, even by the
   editor who made it.
 - **Does an editor belong to one title?** Stories cross titles, so here every editor works on all
@@ -16,3 +22,41 @@
 4. My feed has one card for each story, from the fullest version among the titles that I take.
 5. I'm never shown an article from a title that I don't take.
 6. Only editors change what's published, and only I change what I take and what I've read.
+
+## Other rules
+Matching
+- A run is five words in a row within a paragraph, or the whole of a shorter paragraph. Headlines,
+  case and punctuation don't count. Symbols such as £ do, and each character of a script that has no
+  spaces is a word.
+- Two articles match if they share at least 8 runs (12 words), and half of the shorter one's runs.
+  If they share under 200, those have to cover the start of the first two paragraphs of one of them.
+  So two short pieces that each have an opening of their own need an editor's join.
+- Where many articles share a phrase, it leads only to the newest 25 of them.
+- A version is labeled against the earlier one that it's most like. It's an update if it has a new
+  paragraph, and otherwise a reprint if it keeps two thirds of the words, or else an excerpt.
+- A story's id is its oldest article's, so it can change. `GET /stories/:id` takes any of its articles.
+
+Overruling
+- A separation outranks a join, an earlier join outranks a later one, and a join outranks a match.
+  A join that's outranked when it's made gets 409.
+- After a separation, each other version goes with the one that it's most like, or the older in a tie.
+- Articles can be separated before they've been grouped.
+
+Boilerplate
+- Sentences in a row, of 8 words or more in all, are learned once they're in three stories that have
+  never been grouped together. A dismissed passage isn't learned again, but can be listed.
+- Listing, learning or dismissing a passage regroups the articles that have it. That goes on in the
+  background while the passage's `is_regrouping` is true.
+- Boilerplate is shown in an unread card. It doesn't make a version fuller or a paragraph new.
+
+The feed
+- Stories are in the order of their newest available version, newest first.
+- The fullest version has the most words, and the later one wins a tie. A story that's been read
+  uses the fullest version that has something new, and returns again if another has more.
+- A paragraph is new if one of its sentences can't be made by cutting words from a paragraph that was
+  read. Cutting a "not", "no" or "never" makes it new, and so does a cut from the middle of a sentence
+  that leaves under five words.
+- An older version can bring a story back, but not with a sentence that was reworded in a later
+  version that the subscriber has read.
+- Reading a card marks its whole article. What was read stays seen if the subscriber drops its title,
+  or an editor moves it to another story. A story with no version read is shown whole.
