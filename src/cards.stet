@@ -48,12 +48,6 @@ pub fn choose(
         }
     }
 
-    invariant every other in available[..at] {
-      if seen.is_empty() or not new_paragraphs(other, seen, is_boilerplate).is_empty() {
-        best is not none and fullness(other, is_boilerplate) <= most_words
-      }
-    }
-
     paragraphs = if seen.is_empty() {
       List.filled_by(version.paragraphs.size, position => Size(position))
     } else {

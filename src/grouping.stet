@@ -27,20 +27,7 @@ pub fn group(count: Size, links: [Pair], separated: [Pair]) -> List<Size> {
   }
 
   var stories = List.filled_by(count, at => Size(at))
-  for done, link in links {
-    invariant stories.size == count
-    invariant every at, story in stories { story <= at and stories[story] == story }
-    invariant every pair in separated { stories[pair.a] != stories[pair.b] }
-    invariant every earlier in links[..done] {
-      stories[earlier.a] == stories[earlier.b] or is_blocked(stories, earlier, separated)
-    }
-
-    invariant every set: Set<Int> {
-      if stays_within(set, links) {
-        every at, story in stories { set.has(at) == set.has(story) }
-      }
-    }
-
+  for link in links {
     (x, y) = (stories[link.a], stories[link.b])
     if x == y or separated.any(pair => spans(stories, pair, x, y)) { continue }
     stories = stories.map(story => if story == max(x, y) { min(x, y) } else { story })

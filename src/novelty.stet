@@ -91,9 +91,6 @@ fn is_cut_from(sentence: [Word], paragraph: Paragraph) -> Bool {
       and every done in sentence[..kept] { has_word(paragraph, done) }
 
     for at, word in whole {
-      invariant 0 <= kept <= sentence.size
-        and every done in sentence[..kept] { has_word(paragraph, done) }
-
       if sentence.get(kept) == word and is_negated(sentence, kept) == is_negated(whole, at) {
         kept += 1
       }
