@@ -5,7 +5,8 @@ import ./state { max_holders, ParagraphText, Passage, PassageStatus, Recheck, St
 import ./stories
 import ./wording { Paragraph, split_sentences, Word }
 
-// Other writers wait for each batch of a recheck, so it stops after about this many words.
+// Other writers wait for each batch of a recheck, so it stops once it has about this many words to
+// compare. An article counts again for each of its matches.
 pub const batch_words = 20_000
 
 // Text is learned once this many unrelated stories have it, if it's long enough not to be chance.
@@ -31,7 +32,11 @@ pub fn recheck(edit state: State, id: Str, now: Moment, max_words: Int = batch_w
   for holder in holders.first_items(max_holders) {
     if words >= max_words { break }
     held = state.wording_of(holder).flat_map(each => each.runs())
-    if held.count(run => runs.has(run)) >= min(runs.size, min_shared_runs) { affected.push(holder) }
+    if held.count(run => runs.has(run)) >= min(runs.size, min_shared_runs) {
+      affected.push(holder)
+      words += held.size * state.matches_of(holder).size
+    }
+
     words += held.size
     done += 1
   }

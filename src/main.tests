@@ -293,6 +293,21 @@ test "a footer is learned from three stories, and then doesn't bring one back" {
   })
 }
 
+test "boilerplate can be changed in a story with a great many versions" {
+  set_time_limit(120s)
+  with_server(() => {
+    editor = open_newsroom()
+    for _ in 0..135 { _ = post(editor, "coast", harbor) }
+    for text in harbor[..3] {
+      id = list_boilerplate(editor, text).text_at("id")
+      expect becomes_true(1m, () => not editor.get("/boilerplate").contains(`"is_regrouping":true`))
+      expect editor.delete("/boilerplate/{id}").status() == 200
+    }
+
+    expect editor.get("/stories").int_at("stories.0.versions.size") == 135
+  })
+}
+
 test "an old session needs the password to delete the account" {
   with_server(() => {
     ann = sign_up("ann")

@@ -89,7 +89,7 @@ fn take_step(edit state: State, edit model: Model, step: Step, time: Int) {
         if step is :list(_) { :listed } else { :dismissed },
         now,
       )
-      boilerplate.recheck(edit state, id, now)
+      while state.passages.get(id)?.recheck is not none { boilerplate.recheck(edit state, id, now) }
       if step is :list(_) {
         model.boilerplate.add(paragraph)
       } else {

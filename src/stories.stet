@@ -16,7 +16,10 @@ pub fn add_article(edit state: State, id: Str, take article: Article, take body:
 pub fn rematch(edit state: State, ids: [Text]) {
   for id in ids {
     found = find_matches(state, id)
-    for (pair, _) in state.matches_of(id) { state.matches.remove(pair) }
+    for ((a, b), _) in state.matches_of(id) {
+      if not found.has(a) and not found.has(b) { state.matches.remove((a, b)) }
+    }
+
     for other, likeness in found { state.matches.put(by_age(id, other), Match { likeness }) }
   }
 
