@@ -4,10 +4,12 @@ import tasks
 import server/access_test { Customer }
 import server/request_search
 import server/scenarios { anonymous, becomes_true, day, kill, start, wait }
-import ./samples { bakery, bees, chess, comet, harbor, harbor_news, notice, preamble }
+import ./samples {
+  bakery, bees, chess, comet, disclaimer, harbor, harbor_news, notice, preamble, quay,
+}
 import ./scenes {
   add_title, admin_settings, are_grouped, rule_on, article_json, log_in, open_newsroom, post,
-  sign_up, subscriber, list_boilerplate, feed_of, mark_read,
+  sign_up, subscriber, list_boilerplate, feed_of, mark_read, boilerplate_of, stories_of,
 }
 
 with scenarios
@@ -290,6 +292,79 @@ test "a footer is learned from three stories, and then doesn't bring one back" {
     mark_read(ann, post(editor, "coast", harbor))
     _ = post(editor, "hill", harbor + [notice])
     expect feed_of(ann).is_empty()
+  })
+}
+
+test "an article gets one card, though each title gives it a byline of its own" {
+  with_server(() => {
+    (editor, ann) = (open_newsroom(), subscriber("ann", ["coast", "hill", "city"]))
+    fullest = ["By our harbour reporter"] + quay
+    a = post(editor, "coast", fullest)
+    b = post(editor, "hill", ["From our correspondent"] + quay)
+    c = post(editor, "city", ["Staff report"] + quay)
+    expect stories_of(editor) == [[a, b, c]] and boilerplate_of(editor).is_empty()
+    expect feed_of(ann) == [(a, fullest)]
+
+    (d, e) = (post(editor, "coast", quay), post(editor, "hill", quay))
+    expect stories_of(editor) == [[a, b, c, d, e]] and boilerplate_of(editor).is_empty()
+    expect feed_of(ann) == [(a, fullest)]
+  })
+}
+
+test "a trimmed reprint is found under a different number of top lines" {
+  with_server(() => {
+    editor = open_newsroom()
+    a = post(editor, "coast", ["Weather", "By our harbour reporter"] + quay)
+    b = post(editor, "hill", ["From our correspondent", quay[0], quay[1], quay[3]])
+    expect stories_of(editor) == [[a, b]]
+  })
+}
+
+test "a top line has at most twelve words" {
+  (extra, stories) = each(("", 1), (" today", 2))
+  with_server(() => {
+    editor = open_newsroom()
+    ours = "By our harbour reporter with extra reporting from the county news desk{extra}"
+    theirs = "From our own correspondent on the quay with pictures by the crew{extra}"
+    _ = post(editor, "coast", [ours] + quay)
+    _ = post(editor, "hill", [theirs] + quay)
+    expect stories_of(editor).size == stories
+  })
+}
+
+test "briefs with bylines don't match on a footer, which is then learned" {
+  with_server(() => {
+    editor = open_newsroom()
+    colonies = "Beekeepers lost a third of their colonies last winter."
+    champion = "A schoolgirl has won the county chess championship."
+    a = post(editor, "coast", ["By our harbour reporter", colonies, disclaimer])
+    b = post(editor, "hill", ["Staff report", champion, disclaimer])
+    expect stories_of(editor) == [[a], [b]]
+
+    c = post(editor, "city", ["A comet will be visible for most of February.", disclaimer])
+    expect stories_of(editor) == [[a], [b], [c]] and boilerplate_of(editor) == [disclaimer]
+    expect editor.get("/boilerplate").text_at("passages.0.status") == "learned"
+  })
+}
+
+test "listed boilerplate makes no match when it's all that there is under the top lines" {
+  with_server(() => {
+    editor = open_newsroom()
+    _ = list_boilerplate(editor, disclaimer)
+    a = post(editor, "coast", ["By our harbour reporter", disclaimer])
+    b = post(editor, "hill", ["Staff report", disclaimer])
+    expect stories_of(editor) == [[a], [b]]
+  })
+}
+
+test "a separation holds between versions that differ only in their bylines" {
+  with_server(() => {
+    editor = open_newsroom()
+    a = post(editor, "coast", ["By our harbour reporter"] + quay)
+    b = post(editor, "hill", ["From our correspondent"] + quay)
+    _ = rule_on(editor, "/separations", a, b)
+    c = post(editor, "city", ["Staff report"] + quay)
+    expect stories_of(editor) == [[a, c], [b]]
   })
 }
 

@@ -31,3 +31,13 @@ pub const preamble: List<Text> = [
   notice,
   "Each week this column picks one small piece of news from the readers' letters.",
 ]
+
+// A short article, of 93 words.
+pub const quay: List<Text> = [
+  "The old harbour wall gave way on Tuesday night after three days of easterly gales, flooding eleven homes and the lifeboat station.",
+  "Nobody was hurt, but the council said that the repairs would cost two million pounds and could take until the autumn of next year.",
+  "Fishing boats will land their catch further down the coast until a temporary berth is ready, which adds about two hours to each trip.",
+  "The harbour board will meet on Friday to decide whether the rest of the quay should be closed to walkers and parked cars.",
+]
+
+pub const disclaimer = "This column is for general information only and does not amount to financial advice. The value of investments can fall as well as rise and you may get back less than you put in."

@@ -1,6 +1,6 @@
 // Steps for the tests that run the real server on a simulated network, disk and clock.
 import json
-import server/scenarios { Reply, TestClient, anonymous, as_user }
+import server/scenarios { Reply, TestClient, anonymous, as_user, becomes_true }
 
 pub const admin_settings: List<Text> = ["ADMIN_NAME=chief", "ADMIN_PASSWORD=chief password"]
 
@@ -70,4 +70,21 @@ pub fn feed_of(reader: TestClient) -> List<(Text, List<Text>)> {
 
 pub fn list_boilerplate(editor: TestClient, text: Str) -> Reply {
   editor.post("/boilerplate", json.object().put("text", text).finish())
+}
+
+// Waits for any regrouping to end, and returns the text of each passage.
+pub fn boilerplate_of(editor: TestClient) -> List<Text> {
+  expect becomes_true(1m, () => not editor.get("/boilerplate").contains(`"is_regrouping":true`))
+  listed = json.parse(editor.get("/boilerplate").body)
+  listed.at("passages").items().map(passage => passage.at("text").text())
+}
+
+// Waits for any regrouping to end, and returns each story's articles. Both are oldest first.
+pub fn stories_of(editor: TestClient) -> List<List<Text>> {
+  _ = boilerplate_of(editor)
+  json.parse(editor.get("/stories").body)
+    .at("stories")
+    .items()
+    .map(story => story.at("versions").items().map(version => version.at("id").text()))
+    .reversed()
 }
