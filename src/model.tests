@@ -8,11 +8,14 @@ import ./state { ParagraphText, Ruling, State }
 import ./stories
 
 type Number = Int where 0 <= it < 6
+
+// These paragraphs are short, so they're top lines. The others are too long to be.
+type Byline = Int where 6 <= it < 9
 type Magazine = coast | hill
 
 // A Number that stands for an article is taken modulo how many there are.
 type Step =
-  | post(Magazine, Number, Number?, Number?)
+  | post(Magazine, Byline?, Number, Number?, Number?)
   | separate(Number, Number)
   | join(Number, Number)
   | list(Number)
@@ -23,13 +26,17 @@ type Step =
 // The model is far too slow for a long one.
 type History = List<Step> where it.size <= 24
 
-fn word_count(paragraph: Number) -> Int { 14 + paragraph }
+fn is_byline(paragraph: Int) -> Bool { Byline.of(paragraph) is not none }
 
-fn text_of(paragraph: Number) -> Text {
+fn word_count(paragraph: Int) -> Int {
+  if is_byline(paragraph) { (paragraph - 5) * 4 } else { 14 + paragraph }
+}
+
+fn text_of(paragraph: Int) -> Text {
   List.filled_by(word_count(paragraph), at => "p{paragraph}w{at}").join(" ")
 }
 
-data Piece { magazine: Magazine, paragraphs: List<Number> }
+data Piece { magazine: Magazine, paragraphs: List<Int> }
 
 data Model {
   articles: List<Piece> = [],
@@ -43,7 +50,7 @@ data Model {
 
 fn Model.all(self) -> List<Int> { List.filled_by(@articles.size, at => Int(at)) }
 
-fn Model.own(self, article: Int) -> List<Number> {
+fn Model.own(self, article: Int) -> List<Int> {
   @articles[article].paragraphs.filter(paragraph => not @boilerplate.has(paragraph))
 }
 
@@ -63,8 +70,9 @@ fn take_step(edit state: State, edit model: Model, step: Step, time: Int) {
   (count, now) = (model.articles.size, Moment.epoch())
   ruling = Ruling { id: time.zero_pad(6), editor: "eve", made_at: now }
   match step {
-    :post(magazine, first, second, third) => {
-      paragraphs = Set.of([some(first), second, third].filter_map(number => number)).keys()
+    :post(magazine, byline, first, second, third) => {
+      drawn: [Int?; 4] = [byline, first, second, third]
+      paragraphs = Set.of(drawn.filter_map(number => number)).keys()
       post(edit state, paragraphs.map(paragraph => text_of(paragraph)), magazine.name)
       model.articles.push(Piece { magazine, paragraphs })
     }
@@ -121,8 +129,9 @@ fn check_stories(state: State, edit model: Model) {
       model.joined.has((x, y)) or model.own(x).any(paragraph => model.own(y).has(paragraph))
     })
 
+    rest = model.own(a).filter(paragraph => not is_byline(paragraph))
     for b in model.all() {
-      is_cut_of_b = not model.own(a).is_empty() and model.own(a).all(part => model.own(b).has(part))
+      is_cut_of_b = not rest.is_empty() and rest.all(part => model.own(b).has(part))
       if are_grouped(state, a, b) {
         expect related.has(b)
         model.ever_grouped.push_unique((a, b))
@@ -189,7 +198,7 @@ test "stories and feeds agree with the model" (first: [(Number, Number); 3], ste
   set_time_limit(120s)
   var state = State {}, model = Model {}
   state.subscriptions.put(("ann", "coast"), Moment.epoch())
-  for time, step in first.map(((a, b)) => Step.post(:coast, a, b, none)) + steps {
+  for time, step in first.map(((a, b)) => Step.post(:coast, none, a, b, none)) + steps {
     take_step(edit state, edit model, step, time)
     check_stories(state, edit model)
     expect actual_feed(state) == expected_feed(state, model)

@@ -1,6 +1,7 @@
 import ./archives { archive, layout, post }
+import ./boilerplate
 import ./samples { bees, harbor, harbor_news }
-import ./state { max_holders }
+import ./state { max_holders, ParagraphText }
 
 test "versions of a story are grouped under the first" {
   expect layout(archive([harbor, bees, [harbor[1]], harbor + [harbor_news], bees])) == "abaab"
@@ -76,4 +77,50 @@ test "an old excerpt keeps its match, however many versions come after it" {
   before = state.matches_of("b")
   rematch(edit state, ["a"])
   expect state.matches_of("b") == before and state.versions_of("a").size == state.articles.size()
+}
+
+// Lines with the same author begin with the same words.
+type Choice = Int where 0 <= it < 5
+type LineLength = Int where 0 <= it <= 12
+data TopLine { author: Choice, length: LineLength, ending: Choice }
+type TopLines = List<TopLine> where it.size <= 3
+
+fn TopLine.text(self) -> Text {
+  endings: [Str; 5] = ["", ":", " (pictured)", "”", ". Staff"]
+  words = List.filled_by(@length, at => "by{@author}x{at}")
+  if @length < 2 { return "* {words.join("")} *" }
+
+  // An ending may have a word of its own, which takes the last one's place.
+  ending = endings[@ending]
+  words[..words.size - Paragraph(ending).words().size].join(" ") + ending
+}
+
+// Paragraphs of `harbor`, some of which may be boilerplate.
+type Rest = List<Choice> where 1 <= it.size <= 4
+
+fn are_grouped(a: List<Text>, b: List<Text>, listed: Choice?) -> Bool {
+  var state = State {}
+  if listed is some(at) {
+    _ = boilerplate.save(edit state, ParagraphText(harbor[at]), :listed, Moment.epoch())
+  }
+
+  post(edit state, a)
+  post(edit state, b)
+  layout(state) == "aa"
+}
+
+// A full stop changes no word, but makes a top line count as any other paragraph does.
+test "articles are grouped just if they match with their top lines or without" (
+  tops: [TopLines; 2],
+  rests: [Rest; 2],
+  listed: Choice?,
+) {
+  lines = tops.map(top => top.map(line => line.text()))
+  sentences = lines.map(top => top.map(line => "{line}."))
+  (ours, theirs) = (rests[0].map(at => harbor[at]), rests[1].map(at => harbor[at]))
+  for rest in [ours, theirs] {
+    expected = are_grouped(ours, rest, listed)
+      or are_grouped(sentences[0] + ours, sentences[1] + rest, listed)
+    expect are_grouped(lines[0] + ours, lines[1] + rest, listed) == expected
+  }
 }
