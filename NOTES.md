@@ -1,36 +1,36 @@
 # Notes
 
 ## Open questions
-- **Who decides which titles a subscriber takes?** The brief has no billing, so anyone may join and
-  take any title. If titles are paid for, the routes under /subscriptions have to move to staff.
-- **How is boilerplate known?** The brief doesn't say. Editors list it, and the server learns it.
-  Until then, a shared footer or a one-paragraph introduction still makes no match. But an unknown
-  passage that's half of the shorter article does, if it's that article's first two paragraphs, all
-  of it, or over 200 words, since that's just what an excerpt looks like. Listing it undoes the match.
-- **Can an article be taken down?** The brief doesn't ask for that, so it can't. A correction is
-  posted as a new version.
-- **Can a separation be undone?** The brief says "never grouped again", so it can't, even by the
-  editor who made it.
-- **Does an editor belong to one title?** Stories cross titles, so here every editor works on all
-  of them. One server holds one publisher.
+None.
 
 ## Rules that must always hold
 1. Two articles that an editor has separated are never grouped again, even through a third.
-2. Shared boilerplate alone never makes a match.
+2. Shared boilerplate alone never makes a match, with top lines or without.
 3. A story that I've read comes back only when a version that I can get has paragraphs that I
    haven't seen, and then it shows only those.
 4. My feed has one card for each story, from the fullest version among the titles that I take.
 5. I'm never shown an article from a title that I don't take.
 6. Only editors change what's published, and only I change what I take and what I've read.
+7. A reprint that differs only in its top lines is in the same story as its original, if the rest
+   would match and no separation forbids it.
 
 ## Other rules
+Access
+- Anyone may join and take any title. Every editor works on all titles.
+- An article can't be taken down. A correction is posted as a new version.
+
 Matching
 - A run is five words in a row within a paragraph, or the whole of a shorter paragraph. Headlines,
   case and punctuation don't count. Symbols such as £ do, and each character of a script that has no
   spaces is a word.
 - Two articles match if they share at least 8 runs (12 words), and half of the shorter one's runs.
   If they share under 200, those have to cover the start of the first two paragraphs of one of them.
-  So two short pieces that each have an opening of their own need an editor's join.
+- They also match if they would with the top lines left out of both. A paragraph is a top line if it
+  has 12 words or fewer, doesn't end as a sentence does, is among the first three, isn't the last,
+  and has only top lines above it. Top lines are shown, and count for fullness, for what's new and
+  for how alike two versions are.
+- A sentence ends in a full stop, question mark or exclamation mark of any script, or an ellipsis,
+  before any closing quotes, brackets or spaces. A hyphen parts two words.
 - Where many articles share a phrase, it leads only to the newest 25 of them.
 - A version is labeled against the earlier one that it's most like. It's an update if it has a new
   paragraph, and otherwise a reprint if it keeps two thirds of the words, or else an excerpt.
@@ -40,9 +40,10 @@ Overruling
 - A separation outranks a join, an earlier join outranks a later one, and a join outranks a match.
   A join that's outranked when it's made gets 409.
 - After a separation, each other version goes with the one that it's most like, or the older in a tie.
-- Articles can be separated before they've been grouped.
+- Articles can be separated before they've been grouped. Nobody can undo a separation.
 
 Boilerplate
+- Boilerplate is what editors have listed and what the server has learned.
 - Sentences in a row, of 8 words or more in all, are learned once they're in three stories that have
   never been grouped together. A dismissed passage isn't learned again, but can be listed.
 - Listing, learning or dismissing a passage regroups the articles that have it. That goes on in the

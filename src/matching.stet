@@ -8,7 +8,7 @@ pub const min_shared_runs = 8
 const long_passage_runs = 200
 
 // An article's opening goes as far as its second full paragraph, since the first may be a standing
-// introduction. A byline doesn't count as a full one. Only the start of each is compared.
+// introduction. A short line doesn't count as a full one. Only the start of each is compared.
 const opening_paragraphs = 2
 const min_paragraph_runs = 4
 const opening_runs = 16
@@ -58,7 +58,7 @@ pub fn likeness(a: Fingerprint, b: Fingerprint) -> Int {
 // At least half of the shorter article has to be in the longer one. A footer that isn't yet known
 // as boilerplate can be over half of a brief, so a short overlap also has to include the opening of
 // one of them.
-pub fn is_match(a: Fingerprint, b: Fingerprint) -> Bool {
+fn is_match(a: Fingerprint, b: Fingerprint) -> Bool {
   claim if result {
     any run in a.runs { b.runs.has(run) }
   }
@@ -69,25 +69,6 @@ pub fn is_match(a: Fingerprint, b: Fingerprint) -> Bool {
     and (shared >= long_passage_runs or a.has_opening_in(b) or b.has_opening_in(a))
 }
 
-// Quickly rules out most articles, which only share a few phrases with this one.
-pub fn Fingerprint.could_match(
-  self,
-  paragraphs: [Paragraph],
-  is_boilerplate: pure fn(Run) -> Bool,
-) -> Bool {
-  most_shared = paragraphs.sum(paragraph => paragraph.runs().count(run => @runs.has(run)))
-  if most_shared < min_shared_runs { return false }
-  if most_shared * 2 >= @runs.size { return true }
-
-  var theirs = Set<Run>()
-  for paragraph in paragraphs {
-    theirs.extend(own_runs(paragraph.runs(), is_boilerplate))
-    if theirs.size > most_shared * 2 { return false }
-  }
-
-  true
-}
-
 fn count_shared(a: Fingerprint, b: Fingerprint) -> Int { a.runs.count(run => b.runs.has(run)) }
 
 // A third is enough, since changing one word spoils five runs.
@@ -95,11 +76,80 @@ fn Fingerprint.has_opening_in(self, other: Fingerprint) -> Bool {
   @opening.all(runs => runs.count(run => other.runs.has(run)) * 3 >= runs.size)
 }
 
+// An article that others are compared with. `rest` leaves out its top lines.
+pub type Probe { pub readonly whole: Fingerprint, rest: Fingerprint }
+
+pub fn Probe.new(
+  paragraphs: [Paragraph],
+  top_lines: Size,
+  is_boilerplate: pure fn(Run) -> Bool,
+) -> Probe {
+  require top_lines <= paragraphs.size
+
+  whole = Fingerprint(paragraphs, is_boilerplate)
+  rest = if top_lines == 0 { whole } else { Fingerprint(paragraphs[top_lines..], is_boilerplate) }
+  Probe { whole, rest }
+}
+
+// Returns the two articles' likeness if they match, whole or with the top lines left out of both.
+pub fn Probe.compare(
+  self,
+  paragraphs: [Paragraph],
+  top_lines: Size,
+  is_boilerplate: pure fn(Run) -> Bool,
+) -> Int? {
+  require top_lines <= paragraphs.size
+
+  if not @could_match(paragraphs, top_lines, is_boilerplate) { return none }
+  whole = @fingerprint_other(paragraphs, is_boilerplate)
+  is_found = is_match(@whole, whole)
+    or if top_lines == 0 {
+      is_match(@rest, whole)
+    } else {
+      is_match(@rest, @fingerprint_other(paragraphs[top_lines..], is_boilerplate))
+    }
+
+  if is_found { likeness(@whole, whole) } else { none }
+}
+
+// A run of this article's own is known not to be boilerplate, which saves most of the lookups.
+fn Probe.fingerprint_other(
+  self,
+  paragraphs: [Paragraph],
+  is_boilerplate: pure fn(Run) -> Bool,
+) -> Fingerprint {
+  Fingerprint(paragraphs, run => not @whole.runs.has(run) and is_boilerplate(run))
+}
+
+// Quickly rules out most articles, which only share a few phrases with this one. Top lines count
+// toward what's shared but not toward either's size, so one pass serves for both ways of matching.
+fn Probe.could_match(
+  self,
+  paragraphs: [Paragraph],
+  top_lines: Size,
+  is_boilerplate: pure fn(Run) -> Bool,
+) -> Bool {
+  most_shared = paragraphs.sum(paragraph => paragraph.runs().count(run => @whole.runs.has(run)))
+  if most_shared < min_shared_runs { return false }
+  if most_shared * 2 >= @rest.runs.size { return true }
+
+  var theirs = Set<Run>()
+  for paragraph in paragraphs[top_lines..] {
+    theirs.extend(own_runs(paragraph.runs(), is_boilerplate))
+    if theirs.size > most_shared * 2 { return false }
+  }
+
+  true
+}
+
 pub proof fn boilerplate_alone_never_matches(
   a: [Paragraph],
+  a_top_lines: Size,
   b: [Paragraph],
+  b_top_lines: Size,
   is_boilerplate: pure fn(Run) -> Bool,
 ) {
+  require a_top_lines <= a.size and b_top_lines <= b.size
   require every in_a in a {
     every in_b in b {
       every run in in_a.runs() {
@@ -108,7 +158,7 @@ pub proof fn boilerplate_alone_never_matches(
     }
   }
 
-  claim if Fingerprint(a, is_boilerplate) returns first {
-    if Fingerprint(b, is_boilerplate) returns second { not is_match(first, second) }
+  claim if Probe(a, a_top_lines, is_boilerplate) returns probe {
+    if probe.compare(b, b_top_lines, is_boilerplate) returns found { found is none }
   }
 }

@@ -1,20 +1,31 @@
 import ./samples { bakery, bees, chess, harbor, harbor_news, notice }
+import ./top_lines
 
 fn fingerprint(texts: [Text], boilerplate: [Text] = []) -> Fingerprint {
   known = Set.of(boilerplate.flat_map(text => Paragraph(text).runs()))
   Fingerprint(texts.map(text => Paragraph(text)), run => known.has(run))
 }
 
+fn top_lines_of(texts: [Text]) -> Size {
+  top_lines.count(texts, texts.map(text => Paragraph(text)))
+}
+
+fn compare(a: [Text], b: [Text], boilerplate: [Text]) -> Int? {
+  known = Set.of(boilerplate.flat_map(text => Paragraph(text).runs()))
+  probe = Probe(a.map(text => Paragraph(text)), top_lines_of(a), run => known.has(run))
+  probe.compare(b.map(text => Paragraph(text)), top_lines_of(b), run => known.has(run))
+}
+
+// This also checks that the shortcuts lose no match, whichever article is compared with the other.
 fn matches(a: [Text], b: [Text], boilerplate: [Text] = []) -> Bool {
   (first, second) = (fingerprint(a, boilerplate), fingerprint(b, boilerplate))
   expect is_match(first, second) == is_match(second, first)
-  if is_match(first, second) {
-    known = Set.of(boilerplate.flat_map(text => Paragraph(text).runs()))
-    expect first.could_match(b.map(text => Paragraph(text)), run => known.has(run))
-    expect second.could_match(a.map(text => Paragraph(text)), run => known.has(run))
-  }
+  rests = [a, b].map(texts => fingerprint(texts[top_lines_of(texts)..], boilerplate))
+  is_found = is_match(first, second) or is_match(rests[0], rests[1])
 
-  is_match(first, second)
+  expected: Int? = if is_found { likeness(first, second) } else { none }
+  expect compare(a, b, boilerplate) == expected and compare(b, a, boilerplate) == expected
+  is_found
 }
 
 // Returns a paragraph with this many runs, none of which is in a paragraph with another `word`.
@@ -61,6 +72,19 @@ test "nor is a shared introduction" {
 test "a long story matches even if both versions have their own lead" {
   expect matches([chess, filler("a", 200)], [bakery, filler("a", 200)])
   expect not matches([chess, filler("a", 199)], [bakery, filler("a", 199)])
+}
+
+test "top lines don't count against a match, even in the shorter article's size" {
+  lines: List<Text> = [filler("x", 8), filler("y", 8), filler("z", 8)]
+  (enough, too_little) = (filler("a", 8) + ".", filler("a", 7) + ".")
+  expect matches(lines + [enough], ["Staff report", enough, filler("b", 99)])
+  expect not matches(lines + [too_little], ["Staff report", too_little, filler("b", 99)])
+}
+
+test "top lines that are shared still count toward a match" {
+  line = filler("x", 4)
+  expect matches([line, filler("a", 4)], [line, filler("a", 4)])
+  expect not matches([line, filler("a", 4)], [filler("y", 4), filler("a", 4)])
 }
 
 test "known boilerplate doesn't count for a match, or against one" {

@@ -1,7 +1,8 @@
 // Keeps each stored article in the right story.
 import ./grouping { Pair }
-import ./matching { Fingerprint }
+import ./matching { Probe }
 import ./state { Article, Body, Match, Placement, Ruling, State, Wording }
+import ./top_lines
 import ./wording { Paragraph }
 
 pub fn add_article(edit state: State, id: Str, take article: Article, take body: Body) {
@@ -29,25 +30,29 @@ pub fn rematch(edit state: State, ids: [Text]) {
 // Returns each article that matches this one, and their likeness.
 fn find_matches(state: State, id: Str) -> Map<Text, Int> {
   paragraphs = state.wording_of(id)
-  print = Fingerprint(paragraphs, run => state.is_boilerplate(run))
+  probe =
+    Probe(paragraphs, count_top_lines(state, id, paragraphs), run => state.is_boilerplate(run))
   anchors = paragraphs.flat_map(paragraph => paragraph.anchors())
-  var candidates = state.holders(anchors.filter(run => print.runs.has(run)))
+  var candidates = state.holders(anchors.filter(run => probe.whole.runs.has(run)))
   for ((a, b), _) in state.matches_of(id) { candidates.extend([a, b]) }
   candidates.swap_remove(id)
 
   var found = Map<Text, Int>()
   for other in candidates {
     theirs = state.wording_of(other)
-    if not print.could_match(theirs, run => state.is_boilerplate(run)) { continue }
-
-    // A run in `print` is known not to be boilerplate, which saves most of the lookups.
-    their_print = Fingerprint(theirs, run => not print.runs.has(run) and state.is_boilerplate(run))
-    if matching.is_match(print, their_print) {
-      found[other] = matching.likeness(print, their_print)
+    their_top_lines = count_top_lines(state, other, theirs)
+    if probe.compare(theirs, their_top_lines, run => state.is_boilerplate(run)) is some(likeness) {
+      found[other] = likeness
     }
   }
 
   found
+}
+
+// A wording has no punctuation, so this needs the article's text too.
+fn count_top_lines(state: State, id: Str, wording: [Paragraph]) -> Size {
+  state.bodies.read(id, body => top_lines.count(body.paragraphs, wording))
+    else panic("every article has a body")
 }
 
 // The two needn't be in one story yet. Each other version goes with the one that it's most like.

@@ -1,0 +1,41 @@
+// Finds the lines at the top of an article that each title may write for itself, such as a byline.
+import unicode
+import ./wording { Paragraph }
+
+const max_lines = 3
+const max_words = 12
+
+// Returns how many top lines an article begins with. `paragraphs` is the wording of `texts`.
+pub fn count(texts: [Text], paragraphs: [Paragraph]) -> Size {
+  require texts.size == paragraphs.size
+  claim result <= 3 and (result == 0 or result < paragraphs.size)
+
+  var found: Size = 0
+  while found < min(max_lines, texts.size - 1)
+      and paragraphs[found].words().size <= max_words
+      and not ends_as_a_sentence(texts[found]) {
+    found += 1
+  }
+
+  found
+}
+
+fn ends_as_a_sentence(text: Str) -> Bool {
+  (unclosed, _) = unicode.split_suffix_where(text, may_follow_a_stop)
+  unclosed.chars.last() is some(last) and is_stop(last)
+}
+
+// Which quote closes depends on the language, as in „Ja.“ and »Ja.«, and French has a space first.
+fn may_follow_a_stop(char: Char) -> Bool {
+  char is '"' | '\'' | '\u{ff02}' | '\u{ff07}'
+    or unicode.category(char) is :close_punctuation | :final_punctuation | :initial_punctuation
+    or char.is_space()
+    or unicode.is_default_ignorable(char)
+}
+
+// The full stops, question marks and exclamation marks of every script, as pairs of first and last.
+const stops: List<Int> = unicode.property_ranges("Sentence_Terminal") else panic("it's in Unicode")
+
+fn is_stop(char: Char) -> Bool {
+  char == '…' or stops.chunks(2).any(range => range[0] <= Int(char) <= range[1])
+}
