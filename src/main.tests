@@ -368,6 +368,20 @@ test "a separation holds between versions that differ only in their bylines" {
   })
 }
 
+test "a story's text isn't learned when each title opens it with a sentence of its own" {
+  with_server(() => {
+    (editor, ann) = (open_newsroom(), subscriber("ann", ["coast", "hill", "city"]))
+    a = post(editor, "coast", ["A village counts the cost of years of neglect."] + quay)
+    b = post(editor, "hill", ["Three days of wind undid two centuries of granite."] + quay)
+    c = post(editor, "city", ["The sea has come through at last."] + quay)
+    expect stories_of(editor) == [[a], [b], [c]] and boilerplate_of(editor).is_empty()
+
+    (d, e) = (post(editor, "coast", quay), post(editor, "hill", quay))
+    expect stories_of(editor) == [[a, b, c, d, e]] and boilerplate_of(editor).is_empty()
+    expect feed_of(ann).size == 1
+  })
+}
+
 test "boilerplate can be changed in a story with a great many versions" {
   set_time_limit(120s)
   with_server(() => {
