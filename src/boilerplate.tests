@@ -84,3 +84,68 @@ test "a passage that's listed whole is found where it's printed as short lines" 
   _ = finish_rechecks(edit state)
   expect layout(state) == "ab"
 }
+
+fn sentence(name: Str, words: Size) -> Text {
+  List.filled_by(words, at => "{name}w{at}").join(" ") + "."
+}
+
+// Posts three stories that each have an opening of their own, and then the shared paragraphs.
+fn post_thrice(edit state: State, opening_words: Size, shared: List<Text>) -> List<Text> {
+  for name in ["a", "b"] {
+    expect post_and_learn(edit state, [sentence(name, opening_words)] + shared).is_empty()
+  }
+
+  post_and_learn(edit state, [sentence("c", opening_words)] + shared)
+}
+
+// Four of these come to under 200 words, which would make the three one story.
+type Length = Int where 1 <= it <= 49
+
+test "shared text is learned unless it's long and most of the article" (
+  opening: Length,
+  lengths: [Length; 4],
+  is_merged: Bool,
+) {
+  sentences = List.filled_by(4, at => sentence("s{at}", lengths[at]))
+  shared: List<Text> = if is_merged { [sentences.join(" ")] } else { sentences }
+  passages = shared.filter(text => text.words().count() >= 8)
+  words = passages.sum(text => text.words().count())
+
+  var state = State {}
+  learned = post_thrice(edit state, opening, shared)
+  if words > 80 and F64(words) > 0.75 * F64(opening + lengths.sum()) {
+    expect learned.is_empty()
+    _ = post_and_learn(edit state, shared)
+    expect post_and_learn(edit state, shared).is_empty() and layout(state) == "aaaaa"
+  } else {
+    expect learned.sorted() == passages
+  }
+}
+
+test "80 words are learned, and so is three quarters of an article, but not more than both" {
+  (opening, length, count) = each((1, 80, 1), (1, 81, 0), (30, 90, 1), (29, 90, 0))
+  var state = State {}
+  expect post_thrice(edit state, opening, [sentence("s", length)]).size == count
+}
+
+test "known boilerplate counts among an article's words, but not among those that it teaches" {
+  (length, count) = each((80, 1), (120, 1), (121, 0))
+  (footer, shared) = (sentence("f", 30), sentence("s", length))
+  var state = State {}
+  _ = save(edit state, ParagraphText(footer), each(:listed, :dismissed), now)
+  expect post_thrice(edit state, 10, [shared, footer]).size == count
+}
+
+test "a sentence counts each time that the article has it" {
+  var state = State {}
+  expect post_thrice(edit state, 5, List.filled(3, sentence("s", 30))).is_empty()
+}
+
+test "an editor can list text that's too much of an article to be learned" {
+  var state = State {}
+  text = sentence("s", 100)
+  expect post_thrice(edit state, 5, [text]).is_empty()
+  _ = save(edit state, ParagraphText(text), :listed, now)
+  for _ in 0..2 { _ = post_and_learn(edit state, [text]) }
+  expect layout(state) == "abcde"
+}
