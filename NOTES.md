@@ -46,6 +46,10 @@ Boilerplate
 - Boilerplate is what editors have listed and what the server has learned.
 - Sentences in a row, of 8 words or more in all, are learned once they're in three stories that have
   never been grouped together. A dismissed passage isn't learned again, but can be listed.
+- A post teaches nothing if the sentences that it would teach come to over 80 words, and also to over
+  three quarters of its words. A sentence counts each time that it appears, and the article's words
+  include its top lines and known boilerplate. Editors can list any text, and a passage that has
+  been learned stays until it's dismissed.
 - Listing, learning or dismissing a passage regroups the articles that have it. That goes on in the
   background while the passage's `is_regrouping` is true.
 - Boilerplate is shown in an unread card. It doesn't make a version fuller or a paragraph new.

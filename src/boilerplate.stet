@@ -13,6 +13,9 @@ pub const batch_words = 20_000
 const min_lineages = 3
 const min_learned_words = 8
 
+// This much is learned even if it's most of the article, as a footer can be of a brief.
+const max_footer_words = 80
+
 // Returns the passage's id, which is the same for any text with the same words.
 pub fn save(edit state: State, text: ParagraphText, status: PassageStatus, now: Moment) -> Text {
   id = Paragraph(text).id()
@@ -56,15 +59,27 @@ pub fn learn_from(edit state: State, article: Str, now: Moment) {
   stock = stock_sentences(state, article)
   if stock.is_empty() { return }
 
+  var stretches = List<Text>(), taught = 0
   for paragraph in state.text_of(article) {
     for stretch in split_sentences(paragraph)
         .split_where(text => not stock.has(Paragraph(text).words())) {
       text = stretch.join(" ")
-      if Paragraph(text).words().size >= min_learned_words {
-        _ = save(edit state, ParagraphText(text), :learned, now)
+      words = Paragraph(text).words().size
+      if words >= min_learned_words {
+        stretches.push(text)
+        taught += words
       }
     }
   }
+
+  total = state.wording_of(article).sum(paragraph => paragraph.words().size)
+  if is_the_story_itself(taught, total) { return }
+  for text in stretches { _ = save(edit state, ParagraphText(text), :learned, now) }
+}
+
+// Versions that each have their own opening may not match, and so look like unrelated stories.
+fn is_the_story_itself(shared_words: Int, article_words: Int) -> Bool {
+  shared_words > max_footer_words and shared_words * 4 > article_words * 3
 }
 
 // This counts lineages and not stories, or separating two reprints from a story would turn its
