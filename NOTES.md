@@ -29,8 +29,9 @@ Matching
   has 12 words or fewer, doesn't end as a sentence does, is among the first three, isn't the last,
   and has only top lines above it. Top lines are shown, and count for fullness, for what's new and
   for how alike two versions are.
-- A sentence ends in a full stop, question mark or exclamation mark of any script, or an ellipsis,
-  before any closing quotes, brackets or spaces. A hyphen parts two words.
+- For that rule, a sentence ends in an ellipsis, or any script's full stop, question mark or
+  exclamation mark, before any closing quotes, brackets or spaces. Words are counted as they are for
+  runs, so "twenty-one" is two.
 - Where many articles share a phrase, it leads only to the newest 25 of them.
 - A version is labeled against the earlier one that it's most like. It's an update if it has a new
   paragraph, and otherwise a reprint if it keeps two thirds of the words, or else an excerpt.
