@@ -1,7 +1,10 @@
 # Notes
 
 ## Open questions
-None.
+- When does cutting a "not" change the news? Without grammar, "has [not yet] decided" looks like
+  "the owners[, who had not been warned,] left". For now a negation covers the next two words. So
+  "has [not at all] recovered" and "said that he would [not]" are taken for trims and aren't shown,
+  and so is "was not [charged but was] arrested". Covering more would bring back more plain trims.
 
 ## Rules that must always hold
 1. Two articles that an editor has separated are never grouped again, even through a third.
@@ -60,8 +63,8 @@ The feed
 - The fullest version has the most words, and the later one wins a tie. A story that's been read
   uses the fullest version that has something new, and returns again if another has more.
 - A paragraph is new if one of its sentences can't be made by cutting words from a paragraph that was
-  read. Cutting a "not", "no" or "never" makes it new, and so does a cut from the middle of a sentence
-  that leaves under five words.
+  read. Cutting a "not", "no" or "never" makes it new if either of the next two words is kept, and so
+  does a cut from the middle of a sentence that leaves under five words.
 - An older version can bring a story back, but not with a sentence that was reworded in a later
   version that the subscriber has read.
 - Reading a card marks its whole article. What was read stays seen if the subscriber drops its title,

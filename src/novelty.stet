@@ -91,7 +91,7 @@ fn is_cut_from(sentence: [Word], paragraph: Paragraph) -> Bool {
       and every done in sentence[..kept] { has_word(paragraph, done) }
 
     for at, word in whole {
-      if sentence.get(kept) == word and is_negated(sentence, kept) == is_negated(whole, at) {
+      if sentence.get(kept) == word and (is_negated(sentence, kept) or not is_negated(whole, at)) {
         kept += 1
       }
     }

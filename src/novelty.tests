@@ -62,3 +62,24 @@ test "nothing is new after any cuts that leave five words in each sentence" (kep
   cut = List.filled_by(40, at => at).filter(at => kept[at] or at % 8 == 0).map(at => words[at])
   expect news([cut.join(" ")], [words.join(" ")]).is_empty()
 }
+
+test "a trim that keeps a \"not\" isn't new, though it cuts the word after it" {
+  read: List<Text> = ["The council has not yet decided on a route for the road."]
+  expect news(["The council has not decided on a route for the road."], read).is_empty()
+}
+
+test "cutting a \"not\" is new, though the word after it is cut too" {
+  expect news(
+    ["The council has decided on a route."],
+    ["The council has not yet decided on a route."],
+  ) == [0]
+  expect news(["The coast road is open to cars."], ["The coast road is no longer open to cars."])
+    == [0]
+}
+
+test "cutting a whole clause that has a \"not\" isn't new" {
+  read: List<Text> = [
+    "Their owners, who had not been warned at all, spent the morning on the shingle.",
+  ]
+  expect news(["Their owners spent the morning on the shingle."], read).is_empty()
+}

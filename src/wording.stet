@@ -71,7 +71,12 @@ pub fn Paragraph.own_sentences(self, is_boilerplate: pure fn(Run) -> Bool) -> Li
 
 const negations: List<Word> = [fnv.hash_64("not"), fnv.hash_64("no"), fnv.hash_64("never")]
 
-pub fn is_negated(sentence: [Word], at: Size) -> Bool { at > 0 and negations.has(sentence[at - 1]) }
+pub fn is_negation(word: Word) -> Bool { negations.has(word) }
+
+// A negation covers the next two words, as in "not yet decided" and "no longer open".
+pub fn is_negated(sentence: [Word], at: Size) -> Bool {
+  (at >= 1 and is_negation(sentence[at - 1])) or (at >= 2 and is_negation(sentence[at - 2]))
+}
 
 fn hash_run(words: [Word]) -> Run {
   var hash: u64 = 0
