@@ -1,4 +1,8 @@
 // Decides which of an article's paragraphs are new to someone who has read other versions of it.
+import ./trims {
+  is_read_in, is_trim, is_unbroken, Spot, trims_keep_negations, unbroken_trims_are_quotes,
+  whole_sentence_is_a_trim,
+}
 import ./wording { is_negated, Paragraph, Run, Word }
 
 // A sentence that's shorter than this could be picked out of a long paragraph by chance.
@@ -49,8 +53,14 @@ fn is_new(
   })
 }
 
+// Whether the paragraph can't be made by trimming, splitting and merging those that were read.
 pub spec fn is_unseen(paragraph: Paragraph, seen: [Version]) -> Bool {
   every other in seen { not other.paragraphs.has(paragraph) }
+    and any sentence in paragraph.sentences {
+      every other in seen {
+        every read in other.paragraphs { not is_read_in(sentence, read) }
+      }
+    }
 }
 
 spec fn is_latest(version: Version, seen: [Version]) -> Bool {
@@ -73,10 +83,15 @@ spec fn has_word(paragraph: Paragraph, word: Word) -> Bool {
 
 // Comparing sentences lets a reprint split, merge and trim paragraphs without their becoming new.
 fn Version.has(self, sentence: [Word]) -> Bool {
-  @paragraphs.any(paragraph => {
-    is_cut_from(sentence, paragraph)
-      and (sentence.size >= min_cut_words or is_quoted_from(sentence, paragraph))
-  })
+  @paragraphs.any(paragraph => is_taken_from(sentence, paragraph))
+}
+
+fn is_taken_from(sentence: [Word], paragraph: Paragraph) -> Bool {
+  claim if not sentence.is_empty() and is_read_in(sentence, paragraph) { result }
+
+  proof whole_sentence_is_a_trim(sentence, paragraph)
+  is_cut_from(sentence, paragraph)
+    and (sentence.size >= min_cut_words or is_quoted_from(sentence, paragraph))
 }
 
 // Whether the paragraph has the sentence's words in order. Cutting a "not" makes a new sentence.
@@ -85,12 +100,32 @@ fn is_cut_from(sentence: [Word], paragraph: Paragraph) -> Bool {
     every word in sentence { has_word(paragraph, word) }
   }
 
+  claim every spots: List<Spot> {
+    if is_trim(sentence, paragraph, spots) { result }
+  }
+
+  proof trims_keep_negations(sentence, paragraph)
   var kept = 0
-  for whole in paragraph.sentences {
+  for number, whole in paragraph.sentences {
     invariant 0 <= kept <= sentence.size
       and every done in sentence[..kept] { has_word(paragraph, done) }
 
+    // Taking each word as early as possible never passes the place where a trim took it.
+    invariant every spots: List<Spot> {
+      if is_trim(sentence, paragraph, spots) and kept < sentence.size {
+        spots[kept].sentence >= number
+      }
+    }
+
     for at, word in whole {
+      invariant 0 <= kept <= sentence.size
+      invariant every spots: List<Spot> {
+        if is_trim(sentence, paragraph, spots) and kept < sentence.size {
+          spots[kept].sentence > number
+            or (spots[kept].sentence == number and spots[kept].word >= at)
+        }
+      }
+
       if sentence.get(kept) == word and (is_negated(sentence, kept) or not is_negated(whole, at)) {
         kept += 1
       }
@@ -101,8 +136,19 @@ fn is_cut_from(sentence: [Word], paragraph: Paragraph) -> Bool {
 }
 
 fn is_quoted_from(sentence: [Word], paragraph: Paragraph) -> Bool {
+  claim every spots: List<Spot> {
+    if not sentence.is_empty() and is_trim(sentence, paragraph, spots) and is_unbroken(spots) {
+      result
+    }
+  }
+
+  proof unbroken_trims_are_quotes(sentence, paragraph)
   words = paragraph.words()
   for at in 0..words.size {
+    invariant every done in 0..at {
+      done + sentence.size > words.size or words[done..done + sentence.size] != sentence
+    }
+
     if words[at..].starts_with(sentence) { return true }
   }
 

@@ -51,7 +51,7 @@ pub fn Paragraph.anchors(self) -> List<Run> {
 
 // Leaves out each sentence whose words are all within runs of boilerplate, or that has no words.
 pub fn Paragraph.own_sentences(self, is_boilerplate: pure fn(Run) -> Bool) -> List<List<Word>> {
-  claim every sentence in result { @sentences.has(sentence) }
+  claim every sentence in result { @sentences.has(sentence) and not sentence.is_empty() }
 
   marks = @runs().map(run => is_boilerplate(run))
   var own = List<List<Word>>(), start = 0

@@ -1,0 +1,100 @@
+// Says what it is for a sentence to have been read already, for the claims in novelty.stet and
+// cards.stet. It describes what a sub-editor may do to a paragraph, and not how to detect that.
+import ./wording { is_negated, is_negation, Paragraph, Word }
+
+// Which of a paragraph's sentences a word is in, and where.
+pub data Spot { sentence: Size, word: Size }
+
+// A sentence is judged alone, so it makes no difference how paragraphs have been split or merged.
+pub spec fn is_read_in(sentence: [Word], paragraph: Paragraph) -> Bool {
+  paragraph.sentences.has(sentence) or any kept: List<Spot> {
+    is_trim(sentence, paragraph, kept) and (kept.size >= 5 or is_unbroken(kept))
+  }
+}
+
+// Whether the sentence is what's left of the paragraph when all but the words at `kept` are cut.
+pub spec fn is_trim(sentence: [Word], paragraph: Paragraph, kept: [Spot]) -> Bool {
+  kept.size == sentence.size and is_in_order(kept) and every at, spot in kept {
+    spot.sentence < paragraph.sentences.size
+      and spot.word < paragraph.sentences[spot.sentence].size
+      and paragraph.sentences[spot.sentence][spot.word] == sentence[at]
+      and keeps_negations(paragraph.sentences[spot.sentence], spot, kept)
+  }
+}
+
+spec fn is_in_order(spots: [Spot]) -> Bool {
+  every later in 0..spots.size {
+    every earlier in 0..later {
+      spots[earlier].sentence < spots[later].sentence
+        or (spots[earlier].sentence == spots[later].sentence
+          and spots[earlier].word < spots[later].word)
+    }
+  }
+}
+
+// Whether any "not" among the two words before this one is kept too.
+spec fn keeps_negations(whole: [Word], spot: Spot, kept: [Spot]) -> Bool {
+  every at, word in whole {
+    if spot.word - 2 <= at < spot.word and is_negation(word) {
+      any other in kept { other.sentence == spot.sentence and other.word == at }
+    }
+  }
+}
+
+// Whether these are words in a row, from one sentence.
+pub spec fn is_unbroken(spots: [Spot]) -> Bool {
+  every at, spot in spots {
+    spot.sentence == spots[0].sentence and spot.word == spots[0].word + at
+  }
+}
+
+pub proof fn whole_sentence_is_a_trim(sentence: [Word], paragraph: Paragraph) {
+  claim if paragraph.sentences.has(sentence) {
+    any kept: List<Spot> { is_trim(sentence, paragraph, kept) and is_unbroken(kept) }
+  }
+
+  if paragraph.sentences.find(sentence) is some(number) {
+    kept = range_list(0, sentence.size).map(word => Spot { sentence: number, word })
+    prove is_trim(sentence, paragraph, kept) and is_unbroken(kept)
+  }
+}
+
+pub proof fn trims_keep_negations(sentence: [Word], paragraph: Paragraph) {
+  claim every kept: List<Spot> {
+    if is_trim(sentence, paragraph, kept) {
+      every at, spot in kept {
+        if is_negated(paragraph.sentences[spot.sentence], spot.word) { is_negated(sentence, at) }
+      }
+    }
+  }
+}
+
+pub proof fn unbroken_trims_are_quotes(sentence: [Word], paragraph: Paragraph) {
+  claim every kept: List<Spot> {
+    if not sentence.is_empty() and is_trim(sentence, paragraph, kept) and is_unbroken(kept) {
+      is_quote(sentence, paragraph.sentences.flat_map(whole => whole))
+    }
+  } by {
+    slices_are_quotes(sentence, paragraph.sentences, kept[0].sentence, kept[0].word)
+  }
+}
+
+proof fn slices_are_quotes(quote: [Word], sentences: [List<Word>], number: Int, start: Int) {
+  require 0 <= number < sentences.size, 0 <= start, not quote.is_empty()
+  require start + quote.size <= sentences[number].size
+  require every at, word in quote { sentences[number][start + at] == word }
+  claim is_quote(quote, sentences.flat_map(whole => whole))
+
+  before = sentences[..number].flat_map(whole => whole)
+  after = sentences[number + 1..].flat_map(whole => whole)
+  words = sentences.flat_map(whole => whole)
+  flat_map_join(sentences[..number + 1], sentences[number + 1..], whole => whole)
+  prove words == before + sentences[number] + after
+  prove words[before.size + start..before.size + start + quote.size] == quote
+}
+
+pub spec fn is_quote(sentence: [Word], words: [Word]) -> Bool {
+  any at in 0..words.size {
+    at + sentence.size <= words.size and words[at..at + sentence.size] == sentence
+  }
+}
