@@ -173,6 +173,11 @@ pub fn State.relatives_of(self, article: Str) -> List<Text> {
 
 // Returns a story's articles, oldest first.
 pub fn State.versions_of(self, story: Str) -> List<Text> {
+  claim every id in result { @story_row(id) == story }
+  claim every id: Text {
+    if @story_row(id) == story { result.has(id) }
+  }
+
   @placements.all_with_key(it => it.story, story).keys()
 }
 
@@ -181,6 +186,13 @@ pub fn State.matches_of(self, article: Str) -> List<((Text, Text), Match)> {
 }
 
 pub fn State.separations_of(self, article: Str) -> List<(Text, Text)> {
+  claim every pair in result { @separations.row(pair) is not none }
+  claim every pair: (Text, Text) {
+    if @separations.row(pair) is not none and (pair.0 == article or pair.1 == article) {
+      result.has(pair)
+    }
+  }
+
   @separations.all_with_key(it => it.article, article).keys()
 }
 
@@ -189,6 +201,22 @@ pub fn State.joins_of(self, article: Str) -> List<((Text, Text), Ruling)> {
 }
 
 fn State.are_apart(self, pair: (Text, Text)) -> Bool { @story_of(pair.0) != @story_of(pair.1) }
+
+pub spec fn State.story_row(self, article: Str) -> Text? { @placements.row(article)?.story }
+
+pub spec fn State.keeps_apart(self, a: Str, b: Str) -> Bool {
+  @placements.row(a) is some(first)
+    and @placements.row(b) is some(second)
+    and first.story != second.story
+}
+
+pub spec fn State.keeps_separations(self) -> Bool {
+  every pair: (Text, Text) {
+    if @separations.row(pair) is not none { @keeps_apart(pair.0, pair.1) }
+  }
+}
+
+pub proof fn new_state_keeps_separations() { claim State {}.keeps_separations() }
 
 pub fn State.titles_taken_by(self, subscriber: Str) -> List<Text> {
   @subscriptions.all().under(subscriber).keys().map(((_, title)) => title)
@@ -239,7 +267,8 @@ pub State is saved_state.Stored {
     // What a subscriber has seen is worked out from the articles that they've read.
     text_is_fixed = bodies.all_old_rows(before.bodies, _ => false)
       and wordings.all_old_rows(before.wordings, _ => false)
-    tx.guard_rule("an article's text never changes", text_is_fixed)
+    kept_text = tx.keeps_rule("an article's text never changes", text_is_fixed)
+    proved require kept_text
 
     is_final = tx.keeps_rule(
       "a separation is final",
@@ -253,6 +282,10 @@ pub State is saved_state.Stored {
       })
 
     tx.guard_rule("separated articles are in different stories", stay_apart)
+    if not tx.skips_proof {
+      proved require if before.keeps_separations() { after.keeps_separations() }
+      proved require if before.keeps_separations() { stay_apart }
+    }
 
     only_own = subscriptions.all_changes(before.subscriptions, ((id, _), _, _) => id == tx.user_id)
       and reads.all_changes(before.reads, ((id, _), _, _) => id == tx.user_id)

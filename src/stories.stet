@@ -80,8 +80,39 @@ fn by_age(a: Str, b: Str) -> (Text, Text) {
 
 // Works out afresh the stories of these articles and of all that they're connected to.
 fn regroup(edit state: State, starts: [Text]) {
+  // A separation holds afterward if it did before, or if it names one of these articles.
+  claim every pair: (Text, Text) {
+    if state.separations.row(pair) is not none
+        and ((old state).keeps_apart(pair.0, pair.1)
+          or (starts.has(pair.0) and starts.has(pair.1))) {
+      state.keeps_apart(pair.0, pair.1)
+    }
+  }
+
   ids = find_family(state, starts)
+  firsts = group_family(state, ids)
+  for at, first in firsts {
+    invariant every done in 0..at { state.story_row(ids[done]) == ids[firsts[done]] }
+    invariant every id: Text {
+      if not ids.has(id) { state.story_row(id) == (old state).story_row(id) }
+    }
+
+    place(edit state, ids[at], ids[first])
+  }
+}
+
+// Returns, for each of these articles, the position of the first one in its story.
+fn group_family(state: State, ids: [Text]) -> List<Size> {
+  proved require ids.all_distinct(id => id)
+  claim result.size == ids.size and every first in result { first < ids.size }
+  claim every a in 0..ids.size {
+    every b in 0..ids.size {
+      if state.separations.row((ids[a], ids[b])) is not none { result[a] != result[b] }
+    }
+  }
+
   positions = Map.of_pairs(List.filled_by(ids.size, at => (ids[at], Size(at))))
+  prove every at, id in ids { positions.get(id) == at }
 
   // Joins come first, in the order that they were made. Of equal matches, the older articles' win.
   joins = ids.flat_map(id => state.joins_of(id)).sorted_by(((_, ruling)) => ruling.id[..])
@@ -93,17 +124,36 @@ fn regroup(edit state: State, starts: [Text]) {
     b: positions[b],
   })
 
-  // Nothing can bring in an article from outside the family, so its separations don't matter.
-  separated = ids
-    .flat_map(id => state.separations_of(id))
-    .filter_map(((a, b)) => { Pair { a: try positions.get(a), b: try positions.get(b) } })
+  grouping.group(ids.size, links, separations_within(state, ids, positions))
+}
 
-  for at, first in grouping.group(ids.size, links, separated) {
-    place(edit state, ids[at], ids[first])
+// Nothing can bring in an article from outside the family, so its separations don't matter.
+fn separations_within(state: State, ids: [Text], positions: Map<Text, Size>) -> List<Pair> {
+  proved require every at, id in ids { positions.get(id) == at }
+  claim every a in 0..ids.size {
+    every b in 0..ids.size {
+      if state.separations.row((ids[a], ids[b])) is not none {
+        any pair in result { pair.a == a and pair.b == b }
+      }
+    }
   }
+
+  named = ids.flat_map(id => state.separations_of(id))
+  prove every a in ids {
+    every b in ids {
+      if state.separations.row((a, b)) is not none { named.has((a, b)) }
+    }
+  }
+
+  named.filter_map(((a, b)) => { Pair { a: try positions.get(a), b: try positions.get(b) } })
 }
 
 fn place(edit state: State, id: Str, story: Str) {
+  claim state.story_row(id) == story
+  claim every other: Text {
+    if other != id { state.story_row(other) == (old state).story_row(other) }
+  }
+
   if state.story_of(id) == story { return }
   _ = state.placements.update(id, row => { row.story = story })
 
@@ -116,10 +166,27 @@ fn place(edit state: State, id: Str, story: Str) {
 
 // Returns these articles' stories, and all that matches or joins lead to from there, oldest first.
 fn find_family(state: State, starts: [Text]) -> List<Text> {
-  var found = Set.of(starts.flat_map(id => state.versions_of(state.story_of(id)))), done = 0
+  claim result.all_distinct(id => id)
+  claim every id in starts { result.has(id) }
+
+  // No article outside the family is in a story that's named after one inside it.
+  claim every id: Text {
+    if state.story_row(id) is some(story) and result.has(story) { result.has(id) }
+  }
+
+  var found = Set.of(starts + starts.map(id => state.story_of(id))), done = 0
   while done < found.size {
+    invariant 0 <= done <= found.size
+    invariant every id in starts { found.has(id) }
+    invariant every at in 0..done {
+      every id: Text {
+        if state.story_row(id) == found.key_at(at) { found.has(id) }
+      }
+    }
+
     id = copy found.key_at(done)
     done += 1
+    found.extend(state.versions_of(id))
     for ((a, b), _) in state.matches_of(id) { found.extend([a, b]) }
     for ((a, b), _) in state.joins_of(id) { found.extend([a, b]) }
   }
