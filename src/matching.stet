@@ -1,4 +1,10 @@
 // Decides whether two articles are versions of one story, from the runs of words that they share.
+part proofs/matching
+
+import ./match_rules {
+  all_runs, articles_match, full_paragraphs, is_clear, opens_within, own_part, own_text, start_of,
+  texts_match,
+}
 import ./wording { Paragraph, Run, run_length }
 
 // This is 12 words in a row. Unrelated articles often share shorter phrases.
@@ -14,7 +20,20 @@ const min_paragraph_runs = 4
 const opening_runs = 16
 
 // An article's own runs, which leave out its boilerplate. `opening` has a list for each paragraph.
-pub type Fingerprint { pub readonly runs: Set<Run>, opening: List<List<Run>> }
+pub type Fingerprint {
+  pub readonly runs: Set<Run>,
+  opening: List<List<Run>>,
+  text: ProofOnly<List<List<Run>>>,
+}
+  claim every run: Run { @runs.has(run) == all_runs(@text).has(run) }
+  claim is_opening(@opening, @text)
+
+spec fn is_opening(opening: [List<Run>], text: [List<Run>]) -> Bool {
+  opening.size <= text.size and every at, runs in text {
+    (at < opening.size) == (full_paragraphs(text[..at]) < 2)
+      and if at < opening.size { opening[at] == start_of(runs) }
+  }
+}
 
 pub fn Fingerprint.new(
   paragraphs: [Paragraph],
@@ -24,25 +43,40 @@ pub fn Fingerprint.new(
     not is_boilerplate(run) and any paragraph in paragraphs { paragraph.runs().has(run) }
   }
 
-  var runs = Set<Run>(), opening = List<List<Run>>(), full_paragraphs = 0
-  for paragraph in paragraphs {
+  claim result.text == own_text(paragraphs, is_boilerplate)
+
+  spec var text: List<List<Run>> = []
+  var runs = Set<Run>(), opening = List<List<Run>>(), full = 0
+  for at, paragraph in paragraphs {
+    invariant text == own_text(paragraphs[..at], is_boilerplate)
+    invariant every run: Run { runs.has(run) == text.flat_map(each => each).has(run) }
+    invariant full == full_paragraphs(text) and is_opening(opening, text)
+    invariant if full < 2 { opening.size == at }
+
     own = own_runs(paragraph.runs(), is_boilerplate)
+    spec text += [own]
     runs.extend(own)
-    if full_paragraphs < opening_paragraphs { opening.push(copy own.first_items(opening_runs)) }
-    if own.size >= min_paragraph_runs { full_paragraphs += 1 }
+    if full < opening_paragraphs { opening.push(copy own.first_items(opening_runs)) }
+    if own.size >= min_paragraph_runs { full += 1 }
   }
 
-  Fingerprint { runs, opening }
+  Fingerprint { runs, opening, text: proof_only(text) }
 }
 
 // This also drops a run that only overlaps boilerplate, as where two passages of it meet.
 fn own_runs(runs: [Run], is_boilerplate: pure fn(Run) -> Bool) -> List<Run> {
   claim every run in result { runs.has(run) and not is_boilerplate(run) }
+  claim result == own_part(runs, is_boilerplate)
 
   marks = runs.map(run => is_boilerplate(run))
   var own = List<Run>()
   for at, run in runs {
+    invariant own == range_list(0, at)
+      .filter(done => is_clear(runs, done, is_boilerplate))
+      .map(done => runs.get(done) else 0)
+
     overlapping = marks[max(at - run_length + 1, 0)..min(at + run_length, runs.size)]
+    prove overlapping.has(true) == not is_clear(runs, at, is_boilerplate)
     if not overlapping.has(true) { own.push(run) }
   }
 
@@ -63,21 +97,33 @@ fn is_match(a: Fingerprint, b: Fingerprint) -> Bool {
     any run in a.runs { b.runs.has(run) }
   }
 
+  claim result == texts_match(a.text, b.text)
+
+  proof same_size(a.runs, all_runs(a.text))
+  proof same_size(b.runs, all_runs(b.text))
   shared = count_shared(a, b)
   shared >= min_shared_runs
     and shared * 2 >= min(a.runs.size, b.runs.size)
     and (shared >= long_passage_runs or a.has_opening_in(b) or b.has_opening_in(a))
 }
 
-fn count_shared(a: Fingerprint, b: Fingerprint) -> Int { a.runs.count(run => b.runs.has(run)) }
+fn count_shared(a: Fingerprint, b: Fingerprint) -> Int {
+  claim result == all_runs(a.text).intersection(all_runs(b.text)).size()
+
+  proof same_count(a.runs, b.runs, all_runs(a.text).intersection(all_runs(b.text)))
+  a.runs.count(run => b.runs.has(run))
+}
 
 // A third is enough, since changing one word spoils five runs.
 fn Fingerprint.has_opening_in(self, other: Fingerprint) -> Bool {
+  claim result == opens_within(@text, all_runs(other.text))
+
   @opening.all(runs => runs.count(run => other.runs.has(run)) * 3 >= runs.size)
 }
 
 // An article that others are compared with. `rest` leaves out its top lines.
 pub type Probe { pub readonly whole: Fingerprint, rest: Fingerprint }
+  claim every run in @rest.runs { @whole.runs.has(run) }
 
 pub fn Probe.new(
   paragraphs: [Paragraph],
@@ -85,10 +131,29 @@ pub fn Probe.new(
   is_boilerplate: pure fn(Run) -> Bool,
 ) -> Probe {
   require top_lines <= paragraphs.size
+  claim result.whole.text == own_text(paragraphs, is_boilerplate)
+  claim result.rest.text == own_text(paragraphs[top_lines..], is_boilerplate)
+  claim result.is_free_of(is_boilerplate)
 
   whole = Fingerprint(paragraphs, is_boilerplate)
   rest = if top_lines == 0 { whole } else { Fingerprint(paragraphs[top_lines..], is_boilerplate) }
   Probe { whole, rest }
+}
+
+spec fn Probe.is_free_of(self, is_boilerplate: pure fn(Run) -> Bool) -> Bool {
+  every run in @whole.runs { not is_boilerplate(run) }
+}
+
+spec fn Probe.matches(
+  self,
+  paragraphs: [Paragraph],
+  top_lines: Size,
+  is_boilerplate: pure fn(Run) -> Bool,
+) -> Bool {
+  require top_lines <= paragraphs.size
+
+  texts_match(@whole.text, own_text(paragraphs, is_boilerplate))
+    or texts_match(@rest.text, own_text(paragraphs[top_lines..], is_boilerplate))
 }
 
 // Returns the two articles' likeness if they match, whole or with the top lines left out of both.
@@ -99,6 +164,9 @@ pub fn Probe.compare(
   is_boilerplate: pure fn(Run) -> Bool,
 ) -> Int? {
   require top_lines <= paragraphs.size
+  claim if @is_free_of(is_boilerplate) {
+    (result is not none) == @matches(paragraphs, top_lines, is_boilerplate)
+  }
 
   if not @could_match(paragraphs, top_lines, is_boilerplate) { return none }
   whole = @fingerprint_other(paragraphs, is_boilerplate)
@@ -118,6 +186,14 @@ fn Probe.fingerprint_other(
   paragraphs: [Paragraph],
   is_boilerplate: pure fn(Run) -> Bool,
 ) -> Fingerprint {
+  claim if @is_free_of(is_boilerplate) { result.text == own_text(paragraphs, is_boilerplate) } by {
+    same_own_text(
+      paragraphs,
+      run => not @whole.runs.has(run) and is_boilerplate(run),
+      is_boilerplate,
+    )
+  }
+
   Fingerprint(paragraphs, run => not @whole.runs.has(run) and is_boilerplate(run))
 }
 
@@ -129,13 +205,24 @@ fn Probe.could_match(
   top_lines: Size,
   is_boilerplate: pure fn(Run) -> Bool,
 ) -> Bool {
+  require top_lines <= paragraphs.size
+  claim if @matches(paragraphs, top_lines, is_boilerplate) { result }
+
   most_shared = paragraphs.sum(paragraph => paragraph.runs().count(run => @whole.runs.has(run)))
+  prove most_shared == shared_with(paragraphs, @whole.runs)
+  proof limits_on_a_match(self, paragraphs, top_lines, is_boilerplate)
   if most_shared < min_shared_runs { return false }
   if most_shared * 2 >= @rest.runs.size { return true }
 
   var theirs = Set<Run>()
-  for paragraph in paragraphs[top_lines..] {
+  for at, paragraph in paragraphs[top_lines..] {
+    invariant every run in theirs {
+      all_runs(own_text(paragraphs[top_lines..], is_boilerplate)).has(run)
+    }
+
     theirs.extend(own_runs(paragraph.runs(), is_boilerplate))
+    proof within_own_text(paragraphs[top_lines..], at, is_boilerplate)
+    proof set_size(theirs, all_runs(own_text(paragraphs[top_lines..], is_boilerplate)))
     if theirs.size > most_shared * 2 { return false }
   }
 
@@ -160,5 +247,20 @@ pub proof fn boilerplate_alone_never_matches(
 
   claim if Probe(a, a_top_lines, is_boilerplate) returns probe {
     if probe.compare(b, b_top_lines, is_boilerplate) returns found { found is none }
+  }
+}
+
+pub proof fn matches_follow_the_rules(
+  a: [Paragraph],
+  a_top_lines: Size,
+  b: [Paragraph],
+  b_top_lines: Size,
+  is_boilerplate: pure fn(Run) -> Bool,
+) {
+  require a_top_lines <= a.size and b_top_lines <= b.size
+  claim if Probe(a, a_top_lines, is_boilerplate) returns probe {
+    if probe.compare(b, b_top_lines, is_boilerplate) returns found {
+      (found is not none) == articles_match(a, a_top_lines, b, b_top_lines, is_boilerplate)
+    }
   }
 }

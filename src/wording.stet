@@ -29,10 +29,19 @@ pub fn Paragraph.id(self) -> Text { hash_run(@words()).hex(16) }
 // The run at each position starts with the word at that position. Runs stay within a paragraph, so
 // cutting or moving one leaves the others' runs alone. One that's too short is a single run.
 pub fn Paragraph.runs(self) -> List<Run> {
+  claim result == @plain_runs()
+
   words = @words()
   if words.is_empty() { return [] }
   length = min(run_length, words.size)
   List.filled_by(words.size - length + 1, at => hash_run(words[at..at + length]))
+}
+
+pub spec fn Paragraph.plain_runs(self) -> [Run] {
+  words = @sentences.flat_map(sentence => sentence)
+  if words.is_empty() { return [] }
+  if words.size < 5 { return [hash_run(words)] }
+  range_list(0, words.size - 4).map(at => hash_run(words[at..at + 5]))
 }
 
 // The runs that an article is indexed by, which are the lowest of each `anchor_window` in a row.
