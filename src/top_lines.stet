@@ -10,6 +10,9 @@ pub fn count(texts: [Text], paragraphs: [Paragraph]) -> Size {
   require texts.size == paragraphs.size
   claim result <= 3 and (result == 0 or result < paragraphs.size)
 
+  // It finds every top line, and nothing else.
+  claim every at in 0..texts.size { (at < result) == is_top_line(texts, paragraphs, at) }
+
   var found: Size = 0
   while found < min(max_lines, texts.size - 1)
       and paragraphs[found].words().size <= max_words
@@ -18,6 +21,14 @@ pub fn count(texts: [Text], paragraphs: [Paragraph]) -> Size {
   }
 
   found
+}
+
+// A top line is among the first three paragraphs, isn't the last, and has only top lines above it.
+pub spec fn is_top_line(texts: [Text], paragraphs: [Paragraph], at: Int) -> Bool {
+  at < 3 and at < min(texts.size, paragraphs.size) - 1 and every line in 0..=at {
+    paragraphs[line].sentences.flat_map(sentence => sentence).size <= 12
+      and not ends_as_a_sentence(texts[line])
+  }
 }
 
 fn ends_as_a_sentence(text: Str) -> Bool {
