@@ -35,7 +35,9 @@ Matching
 - For that rule, a sentence ends in an ellipsis, or any script's full stop, question mark or
   exclamation mark, before any closing quotes, brackets or spaces. Words are counted as they are for
   runs, so "twenty-one" is two.
-- Where many articles share a phrase, it leads only to the newest 25 of them.
+- A post is compared with the articles that share a paragraph with it, or 12 words in a row, outside
+  boilerplate. Between two briefs, of 200 words or fewer, one run is enough. Where many articles
+  share a phrase, it leads only to the newest 25 of them.
 - A version is labeled against the earlier one that it's most like. It's an update if it has a new
   paragraph, and otherwise a reprint if it keeps two thirds of the words, or else an excerpt.
 - A story's id is its oldest article's, so it can change. `GET /stories/:id` takes any of its articles.

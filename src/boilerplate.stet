@@ -3,7 +3,7 @@
 import ./matching { min_shared_runs }
 import ./state { max_holders, ParagraphText, Passage, PassageStatus, Recheck, State }
 import ./stories
-import ./wording { Paragraph, split_sentences, Word }
+import ./wording { anchors_of, Paragraph, split_sentences, Word }
 
 // Other writers wait for each batch of a recheck, so it stops once it has about this many words to
 // compare. An article counts again for each of its matches.
@@ -94,7 +94,7 @@ fn stock_sentences(state: State, article: Str) -> Set<List<Word>> {
     }
   }
 
-  anchors = paragraphs.flat_map(paragraph => paragraph.anchors())
+  anchors = anchors_of(paragraphs)
   for other in state.holders(anchors.filter(run => not state.is_boilerplate(run))) {
     lineage = state.placement(other).lineage
     for paragraph in state.wording_of(other) {

@@ -2,7 +2,7 @@
 import server/saved_state { Tx }
 import server/store
 import ./novelty { Version }
-import ./wording { Paragraph, Run }
+import ./wording { anchors_of, Paragraph, Run }
 
 pub const editor_role = 1
 pub const admin_role = 2
@@ -32,9 +32,7 @@ pub data WordingIndexes { anchor: store.Index<Run> }
 
 pub WordingIndexes is store.Indexes<Text, Wording> {
   fn add_keys(edit self, _id: Text, row: Wording) {
-    for anchor in Set.of(row.paragraphs.flat_map(paragraph => paragraph.anchors())) {
-      @anchor.add(anchor)
-    }
+    for anchor in Set.of(anchors_of(row.paragraphs)) { @anchor.add(anchor) }
   }
 }
 

@@ -3,7 +3,7 @@ import ./grouping { Pair }
 import ./matching { Probe }
 import ./state { Article, Body, Match, Placement, Ruling, State, Wording }
 import ./top_lines
-import ./wording { Paragraph }
+import ./wording { anchors_of, Paragraph }
 
 pub fn add_article(edit state: State, id: Str, take article: Article, take body: Body) {
   state.wordings.insert(id, Wording { paragraphs: body.paragraphs.map(text => Paragraph(text)) })
@@ -32,7 +32,7 @@ fn find_matches(state: State, id: Str) -> Map<Text, Int> {
   paragraphs = state.wording_of(id)
   probe =
     Probe(paragraphs, count_top_lines(state, id, paragraphs), run => state.is_boilerplate(run))
-  anchors = paragraphs.flat_map(paragraph => paragraph.anchors())
+  anchors = anchors_of(paragraphs)
   var candidates = state.holders(anchors.filter(run => probe.whole.runs.has(run)))
   for ((a, b), _) in state.matches_of(id) { candidates.extend([a, b]) }
   candidates.swap_remove(id)

@@ -14,6 +14,28 @@ test "the whole article brings two earlier excerpts together" {
   expect layout(state) == "aaa"
 }
 
+fn numbered(name: Str, count: Size) -> List<Text> { List.filled_by(count, at => "{name}w{at}") }
+
+// The two share 8 runs or more, but never 12 words in a row.
+test "a brief is grouped with its correction" {
+  for length in 17..=23 {
+    for name in numbered("brief", 10) {
+      var words = numbered(name, length)
+      first = words.join(" ")
+      words[length / 2] = "corrected"
+      expect layout(archive([[first], [words.join(" ")]])) == "aa"
+    }
+  }
+}
+
+test "twelve words in a row lead to a long article, and from one" (seed: u8, start: u8) {
+  words = numbered("s{seed}", 300)
+  (long, excerpt) = (words.join(" "), words[start..Int(start) + 12].join(" "))
+  expect layout(archive([[long], [excerpt]])) == "aa"
+    and layout(archive([[excerpt], [long]])) == "aa"
+  expect layout(archive([[long], [words[Int(start) / 4..].join(" ")]])) == "aa"
+}
+
 fn ruling(id: Str = "1") -> Ruling { Ruling { id, editor: "eve", made_at: Moment.epoch() } }
 
 test "separated articles stay apart, and a third goes with the one that it's most like" {

@@ -13,6 +13,9 @@ pub type Run = u64
 pub const run_length = 5
 const anchor_window = 8
 
+// All the runs of an article this long take no more room than the anchors of one of 1,000 words.
+const max_brief_words = 200
+
 pub data Paragraph { sentences: List<List<Word>> }
 
 pub fn Paragraph.new(text: Str) -> Paragraph {
@@ -44,10 +47,20 @@ pub spec fn Paragraph.plain_runs(self) -> [Run] {
   range_list(0, words.size - 4).map(at => hash_run(words[at..at + 5]))
 }
 
-// The runs that an article is indexed by, which are the lowest of each `anchor_window` in a row.
-// That's about a fifth of them, yet any two paragraphs that share 12 words in a row share an
-// anchor.
-pub fn Paragraph.anchors(self) -> List<Run> {
+pub fn is_brief(paragraphs: [Paragraph]) -> Bool {
+  paragraphs.sum(paragraph => paragraph.sentences.sum(sentence => sentence.size)) <= max_brief_words
+}
+
+// The runs that an article is indexed by, and that others are looked up by. A brief needs them all,
+// since one corrected word can leave it no 12 in a row in common with its original.
+pub fn anchors_of(paragraphs: [Paragraph]) -> List<Run> {
+  needs_all = is_brief(paragraphs)
+  paragraphs.flat_map(paragraph => if needs_all { paragraph.runs() } else { paragraph.anchors() })
+}
+
+// The lowest of each `anchor_window` runs in a row. That's about a fifth of them, yet any two
+// paragraphs that share 12 words in a row share an anchor.
+fn Paragraph.anchors(self) -> List<Run> {
   runs = @runs()
   var anchors = List<Run>()
   for at in 0..=max(runs.size - anchor_window, 0) {
