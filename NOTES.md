@@ -57,7 +57,8 @@ Boilerplate
   include its top lines and known boilerplate. Editors can list any text, and a passage that has
   been learned stays until it's dismissed.
 - Listing, learning or dismissing a passage regroups the articles that have it. That goes on in the
-  background while the passage's `is_regrouping` is true.
+  background while the passage's `is_regrouping` is true. A brief is regrouped if it has even one of
+  the passage's runs. A longer article may be missed unless it has 12 of its words in a row.
 - Boilerplate is shown in an unread card. It doesn't make a version fuller or a paragraph new.
 
 The feed

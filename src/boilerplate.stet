@@ -3,7 +3,7 @@
 import ./matching { min_shared_runs }
 import ./state { max_holders, ParagraphText, Passage, PassageStatus, Recheck, State }
 import ./stories
-import ./wording { anchors_of, Paragraph, split_sentences, Word }
+import ./wording { anchors_of, is_brief, Paragraph, split_sentences, Word }
 
 // Other writers wait for each batch of a recheck, so it stops once it has about this many words to
 // compare. An article counts again for each of its matches.
@@ -34,8 +34,12 @@ pub fn recheck(edit state: State, id: Str, now: Moment, max_words: Int = batch_w
   var affected = List<Text>(), words = 0, done = 0
   for holder in holders.first_items(max_holders) {
     if words >= max_words { break }
-    held = state.wording_of(holder).flat_map(each => each.runs())
-    if held.count(run => runs.has(run)) >= min(runs.size, min_shared_runs) {
+    paragraphs = state.wording_of(holder)
+    held = paragraphs.flat_map(each => each.runs())
+
+    // Much of the archive may share a phrase with the passage, but only a brief's match rests on
+    // one.
+    if is_brief(paragraphs) or held.count(run => runs.has(run)) >= min(runs.size, min_shared_runs) {
       affected.push(holder)
       words += held.size * state.matches_of(holder).size
     }

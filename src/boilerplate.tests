@@ -149,3 +149,23 @@ test "an editor can list text that's too much of an article to be learned" {
   for _ in 0..2 { _ = post_and_learn(edit state, [text]) }
   expect layout(state) == "abcde"
 }
+
+test "listing a passage undoes a match between briefs that each have only part of it" {
+  parts: List<Text> = [sentence("a", 11), sentence("b", 11)]
+  var state = archive([parts, parts])
+  for name in ["a", "b"] {
+    _ = save(edit state, ParagraphText(sentence(name, 20)), :listed, now)
+  }
+
+  _ = finish_rechecks(edit state)
+  expect layout(state) == "ab"
+}
+
+test "listing a long passage undoes a match between long articles" {
+  footer = sentence("f", 250)
+  var state = archive([[chess, footer], [bakery, footer]])
+  expect layout(state) == "aa"
+  _ = save(edit state, ParagraphText(footer), :listed, now)
+  _ = finish_rechecks(edit state)
+  expect layout(state) == "ab"
+}
