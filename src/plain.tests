@@ -1,0 +1,229 @@
+// A slow, plain model of SPEC.md and NOTES.md. It uses none of the program's code, and works
+// everything out afresh from the words. Articles are numbered from 0, oldest first.
+import ./drafts { not_word, Para, Sentence }
+
+type Run = List<Int>
+pub data Piece { title: Text, paragraphs: List<Para> }
+
+pub type Model {
+  pub articles: List<Piece> = [],
+  pub separated: List<(Int, Int)> = [],
+  pub joined: List<(Int, Int)> = [],
+
+  // Each passage's words, and whether it's "listed", "learned" or "dismissed".
+  pub passages: Map<List<Int>, Text> = Map(),
+  pub taken: Set<Text> = Set(),
+  pub read: Set<Int> = Set(),
+
+  // For each article, the oldest that it's grouped with, and the oldest that it's related to by
+  // any grouping that there has ever been.
+  pub stories: List<Int> = [],
+  pub lineages: List<Int> = [],
+}
+
+pub fn Model.all(self) -> List<Int> { numbers(@articles.size) }
+
+fn numbers(count: Int) -> List<Int> { List.filled_by(count, at => Int(at)) }
+
+fn runs_of(words: [Int]) -> List<Run> {
+  if words.size < 5 { return [words.list()] }
+  numbers(words.size - 4).map(at => words[at..at + 5].list())
+}
+
+fn Model.passage_runs(self, statuses: [Str]) -> Set<Run> {
+  Set.of(
+    @passages.filter((_, status) => statuses.has(status)).keys().flat_map(words => runs_of(words))
+  )
+}
+
+fn Model.boilerplate(self) -> Set<Run> { @passage_runs(["listed", "learned"]) }
+
+// Returns the positions of the words that are within one of these runs.
+fn covered(para: Para, known: Set<Run>) -> Set<Int> {
+  var found = Set<Int>()
+  for at, run in runs_of(para.words()) {
+    if known.has(run) { found.extend(numbers(run.size).map(offset => at + offset)) }
+  }
+
+  found
+}
+
+fn own_runs(para: Para, known: Set<Run>) -> List<Run> {
+  (runs, skipped) = (runs_of(para.words()), covered(para, known))
+  numbers(runs.size)
+    .filter(at => numbers(runs[at].size).all(offset => not skipped.has(at + offset)))
+    .map(at => runs[at])
+}
+
+fn own_sentences(para: Para, known: Set<Run>) -> List<Sentence> {
+  skipped = covered(para, known)
+  numbers(para.sentences.size)
+    .filter(at => {
+      start = para.sentences[..at].sum(sentence => sentence.size)
+      numbers(para.sentences[at].size).any(offset => not skipped.has(start + offset))
+    })
+    .map(at => para.sentences[at])
+}
+
+// The runs of each paragraph, and of them all.
+data Print { paragraphs: List<List<Run>>, runs: Set<Run> }
+
+fn print_of(paragraphs: [Para], known: Set<Run>) -> Print {
+  own = paragraphs.map(para => own_runs(para, known))
+  Print { paragraphs: own, runs: Set.of(own.flatten()) }
+}
+
+fn without_top_lines(paragraphs: [Para]) -> [Para] {
+  most = min(3, paragraphs.size - 1)
+  paragraphs[
+    paragraphs[..most].find_where(para => para.has_stop or para.words().size > 12) else most..
+  ]
+}
+
+fn opens_within(a: Print, b: Print) -> Bool {
+  numbers(a.paragraphs.size).all(at => {
+    start = a.paragraphs[at].first_items(16)
+    a.paragraphs[..at].count(runs => runs.size >= 4) >= 2
+      or start.count(run => b.runs.has(run)) * 3 >= start.size
+  })
+}
+
+fn is_match(a: Print, b: Print) -> Bool {
+  shared = a.runs.count(run => b.runs.has(run))
+  shared >= 8
+    and (shared * 2 >= a.runs.size or shared * 2 >= b.runs.size)
+    and (shared >= 200 or opens_within(a, b) or opens_within(b, a))
+}
+
+// Returns the pairs that match, with the most alike first.
+fn Model.matches(self) -> List<(Int, Int)> {
+  known = @boilerplate()
+  whole = @articles.map(piece => print_of(piece.paragraphs, known))
+  rest = @articles.map(piece => print_of(without_top_lines(piece.paragraphs), known))
+  @all()
+    .flat_map(a => @all().filter(b => a < b).map(b => (a, b)))
+    .filter(((a, b)) => is_match(whole[a], whole[b]) or is_match(rest[a], rest[b]))
+    .map(((a, b)) => {
+      shared = whole[a].runs.intersection(whole[b].runs).size
+      (a, b, F64(shared) / F64(whole[a].runs.union(whole[b].runs).size))
+    })
+    .sorted_by(((a, b, likeness)) => (-likeness, a, b))
+    .map(((a, b, _)) => (a, b))
+}
+
+fn merged(groups: [Int], a: Int, b: Int) -> List<Int> {
+  groups.map(group => if group == max(groups[a], groups[b]) {
+    min(groups[a], groups[b])
+  } else {
+    group
+  })
+}
+
+pub fn Model.regroup(edit self) {
+  @stories = @all()
+  for (a, b) in @joined + @matches() {
+    trial = merged(@stories, a, b)
+    if @separated.all(((x, y)) => trial[x] != trial[y]) { @stories = trial }
+  }
+
+  for at in @all() { @lineages = merged(@lineages, at, @stories[at]) }
+}
+
+pub fn Model.post(edit self, take piece: Piece) {
+  @lineages.push(@articles.size)
+  @articles.push(piece)
+  @regroup()
+}
+
+// Returns false, and changes nothing, if the join is outranked.
+pub fn Model.join(edit self, a: Int, b: Int) -> Bool {
+  var trial = copy self
+  trial.joined.push((a, b))
+  trial.regroup()
+  if trial.stories[a] != trial.stories[b] { return false }
+  self = trial
+  true
+}
+
+// Tries every way of picking the sentence's words out of the paragraph.
+fn can_be_cut(sentence: [Int], para: Para) -> Bool {
+  words = para.words()
+  owners = numbers(para.sentences.size).flat_map(at => List.filled(para.sentences[at].size, at))
+  var ways: List<List<Int>> = [[]]
+  for word in sentence {
+    if ways.is_empty() { return false }
+    places = numbers(words.size).filter(at => words[at] == word)
+    ways =
+      ways.flat_map(kept => places.filter(at => at > (kept.last() else -1)).map(at => kept + [at]))
+  }
+
+  ways.any(kept => {
+    cuts_a_not = numbers(words.size).any(cut => {
+      words[cut] == not_word
+        and not kept.has(cut)
+        and kept.any(at => cut < at <= cut + 2 and owners[at] == owners[cut])
+    })
+
+    not cuts_a_not and (kept.size >= 5 or kept[kept.size - 1] - kept[0] < kept.size)
+  })
+}
+
+fn Model.has_sentence(self, article: Int, sentence: [Int]) -> Bool {
+  @articles[article].paragraphs.any(para => can_be_cut(sentence, para))
+}
+
+fn Model.sentences(self, article: Int) -> List<Sentence> {
+  @articles[article].paragraphs.flat_map(para => para.sentences)
+}
+
+fn Model.is_reworded(self, sentence: [Int], article: Int, later: Int) -> Bool {
+  later > article and @sentences(later).any(other => {
+    same = other.count(word => sentence.has(word))
+    same * 3 >= max(other.size, sentence.size) * 2 and not @has_sentence(article, other)
+  })
+}
+
+pub data Card {
+  story: Int,
+  is_unread: Bool,
+  article: Int,
+  paragraphs: List<(Int, Text)>,
+  other_versions: List<Int>,
+}
+
+// Returns none if this version has nothing to show.
+fn Model.card(self, article: Int, available: [Int], known: Set<Run>) -> Card? {
+  story = @stories[article]
+  is_unread = not @read.any(at => @stories[at] == story)
+  seen = @read.filter(at => @lineages[at] == @lineages[article])
+  paragraphs = @articles[article].paragraphs
+  shown = numbers(paragraphs.size).filter(at => {
+    is_unread or own_sentences(paragraphs[at], known).any(sentence => {
+      not seen.any(read => @has_sentence(read, sentence) or @is_reworded(sentence, article, read))
+    })
+  })
+
+  if shown.is_empty() { return none }
+  Card {
+    story,
+    is_unread,
+    article,
+    paragraphs: shown.map(at => (at, paragraphs[at].text())),
+    other_versions: available.filter(at => @stories[at] == story and at != article),
+  }
+}
+
+pub fn Model.feed(self) -> List<Card> {
+  known = @boilerplate()
+  available = @all().filter(at => @taken.has(@articles[at].title))
+  Set.of(available.reversed().map(at => @stories[at])).filter_map(story => {
+    cards =
+      available.filter(at => @stories[at] == story).filter_map(at => @card(at, available, known))
+    cards
+      .sorted_by(card => {
+        own = @articles[card.article].paragraphs.flat_map(para => own_sentences(para, known))
+        (own.flatten().size, card.article)
+      })
+      .pop()
+  })
+}
