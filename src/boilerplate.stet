@@ -69,7 +69,7 @@ pub fn learn_from(edit state: State, article: Str, now: Moment) {
         .split_where(text => not stock.has(Paragraph(text).words())) {
       text = stretch.join(" ")
       words = Paragraph(text).words().size
-      if words >= min_learned_words {
+      if words >= min_learned_words and not state.passages.has(Paragraph(text).id()) {
         stretches.push(text)
         taught += words
       }

@@ -76,6 +76,13 @@ test "a short sentence isn't learned, and nor is a dismissed passage" {
   expect post_and_learn(edit state, [comet, "He died on Tuesday.", notice]).is_empty()
 }
 
+test "nor is a dismissed passage of short sentences, when a post also has one by itself" {
+  (short, refrain) = ("Tell us your news.", "Tell us your news. Tell us your news.")
+  var state = archive([[chess, refrain], [bakery, refrain]])
+  _ = save(edit state, ParagraphText(refrain), :dismissed, now)
+  expect post_and_learn(edit state, [comet, refrain, short]).is_empty()
+}
+
 test "a passage that's listed whole is found where it's printed as short lines" (seed: u8) {
   lines = List.filled_by(3, line => List.filled_by(8, at => "w{seed}x{line}x{at}").join(" "))
   var state = archive([lines + [chess], lines + [bakery]])

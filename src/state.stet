@@ -268,6 +268,12 @@ pub State is saved_state.Stored {
     kept_text = tx.keeps_rule("an article's text never changes", text_is_fixed)
     proved require kept_text
 
+    not_relearned = passages.all_changes(before.passages, (_, was, now) => {
+      was is none or was?.status == now?.status or now?.status != :learned
+    })
+
+    tx.guard_rule("a passage that an editor has ruled on isn't learned", not_relearned)
+
     is_final = tx.keeps_rule(
       "a separation is final",
       separations.all_old_rows(before.separations, _ => false),

@@ -9,6 +9,7 @@ fn broken_rule(role: Int, make_edit: fn(edit State)) -> Text? {
     before.placements.put(id, Placement { story, lineage: "a" })
   }
 
+  before.passages.put("dismissed", Passage { text: "Read on.", status: :dismissed, recheck: none })
   before.separations.put(("a", "b"), ruling())
   var after = copy before, tx = saved_state.fake_tx("ann", Moment.epoch(), role: role)
   make_edit(edit after)
@@ -31,6 +32,13 @@ test "only editors change what's published" {
 test "an article's text never changes" {
   expect broken_rule(editor_role, state => state.bodies.put("a", Body { paragraphs: ["Twice."] }))
     == "an article's text never changes"
+}
+
+test "a passage that an editor has ruled on isn't learned" {
+  learned = Passage { text: "Read on.", status: :learned, recheck: none }
+  expect broken_rule(editor_role, state => state.passages.put("new", learned)) is none
+  expect broken_rule(editor_role, state => state.passages.put("dismissed", learned))
+    == "a passage that an editor has ruled on isn't learned"
 }
 
 fn ruling() -> Ruling { Ruling { id: "1", editor: "eve", made_at: Moment.epoch() } }
