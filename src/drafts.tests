@@ -16,6 +16,12 @@ pub fn Para.text(self) -> Text {
   sentences.join(". ") + if @has_stop { "." } else { "" }
 }
 
+pub fn words_in(text: Str) -> List<Int> {
+  text.replace(".", "").words().map(word => {
+    if word == "not" { not_word } else { word[1..].to_int() else panic("it came from `Para.text`") }
+  })
+}
+
 // A Number that stands for an article, a paragraph or the like is taken modulo how many there are.
 pub type Number = Int where 0 <= it < 7
 

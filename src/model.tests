@@ -1,7 +1,7 @@
 // Runs random histories on both the program and the model in plain.tests.
 import ./archives { id_of, layout, post }
 import ./boilerplate
-import ./drafts { Edit, Line, Number, Para, stock_sentence, Writer }
+import ./drafts { Edit, Line, Number, Para, stock_sentence, words_in, Writer }
 import ./feed
 import ./paging
 import ./plain { Card, Model, Piece }
@@ -31,6 +31,7 @@ type Trial { state: State = State {}, model: Model = Model {}, writer: Writer = 
 fn Trial.publish(edit self, magazine: Magazine, take paragraphs: List<Para>, edits: Edits) {
   for change in edits { @writer.apply(edit paragraphs, change) }
   post(edit @state, paragraphs.map(para => para.text()), magazine.name)
+  boilerplate.learn_from(edit @state, id_of(@model.articles.size), now)
   @model.post(Piece { title: magazine.name, paragraphs })
 }
 
@@ -89,6 +90,13 @@ fn Trial.take_step(edit self, step: Step, time: Int) {
 
 fn number_of(id: Str) -> Int { Int(id[0]) - 97 }
 
+fn actual_passages(state: State) -> Map<List<Int>, Text> {
+  Map.of(
+    state.passages.all().values(),
+    passage => (words_in(passage.text), Text(passage.status.name)),
+  )
+}
+
 fn actual_feed(state: State) -> List<Card> {
   var cards = List<Card>(), from = ""
   loop {
@@ -110,6 +118,7 @@ fn Trial.check(self) {
   for (a, b) in @model.separated { expect placements[a].story != placements[b].story }
   expect placements.map(row => number_of(row.story)) == @model.stories
   expect placements.map(row => number_of(row.lineage)) == @model.lineages
+  expect actual_passages(@state) == @model.passages
   expect actual_feed(@state) == @model.feed()
 
   // Regrouping only what each step touches gives the same stories as regrouping everything.
@@ -118,17 +127,36 @@ fn Trial.check(self) {
   expect layout(afresh) == layout(@state)
 }
 
-fn play(steps: [Step]) {
+fn play(steps: [Step]) -> Model {
   var trial = Trial {}
   for time, step in steps {
     trial.take_step(step, time)
     trial.check()
   }
+
+  trial.model
 }
 
 // Each history starts with a few articles, so that its other steps have something to act on.
 test "stories and feeds agree with the model" (first: [(Line, Number); 3], steps: History) {
   set_time_limit(120s)
   posts = first.map(((lead, number)) => Step.post(:coast, lead, some(:stock(number)), []))
-  play(posts + [:toggle(:coast)] + steps)
+  _ = play(posts + [:toggle(:coast)] + steps)
+}
+
+// Few random histories have three unrelated stories that share text, so these begin with them.
+test "they agree while a footer is learned" (
+  footer: [Number; 2],
+  edits: [Edit?; 3],
+  steps: History,
+) {
+  set_time_limit(120s)
+  posts = edits.list().map(change => {
+    var all: List<Edit> = [:add(0, :stock(footer[1])), :merge(1)]
+    if change is some(more) { all.push(more) }
+    Step.post(:coast, :fresh(2), some(:stock(footer[0])), Edits(all))
+  })
+
+  model = play(posts + [:toggle(:coast)] + steps)
+  if edits.all(change => change is none) { expect not model.passages.is_empty() }
 }

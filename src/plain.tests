@@ -133,6 +133,34 @@ pub fn Model.post(edit self, take piece: Piece) {
   @lineages.push(@articles.size)
   @articles.push(piece)
   @regroup()
+  for words in @lessons(@articles.size - 1) { @passages[words] = "learned" }
+  @regroup()
+}
+
+// Returns the passages that an article teaches.
+fn Model.lessons(self, article: Int) -> List<List<Int>> {
+  (paragraphs, known) = (@articles[article].paragraphs, @boilerplate())
+  runs = Set.of(paragraphs.flat_map(para => runs_of(para.words()))).difference(known)
+  compared = @all().filter(other => {
+    @articles[other].paragraphs.any(para => runs_of(para.words()).any(run => runs.has(run)))
+  })
+
+  ruled_on = @passage_runs(["listed", "learned", "dismissed"])
+  common = paragraphs.flat_map(para => own_sentences(para, ruled_on)).filter(sentence => {
+    having = compared.filter(other => @sentences(other).has(sentence))
+    Set.of(having.map(other => @lineages[other])).size >= 3
+  })
+
+  passages = paragraphs
+    .flat_map(
+      para => para.sentences
+        .split_where(sentence => not common.has(sentence))
+        .map(row => row.flatten())
+    )
+    .filter(words => words.size >= 8 and not @passages.has(words))
+  taught = passages.flatten().size
+  is_too_much = taught > 80 and F64(taught) > 0.75 * F64(@sentences(article).flatten().size)
+  if is_too_much { [] } else { passages }
 }
 
 // Returns false, and changes nothing, if the join is outranked.
