@@ -1,6 +1,6 @@
 // Decides what one story's card shows to one subscriber.
-import ./novelty { is_unseen, new_paragraphs, Version }
-import ./wording { Run }
+import ./novelty { has_news, is_unseen, new_paragraphs, Version }
+import ./wording { Paragraph, Run }
 
 // A position among the available versions, and positions among that version's paragraphs.
 pub data Card { version: Size, paragraphs: List<Size> }
@@ -18,7 +18,8 @@ pub fn choose(
     result is some(card)
       and card.paragraphs == range_list(0, available[card.version].paragraphs.size)
       and every other in available {
-        fullness(other, is_boilerplate) <= fullness(available[card.version], is_boilerplate)
+        own_words(other.paragraphs, is_boilerplate)
+          <= own_words(available[card.version].paragraphs, is_boilerplate)
       }
   }
 
@@ -34,18 +35,27 @@ pub fn choose(
   claim every other in available {
     if not seen.is_empty() and not new_paragraphs(other, seen, is_boilerplate).is_empty() {
       result is some(card)
-        and fullness(other, is_boilerplate) <= fullness(available[card.version], is_boilerplate)
+        and own_words(other.paragraphs, is_boilerplate)
+          <= own_words(available[card.version].paragraphs, is_boilerplate)
     }
+  }
+
+  claim every other in available {
+    if has_news(other, seen, is_boilerplate) { result is not none }
   }
 
   var best: Card? = none, most_words = 0
   for at, version in available {
     invariant if best is some(card) {
       card.version < at
-        and most_words == fullness(available[card.version], is_boilerplate)
+        and most_words == own_words(available[card.version].paragraphs, is_boilerplate)
         and if seen.is_empty() {
           card.paragraphs == range_list(0, available[card.version].paragraphs.size)
         }
+    }
+
+    invariant every done in 0..at {
+      if has_news(available[done], seen, is_boilerplate) { best is not none }
     }
 
     paragraphs = if seen.is_empty() {
@@ -69,7 +79,13 @@ pub fn choose(
 
 // The number of words, leaving out boilerplate.
 pub fn fullness(version: Version, is_boilerplate: pure fn(Run) -> Bool) -> Int {
+  claim result == own_words(version.paragraphs, is_boilerplate)
+
   version.paragraphs.sum(
     paragraph => paragraph.own_sentences(is_boilerplate).sum(sentence => sentence.size)
   )
+}
+
+pub spec fn own_words(paragraphs: [Paragraph], is_boilerplate: pure fn(Run) -> Bool) -> Int {
+  paragraphs.sum(paragraph => paragraph.own_words(is_boilerplate))
 }

@@ -4,6 +4,11 @@ import server/http { Request, Response, SignedIn }
 import server/verbs { Verbs }
 import ./access { is_available }
 import ./cards
+import ./feed_rules {
+  brings_news, can_get, fullness_of, has_read, has_seen, is_news, is_on_page, is_place_of,
+  lists_other_versions, shows_its_article, version_of,
+}
+import ./novelty { has_news }
 import ./paging
 import ./state { database, State }
 
@@ -42,12 +47,64 @@ fn show(caller: SignedIn<Text>, request: Request, wanted: paging.Wanted) -> Feed
 // A story takes the place of its newest available version, so it has just one. The cursor is the
 // id of the last such version that was looked at.
 pub fn page(state: State, subscriber: Str, wanted: paging.Wanted, max_stories: Int) -> Feed {
+  proved require max_stories >= 1
+
+  // A page has the card of each story whose place is on it, and no others.
+  claim every id: Text {
+    if is_on_page(id, wanted.from, result.next)
+        and state.story_row(id) is some(story)
+        and is_place_of(state, subscriber, story, id)
+        and card_for(state, subscriber, story) returns some(card) {
+      result.cards.has(card)
+    }
+  }
+
+  claim every card in result.cards {
+    card_for(state, subscriber, card.story) == card and any id: Text {
+      is_place_of(state, subscriber, card.story, id) and is_on_page(id, wanted.from, result.next)
+    }
+  }
+
+  claim result.cards.all_distinct(card => card.story)
+  claim if result.next is some(next) { is_on_page(next, wanted.from, result.next) }
+
   var feed = Feed { cards: [], next: none }, stories = 0, last = ""
   cursor: Text? = if wanted.from.is_empty() { none } else { wanted.from }
   for row in state.articles.all().before(cursor).reversed() {
+    invariant feed.next is none and stories >= feed.cards.size
+    invariant every id: Text {
+      if _rest.rows_left().has(id) { is_on_page(id, wanted.from, none) }
+    }
+
+    invariant if stories != 0 {
+      is_on_page(last, wanted.from, none) and every id: Text {
+        if _rest.rows_left().has(id) { id < last }
+      }
+    }
+
+    invariant every id: Text {
+      if is_on_page(id, wanted.from, none)
+          and not _rest.rows_left().has(id)
+          and state.story_row(id) is some(story)
+          and is_place_of(state, subscriber, story, id) {
+        stories > 0
+          and last <= id
+          and if card_for(state, subscriber, story) returns some(card) { feed.cards.has(card) }
+      }
+    }
+
+    invariant every card in feed.cards {
+      card_for(state, subscriber, card.story) == card and any id: Text {
+        is_place_of(state, subscriber, card.story, id) and is_on_page(id, wanted.from, last)
+      }
+    }
+
+    invariant feed.cards.all_distinct(card => card.story)
+
     if not is_available(state, subscriber, row.value()) { continue }
     story = state.story_of(row.key())
     if available_versions(state, subscriber, story).last() != row.key() { continue }
+    prove is_place_of(state, subscriber, story, row.key())
 
     if feed.cards.size == wanted.limit or stories == max_stories {
       feed.next = last
@@ -62,13 +119,50 @@ pub fn page(state: State, subscriber: Str, wanted: paging.Wanted, max_stories: I
   feed
 }
 
+// Each later page starts at or below the first one's `next`, so none repeats any of its stories.
+pub proof fn no_story_is_on_two_pages(
+  state: State,
+  subscriber: Str,
+  first: paging.Wanted,
+  later: paging.Wanted,
+) {
+  claim if page(state, subscriber, first, max_stories_per_page) returns upper {
+    if page(state, subscriber, later, max_stories_per_page) returns lower {
+      if upper.next is some(next) and not later.from.is_empty() and later.from <= next {
+        every a in upper.cards {
+          every b in lower.cards { a.story != b.story }
+        }
+      }
+    }
+  }
+}
+
 fn available_versions(state: State, subscriber: Str, story: Str) -> List<Text> {
-  state.versions_of(story).filter(id => is_available(state, subscriber, state.article(id)))
+  claim every id in result { can_get(state, subscriber, story, id) }
+  claim every id: Text {
+    if can_get(state, subscriber, story, id) { result.has(id) }
+  }
+
+  claim every later in 0..result.size {
+    every earlier in 0..later { result[earlier] < result[later] }
+  }
+
+  versions = state.versions_of(story)
+  prove every id in versions { state.story_row(id) == story }
+  found = versions.filter(id => is_available(state, subscriber, state.article(id)))
+  prove found == versions.filter(id => can_get(state, subscriber, story, id))
+  proof filter_keeps_order(versions, id => can_get(state, subscriber, story, id))
+  found
 }
 
 // Returns nothing if the story is unread. Otherwise it includes articles that were read and then
 // regrouped, so that an editor's ruling can't make their paragraphs new again.
 fn seen_versions(state: State, subscriber: Str, story: Str) -> List<Text> {
+  claim result.is_empty() != has_read(state, subscriber, story)
+  claim every id: Text {
+    result.has(id) == (not result.is_empty() and has_seen(state, subscriber, story, id))
+  }
+
   seen = state.relatives_of(story).filter(id => state.reads.has((subscriber, id)))
   if seen.any(id => state.story_of(id) == story) { seen } else { [] }
 }
@@ -78,14 +172,49 @@ fn card_for(state: State, subscriber: Str, story: Str) -> Card? {
     state.subscriptions.row((subscriber, card.title)) is not none
   }
 
+  claim if result is some(card) {
+    card.story == story
+      and can_get(state, subscriber, story, card.article)
+      and (card.status is :new_paragraphs) == has_read(state, subscriber, story)
+      and shows_its_article(state, card)
+  }
+
+  claim if result is some(card) { lists_other_versions(state, subscriber, card) }
+
+  // An unread story gets a card, from the fullest version that the subscriber can get.
+  claim every id: Text {
+    if can_get(state, subscriber, story, id) and not has_read(state, subscriber, story) {
+      result is some(card)
+        and fullness_of(state, id) <= fullness_of(state, card.article)
+        and card.paragraphs.map(shown => shown.position)
+          == range_list(0, state.wording_of(card.article).size)
+    }
+  }
+
+  // One that's been read shows something, and nothing that the subscriber has seen.
+  claim if result is some(card) and has_read(state, subscriber, story) {
+    not card.paragraphs.is_empty() and every shown in card.paragraphs {
+      is_news(state, card.article, shown.position, id => has_seen(state, subscriber, story, id))
+    }
+  }
+
+  // It does come back for a later version with a word that the subscriber hasn't seen.
+  claim if seen_versions(state, subscriber, story) returns read {
+    every id: Text {
+      if can_get(state, subscriber, story, id) and brings_news(state, id, read) {
+        result is not none
+      }
+    }
+  }
+
   available = available_versions(state, subscriber, story)
   seen = seen_versions(state, subscriber, story)
-  chosen = try cards.choose(
-    state.load_versions(available),
-    state.load_versions(seen),
-    run => state.is_boilerplate(run),
-  )
+  prove every id: Text {
+    if can_get(state, subscriber, story, id) { available.has(id) }
+  }
 
+  prove identical(seen_versions(state, subscriber, story), seen)
+  chosen = try choose(state, available, seen)
   id = available[chosen.version]
   (article, text) = (state.article(id), state.text_of(id))
   Card {
@@ -103,6 +232,52 @@ fn card_for(state: State, subscriber: Str, story: Str) -> Card? {
   }
 }
 
+// `cards.choose`, for stored articles.
+fn choose(state: State, available: [Text], seen: [Text]) -> cards.Card? {
+  claim if result is some(card) { card.version < available.size }
+  claim if seen.is_empty() and not available.is_empty() {
+    result is some(card)
+      and state.wordings.row(available[card.version]) is some(wording)
+      and card.paragraphs == range_list(0, wording.paragraphs.size)
+      and every id in available {
+        fullness_of(state, id) <= fullness_of(state, available[card.version])
+      }
+  }
+
+  claim if not seen.is_empty() and result is some(card) {
+    not card.paragraphs.is_empty() and every position in card.paragraphs {
+      is_news(state, available[card.version], position, id => seen.has(id))
+    }
+  }
+
+  claim every id in available {
+    if brings_news(state, id, seen) { result is not none }
+  }
+
+  (offered, read) = (state.load_versions(available), state.load_versions(seen))
+  prove read == seen.map(id => version_of(state, id))
+  prove every at, id in available {
+    if brings_news(state, id, seen) {
+      has_news(offered[at], read, run => state.is_boilerplate(run))
+    }
+  }
+
+  chosen = try cards.choose(offered, read, run => state.is_boilerplate(run))
+  prove if seen.is_empty() {
+    every other in offered {
+      cards.own_words(other.paragraphs, run => state.is_boilerplate(run))
+        <= cards.own_words(offered[chosen.version].paragraphs, run => state.is_boilerplate(run))
+    }
+  }
+
+  prove every at, id in available {
+    fullness_of(state, id)
+      == cards.own_words(offered[at].paragraphs, run => state.is_boilerplate(run))
+  }
+
+  chosen
+}
+
 fn describe(state: State, id: Str) -> OtherVersion {
   article = state.article(id)
   OtherVersion { article: id, title: article.title, headline: article.headline }
@@ -115,4 +290,9 @@ fn mark_read(caller: SignedIn<Text>, request: Request, id: Str) -> Response {
     if not state.reads.has((tx.user_id, id)) { state.reads.insert((tx.user_id, id), tx.now) }
     http.empty(204)
   })
+}
+
+proof fn filter_keeps_order(ids: [Text], is_kept: fn(Text) -> Bool) {
+  require ids.strictly_sorted((a, b) => a < b)
+  claim ids.filter(is_kept).strictly_sorted((a, b) => a < b)
 }

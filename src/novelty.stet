@@ -25,8 +25,17 @@ pub fn new_paragraphs(
     if is_new(paragraph, version, seen, is_boilerplate) returns true { result.has(at) }
   }
 
+  claim if has_news(version, seen, is_boilerplate) { not result.is_empty() }
+
   var found = List<Size>()
   for at, paragraph in version.paragraphs {
+    invariant every done in 0..at {
+      if is_latest(version, seen)
+          and has_fresh_word(version.paragraphs[done], seen, is_boilerplate) {
+        not found.is_empty()
+      }
+    }
+
     if is_new(paragraph, version, seen, is_boilerplate) { found.push(at) }
   }
 
@@ -43,9 +52,7 @@ fn is_new(
 
   // In a later version, a word that the reader hasn't seen is never hidden, unless it's
   // boilerplate.
-  claim if paragraph.own_sentences(is_boilerplate) returns own {
-    if is_latest(version, seen) and has_unseen_word(own, seen) { result }
-  }
+  claim if is_latest(version, seen) and has_fresh_word(paragraph, seen, is_boilerplate) { result }
 
   if seen.any(other => other.paragraphs.has(paragraph)) { return false }
   paragraph.own_sentences(is_boilerplate).any(sentence => {
@@ -67,11 +74,25 @@ spec fn is_latest(version: Version, seen: [Version]) -> Bool {
   every other in seen { other.id <= version.id }
 }
 
-spec fn has_unseen_word(sentences: [List<Word>], seen: [Version]) -> Bool {
-  any sentence in sentences {
-    any word in sentence {
+// Whether the version is later than all that were read, and has a word that none of them has.
+pub spec fn has_news(
+  version: Version,
+  seen: [Version],
+  is_boilerplate: pure fn(Run) -> Bool,
+) -> Bool {
+  is_latest(version, seen)
+    and any paragraph in version.paragraphs { has_fresh_word(paragraph, seen, is_boilerplate) }
+}
+
+spec fn has_fresh_word(
+  paragraph: Paragraph,
+  seen: [Version],
+  is_boilerplate: pure fn(Run) -> Bool,
+) -> Bool {
+  any number, sentence in paragraph.sentences {
+    paragraph.own_words_in(number, is_boilerplate) > 0 and any word in sentence {
       every other in seen {
-        every paragraph in other.paragraphs { not has_word(paragraph, word) }
+        every read in other.paragraphs { not has_word(read, word) }
       }
     }
   }

@@ -134,6 +134,10 @@ pub fn State.wording_of(self, article: Str) -> List<Paragraph> {
 }
 
 pub fn State.load_versions(self, ids: [Text]) -> List<Version> {
+  claim result.size == ids.size and every at, version in result {
+    version.id == ids[at] and @wordings.row(ids[at])?.paragraphs == version.paragraphs
+  }
+
   ids.map(id => Version { id, paragraphs: @wording_of(id) })
 }
 
@@ -174,6 +178,10 @@ pub fn State.versions_of(self, story: Str) -> List<Text> {
   claim every id in result { @story_row(id) == story }
   claim every id: Text {
     if @story_row(id) == story { result.has(id) }
+  }
+
+  claim every later in 0..result.size {
+    every earlier in 0..later { result[earlier] < result[later] }
   }
 
   @placements.all_with_key(it => it.story, story).keys()

@@ -74,21 +74,69 @@ fn Paragraph.anchors(self) -> List<Run> {
 // Leaves out each sentence whose words are all within runs of boilerplate, or that has no words.
 pub fn Paragraph.own_sentences(self, is_boilerplate: pure fn(Run) -> Bool) -> List<List<Word>> {
   claim every sentence in result { @sentences.has(sentence) and not sentence.is_empty() }
+  claim result.sum(sentence => sentence.size) == @own_words(is_boilerplate)
+  claim every number, sentence in @sentences {
+    if @own_words_in(number, is_boilerplate) > 0 { result.has(sentence) }
+  }
 
   marks = @runs().map(run => is_boilerplate(run))
   var own = List<List<Word>>(), start = 0
-  for sentence in @sentences {
-    for at in start..start + sentence.size {
-      if not marks[max(at - run_length + 1, 0)..min(at + 1, marks.size)].has(true) {
-        own.push(sentence)
-        break
-      }
+  for number, sentence in @sentences {
+    invariant start == @start_of(number)
+    invariant every done in 0..number {
+      if @own_words_in(done, is_boilerplate) > 0 { own.has(@sentences[done]) }
     }
 
+    invariant own.sum(each => each.size)
+      == range_list(0, number).sum(done => @own_words_in(done, is_boilerplate))
+
+    is_own = has_unmarked_word(marks, start, start + sentence.size)
+    prove @own_words_in(number, is_boilerplate) == if is_own { sentence.size } else { 0 }
+    if is_own { own.push(sentence) }
     start += sentence.size
   }
 
   own
+}
+
+// Whether a word from `start` up to `end` is in none of the runs that are marked.
+fn has_unmarked_word(marks: [Bool], start: Size, end: Size) -> Bool {
+  claim result == any word in start..end {
+    every at, mark in marks {
+      if at <= word < at + 5 { not mark }
+    }
+  }
+
+  for word in start..end {
+    if not marks[max(word - run_length + 1, 0)..min(word + 1, marks.size)].has(true) { return true }
+  }
+
+  false
+}
+
+// The number of words in the sentences that aren't wholly boilerplate.
+pub spec fn Paragraph.own_words(self, is_boilerplate: pure fn(Run) -> Bool) -> Int {
+  range_list(0, @sentences.size).sum(number => @own_words_in(number, is_boilerplate))
+}
+
+pub spec fn Paragraph.own_words_in(self, number: Int, is_boilerplate: pure fn(Run) -> Bool) -> Int {
+  sentence = @sentences.get(number) else return 0
+  start = @start_of(number)
+  if every at in start..start + sentence.size { @is_covered(at, is_boilerplate) } {
+    0
+  } else {
+    sentence.size
+  }
+}
+
+spec fn Paragraph.start_of(self, number: Int) -> Int {
+  require 0 <= number <= @sentences.size
+
+  @sentences[..number].sum(sentence => sentence.size)
+}
+
+spec fn Paragraph.is_covered(self, word: Int, is_boilerplate: pure fn(Run) -> Bool) -> Bool {
+  any at, run in @plain_runs() { at <= word < at + 5 and is_boilerplate(run) }
 }
 
 const negations: List<Word> = [fnv.hash_64("not"), fnv.hash_64("no"), fnv.hash_64("never")]

@@ -1,0 +1,98 @@
+// The terms that the claims in feed.stet use, which say what a feed should hold from the stored
+// rows.
+import ./cards
+import ./feed { Card }
+import ./novelty { has_news, Version }
+import ./state { State }
+import ./trims { is_read_in }
+
+// Whether the article is a version of the story, in a title that the subscriber takes.
+pub spec fn can_get(state: State, subscriber: Str, story: Str, id: Str) -> Bool {
+  state.story_row(id) == story
+    and state.articles.row(id) is some(article)
+    and state.subscriptions.row((subscriber, article.title)) is not none
+}
+
+// Whether this is the newest version of the story that the subscriber can get.
+pub spec fn is_place_of(state: State, subscriber: Str, story: Str, id: Str) -> Bool {
+  can_get(state, subscriber, story, id) and every other: Text {
+    if can_get(state, subscriber, story, other) { other <= id }
+  }
+}
+
+// A page goes down to its `next`, and the following one starts just below that.
+pub spec fn is_on_page(id: Str, from: Str, next: Text?) -> Bool {
+  (from.is_empty() or id < from) and if next is some(lowest) { lowest <= id }
+}
+
+// Whether the subscriber has read this article, and it has ever been grouped with the story.
+pub spec fn has_seen(state: State, subscriber: Str, story: Str, id: Str) -> Bool {
+  state.reads.row((subscriber, id)) is not none
+    and state.placements.row(id) is some(placement)
+    and placement.lineage == state.placements.row(story)?.lineage
+}
+
+pub spec fn has_read(state: State, subscriber: Str, story: Str) -> Bool {
+  any id: Text {
+    has_seen(state, subscriber, story, id) and state.story_row(id) == story
+  }
+}
+
+pub spec fn shows_its_article(state: State, card: Card) -> Bool {
+  state.articles.row(card.article) is some(article)
+    and card.title == article.title
+    and card.headline == article.headline
+    and state.bodies.row(card.article) is some(body)
+    and every shown in card.paragraphs { body.paragraphs.get(shown.position) == shown.text }
+}
+
+// Each other version that the subscriber can get is listed once, oldest first, and nothing else is.
+pub spec fn lists_other_versions(state: State, subscriber: Str, card: Card) -> Bool {
+  others = card.other_versions
+  every other in others {
+    other.article != card.article
+      and can_get(state, subscriber, card.story, other.article)
+      and state.articles.row(other.article) is some(article)
+      and other.title == article.title
+      and other.headline == article.headline
+  }
+    and every id: Text {
+      if can_get(state, subscriber, card.story, id) and id != card.article {
+        any other in others { other.article == id }
+      }
+    }
+    and every later in 0..others.size {
+      every earlier in 0..later { others[earlier].article < others[later].article }
+    }
+}
+
+pub spec fn fullness_of(state: State, id: Str) -> Int {
+  wording = state.wordings.row(id) else return 0
+  cards.own_words(wording.paragraphs, run => state.is_boilerplate(run))
+}
+
+// Whether the paragraph has a sentence that isn't in, or a trim of, anything that's been read.
+pub spec fn is_news(state: State, article: Str, position: Int, is_seen: fn(Text) -> Bool) -> Bool {
+  state.wordings.row(article) is some(wording)
+    and wording.paragraphs.get(position) is some(paragraph)
+    and any sentence in paragraph.sentences {
+      every id: Text {
+        if is_seen(id) and state.wordings.row(id) is some(read) {
+          every other in read.paragraphs { not is_read_in(sentence, other) }
+        }
+      }
+    }
+}
+
+pub spec fn brings_news(state: State, article: Str, seen: [Text]) -> Bool {
+  opaque
+  has_news(
+    version_of(state, article),
+    seen.map(id => version_of(state, id)),
+    run => state.is_boilerplate(run),
+  )
+}
+
+pub spec fn version_of(state: State, id: Str) -> Version {
+  Version { id, paragraphs: state.wordings.row(id)?.paragraphs else [] }
+}
