@@ -1,15 +1,18 @@
 // A subscriber's feed, and the route by which they say what they've read.
+part proofs/feed
+
 import json { Json }
 import server/http { Request, Response, SignedIn }
 import server/verbs { Verbs }
 import ./access { is_available }
 import ./cards
 import ./feed_rules {
-  brings_news, can_get, fullness_of, has_read, has_seen, is_news, is_on_page, is_place_of,
-  lists_other_versions, shows_its_article, version_of,
+  brings_news, can_get, fullness_of, has_read, has_seen, is_newest_first, is_news, is_on_page,
+  is_place_of, lists_other_versions, shows_its_article, version_of,
 }
 import ./novelty { has_news }
 import ./paging
+import ./privacy { differ_only_for_others }
 import ./state { database, State }
 
 // Someone who has read nearly everything would otherwise search the whole archive to fill a page.
@@ -66,6 +69,7 @@ pub fn page(state: State, subscriber: Str, wanted: paging.Wanted, max_stories: I
   }
 
   claim result.cards.all_distinct(card => card.story)
+  claim is_newest_first(state, subscriber, result.cards)
   claim if result.next is some(next) { is_on_page(next, wanted.from, result.next) }
 
   var feed = Feed { cards: [], next: none }, stories = 0, last = ""
@@ -100,6 +104,7 @@ pub fn page(state: State, subscriber: Str, wanted: paging.Wanted, max_stories: I
     }
 
     invariant feed.cards.all_distinct(card => card.story)
+    invariant is_newest_first(state, subscriber, feed.cards)
 
     if not is_available(state, subscriber, row.value()) { continue }
     story = state.story_of(row.key())
@@ -163,7 +168,12 @@ fn seen_versions(state: State, subscriber: Str, story: Str) -> List<Text> {
     result.has(id) == (not result.is_empty() and has_seen(state, subscriber, story, id))
   }
 
-  seen = state.relatives_of(story).filter(id => state.reads.has((subscriber, id)))
+  claim result.strictly_sorted((a, b) => a < b)
+
+  relatives = state.relatives_of(story)
+  seen = relatives.filter(id => state.reads.has((subscriber, id)))
+  prove seen == relatives.filter(id => state.reads.row((subscriber, id)) is not none)
+  proof filter_keeps_order(relatives, id => state.reads.row((subscriber, id)) is not none)
   if seen.any(id => state.story_of(id) == story) { seen } else { [] }
 }
 
@@ -290,9 +300,4 @@ fn mark_read(caller: SignedIn<Text>, request: Request, id: Str) -> Response {
     if not state.reads.has((tx.user_id, id)) { state.reads.insert((tx.user_id, id), tx.now) }
     http.empty(204)
   })
-}
-
-proof fn filter_keeps_order(ids: [Text], is_kept: fn(Text) -> Bool) {
-  require ids.strictly_sorted((a, b) => a < b)
-  claim ids.filter(is_kept).strictly_sorted((a, b) => a < b)
 }

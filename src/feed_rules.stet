@@ -20,6 +20,19 @@ pub spec fn is_place_of(state: State, subscriber: Str, story: Str, id: Str) -> B
   }
 }
 
+pub spec fn is_newest_first(state: State, subscriber: Str, shown: [Card]) -> Bool {
+  every lower in 0..shown.size {
+    every upper in 0..lower {
+      every ids: (Text, Text) {
+        if is_place_of(state, subscriber, shown[upper].story, ids.0)
+            and is_place_of(state, subscriber, shown[lower].story, ids.1) {
+          ids.0 > ids.1
+        }
+      }
+    }
+  }
+}
+
 // A page goes down to its `next`, and the following one starts just below that.
 pub spec fn is_on_page(id: Str, from: Str, next: Text?) -> Bool {
   (from.is_empty() or id < from) and if next is some(lowest) { lowest <= id }

@@ -4,6 +4,7 @@ import tasks
 import server/access_test { Customer }
 import server/request_search
 import server/scenarios { anonymous, becomes_true, day, kill, start, wait }
+import server/two_worlds
 import ./samples {
   bakery, bees, chess, comet, disclaimer, harbor, harbor_news, notice, preamble, quay,
 }
@@ -403,6 +404,32 @@ test "an old session needs the password to delete the account" {
     wait(day)
     expect ann.delete("/me").status() == 403
     expect ann.call("DELETE", "/me", `{"password":"ann password"}`).status() == 204
+  })
+}
+
+type Doing = takes_a_title | drops_a_title | reads | reads_an_update
+
+test "nobody else can tell what Ann takes or has read" {
+  set_time_limit(5m)
+  doing = each(Doing.all)
+  two_worlds.run(with_server, worlds => {
+    editor = open_newsroom()
+    (first, update) = (post(editor, "coast", harbor), post(editor, "hill", harbor + [harbor_news]))
+    brief = post(editor, "coast", [chess])
+    _ = post(editor, "city", bees)
+    (ann, anna) = (subscriber("ann", ["coast", "hill"]), subscriber("anna", ["coast", "hill"]))
+    for reader in [ann, anna] { mark_read(reader, first) }
+
+    _ = worlds.secretly(owner: ann, outsiders: [anna, editor, anonymous()], () => match doing {
+      :takes_a_title => ann.put("/subscriptions/city", "")
+      :drops_a_title => ann.delete("/subscriptions/hill")
+      :reads => ann.put("/reads/{brief}", "")
+      :reads_an_update => ann.put("/reads/{update}", "")
+    })
+
+    // An id could give away how many changes came before it.
+    _ = post(editor, "coast", [comet])
+    worlds.also_get(["/feed?limit=1", "/feed?limit=1&from={brief}"])
   })
 }
 

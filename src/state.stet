@@ -225,6 +225,12 @@ pub spec fn State.keeps_separations(self) -> Bool {
 pub proof fn new_state_keeps_separations() { claim State {}.keeps_separations() }
 
 pub fn State.titles_taken_by(self, subscriber: Str) -> List<Text> {
+  claim every title: Text {
+    result.has(title) == (@subscriptions.row((subscriber, title)) is not none)
+  }
+
+  claim result.strictly_sorted((a, b) => a < b)
+
   @subscriptions.all().under(subscriber).keys().map(((_, title)) => title)
 }
 

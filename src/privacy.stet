@@ -1,0 +1,39 @@
+// Proves that what others take or have read makes no difference to what a subscriber is sent.
+// `cards_ignore_others` in proofs/feed.stet does the same for the feed. Nothing calls this code.
+import error
+import server/http { SignedIn }
+import ./access
+import ./state { Article, State }
+
+// Whether the two states are the same, apart from other people's titles and reads.
+pub spec fn differ_only_for_others(a: State, b: State, viewer: Str) -> Bool {
+  identical(a, State { ..b, subscriptions: a.subscriptions, reads: a.reads }) and every id: Text {
+    a.subscriptions.row((viewer, id)) == b.subscriptions.row((viewer, id))
+      and a.reads.row((viewer, id)) == b.reads.row((viewer, id))
+  }
+}
+
+// A refusal could give something away too.
+type Fetched = found(Article) | refused(error.Error)
+
+fn fetch(state: State, viewer: SignedIn<Text>, id: Str) -> Fetched fails nothing {
+  :found(access.article(state, viewer, id) catch refusal { return :refused(refusal) })
+}
+
+pub proof fn access_ignores_others(a: State, b: State, viewer: SignedIn<Text>, id: Str) {
+  require differ_only_for_others(a, b, viewer.id)
+  claim identical(fetch(a, viewer, id), fetch(b, viewer, id))
+}
+
+pub proof fn titles_ignore_others(a: State, b: State, viewer: Str) {
+  require differ_only_for_others(a, b, viewer)
+  claim if a.titles_taken_by(viewer) returns ours {
+    if b.titles_taken_by(viewer) returns theirs { ours == theirs }
+  }
+
+  if a.titles_taken_by(viewer) returns ours {
+    if b.titles_taken_by(viewer) returns theirs {
+      same_members_sorted(ours, theirs, (x, y) => x < y)
+    }
+  }
+}
