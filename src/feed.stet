@@ -197,7 +197,7 @@ fn card_for(state: State, subscriber: Str, story: Str) -> Card? {
       result is some(card)
         and fullness_of(state, id) <= fullness_of(state, card.article)
         and card.paragraphs.map(shown => shown.position)
-          == range_list(0, state.wording_of(card.article).size)
+          == range_list(0, version_of(state, card.article).paragraphs.size)
     }
   }
 

@@ -131,13 +131,23 @@ pub fn Probe.new(
   is_boilerplate: pure fn(Run) -> Bool,
 ) -> Probe {
   require top_lines <= paragraphs.size
-  claim result.whole.text == own_text(paragraphs, is_boilerplate)
-  claim result.rest.text == own_text(paragraphs[top_lines..], is_boilerplate)
-  claim result.is_free_of(is_boilerplate)
+  claim result.is_of(paragraphs, top_lines, is_boilerplate)
 
   whole = Fingerprint(paragraphs, is_boilerplate)
   rest = if top_lines == 0 { whole } else { Fingerprint(paragraphs[top_lines..], is_boilerplate) }
   Probe { whole, rest }
+}
+
+pub spec fn Probe.is_of(
+  self,
+  paragraphs: [Paragraph],
+  top_lines: Size,
+  is_boilerplate: pure fn(Run) -> Bool,
+) -> Bool {
+  top_lines <= paragraphs.size
+    and @whole.text == own_text(paragraphs, is_boilerplate)
+    and @rest.text == own_text(paragraphs[top_lines..], is_boilerplate)
+    and @is_free_of(is_boilerplate)
 }
 
 spec fn Probe.is_free_of(self, is_boilerplate: pure fn(Run) -> Bool) -> Bool {

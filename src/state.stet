@@ -188,6 +188,12 @@ pub fn State.versions_of(self, story: Str) -> List<Text> {
 }
 
 pub fn State.matches_of(self, article: Str) -> List<((Text, Text), Match)> {
+  claim every pair: (Text, Text) {
+    if @matches.row(pair) is not none and (pair.0 == article or pair.1 == article) {
+      any row in result { row.0 == pair }
+    }
+  }
+
   @matches.all_with_key(it => it.article, article).to_list()
 }
 
@@ -203,6 +209,12 @@ pub fn State.separations_of(self, article: Str) -> List<(Text, Text)> {
 }
 
 pub fn State.joins_of(self, article: Str) -> List<((Text, Text), Ruling)> {
+  claim every pair: (Text, Text) {
+    if @joins.row(pair) is not none and (pair.0 == article or pair.1 == article) {
+      any row in result { row.0 == pair }
+    }
+  }
+
   @joins.all_with_key(it => it.article, article).to_list()
 }
 

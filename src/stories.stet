@@ -2,6 +2,9 @@
 import ./grouping { Pair }
 import ./matching { Probe }
 import ./state { Article, Body, Match, Placement, Ruling, State, Wording }
+import ./story_rules {
+  are_separated, follows_links, is_blocked, is_linked, is_probe_for, should_match,
+}
 import ./top_lines
 import ./wording { anchors_of, Paragraph }
 
@@ -15,42 +18,79 @@ pub fn add_article(edit state: State, id: Str, take article: Article, take body:
 
 // Compares these articles with the archive, and regroups them by what they match now.
 pub fn rematch(edit state: State, ids: [Text]) {
-  for id in ids {
-    found = find_matches(state, id)
-    for ((a, b), _) in state.matches_of(id) {
-      if not found.has(a) and not found.has(b) { state.matches.remove((a, b)) }
-    }
+  claim follows_links(state, ids)
 
-    for other, likeness in found { state.matches.put(by_age(id, other), Match { likeness }) }
+  for id in ids {
+    probe = probe_for(state, id)
+    found = find_matches(state, id, probe, find_candidates(state, id, probe))
+    save_matches(edit state, id, found)
   }
 
   regroup(edit state, ids)
 }
 
-// Returns each article that matches this one, and their likeness.
-fn find_matches(state: State, id: Str) -> Map<Text, Int> {
+fn probe_for(state: State, id: Str) -> Probe {
+  claim is_probe_for(state, id, result)
+
   paragraphs = state.wording_of(id)
-  probe =
-    Probe(paragraphs, count_top_lines(state, id, paragraphs), run => state.is_boilerplate(run))
-  anchors = anchors_of(paragraphs)
+  Probe(paragraphs, count_top_lines(state, id, paragraphs), run => state.is_boilerplate(run))
+}
+
+// Returns the other articles that share an anchor with this one, or that matched it before.
+fn find_candidates(state: State, id: Str, probe: Probe) -> Set<Text> {
+  anchors = anchors_of(state.wording_of(id))
   var candidates = state.holders(anchors.filter(run => probe.whole.runs.has(run)))
   for ((a, b), _) in state.matches_of(id) { candidates.extend([a, b]) }
   candidates.swap_remove(id)
+  candidates
+}
+
+// Returns each candidate that matches this article, and their likeness.
+fn find_matches(state: State, id: Str, probe: Probe, candidates: Set<Text>) -> Map<Text, Int> {
+  proved require is_probe_for(state, id, probe)
+  claim every other: Text {
+    result.has(other) == (candidates.has(other) and should_match(state, id, other))
+  }
 
   var found = Map<Text, Int>()
   for other in candidates {
-    theirs = state.wording_of(other)
-    their_top_lines = count_top_lines(state, other, theirs)
-    if probe.compare(theirs, their_top_lines, run => state.is_boilerplate(run)) is some(likeness) {
-      found[other] = likeness
+    invariant every done: Text {
+      found.has(done)
+        == (candidates.has(done) and not _rest.has(done) and should_match(state, id, done))
     }
+
+    if compare(state, id, probe, other) is some(likeness) { found[other] = likeness }
   }
 
   found
 }
 
+fn compare(state: State, id: Str, probe: Probe, other: Str) -> Int? {
+  proved require is_probe_for(state, id, probe)
+  claim (result is not none) == should_match(state, id, other)
+
+  theirs = state.wording_of(other)
+  probe.compare(theirs, count_top_lines(state, other, theirs), run => state.is_boilerplate(run))
+}
+
+fn save_matches(edit state: State, id: Str, found: Map<Text, Int>) {
+  claim every other, _ in found { state.matches.row(by_age(id, other)) is not none }
+  claim every other: Text {
+    if state.matches.row(by_age(id, other)) is not none { found.has(other) or found.has(id) }
+  }
+
+  for ((a, b), _) in state.matches_of(id) {
+    if not found.has(a) and not found.has(b) { state.matches.remove((a, b)) }
+  }
+
+  for other, likeness in found { state.matches.put(by_age(id, other), Match { likeness }) }
+}
+
 // A wording has no punctuation, so this needs the article's text too.
 fn count_top_lines(state: State, id: Str, wording: [Paragraph]) -> Size {
+  claim state.bodies.row(id) is some(body)
+    and result == top_lines.plain_count(body.paragraphs, wording)
+
   state.bodies.read(id, body => top_lines.count(body.paragraphs, wording))
     else panic("every article has a body")
 }
@@ -80,6 +120,8 @@ fn by_age(a: Str, b: Str) -> (Text, Text) {
 
 // Works out afresh the stories of these articles and of all that they're connected to.
 fn regroup(edit state: State, starts: [Text]) {
+  claim follows_links(state, starts)
+
   // A separation holds afterward if it did before, or if it names one of these articles.
   claim every pair: (Text, Text) {
     if state.separations.row(pair) is not none
@@ -99,6 +141,14 @@ fn regroup(edit state: State, starts: [Text]) {
 
     place(edit state, ids[at], ids[first])
   }
+
+  prove every a in 0..ids.size {
+    every b in 0..ids.size {
+      if is_linked(state, ids[a], ids[b]) and firsts[a] != firsts[b] {
+        is_blocked(state, ids[a], ids[b])
+      }
+    }
+  }
 }
 
 // Returns, for each of these articles, the position of the first one in its story.
@@ -111,31 +161,102 @@ fn group_family(state: State, ids: [Text]) -> List<Size> {
     }
   }
 
+  // Only a separation between their stories keeps apart two articles that match or were joined.
+  claim every a in 0..ids.size {
+    every b in 0..ids.size {
+      if is_linked(state, ids[a], ids[b]) and result[a] != result[b] {
+        any x in 0..ids.size {
+          any y in 0..ids.size {
+            result[x] == result[a]
+              and result[y] == result[b]
+              and are_separated(state, ids[x], ids[y])
+          }
+        }
+      }
+    }
+  }
+
   positions = Map.of_pairs(List.filled_by(ids.size, at => (ids[at], Size(at))))
   prove every at, id in ids { positions.get(id) == at }
 
-  // Joins come first, in the order that they were made. Of equal matches, the older articles' win.
-  joins = ids.flat_map(id => state.joins_of(id)).sorted_by(((_, ruling)) => ruling.id[..])
-  matches = ids
-    .flat_map(id => state.matches_of(id).filter((((older, _), _)) => older == id))
-    .sorted_by(((_, found)) => -found.likeness)
-  links = (joins.map(((pair, _)) => pair) + matches.map(((pair, _)) => pair)).map(((a, b)) => Pair {
-    a: positions[a],
-    b: positions[b],
-  })
+  grouping.group(
+    ids.size,
+    links_within(state, ids, positions),
+    separations_within(state, ids, positions),
+  )
+}
 
-  grouping.group(ids.size, links, separations_within(state, ids, positions))
+// Joins come first, in the order that they were made. Of equal matches, the older articles' win.
+fn links_within(state: State, ids: [Text], positions: Map<Text, Size>) -> List<Pair> {
+  proved require every at, id in ids { positions.get(id) == at }
+  claim every a in 0..ids.size {
+    every b in 0..ids.size {
+      if is_linked(state, ids[a], ids[b]) {
+        any pair in result { pair.a == a and pair.b == b }
+      }
+    }
+  }
+
+  named = joins_among(state, ids) + matches_among(state, ids)
+  named.map(((a, b)) => Pair { a: positions[a], b: positions[b] })
+}
+
+fn joins_among(state: State, ids: [Text]) -> List<(Text, Text)> {
+  claim every pair: (Text, Text) {
+    if ids.has(pair.0) and state.joins.row(pair) is not none { result.has(pair) }
+  }
+
+  rows = ids.flat_map(id => state.joins_of(id))
+  prove every pair: (Text, Text) {
+    if ids.has(pair.0) and state.joins.row(pair) is not none {
+      any row in rows { row.0 == pair }
+    }
+  }
+
+  rows.sorted_by(((_, ruling)) => ruling.id[..]).map(((pair, _)) => pair)
+}
+
+fn matches_among(state: State, ids: [Text]) -> List<(Text, Text)> {
+  claim every pair: (Text, Text) {
+    if ids.has(pair.0) and state.matches.row(pair) is not none { result.has(pair) }
+  }
+
+  rows = ids.flat_map(id => later_matches(state, id))
+  prove every pair: (Text, Text) {
+    if ids.has(pair.0) and state.matches.row(pair) is not none {
+      any row in rows { row.0 == pair }
+    }
+  }
+
+  rows.sorted_by(((_, found)) => -found.likeness).map(((pair, _)) => pair)
+}
+
+fn later_matches(state: State, id: Str) -> List<((Text, Text), Match)> {
+  claim every pair: (Text, Text) {
+    if pair.0 == id and state.matches.row(pair) is not none {
+      any row in result { row.0 == pair }
+    }
+  }
+
+  state.matches_of(id).filter((((older, _), _)) => older == id)
 }
 
 // Nothing can bring in an article from outside the family, so its separations don't matter.
 fn separations_within(state: State, ids: [Text], positions: Map<Text, Size>) -> List<Pair> {
   proved require every at, id in ids { positions.get(id) == at }
+  proved require every id, at in positions { ids.get(at) == id }
   claim every a in 0..ids.size {
     every b in 0..ids.size {
       if state.separations.row((ids[a], ids[b])) is not none {
         any pair in result { pair.a == a and pair.b == b }
       }
     }
+  }
+
+  claim every pair in result {
+    pair.a < ids.size
+      and pair.b < ids.size
+      and state.separations.row((ids[pair.a], ids[pair.b])) is not none
   }
 
   named = ids.flat_map(id => state.separations_of(id))
@@ -174,6 +295,10 @@ fn find_family(state: State, starts: [Text]) -> List<Text> {
     if state.story_row(id) is some(story) and result.has(story) { result.has(id) }
   }
 
+  claim every pair: (Text, Text) {
+    if is_linked(state, pair.0, pair.1) { result.has(pair.0) == result.has(pair.1) }
+  }
+
   var found = Set.of(starts + starts.map(id => state.story_of(id))), done = 0
   while done < found.size {
     invariant 0 <= done <= found.size
@@ -184,12 +309,37 @@ fn find_family(state: State, starts: [Text]) -> List<Text> {
       }
     }
 
+    invariant every at in 0..done {
+      every pair: (Text, Text) {
+        if is_linked(state, pair.0, pair.1)
+            and (pair.0 == found.key_at(at) or pair.1 == found.key_at(at)) {
+          found.has(pair.0) and found.has(pair.1)
+        }
+      }
+    }
+
     id = copy found.key_at(done)
     done += 1
     found.extend(state.versions_of(id))
-    for ((a, b), _) in state.matches_of(id) { found.extend([a, b]) }
-    for ((a, b), _) in state.joins_of(id) { found.extend([a, b]) }
+    found.extend(linked_with(state, id))
   }
 
   found.keys().sorted()
+}
+
+// Returns both articles of each match and join that this one is in.
+fn linked_with(state: State, id: Str) -> List<Text> {
+  claim every pair: (Text, Text) {
+    if is_linked(state, pair.0, pair.1) and (pair.0 == id or pair.1 == id) {
+      result.has(pair.0) and result.has(pair.1)
+    }
+  }
+
+  pairs =
+    state.matches_of(id).map(((pair, _)) => pair) + state.joins_of(id).map(((pair, _)) => pair)
+  prove every pair: (Text, Text) {
+    if is_linked(state, pair.0, pair.1) and (pair.0 == id or pair.1 == id) { pairs.has(pair) }
+  }
+
+  pairs.map(((a, _)) => a) + pairs.map(((_, b)) => b)
 }

@@ -12,6 +12,7 @@ pub fn count(texts: [Text], paragraphs: [Paragraph]) -> Size {
 
   // It finds every top line, and nothing else.
   claim every at in 0..texts.size { (at < result) == is_top_line(texts, paragraphs, at) }
+  claim result == plain_count(texts, paragraphs)
 
   var found: Size = 0
   while found < min(max_lines, texts.size - 1)
@@ -23,10 +24,21 @@ pub fn count(texts: [Text], paragraphs: [Paragraph]) -> Size {
   found
 }
 
+pub spec fn plain_count(texts: [Text], paragraphs: [Paragraph]) -> Size {
+  claim result <= paragraphs.size
+
+  for at in 0..3 {
+    if not is_top_line(texts, paragraphs, at) { return at }
+  }
+
+  3
+}
+
 // A top line is among the first three paragraphs, isn't the last, and has only top lines above it.
-pub spec fn is_top_line(texts: [Text], paragraphs: [Paragraph], at: Int) -> Bool {
+spec fn is_top_line(texts: [Text], paragraphs: [Paragraph], at: Int) -> Bool {
   at < 3 and at < min(texts.size, paragraphs.size) - 1 and every line in 0..=at {
     paragraphs[line].sentences.flat_map(sentence => sentence).size <= 12
+      and texts[line].size <= Size.max_items()
       and not ends_as_a_sentence(texts[line])
   }
 }
@@ -48,5 +60,5 @@ fn may_follow_a_stop(char: Char) -> Bool {
 const stops: List<Int> = unicode.property_ranges("Sentence_Terminal") else panic("it's in Unicode")
 
 fn is_stop(char: Char) -> Bool {
-  char == '…' or stops.chunks(2).any(range => range[0] <= Int(char) <= range[1])
+  char == '…' or stops.chunks(2).any(range => range is [first, last] and first <= Int(char) <= last)
 }
