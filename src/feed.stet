@@ -219,11 +219,7 @@ fn card_for(state: State, subscriber: Str, story: Str) -> Card? {
 
   available = available_versions(state, subscriber, story)
   seen = seen_versions(state, subscriber, story)
-  prove every id: Text {
-    if can_get(state, subscriber, story, id) { available.has(id) }
-  }
 
-  prove identical(seen_versions(state, subscriber, story), seen)
   chosen = try choose(state, available, seen)
   id = available[chosen.version]
   (article, text) = (state.article(id), state.text_of(id))

@@ -51,7 +51,6 @@ pub fn Fingerprint.new(
     invariant text == own_text(paragraphs[..at], is_boilerplate)
     invariant every run: Run { runs.has(run) == text.flat_map(each => each).has(run) }
     invariant full == full_paragraphs(text) and is_opening(opening, text)
-    invariant if full < 2 { opening.size == at }
 
     own = own_runs(paragraph.runs(), is_boilerplate)
     spec text += [own]

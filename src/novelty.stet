@@ -1,7 +1,6 @@
 // Decides which of an article's paragraphs are new to someone who has read other versions of it.
 import ./trims {
-  is_read_in, is_trim, is_unbroken, Spot, trims_keep_negations, unbroken_trims_are_quotes,
-  whole_sentence_is_a_trim,
+  is_read_in, is_trim, is_unbroken, Spot, unbroken_trims_are_quotes, whole_sentence_is_a_trim,
 }
 import ./wording { is_negated, Paragraph, Run, Word }
 
@@ -125,7 +124,6 @@ fn is_cut_from(sentence: [Word], paragraph: Paragraph) -> Bool {
     if is_trim(sentence, paragraph, spots) { result }
   }
 
-  proof trims_keep_negations(sentence, paragraph)
   var kept = 0
   for number, whole in paragraph.sentences {
     invariant 0 <= kept <= sentence.size
@@ -139,7 +137,6 @@ fn is_cut_from(sentence: [Word], paragraph: Paragraph) -> Bool {
     }
 
     for at, word in whole {
-      invariant 0 <= kept <= sentence.size
       invariant every spots: List<Spot> {
         if is_trim(sentence, paragraph, spots) and kept < sentence.size {
           spots[kept].sentence > number

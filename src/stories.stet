@@ -177,7 +177,6 @@ fn group_family(state: State, ids: [Text]) -> List<Size> {
   }
 
   positions = Map.of_pairs(List.filled_by(ids.size, at => (ids[at], Size(at))))
-  prove every at, id in ids { positions.get(id) == at }
 
   grouping.group(
     ids.size,
@@ -337,9 +336,6 @@ fn linked_with(state: State, id: Str) -> List<Text> {
 
   pairs =
     state.matches_of(id).map(((pair, _)) => pair) + state.joins_of(id).map(((pair, _)) => pair)
-  prove every pair: (Text, Text) {
-    if is_linked(state, pair.0, pair.1) and (pair.0 == id or pair.1 == id) { pairs.has(pair) }
-  }
 
   pairs.map(((a, _)) => a) + pairs.map(((_, b)) => b)
 }

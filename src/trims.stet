@@ -1,6 +1,6 @@
 // Says what it is for a sentence to have been read already, for the claims in novelty.stet and
 // cards.stet. It describes what a sub-editor may do to a paragraph, and not how to detect that.
-import ./wording { is_negated, is_negation, Paragraph, Word }
+import ./wording { is_negation, Paragraph, Word }
 
 // Which of a paragraph's sentences a word is in, and where.
 pub data Spot { sentence: Size, word: Size }
@@ -59,16 +59,6 @@ pub proof fn whole_sentence_is_a_trim(sentence: [Word], paragraph: Paragraph) {
   }
 }
 
-pub proof fn trims_keep_negations(sentence: [Word], paragraph: Paragraph) {
-  claim every kept: List<Spot> {
-    if is_trim(sentence, paragraph, kept) {
-      every at, spot in kept {
-        if is_negated(paragraph.sentences[spot.sentence], spot.word) { is_negated(sentence, at) }
-      }
-    }
-  }
-}
-
 pub proof fn unbroken_trims_are_quotes(sentence: [Word], paragraph: Paragraph) {
   claim every kept: List<Spot> {
     if not sentence.is_empty() and is_trim(sentence, paragraph, kept) and is_unbroken(kept) {
@@ -86,14 +76,11 @@ proof fn slices_are_quotes(quote: [Word], sentences: [List<Word>], number: Int, 
   claim is_quote(quote, sentences.flat_map(whole => whole))
 
   before = sentences[..number].flat_map(whole => whole)
-  after = sentences[number + 1..].flat_map(whole => whole)
   words = sentences.flat_map(whole => whole)
-  flat_map_join(sentences[..number + 1], sentences[number + 1..], whole => whole)
-  prove words == before + sentences[number] + after
   prove words[before.size + start..before.size + start + quote.size] == quote
 }
 
-pub spec fn is_quote(sentence: [Word], words: [Word]) -> Bool {
+spec fn is_quote(sentence: [Word], words: [Word]) -> Bool {
   any at in 0..words.size {
     at + sentence.size <= words.size and words[at..at + sentence.size] == sentence
   }

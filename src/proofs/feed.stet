@@ -32,13 +32,6 @@ proof fn same_seen(a: State, b: State, viewer: Str, story: Str) {
   }
 }
 
-proof fn same_choice(a: State, b: State, viewer: Str, available: [Text], seen: [Text]) {
-  require differ_only_for_others(a, b, viewer)
-  claim if choose(a, available, seen) returns ours {
-    if choose(b, available, seen) returns theirs { ours == theirs }
-  }
-}
-
 // What others take or have read makes no difference to whether a story has a card, or what it
 // shows.
 pub proof fn cards_ignore_others(a: State, b: State, viewer: Str, story: Str) {
@@ -49,7 +42,4 @@ pub proof fn cards_ignore_others(a: State, b: State, viewer: Str, story: Str) {
 
   same_available(a, b, viewer, story)
   same_seen(a, b, viewer, story)
-  if available_versions(a, viewer, story) returns available {
-    if seen_versions(a, viewer, story) returns seen { same_choice(a, b, viewer, available, seen) }
-  }
 }

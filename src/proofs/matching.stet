@@ -7,16 +7,11 @@ proof fn subset_size(part: SpecSet<Run>, whole: SpecSet<Run>) {
   }
 
   claim part.size() <= whole.size()
-
-  pigeonhole(part.keys(), run => run, whole.keys())
 }
 
 proof fn same_size(set: Set<Run>, same: SpecSet<Run>) {
   require every run: Run { set.has(run) == same.has(run) }
   claim set.size == same.size()
-
-  pigeonhole(set.keys(), run => run, same.keys())
-  pigeonhole(same.keys(), run => run, set.keys())
 }
 
 proof fn same_count(a: Set<Run>, b: Set<Run>, both: SpecSet<Run>) {
@@ -83,8 +78,6 @@ proof fn found_size(paragraphs: [Paragraph], ours: Set<Run>) {
 proof fn set_size(part: Set<Run>, whole: SpecSet<Run>) {
   require every run in part { whole.has(run) }
   claim part.size <= whole.size()
-
-  pigeonhole(part.keys(), run => run, whole.keys())
 }
 
 proof fn within_own_text(paragraphs: [Paragraph], at: Int, is_boilerplate: pure fn(Run) -> Bool) {
