@@ -298,7 +298,9 @@ pub State is saved_state.Stored {
       was is none or was?.status == now?.status or now?.status != :learned
     })
 
-    tx.guard_rule("a passage that an editor has ruled on isn't learned", not_relearned)
+    kept_ruling =
+      tx.keeps_rule("a passage that an editor has ruled on isn't learned", not_relearned)
+    proved require kept_ruling
 
     is_final = tx.keeps_rule(
       "a separation is final",

@@ -9,6 +9,9 @@ import ./top_lines
 import ./wording { anchors_of, Paragraph }
 
 pub fn add_article(edit state: State, id: Str, take article: Article, take body: Body) {
+  claim if (old state).keeps_separations() { state.keeps_separations() }
+  claim follows_links(state, [id])
+
   state.wordings.insert(id, Wording { paragraphs: body.paragraphs.map(text => Paragraph(text)) })
   state.articles.insert(id, article)
   state.bodies.insert(id, body)
@@ -18,6 +21,7 @@ pub fn add_article(edit state: State, id: Str, take article: Article, take body:
 
 // Compares these articles with the archive, and regroups them by what they match now.
 pub fn rematch(edit state: State, ids: [Text]) {
+  claim if (old state).keeps_separations() { state.keeps_separations() }
   claim follows_links(state, ids)
 
   for id in ids {
@@ -177,7 +181,6 @@ fn group_family(state: State, ids: [Text]) -> List<Size> {
   }
 
   positions = Map.of_pairs(List.filled_by(ids.size, at => (ids[at], Size(at))))
-
   grouping.group(
     ids.size,
     links_within(state, ids, positions),
