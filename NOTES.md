@@ -5,6 +5,9 @@
   "the owners[, who had not been warned,] left". For now a negation covers the next two words. So
   "has [not at all] recovered" and "said that he would [not]" are taken for trims and aren't shown,
   and so is "was not [charged but was] arrested". Covering more would bring back more plain trims.
+- Should articles of over 200 words be indexed by every run, as briefs are? Their index would be
+  nearly five times the size. For now a heavily edited excerpt of one can be missed, and a match
+  between two can outlast the listing of passages that each have under 12 words, despite rule 2.
 
 ## Rules that must always hold
 1. Two articles that an editor has separated are never grouped again, even through a third.
@@ -70,6 +73,6 @@ The feed
   read. Cutting a "not", "no" or "never" makes it new if either of the next two words is kept, and so
   does a cut from the middle of a sentence that leaves under five words.
 - An older version can bring a story back, but not with a sentence that was reworded in a later
-  version that the subscriber has read.
+  version that the subscriber has read. A rewording has two thirds of the longer one's words.
 - Reading a card marks its whole article. What was read stays seen if the subscriber drops its title,
   or an editor moves it to another story. A story with no version read is shown whole.
