@@ -294,8 +294,9 @@ pub State is saved_state.Stored {
     kept_text = tx.keeps_rule("an article's text never changes", text_is_fixed)
     proved require kept_text
 
+    // A passage that was removed could be learned afresh, so this refuses that too.
     not_relearned = passages.all_changes(before.passages, (_, was, now) => {
-      was is none or was?.status == now?.status or now?.status != :learned
+      was is none or was?.status == now?.status or now?.status is some(:listed | :dismissed)
     })
 
     kept_ruling =

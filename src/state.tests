@@ -37,8 +37,10 @@ test "an article's text never changes" {
 test "a passage that an editor has ruled on isn't learned" {
   learned = Passage { text: "Read on.", status: :learned, recheck: none }
   expect broken_rule(editor_role, state => state.passages.put("new", learned)) is none
-  expect broken_rule(editor_role, state => state.passages.put("dismissed", learned))
-    == "a passage that an editor has ruled on isn't learned"
+
+  rule = "a passage that an editor has ruled on isn't learned"
+  expect broken_rule(editor_role, state => state.passages.put("dismissed", learned)) == rule
+  expect broken_rule(editor_role, state => state.passages.remove("dismissed")) == rule
 }
 
 fn ruling() -> Ruling { Ruling { id: "1", editor: "eve", made_at: Moment.epoch() } }
