@@ -83,3 +83,17 @@ test "cutting a whole clause that has a \"not\" isn't new" {
   ]
   expect news(["Their owners spent the morning on the shingle."], read).is_empty()
 }
+
+test "merged paragraphs aren't new, though the first has no full stop" {
+  first = each("The mayor told the meeting:", "What happens next", "Two eggs")
+  read: List<Text> = [first, "“We will rebuild the wall.”"]
+  expect news([read.join(" ")], read).is_empty()
+}
+
+test "paragraphs that are trimmed and merged aren't new, in any language's punctuation" {
+  (cut, kept, next) = each(
+    ("„Ja, ", "wir bauen die Mauer wieder auf.“", "Der Rat tagt am Freitag."),
+    ("कल ", "बंदरगाह की दीवार गिर गई।", "परिषद शुक्रवार को बैठक करेगी।"),
+  )
+  expect news(["{kept} {next}"], ["{cut}{kept}", next]).is_empty()
+}
