@@ -83,7 +83,12 @@ pub fn Writer.apply(edit self, edit article: List<Para>, change: Edit) {
     :merge(at) => if size > 1 {
       next = article.remove(at % (size - 1) + 1)
       edit para = article[at % (size - 1)]
-      para = Para { sentences: para.sentences + next.sentences, has_stop: next.has_stop }
+      var added = copy next.sentences
+      if not para.has_stop {
+        para.sentences[para.sentences.size - 1].append(added.remove(0))
+      }
+
+      para = Para { sentences: para.sentences + added, has_stop: next.has_stop }
     }
     :split(at) => if article[at % size].sentences.size > 1 {
       first = article[at % size].sentences.remove(0)

@@ -4,7 +4,7 @@ import ./cards
 import ./feed { Card }
 import ./novelty { has_news, Version }
 import ./state { State }
-import ./trims { is_read_in }
+import ./trims { is_read_among }
 
 // Whether the article is a version of the story, in a title that the subscriber takes.
 pub spec fn can_get(state: State, subscriber: Str, story: Str, id: Str) -> Bool {
@@ -91,7 +91,7 @@ pub spec fn is_news(state: State, article: Str, position: Int, is_seen: fn(Text)
     and any sentence in paragraph.sentences {
       every id: Text {
         if is_seen(id) and state.wordings.row(id) is some(read) {
-          every other in read.paragraphs { not is_read_in(sentence, other) }
+          not is_read_among(sentence, read.paragraphs)
         }
       }
     }

@@ -1,6 +1,7 @@
 // Decides which of an article's paragraphs are new to someone who has read other versions of it.
 import ./trims {
-  is_read_in, is_trim, is_unbroken, Spot, unbroken_trims_are_quotes, whole_sentence_is_a_trim,
+  is_read_among, is_read_in, is_trim, is_unbroken, Spot, unbroken_trims_are_quotes,
+  whole_sentence_is_a_trim,
 }
 import ./wording { is_negated, Paragraph, Run, Word }
 
@@ -63,9 +64,7 @@ fn is_new(
 pub spec fn is_unseen(paragraph: Paragraph, seen: [Version]) -> Bool {
   every other in seen { not other.paragraphs.has(paragraph) }
     and any sentence in paragraph.sentences {
-      every other in seen {
-        every read in other.paragraphs { not is_read_in(sentence, read) }
-      }
+      every other in seen { not is_read_among(sentence, other.paragraphs) }
     }
 }
 

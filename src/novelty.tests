@@ -97,3 +97,29 @@ test "paragraphs that are trimmed and merged aren't new, in any language's punct
   )
   expect news(["{kept} {next}"], ["{cut}{kept}", next]).is_empty()
 }
+
+const endings: List<Text> = [
+  "", ":", ",", " —", ".", "?”", ".“", "!«", "…", "।", "؟", "۔", "。", "．",
+]
+
+type Ending = Int where 0 <= it < 14
+type Length = Int where 1 <= it <= 7
+data Line { length: Length, ending: Ending, breaks_before: [Bool; 2] }
+
+fn lay_out(lines: [Line], edition: Size) -> List<Text> {
+  var paragraphs = List<Text>()
+  for number, line in lines {
+    text = List.filled_by(line.length, at => "w{number}x{at}").join(" ") + endings[line.ending]
+    if number == 0 or line.breaks_before[edition] {
+      paragraphs.push(text)
+    } else {
+      paragraphs[paragraphs.size - 1].add(" {text}")
+    }
+  }
+
+  paragraphs
+}
+
+test "nothing is new in the same text with other paragraph breaks" (lines: [Line; 5]) {
+  expect news(lay_out(lines, 1), lay_out(lines, 0)).is_empty()
+}

@@ -176,7 +176,6 @@ pub fn Model.join(edit self, a: Int, b: Int) -> Bool {
 // Tries every way of picking the sentence's words out of the paragraph.
 fn can_be_cut(sentence: [Int], para: Para) -> Bool {
   words = para.words()
-  owners = numbers(para.sentences.size).flat_map(at => List.filled(para.sentences[at].size, at))
   var ways: List<List<Int>> = [[]]
   for word in sentence {
     if ways.is_empty() { return false }
@@ -185,19 +184,32 @@ fn can_be_cut(sentence: [Int], para: Para) -> Bool {
       ways.flat_map(kept => places.filter(at => at > (kept.last() else -1)).map(at => kept + [at]))
   }
 
-  ways.any(kept => {
-    cuts_a_not = numbers(words.size).any(cut => {
-      words[cut] == not_word
-        and not kept.has(cut)
-        and kept.any(at => cut < at <= cut + 2 and owners[at] == owners[cut])
-    })
+  ways.any(kept => not cuts_a_not(para.sentences, kept))
+}
 
-    not cuts_a_not and (kept.size >= 5 or kept[kept.size - 1] - kept[0] < kept.size)
+fn is_quoted(sentence: [Int], sentences: [Sentence]) -> Bool {
+  words = sentences.flatten()
+  numbers(words.size).any(start => {
+    words[start..].starts_with(sentence)
+      and not cuts_a_not(sentences, numbers(sentence.size).map(at => start + at))
+  })
+}
+
+// `kept` has positions among all the words of these sentences.
+fn cuts_a_not(sentences: [Sentence], kept: [Int]) -> Bool {
+  words = sentences.flatten()
+  owners = numbers(sentences.size).flat_map(at => List.filled(sentences[at].size, at))
+  numbers(words.size).any(cut => {
+    words[cut] == not_word
+      and not kept.has(cut)
+      and kept.any(at => cut < at <= cut + 2 and owners[at] == owners[cut])
   })
 }
 
 fn Model.has_sentence(self, article: Int, sentence: [Int]) -> Bool {
-  @articles[article].paragraphs.any(para => can_be_cut(sentence, para))
+  is_quoted(sentence, @sentences(article))
+    or (sentence.size >= 5
+      and @articles[article].paragraphs.any(para => can_be_cut(sentence, para)))
 }
 
 fn Model.sentences(self, article: Int) -> List<Sentence> {

@@ -5,7 +5,37 @@ import ./wording { is_negation, Paragraph, Word }
 // Which of a paragraph's sentences a word is in, and where.
 pub data Spot { sentence: Size, word: Size }
 
-// A sentence is judged alone, so it makes no difference how paragraphs have been split or merged.
+// Whether the sentence is what a trim, a split or a merge could make of the article.
+pub spec fn is_read_among(sentence: [Word], paragraphs: [Paragraph]) -> Bool {
+  is_verbatim(sentence, paragraphs.flat_map(paragraph => paragraph.sentences))
+    or any paragraph in paragraphs { is_read_in(sentence, paragraph) }
+}
+
+// Whether these words are in a row, wherever sentences and paragraphs end, and leave out no "not"
+// that covers them. Merging a paragraph that has no full stop runs two sentences together.
+pub spec fn is_verbatim(sentence: [Word], sentences: [List<Word>]) -> Bool {
+  any number in 0..sentences.size {
+    any word in 0..sentences[number].size { is_verbatim_from(sentence, sentences, number, word) }
+  }
+}
+
+pub spec fn is_verbatim_from(
+  sentence: [Word],
+  sentences: [List<Word>],
+  number: Int,
+  word: Int,
+) -> Bool {
+  require 0 <= number < sentences.size and word >= 0
+
+  words = sentences.flat_map(whole => whole)
+  start = sentences[..number].sum(whole => whole.size) + word
+  start + sentence.size <= words.size
+    and words[start..start + sentence.size] == sentence
+    and every at, before in sentences[number] {
+      if word - 2 <= at < word { not is_negation(before) }
+    }
+}
+
 pub spec fn is_read_in(sentence: [Word], paragraph: Paragraph) -> Bool {
   paragraph.sentences.has(sentence) or any kept: List<Spot> {
     is_trim(sentence, paragraph, kept) and (kept.size >= 5 or is_unbroken(kept))
