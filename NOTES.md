@@ -35,7 +35,7 @@ Matching
   has 12 words or fewer, doesn't end as a sentence does, is among the first three, isn't the last,
   and has only top lines above it. Top lines are shown, and count for fullness, for what's new and
   for how alike two versions are.
-- For that rule, a sentence ends in an ellipsis, or any script's full stop, question mark or
+- A sentence ends in an ellipsis, or any script's full stop, question mark or
   exclamation mark, before any closing quotes, brackets or spaces. Words are counted as they are for
   runs, so "twenty-one" is two.
 - A post is compared with the articles that share a paragraph with it, or 12 words in a row, outside
@@ -69,8 +69,9 @@ The feed
 - Stories are in the order of their newest available version, newest first.
 - The fullest version has the most words, and the later one wins a tie. A story that's been read
   uses the fullest version that has something new, and returns again if another has more.
-- A paragraph is new if one of its sentences can't be made by cutting words from a paragraph that was
-  read. Cutting a "not", "no" or "never" makes it new if either of the next two words is kept, and so
+- A paragraph is new if one of its sentences isn't word for word in an article that was read,
+  wherever that had its breaks, and can't be made by cutting words from one of its paragraphs.
+  Cutting a "not", "no" or "never" makes it new if either of the next two words is kept, and so
   does a cut from the middle of a sentence that leaves under five words.
 - An older version can bring a story back, but not with a sentence that was reworded in a later
   version that the subscriber has read. A rewording has two thirds of the longer one's words.

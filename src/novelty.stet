@@ -1,8 +1,5 @@
 // Decides which of an article's paragraphs are new to someone who has read other versions of it.
-import ./trims {
-  is_read_among, is_read_in, is_trim, is_unbroken, Spot, unbroken_trims_are_quotes,
-  whole_sentence_is_a_trim,
-}
+import ./trims { is_read_among, is_trim, is_verbatim, is_verbatim_from, Spot }
 import ./wording { is_negated, Paragraph, Run, Word }
 
 // A sentence that's shorter than this could be picked out of a long paragraph by chance.
@@ -102,15 +99,16 @@ spec fn has_word(paragraph: Paragraph, word: Word) -> Bool {
 
 // Comparing sentences lets a reprint split, merge and trim paragraphs without their becoming new.
 fn Version.has(self, sentence: [Word]) -> Bool {
-  @paragraphs.any(paragraph => is_taken_from(sentence, paragraph))
-}
+  claim if not sentence.is_empty() and is_read_among(sentence, @paragraphs) { result }
+  claim if result {
+    every word in sentence {
+      any paragraph in @paragraphs { has_word(paragraph, word) }
+    }
+  }
 
-fn is_taken_from(sentence: [Word], paragraph: Paragraph) -> Bool {
-  claim if not sentence.is_empty() and is_read_in(sentence, paragraph) { result }
-
-  proof whole_sentence_is_a_trim(sentence, paragraph)
-  is_cut_from(sentence, paragraph)
-    and (sentence.size >= min_cut_words or is_quoted_from(sentence, paragraph))
+  (sentence.size >= min_cut_words
+      and @paragraphs.any(paragraph => is_cut_from(sentence, paragraph)))
+    or is_quoted_from(sentence, @paragraphs.flat_map(paragraph => paragraph.sentences))
 }
 
 // Whether the paragraph has the sentence's words in order. Cutting a "not" makes a new sentence.
@@ -152,21 +150,30 @@ fn is_cut_from(sentence: [Word], paragraph: Paragraph) -> Bool {
   kept == sentence.size
 }
 
-fn is_quoted_from(sentence: [Word], paragraph: Paragraph) -> Bool {
-  claim every spots: List<Spot> {
-    if not sentence.is_empty() and is_trim(sentence, paragraph, spots) and is_unbroken(spots) {
-      result
+// Whether the sentence's words are in a row among these, and don't begin just after a "not".
+fn is_quoted_from(sentence: [Word], sentences: [List<Word>]) -> Bool {
+  claim if is_verbatim(sentence, sentences) { result }
+  claim if result {
+    every word in sentence {
+      any whole in sentences { whole.has(word) }
     }
   }
 
-  proof unbroken_trims_are_quotes(sentence, paragraph)
-  words = paragraph.words()
-  for at in 0..words.size {
-    invariant every done in 0..at {
-      done + sentence.size > words.size or words[done..done + sentence.size] != sentence
+  words = sentences.flatten()
+  var start = 0
+  for number, whole in sentences {
+    invariant start == sentences[..number].sum(each => each.size)
+    invariant every done in 0..number {
+      every at in 0..sentences[done].size { not is_verbatim_from(sentence, sentences, done, at) }
     }
 
-    if words[at..].starts_with(sentence) { return true }
+    for at in 0..whole.size {
+      invariant every done in 0..at { not is_verbatim_from(sentence, sentences, number, done) }
+
+      if words[start + at..].starts_with(sentence) and not is_negated(whole, at) { return true }
+    }
+
+    start += whole.size
   }
 
   false

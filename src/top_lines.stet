@@ -1,6 +1,6 @@
 // Finds the lines at the top of an article that each title may write for itself, such as a byline.
 import unicode
-import ./wording { Paragraph }
+import ./wording { is_closer, is_stop, Paragraph }
 
 const max_lines = 3
 const max_words = 12
@@ -43,22 +43,8 @@ spec fn is_top_line(texts: [Text], paragraphs: [Paragraph], at: Int) -> Bool {
   }
 }
 
+// French has a space before a closing quote.
 fn ends_as_a_sentence(text: Str) -> Bool {
-  (unclosed, _) = unicode.split_suffix_where(text, may_follow_a_stop)
+  (unclosed, _) = unicode.split_suffix_where(text, char => is_closer(char) or char.is_space())
   unclosed.chars.last() is some(last) and is_stop(last)
-}
-
-// Which quote closes depends on the language, as in „Ja.“ and »Ja.«, and French has a space first.
-fn may_follow_a_stop(char: Char) -> Bool {
-  char is '"' | '\'' | '\u{ff02}' | '\u{ff07}'
-    or unicode.category(char) is :close_punctuation | :final_punctuation | :initial_punctuation
-    or char.is_space()
-    or unicode.is_default_ignorable(char)
-}
-
-// The full stops, question marks and exclamation marks of every script, as pairs of first and last.
-const stops: List<Int> = unicode.property_ranges("Sentence_Terminal") else panic("it's in Unicode")
-
-fn is_stop(char: Char) -> Bool {
-  char == '…' or stops.chunks(2).any(range => range is [first, last] and first <= Int(char) <= last)
 }

@@ -1,7 +1,8 @@
 // Reduces text to its words, and to overlapping runs of them, so that case, punctuation and spacing
 // make no difference when two articles are compared.
 //
-// The hashes are saved with each article, so a change to how they're made needs a migration.
+// The hashes are saved with each article, so a change to how they're made needs a migration. A
+// change to where sentences end doesn't, but applies only to articles that are posted afterward.
 import fnv
 import splitmix
 import unicode
@@ -164,12 +165,26 @@ pub fn split_sentences(text: Str) -> List<Str> {
       start = end
     }
 
-    is_closer = char is '"' | '\'' | '”' | '’' | '»' | ')' | ']'
-    is_ending = char is '.' | '!' | '?' | '…' or (is_ending and is_closer)
+    is_ending = is_stop(char) or (is_ending and is_closer(char))
   }
 
   sentences.push(unicode.trim(text[start..]))
   sentences.filter(sentence => not sentence.is_empty())
+}
+
+// The full stops, question marks and exclamation marks of every script, as pairs of first and last.
+const stops: List<Int> = unicode.property_ranges("Sentence_Terminal") else panic("it's in Unicode")
+
+pub fn is_stop(char: Char) -> Bool {
+  if char.utf8_size() == 1 { return char is '.' | '!' | '?' }
+  char == '…' or stops.chunks(2).any(range => range is [first, last] and first <= Int(char) <= last)
+}
+
+// Which quote closes depends on the language, as in „Ja.“ and »Ja.«.
+pub fn is_closer(char: Char) -> Bool {
+  char is '"' | '\'' | '\u{ff02}' | '\u{ff07}'
+    or unicode.category(char) is :close_punctuation | :final_punctuation | :initial_punctuation
+    or unicode.is_default_ignorable(char)
 }
 
 type Role = in_word | whole_word | ignored | gap
