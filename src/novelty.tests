@@ -123,3 +123,16 @@ fn lay_out(lines: [Line], edition: Size) -> List<Text> {
 test "nothing is new in the same text with other paragraph breaks" (lines: [Line; 5]) {
   expect news(lay_out(lines, 1), lay_out(lines, 0)).is_empty()
 }
+
+test "a correction after an abbreviation is new, though its word is elsewhere in the article" {
+  lead = "Mr. Smith counted 14 boats."
+  (mistake, correction) = each(
+    ("The fine was paid by Mr. Jones.", "The fine was paid by Mr. Smith."),
+    ("The inquiry opens on Jan. 12.", "The inquiry opens on Jan. 14."),
+  )
+  expect news([lead, correction], [lead, mistake]) == [1]
+}
+
+test "a trim after an abbreviation isn't new" {
+  expect news(["Dr. Lee resigned on Friday."], ["Dr. Lee, 54, resigned on Friday."]).is_empty()
+}
