@@ -136,3 +136,24 @@ test "a correction after an abbreviation is new, though its word is elsewhere in
 test "a trim after an abbreviation isn't new" {
   expect news(["Dr. Lee resigned on Friday."], ["Dr. Lee, 54, resigned on Friday."]).is_empty()
 }
+
+// Each has a ^ where some titles print a period and others don't.
+const phrases: List<Text> = [
+  "Mr^ Lee", "Mrs^ Lee", "Dr^ Fox", "PROF^ Fox", "St^ Ives", "(Sgt^ Lee)", "J^ Fox", "É^ Ives",
+  "Jan^ 12", "Sept^ 14", "No^ 12", "Lee v^ Fox", "Lee", "Fox", "14", "met", "in May",
+]
+
+type Phrase = Int where 0 <= it < 17
+type Phrases = List<Phrase> where 1 <= it.size <= 4
+
+fn print(sentences: [Phrases], period: Str) -> List<Text> {
+  sentences.map(sentence => sentence.map(at => phrases[at]).join(" ").replace("^", period) + ".")
+}
+
+test "an abbreviation's period makes no difference to what's new" (
+  earlier: [Phrases; 4],
+  later: [Phrases; 4],
+) {
+  expect news(print(later, each(".", "")), print(earlier, "."))
+    == news(print(later, ""), print(earlier, ""))
+}
