@@ -37,7 +37,8 @@ Matching
   for how alike two versions are.
 - A sentence ends in an ellipsis, or any script's full stop, question mark or
   exclamation mark, before any closing quotes, brackets or spaces. Words are counted as they are for
-  runs, so "twenty-one" is two.
+  runs, so "twenty-one" is two. Within a paragraph, it doesn't end at an initial, a common English
+  title such as "Dr.", or the likes of "Jan." and "No." before a number.
 - A post is compared with the articles that share a paragraph with it, or 12 words in a row, outside
   boilerplate. Between two briefs, of 200 words or fewer, one run is enough. Where many articles
   share a phrase, it leads only to the newest 25 of them.

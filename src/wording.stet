@@ -155,11 +155,11 @@ fn hash_run(words: [Word]) -> Run {
   hash
 }
 
-// An abbreviation's period ends a sentence too. That's harmless, since it does so in each version.
 pub fn split_sentences(text: Str) -> List<Str> {
   var sentences = List<Str>(), start = 0, is_ending = false
   for (at, char) in unicode.char_indices(text) {
-    if char is '。' | '！' | '？' or (is_ending and char.is_space()) {
+    is_break = is_ending and char.is_space() and not is_abbreviation(text[start..at], text[at..])
+    if is_break or char is '。' | '！' | '？' {
       end = at + char.utf8_size()
       sentences.push(unicode.trim(text[start..end]))
       start = end
@@ -170,6 +170,28 @@ pub fn split_sentences(text: Str) -> List<Str> {
 
   sentences.push(unicode.trim(text[start..]))
   sentences.filter(sentence => not sentence.is_empty())
+}
+
+const before_names: List<Text> = [
+  "mr", "mrs", "ms", "mx", "dr", "prof", "st", "mt", "rev", "fr", "hon", "cllr", "sen", "rep",
+  "gov", "gen", "col", "maj", "capt", "lt", "sgt", "det", "insp", "supt", "vs",
+]
+
+const before_numbers: List<Text> = [
+  "jan", "feb", "mar", "apr", "jun", "jul", "aug", "sep", "sept", "oct", "nov", "dec", "no", "nos",
+  "vol", "pp", "fig", "approx",
+]
+
+// Whether `before` ends in an initial or the like. This leans toward yes, since a sentence that's
+// broken in two can hide a correction, while two that run on can only bring back a trim.
+fn is_abbreviation(before: Str, after: Str) -> Bool {
+  unstopped = before.strip_suffix(".") else return false
+  (_, last) = unicode.split_suffix_where(unstopped, char => role_of(char) is :in_word | :ignored)
+  [word] = split_words(last) else return false
+  (word.char_count() == 1 and word.chars.all(char => unicode.is_letter(char)))
+    or before_names.has(word)
+    or (before_numbers.has(word)
+      and after.chars.first_where(char => not char.is_space()) is some('0'..='9'))
 }
 
 // The full stops, question marks and exclamation marks of every script, as pairs of first and last.

@@ -9,6 +9,10 @@ expect split_words("* * *").is_empty()
 expect split_sentences(`He said "Go." It cost 1.5 pounds! Why? `)
   == [`He said "Go."`, "It cost 1.5 pounds!", "Why?"]
 
+expect split_sentences(
+  "Dr. J. Lee left No. 10 on Jan. 5. He said no. It's the mayor’s. It cost £5m. So"
+) == ["Dr. J. Lee left No. 10 on Jan. 5.", "He said no.", "It's the mayor’s.", "It cost £5m.", "So"]
+
 expect split_sentences("雨だ。風もある。") == ["雨だ。", "風もある。"]
 
 test "runs overlap, and cross sentences" {
