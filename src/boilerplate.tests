@@ -176,3 +176,21 @@ test "listing a long passage undoes a match between long articles" {
   _ = finish_rechecks(edit state)
   expect layout(state) == "ab"
 }
+
+// Returns whether two copies of a long standing text are still grouped once these are listed.
+fn outlasts_listing(text: Text, passages: [Text]) -> Bool {
+  var state = archive([[text], [text]])
+  for passage in passages {
+    _ = save(edit state, ParagraphText(passage), :listed, now)
+    _ = finish_rechecks(edit state)
+  }
+
+  layout(state) == "aa"
+}
+
+test "listing a long text a sentence at a time undoes the match that rested on it" {
+  for name in ["a", "b", "c", "d", "e"] {
+    sentences = List.filled_by(36, at => sentence("{name}{at}", 6))
+    expect not outlasts_listing(sentences.join(" "), sentences)
+  }
+}
