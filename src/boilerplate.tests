@@ -194,3 +194,20 @@ test "listing a long text a sentence at a time undoes the match that rested on i
     expect not outlasts_listing(sentences.join(" "), sentences)
   }
 }
+
+type PieceLength = Int where 5 <= it <= 14
+
+// The pieces are listed from the end or from the start, and the text may be a brief or not.
+test "a match lasts just while 12 words in a row aren't boilerplate" (
+  seed: u8,
+  length: PieceLength,
+  unlisted: PieceLength,
+  is_long: Bool,
+  is_backward: Bool,
+) {
+  count = (if is_long { 220 } else { 60 }) / length
+  pieces = List.filled_by(count, at => sentence("s{seed}x{at}", length))
+  text = (pieces + [sentence("own", unlisted)]).join(" ")
+  listed = if is_backward { pieces.reversed() } else { pieces }
+  expect outlasts_listing(text, listed) == (unlisted >= 12)
+}
