@@ -6,8 +6,7 @@
   "has [not at all] recovered" and "said that he would [not]" are taken for trims and aren't shown,
   and so is "was not [charged but was] arrested". Covering more would bring back more plain trims.
 - Should articles of over 200 words be indexed by every run, as briefs are? Their index would be
-  nearly five times the size. For now a heavily edited excerpt of one can be missed, and a match
-  between two can outlast the listing of passages that each have under 12 words, despite rule 2.
+  nearly five times the size. For now a heavily edited excerpt of one can be missed.
 
 ## Rules that must always hold
 1. Two articles that an editor has separated are never grouped again, even through a third.
@@ -61,9 +60,8 @@ Boilerplate
   three quarters of its words. A sentence counts each time that it appears, and the article's words
   include its top lines and known boilerplate. Editors can list any text, and a passage that has
   been learned stays until it's dismissed.
-- Listing, learning or dismissing a passage regroups the articles that have it. That goes on in the
-  background while the passage's `is_regrouping` is true. A brief is regrouped if it has even one of
-  the passage's runs. A longer article may be missed unless it has 12 of its words in a row.
+- Listing, learning or dismissing a passage regroups every article that has any of its runs, newest
+  first. That goes on in the background while the passage's `is_regrouping` is true.
 - Boilerplate is shown in an unread card. It doesn't make a version fuller or a paragraph new.
 
 The feed

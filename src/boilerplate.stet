@@ -1,13 +1,16 @@
 // Keeps the passages that say nothing about which story an article tells, such as a legal notice.
 // When one changes, the articles that have it are grouped again.
-import ./matching { min_shared_runs }
-import ./state { max_holders, ParagraphText, Passage, PassageStatus, Recheck, State }
+import ./state { ParagraphText, Passage, PassageStatus, Recheck, State }
 import ./stories
-import ./wording { anchors_of, is_brief, Paragraph, split_sentences, Word }
+import ./wording { anchors_of, Paragraph, split_sentences, Word }
 
 // Other writers wait for each batch of a recheck, so it stops once it has about this many words to
-// compare. An article counts again for each of its matches.
+// compare, or this many articles. An article counts again for each of its matches.
 pub const batch_words = 20_000
+const batch_articles = 25
+
+// Searching an article for a passage costs much less than comparing it with another.
+const searches_per_comparison = 10
 
 // Text is learned once this many unrelated stories have it, if it's long enough not to be chance.
 const min_lineages = 3
@@ -29,32 +32,24 @@ pub fn recheck(edit state: State, id: Str, now: Moment, max_words: Int = batch_w
   progress = passage.recheck else return
   runs = Set.of(Paragraph(passage.text).runs())
 
-  // An article may break the passage into other paragraphs, so any of its runs may be an anchor.
-  holders = state.holders(runs.keys(), progress.before).keys().sorted().reversed()
-  var affected = List<Text>(), words = 0, done = 0
-  for holder in holders.first_items(max_holders) {
-    if words >= max_words { break }
-    paragraphs = state.wording_of(holder)
-    held = paragraphs.flat_map(each => each.runs())
-
-    // Much of the archive may share a phrase with the passage, but only a brief's match rests on
-    // one.
-    if is_brief(paragraphs) or held.count(run => runs.has(run)) >= min(runs.size, min_shared_runs) {
-      affected.push(holder)
-      words += held.size * state.matches_of(holder).size
+  // This looks at every article, since a long one may have the passage and no anchor within it.
+  var affected = List<Text>(), words = 0, stopped_at: Text? = none
+  for row in state.wordings.all().before(progress.before).reversed() {
+    held = row.value().paragraphs.flat_map(paragraph => paragraph.runs())
+    words += held.size.ceil_div(searches_per_comparison)
+    if held.any(run => runs.has(run)) {
+      affected.push(row.key())
+      words += held.size * (state.matches_of(row.key()).size + 1)
     }
 
-    words += held.size
-    done += 1
+    if words >= max_words or affected.size == batch_articles {
+      stopped_at = row.key()
+      break
+    }
   }
 
   stories.rematch(edit state, affected)
-  passage.recheck = if done == holders.size and done < max_holders {
-    none
-  } else {
-    Recheck { due: max(now, progress.due) + 1ms, before: holders[done - 1] }
-  }
-
+  passage.recheck = stopped_at.map(before => Recheck { due: max(now, progress.due) + 1ms, before })
   state.passages.put(id, passage)
 }
 

@@ -8,7 +8,7 @@ import ./match_rules {
 import ./wording { Paragraph, Run, run_length }
 
 // This is 12 words in a row. Unrelated articles often share shorter phrases.
-pub const min_shared_runs = 8
+const min_shared_runs = 8
 
 // Sharing this much makes a match wherever it is, since few footers are so long.
 const long_passage_runs = 200

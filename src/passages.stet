@@ -58,7 +58,7 @@ fn dismiss(editor: Staff<Text>, request: Request, id: Str) -> Response {
   })
 }
 
-// The first batch is usually the only one, so the editor sees the effect at once.
+// The first batch has the newest articles, so the editor sees the effect on those at once.
 fn set_status(
   edit state: State,
   text: ParagraphText,

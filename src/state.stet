@@ -145,11 +145,11 @@ pub fn State.load_versions(self, ids: [Text]) -> List<Version> {
 // match shares many anchors, and is found by the rarer ones.
 pub const max_holders = 25
 
-// Returns the articles that have any of these anchors, and are older than `before` if it's given.
-pub fn State.holders(self, anchors: [Run], before: Text? = none) -> Set<Text> {
+// Returns the articles that have any of these anchors.
+pub fn State.holders(self, anchors: [Run]) -> Set<Text> {
   var found = Set<Text>()
   for anchor in anchors {
-    having = @wordings.all_with_key(it => it.anchor, anchor).before(before)
+    having = @wordings.all_with_key(it => it.anchor, anchor)
     found.extend(having.reversed().limit(max_holders).keys())
   }
 

@@ -48,7 +48,7 @@ pub spec fn Paragraph.plain_runs(self) -> [Run] {
   range_list(0, words.size - 4).map(at => hash_run(words[at..at + 5]))
 }
 
-pub fn is_brief(paragraphs: [Paragraph]) -> Bool {
+fn is_brief(paragraphs: [Paragraph]) -> Bool {
   paragraphs.sum(paragraph => paragraph.sentences.sum(sentence => sentence.size)) <= max_brief_words
 }
 
