@@ -1,4 +1,5 @@
 import ./archives { archive, id_of, layout, post }
+import ./novelty { new_paragraphs }
 import ./samples { bakery, chess, comet, harbor, notice, preamble }
 import ./state { Ruling }
 
@@ -210,4 +211,34 @@ test "a match lasts just while 12 words in a row aren't boilerplate" (
   text = (pieces + [sentence("own", unlisted)]).join(" ")
   listed = if is_backward { pieces.reversed() } else { pieces }
   expect outlasts_listing(text, listed) == (unlisted >= 12)
+}
+
+fn archive_with(passages: [Text], articles: [List<Text>]) -> State {
+  var state = archive(articles)
+  for passage in passages { _ = save(edit state, ParagraphText(passage), :listed, now) }
+  _ = finish_rechecks(edit state)
+  state
+}
+
+// What's new in an article to a reader of `harbor`, once these passages are listed.
+fn news_with(passages: [Text], article: List<Text>) -> List<Size> {
+  state = archive_with(passages, [harbor, article])
+  versions = state.load_versions(["a", "b"])
+  new_paragraphs(versions[1], versions[..1], run => state.is_boilerplate(run))
+}
+
+test "a short passage isn't new at the end of a paragraph" {
+  rights = "All rights reserved."
+  expect news_with([rights], [harbor[0], "{harbor[1]} {rights}"]).is_empty()
+}
+
+test "the short lines of a footer that's listed whole aren't new" {
+  footer: List<Text> = [notice, "Printed in Wales.", "Subscribe today"]
+  expect news_with([footer.join("\n")], harbor + footer).is_empty()
+}
+
+test "nor do they make a match" {
+  masthead = List.filled_by(10, at => "Desk{at}: Ann Lee")
+  pages: List<List<Text>> = [["Picture of the week"] + masthead, ["The crossword"] + masthead]
+  expect layout(archive_with([masthead.join("\n")], pages)) == "ab"
 }
