@@ -242,3 +242,37 @@ test "nor do they make a match" {
   pages: List<List<Text>> = [["Picture of the week"] + masthead, ["The crossword"] + masthead]
   expect layout(archive_with([masthead.join("\n")], pages)) == "ab"
 }
+
+type LineLength = Int where 1 <= it <= 7
+data FooterLine { length: LineLength, has_stop: Bool, runs_on: Bool }
+
+// A line may share a paragraph with the sentence before it.
+fn with_footer(take paragraphs: List<Text>, footer: [FooterLine], lines: [Text]) -> List<Text> {
+  for at, line in lines {
+    if footer[at].runs_on and (paragraphs.last() else "").ends_with(".") {
+      paragraphs[paragraphs.size - 1].add(" {line}")
+    } else {
+      paragraphs.push(line)
+    }
+  }
+
+  paragraphs
+}
+
+test "a listed footer is never news or a match, however it's listed and laid out" (
+  footer: [FooterLine; 9],
+  is_listed_whole: Bool,
+) {
+  lines = List.filled_by(9, at => {
+    Text(
+      sentence("f{at}", footer[at].length).trim_suffix(if footer[at].has_stop { "" } else { "." })
+    )
+  })
+
+  passages: List<Text> = if is_listed_whole { [lines.join("\n")] } else { lines }
+  expect news_with(passages, with_footer(harbor, footer, lines)).is_empty()
+  expect news_with(passages, with_footer(["Two sank."], footer, lines)) == [0]
+
+  page = with_footer([], footer, lines)
+  expect layout(archive_with(passages, [page, page])) == "ab"
+}
