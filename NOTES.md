@@ -52,7 +52,9 @@ Overruling
 - Articles can be separated before they've been grouped. Nobody can undo a separation.
 
 Boilerplate
-- Boilerplate is what editors have listed and what the server has learned.
+- Boilerplate is what editors have listed and what the server has learned. It's recognized by its
+  runs. A sentence or a line of it that has under five words is also recognized where it's a whole
+  sentence or paragraph. Listing the same words again replaces the passage's text.
 - Sentences in a row, of 8 words or more in all, are learned once they're in three stories that have
   never been grouped together. Each sentence is counted by itself, in the articles that a post is
   compared with. A dismissed passage isn't learned again, but can be listed.
@@ -60,7 +62,7 @@ Boilerplate
   three quarters of its words. A sentence counts each time that it appears, and the article's words
   include its top lines and known boilerplate. Editors can list any text, and a passage that has
   been learned stays until it's dismissed.
-- Listing, learning or dismissing a passage regroups every article that has any of its runs, newest
+- Listing, learning or dismissing a passage regroups every article that has any part of it, newest
   first. That goes on in the background while the passage's `is_regrouping` is true.
 - Boilerplate is shown in an unread card. It doesn't make a version fuller or a paragraph new.
 

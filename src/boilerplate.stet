@@ -2,7 +2,7 @@
 // When one changes, the articles that have it are grouped again.
 import ./state { ParagraphText, Passage, PassageStatus, Recheck, State }
 import ./stories
-import ./wording { anchors_of, Paragraph, split_sentences, Word }
+import ./wording { anchors_of, marks_of_passage, Paragraph, split_sentences, Word }
 
 // Other writers wait for each batch of a recheck, so it stops once it has about this many words to
 // compare, or this many articles. An article counts again for each of its matches.
@@ -30,14 +30,14 @@ pub fn save(edit state: State, text: ParagraphText, status: PassageStatus, now: 
 pub fn recheck(edit state: State, id: Str, now: Moment, max_words: Int = batch_words) {
   var passage = state.passages.get(id) else panic("passages are never removed")
   progress = passage.recheck else return
-  runs = Set.of(Paragraph(passage.text).runs())
+  marks = marks_of_passage(passage.text)
 
   // This looks at every article, since a long one may have the passage and no anchor within it.
   var affected = List<Text>(), words = 0, stopped_at: Text? = none
   for row in state.wordings.all().before(progress.before).reversed() {
-    held = row.value().paragraphs.flat_map(paragraph => paragraph.runs())
+    held = row.value().paragraphs.flat_map(paragraph => paragraph.marks())
     words += held.size.ceil_div(searches_per_comparison)
-    if held.any(run => runs.has(run)) {
+    if held.any(run => marks.has(run)) {
       affected.push(row.key())
       words += held.size * (state.matches_of(row.key()).size + 1)
     }

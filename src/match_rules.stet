@@ -19,20 +19,21 @@ pub spec fn articles_match(
     )
 }
 
-// Each paragraph's runs, without any that's boilerplate or shares a word with a run that is.
+// Each paragraph's runs, without any that has a word of boilerplate.
 pub spec fn own_text(paragraphs: [Paragraph], is_boilerplate: pure fn(Run) -> Bool) -> [List<Run>] {
-  paragraphs.map(paragraph => own_part(paragraph.plain_runs(), is_boilerplate))
+  paragraphs.map(paragraph => own_part(paragraph, is_boilerplate))
 }
 
-pub spec fn own_part(runs: [Run], is_boilerplate: pure fn(Run) -> Bool) -> [Run] {
+pub spec fn own_part(paragraph: Paragraph, is_boilerplate: pure fn(Run) -> Bool) -> [Run] {
+  runs = paragraph.plain_runs()
   range_list(0, runs.size)
-    .filter(at => is_clear(runs, at, is_boilerplate))
+    .filter(at => is_clear(paragraph, at, is_boilerplate))
     .map(at => runs.get(at) else 0)
 }
 
-pub spec fn is_clear(runs: [Run], at: Int, is_boilerplate: pure fn(Run) -> Bool) -> Bool {
-  every near, run in runs {
-    if at - 5 < near < at + 5 { not is_boilerplate(run) }
+pub spec fn is_clear(paragraph: Paragraph, at: Int, is_boilerplate: pure fn(Run) -> Bool) -> Bool {
+  every word in at..min(at + 5, paragraph.word_count()) {
+    not paragraph.is_covered(word, is_boilerplate)
   }
 }
 

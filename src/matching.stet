@@ -52,7 +52,7 @@ pub fn Fingerprint.new(
     invariant every run: Run { runs.has(run) == text.flat_map(each => each).has(run) }
     invariant full == full_paragraphs(text) and is_opening(opening, text)
 
-    own = own_runs(paragraph.runs(), is_boilerplate)
+    own = own_runs(paragraph, is_boilerplate)
     spec text += [own]
     runs.extend(own)
     if full < opening_paragraphs { opening.push(copy own.first_items(opening_runs)) }
@@ -63,20 +63,22 @@ pub fn Fingerprint.new(
 }
 
 // This also drops a run that only overlaps boilerplate, as where two passages of it meet.
-fn own_runs(runs: [Run], is_boilerplate: pure fn(Run) -> Bool) -> List<Run> {
-  claim every run in result { runs.has(run) and not is_boilerplate(run) }
-  claim result == own_part(runs, is_boilerplate)
+fn own_runs(paragraph: Paragraph, is_boilerplate: pure fn(Run) -> Bool) -> List<Run> {
+  claim every run in result { paragraph.plain_runs().has(run) and not is_boilerplate(run) }
+  claim result == own_part(paragraph, is_boilerplate)
 
-  marks = runs.map(run => is_boilerplate(run))
+  (runs, covered) = (paragraph.runs(), paragraph.cover(is_boilerplate))
   var own = List<Run>()
   for at, run in runs {
-    invariant own == range_list(0, at)
-      .filter(done => is_clear(runs, done, is_boilerplate))
-      .map(done => runs.get(done) else 0)
+    invariant own
+      == range_list(0, at)
+        .filter(done => is_clear(paragraph, done, is_boilerplate))
+        .map(done => runs.get(done) else 0)
+    invariant every kept in own { runs.has(kept) and not is_boilerplate(kept) }
 
-    overlapping = marks[max(at - run_length + 1, 0)..min(at + run_length, runs.size)]
-    prove overlapping.has(true) == not is_clear(runs, at, is_boilerplate)
-    if not overlapping.has(true) { own.push(run) }
+    is_own = not covered[at..].first_items(run_length).has(true)
+    prove is_own == is_clear(paragraph, at, is_boilerplate)
+    if is_own { own.push(run) }
   }
 
   own
@@ -229,7 +231,7 @@ fn Probe.could_match(
       all_runs(own_text(paragraphs[top_lines..], is_boilerplate)).has(run)
     }
 
-    theirs.extend(own_runs(paragraph.runs(), is_boilerplate))
+    theirs.extend(own_runs(paragraph, is_boilerplate))
     proof within_own_text(paragraphs[top_lines..], at, is_boilerplate)
     proof set_size(theirs, all_runs(own_text(paragraphs[top_lines..], is_boilerplate)))
     if theirs.size > most_shared * 2 { return false }

@@ -4,7 +4,7 @@ import ./boilerplate
 import ./drafts { Edit, Line, Number, Para, stock_sentence, words_in, Writer }
 import ./feed
 import ./paging
-import ./plain { Card, Model, Piece }
+import ./plain { Card, Model, Passage, Piece }
 import ./state { ParagraphText, PassageStatus, Ruling, State }
 import ./stories
 
@@ -35,10 +35,9 @@ fn Trial.publish(edit self, magazine: Magazine, take paragraphs: List<Para>, edi
   @model.post(Piece { title: magazine.name, paragraphs })
 }
 
-fn Trial.set_status(edit self, words: List<Int>, status: PassageStatus) {
-  text = ParagraphText(Para { sentences: [words] }.text())
-  _ = boilerplate.save(edit @state, text, status, now)
-  @model.passages[words] = status.name
+fn Trial.set_status(edit self, para: Para, status: PassageStatus) {
+  _ = boilerplate.save(edit @state, ParagraphText(para.text()), status, now)
+  @model.passages[para.words()] = Passage { para, status: status.name }
   @model.regroup()
 }
 
@@ -67,9 +66,9 @@ fn Trial.take_step(edit self, step: Step, time: Int) {
       expect is_joined == @model.join(a % count, b % count)
       if is_joined { @state = draft }
     }
-    :list(number) => @set_status(stock_sentence(number), :listed)
+    :list(number) => @set_status(Para { sentences: [stock_sentence(number)] }, :listed)
     :dismiss(number) => if @model.passages.size > 0 {
-      @set_status(@model.passages.keys()[number % @model.passages.size], :dismissed)
+      @set_status(@model.passages.values()[number % @model.passages.size].para, :dismissed)
     }
     :read(article) => {
       @state.reads.put(("ann", id_of(article % count)), now)
@@ -90,11 +89,11 @@ fn Trial.take_step(edit self, step: Step, time: Int) {
 
 fn number_of(id: Str) -> Int { Int(id[0]) - 97 }
 
-fn actual_passages(state: State) -> Map<List<Int>, Text> {
-  Map.of(
-    state.passages.all().values(),
-    passage => (words_in(passage.text), Text(passage.status.name)),
-  )
+fn actual_passages(state: State) -> Map<List<Int>, Passage> {
+  Map.of(state.passages.all().values(), passage => {
+    para = Para { sentences: passage.text.split_text(". ").map(text => words_in(text)) }
+    (para.words(), Passage { para, status: passage.status.name })
+  })
 }
 
 fn actual_feed(state: State) -> List<Card> {

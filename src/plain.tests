@@ -5,13 +5,16 @@ import ./drafts { not_word, Para, Sentence }
 type Run = List<Int>
 pub data Piece { title: Text, paragraphs: List<Para> }
 
+// `status` is "listed", "learned" or "dismissed".
+pub data Passage { para: Para, status: Text }
+
 pub type Model {
   pub articles: List<Piece> = [],
   pub separated: List<(Int, Int)> = [],
   pub joined: List<(Int, Int)> = [],
 
-  // Each passage's words, and whether it's "listed", "learned" or "dismissed".
-  pub passages: Map<List<Int>, Text> = Map(),
+  // Each passage is kept under its words.
+  pub passages: Map<List<Int>, Passage> = Map(),
   pub taken: Set<Text> = Set(),
   pub read: Set<Int> = Set(),
 
@@ -31,18 +34,26 @@ fn runs_of(words: [Int]) -> List<Run> {
 }
 
 fn Model.passage_runs(self, statuses: [Str]) -> Set<Run> {
+  paras = @passages.values().filter(passage => statuses.has(passage.status)).map(each => each.para)
   Set.of(
-    @passages.filter((_, status) => statuses.has(status)).keys().flat_map(words => runs_of(words))
+    paras.flat_map(para => runs_of(para.words()) + para.sentences.filter(each => each.size < 5))
   )
 }
 
 fn Model.boilerplate(self) -> Set<Run> { @passage_runs(["listed", "learned"]) }
 
-// Returns the positions of the words that are within one of these runs.
+// Returns the positions of the words that are within one of these runs, or short sentences.
 fn covered(para: Para, known: Set<Run>) -> Set<Int> {
   var found = Set<Int>()
   for at, run in runs_of(para.words()) {
     if known.has(run) { found.extend(numbers(run.size).map(offset => at + offset)) }
+  }
+
+  for at, sentence in para.sentences {
+    start = para.sentences[..at].flatten().size
+    if known.has(sentence) {
+      found.extend(numbers(sentence.size).map(offset => start + offset))
+    }
   }
 
   found
@@ -133,12 +144,15 @@ pub fn Model.post(edit self, take piece: Piece) {
   @lineages.push(@articles.size)
   @articles.push(piece)
   @regroup()
-  for words in @lessons(@articles.size - 1) { @passages[words] = "learned" }
+  for para in @lessons(@articles.size - 1) {
+    @passages[para.words()] = Passage { para, status: "learned" }
+  }
+
   @regroup()
 }
 
 // Returns the passages that an article teaches.
-fn Model.lessons(self, article: Int) -> List<List<Int>> {
+fn Model.lessons(self, article: Int) -> List<Para> {
   (paragraphs, known) = (@articles[article].paragraphs, @boilerplate())
   runs = Set.of(paragraphs.flat_map(para => runs_of(para.words()))).difference(known)
   compared = @all().filter(other => {
@@ -155,10 +169,10 @@ fn Model.lessons(self, article: Int) -> List<List<Int>> {
     .flat_map(
       para => para.sentences
         .split_where(sentence => not common.has(sentence))
-        .map(row => row.flatten())
+        .map(row => Para { sentences: row })
     )
-    .filter(words => words.size >= 8 and not @passages.has(words))
-  taught = passages.flatten().size
+    .filter(para => para.words().size >= 8 and not @passages.has(para.words()))
+  taught = passages.sum(para => para.words().size)
   is_too_much = taught > 80 and F64(taught) > 0.75 * F64(@sentences(article).flatten().size)
   if is_too_much { [] } else { passages }
 }

@@ -2,7 +2,7 @@
 import server/saved_state { Tx }
 import server/store
 import ./novelty { Version }
-import ./wording { anchors_of, Paragraph, Run }
+import ./wording { anchors_of, marks_of_passage, Paragraph, Run }
 
 pub const editor_role = 1
 pub const admin_role = 2
@@ -91,7 +91,7 @@ pub data PassageIndexes {
 pub PassageIndexes is store.Indexes<Text, Passage> {
   fn add_keys(edit self, _id: Text, passage: Passage) {
     @recheck.add(passage.recheck?.due)
-    for run in Set.of(Paragraph(passage.text).runs()) {
+    for run in marks_of_passage(passage.text) {
       if passage.status is :dismissed { @dismissed_run.add(run) } else { @run.add(run) }
     }
   }

@@ -72,7 +72,49 @@ fn Paragraph.anchors(self) -> List<Run> {
   anchors
 }
 
-// Leaves out each sentence whose words are all within runs of boilerplate, or that has no words.
+// The runs that boilerplate is looked up by. A sentence that's too short to have a run counts as
+// one.
+pub fn Paragraph.marks(self) -> List<Run> {
+  short = @sentences.filter(sentence => 0 < sentence.size < run_length)
+  @runs() + short.map(sentence => hash_run(sentence))
+}
+
+// An article may print any line of a passage as a paragraph.
+pub fn marks_of_passage(text: Str) -> Set<Run> {
+  Set.of(Paragraph(text).marks() + text.lines().flat_map(line => Paragraph(line).marks()))
+}
+
+// Says of each word whether it's boilerplate.
+pub fn Paragraph.cover(self, is_boilerplate: pure fn(Run) -> Bool) -> List<Bool> {
+  claim result.size == @word_count()
+  claim every word, is_marked in result { is_marked == @is_covered(word, is_boilerplate) }
+  claim every at, run in @plain_runs() {
+    if is_boilerplate(run) { result.get(at) == true }
+  }
+
+  marks = @runs().map(run => is_boilerplate(run))
+  var covered = List<Bool>()
+  for number, sentence in @sentences {
+    invariant covered.size == @start_of(number)
+    invariant every word, is_marked in covered { is_marked == @is_covered(word, is_boilerplate) }
+
+    is_whole = 0 < sentence.size < run_length and is_boilerplate(hash_run(sentence))
+    start = covered.size
+    covered.append(
+      List.filled_by(sentence.size, at => is_whole or is_in_marked_run(marks, start + at))
+    )
+  }
+
+  covered
+}
+
+fn is_in_marked_run(marks: [Bool], word: Size) -> Bool {
+  claim result == any at, mark in marks { at <= word < at + 5 and mark }
+
+  marks[max(word - run_length + 1, 0)..min(word + 1, marks.size)].has(true)
+}
+
+// Leaves out each sentence whose words are all boilerplate, or that has no words.
 pub fn Paragraph.own_sentences(self, is_boilerplate: pure fn(Run) -> Bool) -> List<List<Word>> {
   claim every sentence in result { @sentences.has(sentence) and not sentence.is_empty() }
   claim result.sum(sentence => sentence.size) == @own_words(is_boilerplate)
@@ -80,7 +122,7 @@ pub fn Paragraph.own_sentences(self, is_boilerplate: pure fn(Run) -> Bool) -> Li
     if @own_words_in(number, is_boilerplate) > 0 { result.has(sentence) }
   }
 
-  marks = @runs().map(run => is_boilerplate(run))
+  covered = @cover(is_boilerplate)
   var own = List<List<Word>>(), start = 0
   for number, sentence in @sentences {
     invariant start == @start_of(number)
@@ -91,28 +133,13 @@ pub fn Paragraph.own_sentences(self, is_boilerplate: pure fn(Run) -> Bool) -> Li
     invariant own.sum(each => each.size)
       == range_list(0, number).sum(done => @own_words_in(done, is_boilerplate))
 
-    is_own = has_unmarked_word(marks, start, start + sentence.size)
+    is_own = covered[start..start + sentence.size].has(false)
     prove @own_words_in(number, is_boilerplate) == if is_own { sentence.size } else { 0 }
     if is_own { own.push(sentence) }
     start += sentence.size
   }
 
   own
-}
-
-// Whether a word from `start` up to `end` is in none of the runs that are marked.
-fn has_unmarked_word(marks: [Bool], start: Size, end: Size) -> Bool {
-  claim result == any word in start..end {
-    every at, mark in marks {
-      if at <= word < at + 5 { not mark }
-    }
-  }
-
-  for word in start..end {
-    if not marks[max(word - run_length + 1, 0)..min(word + 1, marks.size)].has(true) { return true }
-  }
-
-  false
 }
 
 // The number of words in the sentences that aren't wholly boilerplate.
@@ -136,8 +163,17 @@ spec fn Paragraph.start_of(self, number: Int) -> Int {
   @sentences[..number].sum(sentence => sentence.size)
 }
 
-spec fn Paragraph.is_covered(self, word: Int, is_boilerplate: pure fn(Run) -> Bool) -> Bool {
+pub spec fn Paragraph.word_count(self) -> Int { @sentences.sum(sentence => sentence.size) }
+
+// Whether the word is in a run of boilerplate, or in a short sentence of it.
+pub spec fn Paragraph.is_covered(self, word: Int, is_boilerplate: pure fn(Run) -> Bool) -> Bool {
+  opaque
   any at, run in @plain_runs() { at <= word < at + 5 and is_boilerplate(run) }
+    or any number, sentence in @sentences {
+      @start_of(number) <= word < @start_of(number) + sentence.size
+        and sentence.size < 5
+        and is_boilerplate(hash_run(sentence))
+    }
 }
 
 const negations: List<Word> = [fnv.hash_64("not"), fnv.hash_64("no"), fnv.hash_64("never")]

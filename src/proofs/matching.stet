@@ -82,16 +82,15 @@ proof fn set_size(part: Set<Run>, whole: SpecSet<Run>) {
 
 proof fn within_own_text(paragraphs: [Paragraph], at: Int, is_boilerplate: pure fn(Run) -> Bool) {
   require 0 <= at < paragraphs.size
-  claim every run in own_part(paragraphs[at].plain_runs(), is_boilerplate) {
+  claim every run in own_part(paragraphs[at], is_boilerplate) {
     all_runs(own_text(paragraphs, is_boilerplate)).has(run)
   }
 
-  prove own_text(paragraphs, is_boilerplate)[at]
-    == own_part(paragraphs[at].plain_runs(), is_boilerplate)
+  prove own_text(paragraphs, is_boilerplate)[at] == own_part(paragraphs[at], is_boilerplate)
 }
 
-proof fn own_part_is_from(runs: [Run], is_boilerplate: pure fn(Run) -> Bool) {
-  claim every run in own_part(runs, is_boilerplate) { runs.has(run) }
+proof fn own_part_is_from(paragraph: Paragraph, is_boilerplate: pure fn(Run) -> Bool) {
+  claim every run in own_part(paragraph, is_boilerplate) { paragraph.plain_runs().has(run) }
 }
 
 proof fn own_text_is_from(paragraphs: [Paragraph], is_boilerplate: pure fn(Run) -> Bool) {
@@ -104,24 +103,26 @@ proof fn own_text_is_from(paragraphs: [Paragraph], is_boilerplate: pure fn(Run) 
   prove every at, own in own_text(paragraphs, is_boilerplate) {
     every run in own { paragraphs[at].plain_runs().has(run) }
   } by {
-    own_part_is_from(paragraphs[at].plain_runs(), is_boilerplate)
+    own_part_is_from(paragraphs[at], is_boilerplate)
   }
 }
 
-proof fn same_own_part(runs: [Run], f: pure fn(Run) -> Bool, g: pure fn(Run) -> Bool) {
+proof fn same_own_part(paragraph: Paragraph, f: pure fn(Run) -> Bool, g: pure fn(Run) -> Bool) {
   require every run: Run { f(run) == g(run) }
-  claim own_part(runs, f) == own_part(runs, g)
+  claim own_part(paragraph, f) == own_part(paragraph, g)
 
-  filter_same(range_list(0, runs.size), at => is_clear(runs, at, f), at => is_clear(runs, at, g))
+  filter_same(
+    range_list(0, paragraph.plain_runs().size),
+    at => is_clear(paragraph, at, f),
+    at => is_clear(paragraph, at, g),
+  )
 }
 
 proof fn same_own_text(paragraphs: [Paragraph], f: pure fn(Run) -> Bool, g: pure fn(Run) -> Bool) {
   require every run: Run { f(run) == g(run) }
   claim own_text(paragraphs, f) == own_text(paragraphs, g)
 
-  prove every paragraph in paragraphs {
-    own_part(paragraph.plain_runs(), f) == own_part(paragraph.plain_runs(), g)
-  } by {
-    same_own_part(paragraph.plain_runs(), f, g)
+  prove every paragraph in paragraphs { own_part(paragraph, f) == own_part(paragraph, g) } by {
+    same_own_part(paragraph, f, g)
   }
 }
