@@ -32,3 +32,23 @@ test "a shorter version is used if the fullest has nothing new" {
   expect card(versions, [0]) == Card { version: 2, paragraphs: [1, 2] }
   expect card(versions, [0, 2]) is none
 }
+
+fn entry(number: Int) -> Paragraph {
+  Paragraph(List.filled_by(15, at => "entry{number}word{at}").join(" "))
+}
+
+// A live blog, which is posted again with each entry.
+fn live_blog() -> List<Version> {
+  entries = List.filled_by(300, at => entry(at))
+  List.filled_by(300, at => Version {
+    id: at.zero_pad(3),
+    paragraphs: entries[..at + 1].reversed(),
+  })
+}
+
+// This fails by running out of time.
+test "a live blog's card is quick for someone who stopped reading it halfway" {
+  versions = live_blog()
+  chosen = choose(versions, versions[..150], _ => false)
+  expect chosen == Card { version: 299, paragraphs: List.filled_by(150, at => Size(at)) }
+}
