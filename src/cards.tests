@@ -52,3 +52,29 @@ test "a live blog's card is quick for someone who stopped reading it halfway" {
   chosen = choose(versions, versions[..150], _ => false)
   expect chosen == Card { version: 299, paragraphs: List.filled_by(150, at => Size(at)) }
 }
+
+type Reader = reads_all | skips_every_other | stops_early | starts_late
+
+// So does this. In a blog that's corrected, each entry is reworded in the version after its first.
+test "it's quick however the blog is kept and read" {
+  (reader, is_corrected) = (each(Reader.all), each(false, true))
+  var versions = live_blog()
+  if is_corrected {
+    for edit version in versions[..299] { version.paragraphs[0].sentences[0][7] = 0 }
+  }
+
+  seen = versions.filter(version => match reader {
+    :reads_all => true
+    :skips_every_other => version.id[2] % 2 == 1
+    :stops_early => version.id < "100"
+    :starts_late => version.id >= "100"
+  })
+
+  expected: Int? = if reader is :stops_early {
+    if is_corrected { 201 } else { 200 }
+  } else {
+    none
+  }
+
+  expect choose(versions, seen, _ => false)?.paragraphs.size == expected
+}
