@@ -44,20 +44,23 @@ pub fn choose(
     if has_news(other, seen, is_boilerplate) { result is not none }
   }
 
+  // The later of two equally full versions wins, since it may be a correction. Searching for news
+  // is the slow part, so it's only done for a version that could win.
   var best: Card? = none, most_words = 0
-  for at, version in available {
+  for at, version in reverse available {
     invariant if best is some(card) {
-      card.version < at
+      card.version < available.size
         and most_words == own_words(available[card.version].paragraphs, is_boilerplate)
         and if seen.is_empty() {
           card.paragraphs == range_list(0, available[card.version].paragraphs.size)
         }
     }
 
-    invariant every done in 0..at {
+    invariant every done in at..available.size {
       if has_news(available[done], seen, is_boilerplate) { best is not none }
     }
 
+    if best is not none and fullness(version, is_boilerplate) <= most_words { continue }
     paragraphs = if seen.is_empty() {
       List.filled_by(version.paragraphs.size, position => Size(position))
     } else {
@@ -65,13 +68,8 @@ pub fn choose(
     }
 
     if paragraphs.is_empty() and not seen.is_empty() { continue }
-
-    // The later of two equally full versions wins, since it may be a correction.
-    words = fullness(version, is_boilerplate)
-    if best is none or words >= most_words {
-      best = Card { version: at, paragraphs }
-      most_words = words
-    }
+    best = Card { version: at, paragraphs }
+    most_words = fullness(version, is_boilerplate)
   }
 
   best

@@ -51,10 +51,33 @@ fn is_new(
   // boilerplate.
   claim if is_latest(version, seen) and has_fresh_word(paragraph, seen, is_boilerplate) { result }
 
-  if seen.any(other => other.paragraphs.has(paragraph)) { return false }
-  paragraph.own_sentences(is_boilerplate).any(sentence => {
-    not seen.any(other => other.has(sentence) or other.supersedes(sentence, version))
-  })
+  if seen.last_where(other => other.paragraphs.has(paragraph)) is not none { return false }
+  paragraph.own_sentences(is_boilerplate).any(sentence => not is_known(sentence, version, seen))
+}
+
+// The latest version that was read is the likeliest to have the sentence, so it's tried first.
+fn is_known(sentence: [Word], version: Version, seen: [Version]) -> Bool {
+  claim every other in seen {
+    if not sentence.is_empty() and is_read_among(sentence, other.paragraphs) { result }
+  }
+
+  claim if result and is_latest(version, seen) {
+    every word in sentence {
+      any other in seen {
+        any read in other.paragraphs { has_word(read, word) }
+      }
+    }
+  }
+
+  for at, other in reverse seen {
+    invariant every done in at..seen.size {
+      sentence.is_empty() or not is_read_among(sentence, seen[done].paragraphs)
+    }
+
+    if other.has(sentence) or other.supersedes(sentence, version) { return true }
+  }
+
+  false
 }
 
 // Whether the paragraph can't be made by trimming, splitting and merging those that were read.
