@@ -120,6 +120,22 @@ def crowd_one_story(editor, reader, what, paragraphs, versions):
     editor.report("  overruling it")
 
 
+def run_live_blog(editor, reader, entries):
+    text, posted = prose(2), []
+    for _ in range(entries):
+        text = prose(1) + text
+        posted.append(editor.post(TITLES[0], text)["id"])
+    editor.report(f"posting a live blog of {entries} entries")
+    reader.connection.close()
+    for article in posted[: entries // 2]:
+        reader.call("PUT", f"/reads/{article}")
+    assert len(reader.call("GET", "/feed?limit=1")["cards"][0]["paragraphs"]) == entries // 2
+    reader.report("  reading it")
+    editor.call("POST", "/separations", {"a": posted[0], "b": posted[-1]})
+    editor.call("POST", "/joins", {"a": posted[1], "b": posted[-1]})
+    editor.report("  overruling it")
+
+
 def main(program, stories):
     with tempfile.TemporaryDirectory() as data:
         server = start(program, data)
@@ -134,6 +150,7 @@ def main(program, stories):
             editor.connection.close()
             crowd_one_story(editor, reader, "1,000 words", 17, 200)
             crowd_one_story(editor, reader, "the largest article", 440, 30)
+            run_live_blog(editor, reader, 350)
 
             with open(f"/proc/{server.pid}/status") as status:
                 print(next(line for line in status if line.startswith("VmHWM")), end="")
