@@ -14,10 +14,14 @@ import ./articles
 import ./desk
 import ./editors
 import ./feed
+import ./kinds
 import ./passages
 import ./state { admin_role, database, editor_role }
 import ./subscriptions
 import ./titles
+
+// Labeling a large story takes longer than a change to the store may, so only a read does it.
+claim before kinds.origins(_, _) inside saved_state.Database.read { true }
 
 fn add_routes(edit router: http.Router<Text>) {
   accounts.add_routes(edit router)
