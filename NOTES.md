@@ -50,6 +50,7 @@ Overruling
   A join that's outranked when it's made gets 409.
 - After a separation, each other version goes with the one that it's most like, or the older in a tie.
 - Articles can be separated before they've been grouped. Nobody can undo a separation.
+- The reply to a ruling shows the stories as they are when it's sent, even for a repeated key.
 
 Boilerplate
 - Boilerplate is what editors have listed and what the server has learned. It's recognized by its

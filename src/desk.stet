@@ -79,21 +79,29 @@ fn new_ruling(edit tx: Tx) -> Ruling {
 data Separated is Json { a: Story, b: Story }
 
 fn separate(editor: Staff<Text>, request: Request, pair: TwoArticles) -> Response {
-  database.write(request, editor, (state, tx) => {
+  saved = database.write(request, editor, (state, tx) => {
     pair.check(state)
     stories.separate(edit state, pair.a, pair.b, new_ruling(edit tx))
+    http.empty(204)
+  })
+
+  if saved.status != 204 { return saved }
+  database.read(request, state => {
     (a, b) = (state.story_of(pair.a), state.story_of(pair.b))
     http.json_of(200, Separated { a: describe(state, a), b: describe(state, b) })
   })
 }
 
 fn join(editor: Staff<Text>, request: Request, pair: TwoArticles) -> Response {
-  database.write(request, editor, (state, tx) => {
+  saved = database.write(request, editor, (state, tx) => {
     pair.check(state)
     if not stories.join(edit state, pair.a, pair.b, new_ruling(edit tx)) {
       fail error.conflict("that would group articles that have been separated", code: "separated")
     }
 
-    http.json_of(200, describe(state, state.story_of(pair.a)))
+    http.empty(204)
   })
+
+  if saved.status != 204 { return saved }
+  database.read(request, state => http.json_of(200, describe(state, state.story_of(pair.a))))
 }

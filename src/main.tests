@@ -118,6 +118,19 @@ test "a separation needs two different articles, and can be repeated" {
   })
 }
 
+test "a ruling that's sent again with its key shows the stories as they are now" {
+  path = each("/separations", "/joins")
+  with_server(() => {
+    editor = open_newsroom()
+    (a, b) = (post(editor, "coast", harbor), post(editor, "hill", bees))
+    sender = editor.with_header("idempotency-key", "once")
+    expect rule_on(sender, path, a, b).status() == 200
+    reprint = post(editor, "city", harbor)
+    expect rule_on(sender, path, a, b).contains(reprint)
+    expect rule_on(sender, path, a, reprint).text_at("error") == "key_reused"
+  })
+}
+
 test "a separation holds against a post that races it, and after a crash" {
   with_server(() => {
     editor = open_newsroom()
