@@ -129,6 +129,13 @@ fn Version.has(self, sentence: [Word]) -> Bool {
     }
   }
 
+  // Most new sentences have a new word, which is much quicker to look for.
+  if not sentence.all(
+    word => @paragraphs.any(paragraph => paragraph.sentences.any(whole => whole.has(word)))
+  ) {
+    return false
+  }
+
   (sentence.size >= min_cut_words
       and @paragraphs.any(paragraph => is_cut_from(sentence, paragraph)))
     or is_quoted_from(sentence, @paragraphs.flat_map(paragraph => paragraph.sentences))
@@ -136,10 +143,6 @@ fn Version.has(self, sentence: [Word]) -> Bool {
 
 // Whether the paragraph has the sentence's words in order. Cutting a "not" makes a new sentence.
 fn is_cut_from(sentence: [Word], paragraph: Paragraph) -> Bool {
-  claim if result {
-    every word in sentence { has_word(paragraph, word) }
-  }
-
   claim every spots: List<Spot> {
     if is_trim(sentence, paragraph, spots) { result }
   }
@@ -147,7 +150,6 @@ fn is_cut_from(sentence: [Word], paragraph: Paragraph) -> Bool {
   var kept = 0
   for number, whole in paragraph.sentences {
     invariant 0 <= kept <= sentence.size
-      and every done in sentence[..kept] { has_word(paragraph, done) }
 
     // Taking each word as early as possible never passes the place where a trim took it.
     invariant every spots: List<Spot> {
@@ -176,11 +178,6 @@ fn is_cut_from(sentence: [Word], paragraph: Paragraph) -> Bool {
 // Whether the sentence's words are in a row among these, and don't begin just after a "not".
 fn is_quoted_from(sentence: [Word], sentences: [List<Word>]) -> Bool {
   claim if is_verbatim(sentence, sentences) { result }
-  claim if result {
-    every word in sentence {
-      any whole in sentences { whole.has(word) }
-    }
-  }
 
   words = sentences.flatten()
   var start = 0
