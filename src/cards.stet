@@ -56,10 +56,6 @@ pub fn choose(
         }
     }
 
-    invariant every done in at..available.size {
-      if has_news(available[done], seen, is_boilerplate) { best is not none }
-    }
-
     if best is not none and fullness(version, is_boilerplate) <= most_words { continue }
     paragraphs = if seen.is_empty() {
       List.filled_by(version.paragraphs.size, position => Size(position))

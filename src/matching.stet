@@ -47,9 +47,7 @@ pub fn Fingerprint.new(
 
   spec var text: List<List<Run>> = []
   var runs = Set<Run>(), opening = List<List<Run>>(), full = 0
-  for at, paragraph in paragraphs {
-    invariant text == own_text(paragraphs[..at], is_boilerplate)
-    invariant every run: Run { runs.has(run) == text.flat_map(each => each).has(run) }
+  for paragraph in paragraphs {
     invariant full == full_paragraphs(text) and is_opening(opening, text)
 
     own = own_runs(paragraph, is_boilerplate)

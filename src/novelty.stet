@@ -26,13 +26,6 @@ pub fn new_paragraphs(
 
   var found = List<Size>()
   for at, paragraph in version.paragraphs {
-    invariant every done in 0..at {
-      if is_latest(version, seen)
-          and has_fresh_word(version.paragraphs[done], seen, is_boilerplate) {
-        not found.is_empty()
-      }
-    }
-
     if is_new(paragraph, version, seen, is_boilerplate) { found.push(at) }
   }
 
@@ -69,11 +62,7 @@ fn is_known(sentence: [Word], version: Version, seen: [Version]) -> Bool {
     }
   }
 
-  for at, other in reverse seen {
-    invariant every done in at..seen.size {
-      sentence.is_empty() or not is_read_among(sentence, seen[done].paragraphs)
-    }
-
+  for other in reverse seen {
     if other.has(sentence) or other.supersedes(sentence, version) { return true }
   }
 
@@ -149,8 +138,6 @@ fn is_cut_from(sentence: [Word], paragraph: Paragraph) -> Bool {
 
   var kept = 0
   for number, whole in paragraph.sentences {
-    invariant 0 <= kept <= sentence.size
-
     // Taking each word as early as possible never passes the place where a trim took it.
     invariant every spots: List<Spot> {
       if is_trim(sentence, paragraph, spots) and kept < sentence.size {

@@ -134,7 +134,6 @@ pub fn Paragraph.own_sentences(self, is_boilerplate: pure fn(Run) -> Bool) -> Li
       == range_list(0, number).sum(done => @own_words_in(done, is_boilerplate))
 
     is_own = covered[start..start + sentence.size].has(false)
-    prove @own_words_in(number, is_boilerplate) == if is_own { sentence.size } else { 0 }
     if is_own { own.push(sentence) }
     start += sentence.size
   }
