@@ -5,8 +5,21 @@
   "the owners[, who had not been warned,] left". For now a negation covers the next two words. So
   "has [not at all] recovered" and "said that he would [not]" are taken for trims and aren't shown,
   and so is "was not [charged but was] arrested". Covering more would bring back more plain trims.
+  Only English negations are known, so cutting "nicht" is a trim too.
+- Should a cut be allowed to join two sentences? For now it is, and that can hide a correction. After
+  "The north road is open to cars. The south road is closed to cars.", "The north road is closed to
+  cars" isn't shown. Nor is a lost "not", if the rest of its sentence comes again in the paragraph.
+  Forbidding it would bring back each reprint that trims two sentences into one.
+- Should a minus or a percent sign count as a word, as £ does? For now they're punctuation, so a
+  correction from "5 degrees" to "-5 degrees" isn't shown. Every article would need hashing again.
+- Should learned boilerplate wait for an editor's approval? For now a statement that's quoted in
+  three unrelated stories is learned at once, and an update that adds only that isn't shown.
+- Should a roundup bring together the stories that it reprints? For now it does, as a whole article
+  does for two excerpts, so they share one card until an editor separates them.
+- Should a new byline bring a story back? For now it does, since a top line may be a brief's news.
 - Should articles of over 200 words be indexed by every run, as briefs are? Their index would be
-  nearly five times the size. For now a heavily edited excerpt of one can be missed.
+  nearly five times the size. For now an edited excerpt of one can be missed, as about one in six
+  are when they have 17 words and the middle one is changed.
 
 ## Rules that must always hold
 1. Two articles that an editor has separated are never grouped again, even through a third.
@@ -36,8 +49,10 @@ Matching
   for how alike two versions are.
 - A sentence ends in an ellipsis, or any script's full stop, question mark or
   exclamation mark, before any closing quotes, brackets or spaces. Words are counted as they are for
-  runs, so "twenty-one" is two. Within a paragraph, it doesn't end at an initial, a common English
-  title such as "Dr.", or the likes of "Jan." and "No." before a number.
+  runs, so "twenty-one" is two.
+- Within a paragraph, a sentence doesn't end at a single letter, a common English title such as
+  "Dr.", or the likes of "Jan." and "No." before a number. An article keeps the sentences that it
+  was split into when it was posted.
 - A post is compared with the articles that share a paragraph with it, or 12 words in a row, outside
   boilerplate. Between two briefs, of 200 words or fewer, one run is enough. Where many articles
   share a phrase, it leads only to the newest 25 of them.
