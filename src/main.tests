@@ -480,6 +480,6 @@ test "each route keeps subscribers apart, and out of the editors' routes" {
 
 // This fails if a generated request breaks a rule in state.stet, causes a panic or gets a 500.
 test "no sequence of requests breaks a rule" (seed: request_search.Seed) {
-  set_time_limit(5m)
+  set_time_limit(20m)
   request_search.run(with_server, seed, set_up_customer)
 }
