@@ -10,7 +10,7 @@ import ./samples {
 }
 import ./scenes {
   add_title, admin_settings, are_grouped, rule_on, article_json, log_in, open_newsroom, post,
-  sign_up, subscriber, list_boilerplate, feed_of, mark_read, boilerplate_of, stories_of,
+  sign_up, subscriber, list_boilerplate, feed_of, mark_read, boilerplate_of, stories_of, kinds_of,
 }
 
 with scenarios
@@ -219,6 +219,49 @@ test "a story that's been read returns only with new paragraphs from a title tha
     start([])
     expect feed_of(ann).is_empty()
   })
+}
+
+const wall: List<Text> = quay[..2].list()
+const fair = "The fair opens on Friday. The parade is on Saturday."
+const long_fair = "The fair, now in its tenth year, opens on Friday. The parade, weather permitting, is on Saturday."
+
+// Ann reads one version, and then another is posted. If there's any news, that's an update, and her
+// card has just the news until she reads it. Otherwise it's a reprint, and she has no card.
+fn expect_news(read: List<Text>, later: List<Text>, news: List<Text>) {
+  with_server(() => {
+    (editor, ann) = (open_newsroom(), subscriber("ann", ["coast", "hill"]))
+    mark_read(ann, post(editor, "coast", read))
+    id = post(editor, "hill", later)
+    expect kinds_of(editor, id) == ["original", if news.is_empty() { "reprint" } else { "update" }]
+    if not news.is_empty() {
+      expect feed_of(ann) == [(id, news)]
+      mark_read(ann, id)
+    }
+
+    expect feed_of(ann).is_empty()
+  })
+}
+
+test "a changed word is news, though the next sentence has it" {
+  (read, changed) = each(
+    (fair, "The fair opens on Saturday. The parade is on Saturday."),
+    (
+      "Smith was found guilty of fraud. Jones was found innocent of fraud.",
+      "Smith was found innocent of fraud.",
+    ),
+    (
+      "The tap water is not safe to drink. Bottled water is safe to drink.",
+      "The tap water is safe to drink.",
+    ),
+  )
+  expect_news(wall + [read], wall + [changed], [changed])
+}
+
+test "sentences that are trimmed or run together aren't news, unless they're both" {
+  run_on = "The fair opens on Friday; the parade is on Saturday."
+  expect_news(wall + [long_fair], wall + [fair], [])
+  expect_news(wall + [fair], wall + [run_on], [])
+  expect_news(wall + [long_fair], wall + [run_on], [run_on])
 }
 
 test "an update that's posted as a card is marked read isn't lost" {

@@ -48,6 +48,12 @@ pub fn are_grouped(editor: TestClient, a: Str, b: Str) -> Bool {
   editor.get("/stories/{a}").text_at("id") == editor.get("/stories/{b}").text_at("id")
 }
 
+// Returns the label of each version in this article's story, oldest first.
+pub fn kinds_of(editor: TestClient, article: Str) -> List<Text> {
+  story = json.parse(editor.get("/stories/{article}").body)
+  story.at("versions").items().map(version => version.at("kind").text())
+}
+
 pub fn subscriber(name: Str, titles: [Str]) -> TestClient {
   client = sign_up(name)
   for title in titles {
