@@ -1,5 +1,5 @@
 // Decides what one story's card shows to one subscriber.
-import ./novelty { has_news, is_unseen, new_paragraphs, Version }
+import ./novelty { has_news, hides_nothing, is_unseen, new_paragraphs, Version }
 import ./wording { Paragraph, Run }
 
 // A position among the available versions, and positions among that version's paragraphs.
@@ -42,6 +42,10 @@ pub fn choose(
 
   claim every other in available {
     if has_news(other, seen, is_boilerplate) { result is not none }
+  }
+
+  claim if not seen.is_empty() and result is some(card) {
+    hides_nothing(card.paragraphs, available[card.version], seen, is_boilerplate)
   }
 
   // The later of two equally full versions wins, since it may be a correction. Searching for news

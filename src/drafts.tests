@@ -63,6 +63,7 @@ pub type Edit =
   | merge(Number)
   | split(Number)
   | trim(paragraph: Number, start: Number, count: Number)
+  | splice(paragraph: Number, count: Number)
   | reword(paragraph: Number, word: Number)
 
 // With one more sentence, an article is still under 200 words.
@@ -98,6 +99,12 @@ pub fn Writer.apply(edit self, edit article: List<Para>, change: Edit) {
       edit sentence = article[at % size].sentences[0]
       from = start * 2 % sentence.size
       sentence.remove_range(from, from + min(count + 1, sentence.size - max(from, 1)))
+    }
+    // This runs two sentences into one, and cuts up to `count` words where they meet.
+    :splice(at, count) => if article[at % size].sentences.size > 1 {
+      edit sentences = article[at % size].sentences
+      next = sentences.remove(1)
+      sentences[0].extend(next[min(count, next.size - 1)..])
     }
     :reword(at, word) => {
       edit sentence = article[at % size].sentences[0]

@@ -8,7 +8,7 @@ import ./access { is_available }
 import ./cards
 import ./feed_rules {
   brings_news, can_get, fullness_of, has_read, has_seen, is_newest_first, is_news, is_on_page,
-  is_place_of, lists_other_versions, shows_its_article, version_of,
+  is_place_of, lists_other_versions, shows_all_news, shows_its_article, version_of,
 }
 import ./novelty { has_news }
 import ./paging
@@ -208,12 +208,20 @@ fn card_for(state: State, subscriber: Str, story: Str) -> Card? {
     }
   }
 
-  // It does come back for a later version with a word that the subscriber hasn't seen.
+  // It does come back for a later version with a sentence that the subscriber hasn't read word for
+  // word, and that isn't a trim of one that they have.
   claim if seen_versions(state, subscriber, story) returns read {
     every id: Text {
       if can_get(state, subscriber, story, id) and brings_news(state, id, read) {
         result is not none
       }
+    }
+  }
+
+  // A card from such a version has every paragraph with such a sentence.
+  claim if seen_versions(state, subscriber, story) returns read {
+    if not read.is_empty() and result is some(card) {
+      shows_all_news(state, card.article, card.paragraphs.map(shown => shown.position), read)
     }
   }
 
@@ -258,6 +266,10 @@ fn choose(state: State, available: [Text], seen: [Text]) -> cards.Card? {
 
   claim every id in available {
     if brings_news(state, id, seen) { result is not none }
+  }
+
+  claim if not seen.is_empty() and result is some(card) {
+    shows_all_news(state, available[card.version], card.paragraphs, seen)
   }
 
   (offered, read) = (state.load_versions(available), state.load_versions(seen))

@@ -2,7 +2,7 @@
 // rows.
 import ./cards
 import ./feed { Card }
-import ./novelty { has_news, Version }
+import ./novelty { has_news, hides_nothing, Version }
 import ./state { State }
 import ./trims { is_read_among }
 
@@ -100,6 +100,16 @@ pub spec fn is_news(state: State, article: Str, position: Int, is_seen: fn(Text)
 pub spec fn brings_news(state: State, article: Str, seen: [Text]) -> Bool {
   opaque
   has_news(
+    version_of(state, article),
+    seen.map(id => version_of(state, id)),
+    run => state.is_boilerplate(run),
+  )
+}
+
+pub spec fn shows_all_news(state: State, article: Str, shown: [Int], seen: [Text]) -> Bool {
+  opaque
+  hides_nothing(
+    shown,
     version_of(state, article),
     seen.map(id => version_of(state, id)),
     run => state.is_boilerplate(run),

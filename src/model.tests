@@ -143,6 +143,17 @@ test "stories and feeds agree with the model" (first: [(Line, Number); 3], steps
   _ = play(posts + [:toggle(:coast)] + steps)
 }
 
+// Few random histories cut across two sentences that were read, so these begin with such a cut.
+test "they agree after two sentences are run into one" (
+  lines: [Line; 2],
+  cut: Number,
+  steps: History,
+) {
+  set_time_limit(120s)
+  first = Step.post(:coast, :fresh(6), some(lines[0]), [:add(0, lines[1]), :merge(1)])
+  _ = play([first, :toggle(:coast), :read(0), :reprint(:coast, 0, [:splice(1, cut)])] + steps)
+}
+
 // Few random histories have three unrelated stories that share text, so these begin with them.
 test "they agree while a footer is learned" (
   footer: [Number; 2],

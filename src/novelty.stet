@@ -1,5 +1,5 @@
 // Decides which of an article's paragraphs are new to someone who has read other versions of it.
-import ./trims { is_read_among, is_trim, is_verbatim, is_verbatim_from, Spot }
+import ./trims { is_read_among, is_trim_of, is_verbatim, is_verbatim_from }
 import ./wording { is_negated, Paragraph, Run, Word }
 
 // A sentence that's shorter than this could be picked out of a long paragraph by chance.
@@ -23,6 +23,7 @@ pub fn new_paragraphs(
   }
 
   claim if has_news(version, seen, is_boilerplate) { not result.is_empty() }
+  claim hides_nothing(result, version, seen, is_boilerplate)
 
   var found = List<Size>()
   for at, paragraph in version.paragraphs {
@@ -40,9 +41,7 @@ fn is_new(
 ) -> Bool {
   claim if result { is_unseen(paragraph, seen) }
 
-  // In a later version, a word that the reader hasn't seen is never hidden, unless it's
-  // boilerplate.
-  claim if is_latest(version, seen) and has_fresh_word(paragraph, seen, is_boilerplate) { result }
+  claim if is_latest(version, seen) and must_be_shown(paragraph, seen, is_boilerplate) { result }
 
   if seen.last_where(other => other.paragraphs.has(paragraph)) is not none { return false }
   paragraph.own_sentences(is_boilerplate).any(sentence => not is_known(sentence, version, seen))
@@ -52,6 +51,10 @@ fn is_new(
 fn is_known(sentence: [Word], version: Version, seen: [Version]) -> Bool {
   claim every other in seen {
     if not sentence.is_empty() and is_read_among(sentence, other.paragraphs) { result }
+  }
+
+  claim if result and not sentence.is_empty() and is_latest(version, seen) {
+    any other in seen { is_read_among(sentence, other.paragraphs) }
   }
 
   claim if result and is_latest(version, seen) {
@@ -69,7 +72,7 @@ fn is_known(sentence: [Word], version: Version, seen: [Version]) -> Bool {
   false
 }
 
-// Whether the paragraph can't be made by trimming, splitting and merging those that were read.
+// Whether the paragraph has a sentence that wasn't read, and isn't a trim of one that was.
 pub spec fn is_unseen(paragraph: Paragraph, seen: [Version]) -> Bool {
   every other in seen { not other.paragraphs.has(paragraph) }
     and any sentence in paragraph.sentences {
@@ -81,14 +84,49 @@ spec fn is_latest(version: Version, seen: [Version]) -> Bool {
   every other in seen { other.id <= version.id }
 }
 
-// Whether the version is later than all that were read, and has a word that none of them has.
+// Whether the version is later than all that were read, and has something that mustn't be hidden.
 pub spec fn has_news(
   version: Version,
   seen: [Version],
   is_boilerplate: pure fn(Run) -> Bool,
 ) -> Bool {
   is_latest(version, seen)
-    and any paragraph in version.paragraphs { has_fresh_word(paragraph, seen, is_boilerplate) }
+    and any paragraph in version.paragraphs { must_be_shown(paragraph, seen, is_boilerplate) }
+}
+
+// Whether these positions leave out nothing that must be shown, if the version is the latest.
+pub spec fn hides_nothing(
+  shown: [Int],
+  version: Version,
+  seen: [Version],
+  is_boilerplate: pure fn(Run) -> Bool,
+) -> Bool {
+  every at, paragraph in version.paragraphs {
+    if is_latest(version, seen) and must_be_shown(paragraph, seen, is_boilerplate) { shown.has(at) }
+  }
+}
+
+// A word that the reader has never seen is named too, in case the rule for trims should allow one.
+spec fn must_be_shown(
+  paragraph: Paragraph,
+  seen: [Version],
+  is_boilerplate: pure fn(Run) -> Bool,
+) -> Bool {
+  has_unread_sentence(paragraph, seen, is_boilerplate)
+    or has_fresh_word(paragraph, seen, is_boilerplate)
+}
+
+// Whether a sentence that isn't boilerplate was neither read word for word, nor is a trim of one.
+spec fn has_unread_sentence(
+  paragraph: Paragraph,
+  seen: [Version],
+  is_boilerplate: pure fn(Run) -> Bool,
+) -> Bool {
+  every other in seen { not other.paragraphs.has(paragraph) }
+    and any number, sentence in paragraph.sentences {
+      paragraph.own_words_in(number, is_boilerplate) > 0
+        and every other in seen { not is_read_among(sentence, other.paragraphs) }
+    }
 }
 
 spec fn has_fresh_word(
@@ -111,7 +149,7 @@ spec fn has_word(paragraph: Paragraph, word: Word) -> Bool {
 
 // Comparing sentences lets a reprint split, merge and trim paragraphs without their becoming new.
 fn Version.has(self, sentence: [Word]) -> Bool {
-  claim if not sentence.is_empty() and is_read_among(sentence, @paragraphs) { result }
+  claim if not sentence.is_empty() { result == is_read_among(sentence, @paragraphs) }
   claim if result {
     every word in sentence {
       any paragraph in @paragraphs { has_word(paragraph, word) }
@@ -132,27 +170,13 @@ fn Version.has(self, sentence: [Word]) -> Bool {
 
 // Whether the paragraph has the sentence's words in order. Cutting a "not" makes a new sentence.
 fn is_cut_from(sentence: [Word], paragraph: Paragraph) -> Bool {
-  claim every spots: List<Spot> {
-    if is_trim(sentence, paragraph, spots) { result }
+  claim if not sentence.is_empty() {
+    result == any whole in paragraph.sentences { is_trim_of(sentence, whole) }
   }
 
   var kept = 0
-  for number, whole in paragraph.sentences {
-    // Taking each word as early as possible never passes the place where a trim took it.
-    invariant every spots: List<Spot> {
-      if is_trim(sentence, paragraph, spots) and kept < sentence.size {
-        spots[kept].sentence >= number
-      }
-    }
-
+  for whole in paragraph.sentences {
     for at, word in whole {
-      invariant every spots: List<Spot> {
-        if is_trim(sentence, paragraph, spots) and kept < sentence.size {
-          spots[kept].sentence > number
-            or (spots[kept].sentence == number and spots[kept].word >= at)
-        }
-      }
-
       if sentence.get(kept) == word and (is_negated(sentence, kept) or not is_negated(whole, at)) {
         kept += 1
       }
@@ -164,7 +188,7 @@ fn is_cut_from(sentence: [Word], paragraph: Paragraph) -> Bool {
 
 // Whether the sentence's words are in a row among these, and don't begin just after a "not".
 fn is_quoted_from(sentence: [Word], sentences: [List<Word>]) -> Bool {
-  claim if is_verbatim(sentence, sentences) { result }
+  claim result == is_verbatim(sentence, sentences)
 
   words = sentences.flatten()
   var start = 0

@@ -63,6 +63,18 @@ test "nothing is new after any cuts that leave five words in each sentence" (kep
   expect news([cut.join(" ")], [words.join(" ")]).is_empty()
 }
 
+// `kept` says which words of two sentences are left, as one sentence.
+test "a cut that draws on two sentences is new, unless its words are in a row" (kept: [Bool; 14]) {
+  words = List.filled_by(14, at => "word{at}")
+  read = [words[..7].join(" "), words[7..].join(" ")].join(each(". ", "? ", ".” ", "。"))
+  left = List.filled_by(14, at => at).filter(at => kept[at])
+  [first, .., last] = left else return
+  is_in_a_row = last - first + 1 == left.size
+  is_from_one = left.size >= 5 and (last < 7 or first >= 7)
+  expect news([left.map(at => words[at]).join(" ")], [read]).is_empty()
+    == (is_in_a_row or is_from_one)
+}
+
 test "a trim that keeps a \"not\" isn't new, though it cuts the word after it" {
   read: List<Text> = ["The council has not yet decided on a route for the road."]
   expect news(["The council has not decided on a route for the road."], read).is_empty()
@@ -75,6 +87,11 @@ test "cutting a \"not\" is new, though the word after it is cut too" {
   ) == [0]
   expect news(["The coast road is open to cars."], ["The coast road is no longer open to cars."])
     == [0]
+}
+
+test "cutting a \"not\" isn't new if another then covers the same words" {
+  read: List<Text> = ["The driver was not charged and never arrested."]
+  expect news(["The driver was not arrested."], read).is_empty()
 }
 
 test "cutting a whole clause that has a \"not\" isn't new" {

@@ -187,18 +187,17 @@ pub fn Model.join(edit self, a: Int, b: Int) -> Bool {
   true
 }
 
-// Tries every way of picking the sentence's words out of the paragraph.
-fn can_be_cut(sentence: [Int], para: Para) -> Bool {
-  words = para.words()
+// Tries every way of picking the sentence's words out of another.
+fn can_be_cut(sentence: [Int], whole: Sentence) -> Bool {
   var ways: List<List<Int>> = [[]]
   for word in sentence {
     if ways.is_empty() { return false }
-    places = numbers(words.size).filter(at => words[at] == word)
+    places = numbers(whole.size).filter(at => whole[at] == word)
     ways =
       ways.flat_map(kept => places.filter(at => at > (kept.last() else -1)).map(at => kept + [at]))
   }
 
-  ways.any(kept => not cuts_a_not(para.sentences, kept))
+  ways.any(kept => not cuts_a_not([whole], kept))
 }
 
 fn is_quoted(sentence: [Int], sentences: [Sentence]) -> Bool {
@@ -213,17 +212,16 @@ fn is_quoted(sentence: [Int], sentences: [Sentence]) -> Bool {
 fn cuts_a_not(sentences: [Sentence], kept: [Int]) -> Bool {
   words = sentences.flatten()
   owners = numbers(sentences.size).flat_map(at => List.filled(sentences[at].size, at))
-  numbers(words.size).any(cut => {
-    words[cut] == not_word
-      and not kept.has(cut)
-      and kept.any(at => cut < at <= cut + 2 and owners[at] == owners[cut])
+  nots = numbers(words.size).filter(at => words[at] == not_word)
+  numbers(kept.size).any(at => {
+    nots.any(cut => cut < kept[at] <= cut + 2 and owners[kept[at]] == owners[cut])
+      and not kept[..at].last_items(2).any(before => nots.has(before))
   })
 }
 
 fn Model.has_sentence(self, article: Int, sentence: [Int]) -> Bool {
   is_quoted(sentence, @sentences(article))
-    or (sentence.size >= 5
-      and @articles[article].paragraphs.any(para => can_be_cut(sentence, para)))
+    or (sentence.size >= 5 and @sentences(article).any(whole => can_be_cut(sentence, whole)))
 }
 
 fn Model.sentences(self, article: Int) -> List<Sentence> {

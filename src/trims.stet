@@ -2,15 +2,12 @@
 // cards.stet. It describes what a sub-editor may do to a paragraph, and not how to detect that.
 import ./wording { is_negation, Paragraph, Word }
 
-// Which of a paragraph's sentences a word is in, and where.
-pub data Spot { sentence: Size, word: Size }
-
-// Whether the sentence is what a trim, a split or a merge could make of the article.
+// Whether the sentence is word for word in the article, or is a trim of one of its sentences.
 pub spec fn is_read_among(sentence: [Word], paragraphs: [Paragraph]) -> Bool {
   sentence.is_empty()
     or is_verbatim(sentence, paragraphs.flat_map(paragraph => paragraph.sentences))
     or (sentence.size >= 5 and any paragraph in paragraphs {
-      any kept: List<Spot> { is_trim(sentence, paragraph, kept) }
+      any whole in paragraph.sentences { is_trim_of(sentence, whole) }
     })
 }
 
@@ -34,36 +31,30 @@ pub spec fn is_verbatim_from(
   start = sentences[..number].sum(whole => whole.size) + word
   start + sentence.size <= words.size
     and words[start..start + sentence.size] == sentence
-    and every at, before in sentences[number] {
-      if word - 2 <= at < word { not is_negation(before) }
-    }
+    and not follows_negation(sentences[number], word)
 }
 
-// Whether the sentence is what's left of the paragraph when all but the words at `kept` are cut.
-pub spec fn is_trim(sentence: [Word], paragraph: Paragraph, kept: [Spot]) -> Bool {
+pub spec fn is_trim_of(sentence: [Word], whole: [Word]) -> Bool {
+  any kept: List<Int> { is_trim(sentence, whole, kept) }
+}
+
+// Whether the sentence is what's left of `whole` when all but the words at `kept` are cut. A word
+// that a "not" covered has to stay covered by one.
+pub spec fn is_trim(sentence: [Word], whole: [Word], kept: [Int]) -> Bool {
   kept.size == sentence.size and is_in_order(kept) and every at, spot in kept {
-    spot.sentence < paragraph.sentences.size
-      and spot.word < paragraph.sentences[spot.sentence].size
-      and paragraph.sentences[spot.sentence][spot.word] == sentence[at]
-      and keeps_negations(paragraph.sentences[spot.sentence], spot, kept)
+    0 <= spot < whole.size
+      and whole[spot] == sentence[at]
+      and if follows_negation(whole, spot) { follows_negation(sentence, at) }
   }
 }
 
-spec fn is_in_order(spots: [Spot]) -> Bool {
+spec fn is_in_order(spots: [Int]) -> Bool {
   every later in 0..spots.size {
-    every earlier in 0..later {
-      spots[earlier].sentence < spots[later].sentence
-        or (spots[earlier].sentence == spots[later].sentence
-          and spots[earlier].word < spots[later].word)
-    }
+    every earlier in 0..later { spots[earlier] < spots[later] }
   }
 }
 
-// Whether any "not" among the two words before this one is kept too.
-spec fn keeps_negations(whole: [Word], spot: Spot, kept: [Spot]) -> Bool {
-  every at, word in whole {
-    if spot.word - 2 <= at < spot.word and is_negation(word) {
-      any other in kept { other.sentence == spot.sentence and other.word == at }
-    }
-  }
+// Whether there's a "not" among the two words before this one.
+spec fn follows_negation(sentence: [Word], word: Int) -> Bool {
+  any at, before in sentence { word - 2 <= at < word and is_negation(before) }
 }
