@@ -6,10 +6,6 @@
   "has [not at all] recovered" and "said that he would [not]" are taken for trims and aren't shown,
   and so is "was not [charged but was] arrested". Covering more would bring back more plain trims.
   Only English negations are known, so cutting "nicht" is a trim too.
-- Should a cut be allowed to join two sentences? For now it is, and that can hide a correction. After
-  "The north road is open to cars. The south road is closed to cars.", "The north road is closed to
-  cars" isn't shown. Nor is a lost "not", if the rest of its sentence comes again in the paragraph.
-  Forbidding it would bring back each reprint that trims two sentences into one.
 - Should a minus or a percent sign count as a word, as £ does? For now they're punctuation, so a
   correction from "5 degrees" to "-5 degrees" isn't shown. Every article would need hashing again.
 - Should learned boilerplate wait for an editor's approval? For now a statement that's quoted in
@@ -31,6 +27,8 @@
 6. Only editors change what's published, and only I change what I take and what I've read.
 7. A reprint that differs only in its top lines is in the same story as its original, if the rest
    would match and no separation forbids it.
+8. In a version later than all that I've read, a sentence counts as read only if I've read it word
+   for word, or it's a trim of one sentence that I've read.
 
 ## Other rules
 Access
@@ -87,9 +85,10 @@ The feed
 - The fullest version has the most words, and the later one wins a tie. A story that's been read
   uses the fullest version that has something new, and returns again if another has more.
 - A paragraph is new if one of its sentences isn't word for word in an article that was read,
-  wherever that had its breaks, and can't be made by cutting words from one of its paragraphs.
-  Cutting a "not", "no" or "never" makes it new if either of the next two words is kept, and so
-  does a cut from the middle of a sentence that leaves under five words.
+  wherever that had its breaks, and can't be made by cutting words from one of its sentences.
+  Cutting a "not", "no" or "never" makes it new if either of the next two words is kept, unless
+  another then covers that word, as in "was not [charged and never] arrested". So does a cut from
+  the middle of a sentence that leaves under five words.
 - An older version can bring a story back, but not with a sentence that was reworded in a later
   version that the subscriber has read. A rewording has two thirds of the longer one's words.
 - Reading a card marks its whole article. What was read stays seen if the subscriber drops its title,

@@ -1,8 +1,8 @@
 // Decides which of an article's paragraphs are new to someone who has read other versions of it.
-import ./trims { is_read_among, is_trim_of, is_verbatim, is_verbatim_from }
+import ./trims { is_read_among, is_trim, is_trim_of, is_verbatim, is_verbatim_from }
 import ./wording { is_negated, Paragraph, Run, Word }
 
-// A sentence that's shorter than this could be picked out of a long paragraph by chance.
+// A sentence that's shorter than this could be picked out of a long one by chance.
 const min_cut_words = 5
 
 // A later version has a greater id.
@@ -164,25 +164,34 @@ fn Version.has(self, sentence: [Word]) -> Bool {
   }
 
   (sentence.size >= min_cut_words
-      and @paragraphs.any(paragraph => is_cut_from(sentence, paragraph)))
+      and @paragraphs.any(
+        paragraph => paragraph.sentences.any(whole => is_cut_from(sentence, whole))
+      ))
     or is_quoted_from(sentence, @paragraphs.flat_map(paragraph => paragraph.sentences))
 }
 
-// Whether the paragraph has the sentence's words in order. Cutting a "not" makes a new sentence.
-fn is_cut_from(sentence: [Word], paragraph: Paragraph) -> Bool {
-  claim if not sentence.is_empty() {
-    result == any whole in paragraph.sentences { is_trim_of(sentence, whole) }
-  }
+// Whether `whole` has the sentence's words in order. Cutting a "not" makes a new sentence.
+fn is_cut_from(sentence: [Word], whole: [Word]) -> Bool {
+  claim result == is_trim_of(sentence, whole)
 
   var kept = 0
-  for whole in paragraph.sentences {
-    for at, word in whole {
-      if sentence.get(kept) == word and (is_negated(sentence, kept) or not is_negated(whole, at)) {
-        kept += 1
-      }
+  spec var taken = List<Int>()
+  for at, word in whole {
+    invariant 0 <= kept <= sentence.size and is_trim(sentence[..kept], whole, taken)
+    invariant every spot in taken { spot < at }
+
+    // Taking each word as early as possible never passes the place where a trim took it.
+    invariant every spots: List<Int> {
+      if is_trim(sentence, whole, spots) and kept < sentence.size { spots[kept] >= at }
+    }
+
+    if sentence.get(kept) == word and (is_negated(sentence, kept) or not is_negated(whole, at)) {
+      kept += 1
+      spec taken = taken + [at]
     }
   }
 
+  prove if kept == sentence.size { is_trim(sentence, whole, taken) }
   kept == sentence.size
 }
 

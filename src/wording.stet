@@ -217,8 +217,8 @@ const before_numbers: List<Text> = [
   "vol", "pp", "fig", "approx",
 ]
 
-// Whether `before` ends in an initial or the like. This leans toward yes, since a sentence that's
-// broken in two can hide a correction, while two that run on can only bring back a trim.
+// Whether `before` ends in an initial or the like. A mistake either way can hide a correction, but
+// these seldom end a sentence, so it leans toward yes.
 fn is_abbreviation(before: Str, after: Str) -> Bool {
   unstopped = before.strip_suffix(".") else return false
   (_, last) = unicode.split_suffix_where(unstopped, char => role_of(char) is :in_word | :ignored)
