@@ -264,6 +264,45 @@ test "sentences that are trimmed or run together aren't news, unless they're bot
   expect_news(wall + [long_fair], wall + [run_on], [run_on])
 }
 
+test "new top lines aren't news, but are shown in an unread card" {
+  with_server(() => {
+    (editor, ann) = (open_newsroom(), subscriber("ann", ["coast", "hill"]))
+    mark_read(ann, post(editor, "coast", ["By our harbour reporter"] + wall))
+    text = ["Weather", "From our own correspondent"] + wall
+    reprint = post(editor, "hill", text)
+    expect kinds_of(editor, reprint) == ["original", "reprint"] and feed_of(ann).is_empty()
+    expect feed_of(subscriber("bob", ["coast", "hill"])) == [(reprint, text)]
+  })
+}
+
+const repairs = "Repairs begin in May."
+
+test "a new top line is shown along with other news" {
+  byline = "From our own correspondent"
+  expect_news(["By our harbour reporter"] + wall, [byline] + wall + [repairs], [byline, repairs])
+}
+
+test "a version with only a new top line is passed over for a less full one with news" {
+  with_server(() => {
+    (editor, ann) = (open_newsroom(), subscriber("ann", ["coast", "hill"]))
+    mark_read(ann, post(editor, "coast", wall))
+    byline = "By our harbour reporter with extra reporting from the county news desk"
+    _ = post(editor, "hill", [byline] + wall)
+    update = post(editor, "hill", wall + [repairs])
+    expect kinds_of(editor, update) == ["original", "reprint", "update"]
+    expect feed_of(ann) == [(update, [repairs])]
+
+    mark_read(ann, update)
+    expect feed_of(ann).is_empty()
+  })
+}
+
+test "a short line that isn't a top line is news" {
+  (opening, signature) = ("The sea has come through at last.", "By Sam Lee")
+  expect_news(wall, [opening] + wall, [opening])
+  expect_news(wall, wall + [signature], [signature])
+}
+
 test "an update that's posted as a card is marked read isn't lost" {
   with_server(() => {
     (editor, ann) = (open_newsroom(), subscriber("ann", ["coast"]))
