@@ -1,6 +1,9 @@
-// Builds a State for a test, without a server.
+// Builds a State, or a story's versions, for a test without a server.
+import ./novelty { Version }
 import ./state { Article, Body, ParagraphText, State }
 import ./stories
+import ./top_lines
+import ./wording { Paragraph }
 
 // Posts articles in the title "coast", with the ids a, b, c and so on.
 pub fn archive(articles: [List<Text>]) -> State {
@@ -17,6 +20,14 @@ pub fn post(edit state: State, paragraphs: List<Text>, title: Str = "coast") {
 
 pub fn id_of(number: Size) -> Text {
   "{Char.of(u32(97 + number)) else panic("too many articles")}"
+}
+
+// Their ids are 0, 1, 2 and so on.
+pub fn as_versions(articles: [List<Text>]) -> List<Version> {
+  List.filled_by(articles.size, at => {
+    paragraphs = articles[at].map(text => Paragraph(text))
+    Version { id: "{at}", top_lines: top_lines.count(articles[at], paragraphs), paragraphs }
+  })
 }
 
 // Returns each article's story, as one letter.

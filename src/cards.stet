@@ -31,6 +31,11 @@ pub fn choose(
     }
   }
 
+  // Top lines alone never bring it back.
+  claim if not seen.is_empty() and result is some(card) {
+    any at in card.paragraphs { at >= available[card.version].top_lines }
+  }
+
   // It does come back if any version has something new, and in the fullest such version.
   claim every other in available {
     if not seen.is_empty() and not new_paragraphs(other, seen, is_boilerplate).is_empty() {

@@ -1,12 +1,10 @@
+import ./archives { as_versions }
 import ./samples { chess, harbor, harbor_news, notice }
 import ./wording { Paragraph }
 
 // Returns the card for someone who can get all of these versions, and has read those at `read`.
 fn card(articles: [List<Text>], read: [Size]) -> Card? {
-  versions = List.filled_by(articles.size, at => {
-    Version { id: "{at}", paragraphs: articles[at].map(text => Paragraph(text)) }
-  })
-
+  versions = as_versions(articles)
   known = Paragraph(notice).runs()
   choose(versions, read.map(at => versions[at]), run => known.has(run))
 }
@@ -33,6 +31,15 @@ test "a shorter version is used if the fullest has nothing new" {
   expect card(versions, [0, 2]) is none
 }
 
+test "an older version's top lines don't bring a story back either" {
+  expect card([["Weather", "By Ann", "Pictures by Bo"] + harbor, harbor], [1]) is none
+}
+
+test "a fourth line is news, and then the top lines above it are shown" {
+  expect card([harbor, ["Weather", "By Ann", "Pictures by Bo", "Two sank"] + harbor], [0])
+    == Card { version: 1, paragraphs: [0, 1, 2, 3] }
+}
+
 fn entry(number: Int) -> Paragraph {
   Paragraph(List.filled_by(15, at => "entry{number}word{at}").join(" "))
 }
@@ -43,6 +50,7 @@ fn live_blog() -> List<Version> {
   List.filled_by(300, at => Version {
     id: at.zero_pad(3),
     paragraphs: entries[..at + 1].reversed(),
+    top_lines: 0,
   })
 }
 

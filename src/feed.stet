@@ -8,7 +8,7 @@ import ./access { is_available }
 import ./cards
 import ./feed_rules {
   brings_news, can_get, fullness_of, has_read, has_seen, is_newest_first, is_news, is_on_page,
-  is_place_of, lists_other_versions, shows_all_news, shows_its_article, version_of,
+  is_place_of, lists_other_versions, shows_all_news, shows_its_article, top_lines_of, version_of,
 }
 import ./novelty { has_news }
 import ./paging
@@ -208,8 +208,13 @@ fn card_for(state: State, subscriber: Str, story: Str) -> Card? {
     }
   }
 
-  // It does come back for a later version with a sentence that the subscriber hasn't read word for
-  // word, and that isn't a trim of one that they have.
+  // Top lines alone never bring it back.
+  claim if result is some(card) and has_read(state, subscriber, story) {
+    any shown in card.paragraphs { shown.position >= top_lines_of(state, card.article) }
+  }
+
+  // It does come back for a later version with a sentence below its top lines that the subscriber
+  // hasn't read word for word, and that isn't a trim of one that they have.
   claim if seen_versions(state, subscriber, story) returns read {
     every id: Text {
       if can_get(state, subscriber, story, id) and brings_news(state, id, read) {
@@ -218,7 +223,7 @@ fn card_for(state: State, subscriber: Str, story: Str) -> Card? {
     }
   }
 
-  // A card from such a version has every paragraph with such a sentence.
+  // A card from such a version has every paragraph with such a sentence, top lines included.
   claim if seen_versions(state, subscriber, story) returns read {
     if not read.is_empty() and result is some(card) {
       shows_all_news(state, card.article, card.paragraphs.map(shown => shown.position), read)
@@ -262,6 +267,10 @@ fn choose(state: State, available: [Text], seen: [Text]) -> cards.Card? {
     not card.paragraphs.is_empty() and every position in card.paragraphs {
       is_news(state, available[card.version], position, id => seen.has(id))
     }
+  }
+
+  claim if not seen.is_empty() and result is some(card) {
+    any position in card.paragraphs { position >= top_lines_of(state, available[card.version]) }
   }
 
   claim every id in available {

@@ -4,6 +4,7 @@ import ./cards
 import ./feed { Card }
 import ./novelty { has_news, hides_nothing, Version }
 import ./state { State }
+import ./top_lines
 import ./trims { is_read_among }
 
 // Whether the article is a version of the story, in a title that the subscriber takes.
@@ -117,5 +118,15 @@ pub spec fn shows_all_news(state: State, article: Str, shown: [Int], seen: [Text
 }
 
 pub spec fn version_of(state: State, id: Str) -> Version {
-  Version { id, paragraphs: state.wordings.row(id)?.paragraphs else [] }
+  Version {
+    id,
+    paragraphs: state.wordings.row(id)?.paragraphs else [],
+    top_lines: top_lines_of(state, id),
+  }
+}
+
+pub spec fn top_lines_of(state: State, id: Str) -> Size {
+  body = state.bodies.row(id) else return 0
+  wording = state.wordings.row(id) else return 0
+  top_lines.plain_count(body.paragraphs, wording.paragraphs)
 }

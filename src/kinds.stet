@@ -1,7 +1,7 @@
 // Tells reprints, excerpts and updates apart.
 import ./cards { fullness }
 import ./matching { Fingerprint, likeness }
-import ./novelty { new_paragraphs, Version }
+import ./novelty { has_news, is_unseen, new_paragraphs, Version }
 import ./wording { Run }
 
 pub type Kind = original | reprint | excerpt | update
@@ -23,6 +23,14 @@ pub fn origins(versions: [Version], is_boilerplate: pure fn(Run) -> Bool) -> Lis
 
 // An update has something new for a reader of its source. A reprint keeps at least two thirds.
 fn kind_of(version: Version, source: Version, is_boilerplate: pure fn(Run) -> Bool) -> Kind {
+  claim if result is :update {
+    any at, paragraph in version.paragraphs {
+      at >= version.top_lines and is_unseen(paragraph, [source])
+    }
+  }
+
+  claim if has_news(version, [source], is_boilerplate) { result is :update }
+
   if not new_paragraphs(version, [source], is_boilerplate).is_empty() { return :update }
   is_most = fullness(version, is_boilerplate) * 3 >= fullness(source, is_boilerplate) * 2
   if is_most { :reprint } else { :excerpt }

@@ -1,13 +1,10 @@
+import ./archives { as_versions }
 import ./samples { harbor, harbor_news, notice }
 import ./wording { Paragraph }
 
 fn labels(articles: [List<Text>]) -> List<Text> {
-  versions = List.filled_by(articles.size, at => {
-    Version { id: "{at}", paragraphs: articles[at].map(text => Paragraph(text)) }
-  })
-
   known = Paragraph(notice).runs()
-  origins(versions, run => known.has(run))
+  origins(as_versions(articles), run => known.has(run))
     .map(origin => "{origin.kind.name} of {origin.source else "none"}")
 }
 
@@ -19,4 +16,9 @@ test "each version is compared with the earlier one that it's most like" {
 
 test "a correction is an update, though it's no longer" {
   expect labels([harbor, harbor.map(text => text.replace("four", "five"))])[1] == "update of 0"
+}
+
+test "a new top line makes neither a reprint nor an excerpt an update" {
+  expect labels([harbor, ["By Ann"] + harbor])[1] == "reprint of 0"
+  expect labels([harbor, ["By Ann", harbor[0]]])[1] == "excerpt of 0"
 }

@@ -154,6 +154,18 @@ test "they agree after two sentences are run into one" (
   _ = play([first, :toggle(:coast), :read(0), :reprint(:coast, 0, [:splice(1, cut)])] + steps)
 }
 
+test "they agree after a story that was read gets other top lines" (
+  bylines: [Number; 2],
+  edit_too: Edit?,
+  steps: History,
+) {
+  set_time_limit(120s)
+  var edits: List<Edit> = [:byline(bylines[1])]
+  if edit_too is some(more) { edits.push(more) }
+  first = Step.post(:coast, :fresh(6), none, [:byline(bylines[0])])
+  _ = play([first, :toggle(:coast), :read(0), :reprint(:coast, 0, Edits(edits))] + steps)
+}
+
 // Few random histories have three unrelated stories that share text, so these begin with them.
 test "they agree while a footer is learned" (
   footer: [Number; 2],

@@ -5,8 +5,8 @@ import ./wording { is_negated, Paragraph, Run, Word }
 // A sentence that's shorter than this could be picked out of a long one by chance.
 const min_cut_words = 5
 
-// A later version has a greater id.
-pub data Version { id: Text, paragraphs: List<Paragraph> }
+// A later version has a greater id. The first `top_lines` of its paragraphs are top lines.
+pub data Version { id: Text, paragraphs: List<Paragraph>, top_lines: Size }
 
 // Returns their positions, in order.
 pub fn new_paragraphs(
@@ -19,11 +19,15 @@ pub fn new_paragraphs(
   }
 
   claim every at, paragraph in version.paragraphs {
-    if is_new(paragraph, version, seen, is_boilerplate) returns true { result.has(at) }
+    if is_new(paragraph, version, seen, is_boilerplate) returns true {
+      result.has(at) or (at < version.top_lines and result.is_empty())
+    }
   }
 
+  claim result.is_empty() or any at in result { at >= version.top_lines }
+
   claim if has_news(version, seen, is_boilerplate) { not result.is_empty() }
-  claim hides_nothing(result, version, seen, is_boilerplate)
+  claim result.is_empty() or hides_nothing(result, version, seen, is_boilerplate)
 
   var found = List<Size>()
   for at, paragraph in version.paragraphs {
@@ -84,14 +88,16 @@ spec fn is_latest(version: Version, seen: [Version]) -> Bool {
   every other in seen { other.id <= version.id }
 }
 
-// Whether the version is later than all that were read, and has something that mustn't be hidden.
+// Whether the version is later than all that were read, and has something below its top lines that
+// mustn't be hidden.
 pub spec fn has_news(
   version: Version,
   seen: [Version],
   is_boilerplate: pure fn(Run) -> Bool,
 ) -> Bool {
-  is_latest(version, seen)
-    and any paragraph in version.paragraphs { must_be_shown(paragraph, seen, is_boilerplate) }
+  is_latest(version, seen) and any at, paragraph in version.paragraphs {
+    at >= version.top_lines and must_be_shown(paragraph, seen, is_boilerplate)
+  }
 }
 
 // Whether these positions leave out nothing that must be shown, if the version is the latest.

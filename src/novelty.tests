@@ -1,7 +1,8 @@
 import ./samples { harbor, harbor_news, notice }
 
+// This has no top lines, so that a short first paragraph is judged like any other.
 fn version(id: Str, texts: [Text]) -> Version {
-  Version { id, paragraphs: texts.map(text => Paragraph(text)) }
+  Version { id, paragraphs: texts.map(text => Paragraph(text)), top_lines: 0 }
 }
 
 // What's new in a later version, for someone who has read an earlier one.

@@ -255,7 +255,8 @@ fn Model.card(self, article: Int, available: [Int], known: Set<Run>) -> Card? {
     })
   })
 
-  if shown.is_empty() { return none }
+  top_lines = paragraphs.size - without_top_lines(paragraphs).size
+  if not is_unread and shown.all(at => at < top_lines) { return none }
   Card {
     story,
     is_unread,

@@ -2,6 +2,7 @@
 import server/saved_state { Tx }
 import server/store
 import ./novelty { Version }
+import ./top_lines
 import ./wording { anchors_of, marks_of_passage, Paragraph, Run }
 
 pub const editor_role = 1
@@ -133,12 +134,27 @@ pub fn State.wording_of(self, article: Str) -> List<Paragraph> {
   (@wordings.get(article) else panic("every article has a wording")).paragraphs
 }
 
+// A wording has no punctuation, so this needs the article's text too.
+pub fn State.count_top_lines(self, article: Str, wording: [Paragraph]) -> Size {
+  claim @bodies.row(article) is some(body)
+    and result == top_lines.plain_count(body.paragraphs, wording)
+
+  @bodies.read(article, body => top_lines.count(body.paragraphs, wording))
+    else panic("every article has a body")
+}
+
 pub fn State.load_versions(self, ids: [Text]) -> List<Version> {
   claim result.size == ids.size and every at, version in result {
-    version.id == ids[at] and @wordings.row(ids[at])?.paragraphs == version.paragraphs
+    version.id == ids[at]
+      and @wordings.row(ids[at])?.paragraphs == version.paragraphs
+      and @bodies.row(ids[at]) is some(body)
+      and version.top_lines == top_lines.plain_count(body.paragraphs, version.paragraphs)
   }
 
-  ids.map(id => Version { id, paragraphs: @wording_of(id) })
+  ids.map(id => {
+    paragraphs = @wording_of(id)
+    Version { id, top_lines: @count_top_lines(id, paragraphs), paragraphs }
+  })
 }
 
 // A stock phrase can be in much of the archive, so only its newest holders are looked at. A real

@@ -5,7 +5,6 @@ import ./state { Article, Body, Match, Placement, Ruling, State, Wording }
 import ./story_rules {
   are_separated, follows_links, is_blocked, is_linked, is_probe_for, should_match,
 }
-import ./top_lines
 import ./wording { anchors_of, Paragraph }
 
 pub fn add_article(edit state: State, id: Str, take article: Article, take body: Body) {
@@ -37,7 +36,7 @@ fn probe_for(state: State, id: Str) -> Probe {
   claim is_probe_for(state, id, result)
 
   paragraphs = state.wording_of(id)
-  Probe(paragraphs, count_top_lines(state, id, paragraphs), run => state.is_boilerplate(run))
+  Probe(paragraphs, state.count_top_lines(id, paragraphs), run => state.is_boilerplate(run))
 }
 
 // Returns the other articles that share an anchor with this one, or that matched it before.
@@ -74,7 +73,7 @@ fn compare(state: State, id: Str, probe: Probe, other: Str) -> Int? {
   claim (result is not none) == should_match(state, id, other)
 
   theirs = state.wording_of(other)
-  probe.compare(theirs, count_top_lines(state, other, theirs), run => state.is_boilerplate(run))
+  probe.compare(theirs, state.count_top_lines(other, theirs), run => state.is_boilerplate(run))
 }
 
 fn save_matches(edit state: State, id: Str, found: Map<Text, Int>) {
@@ -88,15 +87,6 @@ fn save_matches(edit state: State, id: Str, found: Map<Text, Int>) {
   }
 
   for other, likeness in found { state.matches.put(by_age(id, other), Match { likeness }) }
-}
-
-// A wording has no punctuation, so this needs the article's text too.
-fn count_top_lines(state: State, id: Str, wording: [Paragraph]) -> Size {
-  claim state.bodies.row(id) is some(body)
-    and result == top_lines.plain_count(body.paragraphs, wording)
-
-  state.bodies.read(id, body => top_lines.count(body.paragraphs, wording))
-    else panic("every article has a body")
 }
 
 // The two needn't be in one story yet. Each other version goes with the one that it's most like.
