@@ -12,7 +12,6 @@
   three unrelated stories is learned at once, and an update that adds only that isn't shown.
 - Should a roundup bring together the stories that it reprints? For now it does, as a whole article
   does for two excerpts, so they share one card until an editor separates them.
-- Should a new byline bring a story back? For now it does, since a top line may be a brief's news.
 - Should articles of over 200 words be indexed by every run, as briefs are? Their index would be
   nearly five times the size. For now an edited excerpt of one can be missed, as about one in six
   are when they have 17 words and the middle one is changed.
@@ -29,6 +28,7 @@
    would match and no separation forbids it.
 8. In a version later than all that I've read, a sentence counts as read only if I've read it word
    for word, or it's a trim of one sentence that I've read.
+9. Top lines alone never bring back a story that I've read.
 
 ## Other rules
 Access
@@ -43,8 +43,8 @@ Matching
   If they share under 200, those have to cover the start of the first two paragraphs of one of them.
 - They also match if they would with the top lines left out of both. A paragraph is a top line if it
   has 12 words or fewer, doesn't end as a sentence does, is among the first three, isn't the last,
-  and has only top lines above it. Top lines are shown, and count for fullness, for what's new and
-  for how alike two versions are.
+  and has only top lines above it. Top lines are shown, and count for fullness and for how alike two
+  versions are.
 - A sentence ends in an ellipsis, or any script's full stop, question mark or
   exclamation mark, before any closing quotes, brackets or spaces. Words are counted as they are for
   runs, so "twenty-one" is two.
@@ -54,8 +54,8 @@ Matching
 - A post is compared with the articles that share a paragraph with it, or 12 words in a row, outside
   boilerplate. Between two briefs, of 200 words or fewer, one run is enough. Where many articles
   share a phrase, it leads only to the newest 25 of them.
-- A version is labeled against the earlier one that it's most like. It's an update if it has a new
-  paragraph, and otherwise a reprint if it keeps two thirds of the words, or else an excerpt.
+- A version is labeled against the earlier one that it's most like. It's an update if it has
+  something new, and otherwise a reprint if it keeps two thirds of the words, or else an excerpt.
 - A story's id is its oldest article's, so it can change. `GET /stories/:id` takes any of its articles.
 
 Overruling
@@ -84,6 +84,8 @@ The feed
 - Stories are in the order of their newest available version, newest first.
 - The fullest version has the most words, and the later one wins a tie. A story that's been read
   uses the fullest version that has something new, and returns again if another has more.
+- A version has nothing new if its new paragraphs are all among its own top lines. If it has any
+  other, its card shows them all, top lines included.
 - A paragraph is new if one of its sentences isn't word for word in an article that was read,
   wherever that had its breaks, and can't be made by cutting words from one of its sentences.
   Cutting a "not", "no" or "never" makes it new if either of the next two words is kept, unless

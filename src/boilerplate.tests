@@ -271,7 +271,12 @@ test "a listed footer is never news or a match, however it's listed and laid out
 
   passages: List<Text> = if is_listed_whole { [lines.join("\n")] } else { lines }
   expect news_with(passages, with_footer(harbor, footer, lines)).is_empty()
-  expect news_with(passages, with_footer(["Two sank."], footer, lines)) == [0]
+  expect news_with(passages, with_footer([harbor[0], "Two sank."], footer, lines)) == [1]
+
+  // A line with no stop can turn the first paragraph into a top line.
+  brief = with_footer(["Two sank."], footer, lines)
+  is_top_line = brief.size > 1 and brief[0].words().count() <= 12 and not brief[0].ends_with(".")
+  expect news_with(passages, brief) == if is_top_line { [] } else { [0] }
 
   page = with_footer([], footer, lines)
   expect layout(archive_with(passages, [page, page])) == "ab"

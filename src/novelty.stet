@@ -8,7 +8,7 @@ const min_cut_words = 5
 // A later version has a greater id. The first `top_lines` of its paragraphs are top lines.
 pub data Version { id: Text, paragraphs: List<Paragraph>, top_lines: Size }
 
-// Returns their positions, in order.
+// Returns their positions, in order, or nothing if they're all top lines.
 pub fn new_paragraphs(
   version: Version,
   seen: [Version],
@@ -29,12 +29,21 @@ pub fn new_paragraphs(
   claim if has_news(version, seen, is_boilerplate) { not result.is_empty() }
   claim result.is_empty() or hides_nothing(result, version, seen, is_boilerplate)
 
+  // Working upward spares a search for the top lines of each version that has no other news.
   var found = List<Size>()
-  for at, paragraph in version.paragraphs {
+  for at, paragraph in reverse version.paragraphs {
+    invariant every done in at..version.paragraphs.size {
+      if is_latest(version, seen)
+          and must_be_shown(version.paragraphs[done], seen, is_boilerplate) {
+        found.has(done)
+      }
+    }
+
+    if at < version.top_lines and found.is_empty() { break }
     if is_new(paragraph, version, seen, is_boilerplate) { found.push(at) }
   }
 
-  found
+  found.reversed()
 }
 
 fn is_new(
