@@ -120,6 +120,21 @@ def crowd_one_story(editor, reader, what, paragraphs, versions):
     editor.report("  overruling it")
 
 
+def reprint_with_bylines(editor, reader, versions):
+    """None of these has any news, so they all have to be searched."""
+    text = [words(rng.randint(8, 32)) + "." for _ in range(1300)]
+    posted = []
+    for number in range(versions):
+        size = number + 3
+        paragraphs = [" ".join(text[at : at + size]) for at in range(0, len(text), size)]
+        posted.append(editor.post(TITLES[0], [f"By reporter {number}"] + paragraphs))
+    editor.report(f"posting {versions} reprints of the largest article, with other bylines and breaks")
+    reader.call("PUT", f"/reads/{posted[0]['id']}")
+    cards = reader.call("GET", "/feed?limit=1")["cards"]
+    assert all(card["story"] != posted[0]["id"] for card in cards)
+    reader.report("  reading it")
+
+
 def run_live_blog(editor, reader, entries):
     text, posted = prose(2), []
     for _ in range(entries):
@@ -150,6 +165,7 @@ def main(program, stories):
             editor.connection.close()
             crowd_one_story(editor, reader, "1,000 words", 17, 200)
             crowd_one_story(editor, reader, "the largest article", 440, 30)
+            reprint_with_bylines(editor, reader, 30)
             run_live_blog(editor, reader, 350)
 
             with open(f"/proc/{server.pid}/status") as status:

@@ -86,3 +86,16 @@ test "it's quick however the blog is kept and read" {
 
   expect choose(versions, seen, _ => false)?.paragraphs.size == expected
 }
+
+// So does this. No version has any news, so every one of them has to be searched.
+test "it's quick when each reprint of a long story has its own byline and paragraph breaks" {
+  sentences = List.filled_by(1000, at => entry(at).words())
+  versions = List.filled_by(30, at => Version {
+    id: at.zero_pad(2),
+    paragraphs: [Paragraph("By reporter {at}")]
+      + sentences.chunks(at + 1).map(chunk => Paragraph { sentences: chunk.list() }),
+    top_lines: 1,
+  })
+
+  expect choose(versions, versions[..1], _ => false) is none
+}

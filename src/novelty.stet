@@ -1,5 +1,5 @@
 // Decides which of an article's paragraphs are new to someone who has read other versions of it.
-import ./trims { is_read_among, is_trim, is_trim_of, is_verbatim, is_verbatim_from }
+import ./trims { is_read_among, is_trim, is_trim_of, is_verbatim, is_verbatim_from, leaves_room }
 import ./wording { is_negated, Paragraph, Run, Word }
 
 // A sentence that's shorter than this could be picked out of a long one by chance.
@@ -171,18 +171,17 @@ fn Version.has(self, sentence: [Word]) -> Bool {
     }
   }
 
-  // Most new sentences have a new word, which is much quicker to look for.
-  if not sentence.all(
-    word => @paragraphs.any(paragraph => paragraph.sentences.any(whole => whole.has(word)))
-  ) {
-    return false
-  }
-
-  (sentence.size >= min_cut_words
+  if sentence.size >= min_cut_words
       and @paragraphs.any(
         paragraph => paragraph.sentences.any(whole => is_cut_from(sentence, whole))
-      ))
-    or is_quoted_from(sentence, @paragraphs.flat_map(paragraph => paragraph.sentences))
+      ) {
+    return true
+  }
+
+  // Most new sentences have a new word, which is much quicker to look for than a quote.
+  sentence.all(
+    word => @paragraphs.any(paragraph => paragraph.sentences.any(whole => whole.has(word)))
+  ) and is_quoted_from(sentence, @paragraphs.flat_map(paragraph => paragraph.sentences))
 }
 
 // Whether `whole` has the sentence's words in order. Cutting a "not" makes a new sentence.
@@ -198,6 +197,16 @@ fn is_cut_from(sentence: [Word], whole: [Word]) -> Bool {
     // Taking each word as early as possible never passes the place where a trim took it.
     invariant every spots: List<Int> {
       if is_trim(sentence, whole, spots) and kept < sentence.size { spots[kept] >= at }
+    }
+
+    if whole.size - at < sentence.size - kept {
+      prove every spots: List<Int> {
+        if is_trim(sentence, whole, spots) { spots[kept] < at }
+      } by {
+        leaves_room(sentence, whole, spots, kept)
+      }
+
+      return false
     }
 
     if sentence.get(kept) == word and (is_negated(sentence, kept) or not is_negated(whole, at)) {

@@ -58,3 +58,11 @@ spec fn is_in_order(spots: [Int]) -> Bool {
 spec fn follows_negation(sentence: [Word], word: Int) -> Bool {
   any at, before in sentence { word - 2 <= at < word and is_negation(before) }
 }
+
+// Each word of a trim has enough words after it for the rest.
+pub proof fn leaves_room(sentence: [Word], whole: [Word], kept: [Int], at: Int) {
+  require is_trim(sentence, whole, kept) and 0 <= at < sentence.size
+  claim whole.size - kept[at] >= sentence.size - at
+
+  if at + 1 < sentence.size { leaves_room(sentence, whole, kept, at + 1) }
+}
