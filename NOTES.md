@@ -1,20 +1,12 @@
 # Notes
 
 ## Open questions
-- When does cutting a "not" change the news? Without grammar, "has [not yet] decided" looks like
-  "the owners[, who had not been warned,] left". For now a negation covers the next two words. So
-  "has [not at all] recovered" and "said that he would [not]" are taken for trims and aren't shown,
-  and so is "was not [charged but was] arrested". Covering more would bring back more plain trims.
-  Only English negations are known, so cutting "nicht" is a trim too.
-- Should a minus or a percent sign count as a word, as £ does? For now they're punctuation, so a
-  correction from "5 degrees" to "-5 degrees" isn't shown. Every article would need hashing again.
-- Should learned boilerplate wait for an editor's approval? For now a statement that's quoted in
-  three unrelated stories is learned at once, and an update that adds only that isn't shown.
-- Should a roundup bring together the stories that it reprints? For now it does, as a whole article
-  does for two excerpts, so they share one card until an editor separates them.
-- Should articles of over 200 words be indexed by every run, as briefs are? Their index would be
-  nearly five times the size. For now an edited excerpt of one can be missed, as about one in six
-  are when they have 17 words and the middle one is changed.
+- Should a sentence end at "a.m." or another single letter, if a capital follows? For now it doesn't,
+  so after "The fair opens at 9 a.m. The parade is at 2 p.m.", "The fair opens at 2 p.m." passes for
+  a trim of one sentence. Ending it there would break "9 a.m. Friday" and "J. Smith" in two.
+- Should articles be split again if they were posted before abbreviations and other scripts' stops
+  were known? For now trims are judged by the sentences that they were saved with. So a trim across
+  their "Dr." brings a story back, and one can still draw on two of their Hindi sentences.
 
 ## Rules that must always hold
 1. Two articles that an editor has separated are never grouped again, even through a third.
