@@ -189,7 +189,7 @@ fn is_cut_from(sentence: [Word], whole: [Word]) -> Bool {
   claim result == is_trim_of(sentence, whole)
 
   var kept = 0
-  spec var taken = List<Int>()
+  spec var taken = List<Int>()  // where the kept words were found, which shows that they're a trim
   for at, word in whole {
     invariant 0 <= kept <= sentence.size and is_trim(sentence[..kept], whole, taken)
     invariant every spot in taken { spot < at }
@@ -215,7 +215,6 @@ fn is_cut_from(sentence: [Word], whole: [Word]) -> Bool {
     }
   }
 
-  prove if kept == sentence.size { is_trim(sentence, whole, taken) }
   kept == sentence.size
 }
 
