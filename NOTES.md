@@ -1,31 +1,53 @@
 # Notes
 
 ## Open questions
-- Should a sentence end at "a.m." or another single letter, if a capital follows? For now it doesn't,
-  so after "The fair opens at 9 a.m. The parade is at 2 p.m.", "The fair opens at 2 p.m." passes for
-  a trim of one sentence. Ending it there would break "9 a.m. Friday" and "J. Smith" in two.
-- Should articles be split again if they were posted before abbreviations and other scripts' stops
-  were known? For now trims are judged by the sentences that they were saved with. So a trim across
-  their "Dr." brings a story back, and one can still draw on two of their Hindi sentences.
+- Should a correction be matched with other stories? For now it is, like any version. So two stories
+  that are each replaced by the same apology, of 12 words or more, become one, and reading one
+  apology settles both. Listing the apology as boilerplate beforehand prevents that.
 
 ## Rules that must always hold
 1. Two articles that an editor has separated are never grouped again, even through a third.
 2. Shared boilerplate alone never makes a match, with top lines or without.
 3. A story that I've read comes back only when a version that I can get has paragraphs that I
-   haven't seen, and then it shows only those.
-4. My feed has one card for each story, from the fullest version among the titles that I take.
+   haven't seen, and then it shows only those. In a correction that's owed to me, a paragraph is
+   seen only if I've read it character for character.
+4. My feed has one card for each story, from the fullest version that I can get, unless a correction
+   is owed to me. I can get an article if I take its title and it isn't withdrawn.
 5. I'm never shown an article from a title that I don't take.
 6. Only editors change what's published, and only I change what I take and what I've read.
 7. A reprint that differs only in its top lines is in the same story as its original, if the rest
    would match and no separation forbids it.
 8. In a version later than all that I've read, a sentence counts as read only if I've read it word
-   for word, or it's a trim of one sentence that I've read.
-9. Top lines alone never bring back a story that I've read.
+   for word, or it's a trim of one sentence that I've read. A sentence that a correction carries
+   over is only as late as the first article in its chain that had it.
+9. Top lines alone never bring back a story that I've read, unless they're in a correction that's
+   owed to me.
+10. Once an article is withdrawn, no feed has it, and only editors can fetch it.
+11. While a correction is owed to me, its story has a `corrected` card in my feed.
+12. An article and its corrections are always in one story.
 
 ## Other rules
 Access
 - Anyone may join and take any title. Every editor works on all titles.
-- An article can't be taken down. A correction is posted as a new version.
+
+Withdrawing and correcting
+- A withdrawal is final, and can be repeated. The article gives no card, isn't among
+  `other_versions` and doesn't set its story's place, though the story may still have its id.
+  Fetching it or marking it read gets 404, except for an editor.
+- A withdrawn article still counts for grouping, labels and learning boilerplate, and as read for
+  those who read it.
+- Correcting an article withdraws it and posts a new version in its title, in one step. Any article
+  can be corrected, even a withdrawn one or a correction, but a second try gets 409
+  `already_corrected`. An article and its successive corrections are a chain.
+- A correction that I can get is owed to me if I've read an earlier article in its chain, and it has
+  a paragraph that isn't, character for character, in any version that I've read. That includes a
+  version that has since been moved out of the story, but not an article that was never in it.
+- My card is then from the newest correction that's owed, and shows exactly those paragraphs, even if
+  they're trims, top lines or boilerplate. When none is owed, a correction is a version like any other.
+- A correction's `kind` is `correction`, and its `source` is the article that it corrects. Only a
+  correction has `still_in`: the story's other versions, oldest first, that aren't withdrawn now and
+  have a paragraph, character for character, or a run that's in its source and not in it.
+  Boilerplate and top lines count.
 
 Matching
 - A run is five words in a row within a paragraph, or the whole of a shorter paragraph. Headlines,
@@ -46,13 +68,16 @@ Matching
 - A post is compared with the articles that share a paragraph with it, or 12 words in a row, outside
   boilerplate. Between two briefs, of 200 words or fewer, one run is enough. Where many articles
   share a phrase, it leads only to the newest 25 of them.
-- A version is labeled against the earlier one that it's most like. It's an update if it has
-  something new, and otherwise a reprint if it keeps two thirds of the words, or else an excerpt.
+- Any version but a correction is labeled against the earlier one that it's most like. It's an update
+  if it has something new, and otherwise a reprint if it keeps two thirds of the words, or else an
+  excerpt.
 - A story's id is its oldest article's, so it can change. `GET /stories/:id` takes any of its articles.
 
 Overruling
 - A separation outranks a join, an earlier join outranks a later one, and a join outranks a match.
   A join that's outranked when it's made gets 409.
+- A chain outranks joins and matches, and moves between stories as a whole. Separating two of its
+  articles gets 409 `same_chain`.
 - After a separation, each other version goes with the one that it's most like, or the older in a tie.
 - Articles can be separated before they've been grouped. Nobody can undo a separation.
 - The reply to a ruling shows the stories as they are when it's sent, even for a repeated key.
@@ -85,5 +110,7 @@ The feed
   the middle of a sentence that leaves under five words.
 - An older version can bring a story back, but not with a sentence that was reworded in a later
   version that the subscriber has read. A rewording has two thirds of the longer one's words.
+  In judging which of two sentences is later, each sentence of a correction is as old as the first
+  article in its chain that has a sentence of the same words.
 - Reading a card marks its whole article. What was read stays seen if the subscriber drops its title,
   or an editor moves it to another story. A story with no version read is shown whole.
