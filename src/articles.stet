@@ -1,4 +1,4 @@
-// The routes for posting and fetching one version of a story.
+// The routes for posting, withdrawing and fetching one version of a story.
 import error
 import json { Json }
 import server/http { Created, Request, Response, SignedIn, Staff }
@@ -14,6 +14,7 @@ const max_article_bytes = 128 * 1024
 
 pub fn add_routes(edit router: http.Router<Text>) {
   router.read("GET /articles/:id", show)
+  router.write("POST /withdrawals", withdraw)
   router.with(http.Options { max_body: max_article_bytes }, group => {
     group.write("POST /articles", post)
   })
@@ -34,6 +35,16 @@ fn post(editor: Staff<Text>, request: Request, new: NewArticle) -> Response {
     stories.add_article(edit state, id, article, Body { paragraphs: new.paragraphs })
     boilerplate.learn_from(edit state, id, tx.now)
     Created(Posted { id, story: state.story_of(id) }).respond()
+  })
+}
+
+data NewWithdrawal is Json { article: Text }
+
+fn withdraw(editor: Staff<Text>, request: Request, new: NewWithdrawal) -> Response {
+  database.write(request, editor, (state, tx) => {
+    if not state.articles.has(new.article) { fail error.not_found() }
+    state.withdraw(new.article, tx.now)
+    http.empty(204)
   })
 }
 

@@ -21,6 +21,7 @@ data Version is Json {
   title: Text,
   headline: Text,
   posted_at: Moment,
+  is_withdrawn: Bool,
   kind: Kind,
   source: Text?,
   separated_from: List<Text>,
@@ -38,6 +39,7 @@ fn describe(state: State, story: Str) -> Story {
       title: article.title,
       headline: article.headline,
       posted_at: article.posted_at,
+      is_withdrawn: state.is_withdrawn(id),
       kind: origins[at].kind,
       source: origins[at].source,
       separated_from: state.separations_of(id).map(((a, b)) => if a == id { b } else { a }),

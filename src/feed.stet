@@ -106,7 +106,7 @@ pub fn page(state: State, subscriber: Str, wanted: paging.Wanted, max_stories: I
     invariant feed.cards.all_distinct(card => card.story)
     invariant is_newest_first(state, subscriber, feed.cards)
 
-    if not is_available(state, subscriber, row.value()) { continue }
+    if not is_available(state, subscriber, row.key(), row.value()) { continue }
     story = state.story_of(row.key())
     if available_versions(state, subscriber, story).last() != row.key() { continue }
     prove is_place_of(state, subscriber, story, row.key())
@@ -154,7 +154,7 @@ fn available_versions(state: State, subscriber: Str, story: Str) -> List<Text> {
 
   versions = state.versions_of(story)
   prove every id in versions { state.story_row(id) == story }
-  found = versions.filter(id => is_available(state, subscriber, state.article(id)))
+  found = versions.filter(id => is_available(state, subscriber, id, state.article(id)))
   prove found == versions.filter(id => can_get(state, subscriber, story, id))
   proof filter_keeps_order(versions, id => can_get(state, subscriber, story, id))
   found
@@ -180,6 +180,12 @@ fn seen_versions(state: State, subscriber: Str, story: Str) -> List<Text> {
 fn card_for(state: State, subscriber: Str, story: Str) -> Card? {
   claim if result is some(card) {
     state.subscriptions.row((subscriber, card.title)) is not none
+  }
+
+  // No part of a card is from a withdrawn article.
+  claim if result is some(card) {
+    state.withdrawals.row(card.article) is none
+      and every other in card.other_versions { state.withdrawals.row(other.article) is none }
   }
 
   claim if result is some(card) {

@@ -7,9 +7,11 @@ import ./state { State }
 import ./top_lines
 import ./trims { is_read_among }
 
-// Whether the article is a version of the story, in a title that the subscriber takes.
+// Whether the article is a version of the story, in a title that the subscriber takes, and hasn't
+// been withdrawn.
 pub spec fn can_get(state: State, subscriber: Str, story: Str, id: Str) -> Bool {
   state.story_row(id) == story
+    and state.withdrawals.row(id) is none
     and state.articles.row(id) is some(article)
     and state.subscriptions.row((subscriber, article.title)) is not none
 }

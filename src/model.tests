@@ -14,6 +14,7 @@ type Edits = List<Edit> where it.size <= 3
 type Step =
   | post(Magazine, Line, Line?, Edits)
   | reprint(Magazine, Number, Edits)
+  | withdraw(Number)
   | separate(Number, Number)
   | join(Number, Number)
   | list(Number)
@@ -55,6 +56,10 @@ fn Trial.take_step(edit self, step: Step, time: Int) {
     }
     :reprint(magazine, source, edits) =>
       @publish(magazine, @model.articles[source % count].paragraphs, edits)
+    :withdraw(article) => {
+      @state.withdraw(id_of(article % count), now)
+      @model.withdrawn.add(article % count)
+    }
     :separate(a, b) => if a % count != b % count {
       stories.separate(edit @state, id_of(a % count), id_of(b % count), ruling)
       @model.separated.push((a % count, b % count))

@@ -10,6 +10,7 @@ pub data Passage { para: Para, status: Text }
 
 pub type Model {
   pub articles: List<Piece> = [],
+  pub withdrawn: Set<Int> = Set(),
   pub separated: List<(Int, Int)> = [],
   pub joined: List<(Int, Int)> = [],
 
@@ -268,7 +269,7 @@ fn Model.card(self, article: Int, available: [Int], known: Set<Run>) -> Card? {
 
 pub fn Model.feed(self) -> List<Card> {
   known = @boilerplate()
-  available = @all().filter(at => @taken.has(@articles[at].title))
+  available = @all().filter(at => @taken.has(@articles[at].title) and not @withdrawn.has(at))
   Set.of(available.reversed().map(at => @stories[at])).filter_map(story => {
     cards =
       available.filter(at => @stories[at] == story).filter_map(at => @card(at, available, known))

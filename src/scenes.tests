@@ -33,6 +33,14 @@ pub fn post(editor: TestClient, title: Str, paragraphs: List<Text>) -> Text {
   reply.text_at("id")
 }
 
+pub fn send_withdrawal(sender: TestClient, article: Str) -> Reply {
+  sender.post("/withdrawals", json.object().put("article", article).finish())
+}
+
+pub fn withdraw(editor: TestClient, article: Str) {
+  expect send_withdrawal(editor, article).status() == 204
+}
+
 // Returns an editor, of a publisher whose titles are coast, hill and city.
 pub fn open_newsroom() -> TestClient {
   chief = log_in("chief")

@@ -108,6 +108,9 @@ pub type State {
   pub wordings: store.Table<Text, Wording, store.InMemory, WordingIndexes> = store.Table(),
   pub placements: store.Table<Text, Placement, store.InMemory, PlacementIndexes> = store.Table(),
 
+  // When each article that has been taken down was withdrawn.
+  pub withdrawals: store.Table<Text, Moment> = store.Table(),
+
   pub matches: store.Table<(Text, Text), Match, store.InMemory, MatchIndexes> = store.Table(),
   pub separations: Rulings = store.Table(),
   pub joins: Rulings = store.Table(),
@@ -155,6 +158,12 @@ pub fn State.load_versions(self, ids: [Text]) -> List<Version> {
     paragraphs = @wording_of(id)
     Version { id, top_lines: @count_top_lines(id, paragraphs), paragraphs }
   })
+}
+
+pub fn State.is_withdrawn(self, article: Str) -> Bool { @withdrawals.has(article) }
+
+pub fn State.withdraw(edit self, article: Str, now: Moment) {
+  if not @is_withdrawn(article) { @withdrawals.insert(article, now) }
 }
 
 // A stock phrase can be in much of the archive, so only its newest holders are looked at. A real
@@ -280,6 +289,7 @@ pub State is saved_state.Stored {
       bodies,
       wordings,
       placements,
+      withdrawals,
       matches,
       separations,
       joins,
@@ -296,6 +306,7 @@ pub State is saved_state.Stored {
       and bodies.all_changes(before.bodies, (_, _, _) => is_editor)
       and wordings.all_changes(before.wordings, (_, _, _) => is_editor)
       and placements.all_changes(before.placements, (_, _, _) => is_editor or is_rechecking)
+      and withdrawals.all_changes(before.withdrawals, (_, _, _) => is_editor)
       and matches.all_changes(before.matches, (_, _, _) => is_editor or is_rechecking)
       and passages.all_changes(before.passages, (_, was, now) => {
         is_editor or (was?.text == now?.text and was?.status == now?.status)
@@ -309,6 +320,10 @@ pub State is saved_state.Stored {
       and wordings.all_old_rows(before.wordings, _ => false)
     kept_text = tx.keeps_rule("an article's text never changes", text_is_fixed)
     proved require kept_text
+
+    stays_withdrawn = withdrawals.all_old_rows(before.withdrawals, _ => false)
+    kept_withdrawal = tx.keeps_rule("a withdrawal is final", stays_withdrawn)
+    proved require kept_withdrawal
 
     // A passage that was removed could be learned afresh, so this refuses that too.
     not_relearned = passages.all_changes(before.passages, (_, was, now) => {

@@ -11,6 +11,7 @@ fn broken_rule(role: Int, make_edit: fn(edit State)) -> Text? {
 
   before.passages.put("dismissed", Passage { text: "Read on.", status: :dismissed, recheck: none })
   before.separations.put(("a", "b"), ruling())
+  before.withdraw("a", Moment.epoch())
   var after = copy before, tx = saved_state.fake_tx("ann", Moment.epoch(), role: role)
   make_edit(edit after)
   saved_state.run_rules(before, after, edit tx)
@@ -25,6 +26,7 @@ test "only editors change what's published" {
   passage = Passage { text: "All rights reserved.", status: :listed, recheck: none }
   expect broken_rule(0, state => state.titles.put("coast", title)) == rule
   expect broken_rule(0, state => state.passages.put("p", passage)) == rule
+  expect broken_rule(0, state => state.withdraw("b", Moment.epoch())) == rule
   expect broken_rule(0, state => state.placements.put("c", Placement { story: "c", lineage: "a" }))
     == rule
 }
@@ -32,6 +34,11 @@ test "only editors change what's published" {
 test "an article's text never changes" {
   expect broken_rule(editor_role, state => state.bodies.put("a", Body { paragraphs: ["Twice."] }))
     == "an article's text never changes"
+}
+
+test "a withdrawal is final" {
+  expect broken_rule(editor_role, state => state.withdraw("b", Moment.epoch())) is none
+  expect broken_rule(editor_role, state => state.withdrawals.remove("a")) == "a withdrawal is final"
 }
 
 test "a passage that an editor has ruled on isn't learned" {
