@@ -18,6 +18,12 @@ pub fn post(edit state: State, paragraphs: List<Text>, title: Str = "coast") {
   stories.add_article(edit state, id_of(state.articles.size()), article, body)
 }
 
+pub fn correct(edit state: State, source: Str, paragraphs: List<Text>) {
+  body = Body { paragraphs: paragraphs.map(text => ParagraphText(text)) }
+  id = id_of(state.articles.size())
+  stories.add_correction(edit state, id, source, state.article(source), body)
+}
+
 pub fn id_of(number: Size) -> Text {
   "{Char.of(u32(97 + number)) else panic("too many articles")}"
 }

@@ -1,4 +1,4 @@
-// The routes for posting, withdrawing and fetching one version of a story.
+// The routes for posting, correcting, withdrawing and fetching one version of a story.
 import error
 import json { Json }
 import server/http { Created, Request, Response, SignedIn, Staff }
@@ -17,6 +17,7 @@ pub fn add_routes(edit router: http.Router<Text>) {
   router.write("POST /withdrawals", withdraw)
   router.with(http.Options { max_body: max_article_bytes }, group => {
     group.write("POST /articles", post)
+    group.write("POST /corrections", correct)
   })
 }
 
@@ -33,6 +34,26 @@ fn post(editor: Staff<Text>, request: Request, new: NewArticle) -> Response {
     id = tx.new_id()
     article = Article { title: new.title, headline: new.headline, posted_at: tx.now }
     stories.add_article(edit state, id, article, Body { paragraphs: new.paragraphs })
+    boilerplate.learn_from(edit state, id, tx.now)
+    Created(Posted { id, story: state.story_of(id) }).respond()
+  })
+}
+
+data NewCorrection is Json { article: Text, headline: Headline, paragraphs: Paragraphs }
+
+fn correct(editor: Staff<Text>, request: Request, new: NewCorrection) -> Response {
+  database.write(request, editor, (state, tx) => {
+    title = error.found(state.articles.get(new.article)).title
+    if state.is_corrected(new.article) {
+      fail error.conflict("that article has already been corrected", code: "already_corrected")
+    }
+
+    id = tx.new_id()
+    article = Article { title, headline: new.headline, posted_at: tx.now }
+    stories.add_correction(edit state, id, new.article, article, Body {
+      paragraphs: new.paragraphs,
+    })
+
     boilerplate.learn_from(edit state, id, tx.now)
     Created(Posted { id, story: state.story_of(id) }).respond()
   })

@@ -1,17 +1,20 @@
 // These tests withdraw and correct articles on the real server, in a simulation.
 import json
+import tasks
 import server/scenarios { kill, start, TestClient }
 import ./main
 import ./samples { bakery, bees, chess, comet, notice, quay }
 import ./scenes {
   admin_settings, boilerplate_of, kinds_of, mark_read, open_newsroom, post, send_withdrawal,
-  stories_of, subscriber, withdraw,
+  correct, rule_on, send_correction, stories_of, subscriber, withdraw,
 }
 
 with scenarios
 
 const wall: List<Text> = quay[..2].list()
 const mistake = "Police said that two hundred people had been rescued."
+const truth = "Police said that two people had been rescued."
+const apology = "This report was untrue, and we apologise."
 
 // The scene is given an editor, and Ann and Bob, who take coast and hill.
 fn with_readers(scene: fn(TestClient, TestClient, TestClient)) {
@@ -90,5 +93,84 @@ test "a withdrawn article still counts for grouping, labels and learning boilerp
 
     for brief in [chess, bakery, comet] { withdraw(editor, post(editor, "city", [brief, notice])) }
     expect boilerplate_of(editor) == [notice]
+  })
+}
+
+test "a correction that only drops a paragraph and changes the headline brings nothing back" {
+  with_readers((editor, ann, bob) => {
+    a = post(editor, "coast", wall + [mistake])
+    mark_read(ann, a)
+    c = correct(editor, a, wall)
+    expect cards_of(ann).is_empty() and cards_of(bob) == [("unread", c, [0, 1])]
+    expect bob.get("/feed").text_at("cards.0.headline") == "Corrected"
+    expect bob.get("/feed").text_at("cards.0.title") == "coast"
+  })
+}
+
+test "a correction that's refused withdraws nothing" {
+  with_readers((editor, ann, _) => {
+    a = post(editor, "coast", wall + [mistake])
+    expect send_correction(ann, a, wall).status() == 403
+    expect send_correction(editor, "nothing", wall).status() == 404
+    expect send_correction(editor, a, []).status() == 400
+    expect send_correction(editor, a, [truth, " "]).status() == 400
+    expect send_correction(editor, a, ["x".repeat(128 * 1024)]).status() == 413
+    expect cards_of(ann) == [("unread", a, [0, 1, 2])]
+  })
+}
+
+test "a chain stays in one story, whatever it matches" {
+  with_readers((editor, _, _) => {
+    (a, r) = (post(editor, "coast", wall + [mistake]), post(editor, "hill", wall))
+    expect rule_on(editor, "/separations", a, r).status() == 200
+    c = correct(editor, a, [apology])
+    d = correct(editor, c, wall)
+    expect stories_of(editor) == [[a, c, d], [r]]
+    expect kinds_of(editor, a) == ["original", "correction", "correction"]
+    expect editor.get("/stories/{a}").text_at("versions.2.source") == c
+
+    for (one, other) in [(a, d), (d, c)] {
+      refused = rule_on(editor, "/separations", one, other)
+      expect refused.status() == 409 and refused.text_at("error") == "same_chain"
+    }
+
+    refused = rule_on(editor, "/joins", d, r)
+    expect refused.status() == 409 and refused.text_at("error") == "separated"
+  })
+}
+
+test "separating a correction takes its whole chain along, despite a join" {
+  with_readers((editor, _, _) => {
+    (r, a) = (post(editor, "hill", wall), post(editor, "coast", wall))
+    expect rule_on(editor, "/joins", r, a).status() == 200
+    c = correct(editor, a, [apology])
+    expect rule_on(editor, "/separations", r, c).status() == 200
+    expect stories_of(editor) == [[r], [a, c]]
+  })
+}
+
+test "of two corrections that are sent at once, only one is saved" {
+  with_readers((editor, _, _) => {
+    a = post(editor, "coast", wall + [mistake])
+    replies = simulate(only: [], () => tasks.map_index(3, at => {
+      if at == 0 { send_withdrawal(editor, a) } else { send_correction(editor, a, [apology]) }
+    }))
+
+    expect replies.map(reply => reply.status()).sorted() == [201, 204, 409]
+    expect kinds_of(editor, a) == ["original", "correction"]
+  })
+}
+
+test "an article is withdrawn just if its correction is saved, whatever fails" {
+  with_readers((editor, _, bob) => {
+    a = post(editor, "coast", wall + [mistake])
+    sender = editor.with_header("idempotency-key", "once")
+    _ = simulate(() => send_correction(sender, a, wall + [truth]))
+    is_saved = kinds_of(editor, a).size == 2
+    expect bob.get("/articles/{a}").status() == if is_saved { 404 } else { 200 }
+
+    retried = send_correction(sender, a, wall + [truth])
+    expect retried.status() == 201 and retried.text_at("story") == a
+    expect stories_of(editor) == [[a, retried.text_at("id")]]
   })
 }

@@ -31,7 +31,8 @@ data Story is Json { id: Text, versions: List<Version> }
 
 fn describe(state: State, story: Str) -> Story {
   ids = state.versions_of(story)
-  origins = kinds.origins(state.load_versions(ids), run => state.is_boilerplate(run))
+  corrected = ids.map(id => state.corrections.read(id, correction => correction.source))
+  origins = kinds.origins(state.load_versions(ids), corrected, run => state.is_boilerplate(run))
   versions = List.filled_by(ids.size, at => {
     (id, article) = (ids[at], state.article(ids[at]))
     Version {
@@ -83,6 +84,10 @@ data Separated is Json { a: Story, b: Story }
 fn separate(editor: Staff<Text>, request: Request, pair: TwoArticles) -> Response {
   saved = database.write(request, editor, (state, tx) => {
     pair.check(state)
+    if state.original_of(pair.a) == state.original_of(pair.b) {
+      fail error.conflict("an article and its corrections stay together", code: "same_chain")
+    }
+
     stories.separate(edit state, pair.a, pair.b, new_ruling(edit tx))
     http.empty(204)
   })

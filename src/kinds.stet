@@ -1,18 +1,23 @@
-// Tells reprints, excerpts and updates apart.
+// Tells reprints, excerpts, updates and corrections apart.
 import ./cards { fullness }
 import ./matching { Fingerprint, likeness }
 import ./novelty { has_news, is_unseen, new_paragraphs, Version }
 import ./wording { Run }
 
-pub type Kind = original | reprint | excerpt | update
+pub type Kind = original | reprint | excerpt | update | correction
 
-// `source` is the earlier version that this one is most like.
+// `source` is the version that this one corrects, or else the earlier one that it's most like.
 pub data Origin { kind: Kind, source: Text? }
 
-// Takes a story's versions, oldest first.
-pub fn origins(versions: [Version], is_boilerplate: pure fn(Run) -> Bool) -> List<Origin> {
+// Takes a story's versions, oldest first, and the id of the article that each corrects, if any.
+pub fn origins(
+  versions: [Version],
+  corrected: [Text?],
+  is_boilerplate: pure fn(Run) -> Bool,
+) -> List<Origin> {
   prints = versions.map(version => Fingerprint(version.paragraphs, is_boilerplate))
   List.filled_by(versions.size, at => {
+    if corrected[at] is not none { return Origin { kind: :correction, source: corrected[at] } }
     closest = prints[..at].find_max_by(earlier => likeness(earlier, prints[at]))
       else return Origin { kind: :original, source: none }
 

@@ -4,7 +4,7 @@ import ./wording { Paragraph }
 
 fn labels(articles: [List<Text>]) -> List<Text> {
   known = Paragraph(notice).runs()
-  origins(as_versions(articles), run => known.has(run))
+  origins(as_versions(articles), articles.map(_ => none), run => known.has(run))
     .map(origin => "{origin.kind.name} of {origin.source else "none"}")
 }
 

@@ -21,7 +21,7 @@ import ./subscriptions
 import ./titles
 
 // Labeling a large story takes longer than a change to the store may, so only a read does it.
-claim before kinds.origins(_, _) inside saved_state.Database.read { true }
+claim before kinds.origins(_, _, _) inside saved_state.Database.read { true }
 
 fn add_routes(edit router: http.Router<Text>) {
   accounts.add_routes(edit router)

@@ -11,7 +11,7 @@ import ./samples {
 import ./scenes {
   add_title, admin_settings, are_grouped, rule_on, article_json, log_in, open_newsroom, post,
   sign_up, subscriber, list_boilerplate, feed_of, mark_read, boilerplate_of, stories_of, kinds_of,
-  withdraw,
+  correct, withdraw,
 }
 
 with scenarios
@@ -538,6 +538,7 @@ fn set_up_customer(name: Str) -> Customer {
   _ = rule_on(chief, "/joins", second, post(chief, title, bees))
   _ = list_boilerplate(chief, harbor[0])
   withdraw(chief, first)
+  _ = correct(chief, correct(chief, first, harbor[1..].list()), harbor[2..].list())
 
   (reader, spare) = (subscriber(name, [title]), log_in(name))
   mark_read(reader, second)
@@ -546,7 +547,7 @@ fn set_up_customer(name: Str) -> Customer {
     staff: [chief],
     staff_only: [
       "POST /titles", "POST /articles", "/editors/*", "/stories/*", "/separations", "/joins",
-      "/boilerplate/*", "/withdrawals",
+      "/boilerplate/*", "/withdrawals", "/corrections",
     ],
     leavers: [(spare, spare.new_request("POST", "/logout", ""))],
   }

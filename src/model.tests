@@ -1,5 +1,5 @@
 // Runs random histories on both the program and the model in plain.tests.
-import ./archives { id_of, layout, post }
+import ./archives { correct, id_of, layout, post }
 import ./boilerplate
 import ./drafts { Edit, Line, Number, Para, stock_sentence, words_in, Writer }
 import ./feed
@@ -14,6 +14,7 @@ type Edits = List<Edit> where it.size <= 3
 type Step =
   | post(Magazine, Line, Line?, Edits)
   | reprint(Magazine, Number, Edits)
+  | correct(Number, Edits)
   | withdraw(Number)
   | separate(Number, Number)
   | join(Number, Number)
@@ -36,6 +37,16 @@ fn Trial.publish(edit self, magazine: Magazine, take paragraphs: List<Para>, edi
   @model.post(Piece { title: magazine.name, paragraphs })
 }
 
+// An article can be corrected only once, so this corrects the last one in its chain.
+fn Trial.correct_chain(edit self, article: Int, edits: Edits) {
+  source = @model.all().filter(at => @model.chain_to(at).has(article)).max() else article
+  var piece = Piece { ..@model.articles[source], corrects: source }
+  for change in edits { @writer.apply(edit piece.paragraphs, change) }
+  correct(edit @state, id_of(source), piece.paragraphs.map(para => para.text()))
+  boilerplate.learn_from(edit @state, id_of(@model.articles.size), now)
+  @model.post(piece)
+}
+
 fn Trial.set_status(edit self, para: Para, status: PassageStatus) {
   _ = boilerplate.save(edit @state, ParagraphText(para.text()), status, now)
   @model.passages[para.words()] = Passage { para, status: status.name }
@@ -56,11 +67,12 @@ fn Trial.take_step(edit self, step: Step, time: Int) {
     }
     :reprint(magazine, source, edits) =>
       @publish(magazine, @model.articles[source % count].paragraphs, edits)
+    :correct(article, edits) => @correct_chain(article % count, edits)
     :withdraw(article) => {
       @state.withdraw(id_of(article % count), now)
       @model.withdrawn.add(article % count)
     }
-    :separate(a, b) => if a % count != b % count {
+    :separate(a, b) => if @model.chain_to(a % count)[0] != @model.chain_to(b % count)[0] {
       stories.separate(edit @state, id_of(a % count), id_of(b % count), ruling)
       @model.separated.push((a % count, b % count))
       @model.regroup()

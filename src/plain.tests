@@ -3,7 +3,7 @@
 import ./drafts { not_word, Para, Sentence }
 
 type Run = List<Int>
-pub data Piece { title: Text, paragraphs: List<Para> }
+pub data Piece { title: Text, paragraphs: List<Para>, corrects: Int? = none }
 
 // `status` is "listed", "learned" or "dismissed".
 pub data Passage { para: Para, status: Text }
@@ -131,8 +131,14 @@ fn merged(groups: [Int], a: Int, b: Int) -> List<Int> {
   })
 }
 
+// Returns an article's chain, from the first article as far as this one.
+pub fn Model.chain_to(self, article: Int) -> List<Int> {
+  source = @articles[article].corrects else return [article]
+  @chain_to(source) + [article]
+}
+
 pub fn Model.regroup(edit self) {
-  @stories = @all()
+  @stories = @all().map(at => @chain_to(at)[0])
   for (a, b) in @joined + @matches() {
     trial = merged(@stories, a, b)
     if @separated.all(((x, y)) => trial[x] != trial[y]) { @stories = trial }
@@ -142,6 +148,7 @@ pub fn Model.regroup(edit self) {
 }
 
 pub fn Model.post(edit self, take piece: Piece) {
+  if piece.corrects is some(source) { @withdrawn.add(source) }
   @lineages.push(@articles.size)
   @articles.push(piece)
   @regroup()

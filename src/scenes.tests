@@ -33,6 +33,18 @@ pub fn post(editor: TestClient, title: Str, paragraphs: List<Text>) -> Text {
   reply.text_at("id")
 }
 
+pub fn send_correction(sender: TestClient, article: Str, paragraphs: List<Text>) -> Reply {
+  body = json.object().put("article", article).put("headline", "Corrected")
+  sender.post("/corrections", body.put("paragraphs", paragraphs).finish())
+}
+
+// Returns the correction's id.
+pub fn correct(editor: TestClient, article: Str, paragraphs: List<Text>) -> Text {
+  reply = send_correction(editor, article, paragraphs)
+  expect reply.status() == 201
+  reply.text_at("id")
+}
+
 pub fn send_withdrawal(sender: TestClient, article: Str) -> Reply {
   sender.post("/withdrawals", json.object().put("article", article).finish())
 }

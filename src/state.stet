@@ -49,6 +49,18 @@ pub PlacementIndexes is store.Indexes<Text, Placement> {
   }
 }
 
+// An article and its successive corrections are a chain. `source` is the article that this one
+// corrects, and `original` is the first in the chain.
+pub data Correction { source: Text, original: Text }
+pub data CorrectionIndexes { source: store.Index<Text>, original: store.Index<Text> }
+
+pub CorrectionIndexes is store.Indexes<Text, Correction> {
+  fn add_keys(edit self, _id: Text, correction: Correction) {
+    @source.add_unique(correction.source)
+    @original.add(correction.original)
+  }
+}
+
 // Two articles whose text matches. Like rulings, these are kept under a pair of ids.
 pub data Match { likeness: Int }
 pub data MatchIndexes { article: store.Index<Text> }
@@ -111,6 +123,9 @@ pub type State {
   // When each article that has been taken down was withdrawn.
   pub withdrawals: store.Table<Text, Moment> = store.Table(),
 
+  // These are kept under the id of the article that is the correction.
+  pub corrections: store.Table<Text, Correction, store.InMemory, CorrectionIndexes> = store.Table(),
+
   pub matches: store.Table<(Text, Text), Match, store.InMemory, MatchIndexes> = store.Table(),
   pub separations: Rulings = store.Table(),
   pub joins: Rulings = store.Table(),
@@ -164,6 +179,26 @@ pub fn State.is_withdrawn(self, article: Str) -> Bool { @withdrawals.has(article
 
 pub fn State.withdraw(edit self, article: Str, now: Moment) {
   if not @is_withdrawn(article) { @withdrawals.insert(article, now) }
+}
+
+pub fn State.is_corrected(self, article: Str) -> Bool {
+  @corrections.count_by(it => it.source, article) > 0
+}
+
+// Returns the first article in this one's chain, which is itself unless it's a correction.
+pub fn State.original_of(self, article: Str) -> Text {
+  claim result == @original_row(article)
+
+  @corrections.read(article, correction => correction.original) else article
+}
+
+// Returns the rest of the chain that this article is the first of, oldest first.
+pub fn State.corrections_of(self, original: Str) -> List<Text> {
+  claim every id: Text {
+    result.has(id) == (@corrections.row(id)?.original == original)
+  }
+
+  @corrections.all_with_key(it => it.original, original).keys()
 }
 
 // A stock phrase can be in much of the archive, so only its newest holders are looked at. A real
@@ -245,6 +280,13 @@ pub fn State.joins_of(self, article: Str) -> List<((Text, Text), Ruling)> {
 
 fn State.are_apart(self, pair: (Text, Text)) -> Bool { @story_of(pair.0) != @story_of(pair.1) }
 
+// Whether this article is in one story with its original, or with all of its corrections.
+fn State.is_united(self, article: Str) -> Bool {
+  story = @story_of(article)
+  @story_of(@original_of(article)) == story
+    and @corrections_of(article).all(id => @story_of(id) == story)
+}
+
 pub spec fn State.story_row(self, article: Str) -> Text? { @placements.row(article)?.story }
 
 pub spec fn State.keeps_apart(self, a: Str, b: Str) -> Bool {
@@ -260,6 +302,10 @@ pub spec fn State.keeps_separations(self) -> Bool {
 }
 
 pub proof fn new_state_keeps_separations() { claim State {}.keeps_separations() }
+
+pub spec fn State.original_row(self, article: Str) -> Text {
+  @corrections.row(article)?.original else article
+}
 
 pub fn State.titles_taken_by(self, subscriber: Str) -> List<Text> {
   claim every title: Text {
@@ -290,6 +336,7 @@ pub State is saved_state.Stored {
       wordings,
       placements,
       withdrawals,
+      corrections,
       matches,
       separations,
       joins,
@@ -307,6 +354,7 @@ pub State is saved_state.Stored {
       and wordings.all_changes(before.wordings, (_, _, _) => is_editor)
       and placements.all_changes(before.placements, (_, _, _) => is_editor or is_rechecking)
       and withdrawals.all_changes(before.withdrawals, (_, _, _) => is_editor)
+      and corrections.all_changes(before.corrections, (_, _, _) => is_editor)
       and matches.all_changes(before.matches, (_, _, _) => is_editor or is_rechecking)
       and passages.all_changes(before.passages, (_, was, now) => {
         is_editor or (was?.text == now?.text and was?.status == now?.status)
@@ -324,6 +372,14 @@ pub State is saved_state.Stored {
     stays_withdrawn = withdrawals.all_old_rows(before.withdrawals, _ => false)
     kept_withdrawal = tx.keeps_rule("a withdrawal is final", stays_withdrawn)
     proved require kept_withdrawal
+
+    replaces_source = corrections.all_changes(before.corrections, (_, was, now) => {
+      was is none and now is some(correction) and withdrawals.has(correction.source)
+    })
+
+    kept_correction =
+      tx.keeps_rule("a correction is final, and withdraws its source", replaces_source)
+    proved require kept_correction
 
     // A passage that was removed could be learned afresh, so this refuses that too.
     not_relearned = passages.all_changes(before.passages, (_, was, now) => {
@@ -350,6 +406,10 @@ pub State is saved_state.Stored {
       proved require if before.keeps_separations() { after.keeps_separations() }
       proved require if before.keeps_separations() { stay_apart }
     }
+
+    stay_together = corrections.all_changes(before.corrections, (id, _, _) => after.is_united(id))
+      and placements.all_changes(before.placements, (id, _, _) => after.is_united(id))
+    tx.guard_rule("a chain is in one story", stay_together)
 
     only_own = subscriptions.all_changes(before.subscriptions, ((id, _), _, _) => id == tx.user_id)
       and reads.all_changes(before.reads, ((id, _), _, _) => id == tx.user_id)

@@ -5,13 +5,14 @@
 fn broken_rule(role: Int, make_edit: fn(edit State)) -> Text? {
   var before = State {}
   before.bodies.put("a", Body { paragraphs: ["Once."] })
-  for (id, story) in [("a", "a"), ("b", "b"), ("c", "a")] {
+  for (id, story) in [("a", "a"), ("b", "b"), ("c", "a"), ("d", "a")] {
     before.placements.put(id, Placement { story, lineage: "a" })
   }
 
   before.passages.put("dismissed", Passage { text: "Read on.", status: :dismissed, recheck: none })
   before.separations.put(("a", "b"), ruling())
   before.withdraw("a", Moment.epoch())
+  before.corrections.put("d", correction_of("a"))
   var after = copy before, tx = saved_state.fake_tx("ann", Moment.epoch(), role: role)
   make_edit(edit after)
   saved_state.run_rules(before, after, edit tx)
@@ -27,6 +28,7 @@ test "only editors change what's published" {
   expect broken_rule(0, state => state.titles.put("coast", title)) == rule
   expect broken_rule(0, state => state.passages.put("p", passage)) == rule
   expect broken_rule(0, state => state.withdraw("b", Moment.epoch())) == rule
+  expect broken_rule(0, state => state.corrections.put("c", correction_of("a"))) == rule
   expect broken_rule(0, state => state.placements.put("c", Placement { story: "c", lineage: "a" }))
     == rule
 }
@@ -39,6 +41,25 @@ test "an article's text never changes" {
 test "a withdrawal is final" {
   expect broken_rule(editor_role, state => state.withdraw("b", Moment.epoch())) is none
   expect broken_rule(editor_role, state => state.withdrawals.remove("a")) == "a withdrawal is final"
+}
+
+fn correction_of(source: Str) -> Correction { Correction { source, original: source } }
+
+test "a correction is final, and withdraws its source" {
+  rule = "a correction is final, and withdraws its source"
+  expect broken_rule(editor_role, state => state.corrections.remove("d")) == rule
+  expect broken_rule(editor_role, state => state.corrections.put("c", correction_of("b"))) == rule
+}
+
+test "a chain is in one story" {
+  rule = "a chain is in one story"
+  alone = Placement { story: "e", lineage: "a" }
+  expect broken_rule(editor_role, state => state.placements.put("c", alone)) is none
+  expect broken_rule(editor_role, state => state.placements.put(each("a", "d"), alone)) == rule
+  expect broken_rule(editor_role, state => {
+    state.withdraw("b", Moment.epoch())
+    state.corrections.put("c", correction_of("b"))
+  }) == rule
 }
 
 test "a passage that an editor has ruled on isn't learned" {

@@ -1,7 +1,7 @@
 // Keeps each stored article in the right story.
 import ./grouping { Pair }
 import ./matching { Probe }
-import ./state { Article, Body, Match, Placement, Ruling, State, Wording }
+import ./state { Article, Body, Correction, Match, Placement, Ruling, State, Wording }
 import ./story_rules {
   are_separated, follows_links, is_blocked, is_linked, is_probe_for, should_match,
 }
@@ -11,11 +11,33 @@ pub fn add_article(edit state: State, id: Str, take article: Article, take body:
   claim if (old state).keeps_separations() { state.keeps_separations() }
   claim follows_links(state, [id])
 
+  save_article(edit state, id, article, body)
+  rematch(edit state, [id])
+}
+
+// Withdraws `source`, and adds an article to its chain. That has to come before any grouping, or a
+// match could put the correction in another story for a moment, and merge their lineages for good.
+pub fn add_correction(
+  edit state: State,
+  id: Str,
+  source: Str,
+  take article: Article,
+  take body: Body,
+) {
+  claim if (old state).keeps_separations() { state.keeps_separations() }
+  claim follows_links(state, [id])
+
+  state.withdraw(source, article.posted_at)
+  save_article(edit state, id, article, body)
+  state.corrections.insert(id, Correction { source, original: state.original_of(source) })
+  rematch(edit state, [id])
+}
+
+fn save_article(edit state: State, id: Str, take article: Article, take body: Body) {
   state.wordings.insert(id, Wording { paragraphs: body.paragraphs.map(text => Paragraph(text)) })
   state.articles.insert(id, article)
   state.bodies.insert(id, body)
   state.placements.insert(id, Placement { story: id, lineage: id })
-  rematch(edit state, [id])
 }
 
 // Compares these articles with the archive, and regroups them by what they match now.
@@ -91,7 +113,7 @@ fn save_matches(edit state: State, id: Str, found: Map<Text, Int>) {
 
 // The two needn't be in one story yet. Each other version goes with the one that it's most like.
 pub fn separate(edit state: State, a: Str, b: Str, take ruling: Ruling) {
-  require a != b
+  require state.original_of(a) != state.original_of(b)
 
   if state.separations.has(by_age(a, b)) { return }
   state.separations.insert(by_age(a, b), ruling)
@@ -172,7 +194,7 @@ fn group_family(state: State, ids: [Text]) -> List<Size> {
 
   positions = Map.of_pairs(List.filled_by(ids.size, at => (ids[at], Size(at))))
   grouping.group(
-    ids.size,
+    ids.map(id => positions[state.original_of(id)]),
     links_within(state, ids, positions),
     separations_within(state, ids, positions),
   )
@@ -277,7 +299,8 @@ fn place(edit state: State, id: Str, story: Str) {
   }
 }
 
-// Returns these articles' stories, and all that matches or joins lead to from there, oldest first.
+// Returns these articles' stories, and all that matches, joins or corrections lead to from there,
+// oldest first.
 fn find_family(state: State, starts: [Text]) -> List<Text> {
   claim result.all_distinct(id => id)
   claim every id in starts { result.has(id) }
@@ -314,6 +337,7 @@ fn find_family(state: State, starts: [Text]) -> List<Text> {
     done += 1
     found.extend(state.versions_of(id))
     found.extend(linked_with(state, id))
+    found.extend([state.original_of(id)] + state.corrections_of(id))
   }
 
   found.keys().sorted()
