@@ -6,7 +6,7 @@ import ./main
 import ./samples { bakery, bees, chess, comet, notice, quay }
 import ./scenes {
   admin_settings, boilerplate_of, kinds_of, mark_read, open_newsroom, post, send_withdrawal,
-  correct, rule_on, send_correction, stories_of, subscriber, withdraw,
+  correct, list_boilerplate, rule_on, send_correction, stories_of, subscriber, withdraw,
 }
 
 with scenarios
@@ -49,6 +49,13 @@ test "a withdrawn article leaves every feed for good, but still counts as read" 
     withdraw(editor, r)
     kill()
     start([])
+    expect cards_of(ann).is_empty() and cards_of(bob).is_empty()
+
+    c = correct(editor, a, wall + [truth])
+    expect cards_of(ann) == [("corrected", c, [2])]
+    again = send_correction(editor, a, wall + [truth])
+    expect again.status() == 409 and again.text_at("error") == "already_corrected"
+    withdraw(editor, c)
     expect cards_of(ann).is_empty() and cards_of(bob).is_empty()
   })
 }
@@ -172,5 +179,124 @@ test "an article is withdrawn just if its correction is saved, whatever fails" {
     retried = send_correction(sender, a, wall + [truth])
     expect retried.status() == 201 and retried.text_at("story") == a
     expect stories_of(editor) == [[a, retried.text_at("id")]]
+  })
+}
+
+test "a reader is shown what was corrected, though it's a trim, and others get the correction" {
+  with_readers((editor, ann, bob) => {
+    a = post(editor, "coast", wall + [mistake])
+    mark_read(ann, a)
+    c = correct(editor, a, wall + [truth])
+    expect cards_of(ann) == [("corrected", c, [2])]
+    mark_read(ann, c)
+    expect cards_of(ann).is_empty()
+
+    expect cards_of(bob) == [("unread", c, [0, 1, 2])] and others_of(bob).is_empty()
+    expect bob.get("/articles/{a}").status() == 404 and bob.put("/reads/{a}", "").status() == 404
+    expect editor.get("/articles/{a}").status() == 200
+
+    story = editor.get("/stories/{a}")
+    expect kinds_of(editor, a) == ["original", "correction"]
+    expect story.json_at("versions.0.is_withdrawn") == "true"
+    expect story.json_at("versions.1.is_withdrawn") == "false"
+    expect story.text_at("versions.1.source") == a
+  })
+}
+
+test "a correction is owed only to those who read its own chain" {
+  with_readers((editor, ann, bob) => {
+    (a, r) = (post(editor, "coast", wall + [mistake]), post(editor, "hill", wall + [mistake]))
+    mark_read(ann, r)
+    c = correct(editor, a, wall + [truth])
+    expect cards_of(ann).is_empty() and cards_of(bob) == [("unread", r, [0, 1, 2])]
+
+    d = correct(editor, r, wall + [truth])
+    expect cards_of(ann) == [("corrected", d, [2])]
+    expect cards_of(bob) == [("unread", d, [0, 1, 2])] and others_of(bob) == [c]
+  })
+}
+
+test "a corrected top line or minus sign is shown" {
+  with_readers((editor, ann, _) => {
+    text = wall + ["It was 5 degrees at dawn."]
+    a = post(editor, "coast", ["By Sam Lea"] + text)
+    _ = post(editor, "hill", text)
+    mark_read(ann, a)
+    c = correct(editor, a, ["By Sam Lee"] + text)
+    expect cards_of(ann) == [("corrected", c, [0])]
+
+    mark_read(ann, c)
+    d = correct(editor, c, ["By Sam Lee"] + wall + ["It was -5 degrees at dawn."])
+    expect cards_of(ann) == [("corrected", d, [3])]
+  })
+}
+
+test "a correction waits until its title is taken again" {
+  with_readers((editor, ann, _) => {
+    a = post(editor, "coast", wall + [mistake])
+    mark_read(ann, a)
+    expect ann.delete("/subscriptions/coast").status() == 204
+    c = correct(editor, a, wall + [truth])
+    expect cards_of(ann).is_empty()
+
+    expect ann.put("/subscriptions/coast", "").status() == 204
+    expect cards_of(ann) == [("corrected", c, [2])]
+  })
+}
+
+test "the newest correction that's owed comes first, and before any fuller update" {
+  with_readers((editor, ann, _) => {
+    (a, r) = (post(editor, "coast", wall + [mistake]), post(editor, "hill", wall + [mistake]))
+    for id in [a, r] { mark_read(ann, id) }
+    _ = list_boilerplate(editor, notice)
+    (c, d) = (correct(editor, r, wall + [truth, notice]), correct(editor, a, [truth, apology]))
+    update = post(editor, "hill", quay)
+    for (status, id, shown) in [
+      ("corrected", d, [0, 1].list()),
+      ("corrected", c, [3].list()),
+      ("new_paragraphs", update, [2, 3].list()),
+    ] {
+      expect cards_of(ann) == [(status, id, shown)]
+      mark_read(ann, id)
+    }
+
+    expect cards_of(ann).is_empty()
+  })
+}
+
+test "a reader who missed a correction is owed it in the next one" {
+  with_readers((editor, ann, _) => {
+    a = post(editor, "coast", wall + [mistake])
+    mark_read(ann, a)
+    d = correct(editor, correct(editor, a, wall + [truth]), wall + [truth])
+    expect cards_of(ann) == [("corrected", d, [2])]
+  })
+}
+
+test "an apology is owed, though the same one was read in another story" {
+  with_readers((editor, ann, _) => {
+    for text in [wall, bees] {
+      a = post(editor, "coast", text)
+      mark_read(ann, a)
+      c = correct(editor, a, [apology])
+      expect cards_of(ann) == [("corrected", c, [0])]
+      mark_read(ann, c)
+    }
+  })
+}
+
+test "a read that races a correction is either refused or owed it" {
+  with_readers((editor, ann, _) => {
+    a = post(editor, "coast", wall + [mistake])
+    replies = simulate(only: [], () => tasks.map_index(2, at => {
+      if at == 0 { ann.put("/reads/{a}", "") } else { send_correction(editor, a, wall + [truth]) }
+    }))
+
+    c = replies[1].text_at("id")
+    if replies[0].status() == 204 {
+      expect cards_of(ann) == [("corrected", c, [2])]
+    } else {
+      expect replies[0].status() == 404 and cards_of(ann) == [("unread", c, [0, 1, 2])]
+    }
   })
 }

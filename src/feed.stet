@@ -6,6 +6,7 @@ import server/http { Request, Response, SignedIn }
 import server/verbs { Verbs }
 import ./access { is_available }
 import ./cards
+import ./chains
 import ./feed_rules {
   brings_news, can_get, fullness_of, has_read, has_seen, is_newest_first, is_news, is_on_page,
   is_place_of, lists_other_versions, shows_all_news, shows_its_article, top_lines_of, version_of,
@@ -23,7 +24,7 @@ pub fn add_routes(edit router: http.Router<Text>) {
   router.write("PUT /reads/:id", mark_read)
 }
 
-pub type Status = unread | new_paragraphs
+pub type Status = unread | new_paragraphs | corrected
 
 // `position` counts from 0 in the whole article.
 pub data ShownParagraph is Json { position: Int, text: Text }
@@ -239,12 +240,19 @@ fn card_for(state: State, subscriber: Str, story: Str) -> Card? {
   available = available_versions(state, subscriber, story)
   seen = seen_versions(state, subscriber, story)
 
-  chosen = try choose(state, available, seen)
+  owed = chains.owed_card(state, available, seen)
+  chosen = try (owed else choose(state, available, seen))
   id = available[chosen.version]
   (article, text) = (state.article(id), state.text_of(id))
   Card {
     story,
-    status: if seen.is_empty() { :unread } else { :new_paragraphs },
+    status: if owed is not none {
+      :corrected
+    } else if seen.is_empty() {
+      :unread
+    } else {
+      :new_paragraphs
+    },
     article: id,
     title: article.title,
     headline: article.headline,

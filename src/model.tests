@@ -119,7 +119,7 @@ fn actual_feed(state: State) -> List<Card> {
     page = feed.page(state, "ann", paging.Wanted { from, limit: 2 }, 3)
     cards.extend(page.cards.map(card => Card {
       story: number_of(card.story),
-      is_unread: card.status is :unread,
+      status: card.status.name,
       article: number_of(card.article),
       paragraphs: card.paragraphs.map(shown => (shown.position, shown.text)),
       other_versions: card.other_versions.map(other => number_of(other.article)),
@@ -181,6 +181,19 @@ test "they agree after a story that was read gets other top lines" (
   if edit_too is some(more) { edits.push(more) }
   first = Step.post(:coast, :fresh(6), none, [:byline(bylines[0])])
   _ = play([first, :toggle(:coast), :read(0), :reprint(:coast, 0, Edits(edits))] + steps)
+}
+
+// Few random histories correct what has been read, so these begin with a correction in each title.
+test "they agree after an article and its reprint are corrected" (
+  lines: [Line; 2],
+  edits: [Edits; 3],
+  read: Number,
+  steps: History,
+) {
+  set_time_limit(120s)
+  first = Step.post(:coast, :fresh(6), some(lines[0]), [:add(0, lines[1])])
+  opening: List<Step> = [first, :reprint(:hill, 0, edits[0]), :toggle(:coast), :toggle(:hill)]
+  _ = play(opening + [:read(read), :correct(0, edits[1]), :read(2), :correct(1, edits[2])] + steps)
 }
 
 // Few random histories have three unrelated stories that share text, so these begin with them.

@@ -243,9 +243,10 @@ fn Model.is_reworded(self, sentence: [Int], article: Int, later: Int) -> Bool {
   })
 }
 
+// `status` is "unread", "new_paragraphs" or "corrected".
 pub data Card {
   story: Int,
-  is_unread: Bool,
+  status: Text,
   article: Int,
   paragraphs: List<(Int, Text)>,
   other_versions: List<Int>,
@@ -265,11 +266,28 @@ fn Model.card(self, article: Int, available: [Int], known: Set<Run>) -> Card? {
 
   top_lines = paragraphs.size - without_top_lines(paragraphs).size
   if not is_unread and shown.all(at => at < top_lines) { return none }
+  @show(article, if is_unread { "unread" } else { "new_paragraphs" }, shown, available)
+}
+
+// Returns none unless this is a correction that's owed.
+fn Model.corrected_card(self, article: Int, available: [Int]) -> Card? {
+  if not @chain_to(article).any(at => at != article and @read.has(at)) { return none }
+  seen = @read.filter(at => @lineages[at] == @lineages[article])
+  paragraphs = @articles[article].paragraphs
+  shown = numbers(paragraphs.size).filter(at => {
+    not seen.any(read => @articles[read].paragraphs.has(paragraphs[at]))
+  })
+
+  if shown.is_empty() { none } else { @show(article, "corrected", shown, available) }
+}
+
+fn Model.show(self, article: Int, status: Str, shown: [Int], available: [Int]) -> Card {
+  story = @stories[article]
   Card {
     story,
-    is_unread,
+    status,
     article,
-    paragraphs: shown.map(at => (at, paragraphs[at].text())),
+    paragraphs: shown.map(at => (at, @articles[article].paragraphs[at].text())),
     other_versions: available.filter(at => @stories[at] == story and at != article),
   }
 }
@@ -278,9 +296,13 @@ pub fn Model.feed(self) -> List<Card> {
   known = @boilerplate()
   available = @all().filter(at => @taken.has(@articles[at].title) and not @withdrawn.has(at))
   Set.of(available.reversed().map(at => @stories[at])).filter_map(story => {
-    cards =
-      available.filter(at => @stories[at] == story).filter_map(at => @card(at, available, known))
-    cards
+    versions = available.filter(at => @stories[at] == story)
+    if versions.filter_map(at => @corrected_card(at, available)).last() is some(owed) {
+      return owed
+    }
+
+    versions
+      .filter_map(at => @card(at, available, known))
       .sorted_by(card => {
         own = @articles[card.article].paragraphs.flat_map(para => own_sentences(para, known))
         (own.flatten().size, card.article)
