@@ -1,6 +1,23 @@
 // Compares a correction with the articles before it in its chain.
 import ./cards { Card }
+import ./novelty { OldSentence }
 import ./state { State }
+import ./wording { Paragraph }
+
+// Returns those of a new correction's sentences that the chain from `original` already has.
+pub fn old_sentences(state: State, original: Str, paragraphs: [Paragraph]) -> List<OldSentence> {
+  var wanted = Set.of(paragraphs.flat_map(paragraph => paragraph.sentences))
+  var found = List<OldSentence>()
+  for id in [original] + state.corrections_of(original) {
+    for paragraph in state.wording_of(id) {
+      for words in paragraph.sentences {
+        if wanted.swap_remove(words) { found.push(OldSentence { words, since: id }) }
+      }
+    }
+  }
+
+  found
+}
 
 // Returns the card for the newest correction that's owed to someone who has read `seen`.
 // `available` is oldest first.

@@ -300,3 +300,43 @@ test "a read that races a correction is either refused or owed it" {
     }
   })
 }
+
+const may = "Repairs to the wall will begin in May."
+const june = "Repairs to the wall will begin in June."
+
+test "correcting an old article neither hides an update nor brings back what it replaced" {
+  with_readers((editor, ann, bob) => {
+    a = post(editor, "coast", wall + [mistake, may])
+    r = post(editor, "hill", wall + [mistake, june])
+    mark_read(ann, a)
+    mark_read(bob, r)
+    c = correct(editor, a, wall + [truth, may])
+    expect cards_of(bob).is_empty() and cards_of(ann) == [("corrected", c, [2])]
+
+    mark_read(ann, c)
+    kill()
+    start([])
+    expect cards_of(bob).is_empty() and cards_of(ann) == [("new_paragraphs", r, [3])]
+  })
+}
+
+test "a sentence keeps its age if it's dropped and then put back, in any case or punctuation" {
+  with_readers((editor, ann, bob) => {
+    (a, r) = (post(editor, "coast", wall + [may]), post(editor, "hill", wall + [june]))
+    mark_read(bob, r)
+    d = correct(editor, correct(editor, a, wall), wall + [may.upper_ascii().replace(".", "!")])
+    mark_read(ann, d)
+    expect cards_of(bob).is_empty() and cards_of(ann) == [("new_paragraphs", r, [2])]
+  })
+}
+
+test "a sentence that a correction rewords is as late as that correction" {
+  with_readers((editor, ann, bob) => {
+    (a, r) = (post(editor, "coast", wall + [may]), post(editor, "hill", wall + [june]))
+    mark_read(bob, r)
+    july = june.replace("June", "July")
+    d = correct(editor, correct(editor, a, wall + [july]), wall + [july])
+    mark_read(ann, d)
+    expect cards_of(ann).is_empty() and cards_of(bob) == [("new_paragraphs", d, [2])]
+  })
+}

@@ -196,6 +196,21 @@ test "they agree after an article and its reprint are corrected" (
   _ = play(opening + [:read(read), :correct(0, edits[1]), :read(2), :correct(1, edits[2])] + steps)
 }
 
+// These begin with an update that rewords a sentence, and then the older article is corrected
+// twice.
+test "they agree on which of two wordings is later" (
+  word: Number,
+  edits: [Edits; 2],
+  read: [Number; 2],
+  steps: History,
+) {
+  set_time_limit(120s)
+  first = Step.post(:coast, :fresh(6), some(:fresh(0)), [:add(0, :fresh(1))])
+  update = Step.reprint(:hill, 0, [:reword(1, word)])
+  opening: List<Step> = [first, update, :toggle(:coast), :toggle(:hill), :correct(0, edits[0])]
+  _ = play(opening + [:read(read[0]), :correct(0, edits[1]), :read(read[1])] + steps)
+}
+
 // Few random histories have three unrelated stories that share text, so these begin with them.
 test "they agree while a footer is learned" (
   footer: [Number; 2],

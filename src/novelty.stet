@@ -5,8 +5,16 @@ import ./wording { is_negated, Paragraph, Run, Word }
 // A sentence that's shorter than this could be picked out of a long one by chance.
 const min_cut_words = 5
 
+// A sentence that a correction carries over. `since` is the first article in its chain to have it.
+pub data OldSentence { words: List<Word>, since: Text }
+
 // A later version has a greater id. The first `top_lines` of its paragraphs are top lines.
-pub data Version { id: Text, paragraphs: List<Paragraph>, top_lines: Size }
+pub data Version {
+  id: Text,
+  paragraphs: List<Paragraph>,
+  top_lines: Size,
+  old_sentences: List<OldSentence> = [],
+}
 
 // Returns their positions, in order, or nothing if they're all top lines.
 pub fn new_paragraphs(
@@ -242,13 +250,24 @@ fn is_quoted_from(sentence: [Word], sentences: [List<Word>]) -> Bool {
   false
 }
 
-// Whether this version came later, and rewrote the sentence. Otherwise someone who read a
-// correction would then be shown the mistake as news.
+// Whether this version rewrote the sentence with a later one. Otherwise someone who read an
+// update would then be shown what it replaced as news.
 fn Version.supersedes(self, sentence: [Word], source: Version) -> Bool {
-  if @id <= source.id { return false }
+  written_in = source.first_to_have(sentence)
+  if @id <= written_in { return false }
   words = Set.of(sentence)
   @paragraphs.any(paragraph => paragraph.sentences.any(later => {
     later.count(word => words.has(word)) * 3 >= max(later.size, sentence.size) * 2
       and not source.has(later)
+      and @first_to_have(later) > written_in
   }))
+}
+
+// Returns the id of the article that one of this version's sentences is as old as.
+fn Version.first_to_have(self, sentence: [Word]) -> Str {
+  if @old_sentences.first_where(each => each.words == sentence) is some(found) {
+    return found.since
+  }
+
+  @id
 }

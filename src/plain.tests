@@ -236,10 +236,17 @@ fn Model.sentences(self, article: Int) -> List<Sentence> {
   @articles[article].paragraphs.flat_map(para => para.sentences)
 }
 
-fn Model.is_reworded(self, sentence: [Int], article: Int, later: Int) -> Bool {
-  later > article and @sentences(later).any(other => {
+// Returns the first article in this one's chain that has the sentence.
+fn Model.age(self, article: Int, sentence: Sentence) -> Int {
+  @chain_to(article).filter(at => @sentences(at).has(sentence))[0]
+}
+
+fn Model.is_reworded(self, sentence: Sentence, article: Int, read: Int) -> Bool {
+  @sentences(read).any(other => {
     same = other.count(word => sentence.has(word))
-    same * 3 >= max(other.size, sentence.size) * 2 and not @has_sentence(article, other)
+    same * 3 >= max(other.size, sentence.size) * 2
+      and @age(read, other) > @age(article, sentence)
+      and not @has_sentence(article, other)
   })
 }
 

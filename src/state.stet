@@ -1,7 +1,7 @@
 // The stored data, and the rules that every change to it has to follow.
 import server/saved_state { Tx }
 import server/store
-import ./novelty { Version }
+import ./novelty { OldSentence, Version }
 import ./top_lines
 import ./wording { anchors_of, marks_of_passage, Paragraph, Run }
 
@@ -51,7 +51,7 @@ pub PlacementIndexes is store.Indexes<Text, Placement> {
 
 // An article and its successive corrections are a chain. `source` is the article that this one
 // corrects, and `original` is the first in the chain.
-pub data Correction { source: Text, original: Text }
+pub data Correction { source: Text, original: Text, old_sentences: List<OldSentence> }
 pub data CorrectionIndexes { source: store.Index<Text>, original: store.Index<Text> }
 
 pub CorrectionIndexes is store.Indexes<Text, Correction> {
@@ -171,7 +171,8 @@ pub fn State.load_versions(self, ids: [Text]) -> List<Version> {
 
   ids.map(id => {
     paragraphs = @wording_of(id)
-    Version { id, top_lines: @count_top_lines(id, paragraphs), paragraphs }
+    old_sentences = @corrections.read(id, correction => correction.old_sentences) else []
+    Version { id, top_lines: @count_top_lines(id, paragraphs), paragraphs, old_sentences }
   })
 }
 

@@ -43,7 +43,9 @@ test "a withdrawal is final" {
   expect broken_rule(editor_role, state => state.withdrawals.remove("a")) == "a withdrawal is final"
 }
 
-fn correction_of(source: Str) -> Correction { Correction { source, original: source } }
+fn correction_of(source: Str) -> Correction {
+  Correction { source, original: source, old_sentences: [] }
+}
 
 test "a correction is final, and withdraws its source" {
   rule = "a correction is final, and withdraws its source"

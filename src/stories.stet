@@ -1,4 +1,5 @@
 // Keeps each stored article in the right story.
+import ./chains
 import ./grouping { Pair }
 import ./matching { Probe }
 import ./state { Article, Body, Correction, Match, Placement, Ruling, State, Wording }
@@ -29,7 +30,9 @@ pub fn add_correction(
 
   state.withdraw(source, article.posted_at)
   save_article(edit state, id, article, body)
-  state.corrections.insert(id, Correction { source, original: state.original_of(source) })
+  original = state.original_of(source)
+  old_sentences = chains.old_sentences(state, original, state.wording_of(id))
+  state.corrections.insert(id, Correction { source, original, old_sentences })
   rematch(edit state, [id])
 }
 
