@@ -2,7 +2,7 @@
 import ./cards { Card }
 import ./novelty { OldSentence }
 import ./state { State }
-import ./wording { Paragraph }
+import ./wording { Paragraph, Run }
 
 // Returns those of a new correction's sentences that the chain from `original` already has.
 pub fn old_sentences(state: State, original: Str, paragraphs: [Paragraph]) -> List<OldSentence> {
@@ -43,4 +43,45 @@ fn corrects_any(state: State, id: Str, articles: [Text]) -> Bool {
 
 fn positions_outside(paragraphs: [Text], read: Set<Text>) -> List<Size> {
   List.filled_by(paragraphs.size, at => Size(at)).filter(at => not read.has(paragraphs[at]))
+}
+
+data Contents { paragraphs: Set<Text>, runs: Set<Run> }
+
+fn contents_of(state: State, id: Str) -> Contents {
+  Contents {
+    paragraphs: Set.of(state.text_of(id)),
+    runs: Set.of(state.wording_of(id).flat_map(paragraph => paragraph.runs())),
+  }
+}
+
+fn Contents.without(self, other: Contents) -> Contents {
+  Contents {
+    paragraphs: @paragraphs.difference(other.paragraphs),
+    runs: @runs.difference(other.runs),
+  }
+}
+
+fn Contents.overlaps(self, other: Contents) -> Bool {
+  @paragraphs.any(text => other.paragraphs.has(text)) or @runs.any(run => other.runs.has(run))
+}
+
+// Returns, for each correction among a story's versions, those that aren't withdrawn and have
+// something that it took out.
+pub fn still_in(state: State, versions: [Text]) -> Map<Text, List<Text>> {
+  var found = Map<Text, List<Text>>(), taken_out = Map<Text, Contents>()
+  for id in versions {
+    source = state.source_of(id) else continue
+    taken_out[id] = contents_of(state, source).without(contents_of(state, id))
+    found[id] = []
+  }
+
+  if taken_out.is_empty() { return found }
+  for id in versions.filter(each => not state.is_withdrawn(each)) {
+    contents = contents_of(state, id)
+    for correction, lost in taken_out {
+      if lost.overlaps(contents) { found[correction].push(id) }
+    }
+  }
+
+  found
 }

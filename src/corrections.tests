@@ -1,5 +1,5 @@
 // These tests withdraw and correct articles on the real server, in a simulation.
-import json
+import json { Json }
 import tasks
 import server/scenarios { kill, start, TestClient }
 import ./main
@@ -36,6 +36,16 @@ fn cards_of(reader: TestClient) -> List<(Text, Text, List<Int>)> {
 fn others_of(reader: TestClient) -> List<Text> {
   feed = json.parse(reader.get("/feed").body)
   feed.at("cards").item(0).at("other_versions").items().map(other => other.at("article").text())
+}
+
+data ShownVersion { id: Text, still_in: List<Text>? }
+data ShownStory is Json { versions: List<ShownVersion> }
+
+// Returns none if the story shows this version without that field.
+fn still_in(editor: TestClient, article: Str) -> List<Text>? {
+  story = json.decode<ShownStory>(editor.get("/stories/{article}").body)
+  [shown] = story.versions.filter(version => version.id == article) else panic("it's in its story")
+  shown.still_in
 }
 
 test "a withdrawn article leaves every feed for good, but still counts as read" {
@@ -200,6 +210,7 @@ test "a reader is shown what was corrected, though it's a trim, and others get t
     expect story.json_at("versions.0.is_withdrawn") == "true"
     expect story.json_at("versions.1.is_withdrawn") == "false"
     expect story.text_at("versions.1.source") == a
+    expect still_in(editor, c) == some([]) and still_in(editor, a) is none
   })
 }
 
@@ -209,8 +220,10 @@ test "a correction is owed only to those who read its own chain" {
     mark_read(ann, r)
     c = correct(editor, a, wall + [truth])
     expect cards_of(ann).is_empty() and cards_of(bob) == [("unread", r, [0, 1, 2])]
+    expect still_in(editor, c) == some([r])
 
     d = correct(editor, r, wall + [truth])
+    expect still_in(editor, c) == some([]) and still_in(editor, d) == some([])
     expect cards_of(ann) == [("corrected", d, [2])]
     expect cards_of(bob) == [("unread", d, [0, 1, 2])] and others_of(bob) == [c]
   })
@@ -220,14 +233,14 @@ test "a corrected top line or minus sign is shown" {
   with_readers((editor, ann, _) => {
     text = wall + ["It was 5 degrees at dawn."]
     a = post(editor, "coast", ["By Sam Lea"] + text)
-    _ = post(editor, "hill", text)
+    r = post(editor, "hill", text)
     mark_read(ann, a)
     c = correct(editor, a, ["By Sam Lee"] + text)
-    expect cards_of(ann) == [("corrected", c, [0])]
+    expect cards_of(ann) == [("corrected", c, [0])] and still_in(editor, c) == some([])
 
     mark_read(ann, c)
     d = correct(editor, c, ["By Sam Lee"] + wall + ["It was -5 degrees at dawn."])
-    expect cards_of(ann) == [("corrected", d, [3])]
+    expect cards_of(ann) == [("corrected", d, [3])] and still_in(editor, d) == some([r])
   })
 }
 
@@ -338,5 +351,22 @@ test "a sentence that a correction rewords is as late as that correction" {
     d = correct(editor, correct(editor, a, wall + [july]), wall + [july])
     mark_read(ann, d)
     expect cards_of(ann).is_empty() and cards_of(bob) == [("new_paragraphs", d, [2])]
+  })
+}
+
+test "editors are shown each version that has a run of the mistake, as of now" {
+  with_readers((editor, _, _) => {
+    merged = post(editor, "hill", [wall[0], "{wall[1]} {mistake.upper_ascii()}"])
+    a = post(editor, "coast", wall + [mistake])
+    _ = post(editor, "city", wall + ["Police said that two boats had been rescued."])
+    _ = post(editor, "city", bees + [mistake])
+    c = correct(editor, a, wall + [truth])
+    later = post(editor, "city", wall + ["In all, two hundred people had been counted."])
+    expect still_in(editor, c) == some([merged, later])
+
+    withdraw(editor, c)
+    withdraw(editor, merged)
+    expect editor.get("/stories").json_at("stories.1.versions.3.still_in") == json.encode([later])
+    expect rule_on(editor, "/separations", a, later).json_at("a.versions.3.still_in") == "[]"
   })
 }

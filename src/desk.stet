@@ -4,6 +4,7 @@ import json { Json }
 import server/http { Request, Response, Staff }
 import server/saved_state { Tx }
 import server/verbs { Verbs }
+import ./chains
 import ./kinds { Kind }
 import ./paging
 import ./state { database, Ruling, State }
@@ -24,6 +25,7 @@ data Version is Json {
   is_withdrawn: Bool,
   kind: Kind,
   source: Text?,
+  still_in: List<Text>?,
   separated_from: List<Text>,
 }
 
@@ -31,8 +33,9 @@ data Story is Json { id: Text, versions: List<Version> }
 
 fn describe(state: State, story: Str) -> Story {
   ids = state.versions_of(story)
-  corrected = ids.map(id => state.corrections.read(id, correction => correction.source))
+  corrected = ids.map(id => state.source_of(id))
   origins = kinds.origins(state.load_versions(ids), corrected, run => state.is_boilerplate(run))
+  still_in = chains.still_in(state, ids)
   versions = List.filled_by(ids.size, at => {
     (id, article) = (ids[at], state.article(ids[at]))
     Version {
@@ -43,6 +46,7 @@ fn describe(state: State, story: Str) -> Story {
       is_withdrawn: state.is_withdrawn(id),
       kind: origins[at].kind,
       source: origins[at].source,
+      still_in: still_in.get(id),
       separated_from: state.separations_of(id).map(((a, b)) => if a == id { b } else { a }),
     }
   })

@@ -1,6 +1,7 @@
 // Runs random histories on both the program and the model in plain.tests.
 import ./archives { correct, id_of, layout, post }
 import ./boilerplate
+import ./chains
 import ./drafts { Edit, Line, Number, Para, stock_sentence, words_in, Writer }
 import ./feed
 import ./paging
@@ -136,6 +137,10 @@ fn Trial.check(self) {
   expect placements.map(row => number_of(row.lineage)) == @model.lineages
   expect actual_passages(@state) == @model.passages
   expect actual_feed(@state) == @model.feed()
+  for at in @model.all() {
+    listed = chains.still_in(@state, @state.versions_of(placements[at].story)).get(id_of(at))
+    expect listed.map(ids => ids.map(id => number_of(id))) == @model.still_in(at)
+  }
 
   // Regrouping only what each step touches gives the same stories as regrouping everything.
   var afresh = copy @state

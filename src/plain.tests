@@ -195,6 +195,24 @@ pub fn Model.join(edit self, a: Int, b: Int) -> Bool {
   true
 }
 
+fn Model.runs(self, article: Int) -> List<Run> {
+  @articles[article].paragraphs.flat_map(para => runs_of(para.words()))
+}
+
+// Returns none unless the article is a correction.
+pub fn Model.still_in(self, article: Int) -> List<Int>? {
+  source = try @articles[article].corrects
+  paragraphs =
+    @articles[source].paragraphs.filter(para => not @articles[article].paragraphs.has(para))
+  runs = Set.of(@runs(source)).difference(Set.of(@runs(article)))
+  @all()
+    .filter(at => at != article and @stories[at] == @stories[article] and not @withdrawn.has(at))
+    .filter(at => {
+      @articles[at].paragraphs.any(para => paragraphs.has(para))
+        or @runs(at).any(run => runs.has(run))
+    })
+}
+
 // Tries every way of picking the sentence's words out of another.
 fn can_be_cut(sentence: [Int], whole: Sentence) -> Bool {
   var ways: List<List<Int>> = [[]]

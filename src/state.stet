@@ -186,6 +186,11 @@ pub fn State.is_corrected(self, article: Str) -> Bool {
   @corrections.count_by(it => it.source, article) > 0
 }
 
+// Returns the article that this one corrects, if it's a correction.
+pub fn State.source_of(self, article: Str) -> Text? {
+  @corrections.read(article, correction => correction.source)
+}
+
 // Returns the first article in this one's chain, which is itself unless it's a correction.
 pub fn State.original_of(self, article: Str) -> Text {
   claim result == @original_row(article)
