@@ -69,6 +69,10 @@ class Client:
         article = {"title": title, "headline": words(6), "paragraphs": paragraphs}
         return self.call("POST", "/articles", article)
 
+    def correct(self, article, paragraphs):
+        correction = {"article": article, "headline": words(6), "paragraphs": paragraphs}
+        return self.call("POST", "/corrections", correction)
+
     def feed(self):
         cards, cursor = [], ""
         while cursor is not None:
@@ -151,6 +155,30 @@ def run_live_blog(editor, reader, entries):
     editor.report("  overruling it")
 
 
+def correct_again_and_again(editor, reader, what, paragraphs, times):
+    """Each correction replaces one paragraph, which the reprint in another title still has."""
+    text = prose(paragraphs)
+    editor.post(TITLES[0], prose(1))  # The feed stops at this once the chain has no card.
+    chain, reprint = [editor.post(TITLES[0], text)["id"]], editor.post(TITLES[1], text)["id"]
+    editor.times.clear()
+    reader.connection.close()
+    for number in range(times):
+        reader.call("PUT", f"/reads/{chain[-1]}")
+        text[number % paragraphs] = prose(1)[0]
+        chain.append(editor.correct(chain[-1], text)["id"])
+    editor.report(f"correcting {what} {times} times")
+    reader.times.clear()
+    [card] = reader.call("GET", "/feed?limit=1")["cards"]
+    assert card["status"] == "corrected" and len(card["paragraphs"]) == 1
+    reader.call("PUT", f"/reads/{chain[-1]}")
+    reader.call("GET", "/feed?limit=1")
+    reader.report("  reading it")
+    assert editor.call("GET", f"/stories/{reprint}")["versions"][2]["still_in"] == [reprint]
+    editor.report("  reviewing it")
+    editor.call("POST", "/withdrawals", {"article": chain[-1]})
+    editor.report("  withdrawing it")
+
+
 def main(program, stories):
     with tempfile.TemporaryDirectory() as data:
         server = start(program, data)
@@ -167,6 +195,8 @@ def main(program, stories):
             crowd_one_story(editor, reader, "the largest article", 440, 30)
             reprint_with_bylines(editor, reader, 30)
             run_live_blog(editor, reader, 350)
+            correct_again_and_again(editor, reader, "1,000 words", 17, 200)
+            correct_again_and_again(editor, reader, "the largest article", 440, 30)
 
             with open(f"/proc/{server.pid}/status") as status:
                 print(next(line for line in status if line.startswith("VmHWM")), end="")

@@ -258,8 +258,8 @@ fn Version.supersedes(self, sentence: [Word], source: Version) -> Bool {
   words = Set.of(sentence)
   @paragraphs.any(paragraph => paragraph.sentences.any(later => {
     later.count(word => words.has(word)) * 3 >= max(later.size, sentence.size) * 2
-      and not source.has(later)
       and @first_to_have(later) > written_in
+      and not source.has(later)
   }))
 }
 

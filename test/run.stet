@@ -10,10 +10,13 @@ data Login is Json { name: Text, password: Text }
 data Session is Json { token: Text }
 data Title is Json { id: Text, name: Text }
 data Article is Json { title: Text, headline: Text, paragraphs: List<Text> }
+data Correction is Json { article: Text, headline: Text, paragraphs: List<Text> }
 data Posted is Json { id: Text, story: Text }
 data Shown is Json { text: Text }
 data Card is Json { article: Text, paragraphs: List<Shown> }
 data Feed is Json { cards: List<Card> }
+data Version is Json { still_in: List<Text>? }
+data Story is Json { versions: List<Version> }
 
 const password = "a long password"
 
@@ -76,6 +79,17 @@ fn main() {
   if update.story != first.id { panic("the update wasn't matched") }
   expected = Card { article: update.id, paragraphs: [Shown { text: "It ended well." }] }
   if ann.get_json<Feed>("/feed").cards != [expected] { panic("the feed is wrong") }
+
+  // A correction may be as long as a post. Only the update still has the paragraph that it replaces.
+  fixed = Correction { article: first.id, headline: "Long", paragraphs: ["Sorry."] + text[1..] }
+  correction = editor.post_json<Posted>("/corrections", json.encode(fixed))
+  _ = exec.stop(server, :kill, 0s)
+  server = start()
+
+  owed = Card { article: correction.id, paragraphs: [Shown { text: "Sorry." }] }
+  if ann.get_json<Feed>("/feed").cards != [owed] { panic("the correction wasn't shown") }
+  versions = editor.get_json<Story>("/stories/{first.id}").versions
+  if versions[2].still_in != some([update.id]) { panic("the mistake wasn't found in the update") }
 
   // On Windows, :term is a kill.
   stopped = exec.stop(server, :term, 10s)
