@@ -1,5 +1,6 @@
 // Compares a correction with the articles before it in its chain.
 import ./cards { Card }
+import ./feed_rules { follows_any, is_changed, is_owed_after }
 import ./novelty { OldSentence }
 import ./state { State }
 import ./wording { Paragraph, Run }
@@ -22,14 +23,40 @@ pub fn old_sentences(state: State, original: Str, paragraphs: [Paragraph]) -> Li
 // Returns the card for the newest correction that's owed to someone who has read `seen`.
 // `available` is oldest first.
 pub fn owed_card(state: State, available: [Text], seen: [Text]) -> Card? {
+  claim every at, id in available {
+    if is_owed_after(state, id, other => seen.has(other)) {
+      result is some(card) and at <= card.version
+    }
+  }
+
+  claim if result is some(card) {
+    card.version < available.size
+      and is_owed_after(state, available[card.version], other => seen.has(other))
+      and every position: Int {
+        card.paragraphs.any(shown => shown == position)
+          == is_changed(state, available[card.version], position, other => seen.has(other))
+      }
+  }
+
   if not available.any(id => corrects_any(state, id, seen)) { return none }
 
-  // A wording has no case or punctuation, and a correction may be to nothing else.
-  read = Set.of(seen.flat_map(id => state.text_of(id)))
+  read = paragraphs_in(state, seen)
   for at, id in reverse available {
+    invariant every done in at..available.size {
+      not is_owed_after(state, available[done], other => seen.has(other))
+    }
+
     if not corrects_any(state, id, seen) { continue }
-    paragraphs = positions_outside(state.text_of(id), read)
-    if not paragraphs.is_empty() { return Card { version: at, paragraphs } }
+    paragraphs = positions_outside(state, id, read)
+    prove every position: Int {
+      paragraphs.any(shown => shown == position)
+        == is_changed(state, id, position, other => seen.has(other))
+    }
+
+    if not paragraphs.is_empty() {
+      prove is_changed(state, id, paragraphs[0], other => seen.has(other))
+      return Card { version: at, paragraphs }
+    }
   }
 
   none
@@ -37,12 +64,38 @@ pub fn owed_card(state: State, available: [Text], seen: [Text]) -> Card? {
 
 // Whether one of these articles comes before this one in its chain.
 fn corrects_any(state: State, id: Str, articles: [Text]) -> Bool {
-  original = state.original_of(id)
-  original != id and articles.any(other => other < id and state.original_of(other) == original)
+  claim result == follows_any(state, id, other => articles.has(other))
+
+  original = state.corrections.read(id, correction => correction.original) else return false
+  articles.any(other => other < id and state.original_of(other) == original)
 }
 
-fn positions_outside(paragraphs: [Text], read: Set<Text>) -> List<Size> {
-  List.filled_by(paragraphs.size, at => Size(at)).filter(at => not read.has(paragraphs[at]))
+// This uses the text, since a correction may change only case or punctuation, which a wording
+// lacks.
+fn paragraphs_in(state: State, articles: [Text]) -> Set<Text> {
+  claim every text: Text {
+    result.has(text) == any id in articles {
+      state.bodies.row(id) is some(body) and body.paragraphs.any(each => each == text)
+    }
+  }
+
+  var found = Set<Text>()
+  for id in articles { found.extend(state.text_of(id)) }
+  found
+}
+
+fn positions_outside(state: State, id: Str, read: Set<Text>) -> List<Size> {
+  claim state.bodies.row(id) is some(body) and every position: Int {
+    result.any(shown => shown == position)
+      == (body.paragraphs.get(position) is some(text) and not read.has(text))
+  }
+
+  var found = List<Size>()
+  for at, text in state.text_of(id) {
+    if not read.has(text) { found.push(at) }
+  }
+
+  found
 }
 
 data Contents { paragraphs: Set<Text>, runs: Set<Run> }

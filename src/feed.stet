@@ -8,8 +8,9 @@ import ./access { is_available }
 import ./cards
 import ./chains
 import ./feed_rules {
-  brings_news, can_get, fullness_of, has_read, has_seen, is_newest_first, is_news, is_on_page,
-  is_place_of, lists_other_versions, shows_all_news, shows_its_article, top_lines_of, version_of,
+  brings_news, can_get, fullness_of, has_read, has_seen, is_changed, is_newest_first, is_news,
+  is_on_page, is_owed, is_owed_after, is_place_of, lists_other_versions, shows_all_news,
+  shows_its_article, top_lines_of, version_of,
 }
 import ./novelty { has_news }
 import ./paging
@@ -192,11 +193,25 @@ fn card_for(state: State, subscriber: Str, story: Str) -> Card? {
   claim if result is some(card) {
     card.story == story
       and can_get(state, subscriber, story, card.article)
-      and (card.status is :new_paragraphs) == has_read(state, subscriber, story)
+      and (card.status is :unread) != has_read(state, subscriber, story)
       and shows_its_article(state, card)
   }
 
   claim if result is some(card) { lists_other_versions(state, subscriber, card) }
+
+  // While any correction is owed, the card is from the newest, with exactly its changed paragraphs.
+  claim every id: Text {
+    if state.keeps_chains() and is_owed(state, subscriber, story, id) {
+      result is some(card) and card.status is :corrected and id <= card.article
+    }
+  }
+
+  claim if result is some(card) and card.status is :corrected {
+    is_owed(state, subscriber, story, card.article) and every position: Int {
+      card.paragraphs.any(shown => shown.position == position)
+        == is_changed(state, card.article, position, id => has_seen(state, subscriber, story, id))
+    }
+  }
 
   // An unread story gets a card, from the fullest version that the subscriber can get.
   claim every id: Text {
@@ -208,15 +223,15 @@ fn card_for(state: State, subscriber: Str, story: Str) -> Card? {
     }
   }
 
-  // One that's been read shows something, and nothing that the subscriber has seen.
-  claim if result is some(card) and has_read(state, subscriber, story) {
+  // Otherwise, one that's been read shows something, and nothing that the subscriber has seen.
+  claim if result is some(card) and card.status is :new_paragraphs {
     not card.paragraphs.is_empty() and every shown in card.paragraphs {
       is_news(state, card.article, shown.position, id => has_seen(state, subscriber, story, id))
     }
   }
 
-  // Top lines alone never bring it back.
-  claim if result is some(card) and has_read(state, subscriber, story) {
+  // Top lines alone never bring it back, unless they're owed.
+  claim if result is some(card) and card.status is :new_paragraphs {
     any shown in card.paragraphs { shown.position >= top_lines_of(state, card.article) }
   }
 
@@ -232,13 +247,19 @@ fn card_for(state: State, subscriber: Str, story: Str) -> Card? {
 
   // A card from such a version has every paragraph with such a sentence, top lines included.
   claim if seen_versions(state, subscriber, story) returns read {
-    if not read.is_empty() and result is some(card) {
+    if not read.is_empty() and result is some(card) and card.status is not :corrected {
       shows_all_news(state, card.article, card.paragraphs.map(shown => shown.position), read)
     }
   }
 
   available = available_versions(state, subscriber, story)
   seen = seen_versions(state, subscriber, story)
+
+  prove every id: Text {
+    if state.keeps_chains() and is_owed(state, subscriber, story, id) {
+      has_read(state, subscriber, story) and is_owed_after(state, id, other => seen.has(other))
+    }
+  }
 
   owed = chains.owed_card(state, available, seen)
   chosen = try (owed else choose(state, available, seen))

@@ -54,6 +54,33 @@ pub spec fn has_read(state: State, subscriber: Str, story: Str) -> Bool {
   }
 }
 
+// Whether this is a correction that's owed to the subscriber.
+pub spec fn is_owed(state: State, subscriber: Str, story: Str, id: Str) -> Bool {
+  can_get(state, subscriber, story, id)
+    and is_owed_after(state, id, other => has_seen(state, subscriber, story, other))
+}
+
+// Whether it corrects something that's been read, and has a paragraph that hasn't.
+pub spec fn is_owed_after(state: State, id: Str, is_seen: fn(Text) -> Bool) -> Bool {
+  follows_any(state, id, is_seen) and any position: Int { is_changed(state, id, position, is_seen) }
+}
+
+pub spec fn follows_any(state: State, id: Str, is_seen: fn(Text) -> Bool) -> Bool {
+  state.corrections.row(id) is some(correction) and any earlier: Text {
+    is_seen(earlier) and earlier < id and state.original_row(earlier) == correction.original
+  }
+}
+
+// Whether the article has a paragraph there that isn't, character for character, one that's been
+// read.
+pub spec fn is_changed(state: State, id: Str, position: Int, is_seen: fn(Text) -> Bool) -> Bool {
+  state.bodies.row(id) is some(body)
+    and body.paragraphs.get(position) is some(text)
+    and every other: Text {
+      if is_seen(other) and state.bodies.row(other) is some(read) { not read.paragraphs.has(text) }
+    }
+}
+
 pub spec fn shows_its_article(state: State, card: Card) -> Bool {
   state.articles.row(card.article) is some(article)
     and card.title == article.title
@@ -124,6 +151,7 @@ pub spec fn version_of(state: State, id: Str) -> Version {
     id,
     paragraphs: state.wordings.row(id)?.paragraphs else [],
     top_lines: top_lines_of(state, id),
+    old_sentences: state.corrections.row(id)?.old_sentences else [],
   }
 }
 

@@ -41,10 +41,7 @@ pub fn new_paragraphs(
   var found = List<Size>()
   for at, paragraph in reverse version.paragraphs {
     invariant every done in at..version.paragraphs.size {
-      if is_latest(version, seen)
-          and must_be_shown(version.paragraphs[done], seen, is_boilerplate) {
-        found.has(done)
-      }
+      if must_be_shown(version.paragraphs[done], version, seen, is_boilerplate) { found.has(done) }
     }
 
     if at < version.top_lines and found.is_empty() { break }
@@ -62,7 +59,7 @@ fn is_new(
 ) -> Bool {
   claim if result { is_unseen(paragraph, seen) }
 
-  claim if is_latest(version, seen) and must_be_shown(paragraph, seen, is_boilerplate) { result }
+  claim if must_be_shown(paragraph, version, seen, is_boilerplate) { result }
 
   if seen.last_where(other => other.paragraphs.has(paragraph)) is not none { return false }
   paragraph.own_sentences(is_boilerplate).any(sentence => not is_known(sentence, version, seen))
@@ -74,11 +71,11 @@ fn is_known(sentence: [Word], version: Version, seen: [Version]) -> Bool {
     if not sentence.is_empty() and is_read_among(sentence, other.paragraphs) { result }
   }
 
-  claim if result and not sentence.is_empty() and is_latest(version, seen) {
+  claim if result and not sentence.is_empty() and is_latest(sentence, version, seen) {
     any other in seen { is_read_among(sentence, other.paragraphs) }
   }
 
-  claim if result and is_latest(version, seen) {
+  claim if result and is_latest(sentence, version, seen) {
     every word in sentence {
       any other in seen {
         any read in other.paragraphs { has_word(read, word) }
@@ -101,23 +98,28 @@ pub spec fn is_unseen(paragraph: Paragraph, seen: [Version]) -> Bool {
     }
 }
 
-spec fn is_latest(version: Version, seen: [Version]) -> Bool {
-  every other in seen { other.id <= version.id }
+// Whether the version is later than all that were read, and so is any article that it carries this
+// sentence over from.
+spec fn is_latest(sentence: [Word], version: Version, seen: [Version]) -> Bool {
+  every other in seen {
+    other.id <= version.id and every carried in version.old_sentences {
+      if carried.words == sentence { other.id <= carried.since }
+    }
+  }
 }
 
-// Whether the version is later than all that were read, and has something below its top lines that
-// mustn't be hidden.
+// Whether the version has something below its top lines that mustn't be hidden.
 pub spec fn has_news(
   version: Version,
   seen: [Version],
   is_boilerplate: pure fn(Run) -> Bool,
 ) -> Bool {
-  is_latest(version, seen) and any at, paragraph in version.paragraphs {
-    at >= version.top_lines and must_be_shown(paragraph, seen, is_boilerplate)
+  any at, paragraph in version.paragraphs {
+    at >= version.top_lines and must_be_shown(paragraph, version, seen, is_boilerplate)
   }
 }
 
-// Whether these positions leave out nothing that must be shown, if the version is the latest.
+// Whether these positions leave out nothing that must be shown.
 pub spec fn hides_nothing(
   shown: [Int],
   version: Version,
@@ -125,44 +127,51 @@ pub spec fn hides_nothing(
   is_boilerplate: pure fn(Run) -> Bool,
 ) -> Bool {
   every at, paragraph in version.paragraphs {
-    if is_latest(version, seen) and must_be_shown(paragraph, seen, is_boilerplate) { shown.has(at) }
+    if must_be_shown(paragraph, version, seen, is_boilerplate) { shown.has(at) }
   }
 }
 
 // A word that the reader has never seen is named too, in case the rule for trims should allow one.
 spec fn must_be_shown(
   paragraph: Paragraph,
+  version: Version,
   seen: [Version],
   is_boilerplate: pure fn(Run) -> Bool,
 ) -> Bool {
-  has_unread_sentence(paragraph, seen, is_boilerplate)
-    or has_fresh_word(paragraph, seen, is_boilerplate)
+  has_unread_sentence(paragraph, version, seen, is_boilerplate)
+    or has_fresh_word(paragraph, version, seen, is_boilerplate)
 }
 
-// Whether a sentence that isn't boilerplate was neither read word for word, nor is a trim of one.
+// Whether a sentence that isn't boilerplate, and is later than all that was read, was neither read
+// word for word, nor is a trim of one.
 spec fn has_unread_sentence(
   paragraph: Paragraph,
+  version: Version,
   seen: [Version],
   is_boilerplate: pure fn(Run) -> Bool,
 ) -> Bool {
   every other in seen { not other.paragraphs.has(paragraph) }
     and any number, sentence in paragraph.sentences {
       paragraph.own_words_in(number, is_boilerplate) > 0
+        and is_latest(sentence, version, seen)
         and every other in seen { not is_read_among(sentence, other.paragraphs) }
     }
 }
 
 spec fn has_fresh_word(
   paragraph: Paragraph,
+  version: Version,
   seen: [Version],
   is_boilerplate: pure fn(Run) -> Bool,
 ) -> Bool {
   any number, sentence in paragraph.sentences {
-    paragraph.own_words_in(number, is_boilerplate) > 0 and any word in sentence {
-      every other in seen {
-        every read in other.paragraphs { not has_word(read, word) }
+    paragraph.own_words_in(number, is_boilerplate) > 0
+      and is_latest(sentence, version, seen)
+      and any word in sentence {
+        every other in seen {
+          every read in other.paragraphs { not has_word(read, word) }
+        }
       }
-    }
   }
 }
 

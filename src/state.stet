@@ -165,6 +165,7 @@ pub fn State.load_versions(self, ids: [Text]) -> List<Version> {
   claim result.size == ids.size and every at, version in result {
     version.id == ids[at]
       and @wordings.row(ids[at])?.paragraphs == version.paragraphs
+      and version.old_sentences == (@corrections.row(ids[at])?.old_sentences else [])
       and @bodies.row(ids[at]) is some(body)
       and version.top_lines == top_lines.plain_count(body.paragraphs, version.paragraphs)
   }
@@ -313,6 +314,33 @@ pub spec fn State.original_row(self, article: Str) -> Text {
   @corrections.row(article)?.original else article
 }
 
+pub spec fn State.is_with_original(self, article: Str) -> Bool {
+  @story_row(article) == @story_row(@original_row(article))
+}
+
+// Whether each correction has the same original as the article that it corrects.
+pub spec fn State.has_whole_chains(self) -> Bool {
+  every id: Text {
+    if @corrections.row(id) is some(correction) {
+      @articles.row(correction.source) is not none
+        and @original_row(correction.source) == correction.original
+    }
+  }
+}
+
+pub spec fn State.keeps_chains(self) -> Bool {
+  @has_whole_chains() and every id: Text { @is_with_original(id) }
+}
+
+pub proof fn new_state_keeps_chains() { claim State {}.keeps_chains() }
+
+pub proof fn a_correction_is_in_its_sources_story(state: State, id: Str) {
+  require state.keeps_chains()
+  claim if state.corrections.row(id) is some(correction) {
+    state.story_row(id) == state.story_row(correction.source)
+  }
+}
+
 pub fn State.titles_taken_by(self, subscriber: Str) -> List<Text> {
   claim every title: Text {
     result.has(title) == (@subscriptions.row((subscriber, title)) is not none)
@@ -416,6 +444,10 @@ pub State is saved_state.Stored {
     stay_together = corrections.all_changes(before.corrections, (id, _, _) => after.is_united(id))
       and placements.all_changes(before.placements, (id, _, _) => after.is_united(id))
     tx.guard_rule("a chain is in one story", stay_together)
+    if not tx.skips_proof {
+      proved require if before.keeps_chains() { after.keeps_chains() }
+      proved require if before.keeps_chains() { stay_together }
+    }
 
     only_own = subscriptions.all_changes(before.subscriptions, ((id, _), _, _) => id == tx.user_id)
       and reads.all_changes(before.reads, ((id, _), _, _) => id == tx.user_id)

@@ -4,12 +4,13 @@ import ./grouping { Pair }
 import ./matching { Probe }
 import ./state { Article, Body, Correction, Match, Placement, Ruling, State, Wording }
 import ./story_rules {
-  are_separated, follows_links, is_blocked, is_linked, is_probe_for, should_match,
+  are_separated, follows_links, is_blocked, is_linked, is_probe_for, rejoins_chains, should_match,
 }
 import ./wording { anchors_of, Paragraph }
 
 pub fn add_article(edit state: State, id: Str, take article: Article, take body: Body) {
   claim if (old state).keeps_separations() { state.keeps_separations() }
+  claim if (old state).keeps_chains() { state.keeps_chains() }
   claim follows_links(state, [id])
 
   save_article(edit state, id, article, body)
@@ -25,7 +26,10 @@ pub fn add_correction(
   take article: Article,
   take body: Body,
 ) {
+  require state.articles.has(source)
+  claim state.corrections.row(id)?.source == source and state.withdrawals.row(source) is not none
   claim if (old state).keeps_separations() { state.keeps_separations() }
+  claim if (old state).keeps_chains() { state.keeps_chains() }
   claim follows_links(state, [id])
 
   state.withdraw(source, article.posted_at)
@@ -47,6 +51,7 @@ fn save_article(edit state: State, id: Str, take article: Article, take body: Bo
 pub fn rematch(edit state: State, ids: [Text]) {
   claim if (old state).keeps_separations() { state.keeps_separations() }
   claim follows_links(state, ids)
+  claim rejoins_chains(old state, state, ids)
 
   for id in ids {
     probe = probe_for(state, id)
@@ -116,7 +121,7 @@ fn save_matches(edit state: State, id: Str, found: Map<Text, Int>) {
 
 // The two needn't be in one story yet. Each other version goes with the one that it's most like.
 pub fn separate(edit state: State, a: Str, b: Str, take ruling: Ruling) {
-  require state.original_of(a) != state.original_of(b)
+  proved require state.original_row(a) != state.original_row(b)
 
   if state.separations.has(by_age(a, b)) { return }
   state.separations.insert(by_age(a, b), ruling)
@@ -140,6 +145,7 @@ fn by_age(a: Str, b: Str) -> (Text, Text) {
 // Works out afresh the stories of these articles and of all that they're connected to.
 fn regroup(edit state: State, starts: [Text]) {
   claim follows_links(state, starts)
+  claim rejoins_chains(old state, state, starts)
 
   // A separation holds afterward if it did before, or if it names one of these articles.
   claim every pair: (Text, Text) {
@@ -180,6 +186,12 @@ fn group_family(state: State, ids: [Text]) -> List<Size> {
     }
   }
 
+  claim every at in 0..ids.size {
+    any first in 0..ids.size {
+      ids[first] == state.original_row(ids[at]) and result[at] == result[first]
+    }
+  }
+
   // Only a separation between their stories keeps apart two articles that match or were joined.
   claim every a in 0..ids.size {
     every b in 0..ids.size {
@@ -197,10 +209,18 @@ fn group_family(state: State, ids: [Text]) -> List<Size> {
 
   positions = Map.of_pairs(List.filled_by(ids.size, at => (ids[at], Size(at))))
   grouping.group(
-    ids.map(id => positions[state.original_of(id)]),
+    originals_within(state, ids, positions),
     links_within(state, ids, positions),
     separations_within(state, ids, positions),
   )
+}
+
+fn originals_within(state: State, ids: [Text], positions: Map<Text, Size>) -> List<Size> {
+  proved require every id, at in positions { ids.get(at) == id }
+  claim result.size == ids.size
+  claim every at, first in result { ids.get(first) == state.original_row(ids[at]) }
+
+  ids.map(id => positions[state.original_of(id)])
 }
 
 // Joins come first, in the order that they were made. Of equal matches, the older articles' win.
@@ -317,6 +337,8 @@ fn find_family(state: State, starts: [Text]) -> List<Text> {
     if is_linked(state, pair.0, pair.1) { result.has(pair.0) == result.has(pair.1) }
   }
 
+  claim every id: Text { result.has(id) == result.has(state.original_row(id)) }
+
   var found = Set.of(starts + starts.map(id => state.story_of(id))), done = 0
   while done < found.size {
     invariant 0 <= done <= found.size
@@ -333,6 +355,12 @@ fn find_family(state: State, starts: [Text]) -> List<Text> {
             and (pair.0 == found.key_at(at) or pair.1 == found.key_at(at)) {
           found.has(pair.0) and found.has(pair.1)
         }
+      }
+    }
+
+    invariant every at in 0..done {
+      found.has(state.original_row(found.key_at(at))) and every id: Text {
+        if state.original_row(id) == found.key_at(at) { found.has(id) }
       }
     }
 

@@ -58,3 +58,12 @@ pub spec fn follows_links(state: State, ids: [Text]) -> Bool {
     }
   }
 }
+
+// Whether each article is in its original's story afterward, if it was before or either is named.
+pub spec fn rejoins_chains(before: State, after: State, named: [Text]) -> Bool {
+  every id: Text {
+    if before.is_with_original(id) or named.has(id) or named.has(before.original_row(id)) {
+      after.is_with_original(id)
+    }
+  }
+}

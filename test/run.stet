@@ -80,7 +80,8 @@ fn main() {
   expected = Card { article: update.id, paragraphs: [Shown { text: "It ended well." }] }
   if ann.get_json<Feed>("/feed").cards != [expected] { panic("the feed is wrong") }
 
-  // A correction may be as long as a post. Only the update still has the paragraph that it replaces.
+  // A correction may be as long as a post. Only the update still has the paragraph that it
+  // replaces.
   fixed = Correction { article: first.id, headline: "Long", paragraphs: ["Sorry."] + text[1..] }
   correction = editor.post_json<Posted>("/corrections", json.encode(fixed))
   _ = exec.stop(server, :kill, 0s)
