@@ -105,7 +105,21 @@ pub fn Paragraph.cover(self, is_boilerplate: pure fn(Run) -> Bool) -> List<Bool>
     )
   }
 
+  // The claim about runs is only found reliably with these steps.
+  proof counts_every_word(@sentences)
+  prove every at, run in @plain_runs() {
+    if is_boilerplate(run) { at < @word_count() and @is_covered(at, is_boilerplate) }
+  } by {
+    unfold @is_covered(at, is_boilerplate)
+  }
+
   covered
+}
+
+proof fn counts_every_word(sentences: [List<Word>]) {
+  claim sentences.flat_map(sentence => sentence).size == sentences.sum(sentence => sentence.size)
+
+  if not sentences.is_empty() { counts_every_word(sentences[..sentences.size - 1]) }
 }
 
 fn is_in_marked_run(marks: [Bool], word: Size) -> Bool {
