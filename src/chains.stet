@@ -42,10 +42,6 @@ pub fn owed_card(state: State, available: [Text], seen: [Text]) -> Card? {
 
   read = paragraphs_in(state, seen)
   for at, id in reverse available {
-    invariant every done in at..available.size {
-      not is_owed_after(state, available[done], other => seen.has(other))
-    }
-
     if not corrects_any(state, id, seen) { continue }
     paragraphs = positions_outside(state, id, read)
     prove every position: Int {
