@@ -5,8 +5,9 @@ import server/scenarios { kill, start, TestClient }
 import ./main
 import ./samples { bakery, bees, chess, comet, notice, quay }
 import ./scenes {
-  admin_settings, boilerplate_of, kinds_of, mark_read, open_newsroom, post, send_withdrawal,
-  correct, list_boilerplate, rule_on, send_correction, stories_of, subscriber, withdraw,
+  admin_settings, boilerplate_of, cards_of, kinds_of, mark_read, open_newsroom, post,
+  send_withdrawal, correct, list_boilerplate, rule_on, send_correction, stories_of, subscriber,
+  withdraw,
 }
 
 with scenarios
@@ -21,14 +22,6 @@ fn with_readers(scene: fn(TestClient, TestClient, TestClient)) {
   scenarios.run(main.main, settings: admin_settings, () => {
     editor = open_newsroom()
     scene(editor, subscriber("ann", ["coast", "hill"]), subscriber("bob", ["coast", "hill"]))
-  })
-}
-
-// Returns each card's status and article, and the positions that it shows.
-fn cards_of(reader: TestClient) -> List<(Text, Text, List<Int>)> {
-  json.parse(reader.get("/feed").body).at("cards").items().map(card => {
-    positions = card.at("paragraphs").items().map(shown => shown.at("position").int())
-    (card.at("status").text(), card.at("article").text(), positions)
   })
 }
 

@@ -94,6 +94,14 @@ pub fn feed_of(reader: TestClient) -> List<(Text, List<Text>)> {
   })
 }
 
+// Returns each card's status and article, and the positions that it shows.
+pub fn cards_of(reader: TestClient) -> List<(Text, Text, List<Int>)> {
+  json.parse(reader.get("/feed").body).at("cards").items().map(card => {
+    positions = card.at("paragraphs").items().map(shown => shown.at("position").int())
+    (card.at("status").text(), card.at("article").text(), positions)
+  })
+}
+
 pub fn list_boilerplate(editor: TestClient, text: Str) -> Reply {
   editor.post("/boilerplate", json.object().put("text", text).finish())
 }

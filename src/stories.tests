@@ -1,6 +1,6 @@
-import ./archives { archive, layout, post }
+import ./archives { archive, correct, id_of, layout, post }
 import ./boilerplate
-import ./samples { bees, harbor, harbor_news }
+import ./samples { bees, harbor, harbor_news, notice }
 import ./state { max_holders, ParagraphText }
 
 test "versions of a story are grouped under the first" {
@@ -99,6 +99,26 @@ test "an old excerpt keeps its match, however many versions come after it" {
   before = state.matches_of("b")
   rematch(edit state, ["a"])
   expect state.matches_of("b") == before and state.versions_of("a").size == state.articles.size()
+}
+
+test "a correction finds an article, however many corrections have had its text since" {
+  var state = archive([[harbor_news], bees])
+  for at in 1..=max_holders + 5 { correct(edit state, id_of(at), bees) }
+  correct(edit state, "a", bees)
+  expect state.story_of("b") == "a"
+}
+
+test "a match that an earlier release saved between corrections doesn't group them afresh" {
+  var state = archive([harbor, bees, [harbor_news]])
+  for id in ["a", "b", "c"] { correct(edit state, id, [notice]) }
+  for (a, b) in [("d", "e"), ("d", "f"), ("e", "f")] {
+    state.matches.put((a, b), Match { likeness: 1_000_000 })
+  }
+
+  for id in state.articles.all().keys() { place(edit state, id, "a") }
+  separate(edit state, "a", "b", ruling("1"))
+  separate(edit state, "a", "c", ruling("2"))
+  expect layout(state) == "abcabc"
 }
 
 // Lines with the same author begin with the same words.
