@@ -16,6 +16,7 @@ type Step =
   | post(Magazine, Line, Line?, Edits)
   | reprint(Magazine, Number, Edits)
   | correct(Number, Edits)
+  | retract(article: Number, notice: Number, edits: Edits)
   | withdraw(Number)
   | separate(Number, Number)
   | join(Number, Number)
@@ -38,10 +39,15 @@ fn Trial.publish(edit self, magazine: Magazine, take paragraphs: List<Para>, edi
   @model.post(Piece { title: magazine.name, paragraphs })
 }
 
-// An article can be corrected only once, so this corrects the last one in its chain.
-fn Trial.correct_chain(edit self, article: Int, edits: Edits) {
+// An article can be corrected only once, so this corrects the last one in its chain. A notice takes
+// the place of its text.
+fn Trial.correct_chain(edit self, article: Int, notice: Number?, edits: Edits) {
   source = @model.all().filter(at => @model.chain_to(at).has(article)).max() else article
   var piece = Piece { ..@model.articles[source], corrects: source }
+  if notice is some(number) {
+    piece.paragraphs = [Para { sentences: [stock_sentence(number)] }]
+  }
+
   for change in edits { @writer.apply(edit piece.paragraphs, change) }
   correct(edit @state, id_of(source), piece.paragraphs.map(para => para.text()))
   boilerplate.learn_from(edit @state, id_of(@model.articles.size), now)
@@ -68,7 +74,8 @@ fn Trial.take_step(edit self, step: Step, time: Int) {
     }
     :reprint(magazine, source, edits) =>
       @publish(magazine, @model.articles[source % count].paragraphs, edits)
-    :correct(article, edits) => @correct_chain(article % count, edits)
+    :correct(article, edits) => @correct_chain(article % count, none, edits)
+    :retract(article, notice, edits) => @correct_chain(article % count, notice, edits)
     :withdraw(article) => {
       @state.withdraw(id_of(article % count), now)
       @model.withdrawn.add(article % count)
@@ -199,6 +206,20 @@ test "they agree after an article and its reprint are corrected" (
   first = Step.post(:coast, :fresh(6), some(lines[0]), [:add(0, lines[1])])
   opening: List<Step> = [first, :reprint(:hill, 0, edits[0]), :toggle(:coast), :toggle(:hill)]
   _ = play(opening + [:read(read), :correct(0, edits[1]), :read(2), :correct(1, edits[2])] + steps)
+}
+
+// Few random histories give unrelated stories the same correction, so these begin with two.
+test "they agree after two stories are retracted with much the same notice" (
+  notice: Number,
+  edits: [Edits; 2],
+  steps: History,
+) {
+  set_time_limit(120s)
+  report = Step.post(:coast, :fresh(6), none, [])
+  opening: List<Step> = [report, report, :toggle(:coast), :read(0), :read(1)]
+  _ = play(
+    opening + [:retract(0, notice, edits[0]), :read(2), :retract(1, notice, edits[1])] + steps
+  )
 }
 
 // These begin with an update that rewords a sentence, and then the older article is corrected

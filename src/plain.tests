@@ -114,6 +114,7 @@ fn Model.matches(self) -> List<(Int, Int)> {
   rest = @articles.map(piece => print_of(without_top_lines(piece.paragraphs), known))
   @all()
     .flat_map(a => @all().filter(b => a < b).map(b => (a, b)))
+    .filter(((a, b)) => @articles[a].corrects is none or @articles[b].corrects is none)
     .filter(((a, b)) => is_match(whole[a], whole[b]) or is_match(rest[a], rest[b]))
     .map(((a, b)) => {
       shared = whole[a].runs.intersection(whole[b].runs).size

@@ -5,6 +5,7 @@ import ./matching { Probe }
 import ./state { Article, Body, Correction, Match, Placement, Ruling, State, Wording }
 import ./story_rules {
   are_separated, follows_links, is_blocked, is_linked, is_probe_for, rejoins_chains, should_match,
+  stands_alone,
 }
 import ./wording { anchors_of, Paragraph }
 
@@ -146,6 +147,16 @@ fn by_age(a: Str, b: Str) -> (Text, Text) {
 fn regroup(edit state: State, starts: [Text]) {
   claim follows_links(state, starts)
   claim rejoins_chains(old state, state, starts)
+
+  // Unrelated articles are never put in one story, whatever their corrections share.
+  claim every set: Set<Text> {
+    every id: Text {
+      if stands_alone(old state, set)
+          and (starts.has(id) or state.story_row(id) != (old state).story_row(id)) {
+        state.story_row(id) is some(story) and set.has(story) == set.has(id)
+      }
+    }
+  }
 
   // A separation holds afterward if it did before, or if it names one of these articles.
   claim every pair: (Text, Text) {

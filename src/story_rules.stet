@@ -7,7 +7,8 @@ import ./top_lines
 
 // Whether two stored articles match by NOTES.md's rules, with their top lines or without.
 pub spec fn should_match(state: State, a: Str, b: Str) -> Bool {
-  state.wordings.row(a) is some(ours)
+  not are_corrections(state, a, b)
+    and state.wordings.row(a) is some(ours)
     and state.bodies.row(a) is some(our_text)
     and state.wordings.row(b) is some(theirs)
     and state.bodies.row(b) is some(their_text)
@@ -18,6 +19,10 @@ pub spec fn should_match(state: State, a: Str, b: Str) -> Bool {
       top_lines.plain_count(their_text.paragraphs, theirs.paragraphs),
       run => state.is_boilerplate(run),
     )
+}
+
+spec fn are_corrections(state: State, a: Str, b: Str) -> Bool {
+  state.corrections.row(a) is not none and state.corrections.row(b) is not none
 }
 
 pub spec fn is_probe_for(state: State, id: Str, probe: Probe) -> Bool {
@@ -31,7 +36,16 @@ pub spec fn is_probe_for(state: State, id: Str, probe: Probe) -> Bool {
 }
 
 pub spec fn is_linked(state: State, older: Str, newer: Str) -> Bool {
-  state.matches.row((older, newer)) is not none or state.joins.row((older, newer)) is not none
+  (state.matches.row((older, newer)) is not none and not are_corrections(state, older, newer))
+    or state.joins.row((older, newer)) is not none
+}
+
+// Whether no chain or link leads out of this set of articles. Its corrections may share any text
+// with those outside it.
+pub spec fn stands_alone(state: State, set: Set<Text>) -> Bool {
+  every id: Text { set.has(id) == set.has(state.original_row(id)) } and every pair: (Text, Text) {
+    if is_linked(state, pair.0, pair.1) { set.has(pair.0) == set.has(pair.1) }
+  }
 }
 
 pub spec fn are_separated(state: State, a: Str, b: Str) -> Bool {
