@@ -1,9 +1,7 @@
 # Notes
 
 ## Open questions
-- Should a correction be matched with other stories? For now it is, like any version. So two stories
-  that are each replaced by the same apology, of 12 words or more, become one, and reading one
-  apology settles both. Listing the apology as boilerplate beforehand prevents that.
+None.
 
 ## Rules that must always hold
 1. Two articles that an editor has separated are never grouped again, even through a third.
@@ -16,15 +14,17 @@
 5. I'm never shown an article from a title that I don't take.
 6. Only editors change what's published, and only I change what I take and what I've read.
 7. A reprint that differs only in its top lines is in the same story as its original, if the rest
-   would match and no separation forbids it.
+   would match, they aren't both corrections, and no separation forbids it.
 8. In a version later than all that I've read, a sentence counts as read only if I've read it word
    for word, or it's a trim of one sentence that I've read. A sentence that a correction carries
    over is only as late as the first article in its chain that had it.
 9. Top lines alone never bring back a story that I've read, unless they're in a correction that's
    owed to me.
 10. Once an article is withdrawn, no feed has it, and only editors can fetch it.
-11. While a correction is owed to me, its story has a `corrected` card in my feed.
+11. While a correction is owed to me, its story has a `corrected` card in my feed, even if I've read
+    the same notice on an unrelated story.
 12. An article and its corrections are always in one story.
+13. What two corrections share never, by itself, puts them in one story.
 
 ## Other rules
 Access
@@ -59,6 +59,8 @@ Matching
   has 12 words or fewer, doesn't end as a sentence does, is among the first three, isn't the last,
   and has only top lines above it. Top lines are shown, and count for fullness and for how alike two
   versions are.
+- Two corrections never match each other, whatever these rules say. A correction can match any other
+  article, older or newer. What corrections share still counts toward learning boilerplate.
 - A sentence ends in an ellipsis, or any script's full stop, question mark or
   exclamation mark, before any closing quotes, brackets or spaces. Words are counted as they are for
   runs, so "twenty-one" is two.
@@ -67,7 +69,8 @@ Matching
   was split into when it was posted.
 - A post is compared with the articles that share a paragraph with it, or 12 words in a row, outside
   boilerplate. Between two briefs, of 200 words or fewer, one run is enough. Where many articles
-  share a phrase, it leads only to the newest 25 of them.
+  share a phrase, it leads only to the newest 25 of them. For a correction, that's the newest 25 that
+  aren't corrections.
 - Any version but a correction is labeled against the earlier one that it's most like. It's an update
   if it has something new, and otherwise a reprint if it keeps two thirds of the words, or else an
   excerpt.

@@ -94,7 +94,7 @@ fn stock_sentences(state: State, article: Str) -> Set<List<Word>> {
   }
 
   anchors = anchors_of(paragraphs)
-  for other in state.holders(anchors.filter(run => not state.is_boilerplate(run))) {
+  for other in state.holders(anchors.filter(run => not state.is_boilerplate(run)), _ => true) {
     lineage = state.placement(other).lineage
     for paragraph in state.wording_of(other) {
       for sentence in paragraph.sentences {

@@ -187,6 +187,8 @@ pub fn State.is_corrected(self, article: Str) -> Bool {
   @corrections.count_by(it => it.source, article) > 0
 }
 
+pub fn State.is_correction(self, article: Str) -> Bool { @corrections.has(article) }
+
 // Returns the article that this one corrects, if it's a correction.
 pub fn State.source_of(self, article: Str) -> Text? {
   @corrections.read(article, correction => correction.source)
@@ -212,12 +214,17 @@ pub fn State.corrections_of(self, original: Str) -> List<Text> {
 // match shares many anchors, and is found by the rarer ones.
 pub const max_holders = 25
 
-// Returns the articles that have any of these anchors.
-pub fn State.holders(self, anchors: [Run]) -> Set<Text> {
+// Returns the wanted articles that have any of these anchors. Others don't count toward the limit.
+pub fn State.holders(self, anchors: [Run], is_wanted: fn(Text) -> Bool) -> Set<Text> {
   var found = Set<Text>()
   for anchor in anchors {
-    having = @wordings.all_with_key(it => it.anchor, anchor)
-    found.extend(having.reversed().limit(max_holders).keys())
+    var taken = 0
+    for row in @wordings.all_with_key(it => it.anchor, anchor).reversed() {
+      if not is_wanted(row.key()) { continue }
+      found.add(row.key())
+      taken += 1
+      if taken == max_holders { break }
+    }
   }
 
   found

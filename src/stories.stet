@@ -4,8 +4,8 @@ import ./grouping { Pair }
 import ./matching { Probe }
 import ./state { Article, Body, Correction, Match, Placement, Ruling, State, Wording }
 import ./story_rules {
-  are_separated, follows_links, is_blocked, is_linked, is_probe_for, rejoins_chains, should_match,
-  stands_alone,
+  are_separated, follows_links, is_blocked, is_linked, is_matched, is_probe_for, rejoins_chains,
+  should_match, stands_alone,
 }
 import ./wording { anchors_of, Paragraph }
 
@@ -70,10 +70,16 @@ fn probe_for(state: State, id: Str) -> Probe {
   Probe(paragraphs, state.count_top_lines(id, paragraphs), run => state.is_boilerplate(run))
 }
 
-// Returns the other articles that share an anchor with this one, or that matched it before.
+// Words can't tell a house notice from a rewritten story, so two corrections never match.
+fn may_match(state: State, a: Str, b: Str) -> Bool {
+  not (state.is_correction(a) and state.is_correction(b))
+}
+
+// Returns the other articles that share an anchor with this one and may match it, or that did
+// before.
 fn find_candidates(state: State, id: Str, probe: Probe) -> Set<Text> {
-  anchors = anchors_of(state.wording_of(id))
-  var candidates = state.holders(anchors.filter(run => probe.whole.runs.has(run)))
+  anchors = anchors_of(state.wording_of(id)).filter(run => probe.whole.runs.has(run))
+  var candidates = state.holders(anchors, other => may_match(state, id, other))
   for ((a, b), _) in state.matches_of(id) { candidates.extend([a, b]) }
   candidates.swap_remove(id)
   candidates
@@ -103,6 +109,7 @@ fn compare(state: State, id: Str, probe: Probe, other: Str) -> Int? {
   proved require is_probe_for(state, id, probe)
   claim (result is not none) == should_match(state, id, other)
 
+  if not may_match(state, id, other) { return none }
   theirs = state.wording_of(other)
   probe.compare(theirs, state.count_top_lines(other, theirs), run => state.is_boilerplate(run))
 }
@@ -264,9 +271,10 @@ fn joins_among(state: State, ids: [Text]) -> List<(Text, Text)> {
   rows.sorted_by(((_, ruling)) => ruling.id[..]).map(((pair, _)) => pair)
 }
 
+// This leaves out any match between two corrections that an earlier release saved.
 fn matches_among(state: State, ids: [Text]) -> List<(Text, Text)> {
   claim every pair: (Text, Text) {
-    if ids.has(pair.0) and state.matches.row(pair) is not none { result.has(pair) }
+    if ids.has(pair.0) and is_matched(state, pair.0, pair.1) { result.has(pair) }
   }
 
   rows = ids.flat_map(id => later_matches(state, id))
@@ -276,7 +284,10 @@ fn matches_among(state: State, ids: [Text]) -> List<(Text, Text)> {
     }
   }
 
-  rows.sorted_by(((_, found)) => -found.likeness).map(((pair, _)) => pair)
+  rows
+    .sorted_by(((_, found)) => -found.likeness)
+    .map(((pair, _)) => pair)
+    .filter(((a, b)) => may_match(state, a, b))
 }
 
 fn later_matches(state: State, id: Str) -> List<((Text, Text), Match)> {

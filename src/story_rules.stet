@@ -35,9 +35,12 @@ pub spec fn is_probe_for(state: State, id: Str, probe: Probe) -> Bool {
     )
 }
 
+pub spec fn is_matched(state: State, older: Str, newer: Str) -> Bool {
+  state.matches.row((older, newer)) is not none and not are_corrections(state, older, newer)
+}
+
 pub spec fn is_linked(state: State, older: Str, newer: Str) -> Bool {
-  (state.matches.row((older, newer)) is not none and not are_corrections(state, older, newer))
-    or state.joins.row((older, newer)) is not none
+  is_matched(state, older, newer) or state.joins.row((older, newer)) is not none
 }
 
 // Whether no chain or link leads out of this set of articles. Its corrections may share any text
