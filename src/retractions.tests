@@ -109,6 +109,46 @@ test "two ungrouped versions that are corrected to the same text need a join" {
   })
 }
 
+// A roundup makes the two reports one story, until an editor overrules that.
+test "a retraction is owed, though the same one was read in a story that it's been separated from" {
+  with_reader((editor, ann) => {
+    (b, m) = (post(editor, "coast", bakery), post(editor, "coast", mayor))
+    roundup = post(editor, "city", bakery + mayor)
+    mark_read(ann, m)
+    (c, d) = (correct(editor, b, [notice]), correct(editor, m, [notice]))
+    mark_read(ann, c)
+    expect stories_of(editor) == [[b, m, roundup, c, d]] and cards_of(ann).is_empty()
+
+    expect rule_on(editor, "/separations", b, m).status() == 200
+    expect cards_of(ann) == [("corrected", d, [0])]
+    mark_read(ann, d)
+    expect cards_of(ann).is_empty()
+  })
+}
+
+test "a retraction is owed once listing its notice has parted its story from another" {
+  with_reader((editor, ann) => {
+    _ = post(editor, "city", [notice])
+    (b, m) = (post(editor, "coast", bakery), post(editor, "coast", mayor))
+    mark_read(ann, m)
+    mark_read(ann, correct(editor, b, [notice]))
+    d = correct(editor, m, [notice])
+    expect list_boilerplate(editor, notice).status() == 200
+    expect stories_of(editor).size == 3 and cards_of(ann) == [("corrected", d, [0])]
+  })
+}
+
+test "a correction isn't owed to someone who read its text in an ordinary version, since separated" {
+  with_reader((editor, ann) => {
+    a = post(editor, "coast", [bakery[0], bakery[1].replace("thirty", "three")])
+    r = post(editor, "hill", bakery)
+    for id in [a, r] { mark_read(ann, id) }
+    expect rule_on(editor, "/separations", a, r).status() == 200
+    _ = correct(editor, a, bakery)
+    expect cards_of(ann).is_empty()
+  })
+}
+
 test "a newer article that has the notice brings retracted stories together, until it's listed" {
   with_reader((editor, _) => {
     (b, m) = (post(editor, "coast", bakery), post(editor, "coast", mayor))
