@@ -8,8 +8,8 @@ import ./access { is_available }
 import ./cards
 import ./chains
 import ./feed_rules {
-  brings_news, can_get, fullness_of, has_read, has_seen, is_changed, is_newest_first, is_news,
-  is_on_page, is_owed, is_owed_after, is_place_of, lists_other_versions, shows_all_news,
+  brings_news, can_get, fullness_of, has_been_told, has_read, has_seen, is_changed, is_newest_first,
+  is_news, is_on_page, is_owed, is_owed_after, is_place_of, lists_other_versions, shows_all_news,
   shows_its_article, top_lines_of, version_of,
 }
 import ./novelty { has_news }
@@ -208,8 +208,12 @@ fn card_for(state: State, subscriber: Str, story: Str) -> Card? {
 
   claim if result is some(card) and card.status is :corrected {
     is_owed(state, subscriber, story, card.article) and every position: Int {
-      card.paragraphs.any(shown => shown.position == position)
-        == is_changed(state, card.article, position, id => has_seen(state, subscriber, story, id))
+      card.paragraphs.any(shown => shown.position == position) == is_changed(
+        state,
+        card.article,
+        position,
+        id => has_been_told(state, subscriber, story, id),
+      )
     }
   }
 

@@ -54,10 +54,17 @@ pub spec fn has_read(state: State, subscriber: Str, story: Str) -> Bool {
   }
 }
 
+// Whether this article counts as read, in judging which of the story's corrections are owed.
+// Another story's correction never does, even if the two stories were once grouped.
+pub spec fn has_been_told(state: State, subscriber: Str, story: Str, id: Str) -> Bool {
+  has_seen(state, subscriber, story, id)
+    and if state.corrections.row(id) is not none { state.story_row(id) == story }
+}
+
 // Whether this is a correction that's owed to the subscriber.
 pub spec fn is_owed(state: State, subscriber: Str, story: Str, id: Str) -> Bool {
   can_get(state, subscriber, story, id)
-    and is_owed_after(state, id, other => has_seen(state, subscriber, story, other))
+    and is_owed_after(state, id, other => has_been_told(state, subscriber, story, other))
 }
 
 // Whether it corrects something that's been read, and has a paragraph that hasn't.

@@ -208,18 +208,20 @@ test "they agree after an article and its reprint are corrected" (
   _ = play(opening + [:read(read), :correct(0, edits[1]), :read(2), :correct(1, edits[2])] + steps)
 }
 
-// Few random histories give unrelated stories the same correction, so these begin with two.
+// Few random histories give unrelated stories the same correction, so these begin with two, which
+// may once have been grouped.
 test "they agree after two stories are retracted with much the same notice" (
+  were_grouped: Bool,
   notice: Number,
   edits: [Edits; 2],
   steps: History,
 ) {
   set_time_limit(120s)
   report = Step.post(:coast, :fresh(6), none, [])
-  opening: List<Step> = [report, report, :toggle(:coast), :read(0), :read(1)]
-  _ = play(
-    opening + [:retract(0, notice, edits[0]), :read(2), :retract(1, notice, edits[1])] + steps
-  )
+  var opening: List<Step> = [report, report, :toggle(:coast), :read(0), :read(1)]
+  if were_grouped { opening += [:join(0, 1), :separate(0, 1)] }
+  opening += [:retract(0, notice, edits[0]), :read(2), :retract(1, notice, edits[1])]
+  _ = play(opening + steps)
 }
 
 // These begin with an update that rewords a sentence, and then the older article is corrected

@@ -298,7 +298,11 @@ fn Model.card(self, article: Int, available: [Int], known: Set<Run>) -> Card? {
 // Returns none unless this is a correction that's owed.
 fn Model.corrected_card(self, article: Int, available: [Int]) -> Card? {
   if not @chain_to(article).any(at => at != article and @read.has(at)) { return none }
-  seen = @read.filter(at => @lineages[at] == @lineages[article])
+  seen = @read.filter(at => {
+    groups = if @articles[at].corrects is none { @lineages } else { @stories }
+    groups[at] == groups[article]
+  })
+
   paragraphs = @articles[article].paragraphs
   shown = numbers(paragraphs.size).filter(at => {
     not seen.any(read => @articles[read].paragraphs.has(paragraphs[at]))
