@@ -1,7 +1,9 @@
 # Notes
 
 ## Open questions
-None.
+- Should an ordinary article that has left a story still settle its corrections? For now it does,
+  though another story's correction doesn't. So someone who read the notice in an ordinary article
+  isn't told of a retraction that was ever grouped with that article, even once the notice is listed.
 
 ## Rules that must always hold
 1. Two articles that an editor has separated are never grouped again, even through a third.
@@ -41,7 +43,8 @@ Withdrawing and correcting
   `already_corrected`. An article and its successive corrections are a chain.
 - A correction that I can get is owed to me if I've read an earlier article in its chain, and it has
   a paragraph that isn't, character for character, in any version that I've read. That includes a
-  version that has since been moved out of the story, but not an article that was never in it.
+  version that has since been moved out of the story, unless it's a correction, but not an article
+  that was never in it.
 - My card is then from the newest correction that's owed, and shows exactly those paragraphs, even if
   they're trims, top lines or boilerplate. When none is owed, a correction is a version like any other.
 - A correction's `kind` is `correction`, and its `source` is the article that it corrects. Only a
@@ -116,4 +119,5 @@ The feed
   In judging which of two sentences is later, each sentence of a correction is as old as the first
   article in its chain that has a sentence of the same words.
 - Reading a card marks its whole article. What was read stays seen if the subscriber drops its title,
-  or an editor moves it to another story. A story with no version read is shown whole.
+  or an editor moves it to another story, except as above for a correction that's owed. A story with
+  no version read is shown whole.

@@ -259,13 +259,16 @@ fn card_for(state: State, subscriber: Str, story: Str) -> Card? {
   available = available_versions(state, subscriber, story)
   seen = seen_versions(state, subscriber, story)
 
+  // The same notice may have retracted another story that was once grouped with this one.
+  told = seen.filter(id => not state.is_correction(id) or state.story_of(id) == story)
+
   prove every id: Text {
     if state.keeps_chains() and is_owed(state, subscriber, story, id) {
-      has_read(state, subscriber, story) and is_owed_after(state, id, other => seen.has(other))
+      has_read(state, subscriber, story) and is_owed_after(state, id, other => told.has(other))
     }
   }
 
-  owed = chains.owed_card(state, available, seen)
+  owed = chains.owed_card(state, available, told)
   chosen = try (owed else choose(state, available, seen))
   id = available[chosen.version]
   (article, text) = (state.article(id), state.text_of(id))
