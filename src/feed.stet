@@ -179,6 +179,17 @@ fn seen_versions(state: State, subscriber: Str, story: Str) -> List<Text> {
   if seen.any(id => state.story_of(id) == story) { seen } else { [] }
 }
 
+// The same notice may have retracted another story that was once grouped with this one.
+fn without_other_corrections(state: State, story: Str, seen: [Text]) -> List<Text> {
+  claim every id: Text {
+    result.has(id)
+      == (seen.has(id)
+        and if state.corrections.row(id) is not none { state.story_row(id) == story })
+  }
+
+  seen.filter(id => not state.is_correction(id) or state.story_of(id) == story)
+}
+
 fn card_for(state: State, subscriber: Str, story: Str) -> Card? {
   claim if result is some(card) {
     state.subscriptions.row((subscriber, card.title)) is not none
@@ -258,9 +269,12 @@ fn card_for(state: State, subscriber: Str, story: Str) -> Card? {
 
   available = available_versions(state, subscriber, story)
   seen = seen_versions(state, subscriber, story)
+  told = without_other_corrections(state, story, seen)
 
-  // The same notice may have retracted another story that was once grouped with this one.
-  told = seen.filter(id => not state.is_correction(id) or state.story_of(id) == story)
+  prove every id: Text {
+    told.has(id)
+      == (has_read(state, subscriber, story) and has_been_told(state, subscriber, story, id))
+  }
 
   prove every id: Text {
     if state.keeps_chains() and is_owed(state, subscriber, story, id) {

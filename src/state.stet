@@ -262,6 +262,7 @@ pub fn State.versions_of(self, story: Str) -> List<Text> {
 }
 
 pub fn State.matches_of(self, article: Str) -> List<((Text, Text), Match)> {
+  claim every row in result { @matches.row(row.0) is not none }
   claim every pair: (Text, Text) {
     if @matches.row(pair) is not none and (pair.0 == article or pair.1 == article) {
       any row in result { row.0 == pair }
@@ -283,6 +284,7 @@ pub fn State.separations_of(self, article: Str) -> List<(Text, Text)> {
 }
 
 pub fn State.joins_of(self, article: Str) -> List<((Text, Text), Ruling)> {
+  claim every row in result { @joins.row(row.0) is not none }
   claim every pair: (Text, Text) {
     if @joins.row(pair) is not none and (pair.0 == article or pair.1 == article) {
       any row in result { row.0 == pair }

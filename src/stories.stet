@@ -225,6 +225,12 @@ fn group_family(state: State, ids: [Text]) -> List<Size> {
     }
   }
 
+  claim every set: Set<Text> {
+    if stands_alone(state, set) {
+      every at, first in result { set.has(ids[at]) == set.has(ids[first]) }
+    }
+  }
+
   positions = Map.of_pairs(List.filled_by(ids.size, at => (ids[at], Size(at))))
   grouping.group(
     originals_within(state, ids, positions),
@@ -244,6 +250,7 @@ fn originals_within(state: State, ids: [Text], positions: Map<Text, Size>) -> Li
 // Joins come first, in the order that they were made. Of equal matches, the older articles' win.
 fn links_within(state: State, ids: [Text], positions: Map<Text, Size>) -> List<Pair> {
   proved require every at, id in ids { positions.get(id) == at }
+  proved require every id, at in positions { ids.get(at) == id }
   claim every a in 0..ids.size {
     every b in 0..ids.size {
       if is_linked(state, ids[a], ids[b]) {
@@ -252,11 +259,16 @@ fn links_within(state: State, ids: [Text], positions: Map<Text, Size>) -> List<P
     }
   }
 
+  claim every pair in result {
+    pair.a < ids.size and pair.b < ids.size and is_linked(state, ids[pair.a], ids[pair.b])
+  }
+
   named = joins_among(state, ids) + matches_among(state, ids)
   named.map(((a, b)) => Pair { a: positions[a], b: positions[b] })
 }
 
 fn joins_among(state: State, ids: [Text]) -> List<(Text, Text)> {
+  claim every pair in result { state.joins.row(pair) is not none }
   claim every pair: (Text, Text) {
     if ids.has(pair.0) and state.joins.row(pair) is not none { result.has(pair) }
   }
@@ -273,6 +285,7 @@ fn joins_among(state: State, ids: [Text]) -> List<(Text, Text)> {
 
 // This leaves out any match between two corrections that an earlier release saved.
 fn matches_among(state: State, ids: [Text]) -> List<(Text, Text)> {
+  claim every pair in result { is_matched(state, pair.0, pair.1) }
   claim every pair: (Text, Text) {
     if ids.has(pair.0) and is_matched(state, pair.0, pair.1) { result.has(pair) }
   }
@@ -291,6 +304,7 @@ fn matches_among(state: State, ids: [Text]) -> List<(Text, Text)> {
 }
 
 fn later_matches(state: State, id: Str) -> List<((Text, Text), Match)> {
+  claim every row in result { state.matches.row(row.0) is not none }
   claim every pair: (Text, Text) {
     if pair.0 == id and state.matches.row(pair) is not none {
       any row in result { row.0 == pair }
