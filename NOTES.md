@@ -1,9 +1,9 @@
 # Notes
 
 ## Open questions
-- Should an ordinary article that has left a story still settle its corrections? For now it does,
-  though another story's correction doesn't. So someone who read the notice in an ordinary article
-  isn't told of a retraction that was ever grouped with that article, even once the notice is listed.
+- Should a mute hide a correction that's owed? For now it doesn't. The ticket for mutes says that my
+  feed leaves a muted story out, but doesn't mention corrections, and rule 11 says that I'm told. So
+  someone who read an article and then muted its story still gets the `corrected` card.
 
 ## Rules that must always hold
 1. Two articles that an editor has separated are never grouped again, even through a third.
@@ -12,7 +12,8 @@
    haven't seen, and then it shows only those. In a correction that's owed to me, a paragraph is
    seen only if I've read it character for character.
 4. My feed has one card for each story, from the fullest version that I can get, unless a correction
-   is owed to me. I can get an article if I take its title and it isn't withdrawn.
+   is owed to me. I can get an article if I take its title and it isn't withdrawn. A story that's
+   muted for me has no card, except under rule 11.
 5. I'm never shown an article from a title that I don't take.
 6. Only editors change what's published, and only I change what I take and what I've read.
 7. A reprint that differs only in its top lines is in the same story as its original, if the rest
@@ -27,6 +28,8 @@
     the same notice on an unrelated story.
 12. An article and its corrections are always in one story.
 13. What two corrections share never, by itself, puts them in one story.
+14. Only I can see or change my mutes, and they make no difference to anyone else's feed.
+15. Once I've removed my mutes, my feed is just what it would be if I'd never made them.
 
 ## Other rules
 Access
@@ -51,6 +54,18 @@ Withdrawing and correcting
   correction has `still_in`: the story's other versions, oldest first, that aren't withdrawn now and
   have a paragraph, character for character, or a run that's in its source and not in it.
   Boilerplate and top lines count.
+
+Muting
+- I can mute an article just when I can mark it read, and am refused in the same way. Muting can be
+  repeated, and marks nothing read. I can still fetch a muted story's articles, and mark them read.
+- A story is muted for me while it has any article that I've muted, whether or not I've read it, and
+  whichever titles its versions are in.
+- A mute stays with its article through any regrouping. It lasts if I drop the title or the article is
+  withdrawn or corrected, until I remove it or delete my account.
+- A muted story has a card only while a correction is owed to me, and that's the usual `corrected`
+  card. Reading it leaves the story muted.
+- Removing a mute affects that one article, even if I can no longer get it, and gets 204 for any id.
+- My list of mutes has the latest posted article first, and includes those that I can no longer get.
 
 Matching
 - A run is five words in a row within a paragraph, or the whole of a shorter paragraph. Headlines,
