@@ -15,6 +15,7 @@ import ./desk
 import ./editors
 import ./feed
 import ./kinds
+import ./mutes
 import ./passages
 import ./state { admin_role, database, editor_role }
 import ./subscriptions
@@ -29,6 +30,7 @@ fn add_routes(edit router: http.Router<Text>) {
   desk.add_routes(edit router)
   editors.add_routes(edit router)
   feed.add_routes(edit router)
+  mutes.add_routes(edit router)
   passages.add_routes(edit router)
   subscriptions.add_routes(edit router)
   titles.add_routes(edit router)

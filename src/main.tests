@@ -11,7 +11,7 @@ import ./samples {
 import ./scenes {
   add_title, admin_settings, are_grouped, rule_on, article_json, log_in, open_newsroom, post,
   sign_up, subscriber, list_boilerplate, feed_of, mark_read, boilerplate_of, stories_of, kinds_of,
-  correct, withdraw,
+  correct, withdraw, mute,
 }
 
 with scenarios
@@ -542,6 +542,7 @@ fn set_up_customer(name: Str) -> Customer {
 
   (reader, spare) = (subscriber(name, [title]), log_in(name))
   mark_read(reader, second)
+  mute(reader, post(chief, title, [chess]))
   Customer {
     people: [reader],
     staff: [chief],

@@ -87,6 +87,14 @@ pub fn mark_read(reader: TestClient, article: Str) {
   expect reader.put("/reads/{article}", "").status() == 204
 }
 
+pub fn mute(reader: TestClient, article: Str) {
+  expect reader.put("/mutes/{article}", "").status() == 204
+}
+
+pub fn unmute(reader: TestClient, article: Str) {
+  expect reader.delete("/mutes/{article}").status() == 204
+}
+
 // Returns each card's article, and the text that it shows.
 pub fn feed_of(reader: TestClient) -> List<(Text, List<Text>)> {
   json.parse(reader.get("/feed").body).at("cards").items().map(card => {

@@ -134,6 +134,9 @@ pub type State {
   // When each subscriber began to take each title, and first read each article.
   pub subscriptions: store.Table<(Text, Text), Moment> = store.Table(),
   pub reads: store.Table<(Text, Text), Moment> = store.Table(),
+
+  // When each subscriber muted each article.
+  pub mutes: store.Table<(Text, Text), Moment> = store.Table(),
 }
 
 pub State is store.Tables
@@ -364,6 +367,7 @@ pub fn State.titles_taken_by(self, subscriber: Str) -> List<Text> {
 pub fn State.remove_member(edit self, edit tx: Tx, _member_id: Str) {
   _ = @subscriptions.remove_range(:under(tx.user_id))
   _ = @reads.remove_range(:under(tx.user_id))
+  _ = @mutes.remove_range(:under(tx.user_id))
 }
 
 pub State is saved_state.Stored {
@@ -386,6 +390,7 @@ pub State is saved_state.Stored {
       passages,
       subscriptions,
       reads,
+      mutes,
     } = after
 
     // The job that carries on a recheck has no role. It may regroup, and note how far it has got.
@@ -460,6 +465,7 @@ pub State is saved_state.Stored {
 
     only_own = subscriptions.all_changes(before.subscriptions, ((id, _), _, _) => id == tx.user_id)
       and reads.all_changes(before.reads, ((id, _), _, _) => id == tx.user_id)
+      and mutes.all_changes(before.mutes, ((id, _), _, _) => id == tx.user_id)
     kept_only_own = tx.keeps_rule("subscribers change only their own rows", only_own)
     proved require kept_only_own
   }

@@ -103,6 +103,9 @@ test "subscribers change only their own rows" {
     == "subscribers change only their own rows"
   expect broken_rule(0, state => state.reads.put(("bo", "a"), now))
     == "subscribers change only their own rows"
+  expect broken_rule(0, state => state.mutes.put(("ann", "a"), now)) is none
+  expect broken_rule(admin_role, state => state.mutes.put(("bo", "a"), now))
+    == "subscribers change only their own rows"
 }
 
 test "a member's rows are deleted when they leave, and nobody else's are" {
@@ -110,9 +113,11 @@ test "a member's rows are deleted when they leave, and nobody else's are" {
   for id in ["ann", "anna"] {
     state.subscriptions.put((id, "coast"), Moment.epoch())
     state.reads.put((id, "a"), Moment.epoch())
+    state.mutes.put((id, "b"), Moment.epoch())
   }
 
   state.remove_member(edit tx, "ann")
   expect state.subscriptions.all().keys() == [("anna", "coast")]
   expect state.reads.all().keys() == [("anna", "a")]
+  expect state.mutes.all().keys() == [("anna", "b")]
 }

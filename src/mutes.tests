@@ -1,0 +1,125 @@
+// These tests mute articles on the real server, in a simulation.
+import json
+import tasks
+import server/scenarios { anonymous, checkpoint, kill, start, TestClient }
+import ./main
+import ./samples { chess }
+import ./scenes { admin_settings, mute, open_newsroom, post, subscriber, unmute, withdraw }
+
+with scenarios
+
+const bakery: List<Text> = [
+  "A bakery in Mill Lane was closed by inspectors on Friday after mice were found in its flour store, according to a former employee.",
+  "The owner, who has run the shop for thirty years, could not be reached for comment at his home or through his solicitor.",
+]
+
+const mayor: List<Text> = [
+  "The mayor claimed four thousand pounds in expenses for a conference in Lisbon that she never attended, papers seen by this magazine suggest.",
+  "Opposition councillors called for her to step aside while the district auditor looks into every claim made since the last election.",
+]
+
+// The scene is given an editor, and Ann and Bob, who take coast and hill.
+fn with_readers(scene: fn(TestClient, TestClient, TestClient)) {
+  scenarios.run(main.main, settings: admin_settings, () => {
+    editor = open_newsroom()
+    scene(editor, subscriber("ann", ["coast", "hill"]), subscriber("bob", ["coast", "hill"]))
+  })
+}
+
+// Returns the ids on each page of the reader's mutes.
+fn pages_of(reader: TestClient, limit: Int) -> List<List<Text>> {
+  var pages = List<List<Text>>(), from = ""
+  loop {
+    page = json.parse(reader.get("/mutes?limit={limit}&from={from}").body)
+    pages.push(page.at("articles").items().map(id => id.text()))
+    from = page.at("next").opt_text() else return pages
+  }
+}
+
+fn mutes_of(reader: TestClient) -> List<Text> { pages_of(reader, 20).flatten() }
+
+test "mutes are listed in pages, with the latest posted first, and survive a restart" {
+  with_readers((editor, ann, _) => {
+    expect ann.get("/mutes").body == `{"articles":[],"next":null}`
+    (b, m) = (post(editor, "coast", bakery), post(editor, "hill", mayor))
+    c = post(editor, "coast", [chess])
+    for id in [m, c, b, m] { mute(ann, id) }
+
+    kill()
+    start([])
+    expect pages_of(ann, 2) == [[c, m], [b]] and pages_of(ann, 3) == [[c, m, b]]
+    for limit in [0, 101] { expect ann.get("/mutes?limit={limit}").status() == 400 }
+    unmute(ann, m)
+    expect mutes_of(ann) == [c, b]
+  })
+}
+
+test "muting is refused just as marking read is" {
+  with_readers((editor, ann, _) => {
+    (b, m) = (post(editor, "coast", bakery), post(editor, "hill", mayor))
+    withdraw(editor, m)
+    expect ann.delete("/subscriptions/coast").status() == 204
+    for id in [b, m, "nope"] {
+      refusal = ann.put("/mutes/{id}", "")
+      expect refusal.status() == 404 and refusal.body == ann.put("/reads/{id}", "").body
+    }
+
+    expect ann.put("/mutes/a%2Fb", "").body == ann.put("/reads/a%2Fb", "").body
+    expect mutes_of(ann).is_empty()
+
+    // An editor can mark any article read.
+    for id in [b, m] { mute(editor, id) }
+    expect editor.put("/mutes/nope", "").status() == 404 and mutes_of(editor) == [m, b]
+  })
+}
+
+test "removing a mute works for any id" {
+  with_readers((_, ann, _) => {
+    longest = "x".repeat(4096 - "/mutes/".size)
+    for id in ["nope", "a%2Fb", "%C3%A9", longest] { unmute(ann, id) }
+
+    // A longer path never reaches any route.
+    expect ann.delete("/mutes/{longest}x").status() == 414
+  })
+}
+
+test "each route for mutes needs a member" {
+  with_readers((editor, _, _) => {
+    b = post(editor, "coast", bakery)
+    expect anonymous().get("/mutes").status() == 401
+    expect anonymous().put("/mutes/{b}", "").status() == 401
+    expect anonymous().delete("/mutes/{b}").status() == 401
+  })
+}
+
+test "another member's cursor shows none of their mutes" {
+  with_readers((editor, ann, bob) => {
+    (b, m) = (post(editor, "coast", bakery), post(editor, "hill", mayor))
+    (owner, other) = each((ann, bob), (bob, ann))
+    for id in [b, m] { mute(owner, id) }
+    cursor = owner.get("/mutes?limit=1").text_at("next")
+    expect other.get("/mutes?from={cursor}").json_at("articles") == "[]"
+  })
+}
+
+test "the log doesn't say what's been muted" {
+  with_readers((editor, ann, _) => {
+    b = post(editor, "coast", bakery)
+    since = checkpoint()
+    mute(ann, b)
+    unmute(ann, b)
+    expect since.was_logged("/mutes/") and not since.was_logged(b)
+  })
+}
+
+test "members who mute and unmute one article at once each get what they asked for" {
+  with_readers((editor, ann, bob) => {
+    b = post(editor, "coast", bakery)
+    mute(bob, b)
+    _ = simulate(only: [], () => tasks.map_index(3, at => {
+      if at == 0 { unmute(bob, b) } else { mute(ann, b) }
+    }))
+
+    expect mutes_of(ann) == [b] and mutes_of(bob).is_empty()
+  })
+}
