@@ -7,7 +7,7 @@ import ./samples { bakery, bees, chess, comet, notice, quay }
 import ./scenes {
   admin_settings, boilerplate_of, cards_of, kinds_of, mark_read, open_newsroom, post,
   send_withdrawal, correct, list_boilerplate, rule_on, send_correction, stories_of, subscriber,
-  withdraw,
+  withdraw, others_of,
 }
 
 with scenarios
@@ -23,12 +23,6 @@ fn with_readers(scene: fn(TestClient, TestClient, TestClient)) {
     editor = open_newsroom()
     scene(editor, subscriber("ann", ["coast", "hill"]), subscriber("bob", ["coast", "hill"]))
   })
-}
-
-// Returns the other versions on the first card.
-fn others_of(reader: TestClient) -> List<Text> {
-  feed = json.parse(reader.get("/feed").body)
-  feed.at("cards").item(0).at("other_versions").items().map(other => other.at("article").text())
 }
 
 data ShownVersion { id: Text, still_in: List<Text>? }

@@ -17,7 +17,8 @@ import ./paging
 import ./privacy { differ_only_for_others }
 import ./state { database, State }
 
-// Someone who has read nearly everything would otherwise search the whole archive to fill a page.
+// Someone who has read or muted nearly everything would otherwise search the whole archive to fill
+// a page.
 const max_stories_per_page = 1000
 
 pub fn add_routes(edit router: http.Router<Text>) {
@@ -190,6 +191,10 @@ fn without_other_corrections(state: State, story: Str, seen: [Text]) -> List<Tex
   seen.filter(id => not state.is_correction(id) or state.story_of(id) == story)
 }
 
+fn is_muted(state: State, subscriber: Str, story: Str) -> Bool {
+  state.versions_of(story).any(id => state.mutes.has((subscriber, id)))
+}
+
 fn card_for(state: State, subscriber: Str, story: Str) -> Card? {
   claim if result is some(card) {
     state.subscriptions.row((subscriber, card.title)) is not none
@@ -282,7 +287,9 @@ fn card_for(state: State, subscriber: Str, story: Str) -> Card? {
     }
   }
 
+  // A mute doesn't hide a correction that's owed, since the subscriber has read the mistake.
   owed = chains.owed_card(state, available, told)
+  if owed is none and is_muted(state, subscriber, story) { return none }
   chosen = try (owed else choose(state, available, seen))
   id = available[chosen.version]
   (article, text) = (state.article(id), state.text_of(id))

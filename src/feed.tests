@@ -29,3 +29,10 @@ test "a page ends early after many read stories, and the next goes on from there
   for id in ["b", "c", "d"] { state.reads.put(("ann", id), Moment.epoch()) }
   expect pages(state, 20, 2) == ["", "a"]
 }
+
+test "muted stories take no room on a page, and many of them end it early" {
+  var state = archive([harbor, [bakery], [chess], [comet]])
+  for id in ["b", "c"] { state.mutes.put(("ann", id), Moment.epoch()) }
+  expect pages(state, 2, 99) == ["da"]
+  expect pages(state, 20, 2) == ["d", "a"]
+}

@@ -503,9 +503,9 @@ test "an old session needs the password to delete the account" {
   })
 }
 
-type Doing = takes_a_title | drops_a_title | reads | reads_an_update
+type Doing = takes_a_title | drops_a_title | reads | reads_an_update | mutes | unmutes
 
-test "nobody else can tell what Ann takes or has read" {
+test "nobody else can tell what Ann takes, has read or has muted" {
   set_time_limit(5m)
   doing = each(Doing.all)
   two_worlds.run(with_server, worlds => {
@@ -515,12 +515,17 @@ test "nobody else can tell what Ann takes or has read" {
     _ = post(editor, "city", bees)
     (ann, anna) = (subscriber("ann", ["coast", "hill"]), subscriber("anna", ["coast", "hill"]))
     for reader in [ann, anna] { mark_read(reader, first) }
+    if doing is :unmutes {
+      for reader in [ann, anna] { mute(reader, brief) }
+    }
 
     _ = worlds.secretly(owner: ann, outsiders: [anna, editor, anonymous()], () => match doing {
       :takes_a_title => ann.put("/subscriptions/city", "")
       :drops_a_title => ann.delete("/subscriptions/hill")
       :reads => ann.put("/reads/{brief}", "")
       :reads_an_update => ann.put("/reads/{update}", "")
+      :mutes => ann.put("/mutes/{update}", "")
+      :unmutes => ann.delete("/mutes/{brief}")
     })
 
     // An id could give away how many changes came before it.

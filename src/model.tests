@@ -24,6 +24,7 @@ type Step =
   | dismiss(Number)
   | read(Number)
   | toggle(Magazine)
+  | toggle_mute(Number)
 
 // The model is far too slow for a long one.
 type History = List<Step> where it.size <= 24
@@ -105,6 +106,12 @@ fn Trial.take_step(edit self, step: Step, time: Int) {
       @state.subscriptions.put(("ann", magazine.name), now)
       @model.taken.add(magazine.name)
     }
+    :toggle_mute(article) => if @model.muted.swap_remove(article % count) {
+      @state.mutes.remove(("ann", id_of(article % count)))
+    } else {
+      @state.mutes.put(("ann", id_of(article % count)), now)
+      @model.muted.add(article % count)
+    }
   }
 
   for id in @state.passages.all().keys() {
@@ -147,6 +154,13 @@ fn Trial.check(self) {
   for at in @model.all() {
     listed = chains.still_in(@state, @state.versions_of(placements[at].story)).get(id_of(at))
     expect listed.map(ids => ids.map(id => number_of(id))) == @model.still_in(at)
+  }
+
+  // A mute could hide a wrong card, so the feeds are also compared once every mute is removed.
+  if not @model.muted.is_empty() {
+    var unmuted = copy @state
+    _ = unmuted.mutes.remove_range(:under("ann"))
+    expect actual_feed(unmuted) == Model { ..@model, muted: Set() }.feed()
   }
 
   // Regrouping only what each step touches gives the same stories as regrouping everything.
@@ -206,6 +220,19 @@ test "they agree after an article and its reprint are corrected" (
   first = Step.post(:coast, :fresh(6), some(lines[0]), [:add(0, lines[1])])
   opening: List<Step> = [first, :reprint(:hill, 0, edits[0]), :toggle(:coast), :toggle(:hill)]
   _ = play(opening + [:read(read), :correct(0, edits[1]), :read(2), :correct(1, edits[2])] + steps)
+}
+
+// Few random histories correct or regroup a muted story, so these begin with one in both titles.
+test "they agree after a story is muted and corrected" (
+  edits: [Edits; 2],
+  read: Number,
+  muted: Number,
+  steps: History,
+) {
+  set_time_limit(120s)
+  first = Step.post(:coast, :fresh(6), some(:fresh(0)), [])
+  opening: List<Step> = [first, :reprint(:hill, 0, edits[0]), :toggle(:coast), :toggle(:hill)]
+  _ = play(opening + [:read(read), :toggle_mute(muted), :correct(0, edits[1])] + steps)
 }
 
 // Few random histories give unrelated stories the same correction, so these begin with two, which

@@ -3,8 +3,11 @@ import json
 import tasks
 import server/scenarios { anonymous, checkpoint, kill, start, TestClient }
 import ./main
-import ./samples { chess }
-import ./scenes { admin_settings, mute, open_newsroom, post, subscriber, unmute, withdraw }
+import ./samples { chess, comet, notice, preamble }
+import ./scenes {
+  admin_settings, cards_of, correct, list_boilerplate, mark_read, mute, open_newsroom, others_of,
+  post, rule_on, stories_of, subscriber, unmute, withdraw,
+}
 
 with scenarios
 
@@ -17,6 +20,8 @@ const mayor: List<Text> = [
   "The mayor claimed four thousand pounds in expenses for a conference in Lisbon that she never attended, papers seen by this magazine suggest.",
   "Opposition councillors called for her to step aside while the district auditor looks into every claim made since the last election.",
 ]
+
+const reopening = "The shop reopened on Monday after a second inspection found nothing wrong."
 
 // The scene is given an editor, and Ann and Bob, who take coast and hill.
 fn with_readers(scene: fn(TestClient, TestClient, TestClient)) {
@@ -121,5 +126,120 @@ test "members who mute and unmute one article at once each get what they asked f
     }))
 
     expect mutes_of(ann) == [b] and mutes_of(bob).is_empty()
+  })
+}
+
+test "a muted story leaves only my feed, until I remove the mute" {
+  with_readers((editor, ann, bob) => {
+    (b, m) = (post(editor, "coast", bakery), post(editor, "coast", mayor))
+    for _ in 0..2 { mute(ann, b) }
+    expect cards_of(ann) == [("unread", m, [0, 1])] and mutes_of(ann) == [b]
+    expect ann.get("/articles/{b}").status() == 200
+    expect cards_of(bob) == [("unread", m, [0, 1]), ("unread", b, [0, 1])]
+    expect mutes_of(bob).is_empty()
+
+    unmute(bob, b)
+    expect cards_of(ann) == [("unread", m, [0, 1])] and mutes_of(ann) == [b]
+    unmute(ann, b)
+    expect cards_of(ann) == [("unread", m, [0, 1]), ("unread", b, [0, 1])]
+  })
+}
+
+test "a muted story doesn't come back with an update in another title" {
+  with_readers((editor, ann, _) => {
+    b = post(editor, "coast", bakery)
+    mark_read(ann, b)
+    mute(ann, b)
+    update = post(editor, "hill", bakery + [reopening])
+    expect cards_of(ann).is_empty()
+
+    kill()
+    start([])
+    expect cards_of(ann).is_empty()
+    unmute(ann, b)
+    expect cards_of(ann) == [("new_paragraphs", update, [2])]
+  })
+}
+
+test "a mute stays with its article through a separation" {
+  with_readers((editor, ann, bob) => {
+    (b, reprint) = (post(editor, "coast", bakery), post(editor, "hill", bakery))
+    mute(ann, b)
+    mute(bob, reprint)
+    expect cards_of(ann).is_empty() and cards_of(bob).is_empty()
+    expect rule_on(editor, "/separations", b, reprint).status() == 200
+    expect cards_of(ann) == [("unread", reprint, [0, 1])] and others_of(ann).is_empty()
+    expect cards_of(bob) == [("unread", b, [0, 1])]
+  })
+}
+
+test "a joined story is muted until each of its mutes is removed" {
+  with_readers((editor, ann, _) => {
+    (b, m) = (post(editor, "coast", bakery), post(editor, "hill", mayor))
+    mute(ann, b)
+    expect cards_of(ann) == [("unread", m, [0, 1])]
+    expect rule_on(editor, "/joins", b, m).status() == 200
+    expect cards_of(ann).is_empty()
+
+    mute(ann, m)
+    expect pages_of(ann, 1) == [[m], [b]]
+    unmute(ann, b)
+    expect cards_of(ann).is_empty()
+    unmute(ann, m)
+    expect cards_of(ann) == [("unread", b, [0, 1])] and others_of(ann) == [m]
+  })
+}
+
+test "a mute stays with its article when boilerplate regroups it" {
+  with_readers((editor, ann, _) => {
+    (a, b) = (post(editor, "coast", preamble + [chess]), post(editor, "hill", preamble + [comet]))
+    mute(ann, b)
+    expect cards_of(ann).is_empty()
+    expect list_boilerplate(editor, notice).status() == 200
+    expect stories_of(editor) == [[a], [b]] and cards_of(ann) == [("unread", a, [0, 1, 2])]
+  })
+}
+
+test "a mute lasts though its title is dropped and its article is withdrawn" {
+  with_readers((editor, ann, _) => {
+    (b, reprint) = (post(editor, "coast", bakery), post(editor, "hill", bakery))
+    mute(ann, b)
+    expect ann.delete("/subscriptions/coast").status() == 204
+    expect cards_of(ann).is_empty()
+    withdraw(editor, b)
+    expect cards_of(ann).is_empty() and mutes_of(ann) == [b]
+
+    // Muting it again is refused, as marking it read would be.
+    expect ann.put("/mutes/{b}", "").status() == 404 and mutes_of(ann) == [b]
+    unmute(ann, b)
+    expect cards_of(ann) == [("unread", reprint, [0, 1])] and others_of(ann).is_empty()
+  })
+}
+
+test "a muted article can be marked read" {
+  with_readers((editor, ann, _) => {
+    b = post(editor, "coast", bakery)
+    mute(ann, b)
+    mark_read(ann, b)
+    unmute(ann, b)
+    expect cards_of(ann).is_empty()
+  })
+}
+
+test "a muted story shows a correction that's owed, and nothing else" {
+  with_readers((editor, ann, bob) => {
+    b = post(editor, "coast", bakery)
+    mark_read(ann, b)
+    for reader in [ann, bob] { mute(reader, b) }
+    fixed = [bakery[0], bakery[1].replace("thirty", "three")].list()
+    c = correct(editor, b, fixed)
+    update = post(editor, "hill", fixed + [reopening])
+
+    // Bob never read the mistake.
+    expect cards_of(ann) == [("corrected", c, [1])] and cards_of(bob).is_empty()
+    mark_read(ann, c)
+    expect cards_of(ann).is_empty()
+    unmute(ann, b)
+    expect cards_of(ann) == [("new_paragraphs", update, [2])]
   })
 }

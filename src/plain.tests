@@ -18,6 +18,7 @@ pub type Model {
   pub passages: Map<List<Int>, Passage> = Map(),
   pub taken: Set<Text> = Set(),
   pub read: Set<Int> = Set(),
+  pub muted: Set<Int> = Set(),
 
   // For each article, the oldest that it's grouped with, and the oldest that it's related to by
   // any grouping that there has ever been.
@@ -331,6 +332,7 @@ pub fn Model.feed(self) -> List<Card> {
       return owed
     }
 
+    if @muted.any(at => @stories[at] == story) { return none }
     versions
       .filter_map(at => @card(at, available, known))
       .sorted_by(card => {

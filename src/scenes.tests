@@ -110,6 +110,12 @@ pub fn cards_of(reader: TestClient) -> List<(Text, Text, List<Int>)> {
   })
 }
 
+// Returns the other versions on the first card.
+pub fn others_of(reader: TestClient) -> List<Text> {
+  feed = json.parse(reader.get("/feed").body)
+  feed.at("cards").item(0).at("other_versions").items().map(other => other.at("article").text())
+}
+
 pub fn list_boilerplate(editor: TestClient, text: Str) -> Reply {
   editor.post("/boilerplate", json.object().put("text", text).finish())
 }
