@@ -8,13 +8,13 @@ import ./access { is_available }
 import ./cards
 import ./chains
 import ./feed_rules {
-  brings_news, can_get, fullness_of, has_been_told, has_read, has_seen, is_changed, is_newest_first,
-  is_news, is_on_page, is_owed, is_owed_after, is_place_of, lists_other_versions, shows_all_news,
-  shows_its_article, top_lines_of, version_of,
+  brings_news, can_get, fullness_of, has_been_told, has_muted, has_read, has_seen, is_changed,
+  is_newest_first, is_news, is_on_page, is_owed, is_owed_after, is_place_of, lists_other_versions,
+  shows_all_news, shows_its_article, top_lines_of, version_of,
 }
 import ./novelty { has_news }
 import ./paging
-import ./privacy { differ_only_for_others }
+import ./privacy { differ_only_for_others, differ_only_for_others_or_in_mutes }
 import ./state { database, State }
 
 // Someone who has read or muted nearly everything would otherwise search the whole archive to fill
@@ -192,6 +192,8 @@ fn without_other_corrections(state: State, story: Str, seen: [Text]) -> List<Tex
 }
 
 fn is_muted(state: State, subscriber: Str, story: Str) -> Bool {
+  claim result == has_muted(state, subscriber, story)
+
   state.versions_of(story).any(id => state.mutes.has((subscriber, id)))
 }
 
@@ -233,9 +235,17 @@ fn card_for(state: State, subscriber: Str, story: Str) -> Card? {
     }
   }
 
-  // An unread story gets a card, from the fullest version that the subscriber can get.
+  // A muted story has no other card.
+  claim if has_muted(state, subscriber, story) and result is some(card) {
+    card.status is :corrected
+  }
+
+  // An unread story that isn't muted gets a card, from the fullest version that the subscriber can
+  // get.
   claim every id: Text {
-    if can_get(state, subscriber, story, id) and not has_read(state, subscriber, story) {
+    if can_get(state, subscriber, story, id)
+        and not has_read(state, subscriber, story)
+        and not has_muted(state, subscriber, story) {
       result is some(card)
         and fullness_of(state, id) <= fullness_of(state, card.article)
         and card.paragraphs.map(shown => shown.position)
@@ -255,12 +265,12 @@ fn card_for(state: State, subscriber: Str, story: Str) -> Card? {
     any shown in card.paragraphs { shown.position >= top_lines_of(state, card.article) }
   }
 
-  // It does come back for a later version with a sentence below its top lines that the subscriber
-  // hasn't read word for word, and that isn't a trim of one that they have.
+  // Unless it's muted, it does come back for a later version with a sentence below its top lines
+  // that the subscriber hasn't read word for word, and that isn't a trim of one that they have.
   claim if seen_versions(state, subscriber, story) returns read {
     every id: Text {
       if can_get(state, subscriber, story, id) and brings_news(state, id, read) {
-        result is not none
+        result is not none or has_muted(state, subscriber, story)
       }
     }
   }

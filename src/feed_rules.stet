@@ -54,6 +54,13 @@ pub spec fn has_read(state: State, subscriber: Str, story: Str) -> Bool {
   }
 }
 
+// Whether the subscriber has muted any article that's now in the story, even one they can't get.
+pub spec fn has_muted(state: State, subscriber: Str, story: Str) -> Bool {
+  any id: Text {
+    state.mutes.row((subscriber, id)) is not none and state.story_row(id) == story
+  }
+}
+
 // Whether this article counts as read, in judging which of the story's corrections are owed.
 // Another story's correction never does, even if the two stories were once grouped.
 pub spec fn has_been_told(state: State, subscriber: Str, story: Str, id: Str) -> Bool {

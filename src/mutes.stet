@@ -4,7 +4,7 @@ import server/http { Request, Response, SignedIn }
 import server/verbs { Verbs }
 import ./access
 import ./paging
-import ./state { database }
+import ./state { database, State }
 
 pub fn add_routes(edit router: http.Router<Text>) {
   router.read("GET /mutes", list)
@@ -18,19 +18,22 @@ data MutePage { articles: List<Text>, next: Text? }
 MutePage is Json { writes_null = true }
 
 fn list(caller: SignedIn<Text>, request: Request, wanted: paging.Wanted) -> MutePage {
-  database.read(request, state => {
-    newest_first = state.mutes.all().under(caller.id).reversed()
-    page = newest_first.page(wanted.from, wanted.limit, ((_, article), _) => article)
-    MutePage { articles: page.items, next: page.next }
-  })
+  database.read(request, state => page(state, caller.id, wanted))
+}
+
+fn page(state: State, subscriber: Str, wanted: paging.Wanted) -> MutePage {
+  claim every article in result.articles { state.mutes.row((subscriber, article)) is not none }
+
+  newest_first = state.mutes.all().under(subscriber).reversed()
+  found = newest_first.page(wanted.from, wanted.limit, ((_, article), _) => article)
+  MutePage { articles: found.items, next: found.next }
 }
 
 // This names an article and not a story, since a story's id and versions change as it's regrouped.
 fn add(caller: SignedIn<Text>, request: Request, article: Str) -> Response {
   database.write(request, caller, (state, tx) => {
     _ = access.article(state, caller, article)
-    key = (tx.user_id, article)
-    if not state.mutes.has(key) { state.mutes.insert(key, tx.now) }
+    state.mute(tx.user_id, article, tx.now)
     http.empty(204)
   })
 }
@@ -38,7 +41,7 @@ fn add(caller: SignedIn<Text>, request: Request, article: Str) -> Response {
 // This takes any id at all, even one with an encoded slash.
 fn remove(caller: SignedIn<Text>, request: Request, article: http.WithSlashes) -> Response {
   database.write(request, caller, (state, tx) => {
-    state.mutes.remove((tx.user_id, article.text))
+    state.unmute(tx.user_id, article.text)
     http.empty(204)
   })
 }

@@ -363,6 +363,27 @@ pub fn State.titles_taken_by(self, subscriber: Str) -> List<Text> {
   @subscriptions.all().under(subscriber).keys().map(((_, title)) => title)
 }
 
+// This and `unmute` change nothing but that one mute, so one that's removed leaves no trace.
+pub fn State.mute(edit self, subscriber: Str, article: Str, now: Moment) {
+  claim @mutes.row((subscriber, article)) is not none
+  claim @differs_only_in_mute(old self, (subscriber, article))
+
+  if not @mutes.has((subscriber, article)) { @mutes.insert((subscriber, article), now) }
+}
+
+pub fn State.unmute(edit self, subscriber: Str, article: Str) {
+  claim @mutes.row((subscriber, article)) is none
+  claim @differs_only_in_mute(old self, (subscriber, article))
+
+  @mutes.remove((subscriber, article))
+}
+
+pub spec fn State.differs_only_in_mute(self, before: State, key: (Text, Text)) -> Bool {
+  identical(self, State { ..before, mutes: @mutes }) and every other: (Text, Text) {
+    if other != key { @mutes.row(other) == before.mutes.row(other) }
+  }
+}
+
 // The library calls this as the member who has left. An editor's articles and rulings stay.
 pub fn State.remove_member(edit self, edit tx: Tx, _member_id: Str) {
   _ = @subscriptions.remove_range(:under(tx.user_id))

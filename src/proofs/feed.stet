@@ -7,7 +7,7 @@ proof fn filter_keeps_order(ids: [Text], is_kept: fn(Text) -> Bool) {
 }
 
 proof fn same_available(a: State, b: State, viewer: Str, story: Str) {
-  require differ_only_for_others(a, b, viewer)
+  require differ_only_for_others_or_in_mutes(a, b, viewer)
   claim if available_versions(a, viewer, story) returns ours {
     if available_versions(b, viewer, story) returns theirs { ours == theirs }
   }
@@ -20,7 +20,7 @@ proof fn same_available(a: State, b: State, viewer: Str, story: Str) {
 }
 
 proof fn same_seen(a: State, b: State, viewer: Str, story: Str) {
-  require differ_only_for_others(a, b, viewer)
+  require differ_only_for_others_or_in_mutes(a, b, viewer)
   claim if seen_versions(a, viewer, story) returns ours {
     if seen_versions(b, viewer, story) returns theirs { ours == theirs }
   }
@@ -32,10 +32,22 @@ proof fn same_seen(a: State, b: State, viewer: Str, story: Str) {
   }
 }
 
-// What others take or have read makes no difference to whether a story has a card, or what it
-// shows.
+// What others take, have read or have muted makes no difference to whether a story has a card, or
+// what it shows.
 pub proof fn cards_ignore_others(a: State, b: State, viewer: Str, story: Str) {
   require differ_only_for_others(a, b, viewer)
+  claim if card_for(a, viewer, story) returns ours {
+    if card_for(b, viewer, story) returns theirs { ours == theirs }
+  }
+
+  same_available(a, b, viewer, story)
+  same_seen(a, b, viewer, story)
+}
+
+// A story that isn't muted has the card that it would if the viewer had no mutes at all.
+pub proof fn cards_ignore_other_stories_mutes(a: State, b: State, viewer: Str, story: Str) {
+  require differ_only_for_others_or_in_mutes(a, b, viewer)
+  require not has_muted(a, viewer, story) and not has_muted(b, viewer, story)
   claim if card_for(a, viewer, story) returns ours {
     if card_for(b, viewer, story) returns theirs { ours == theirs }
   }
