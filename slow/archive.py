@@ -73,13 +73,16 @@ class Client:
         correction = {"article": article, "headline": words(6), "paragraphs": paragraphs}
         return self.call("POST", "/corrections", correction)
 
-    def feed(self):
-        cards, cursor = [], ""
+    def list(self, path, field):
+        items, cursor = [], ""
         while cursor is not None:
-            page = self.call("GET", f"/feed?limit=100&from={cursor}")
-            cards += page["cards"]
+            page = self.call("GET", f"{path}?limit=100&from={cursor}")
+            items += page[field]
             cursor = page["next"]
-        return cards
+        return items
+
+    def feed(self):
+        return self.list("/feed", "cards")
 
     def report(self, what):
         times, self.times = sorted(self.times), []
@@ -95,6 +98,24 @@ def fill_archive(editor, stories):
         posted = [editor.post(title, each + footers[title]) for title, each in zip(titles, versions)]
         assert all(reply["story"] == posted[0]["id"] for reply in posted)
     editor.report(f"posting {stories * 2} articles")
+
+
+def mute_everything(reader):
+    cards = reader.feed()
+    articles = [each["article"] for card in cards for each in [card] + card["other_versions"]]
+    reader.times.clear()
+    for article in articles:
+        reader.call("PUT", f"/mutes/{article}")
+    reader.report(f"muting {len(articles)} articles")
+    assert not reader.feed()
+    reader.report("a page when everything is muted")
+    assert reader.list("/mutes", "articles") == sorted(articles, reverse=True)
+    reader.report("a page of 100 mutes")
+    for article in articles:
+        reader.call("DELETE", f"/mutes/{article}")
+    reader.report("removing a mute")
+    assert reader.feed() == cards
+    reader.times.clear()
 
 
 def read_everything(reader, stories):
@@ -189,6 +210,7 @@ def main(program, stories):
                 reader.call("PUT", f"/subscriptions/{title}")
             fill_archive(editor, stories)
             reader.connection.close()  # The server has dropped it by now, for being idle.
+            mute_everything(reader)
             read_everything(reader, stories)
             editor.connection.close()
             crowd_one_story(editor, reader, "1,000 words", 17, 200)

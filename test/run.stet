@@ -80,6 +80,9 @@ fn main() {
   expected = Card { article: update.id, paragraphs: [Shown { text: "It ended well." }] }
   if ann.get_json<Feed>("/feed").cards != [expected] { panic("the feed is wrong") }
 
+  _ = ann.request("/mutes/{first.id}", web.Request { method: "PUT" })
+  if not ann.get_json<Feed>("/feed").cards.is_empty() { panic("the story wasn't muted") }
+
   // A correction may be as long as a post. Only the update still has the paragraph that it
   // replaces.
   fixed = Correction { article: first.id, headline: "Long", paragraphs: ["Sorry."] + text[1..] }
@@ -91,6 +94,12 @@ fn main() {
   if ann.get_json<Feed>("/feed").cards != [owed] { panic("the correction wasn't shown") }
   versions = editor.get_json<Story>("/stories/{first.id}").versions
   if versions[2].still_in != some([update.id]) { panic("the mistake wasn't found in the update") }
+
+  // The mute is on the disk too, and hides the update once the correction has been read.
+  _ = ann.request("/reads/{correction.id}", web.Request { method: "PUT" })
+  if not ann.get_json<Feed>("/feed").cards.is_empty() { panic("the mute was lost") }
+  _ = ann.request("/mutes/{first.id}", web.Request { method: "DELETE" })
+  if ann.get_json<Feed>("/feed").cards != [expected] { panic("the mute wasn't removed") }
 
   // On Windows, :term is a kill.
   stopped = exec.stop(server, :term, 10s)
