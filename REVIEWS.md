@@ -81,3 +81,97 @@ I saw each of these. They follow NOTES.md or README.md, but could hurt a user.
   subjects, became one story by a footer that wasn't yet known. The same nine-word brief in two titles
   got two cards.
 - **A house style can bring a story back with no news,** as "U.S." against "US" did.
+
+## 2027-01-07, at c226317
+
+The code hasn't changed since the review above, so I read it all and ran the built server on other
+things. I tried cuts beside abbreviations, footers in several layouts, stale reprints, odd members'
+names, one key from two callers, and a kill and rulings during a regrouping. For the data, I tried an
+early release's (5857dcf), a link, a file cut short and a second server. For size, I tried a year of
+daily blogs of 60 versions, pages of 100 of the largest articles, 150 passages learned at once among
+10,000 articles, and an archive in Thai. I found no panic, and no data lost by the program.
+
+### Bugs, worst first
+
+The numbers go on from those above. In 5 to 8, Ann takes coast and hill. She reads coast's version,
+and then hill's is posted. Both begin with these two paragraphs, and go on as given:
+- "The old harbor wall gave way on Tuesday night after three days of easterly gales."
+- "Engineers from the county council will inspect the damage at low tide on Friday."
+
+F is "This article may not be reproduced without the written permission of the publisher."
+
+**5. A changed verdict is hidden, in Japanese that uses the full stop `．` or `｡`.**
+- Input: coast has `田中被告は有罪となった．佐藤被告は無罪となった．` (Tanaka was convicted. Sato was
+  acquitted.) Hill has `田中被告は無罪となった．` (Tanaka was acquitted.)
+- Right: a `new_paragraphs` card, and an `update`. NOTES.md ends a sentence at "any script's full
+  stop", and rule 8 lets a trim draw on only one sentence.
+- Got: an empty feed, and a `reprint`. It's right with `。`, or with a space after each `．`.
+- The reverse happens too: just swapping coast's two sentences brings the story back.
+
+**6. A story comes back with no new word, after a sentence that ends in "p.m." or "U.S."**
+README.md says that a sentence doesn't end there, but the only harm that it names is a hidden change.
+- Input: coast has "Police closed the quay at 9 p.m. Nobody was on it then. Repairs will begin in May."
+  Hill cuts the middle sentence.
+- Right: an empty feed, and a `reprint`. It's one plain cut, so SPEC.md's last rule applies.
+- Got: a `new_paragraphs` card with that paragraph, and an `update`.
+- Second input: list F as boilerplate. Coast has two paragraphs, "Police closed the quay at 9 p.m." and
+  "Repairs will begin in May." Hill has only the first, with F on its end.
+- Right: Ann's feed is empty, and a new subscriber gets coast's. NOTES.md says that boilerplate
+  "doesn't make a version fuller or a paragraph new".
+- Got: Ann has a `new_paragraphs` card. The new subscriber gets hill's, which lacks the repairs.
+- Both are right with "nine." for "9 p.m.". The second also goes wrong if a listed credit, "From our
+  sister title, the Coast Weekly Gazette", is put before hill's first sentence with a colon.
+
+**7. A footer of short paragraphs is never learned, and is shown as news.**
+- Input: first post six unrelated stories in hill, which Ann reads. Each ends in the three paragraphs
+  "Copyright 2027 Hill Magazine Limited.", "All rights are reserved worldwide." and "Subscribe today
+  and save ten pounds." Hill's version then adds only those to coast's.
+- Right: the footer is learned, her feed is empty, and hill's is a `reprint`. NOTES.md says that
+  "sentences in a row, of 8 words or more in all, are learned once they're in three stories".
+- Got: `GET /boilerplate` is empty, she has a `new_paragraphs` card with just the footer, and hill's is
+  an `update`. It's right if the same 16 words are one paragraph.
+
+**8. Nor is a short sentence learned, if the rest of its footer was learned first.**
+- Input: first post three unrelated stories that end in F, and then six that end in the one paragraph
+  "Copyright Hill Magazine. " + F. Ann reads them. Hill's version adds only that paragraph to coast's.
+- Right: an empty feed, and a `reprint`, by the same rule. That's what happens if the six come first.
+- Got: only F is learned. She has a `new_paragraphs` card with just the footer, and hill's is an `update`.
+
+**9. Ordinary posts in Thai are refused once the archive has about 1,000 articles.**
+- Input: post unrelated articles of 2,040 words (27 KB), in 34 paragraphs, with a space only after
+  every 20th word. I had no real articles, so I drew words as slow/archive.py does, from 30,000
+  made-up ones of 2 to 7 Thai letters.
+- Right: 201 for each. They're a fifth of the largest size. With Latin letters and spaces, the 5,000th
+  took 10 ms. README.md warns of 422, but gives 13 ms for a post among 10,000 articles.
+- Got: 0.15 s for the 100th, 0.46 s for the 500th, and 422 `over_cpu` for the 988th. Of posts 1,201 to
+  1,300, 58 were refused. With 1,218 saved, 3 of 10 were refused after a restart, and the rest took
+  0.9 s or more. Another test's server shared the four cores for much of the run.
+
+**10. A member whose name is an email address can't be made an editor.**
+- Input: join as `sam@example.com`, which gets 200. Sam can log in and get a feed. The admin sends
+  `PUT /editors/sam@example.com`.
+- Right: 204, as README.md's routes say, and as for "Émile" or "a b".
+- Got: 404, also with `%40` or the member's id. The reply to joining says `unconfirmed`, but there's no
+  route to confirm an address.
+
+### For the owner to decide
+
+I saw each of these. They follow NOTES.md or README.md, or neither rules them out, but could hurt a user.
+- **A late reprint of the first version buries an update or a correction.** Coast's "Two people were
+  hurt when the wall fell." is updated, or corrected, to "Nine people were killed when the wall fell."
+  Hill then reprints the first. A new reader's card is hill's, and once she has read it her feed is empty.
+- **A correction can count as read though no card showed it.** Ann reads coast's "5 degrees". Hill's
+  update has "-5 degrees" and a new paragraph. Her card shows only the new one, and she marks it read.
+  Coast's is then corrected to "-5 degrees", and she gets no card.
+- **A changed short answer is hidden if its words are anywhere in the article.** The answer to "Is the
+  water safe to drink?" went from "Yes." to "No.", and passed as read because of "There is no charge
+  for testing." So did swapping "Guilty." and "Cleared." under two names.
+- **Some changed numbers are hidden:** "5 mg" to ".5 mg", "2·5 mg" or Arabic "٢٫٥ mg" to 5 mg, and "106"
+  to "10⁶". Yet "£1,000" to "£1000", or "9.30" to "9:30", brings a story back.
+- **A footnote's mark joins two sentences.** After "Smith was found guilty on Monday.¹ Jones was found
+  innocent on Monday.", "Smith was found innocent on Monday." is hidden. So it is with `[1]` or `*`.
+- **A magazine's end mark is news.** A reprint that adds only " ■" to its last paragraph brings the
+  story back. Listing "■" cures that only if there's a space before it.
+- **Turkish capitals are news,** as in "BELEDİYE BAŞKANI" for "Belediye başkanı".
+- **The audit log has the member's id and the article's for each read,** though it leaves out what was
+  muted. That history is beyond the reach of `DELETE /me`.
