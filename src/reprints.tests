@@ -1,0 +1,59 @@
+// These tests post reprints of one story on the real server, and look at what its readers are
+// shown.
+import server/scenarios { TestClient }
+import ./main
+import ./scenes {
+  admin_settings, boilerplate_of, cards_of, kinds_of, mark_read, open_newsroom, post, stories_of,
+  subscriber,
+}
+
+with scenarios
+
+const wall: List<Text> = [
+  "The old harbor wall gave way on Tuesday night after three days of easterly gales.",
+  "Engineers from the county council will inspect the damage at low tide on Friday.",
+]
+
+// The scene is given an editor, and Ann, who takes coast and hill.
+fn with_reader(scene: fn(TestClient, TestClient)) {
+  scenarios.run(main.main, settings: admin_settings, () => {
+    editor = open_newsroom()
+    scene(editor, subscriber("ann", ["coast", "hill"]))
+  })
+}
+
+// Ann reads coast's version, and then hill posts one. Returns hill's id.
+fn read_then_post(
+  editor: TestClient,
+  ann: TestClient,
+  coast: List<Text>,
+  hill: List<Text>,
+) -> Text {
+  mark_read(ann, post(editor, "coast", wall + coast))
+  post(editor, "hill", wall + hill)
+}
+
+test "a footer of short paragraphs is learned, and then isn't news" {
+  footer: List<Text> = [
+    "Copyright 2027 Hill Magazine Limited.",
+    "All rights are reserved worldwide.",
+    "Subscribe today and save ten pounds.",
+  ]
+
+  with_reader((editor, ann) => {
+    for story in 0..3 {
+      own = List.filled_by(
+        2,
+        at => List.filled_by(30, word => "s{story}p{at}w{word}").join(" ") + ".",
+      )
+      mark_read(ann, post(editor, "hill", own + footer))
+    }
+
+    expect boilerplate_of(editor) == [footer.join("\n")]
+    expect editor.get("/boilerplate").text_at("passages.0.status") == "learned"
+
+    hill = read_then_post(editor, ann, [], footer)
+    expect cards_of(ann).is_empty() and kinds_of(editor, hill) == ["original", "reprint"]
+    expect stories_of(editor).size == 4
+  })
+}
