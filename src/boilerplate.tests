@@ -246,6 +246,14 @@ test "nor do they make a match" {
 type LineLength = Int where 1 <= it <= 7
 data FooterLine { length: LineLength, has_stop: Bool, runs_on: Bool }
 
+fn lines_of(footer: [FooterLine]) -> List<Text> {
+  List.filled_by(footer.size, at => {
+    Text(
+      sentence("f{at}", footer[at].length).trim_suffix(if footer[at].has_stop { "" } else { "." })
+    )
+  })
+}
+
 // A line may share a paragraph with the sentence before it.
 fn with_footer(take paragraphs: List<Text>, footer: [FooterLine], lines: [Text]) -> List<Text> {
   for at, line in lines {
@@ -263,12 +271,7 @@ test "a listed footer is never news or a match, however it's listed and laid out
   footer: [FooterLine; 9],
   is_listed_whole: Bool,
 ) {
-  lines = List.filled_by(9, at => {
-    Text(
-      sentence("f{at}", footer[at].length).trim_suffix(if footer[at].has_stop { "" } else { "." })
-    )
-  })
-
+  lines = lines_of(footer)
   passages: List<Text> = if is_listed_whole { [lines.join("\n")] } else { lines }
   expect news_with(passages, with_footer(harbor, footer, lines)).is_empty()
   expect news_with(passages, with_footer([harbor[0], "Two sank."], footer, lines)) == [1]
@@ -280,4 +283,26 @@ test "a listed footer is never news or a match, however it's listed and laid out
 
   page = with_footer([], footer, lines)
   expect layout(archive_with(passages, [page, page])) == "ab"
+}
+
+type Footer = List<FooterLine> where 1 <= it.size <= 6
+
+test "a footer of eight words or more is learned, however it's laid out" (
+  footer: Footer,
+  has_ornament: Bool,
+) {
+  lines = lines_of(footer)
+  var state = State {}
+  for name in ["a", "b", "c"] {
+    var article = with_footer([sentence(name, 50)], footer, lines)
+    if has_ornament { article.insert(article.size - 1, "* * *") }
+    _ = post_and_learn(edit state, article)
+  }
+
+  learned = state.passages.all().values().map(passage => Text(passage.text))
+  if footer.sum(line => line.length) >= 8 {
+    expect news_with(learned, with_footer(harbor, footer, lines)).is_empty()
+  } else {
+    expect learned.is_empty()
+  }
 }
