@@ -110,6 +110,8 @@ Boilerplate
 - Sentences in a row, of 8 words or more in all, are learned once they're in three stories that have
   never been grouped together. Each sentence is counted by itself, in the articles that a post is
   compared with. A dismissed passage isn't learned again, but can be listed.
+- Such a row goes on across paragraph breaks, and past a paragraph with no words. What it has of each
+  paragraph is one passage, but neighboring parts of under 8 words are the lines of a single passage.
 - A post teaches nothing if the sentences that it would teach come to over 80 words, and also to over
   three quarters of its words. A sentence counts each time that it appears, and the article's words
   include its top lines and known boilerplate. Editors can list any text, and a passage that has

@@ -58,23 +58,45 @@ pub fn learn_from(edit state: State, article: Str, now: Moment) {
   stock = stock_sentences(state, article)
   if stock.is_empty() { return }
 
-  var stretches = List<Text>(), taught = 0
-  for paragraph in state.text_of(article) {
-    for stretch in split_sentences(paragraph)
-        .split_where(text => not stock.has(Paragraph(text).words())) {
-      text = stretch.join(" ")
-      words = Paragraph(text).words().size
-      if words >= min_learned_words and not state.passages.has(Paragraph(text).id()) {
-        stretches.push(text)
-        taught += words
-      }
+  lessons = stretches(state, article, stock).flat_map(lines => {
+    fresh = as_passages(lines).filter(text => not state.passages.has(Paragraph(text).id()))
+    if count_words(fresh) >= min_learned_words { fresh } else { [] }
+  })
+
+  total = state.wording_of(article).sum(paragraph => paragraph.words().size)
+  if is_the_story_itself(count_words(lessons), total) { return }
+  for text in lessons { _ = save(edit state, ParagraphText(text), :learned, now) }
+}
+
+fn count_words(texts: [Text]) -> Int { texts.sum(text => Paragraph(text).words().size) }
+
+// Returns the stock sentences that are in a row, with a line for each paragraph that they're in.
+// A paragraph with no words, such as "* * *", doesn't end a stretch.
+fn stretches(state: State, article: Str, stock: Set<List<Word>>) -> List<List<Text>> {
+  wording = state.wording_of(article)
+  var found = List<List<Text>>(), lines = List<Text>()
+  for position, paragraph in state.text_of(article) {
+    if wording[position].words().is_empty() { continue }
+    rows = split_sentences(paragraph).split_where(text => not stock.has(Paragraph(text).words()))
+    for at, row in rows {
+      if at > 0 { found.push(replace(edit lines, [])) }
+      if not row.is_empty() { lines.push(row.join(" ")) }
     }
   }
 
-  total = state.wording_of(article).sum(paragraph => paragraph.words().size)
-  if is_the_story_itself(taught, total) { return }
-  for text in stretches { _ = save(edit state, ParagraphText(text), :learned, now) }
+  found + [lines]
 }
+
+// A line that's long enough to be learned alone is a passage, so that it can be dismissed alone.
+// Shorter ones in a row are the lines of one.
+fn as_passages(lines: [Text]) -> List<Text> {
+  lines.chunks_by(line => is_long_enough(line)).flat_map(row => {
+    if is_long_enough(row[0]) { return row.list() }
+    [row.map(line => line.lines().join(" ")).join("\n")]
+  })
+}
+
+fn is_long_enough(line: Str) -> Bool { Paragraph(line).words().size >= min_learned_words }
 
 // Versions that each have their own opening may not match, and so look like unrelated stories.
 fn is_the_story_itself(shared_words: Int, article_words: Int) -> Bool {

@@ -116,17 +116,19 @@ test "shared text is learned unless it's long and most of the article" (
 ) {
   sentences = List.filled_by(4, at => sentence("s{at}", lengths[at]))
   shared: List<Text> = if is_merged { [sentences.join(" ")] } else { sentences }
-  passages = shared.filter(text => text.words().count() >= 8)
-  words = passages.sum(text => text.words().count())
+  words = lengths.sum()
 
   var state = State {}
   learned = post_thrice(edit state, opening, shared)
-  if words > 80 and F64(words) > 0.75 * F64(opening + lengths.sum()) {
+  if words > 80 and F64(words) > 0.75 * F64(opening + words) {
     expect learned.is_empty()
     _ = post_and_learn(edit state, shared)
     expect post_and_learn(edit state, shared).is_empty() and layout(state) == "aaaaa"
+  } else if words < 8 {
+    expect learned.is_empty()
   } else {
-    expect learned.sorted() == passages
+    expect learned.sorted().join("\n") == shared.join("\n")
+    expect shared.all(text => text.words().count() < 8 or learned.has(text))
   }
 }
 
@@ -304,5 +306,22 @@ test "a footer of eight words or more is learned, however it's laid out" (
     expect news_with(learned, with_footer(harbor, footer, lines)).is_empty()
   } else {
     expect learned.is_empty()
+  }
+}
+
+test "short paragraphs that are learned together are dismissed together, and for good" {
+  footer: List<Text> = ["Editor:\nAnn Lee", "Printed in Wales", "Subscribe today"]
+  var state = State {}
+  learned = post_thrice(edit state, 30, footer)
+  expect learned == ["Editor: Ann Lee\nPrinted in Wales\nSubscribe today"]
+  _ = save(edit state, ParagraphText(learned[0]), :dismissed, now)
+  expect post_and_learn(edit state, [chess] + footer).is_empty()
+}
+
+test "short paragraphs aren't learned if the story comes between them" {
+  var state = State {}
+  for name in ["a", "b", "c"] {
+    article: List<Text> = [sentence("top", 7), sentence(name, 30), sentence("end", 7)]
+    expect post_and_learn(edit state, article).is_empty()
   }
 }

@@ -16,6 +16,21 @@ pub fn Para.text(self) -> Text {
   sentences.join(". ") + if @has_stop { "." } else { "" }
 }
 
+// A line that has no stop runs into the next one's first sentence.
+pub fn run_together(lines: [Para]) -> Para {
+  var para = copy lines[0]
+  for next in lines[1..] {
+    var added = copy next.sentences
+    if not para.has_stop {
+      para.sentences[para.sentences.size - 1].append(added.remove(0))
+    }
+
+    para = Para { sentences: para.sentences + added, has_stop: next.has_stop }
+  }
+
+  para
+}
+
 pub fn words_in(text: Str) -> List<Int> {
   text.replace(".", "").words().map(word => {
     if word == "not" { not_word } else { word[1..].to_int() else panic("it came from `Para.text`") }
@@ -83,13 +98,7 @@ pub fn Writer.apply(edit self, edit article: List<Para>, change: Edit) {
     :drop(at) => if size > 1 { _ = article.remove(at % size) }
     :merge(at) => if size > 1 {
       next = article.remove(at % (size - 1) + 1)
-      edit para = article[at % (size - 1)]
-      var added = copy next.sentences
-      if not para.has_stop {
-        para.sentences[para.sentences.size - 1].append(added.remove(0))
-      }
-
-      para = Para { sentences: para.sentences + added, has_stop: next.has_stop }
+      article[at % (size - 1)] = run_together([article[at % (size - 1)], next])
     }
     :split(at) => if article[at % size].sentences.size > 1 {
       first = article[at % size].sentences.remove(0)

@@ -55,9 +55,11 @@ fn Trial.correct_chain(edit self, article: Int, notice: Number?, edits: Edits) {
   @model.post(piece)
 }
 
-fn Trial.set_status(edit self, para: Para, status: PassageStatus) {
-  _ = boilerplate.save(edit @state, ParagraphText(para.text()), status, now)
-  @model.passages[para.words()] = Passage { para, status: status.name }
+fn Trial.set_status(edit self, lines: List<Para>, status: PassageStatus) {
+  text = lines.map(line => line.text()).join("\n")
+  _ = boilerplate.save(edit @state, ParagraphText(text), status, now)
+  passage = Passage { lines, status: status.name }
+  @model.passages[passage.words()] = passage
   @model.regroup()
 }
 
@@ -92,9 +94,9 @@ fn Trial.take_step(edit self, step: Step, time: Int) {
       expect is_joined == @model.join(a % count, b % count)
       if is_joined { @state = draft }
     }
-    :list(number) => @set_status(Para { sentences: [stock_sentence(number)] }, :listed)
+    :list(number) => @set_status([Para { sentences: [stock_sentence(number)] }], :listed)
     :dismiss(number) => if @model.passages.size > 0 {
-      @set_status(@model.passages.values()[number % @model.passages.size].para, :dismissed)
+      @set_status(@model.passages.values()[number % @model.passages.size].lines, :dismissed)
     }
     :read(article) => {
       @state.reads.put(("ann", id_of(article % count)), now)
@@ -122,9 +124,14 @@ fn Trial.take_step(edit self, step: Step, time: Int) {
 fn number_of(id: Str) -> Int { Int(id[0]) - 97 }
 
 fn actual_passages(state: State) -> Map<List<Int>, Passage> {
-  Map.of(state.passages.all().values(), passage => {
-    para = Para { sentences: passage.text.split_text(". ").map(text => words_in(text)) }
-    (para.words(), Passage { para, status: passage.status.name })
+  Map.of(state.passages.all().values(), saved => {
+    lines = saved.text.lines().map(line => Para {
+      sentences: line.split_text(". ").map(text => words_in(text)),
+      has_stop: line.ends_with("."),
+    })
+
+    passage = Passage { lines, status: saved.status.name }
+    (passage.words(), passage)
   })
 }
 
@@ -277,6 +284,22 @@ test "they agree while a footer is learned" (
     var all: List<Edit> = [:add(0, :stock(footer[1])), :merge(1)]
     if change is some(more) { all.push(more) }
     Step.post(:coast, :fresh(2), some(:stock(footer[0])), Edits(all))
+  })
+
+  model = play(posts + [:toggle(:coast)] + steps)
+  if edits.all(change => change is none) { expect not model.passages.is_empty() }
+}
+
+// These stock sentences have seven words and four.
+test "they agree while a footer of short paragraphs is learned" (
+  edits: [Edit?; 3],
+  steps: History,
+) {
+  set_time_limit(120s)
+  posts = edits.list().map(change => {
+    var all: List<Edit> = [:add(0, :stock(5))]
+    if change is some(more) { all.push(more) }
+    Step.post(:coast, :fresh(2), some(:stock(3)), Edits(all))
   })
 
   model = play(posts + [:toggle(:coast)] + steps)

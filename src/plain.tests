@@ -1,12 +1,14 @@
 // A slow, plain model of SPEC.md and NOTES.md. It uses none of the program's code, and works
 // everything out afresh from the words. Articles are numbered from 0, oldest first.
-import ./drafts { not_word, Para, Sentence }
+import ./drafts { not_word, Para, run_together, Sentence }
 
 type Run = List<Int>
 pub data Piece { title: Text, paragraphs: List<Para>, corrects: Int? = none }
 
 // `status` is "listed", "learned" or "dismissed".
-pub data Passage { para: Para, status: Text }
+pub data Passage { lines: List<Para>, status: Text }
+
+pub fn Passage.words(self) -> List<Int> { @lines.flat_map(line => line.words()) }
 
 pub type Model {
   pub articles: List<Piece> = [],
@@ -36,7 +38,9 @@ fn runs_of(words: [Int]) -> List<Run> {
 }
 
 fn Model.passage_runs(self, statuses: [Str]) -> Set<Run> {
-  paras = @passages.values().filter(passage => statuses.has(passage.status)).map(each => each.para)
+  paras = @passages.values()
+    .filter(passage => statuses.has(passage.status))
+    .flat_map(passage => passage.lines + [run_together(passage.lines)])
   Set.of(
     paras.flat_map(para => runs_of(para.words()) + para.sentences.filter(each => each.size < 5))
   )
@@ -154,15 +158,12 @@ pub fn Model.post(edit self, take piece: Piece) {
   @lineages.push(@articles.size)
   @articles.push(piece)
   @regroup()
-  for para in @lessons(@articles.size - 1) {
-    @passages[para.words()] = Passage { para, status: "learned" }
-  }
-
+  for passage in @lessons(@articles.size - 1) { @passages[passage.words()] = passage }
   @regroup()
 }
 
 // Returns the passages that an article teaches.
-fn Model.lessons(self, article: Int) -> List<Para> {
+fn Model.lessons(self, article: Int) -> List<Passage> {
   (paragraphs, known) = (@articles[article].paragraphs, @boilerplate())
   runs = Set.of(paragraphs.flat_map(para => runs_of(para.words()))).difference(known)
   compared = @all().filter(other => {
@@ -175,16 +176,32 @@ fn Model.lessons(self, article: Int) -> List<Para> {
     Set.of(having.map(other => @lineages[other])).size >= 3
   })
 
-  passages = paragraphs
-    .flat_map(
-      para => para.sentences
-        .split_where(sentence => not common.has(sentence))
-        .map(row => Para { sentences: row })
-    )
-    .filter(para => para.words().size >= 8 and not @passages.has(para.words()))
-  taught = passages.sum(para => para.words().size)
+  passages = numbers(paragraphs.size)
+    .flat_map(at => numbers(paragraphs[at].sentences.size).map(number => (at, number)))
+    .split_where(((at, number)) => not common.has(paragraphs[at].sentences[number]))
+    .map(row => passages_in(paragraphs, row).filter(passage => not @passages.has(passage.words())))
+    .filter(row => row.sum(passage => passage.words().size) >= 8)
+    .flatten()
+  taught = passages.sum(passage => passage.words().size)
   is_too_much = taught > 80 and F64(taught) > 0.75 * F64(@sentences(article).flatten().size)
   if is_too_much { [] } else { passages }
+}
+
+// `row` has the paragraph and the number of each of some sentences in a row.
+fn passages_in(paragraphs: [Para], row: [(Int, Int)]) -> List<Passage> {
+  var passages = List<Passage>(), was_short = false
+  for at, para in paragraphs {
+    kept = numbers(para.sentences.size).filter(number => row.has((at, number)))
+    if kept.is_empty() { continue }
+    has_stop = para.has_stop or not kept.has(para.sentences.size - 1)
+    line = Para { sentences: kept.map(number => para.sentences[number]), has_stop }
+    is_short = line.words().size < 8
+    if not (is_short and was_short) { passages.push(Passage { lines: [], status: "learned" }) }
+    passages[passages.size - 1].lines.push(line)
+    was_short = is_short
+  }
+
+  passages
 }
 
 // Returns false, and changes nothing, if the join is outranked.
