@@ -232,4 +232,5 @@ def main(program, stories):
             server.wait()
 
 
-main(sys.argv[1], int(sys.argv[2]) if len(sys.argv) > 2 else 5000)
+if __name__ == "__main__":
+    main(sys.argv[1], int(sys.argv[2]) if len(sys.argv) > 2 else 5000)
