@@ -1,7 +1,8 @@
 // Tells reprints, excerpts, updates and corrections apart.
 import ./cards { fullness }
-import ./matching { Fingerprint, likeness }
+import ./matching { Fingerprint }
 import ./novelty { has_news, is_unseen, new_paragraphs, Version }
+import ./overlaps { Overlaps }
 import ./wording { Run }
 
 pub type Kind = original | reprint | excerpt | update | correction
@@ -9,21 +10,30 @@ pub type Kind = original | reprint | excerpt | update | correction
 // `source` is the version that this one corrects, or else the earlier one that it's most like.
 pub data Origin { kind: Kind, source: Text? }
 
-// Takes a story's versions, oldest first, and the id of the article that each corrects, if any.
+// `corrected` has, for each of a story's versions, oldest first, the id of the article that it
+// corrects, if any. They're loaded as they're needed, since a long story's don't fit in a request.
 pub fn origins(
-  versions: [Version],
   corrected: [Text?],
+  load: fn(Size) -> Version,
   is_boilerplate: pure fn(Run) -> Bool,
 ) -> List<Origin> {
-  prints = versions.map(version => Fingerprint(version.paragraphs, is_boilerplate))
-  List.filled_by(versions.size, at => {
-    if corrected[at] is not none { return Origin { kind: :correction, source: corrected[at] } }
-    closest = prints[..at].find_max_by(earlier => likeness(earlier, prints[at]))
-      else return Origin { kind: :original, source: none }
+  var found = List<Origin>(), earlier = Overlaps()
+  for at in 0..corrected.size {
+    version = load(at)
+    runs = Fingerprint(version.paragraphs, is_boilerplate).runs
+    if corrected[at] is not none {
+      found.push(Origin { kind: :correction, source: corrected[at] })
+    } else if earlier.closest(runs) is some(closest) {
+      source = load(closest)
+      found.push(Origin { kind: kind_of(version, source, is_boilerplate), source: source.id })
+    } else {
+      found.push(Origin { kind: :original, source: none })
+    }
 
-    source = versions[closest]
-    Origin { kind: kind_of(versions[at], source, is_boilerplate), source: source.id }
-  })
+    earlier.add(runs)
+  }
+
+  found
 }
 
 // An update has something new for a reader of its source. A reprint keeps at least two thirds.

@@ -1,10 +1,12 @@
 import ./archives { as_versions }
+import ./matching { likeness }
 import ./samples { harbor, harbor_news, notice }
 import ./wording { Paragraph }
 
 fn labels(articles: [List<Text>]) -> List<Text> {
   known = Paragraph(notice).runs()
-  origins(as_versions(articles), articles.map(_ => none), run => known.has(run))
+  versions = as_versions(articles)
+  origins(articles.map(_ => none), at => versions[at], run => known.has(run))
     .map(origin => "{origin.kind.name} of {origin.source else "none"}")
 }
 
@@ -21,4 +23,17 @@ test "a correction is an update, though it's no longer" {
 test "a new top line makes neither a reprint nor an excerpt an update" {
   expect labels([harbor, ["By Ann"] + harbor])[1] == "reprint of 0"
   expect labels([harbor, ["By Ann", harbor[0]]])[1] == "excerpt of 0"
+}
+
+// Each version keeps any of the story's paragraphs, so they come and go, and there are many ties.
+test "each source is the one that comparing every pair finds" (kept: [[Bool; 5]; 9]) {
+  versions = as_versions(kept.list().map(choices => {
+    List.filled_by(5, at => if choices[at] { harbor[at] } else { "* * *" })
+  }))
+
+  prints = versions.map(version => Fingerprint(version.paragraphs, _ => false))
+  for at, origin in origins(versions.map(_ => none), each => versions[each], _ => false) {
+    closest = prints[..at].find_max_by(earlier => likeness(earlier, prints[at]))
+    expect origin.source == closest.map(each => versions[each].id)
+  }
 }

@@ -84,8 +84,11 @@ fn own_runs(paragraph: Paragraph, is_boilerplate: pure fn(Run) -> Bool) -> List<
 
 // How alike two articles are, in millionths of all the runs that either has.
 pub fn likeness(a: Fingerprint, b: Fingerprint) -> Int {
-  shared = count_shared(a, b)
-  if shared == 0 { 0 } else { shared * 1_000_000 / (a.runs.size + b.runs.size - shared) }
+  likeness_of(count_shared(a, b), a.runs.size, b.runs.size)
+}
+
+pub fn likeness_of(shared: Int, a_runs: Size, b_runs: Size) -> Int {
+  if shared == 0 { 0 } else { shared * 1_000_000 / (a_runs + b_runs - shared) }
 }
 
 // At least half of the shorter article has to be in the longer one. A footer that isn't yet known

@@ -173,11 +173,13 @@ pub fn State.load_versions(self, ids: [Text]) -> List<Version> {
       and version.top_lines == top_lines.plain_count(body.paragraphs, version.paragraphs)
   }
 
-  ids.map(id => {
-    paragraphs = @wording_of(id)
-    old_sentences = @corrections.read(id, correction => correction.old_sentences) else []
-    Version { id, top_lines: @count_top_lines(id, paragraphs), paragraphs, old_sentences }
-  })
+  ids.map(id => @load_version(id))
+}
+
+pub fn State.load_version(self, id: Str) -> Version {
+  paragraphs = @wording_of(id)
+  old_sentences = @corrections.read(id, correction => correction.old_sentences) else []
+  Version { id, top_lines: @count_top_lines(id, paragraphs), paragraphs, old_sentences }
 }
 
 pub fn State.is_withdrawn(self, article: Str) -> Bool { @withdrawals.has(article) }
