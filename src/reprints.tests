@@ -57,3 +57,40 @@ test "a footer of short paragraphs is learned, and then isn't news" {
     expect stories_of(editor).size == 4
   })
 }
+
+fn expect_reprint(coast: List<Text>, hill: List<Text>) {
+  with_reader((editor, ann) => {
+    id = read_then_post(editor, ann, coast, hill)
+    expect cards_of(ann).is_empty() and kinds_of(editor, id) == ["original", "reprint"]
+  })
+}
+
+fn expect_update(coast: Text, hill: Text) {
+  with_reader((editor, ann) => {
+    id = read_then_post(editor, ann, [coast], [hill])
+    expect cards_of(ann) == [("new_paragraphs", id, [2])]
+    expect kinds_of(editor, id) == ["original", "update"]
+  })
+}
+
+test "a new break just after a negation isn't news" {
+  expect_reprint(
+    ["The council has not commented, but a statement is expected on Friday."],
+    ["The council has not commented. But a statement is expected {each("on ", "")}Friday."],
+  )
+}
+
+test "nor is a new paragraph just after a negation" {
+  expect_reprint(
+    ["There were no injuries; the road reopened at noon on Friday."],
+    ["There were no injuries.", "The road reopened at noon on Friday."],
+  )
+}
+
+test "cutting a negation is news, even if the sentence before it has another" {
+  before = each("", "The quay is not safe. ", "The harbor master said no. ")
+  expect_update(
+    "{before}No boats may leave the harbor before noon.",
+    "{before}Boats may leave the harbor before noon.",
+  )
+}
