@@ -175,3 +175,33 @@ test "an abbreviation's period makes no difference to what's new" (
   expect news(print(later, each(".", "")), print(earlier, "."))
     == news(print(later, ""), print(earlier, ""))
 }
+
+const vocabulary: List<Text> = ["not", "no", "never", "boats", "may", "leave"]
+const gaps: List<Text> = [" ", ", ", ". ", "\n", ".\n", ".\n* * *\n"]
+
+type Choice = Int where 0 <= it < 6
+data SetWord { word: Choice, gaps_after: [Choice; 2] }
+
+fn typeset(words: [SetWord], edition: Size) -> List<Text> {
+  text = words.map(each => vocabulary[each.word] + gaps[each.gaps_after[edition]]).join("")
+  text.lines().map(line => Text(line))
+}
+
+test "nothing is new in the same words, wherever sentences and paragraphs end" (
+  words: [SetWord; 12],
+) {
+  expect news(typeset(words, 1), typeset(words, 0)).is_empty()
+  expect missed(typeset(words, 1), typeset(words, 0)).is_empty()
+}
+
+// The break leaves five words or more on each side, and the "not" is close to it.
+test "a new break makes no difference to whether a trim is new" (cut: [Choice; 2], place: Choice) {
+  words = List.filled_by(18, at => if at == 7 { "not" } else { "word{at}" })
+  left = List
+    .filled_by(18, at => at)
+    .filter(at => not cut.any(each => each + 6 == at))
+    .map(at => words[at])
+  broken: List<Text> = [left[..5 + place].join(" "), left[5 + place..].join(" ")]
+  read: List<Text> = [words.join(" ")]
+  expect news(broken, read).is_empty() == news([left.join(" ")], read).is_empty()
+}
