@@ -30,6 +30,8 @@
 13. What two corrections share never, by itself, puts them in one story.
 14. Only I can see or change my mutes, and they make no difference to anyone else's feed.
 15. Once I've removed my mutes, my feed is just what it would be if I'd never made them.
+16. A version with the same words, in the same order, as one that I've read never brings the story
+    back, wherever its breaks are, unless it's a correction that's owed.
 
 ## Other rules
 Access
@@ -131,6 +133,8 @@ The feed
   Cutting a "not", "no" or "never" makes it new if either of the next two words is kept, unless
   another then covers that word, as in "was not [charged and never] arrested". So does a cut from
   the middle of a sentence that leaves under five words.
+- A new sentence or paragraph break doesn't cut a negation that's still just before the same words,
+  even if what follows is also trimmed.
 - An older version can bring a story back, but not with a sentence that was reworded in a later
   version that the subscriber has read. A rewording has two thirds of the longer one's words.
   In judging which of two sentences is later, each sentence of a correction is as old as the first

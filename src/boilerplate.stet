@@ -110,8 +110,8 @@ fn stock_sentences(state: State, article: Str) -> Set<List<Word>> {
   own_lineage = state.placement(article).lineage
   var lineages = Map<List<Word>, Set<Text>>()
   for paragraph in paragraphs {
-    for sentence in paragraph.own_sentences(run => state.is_in_a_passage(run)) {
-      lineages[sentence] = Set.of([own_lineage])
+    for number in paragraph.own_sentences(run => state.is_in_a_passage(run)) {
+      lineages[paragraph.sentences[number]] = Set.of([own_lineage])
     }
   }
 

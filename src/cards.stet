@@ -25,10 +25,8 @@ pub fn choose(
 
   // A story that's been read comes back only with paragraphs that haven't been seen.
   claim if not seen.is_empty() and result is some(card) {
-    not card.paragraphs.is_empty() and every at in card.paragraphs {
-      at < available[card.version].paragraphs.size
-        and is_unseen(available[card.version].paragraphs[at], seen)
-    }
+    not card.paragraphs.is_empty()
+      and every at in card.paragraphs { is_unseen(available[card.version].paragraphs, at, seen) }
   }
 
   // Top lines alone never bring it back.
@@ -85,7 +83,8 @@ pub fn fullness(version: Version, is_boilerplate: pure fn(Run) -> Bool) -> Int {
   claim result == own_words(version.paragraphs, is_boilerplate)
 
   version.paragraphs.sum(
-    paragraph => paragraph.own_sentences(is_boilerplate).sum(sentence => sentence.size)
+    paragraph => paragraph.own_sentences(is_boilerplate)
+      .sum(number => paragraph.sentences[number].size)
   )
 }
 

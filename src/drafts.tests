@@ -77,6 +77,7 @@ pub type Edit =
   | drop(Number)
   | merge(Number)
   | split(Number)
+  | add_stop(paragraph: Number, word: Number)
   | trim(paragraph: Number, start: Number, count: Number)
   | splice(paragraph: Number, count: Number)
   | reword(paragraph: Number, word: Number)
@@ -103,6 +104,11 @@ pub fn Writer.apply(edit self, edit article: List<Para>, change: Edit) {
     :split(at) => if article[at % size].sentences.size > 1 {
       first = article[at % size].sentences.remove(0)
       article.insert(at % size, Para { sentences: [first] })
+    }
+    :add_stop(at, word) => if article[at % size].sentences[0].size > word + 1 {
+      edit sentences = article[at % size].sentences
+      rest = sentences[0].split_off(word + 1)
+      sentences.insert(1, rest)
     }
     :trim(at, start, count) => {
       edit sentence = article[at % size].sentences[0]

@@ -3,6 +3,7 @@
 import ./cards
 import ./feed { Card }
 import ./novelty { has_news, hides_nothing, Version }
+import ./sentences { plain_sentence }
 import ./state { State }
 import ./top_lines
 import ./trims { is_read_among }
@@ -132,10 +133,10 @@ pub spec fn fullness_of(state: State, id: Str) -> Int {
 pub spec fn is_news(state: State, article: Str, position: Int, is_seen: fn(Text) -> Bool) -> Bool {
   state.wordings.row(article) is some(wording)
     and wording.paragraphs.get(position) is some(paragraph)
-    and any sentence in paragraph.sentences {
+    and any number in 0..paragraph.sentences.size {
       every id: Text {
         if is_seen(id) and state.wordings.row(id) is some(read) {
-          not is_read_among(sentence, read.paragraphs)
+          not is_read_among(plain_sentence(wording.paragraphs, position, number), read.paragraphs)
         }
       }
     }

@@ -39,8 +39,8 @@ pub fn origins(
 // An update has something new for a reader of its source. A reprint keeps at least two thirds.
 fn kind_of(version: Version, source: Version, is_boilerplate: pure fn(Run) -> Bool) -> Kind {
   claim if result is :update {
-    any at, paragraph in version.paragraphs {
-      at >= version.top_lines and is_unseen(paragraph, [source])
+    any at in 0..version.paragraphs.size {
+      at >= version.top_lines and is_unseen(version.paragraphs, at, [source])
     }
   }
 

@@ -305,3 +305,16 @@ test "they agree while a footer of short paragraphs is learned" (
   model = play(posts + [:toggle(:coast)] + steps)
   if edits.all(change => change is none) { expect not model.passages.is_empty() }
 }
+
+// This stock sentence has a "not".
+test "they agree after a sentence that was read is broken in two" (
+  word: Number,
+  edit_too: Edit?,
+  steps: History,
+) {
+  set_time_limit(120s)
+  var edits: List<Edit> = [:add_stop(1, word), :split(1)]
+  if edit_too is some(more) { edits.push(more) }
+  first = Step.post(:coast, :fresh(6), some(:stock(2)), [])
+  _ = play([first, :toggle(:coast), :read(0), :reprint(:coast, 0, Edits(edits))] + steps)
+}

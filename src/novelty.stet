@@ -1,6 +1,10 @@
 // Decides which of an article's paragraphs are new to someone who has read other versions of it.
-import ./trims { is_read_among, is_trim, is_trim_of, is_verbatim, is_verbatim_from, leaves_room }
-import ./wording { is_negated, Paragraph, Run, Word }
+import ./sentences { plain_sentence, Sentence, sentence_at }
+import ./trims {
+  is_broken_off, is_broken_off_at, is_read_among, is_trim, is_trim_of, is_verbatim,
+  is_verbatim_from, leaves_room,
+}
+import ./wording { is_negated, is_negation, negation_reach, Paragraph, Run, Word }
 
 // A sentence that's shorter than this could be picked out of a long one by chance.
 const min_cut_words = 5
@@ -22,12 +26,10 @@ pub fn new_paragraphs(
   seen: [Version],
   is_boilerplate: pure fn(Run) -> Bool,
 ) -> List<Size> {
-  claim every at in result {
-    at < version.paragraphs.size and is_unseen(version.paragraphs[at], seen)
-  }
+  claim every at in result { is_unseen(version.paragraphs, at, seen) }
 
-  claim every at, paragraph in version.paragraphs {
-    if is_new(paragraph, version, seen, is_boilerplate) returns true {
+  claim every at in 0..version.paragraphs.size {
+    if is_new(version, at, seen, is_boilerplate) returns true {
       result.has(at) or (at < version.top_lines and result.is_empty())
     }
   }
@@ -39,44 +41,47 @@ pub fn new_paragraphs(
 
   // Working upward spares a search for the top lines of each version that has no other news.
   var found = List<Size>()
-  for at, paragraph in reverse version.paragraphs {
+  for at in reverse 0..version.paragraphs.size {
     invariant every done in at..version.paragraphs.size {
-      if must_be_shown(version.paragraphs[done], version, seen, is_boilerplate) { found.has(done) }
+      if must_be_shown(version, done, seen, is_boilerplate) { found.has(done) }
     }
 
     if at < version.top_lines and found.is_empty() { break }
-    if is_new(paragraph, version, seen, is_boilerplate) { found.push(at) }
+    if is_new(version, at, seen, is_boilerplate) { found.push(at) }
   }
 
   found.reversed()
 }
 
 fn is_new(
-  paragraph: Paragraph,
   version: Version,
+  at: Size,
   seen: [Version],
   is_boilerplate: pure fn(Run) -> Bool,
 ) -> Bool {
-  claim if result { is_unseen(paragraph, seen) }
+  claim if result { is_unseen(version.paragraphs, at, seen) }
 
-  claim if must_be_shown(paragraph, version, seen, is_boilerplate) { result }
+  claim if must_be_shown(version, at, seen, is_boilerplate) { result }
 
+  paragraph = version.paragraphs[at]
   if seen.last_where(other => other.paragraphs.has(paragraph)) is not none { return false }
-  paragraph.own_sentences(is_boilerplate).any(sentence => not is_known(sentence, version, seen))
+  paragraph.own_sentences(is_boilerplate).any(number => {
+    not is_known(sentence_at(version.paragraphs, at, number), version, seen)
+  })
 }
 
 // The latest version that was read is the likeliest to have the sentence, so it's tried first.
-fn is_known(sentence: [Word], version: Version, seen: [Version]) -> Bool {
+fn is_known(sentence: Sentence, version: Version, seen: [Version]) -> Bool {
   claim every other in seen {
-    if not sentence.is_empty() and is_read_among(sentence, other.paragraphs) { result }
+    if not sentence.words.is_empty() and is_read_among(sentence, other.paragraphs) { result }
   }
 
-  claim if result and not sentence.is_empty() and is_latest(sentence, version, seen) {
+  claim if result and not sentence.words.is_empty() and is_latest(sentence.words, version, seen) {
     any other in seen { is_read_among(sentence, other.paragraphs) }
   }
 
-  claim if result and is_latest(sentence, version, seen) {
-    every word in sentence {
+  claim if result and is_latest(sentence.words, version, seen) {
+    every word in sentence.words {
       any other in seen {
         any read in other.paragraphs { has_word(read, word) }
       }
@@ -84,17 +89,20 @@ fn is_known(sentence: [Word], version: Version, seen: [Version]) -> Bool {
   }
 
   for other in reverse seen {
-    if other.has(sentence) or other.supersedes(sentence, version) { return true }
+    if other.has(sentence) or other.supersedes(sentence.words, version) { return true }
   }
 
   false
 }
 
 // Whether the paragraph has a sentence that wasn't read, and isn't a trim of one that was.
-pub spec fn is_unseen(paragraph: Paragraph, seen: [Version]) -> Bool {
+pub spec fn is_unseen(paragraphs: [Paragraph], at: Int, seen: [Version]) -> Bool {
+  paragraph = paragraphs.get(at) else return false
   every other in seen { not other.paragraphs.has(paragraph) }
-    and any sentence in paragraph.sentences {
-      every other in seen { not is_read_among(sentence, other.paragraphs) }
+    and any number in 0..paragraph.sentences.size {
+      every other in seen {
+        not is_read_among(plain_sentence(paragraphs, at, number), other.paragraphs)
+      }
     }
 }
 
@@ -114,8 +122,8 @@ pub spec fn has_news(
   seen: [Version],
   is_boilerplate: pure fn(Run) -> Bool,
 ) -> Bool {
-  any at, paragraph in version.paragraphs {
-    at >= version.top_lines and must_be_shown(paragraph, version, seen, is_boilerplate)
+  any at in 0..version.paragraphs.size {
+    at >= version.top_lines and must_be_shown(version, at, seen, is_boilerplate)
   }
 }
 
@@ -126,44 +134,48 @@ pub spec fn hides_nothing(
   seen: [Version],
   is_boilerplate: pure fn(Run) -> Bool,
 ) -> Bool {
-  every at, paragraph in version.paragraphs {
-    if must_be_shown(paragraph, version, seen, is_boilerplate) { shown.has(at) }
+  every at in 0..version.paragraphs.size {
+    if must_be_shown(version, at, seen, is_boilerplate) { shown.has(at) }
   }
 }
 
 // A word that the reader has never seen is named too, in case the rule for trims should allow one.
 spec fn must_be_shown(
-  paragraph: Paragraph,
   version: Version,
+  at: Int,
   seen: [Version],
   is_boilerplate: pure fn(Run) -> Bool,
 ) -> Bool {
-  has_unread_sentence(paragraph, version, seen, is_boilerplate)
-    or has_fresh_word(paragraph, version, seen, is_boilerplate)
+  has_unread_sentence(version, at, seen, is_boilerplate)
+    or has_fresh_word(version, at, seen, is_boilerplate)
 }
 
 // Whether a sentence that isn't boilerplate, and is later than all that was read, was neither read
 // word for word, nor is a trim of one.
 spec fn has_unread_sentence(
-  paragraph: Paragraph,
   version: Version,
+  at: Int,
   seen: [Version],
   is_boilerplate: pure fn(Run) -> Bool,
 ) -> Bool {
+  paragraph = version.paragraphs.get(at) else return false
   every other in seen { not other.paragraphs.has(paragraph) }
     and any number, sentence in paragraph.sentences {
       paragraph.own_words_in(number, is_boilerplate) > 0
         and is_latest(sentence, version, seen)
-        and every other in seen { not is_read_among(sentence, other.paragraphs) }
+        and every other in seen {
+          not is_read_among(plain_sentence(version.paragraphs, at, number), other.paragraphs)
+        }
     }
 }
 
 spec fn has_fresh_word(
-  paragraph: Paragraph,
   version: Version,
+  at: Int,
   seen: [Version],
   is_boilerplate: pure fn(Run) -> Bool,
 ) -> Bool {
+  paragraph = version.paragraphs.get(at) else return false
   any number, sentence in paragraph.sentences {
     paragraph.own_words_in(number, is_boilerplate) > 0
       and is_latest(sentence, version, seen)
@@ -180,25 +192,31 @@ spec fn has_word(paragraph: Paragraph, word: Word) -> Bool {
 }
 
 // Comparing sentences lets a reprint split, merge and trim paragraphs without their becoming new.
-fn Version.has(self, sentence: [Word]) -> Bool {
-  claim if not sentence.is_empty() { result == is_read_among(sentence, @paragraphs) }
+fn Version.has(self, sentence: Sentence) -> Bool {
+  claim if not sentence.words.is_empty() { result == is_read_among(sentence, @paragraphs) }
   claim if result {
-    every word in sentence {
+    every word in sentence.words {
       any paragraph in @paragraphs { has_word(paragraph, word) }
     }
   }
 
-  if sentence.size >= min_cut_words
+  words = sentence.words
+  if words.size >= min_cut_words
       and @paragraphs.any(
-        paragraph => paragraph.sentences.any(whole => is_cut_from(sentence, whole))
+        paragraph => paragraph.sentences.any(whole => is_cut_from(words, whole))
       ) {
     return true
   }
 
   // Most new sentences have a new word, which is much quicker to look for than a quote.
-  sentence.all(
+  if not words.all(
     word => @paragraphs.any(paragraph => paragraph.sentences.any(whole => whole.has(word)))
-  ) and is_quoted_from(sentence, @paragraphs.flat_map(paragraph => paragraph.sentences))
+  ) {
+    return false
+  }
+
+  sentences = @paragraphs.flat_map(paragraph => paragraph.sentences)
+  is_quoted_from(words, sentences) or is_broken_from(sentence, sentences)
 }
 
 // Whether `whole` has the sentence's words in order. Cutting a "not" makes a new sentence.
@@ -259,17 +277,63 @@ fn is_quoted_from(sentence: [Word], sentences: [List<Word>]) -> Bool {
   false
 }
 
+// Whether the sentence begins just after a "not" in one of these, and still has that before it.
+fn is_broken_from(sentence: Sentence, sentences: [List<Word>]) -> Bool {
+  claim result == is_broken_off(sentence, sentences)
+
+  if not sentence.before.any(word => is_negation(word)) { return false }
+  words = sentences.flatten()
+  var start = 0
+  for number, whole in sentences {
+    invariant start == sentences[..number].sum(each => each.size)
+    invariant every done in 0..number {
+      every at in 0..sentences[done].size { not is_broken_off_at(sentence, sentences, done, at) }
+    }
+
+    for at in 0..whole.size {
+      invariant every done in 0..at { not is_broken_off_at(sentence, sentences, number, done) }
+
+      if not (is_negated(whole, at) and keeps_negations(sentence.before, words[..start + at])) {
+        continue
+      }
+
+      if words[start + at..].starts_with(sentence.words) { return true }
+      if sentence.words.size >= min_cut_words and is_cut_from(sentence.words, whole[at..]) {
+        return true
+      }
+    }
+
+    start += whole.size
+  }
+
+  false
+}
+
+// Whether `before` ends as `read` does, from each "not" among its last two words. One that's in an
+// earlier sentence counts, or "He said no. [No] boats may leave" would pass for a new break.
+fn keeps_negations(before: [Word], read: [Word]) -> Bool {
+  ending = read.last_items(negation_reach)
+  first = ending.find_where(word => is_negation(word)) else return true
+  before.ends_with(ending[first..])
+}
+
 // Whether this version rewrote the sentence with a later one. Otherwise someone who read an
 // update would then be shown what it replaced as news.
 fn Version.supersedes(self, sentence: [Word], source: Version) -> Bool {
   written_in = source.first_to_have(sentence)
   if @id <= written_in { return false }
   words = Set.of(sentence)
-  @paragraphs.any(paragraph => paragraph.sentences.any(later => {
-    later.count(word => words.has(word)) * 3 >= max(later.size, sentence.size) * 2
-      and @first_to_have(later) > written_in
-      and not source.has(later)
-  }))
+  for at, paragraph in @paragraphs {
+    for number, later in paragraph.sentences {
+      if later.count(word => words.has(word)) * 3 >= max(later.size, sentence.size) * 2
+          and @first_to_have(later) > written_in
+          and not source.has(sentence_at(@paragraphs, at, number)) {
+        return true
+      }
+    }
+  }
+
+  false
 }
 
 // Returns the id of the article that one of this version's sentences is as old as.

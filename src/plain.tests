@@ -73,13 +73,15 @@ fn own_runs(para: Para, known: Set<Run>) -> List<Run> {
 }
 
 fn own_sentences(para: Para, known: Set<Run>) -> List<Sentence> {
+  own_numbers(para, known).map(at => para.sentences[at])
+}
+
+fn own_numbers(para: Para, known: Set<Run>) -> List<Int> {
   skipped = covered(para, known)
-  numbers(para.sentences.size)
-    .filter(at => {
-      start = para.sentences[..at].sum(sentence => sentence.size)
-      numbers(para.sentences[at].size).any(offset => not skipped.has(start + offset))
-    })
-    .map(at => para.sentences[at])
+  numbers(para.sentences.size).filter(at => {
+    start = para.sentences[..at].sum(sentence => sentence.size)
+    numbers(para.sentences[at].size).any(offset => not skipped.has(start + offset))
+  })
 }
 
 // The runs of each paragraph, and of them all.
@@ -264,9 +266,43 @@ fn cuts_a_not(sentences: [Sentence], kept: [Int]) -> Bool {
   })
 }
 
-fn Model.has_sentence(self, article: Int, sentence: [Int]) -> Bool {
-  is_quoted(sentence, @sentences(article))
-    or (sentence.size >= 5 and @sentences(article).any(whole => can_be_cut(sentence, whole)))
+// A sentence, and all the words before it in its article.
+data Placed { words: Sentence, before: List<Int> }
+
+fn Model.place(self, article: Int, at: Int, number: Int) -> Placed {
+  paragraphs = @articles[article].paragraphs
+  earlier = paragraphs[..at].flat_map(para => para.sentences) + paragraphs[at].sentences[..number]
+  Placed { words: paragraphs[at].sentences[number], before: earlier.flatten() }
+}
+
+fn Model.places(self, article: Int) -> List<Placed> {
+  paragraphs = @articles[article].paragraphs
+  numbers(paragraphs.size).flat_map(at => {
+    numbers(paragraphs[at].sentences.size).map(number => @place(article, at, number))
+  })
+}
+
+fn Model.has_sentence(self, article: Int, sentence: Placed) -> Bool {
+  sentences = @sentences(article)
+  is_quoted(sentence.words, sentences)
+    or (sentence.words.size >= 5 and sentences.any(whole => can_be_cut(sentence.words, whole)))
+    or follows_new_break(sentence, sentences)
+}
+
+// Tries a break at each place that comes after a "not" just as the sentence does.
+fn follows_new_break(sentence: Placed, sentences: [Sentence]) -> Bool {
+  for number, whole in sentences {
+    for at in 1..whole.size {
+      ending = (sentences[..number].flatten() + whole[..at]).last_items(2).list()
+      first = ending.find(not_word) else continue
+      if not sentence.before.ends_with(ending[first..]) { continue }
+      rest = whole[at..].list()
+      if (rest + sentences[number + 1..].flatten()).starts_with(sentence.words) { return true }
+      if sentence.words.size >= 5 and can_be_cut(sentence.words, rest) { return true }
+    }
+  }
+
+  false
 }
 
 fn Model.sentences(self, article: Int) -> List<Sentence> {
@@ -279,10 +315,10 @@ fn Model.age(self, article: Int, sentence: Sentence) -> Int {
 }
 
 fn Model.is_reworded(self, sentence: Sentence, article: Int, read: Int) -> Bool {
-  @sentences(read).any(other => {
-    same = other.count(word => sentence.has(word))
-    same * 3 >= max(other.size, sentence.size) * 2
-      and @age(read, other) > @age(article, sentence)
+  @places(read).any(other => {
+    same = other.words.count(word => sentence.has(word))
+    same * 3 >= max(other.words.size, sentence.size) * 2
+      and @age(read, other.words) > @age(article, sentence)
       and not @has_sentence(article, other)
   })
 }
@@ -303,8 +339,11 @@ fn Model.card(self, article: Int, available: [Int], known: Set<Run>) -> Card? {
   seen = @read.filter(at => @lineages[at] == @lineages[article])
   paragraphs = @articles[article].paragraphs
   shown = numbers(paragraphs.size).filter(at => {
-    is_unread or own_sentences(paragraphs[at], known).any(sentence => {
-      not seen.any(read => @has_sentence(read, sentence) or @is_reworded(sentence, article, read))
+    is_unread or own_numbers(paragraphs[at], known).any(number => {
+      sentence = @place(article, at, number)
+      not seen.any(
+        read => @has_sentence(read, sentence) or @is_reworded(sentence.words, article, read)
+      )
     })
   })
 

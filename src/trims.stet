@@ -1,14 +1,42 @@
 // Says what it is for a sentence to have been read already, for the claims in novelty.stet and
 // cards.stet. It describes what a sub-editor may do to a paragraph, and not how to detect that.
+import ./sentences { all_sentences, all_words, Sentence }
 import ./wording { is_negation, Paragraph, Word }
 
 // Whether the sentence is word for word in the article, or is a trim of one of its sentences.
-pub spec fn is_read_among(sentence: [Word], paragraphs: [Paragraph]) -> Bool {
-  sentence.is_empty()
-    or is_verbatim(sentence, paragraphs.flat_map(paragraph => paragraph.sentences))
-    or (sentence.size >= 5 and any paragraph in paragraphs {
-      any whole in paragraph.sentences { is_trim_of(sentence, whole) }
+pub spec fn is_read_among(sentence: Sentence, paragraphs: [Paragraph]) -> Bool {
+  sentence.words.is_empty()
+    or is_verbatim(sentence.words, all_sentences(paragraphs))
+    or (sentence.words.size >= 5 and any paragraph in paragraphs {
+      any whole in paragraph.sentences { is_trim_of(sentence.words, whole) }
     })
+    or is_broken_off(sentence, all_sentences(paragraphs))
+}
+
+// Whether the sentence is what follows a new break just after a "not", which is still in its place.
+pub spec fn is_broken_off(sentence: Sentence, sentences: [List<Word>]) -> Bool {
+  any number in 0..sentences.size {
+    any word in 0..sentences[number].size { is_broken_off_at(sentence, sentences, number, word) }
+  }
+}
+
+pub spec fn is_broken_off_at(
+  sentence: Sentence,
+  sentences: [List<Word>],
+  number: Int,
+  word: Int,
+) -> Bool {
+  require 0 <= number < sentences.size and 0 <= word < sentences[number].size
+
+  words = all_words(sentences)
+  start = sentences[..number].sum(whole => whole.size) + word
+  start <= words.size
+    and follows_negation(sentences[number], word)
+    and every back in 1..=min(2, start) {
+      if is_negation(words[start - back]) { sentence.before.ends_with(words[start - back..start]) }
+    }
+    and (words[start..].starts_with(sentence.words)
+      or (sentence.words.size >= 5 and is_trim_of(sentence.words, sentences[number][word..])))
 }
 
 // Whether these words are in a row, wherever sentences and paragraphs end, and leave out no "not"

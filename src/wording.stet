@@ -128,27 +128,18 @@ fn is_in_marked_run(marks: [Bool], word: Size) -> Bool {
   marks[max(word - run_length + 1, 0)..min(word + 1, marks.size)].has(true)
 }
 
-// Leaves out each sentence whose words are all boilerplate, or that has no words.
-pub fn Paragraph.own_sentences(self, is_boilerplate: pure fn(Run) -> Bool) -> List<List<Word>> {
-  claim every sentence in result { @sentences.has(sentence) and not sentence.is_empty() }
-  claim result.sum(sentence => sentence.size) == @own_words(is_boilerplate)
-  claim every number, sentence in @sentences {
-    if @own_words_in(number, is_boilerplate) > 0 { result.has(sentence) }
-  }
+// Returns the number of each sentence that has any word that isn't boilerplate.
+pub fn Paragraph.own_sentences(self, is_boilerplate: pure fn(Run) -> Bool) -> List<Size> {
+  claim result
+    == range_list(0, @sentences.size).filter(number => @own_words_in(number, is_boilerplate) > 0)
 
   covered = @cover(is_boilerplate)
-  var own = List<List<Word>>(), start = 0
+  var own = List<Size>(), start = 0
   for number, sentence in @sentences {
     invariant start == @start_of(number)
-    invariant every done in 0..number {
-      if @own_words_in(done, is_boilerplate) > 0 { own.has(@sentences[done]) }
-    }
+    invariant own == range_list(0, number).filter(done => @own_words_in(done, is_boilerplate) > 0)
 
-    invariant own.sum(each => each.size)
-      == range_list(0, number).sum(done => @own_words_in(done, is_boilerplate))
-
-    is_own = covered[start..start + sentence.size].has(false)
-    if is_own { own.push(sentence) }
+    if covered[start..start + sentence.size].has(false) { own.push(number) }
     start += sentence.size
   }
 
@@ -194,6 +185,8 @@ const negations: List<Word> = [fnv.hash_64("not"), fnv.hash_64("no"), fnv.hash_6
 pub fn is_negation(word: Word) -> Bool { negations.has(word) }
 
 // A negation covers the next two words, as in "not yet decided" and "no longer open".
+pub const negation_reach = 2
+
 pub fn is_negated(sentence: [Word], at: Size) -> Bool {
   (at >= 1 and is_negation(sentence[at - 1])) or (at >= 2 and is_negation(sentence[at - 2]))
 }
