@@ -3,8 +3,8 @@
 import server/scenarios { TestClient }
 import ./main
 import ./scenes {
-  admin_settings, boilerplate_of, cards_of, kinds_of, mark_read, open_newsroom, post, stories_of,
-  subscriber,
+  admin_settings, boilerplate_of, cards_of, kinds_of, list_boilerplate, mark_read, open_newsroom,
+  post, stories_of, subscriber,
 }
 
 with scenarios
@@ -93,4 +93,28 @@ test "cutting a negation is news, even if the sentence before it has another" {
     "{before}No boats may leave the harbor before noon.",
     "{before}Boats may leave the harbor before noon.",
   )
+}
+
+const closing = "Police closed the quay at 9 p.m."
+const repairs = "Repairs will begin in May."
+
+test "a cut after a single letter's stop isn't news" {
+  first = each(closing, "The stone will come from the U.S.")
+  expect_reprint(["{first} Nobody was on it then. {repairs}"], ["{first} {repairs}"])
+}
+
+test "a change after a single letter's stop is news, though its word followed another" {
+  expect_update("{closing} Tuesday. It reopened at 6 a.m. Friday.", "{closing} Friday.")
+}
+
+test "boilerplate after a single letter's stop is neither news nor fuller" {
+  rights = "This article may not be reproduced without the written permission of the publisher."
+  with_reader((editor, ann) => {
+    _ = list_boilerplate(editor, rights)
+    coast = post(editor, "coast", wall + [closing, repairs])
+    mark_read(ann, coast)
+    hill = post(editor, "hill", wall + ["{closing} {rights}"])
+    expect cards_of(ann).is_empty() and kinds_of(editor, hill) == ["original", "reprint"]
+    expect cards_of(subscriber("bob", ["coast", "hill"])) == [("unread", coast, [0, 1, 2, 3])]
+  })
 }
