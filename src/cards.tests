@@ -99,3 +99,30 @@ test "it's quick when each reprint of a long story has its own byline and paragr
 
   expect choose(versions, versions[..1], _ => false) is none
 }
+
+const short_notice = "All rights reserved."
+const credit = "Published by J. Smith and Sons of London Limited."
+const ends: List<Text> = ["at 9 p.m.", "in the U.S.", "for Plan B.", "at noon."]
+
+type Choice = Int where 0 <= it < 4
+data Line { end: Choice, is_kept: Bool, follower: Choice }
+
+// The first version has a paragraph for each sentence, and the second has just one.
+test "whole sentences and boilerplate are judged alike, however the one before them ends" (
+  lines: [Line; 5],
+  has_news: Bool,
+) {
+  known = Set.of([notice, short_notice, credit].flat_map(text => Paragraph(text).marks()))
+  read = List.filled_by(5, at => "Item number{at} was settled {ends[lines[at].end]}")
+  var own = List<Text>(), padded = List<Text>()
+  for at, line in lines {
+    text = if has_news and at == 2 { read[at].replace("settled", "dropped") } else { read[at] }
+    if not line.is_kept and at != 2 { continue }
+    own.push(text)
+    padded.push("{text} {["", notice, short_notice, credit][line.follower]}")
+  }
+
+  versions = as_versions([read, [padded.join(" ")]])
+  expect (choose(versions, versions[..1], run => known.has(run)) is not none) == has_news
+  expect fullness(versions[1], run => known.has(run)) == Paragraph(own.join(" ")).words().size
+}
