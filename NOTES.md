@@ -19,8 +19,9 @@
 7. A reprint that differs only in its top lines is in the same story as its original, if the rest
    would match, they aren't both corrections, and no separation forbids it.
 8. In a version later than all that I've read, a sentence counts as read only if I've read it word
-   for word, or it's a trim of one sentence that I've read. A sentence that a correction carries
-   over is only as late as the first article in its chain that had it.
+   for word, or it's a trim of one sentence that I've read. That leaves out any boilerplate, or whole
+   sentence that I've read, that ends it after a single letter's stop. A sentence that a correction
+   carries over is only as late as the first article in its chain that had it.
 9. Top lines alone never bring back a story that I've read, unless they're in a correction that's
    owed to me.
 10. Once an article is withdrawn, no feed has it, and only editors can fetch it.
@@ -135,6 +136,10 @@ The feed
   the middle of a sentence that leaves under five words.
 - A new sentence or paragraph break doesn't cut a negation that's still just before the same words,
   even if what follows is also trimmed.
+- Where what follows a single letter's stop, as in "9 p.m.", is a whole sentence that was read, or
+  would all be boilerplate by itself, the words before it are judged by themselves. The longest such
+  ending comes off first, and then any that's left on the end. That boilerplate adds nothing to
+  fullness. An article that was saved before this rule is judged as if it had no such stops.
 - An older version can bring a story back, but not with a sentence that was reworded in a later
   version that the subscriber has read. A rewording has two thirds of the longer one's words.
   In judging which of two sentences is later, each sentence of a correction is as old as the first

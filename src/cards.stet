@@ -1,5 +1,6 @@
 // Decides what one story's card shows to one subscriber.
 import ./novelty { has_news, hides_nothing, is_unseen, new_paragraphs, Version }
+import ./sentences { head_size, plain_head_size }
 import ./wording { Paragraph, Run }
 
 // A position among the available versions, and positions among that version's paragraphs.
@@ -25,8 +26,9 @@ pub fn choose(
 
   // A story that's been read comes back only with paragraphs that haven't been seen.
   claim if not seen.is_empty() and result is some(card) {
-    not card.paragraphs.is_empty()
-      and every at in card.paragraphs { is_unseen(available[card.version].paragraphs, at, seen) }
+    not card.paragraphs.is_empty() and every at in card.paragraphs {
+      is_unseen(available[card.version].paragraphs, at, seen, is_boilerplate)
+    }
   }
 
   // Top lines alone never bring it back.
@@ -82,12 +84,24 @@ pub fn choose(
 pub fn fullness(version: Version, is_boilerplate: pure fn(Run) -> Bool) -> Int {
   claim result == own_words(version.paragraphs, is_boilerplate)
 
-  version.paragraphs.sum(
-    paragraph => paragraph.own_sentences(is_boilerplate)
-      .sum(number => paragraph.sentences[number].size)
-  )
+  version.paragraphs.sum(paragraph => paragraph.own_sentences(is_boilerplate).sum(number => {
+    head_size(paragraph.sentences[number], paragraph.parts_of(number), [], is_boilerplate)
+  }))
 }
 
 pub spec fn own_words(paragraphs: [Paragraph], is_boilerplate: pure fn(Run) -> Bool) -> Int {
-  paragraphs.sum(paragraph => paragraph.own_words(is_boilerplate))
+  paragraphs.sum(paragraph => {
+    range_list(0, paragraph.sentences.size)
+      .filter(number => paragraph.own_words_in(number, is_boilerplate) > 0)
+      .sum(number => words_before_boilerplate(paragraph, number, is_boilerplate))
+  })
+}
+
+spec fn words_before_boilerplate(
+  paragraph: Paragraph,
+  number: Int,
+  is_boilerplate: pure fn(Run) -> Bool,
+) -> Int {
+  words = paragraph.sentences.get(number) else return 0
+  plain_head_size(words, paragraph.parts_of(number), [], is_boilerplate)
 }

@@ -6,13 +6,19 @@ pub data Para { sentences: List<Sentence>, has_stop: Bool = true }
 
 pub const not_word = 0
 
+// A single letter, which always has a stop after it, and doesn't end a sentence by that.
+pub const letter_word = -1
+
 pub fn Para.words(self) -> List<Int> { @sentences.flatten() }
 
-pub fn Para.text(self) -> Text {
-  sentences = @sentences.map(sentence => {
-    sentence.map(word => if word == not_word { "not" } else { "w{word}" }).join(" ")
-  })
+fn spell(word: Int) -> Text {
+  if word == not_word { return "not" }
+  if word == letter_word { "x" } else { "w{word}" }
+}
 
+pub fn Para.text(self) -> Text {
+  sentences =
+    @sentences.map(sentence => sentence.map(word => spell(word)).join(" ").replace("x ", "x. "))
   sentences.join(". ") + if @has_stop { "." } else { "" }
 }
 
@@ -28,11 +34,23 @@ pub fn run_together(lines: [Para]) -> Para {
     para = Para { sentences: para.sentences + added, has_stop: next.has_stop }
   }
 
-  para
+  para.rejoined()
+}
+
+// Runs each sentence that ends in a single letter into the next.
+pub fn Para.rejoined(self) -> Para {
+  var sentences = List<Sentence>()
+  for sentence in @sentences {
+    if sentences.last()?.last() != letter_word { sentences.push([]) }
+    sentences[sentences.size - 1].extend(sentence)
+  }
+
+  Para { ..self, sentences }
 }
 
 pub fn words_in(text: Str) -> List<Int> {
   text.replace(".", "").words().map(word => {
+    if word == "x" { return letter_word }
     if word == "not" { not_word } else { word[1..].to_int() else panic("it came from `Para.text`") }
   })
 }
@@ -78,6 +96,7 @@ pub type Edit =
   | merge(Number)
   | split(Number)
   | add_stop(paragraph: Number, word: Number)
+  | end_in_letter(Number)
   | trim(paragraph: Number, start: Number, count: Number)
   | splice(paragraph: Number, count: Number)
   | reword(paragraph: Number, word: Number)
@@ -110,6 +129,10 @@ pub fn Writer.apply(edit self, edit article: List<Para>, change: Edit) {
       rest = sentences[0].split_off(word + 1)
       sentences.insert(1, rest)
     }
+    :end_in_letter(at) => {
+      edit sentence = article[at % size].sentences[0]
+      sentence[sentence.size - 1] = letter_word
+    }
     :trim(at, start, count) => {
       edit sentence = article[at % size].sentences[0]
       from = start * 2 % sentence.size
@@ -126,4 +149,6 @@ pub fn Writer.apply(edit self, edit article: List<Para>, change: Edit) {
       sentence[word * 2 % sentence.size] = @fresh_words(1)[0]
     }
   }
+
+  article = article.map(para => para.rejoined())
 }

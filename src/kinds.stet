@@ -40,7 +40,7 @@ pub fn origins(
 fn kind_of(version: Version, source: Version, is_boilerplate: pure fn(Run) -> Bool) -> Kind {
   claim if result is :update {
     any at in 0..version.paragraphs.size {
-      at >= version.top_lines and is_unseen(version.paragraphs, at, [source])
+      at >= version.top_lines and is_unseen(version.paragraphs, at, [source], is_boilerplate)
     }
   }
 

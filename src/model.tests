@@ -125,10 +125,12 @@ fn number_of(id: Str) -> Int { Int(id[0]) - 97 }
 
 fn actual_passages(state: State) -> Map<List<Int>, Passage> {
   Map.of(state.passages.all().values(), saved => {
-    lines = saved.text.lines().map(line => Para {
-      sentences: line.split_text(". ").map(text => words_in(text)),
-      has_stop: line.ends_with("."),
-    })
+    lines = saved.text.lines().map(
+      line => Para {
+        sentences: line.split_text(". ").map(text => words_in(text)),
+        has_stop: line.ends_with("."),
+      }.rejoined()
+    )
 
     passage = Passage { lines, status: saved.status.name }
     (passage.words(), passage)
@@ -317,4 +319,22 @@ test "they agree after a sentence that was read is broken in two" (
   if edit_too is some(more) { edits.push(more) }
   first = Step.post(:coast, :fresh(6), some(:stock(2)), [])
   _ = play([first, :toggle(:coast), :read(0), :reprint(:coast, 0, Edits(edits))] + steps)
+}
+
+// The reprint drops the paragraph after the letter, and runs the next one on.
+test "they agree after a cut that follows a single letter's stop" (
+  lines: [Line; 2],
+  edit_too: Edit?,
+  listed: Number,
+  read: Number,
+  steps: History,
+) {
+  set_time_limit(120s)
+  var edits: List<Edit> = [:drop(2), :merge(1)]
+  if edit_too is some(more) { edits.push(more) }
+  ending: Edits = [:end_in_letter(1), :add(0, lines[0]), :add(0, lines[1])]
+  first = Step.post(:coast, :fresh(6), some(:fresh(0)), ending)
+  _ = play(
+    [first, :toggle(:coast), :list(listed), :reprint(:coast, 0, Edits(edits)), :read(read)] + steps
+  )
 }

@@ -1,5 +1,5 @@
 // Decides which of an article's paragraphs are new to someone who has read other versions of it.
-import ./sentences { plain_sentence, Sentence, sentence_at }
+import ./sentences { head_size, plain_head_size, plain_sentence, Sentence, sentence_at }
 import ./trims {
   is_broken_off, is_broken_off_at, is_read_among, is_trim, is_trim_of, is_verbatim,
   is_verbatim_from, leaves_room,
@@ -26,7 +26,7 @@ pub fn new_paragraphs(
   seen: [Version],
   is_boilerplate: pure fn(Run) -> Bool,
 ) -> List<Size> {
-  claim every at in result { is_unseen(version.paragraphs, at, seen) }
+  claim every at in result { is_unseen(version.paragraphs, at, seen, is_boilerplate) }
 
   claim every at in 0..version.paragraphs.size {
     if is_new(version, at, seen, is_boilerplate) returns true {
@@ -59,50 +59,76 @@ fn is_new(
   seen: [Version],
   is_boilerplate: pure fn(Run) -> Bool,
 ) -> Bool {
-  claim if result { is_unseen(version.paragraphs, at, seen) }
+  claim if result { is_unseen(version.paragraphs, at, seen, is_boilerplate) }
 
   claim if must_be_shown(version, at, seen, is_boilerplate) { result }
 
   paragraph = version.paragraphs[at]
   if seen.last_where(other => other.paragraphs.has(paragraph)) is not none { return false }
   paragraph.own_sentences(is_boilerplate).any(number => {
-    not is_known(sentence_at(version.paragraphs, at, number), version, seen)
+    not is_known(sentence_at(version.paragraphs, at, number), version, seen, is_boilerplate)
   })
 }
 
 // The latest version that was read is the likeliest to have the sentence, so it's tried first.
-fn is_known(sentence: Sentence, version: Version, seen: [Version]) -> Bool {
-  claim every other in seen {
-    if not sentence.words.is_empty() and is_read_among(sentence, other.paragraphs) { result }
-  }
-
-  claim if result and not sentence.words.is_empty() and is_latest(sentence.words, version, seen) {
-    any other in seen { is_read_among(sentence, other.paragraphs) }
+fn is_known(
+  sentence: Sentence,
+  version: Version,
+  seen: [Version],
+  is_boilerplate: pure fn(Run) -> Bool,
+) -> Bool {
+  claim if is_read(sentence, seen, is_boilerplate) { result }
+  claim if result and is_latest(sentence.words, version, seen) {
+    is_read(sentence, seen, is_boilerplate)
   }
 
   claim if result and is_latest(sentence.words, version, seen) {
-    every word in sentence.words {
+    every word in head_of(sentence, seen, is_boilerplate).words {
       any other in seen {
         any read in other.paragraphs { has_word(read, word) }
       }
     }
   }
 
+  tails = seen.flat_map(other => sentence.tails_in(other.paragraphs))
+  head = sentence.head(tails, is_boilerplate)
   for other in reverse seen {
-    if other.has(sentence) or other.supersedes(sentence.words, version) { return true }
+    if has_either(other.paragraphs, sentence, head) { return true }
+    if other.supersedes(sentence, tails, version, is_boilerplate) { return true }
   }
 
   false
 }
 
+// What's left of the sentence without any whole ones that were read, or boilerplate, on its end.
+pub spec fn head_of(
+  sentence: Sentence,
+  seen: [Version],
+  is_boilerplate: pure fn(Run) -> Bool,
+) -> Sentence {
+  tails = seen.flat_map(other => sentence.tails_in(other.paragraphs))
+  size = plain_head_size(sentence.words, sentence.part_starts, tails, is_boilerplate)
+  Sentence { ..sentence, words: sentence.words[..size] }
+}
+
+spec fn is_read(sentence: Sentence, seen: [Version], is_boilerplate: pure fn(Run) -> Bool) -> Bool {
+  any other in seen {
+    is_read_among(sentence, other.paragraphs)
+      or is_read_among(head_of(sentence, seen, is_boilerplate), other.paragraphs)
+  }
+}
+
 // Whether the paragraph has a sentence that wasn't read, and isn't a trim of one that was.
-pub spec fn is_unseen(paragraphs: [Paragraph], at: Int, seen: [Version]) -> Bool {
+pub spec fn is_unseen(
+  paragraphs: [Paragraph],
+  at: Int,
+  seen: [Version],
+  is_boilerplate: pure fn(Run) -> Bool,
+) -> Bool {
   paragraph = paragraphs.get(at) else return false
   every other in seen { not other.paragraphs.has(paragraph) }
     and any number in 0..paragraph.sentences.size {
-      every other in seen {
-        not is_read_among(plain_sentence(paragraphs, at, number), other.paragraphs)
-      }
+      not is_read(plain_sentence(paragraphs, at, number), seen, is_boilerplate)
     }
 }
 
@@ -163,9 +189,7 @@ spec fn has_unread_sentence(
     and any number, sentence in paragraph.sentences {
       paragraph.own_words_in(number, is_boilerplate) > 0
         and is_latest(sentence, version, seen)
-        and every other in seen {
-          not is_read_among(plain_sentence(version.paragraphs, at, number), other.paragraphs)
-        }
+        and not is_read(plain_sentence(version.paragraphs, at, number), seen, is_boilerplate)
     }
 }
 
@@ -179,7 +203,11 @@ spec fn has_fresh_word(
   any number, sentence in paragraph.sentences {
     paragraph.own_words_in(number, is_boilerplate) > 0
       and is_latest(sentence, version, seen)
-      and any word in sentence {
+      and any word in head_of(
+        plain_sentence(version.paragraphs, at, number),
+        seen,
+        is_boilerplate,
+      ).words {
         every other in seen {
           every read in other.paragraphs { not has_word(read, word) }
         }
@@ -191,31 +219,33 @@ spec fn has_word(paragraph: Paragraph, word: Word) -> Bool {
   any sentence in paragraph.sentences { sentence.has(word) }
 }
 
+fn has_either(paragraphs: [Paragraph], sentence: Sentence, head: Sentence) -> Bool {
+  head.words.is_empty() or has(paragraphs, head) or (head != sentence and has(paragraphs, sentence))
+}
+
 // Comparing sentences lets a reprint split, merge and trim paragraphs without their becoming new.
-fn Version.has(self, sentence: Sentence) -> Bool {
-  claim if not sentence.words.is_empty() { result == is_read_among(sentence, @paragraphs) }
+fn has(paragraphs: [Paragraph], sentence: Sentence) -> Bool {
+  claim if not sentence.words.is_empty() { result == is_read_among(sentence, paragraphs) }
   claim if result {
     every word in sentence.words {
-      any paragraph in @paragraphs { has_word(paragraph, word) }
+      any paragraph in paragraphs { has_word(paragraph, word) }
     }
   }
 
   words = sentence.words
   if words.size >= min_cut_words
-      and @paragraphs.any(
-        paragraph => paragraph.sentences.any(whole => is_cut_from(words, whole))
-      ) {
+      and paragraphs.any(paragraph => paragraph.sentences.any(whole => is_cut_from(words, whole))) {
     return true
   }
 
   // Most new sentences have a new word, which is much quicker to look for than a quote.
   if not words.all(
-    word => @paragraphs.any(paragraph => paragraph.sentences.any(whole => whole.has(word)))
+    word => paragraphs.any(paragraph => paragraph.sentences.any(whole => whole.has(word)))
   ) {
     return false
   }
 
-  sentences = @paragraphs.flat_map(paragraph => paragraph.sentences)
+  sentences = paragraphs.flat_map(paragraph => paragraph.sentences)
   is_quoted_from(words, sentences) or is_broken_from(sentence, sentences)
 }
 
@@ -319,21 +349,43 @@ fn keeps_negations(before: [Word], read: [Word]) -> Bool {
 
 // Whether this version rewrote the sentence with a later one. Otherwise someone who read an
 // update would then be shown what it replaced as news.
-fn Version.supersedes(self, sentence: [Word], source: Version) -> Bool {
-  written_in = source.first_to_have(sentence)
+fn Version.supersedes(
+  self,
+  sentence: Sentence,
+  tails: [List<Word>],
+  source: Version,
+  is_boilerplate: pure fn(Run) -> Bool,
+) -> Bool {
+  written_in = source.first_to_have(sentence.words)
   if @id <= written_in { return false }
-  words = Set.of(sentence)
+  (whole, head) = (Gist(sentence.words), Gist(sentence.head(tails, is_boilerplate).words))
   for at, paragraph in @paragraphs {
-    for number, later in paragraph.sentences {
-      if later.count(word => words.has(word)) * 3 >= max(later.size, sentence.size) * 2
-          and @first_to_have(later) > written_in
-          and not source.has(sentence_at(@paragraphs, at, number)) {
-        return true
-      }
+    for number, words in paragraph.sentences {
+      kept = head_size(words, paragraph.parts_of(number), tails, is_boilerplate)
+      size = rewording_size(words, kept, whole, head) else continue
+      later = sentence_at(@paragraphs, at, number).first_words(size)
+      if @first_to_have(words) > written_in and not has(source.paragraphs, later) { return true }
     }
   }
 
   false
+}
+
+// A sentence's words in any order, and how many it has in all.
+data Gist { words: Set<Word>, size: Size }
+
+fn Gist.new(words: [Word]) -> Gist { Gist { words: Set.of(words), size: words.size } }
+
+fn Gist.is_reworded_by(self, later: [Word]) -> Bool {
+  later.count(word => @words.has(word)) * 3 >= max(later.size, @size) * 2
+}
+
+// Returns how much of `later` rewords a sentence: its head, of `kept` words, or all of it. If both
+// have tails, only their heads are compared, or the same footer would make any two alike.
+fn rewording_size(later: [Word], kept: Size, whole: Gist, head: Gist) -> Size? {
+  if head.is_reworded_by(later[..kept]) { return kept }
+  has_one_tail = (kept < later.size) != (head.size < whole.size)
+  if has_one_tail and whole.is_reworded_by(later) { later.size } else { none }
 }
 
 // Returns the id of the article that one of this version's sentences is as old as.

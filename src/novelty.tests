@@ -205,3 +205,38 @@ test "a new break makes no difference to whether a trim is new" (cut: [Choice; 2
   read: List<Text> = [words.join(" ")]
   expect news(broken, read).is_empty() == news([left.join(" ")], read).is_empty()
 }
+
+const closing = "Police closed the quay at 9 p.m."
+const repairs = "Repairs will begin in May."
+
+test "the words before a single letter's stop are judged by themselves" {
+  read: List<Text> = ["Police closed the north quay at 9 p.m. Nobody was on it.", repairs]
+  tail = each(repairs, notice)
+  expect news(["{closing} {tail}"], read).is_empty()
+  expect news(["{closing.replace("9", "10")} {tail}"], read) == [0]
+}
+
+test "they aren't if the letter has no stop, or what follows is only part of a sentence" {
+  read: List<Text> = [
+    "The council has chosen Plan B.",
+    "Nobody spoke.",
+    "Repairs will begin in May or June.",
+  ]
+  expect news(["The council has chosen Plan B. {read[2]}"], read).is_empty()
+  expect news(["The council has chosen Plan B {read[2]}"], read) == [0]
+  expect news(["The council has chosen Plan B. {repairs}"], read) == [0]
+}
+
+test "a day isn't boilerplate because a passage has it after the same time" {
+  known = Paragraph("Our lines close at 9 p.m. Friday.").runs()
+  (read, later) = (version("1", ["{closing} Tuesday."]), version("2", ["{closing} Friday."]))
+  expect new_paragraphs(later, [read], run => known.has(run)) == [0]
+}
+
+test "boilerplate after a single letter's stop neither makes a rewording nor hides one" {
+  known = Paragraph(notice).runs()
+  older = version("1", ["It shut at 9 p.m. {each("", notice)}"])
+  (later, is_rewording) = each(("It shut at 10 p.m.", true), ("Help came by 8 a.m.", false))
+  read = version("2", ["{later} {each("", notice)}"])
+  expect new_paragraphs(older, [read], run => known.has(run)).is_empty() == is_rewording
+}

@@ -1,6 +1,6 @@
 // A slow, plain model of SPEC.md and NOTES.md. It uses none of the program's code, and works
 // everything out afresh from the words. Articles are numbered from 0, oldest first.
-import ./drafts { not_word, Para, run_together, Sentence }
+import ./drafts { letter_word, not_word, Para, run_together, Sentence }
 
 type Run = List<Int>
 pub data Piece { title: Text, paragraphs: List<Para>, corrects: Int? = none }
@@ -314,12 +314,61 @@ fn Model.age(self, article: Int, sentence: Sentence) -> Int {
   @chain_to(article).filter(at => @sentences(at).has(sentence))[0]
 }
 
-fn Model.is_reworded(self, sentence: Sentence, article: Int, read: Int) -> Bool {
+// Drops what follows a single letter for as long as that's boilerplate or one of these sentences.
+fn head_of(sentence: Sentence, read: [Sentence], known: Set<Run>) -> Sentence {
+  if not sentence[..sentence.size - 1].has(letter_word) { return sentence }
+  var head = copy sentence
+  loop {
+    cuts = numbers(head.size).filter(at => at == 0 or head[at - 1] == letter_word).filter(at => {
+      tail = head[at..].list()
+      read.has(tail) or own_sentences(Para { sentences: [tail] }, known).is_empty()
+    })
+
+    head.truncate(cuts.first() else return head)
+  }
+}
+
+fn rewords(later: Sentence, sentence: Sentence) -> Bool {
+  later.count(word => sentence.has(word)) * 3 >= max(later.size, sentence.size) * 2
+}
+
+// `tails` are the sentences that have been read, and that follow a single letter in this one.
+fn Model.is_reworded(
+  self,
+  sentence: Sentence,
+  article: Int,
+  read: Int,
+  tails: [Sentence],
+  known: Set<Run>,
+) -> Bool {
+  head = head_of(sentence, tails, known)
   @places(read).any(other => {
-    same = other.words.count(word => sentence.has(word))
-    same * 3 >= max(other.words.size, sentence.size) * 2
-      and @age(read, other.words) > @age(article, sentence)
-      and not @has_sentence(article, other)
+    var later = Placed { ..other, words: head_of(other.words, tails, known) }
+    if not rewords(later.words, head) {
+      if (head != sentence and later != other) or not rewords(other.words, sentence) {
+        return false
+      }
+
+      later = other
+    }
+
+    @age(read, other.words) > @age(article, sentence) and not @has_sentence(article, later)
+  })
+}
+
+fn Model.tails(self, sentence: Sentence, articles: [Int]) -> List<Sentence> {
+  articles.flat_map(article => @sentences(article)).filter(whole => {
+    numbers(sentence.size).any(at => sentence[at..].starts_with([letter_word] + whole))
+  })
+}
+
+fn Model.is_seen(self, sentence: Placed, article: Int, seen: [Int], known: Set<Run>) -> Bool {
+  tails = @tails(sentence.words, seen)
+  head = Placed { ..sentence, words: head_of(sentence.words, tails, known) }
+  head.words.is_empty() or seen.any(read => {
+    @has_sentence(read, sentence)
+      or @has_sentence(read, head)
+      or @is_reworded(sentence.words, article, read, tails, known)
   })
 }
 
@@ -340,10 +389,7 @@ fn Model.card(self, article: Int, available: [Int], known: Set<Run>) -> Card? {
   paragraphs = @articles[article].paragraphs
   shown = numbers(paragraphs.size).filter(at => {
     is_unread or own_numbers(paragraphs[at], known).any(number => {
-      sentence = @place(article, at, number)
-      not seen.any(
-        read => @has_sentence(read, sentence) or @is_reworded(sentence.words, article, read)
-      )
+      not @is_seen(@place(article, at, number), article, seen.keys(), known)
     })
   })
 
@@ -393,7 +439,7 @@ pub fn Model.feed(self) -> List<Card> {
       .filter_map(at => @card(at, available, known))
       .sorted_by(card => {
         own = @articles[card.article].paragraphs.flat_map(para => own_sentences(para, known))
-        (own.flatten().size, card.article)
+        (own.sum(sentence => head_of(sentence, [], known).size), card.article)
       })
       .pop()
   })

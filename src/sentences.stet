@@ -1,8 +1,8 @@
 // Takes a sentence out of its article, along with what's needed to judge whether it has been read.
-import ./wording { negation_reach, Paragraph, Word }
+import ./wording { is_stock, negation_reach, Paragraph, Run, Word }
 
 // `before` has the two words that come before it in its article, if there are that many.
-pub data Sentence { words: List<Word>, before: List<Word> }
+pub data Sentence { words: List<Word>, before: List<Word>, part_starts: List<Size> }
 
 // Returns a sentence of the paragraph at position `at`.
 pub fn sentence_at(paragraphs: [Paragraph], at: Size, number: Size) -> Sentence {
@@ -15,14 +15,18 @@ pub fn sentence_at(paragraphs: [Paragraph], at: Size, number: Size) -> Sentence 
     before = last_words(above.sentences, before)
   }
 
-  Sentence { words: sentences[number], before }
+  Sentence { words: sentences[number], before, part_starts: paragraphs[at].parts_of(number) }
 }
 
 pub spec fn plain_sentence(paragraphs: [Paragraph], at: Int, number: Int) -> Sentence {
   require 0 <= at < paragraphs.size and 0 <= number < paragraphs[at].sentences.size
 
   earlier = all_sentences(paragraphs[..at]) + paragraphs[at].sentences[..number]
-  Sentence { words: paragraphs[at].sentences[number], before: last_two(all_words(earlier)) }
+  Sentence {
+    words: paragraphs[at].sentences[number],
+    before: last_two(all_words(earlier)),
+    part_starts: paragraphs[at].parts_of(number),
+  }
 }
 
 pub spec fn all_sentences(paragraphs: [Paragraph]) -> [List<Word>] {
@@ -42,4 +46,56 @@ fn last_words(sentences: [List<Word>], after: [Word]) -> List<Word> {
   }
 
   found
+}
+
+// Returns the whole sentences of an article that follow a single letter's stop in this one.
+pub fn Sentence.tails_in(self, paragraphs: [Paragraph]) -> List<List<Word>> {
+  if @part_starts.is_empty() { return [] }
+  paragraphs.flat_map(paragraph => paragraph.sentences.filter(whole => {
+    @part_starts.any(start => 0 < start < @words.size and @words[start..].starts_with(whole))
+  }))
+}
+
+// A sentence's head is what's left once it ends in neither boilerplate nor one of `tails`. Only
+// whole parts come off, so that's all of most sentences.
+pub fn Sentence.head(self, tails: [List<Word>], is_boilerplate: pure fn(Run) -> Bool) -> Sentence {
+  @first_words(head_size(@words, @part_starts, tails, is_boilerplate))
+}
+
+pub fn Sentence.first_words(self, count: Size) -> Sentence {
+  Sentence { ..self, words: @words[..count] }
+}
+
+pub fn head_size(
+  words: [Word],
+  part_starts: [Size],
+  tails: [List<Word>],
+  is_boilerplate: pure fn(Run) -> Bool,
+) -> Size {
+  claim result == plain_head_size(words, part_starts, tails, is_boilerplate)
+
+  var end: Size = words.size
+  loop {
+    sizes = tails.filter_map(tail => if words[..end].ends_with(tail) { tail.size } else { none })
+    end = part_starts.first_where(start => {
+      start < end and (sizes.has(end - start) or is_stock(words[start..end], is_boilerplate))
+    }) else return end
+  }
+}
+
+// The longest tail comes off first, since it may have a single letter's stop of its own.
+pub spec fn plain_head_size(
+  words: [Word],
+  part_starts: [Size],
+  tails: [List<Word>],
+  is_boilerplate: pure fn(Run) -> Bool,
+) -> Int {
+  decreases words.size
+  claim 0 <= result <= words.size
+
+  cut = part_starts.first_where(start => {
+    start < words.size and (tails.has(words[start..]) or is_stock(words[start..], is_boilerplate))
+  }) else return words.size
+
+  plain_head_size(words[..cut], part_starts, tails, is_boilerplate)
 }

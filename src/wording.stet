@@ -17,13 +17,30 @@ const anchor_window = 8
 // All the runs of an article this long take no more room than the anchors of one of 1,000 words.
 const max_brief_words = 200
 
-pub data Paragraph { sentences: List<List<Word>> }
+// A sentence doesn't end at a single letter's stop, as in "9 p.m.", but a part of it does.
+// `part_starts` has a list for each sentence, unless none has parts or an earlier release saved it.
+pub data Paragraph { sentences: List<List<Word>>, part_starts: List<List<Size>> = [] }
 
 pub fn Paragraph.new(text: Str) -> Paragraph {
-  hashed =
-    split_sentences(text).map(sentence => { split_words(sentence).map(word => fnv.hash_64(word)) })
+  var sentences = List<List<Word>>(), part_starts = List<List<Size>>()
+  for sentence in split_sentences(text) {
+    var words = List<Word>(), starts = List<Size>()
+    for part in split_parts(sentence) {
+      starts.push(words.size)
+      words.append(split_words(part).map(word => fnv.hash_64(word)))
+    }
 
-  Paragraph { sentences: hashed }
+    sentences.push(words)
+    part_starts.push(if starts.size > 1 { starts } else { [] })
+  }
+
+  has_parts = part_starts.any(starts => not starts.is_empty())
+  Paragraph { sentences, part_starts: if has_parts { part_starts } else { [] } }
+}
+
+// Returns the word at which each part of a sentence starts, or nothing if it's all one part.
+pub fn Paragraph.parts_of(self, number: Size) -> [Size] {
+  if number < @part_starts.size { @part_starts[number] } else { [] }
 }
 
 pub fn Paragraph.words(self) -> List<Word> { @sentences.flatten() }
@@ -146,11 +163,17 @@ pub fn Paragraph.own_sentences(self, is_boilerplate: pure fn(Run) -> Bool) -> Li
   own
 }
 
-// The number of words in the sentences that aren't wholly boilerplate.
-pub spec fn Paragraph.own_words(self, is_boilerplate: pure fn(Run) -> Bool) -> Int {
-  range_list(0, @sentences.size).sum(number => @own_words_in(number, is_boilerplate))
+// Whether these words would all be boilerplate, if they were a sentence by themselves.
+pub fn is_stock(words: [Word], is_boilerplate: pure fn(Run) -> Bool) -> Bool {
+  length = min(run_length, words.size)
+  every word in 0..words.size {
+    any at in max(word - length + 1, 0)..=min(word, words.size - length) {
+      is_boilerplate(hash_run(words[at..at + length]))
+    }
+  }
 }
 
+// The number of words in the sentence, unless it's wholly boilerplate.
 pub spec fn Paragraph.own_words_in(self, number: Int, is_boilerplate: pure fn(Run) -> Bool) -> Int {
   sentence = @sentences.get(number) else return 0
   start = @start_of(number)
@@ -227,13 +250,38 @@ const before_numbers: List<Text> = [
 // Whether `before` ends in an initial or the like. A mistake either way can hide a correction, but
 // these seldom end a sentence, so it leans toward yes.
 fn is_abbreviation(before: Str, after: Str) -> Bool {
-  unstopped = before.strip_suffix(".") else return false
-  (_, last) = unicode.split_suffix_where(unstopped, char => role_of(char) is :in_word | :ignored)
-  [word] = split_words(last) else return false
-  (word.char_count() == 1 and word.chars.all(char => unicode.is_letter(char)))
+  word = stopped_word(before) else return false
+  is_single_letter(word)
     or before_names.has(word)
     or (before_numbers.has(word)
       and after.chars.first_where(char => not char.is_space()) is some('0'..='9'))
+}
+
+// Returns the word that the text ends in, if it has a full stop.
+fn stopped_word(text: Str) -> Text? {
+  unstopped = try text.strip_suffix(".")
+  (_, last) = unicode.split_suffix_where(unstopped, char => role_of(char) is :in_word | :ignored)
+  [word] = split_words(last) else return none
+  word
+}
+
+fn is_single_letter(word: Str) -> Bool {
+  word.char_count() == 1 and word.chars.all(char => unicode.is_letter(char))
+}
+
+fn split_parts(sentence: Str) -> List<Str> {
+  var parts = List<Str>(), start = 0
+  for (at, char) in unicode.char_indices(sentence) {
+    if char.is_space()
+        and stopped_word(sentence[start..at]) is some(word)
+        and is_single_letter(word) {
+      parts.push(sentence[start..at])
+      start = at
+    }
+  }
+
+  parts.push(sentence[start..])
+  parts
 }
 
 // The full stops, question marks and exclamation marks of every script, as pairs of first and last.

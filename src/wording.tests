@@ -15,6 +15,14 @@ expect split_sentences(
 
 expect split_sentences("雨だ。風もある。") == ["雨だ。", "風もある。"]
 
+expect Paragraph("Go. Dr. Lee left at 9 p.m. He got a B grade.").part_starts == [[], [0, 7]]
+expect Paragraph("Dr. Lee left at 9 p.m.").part_starts.is_empty()
+
+test "splitting into parts changes no word" (pieces: [Text; 3]) {
+  text = pieces.join(" p.m. ")
+  expect split_parts(text).flat_map(part => split_words(part)) == split_words(text)
+}
+
 test "runs overlap, and cross sentences" {
   runs = Paragraph("One two three. Four five six seven.").runs()
   expect runs.size == 3
