@@ -3,8 +3,8 @@
 import server/scenarios { TestClient }
 import ./main
 import ./scenes {
-  admin_settings, boilerplate_of, cards_of, kinds_of, list_boilerplate, mark_read, open_newsroom,
-  post, stories_of, subscriber,
+  admin_settings, boilerplate_of, cards_of, correct, kinds_of, list_boilerplate, mark_read,
+  open_newsroom, post, stories_of, subscriber,
 }
 
 with scenarios
@@ -116,5 +116,51 @@ test "boilerplate after a single letter's stop is neither news nor fuller" {
     hill = post(editor, "hill", wall + ["{closing} {rights}"])
     expect cards_of(ann).is_empty() and kinds_of(editor, hill) == ["original", "reprint"]
     expect cards_of(subscriber("bob", ["coast", "hill"])) == [("unread", coast, [0, 1, 2, 3])]
+  })
+}
+
+const two = "Two people were badly hurt when the wall fell on the quay."
+const nine = "Nine people were killed when the wall fell on the quay."
+
+test "a late reprint of the first version doesn't bury an update or a correction" {
+  is_correction = each(false, true)
+  with_reader((editor, ann) => {
+    first = post(editor, "coast", wall + [two])
+    update = if is_correction {
+      correct(editor, first, wall + [nine])
+    } else {
+      post(editor, "coast", wall + [nine])
+    }
+
+    hill = post(editor, "hill", wall + [two])
+    expect cards_of(ann) == [("unread", hill, [0, 1, 2])]
+    mark_read(ann, hill)
+    expect cards_of(ann) == [("new_paragraphs", update, [2])]
+    mark_read(ann, update)
+    expect cards_of(ann).is_empty()
+  })
+}
+
+test "nor does a late reprint that trims a withdrawn version" {
+  with_reader((editor, ann) => {
+    correction = correct(editor, post(editor, "coast", wall + [two]), wall + [nine])
+    mark_read(ann, post(editor, "hill", wall + [two.replace("badly ", "")]))
+    expect cards_of(ann) == [("new_paragraphs", correction, [2])]
+  })
+}
+
+test "another title's new wording isn't a late reprint" {
+  with_reader((editor, ann) => {
+    _ = post(editor, "coast", wall + [two])
+    mark_read(ann, post(editor, "hill", wall + [nine]))
+    expect cards_of(ann).is_empty()
+  })
+}
+
+test "a title's return to its own first wording isn't a late reprint" {
+  with_reader((editor, ann) => {
+    for text in [two, nine] { _ = post(editor, "coast", wall + [text]) }
+    mark_read(ann, post(editor, "coast", wall + [two]))
+    expect cards_of(ann).is_empty()
   })
 }
