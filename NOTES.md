@@ -1,9 +1,12 @@
 # Notes
 
 ## Open questions
-- Should a mute hide a correction that's owed? For now it doesn't. The ticket for mutes says that my
-  feed leaves a muted story out, but doesn't mention corrections, and rule 11 says that I'm told. So
-  someone who read an article and then muted its story still gets the `corrected` card.
+- Should a correction that only cuts words, or only changes punctuation, reach someone who read just
+  another title's late reprint? For now it doesn't. Rule 17 asks for it, since it would be owed to a
+  reader of the first version, but rule 3 forbids it, since she has seen every paragraph.
+- How old is a late reprint's own sentence, when it's the one that may have been reworded? For now it's
+  as old as the reprint. So if coast updates a story, hill reprints the first version and coast then
+  posts its update again, someone who reads only that last one is shown hill's old wording as news.
 
 ## Rules that must always hold
 1. Two articles that an editor has separated are never grouped again, even through a third.
@@ -33,6 +36,8 @@
 15. Once I've removed my mutes, my feed is just what it would be if I'd never made them.
 16. A version with the same words, in the same order, as one that I've read never brings the story
     back, wherever its breaks are, unless it's a correction that's owed.
+17. Reading a late reprint of the first version never hides another title's update or correction, if
+    I'd have been shown it after reading the first version itself. Rule 3 comes first.
 
 ## Other rules
 Access
@@ -144,6 +149,10 @@ The feed
   version that the subscriber has read. A rewording has two thirds of the longer one's words.
   In judging which of two sentences is later, each sentence of a correction is as old as the first
   article in its chain that has a sentence of the same words.
+- A sentence isn't a later rewording of one in another title if it only repeats or trims what the story
+  had before that one. All the story's versions count for that, even withdrawn ones and those in titles
+  that the subscriber doesn't take. Nor is a top line or boilerplate, if that's true of all the rest of
+  its version. Within one title, the later wording wins.
 - Reading a card marks its whole article. What was read stays seen if the subscriber drops its title,
   or an editor moves it to another story, except as above for a correction that's owed. A story with
   no version read is shown whole.

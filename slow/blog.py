@@ -35,7 +35,8 @@ def updates(ids):
 
 
 def check_blog(editor, reader):
-    editor.call("POST", "/titles", {"id": "coast", "name": "Coast"})
+    for title in ["coast", "hill"]:
+        editor.call("POST", "/titles", {"id": title, "name": title})
     reader.call("PUT", "/subscriptions/coast")
     other = editor.post("coast", [entry(60), entry(60)])["id"]
     text, ids = [entry(60), entry(60)], []
@@ -56,6 +57,16 @@ def check_blog(editor, reader):
         reader.call("PUT", f"/reads/{article}")
     card = promptly(reader, "the feed of someone who has kept up", "GET", "/feed")["cards"][0]
     assert card["paragraphs"] == [{"position": 0, "text": text[0]}]
+
+    # Each of these has to be told from a late reprint, for every one of coast's versions.
+    reworded = text[:-10] + ["re" + each for each in text[-10:]]
+    editor.connection.close()
+    newcomer = Client("/join", "bob")
+    for title in ["coast", "hill"]:
+        newcomer.call("PUT", f"/subscriptions/{title}")
+    newcomer.call("PUT", f"/reads/{editor.post('hill', reworded)['id']}")
+    cards = promptly(newcomer, "the feed of someone who read hill's rewording", "GET", "/feed")["cards"]
+    assert [card["article"] for card in cards] == [ids[0], other]
 
 
 with tempfile.TemporaryDirectory() as data:

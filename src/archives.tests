@@ -32,7 +32,12 @@ pub fn id_of(number: Size) -> Text {
 pub fn as_versions(articles: [List<Text>]) -> List<Version> {
   List.filled_by(articles.size, at => {
     paragraphs = articles[at].map(text => Paragraph(text))
-    Version { id: "{at}", top_lines: top_lines.count(articles[at], paragraphs), paragraphs }
+    Version {
+      id: "{at}",
+      title: "coast",
+      top_lines: top_lines.count(articles[at], paragraphs),
+      paragraphs,
+    }
   })
 }
 

@@ -226,7 +226,7 @@ fn archive_with(passages: [Text], articles: [List<Text>]) -> State {
 fn news_with(passages: [Text], article: List<Text>) -> List<Size> {
   state = archive_with(passages, [harbor, article])
   versions = state.load_versions(["a", "b"])
-  new_paragraphs(versions[1], versions[..1], run => state.is_boilerplate(run))
+  new_paragraphs(versions[1], versions[..1], run => state.is_boilerplate(run), (_, _) => false)
 }
 
 test "a short passage isn't new at the end of a paragraph" {

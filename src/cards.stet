@@ -1,6 +1,6 @@
 // Decides what one story's card shows to one subscriber.
 import ./novelty { has_news, hides_nothing, is_unseen, new_paragraphs, Version }
-import ./sentences { head_size, plain_head_size }
+import ./sentences { head_size, plain_head_size, Sentence }
 import ./wording { Paragraph, Run }
 
 // A position among the available versions, and positions among that version's paragraphs.
@@ -11,6 +11,7 @@ pub fn choose(
   available: [Version],
   seen: [Version],
   is_boilerplate: pure fn(Run) -> Bool,
+  had_before: pure fn(Sentence, Str) -> Bool,
 ) -> Card? {
   claim if result is some(card) { card.version < available.size }
 
@@ -38,7 +39,8 @@ pub fn choose(
 
   // It does come back if any version has something new, and in the fullest such version.
   claim every other in available {
-    if not seen.is_empty() and not new_paragraphs(other, seen, is_boilerplate).is_empty() {
+    if not seen.is_empty()
+        and not new_paragraphs(other, seen, is_boilerplate, had_before).is_empty() {
       result is some(card)
         and own_words(other.paragraphs, is_boilerplate)
           <= own_words(available[card.version].paragraphs, is_boilerplate)
@@ -69,7 +71,7 @@ pub fn choose(
     paragraphs = if seen.is_empty() {
       List.filled_by(version.paragraphs.size, position => Size(position))
     } else {
-      new_paragraphs(version, seen, is_boilerplate)
+      new_paragraphs(version, seen, is_boilerplate, had_before)
     }
 
     if paragraphs.is_empty() and not seen.is_empty() { continue }

@@ -6,7 +6,7 @@ import ./wording { Paragraph }
 fn card(articles: [List<Text>], read: [Size]) -> Card? {
   versions = as_versions(articles)
   known = Paragraph(notice).runs()
-  choose(versions, read.map(at => versions[at]), run => known.has(run))
+  choose(versions, read.map(at => versions[at]), run => known.has(run), (_, _) => false)
 }
 
 test "an unread story shows the whole of its fullest version" {
@@ -49,6 +49,7 @@ fn live_blog() -> List<Version> {
   entries = List.filled_by(300, at => entry(at))
   List.filled_by(300, at => Version {
     id: at.zero_pad(3),
+    title: "coast",
     paragraphs: entries[..at + 1].reversed(),
     top_lines: 0,
   })
@@ -57,7 +58,7 @@ fn live_blog() -> List<Version> {
 // This fails by running out of time.
 test "a live blog's card is quick for someone who stopped reading it halfway" {
   versions = live_blog()
-  chosen = choose(versions, versions[..150], _ => false)
+  chosen = choose(versions, versions[..150], _ => false, (_, _) => false)
   expect chosen == Card { version: 299, paragraphs: List.filled_by(150, at => Size(at)) }
 }
 
@@ -84,7 +85,7 @@ test "it's quick however the blog is kept and read" {
     none
   }
 
-  expect choose(versions, seen, _ => false)?.paragraphs.size == expected
+  expect choose(versions, seen, _ => false, (_, _) => false)?.paragraphs.size == expected
 }
 
 // So does this. No version has any news, so every one of them has to be searched.
@@ -92,12 +93,13 @@ test "it's quick when each reprint of a long story has its own byline and paragr
   sentences = List.filled_by(1000, at => entry(at).words())
   versions = List.filled_by(30, at => Version {
     id: at.zero_pad(2),
+    title: "coast",
     paragraphs: [Paragraph("By reporter {at}")]
       + sentences.chunks(at + 1).map(chunk => Paragraph { sentences: chunk.list() }),
     top_lines: 1,
   })
 
-  expect choose(versions, versions[..1], _ => false) is none
+  expect choose(versions, versions[..1], _ => false, (_, _) => false) is none
 }
 
 const short_notice = "All rights reserved."
@@ -123,6 +125,7 @@ test "whole sentences and boilerplate are judged alike, however the one before t
   }
 
   versions = as_versions([read, [padded.join(" ")]])
-  expect (choose(versions, versions[..1], run => known.has(run)) is not none) == has_news
+  expect (choose(versions, versions[..1], run => known.has(run), (_, _) => false) is not none)
+    == has_news
   expect fullness(versions[1], run => known.has(run)) == Paragraph(own.join(" ")).words().size
 }

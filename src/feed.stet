@@ -12,6 +12,7 @@ import ./feed_rules {
   is_newest_first, is_news, is_on_page, is_owed, is_owed_after, is_place_of, lists_other_versions,
   shows_all_news, shows_its_article, top_lines_of, version_of,
 }
+import ./history { History }
 import ./novelty { has_news }
 import ./paging
 import ./privacy { differ_only_for_others, differ_only_for_others_or_in_mutes }
@@ -300,7 +301,7 @@ fn card_for(state: State, subscriber: Str, story: Str) -> Card? {
   // A mute doesn't hide a correction that's owed, since the subscriber has read the mistake.
   owed = chains.owed_card(state, available, told)
   if owed is none and is_muted(state, subscriber, story) { return none }
-  chosen = try (owed else choose(state, available, seen))
+  chosen = try (owed else choose(state, story, available, seen))
   id = available[chosen.version]
   (article, text) = (state.article(id), state.text_of(id))
   Card {
@@ -325,7 +326,7 @@ fn card_for(state: State, subscriber: Str, story: Str) -> Card? {
 }
 
 // `cards.choose`, for stored articles.
-fn choose(state: State, available: [Text], seen: [Text]) -> cards.Card? {
+fn choose(state: State, story: Str, available: [Text], seen: [Text]) -> cards.Card? {
   claim if result is some(card) { card.version < available.size }
   claim if seen.is_empty() and not available.is_empty() {
     result is some(card)
@@ -362,7 +363,14 @@ fn choose(state: State, available: [Text], seen: [Text]) -> cards.Card? {
     }
   }
 
-  chosen = try cards.choose(offered, read, run => state.is_boilerplate(run))
+  // Only a version that's later than a sentence can reword it, so nothing later is asked about.
+  history = History(state, story, seen.last() else "")
+  chosen = try cards.choose(
+    offered,
+    read,
+    run => state.is_boilerplate(run),
+    (sentence, id) => history.had_before(state, sentence, id),
+  )
   prove if seen.is_empty() {
     every other in offered {
       cards.own_words(other.paragraphs, run => state.is_boilerplate(run))

@@ -164,6 +164,7 @@ pub spec fn shows_all_news(state: State, article: Str, shown: [Int], seen: [Text
 pub spec fn version_of(state: State, id: Str) -> Version {
   Version {
     id,
+    title: state.articles.row(id)?.title else "",
     paragraphs: state.wordings.row(id)?.paragraphs else [],
     top_lines: top_lines_of(state, id),
     old_sentences: state.corrections.row(id)?.old_sentences else [],

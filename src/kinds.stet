@@ -46,7 +46,11 @@ fn kind_of(version: Version, source: Version, is_boilerplate: pure fn(Run) -> Bo
 
   claim if has_news(version, [source], is_boilerplate) { result is :update }
 
-  if not new_paragraphs(version, [source], is_boilerplate).is_empty() { return :update }
+  // The source is the older, so it rewords nothing, whatever else the story had.
+  if not new_paragraphs(version, [source], is_boilerplate, (_, _) => false).is_empty() {
+    return :update
+  }
+
   is_most = fullness(version, is_boilerplate) * 3 >= fullness(source, is_boilerplate) * 2
   if is_most { :reprint } else { :excerpt }
 }

@@ -338,3 +338,21 @@ test "they agree after a cut that follows a single letter's stop" (
     [first, :toggle(:coast), :list(listed), :reprint(:coast, 0, Edits(edits)), :read(read)] + steps
   )
 }
+
+test "they agree after another title reprints a version that has been reworded" (
+  word: Number,
+  is_correction: Bool,
+  edits: Edits,
+  steps: History,
+) {
+  set_time_limit(120s)
+  first = Step.post(:coast, :fresh(6), some(:fresh(0)), [:add(0, :fresh(1))])
+  update: Step = if is_correction {
+    :correct(0, [:reword(1, word)])
+  } else {
+    :reprint(:coast, 0, [:reword(1, word)])
+  }
+
+  opening: List<Step> = [first, update, :reprint(:hill, 0, edits), :toggle(:coast), :toggle(:hill)]
+  _ = play(opening + [:read(2)] + steps)
+}

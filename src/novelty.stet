@@ -15,21 +15,24 @@ pub data OldSentence { words: List<Word>, since: Text }
 // A later version has a greater id. The first `top_lines` of its paragraphs are top lines.
 pub data Version {
   id: Text,
+  title: Text,
   paragraphs: List<Paragraph>,
   top_lines: Size,
   old_sentences: List<OldSentence> = [],
 }
 
-// Returns their positions, in order, or nothing if they're all top lines.
+// Returns their positions, in order, or nothing if they're all top lines. `had_before` says
+// whether a sentence only repeats or trims what the story had before the article with some id.
 pub fn new_paragraphs(
   version: Version,
   seen: [Version],
   is_boilerplate: pure fn(Run) -> Bool,
+  had_before: pure fn(Sentence, Str) -> Bool,
 ) -> List<Size> {
   claim every at in result { is_unseen(version.paragraphs, at, seen, is_boilerplate) }
 
   claim every at in 0..version.paragraphs.size {
-    if is_new(version, at, seen, is_boilerplate) returns true {
+    if is_new(version, at, seen, is_boilerplate, had_before) returns true {
       result.has(at) or (at < version.top_lines and result.is_empty())
     }
   }
@@ -47,7 +50,7 @@ pub fn new_paragraphs(
     }
 
     if at < version.top_lines and found.is_empty() { break }
-    if is_new(version, at, seen, is_boilerplate) { found.push(at) }
+    if is_new(version, at, seen, is_boilerplate, had_before) { found.push(at) }
   }
 
   found.reversed()
@@ -58,6 +61,7 @@ fn is_new(
   at: Size,
   seen: [Version],
   is_boilerplate: pure fn(Run) -> Bool,
+  had_before: pure fn(Sentence, Str) -> Bool,
 ) -> Bool {
   claim if result { is_unseen(version.paragraphs, at, seen, is_boilerplate) }
 
@@ -66,7 +70,13 @@ fn is_new(
   paragraph = version.paragraphs[at]
   if seen.last_where(other => other.paragraphs.has(paragraph)) is not none { return false }
   paragraph.own_sentences(is_boilerplate).any(number => {
-    not is_known(sentence_at(version.paragraphs, at, number), version, seen, is_boilerplate)
+    not is_known(
+      sentence_at(version.paragraphs, at, number),
+      version,
+      seen,
+      is_boilerplate,
+      had_before,
+    )
   })
 }
 
@@ -76,6 +86,7 @@ fn is_known(
   version: Version,
   seen: [Version],
   is_boilerplate: pure fn(Run) -> Bool,
+  had_before: pure fn(Sentence, Str) -> Bool,
 ) -> Bool {
   claim if is_read(sentence, seen, is_boilerplate) { result }
   claim if result and is_latest(sentence.words, version, seen) {
@@ -94,7 +105,7 @@ fn is_known(
   head = sentence.head(tails, is_boilerplate)
   for other in reverse seen {
     if has_either(other.paragraphs, sentence, head) { return true }
-    if other.supersedes(sentence, tails, version, is_boilerplate) { return true }
+    if other.supersedes(sentence, tails, version, is_boilerplate, had_before) { return true }
   }
 
   false
@@ -219,7 +230,8 @@ spec fn has_word(paragraph: Paragraph, word: Word) -> Bool {
   any sentence in paragraph.sentences { sentence.has(word) }
 }
 
-fn has_either(paragraphs: [Paragraph], sentence: Sentence, head: Sentence) -> Bool {
+// Whether an article has the sentence or its head, word for word or as a trim.
+pub fn has_either(paragraphs: [Paragraph], sentence: Sentence, head: Sentence) -> Bool {
   head.words.is_empty() or has(paragraphs, head) or (head != sentence and has(paragraphs, sentence))
 }
 
@@ -355,6 +367,7 @@ fn Version.supersedes(
   tails: [List<Word>],
   source: Version,
   is_boilerplate: pure fn(Run) -> Bool,
+  had_before: pure fn(Sentence, Str) -> Bool,
 ) -> Bool {
   written_in = source.first_to_have(sentence.words)
   if @id <= written_in { return false }
@@ -364,11 +377,31 @@ fn Version.supersedes(
       kept = head_size(words, paragraph.parts_of(number), tails, is_boilerplate)
       size = rewording_size(words, kept, whole, head) else continue
       later = sentence_at(@paragraphs, at, number).first_words(size)
-      if @first_to_have(words) > written_in and not has(source.paragraphs, later) { return true }
+      if @first_to_have(words) <= written_in or has(source.paragraphs, later) { continue }
+      if @title == source.title { return true }
+      if not @is_reprinted(at, number, written_in, is_boilerplate, had_before) { return true }
     }
   }
 
   false
+}
+
+// Whether one of this version's sentences only reprints what the story had before `article`. So do
+// its top lines and boilerplate, if all the rest does.
+fn Version.is_reprinted(
+  self,
+  at: Size,
+  number: Size,
+  article: Str,
+  is_boilerplate: pure fn(Run) -> Bool,
+  had_before: pure fn(Sentence, Str) -> Bool,
+) -> Bool {
+  if had_before(sentence_at(@paragraphs, at, number), article) { return true }
+  if at >= @top_lines and @paragraphs[at].own_sentences(is_boilerplate).has(number) { return false }
+  every position in @top_lines..@paragraphs.size {
+    @paragraphs[position].own_sentences(is_boilerplate)
+      .all(own => had_before(sentence_at(@paragraphs, position, own), article))
+  }
 }
 
 // A sentence's words in any order, and how many it has in all.

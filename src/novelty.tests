@@ -2,18 +2,23 @@ import ./samples { harbor, harbor_news, notice }
 
 // This has no top lines, so that a short first paragraph is judged like any other.
 fn version(id: Str, texts: [Text]) -> Version {
-  Version { id, paragraphs: texts.map(text => Paragraph(text)), top_lines: 0 }
+  Version { id, title: "coast", paragraphs: texts.map(text => Paragraph(text)), top_lines: 0 }
 }
 
 // What's new in a later version, for someone who has read an earlier one.
 fn news(later: [Text], earlier: [Text]) -> List<Size> {
   known = Paragraph(notice).runs()
-  new_paragraphs(version("2", later), [version("1", earlier)], run => known.has(run))
+  new_paragraphs(
+    version("2", later),
+    [version("1", earlier)],
+    run => known.has(run),
+    (_, _) => false,
+  )
 }
 
 // The reverse: what's new in an earlier version, for someone who has read a later one.
 fn missed(earlier: [Text], later: [Text]) -> List<Size> {
-  new_paragraphs(version("1", earlier), [version("2", later)], _ => false)
+  new_paragraphs(version("1", earlier), [version("2", later)], _ => false, (_, _) => false)
 }
 
 test "added paragraphs are new" {
@@ -230,7 +235,7 @@ test "they aren't if the letter has no stop, or what follows is only part of a s
 test "a day isn't boilerplate because a passage has it after the same time" {
   known = Paragraph("Our lines close at 9 p.m. Friday.").runs()
   (read, later) = (version("1", ["{closing} Tuesday."]), version("2", ["{closing} Friday."]))
-  expect new_paragraphs(later, [read], run => known.has(run)) == [0]
+  expect new_paragraphs(later, [read], run => known.has(run), (_, _) => false) == [0]
 }
 
 test "boilerplate after a single letter's stop neither makes a rewording nor hides one" {
@@ -238,5 +243,6 @@ test "boilerplate after a single letter's stop neither makes a rewording nor hid
   older = version("1", ["It shut at 9 p.m. {each("", notice)}"])
   (later, is_rewording) = each(("It shut at 10 p.m.", true), ("Help came by 8 a.m.", false))
   read = version("2", ["{later} {each("", notice)}"])
-  expect new_paragraphs(older, [read], run => known.has(run)).is_empty() == is_rewording
+  expect new_paragraphs(older, [read], run => known.has(run), (_, _) => false).is_empty()
+    == is_rewording
 }

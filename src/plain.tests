@@ -352,8 +352,38 @@ fn Model.is_reworded(
       later = other
     }
 
-    @age(read, other.words) > @age(article, sentence) and not @has_sentence(article, later)
+    age = @age(article, sentence)
+    earlier = numbers(age).filter(at => @stories[at] == @stories[article])
+    @age(read, other.words) > age
+      and not @has_sentence(article, later)
+      and (@articles[read].title == @articles[article].title
+        or not @is_reprinted(other, read, earlier, known))
   })
+}
+
+// A version's top lines and boilerplate count as reprinted if all its other sentences are.
+fn Model.is_reprinted(
+  self,
+  sentence: Placed,
+  article: Int,
+  earlier: [Int],
+  known: Set<Run>,
+) -> Bool {
+  paragraphs = @articles[article].paragraphs
+  body = numbers(paragraphs.size).last_items(without_top_lines(paragraphs).size).list()
+  @repeats(sentence, earlier, known) or body.all(at => {
+    own_numbers(paragraphs[at], known)
+      .all(number => @repeats(@place(article, at, number), earlier, known))
+  })
+}
+
+fn Model.repeats(self, sentence: Placed, articles: [Int], known: Set<Run>) -> Bool {
+  head = Placed {
+    ..sentence,
+    words: head_of(sentence.words, @tails(sentence.words, articles), known),
+  }
+
+  articles.any(article => @has_sentence(article, sentence) or @has_sentence(article, head))
 }
 
 fn Model.tails(self, sentence: Sentence, articles: [Int]) -> List<Sentence> {

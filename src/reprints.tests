@@ -4,7 +4,7 @@ import server/scenarios { TestClient }
 import ./main
 import ./scenes {
   admin_settings, boilerplate_of, cards_of, correct, kinds_of, list_boilerplate, mark_read,
-  open_newsroom, post, stories_of, subscriber,
+  open_newsroom, post, stories_of, subscriber, withdraw,
 }
 
 with scenarios
@@ -162,5 +162,36 @@ test "a title's return to its own first wording isn't a late reprint" {
     for text in [two, nine] { _ = post(editor, "coast", wall + [text]) }
     mark_read(ann, post(editor, "coast", wall + [two]))
     expect cards_of(ann).is_empty()
+  })
+}
+
+test "a late reprint buries nothing by a new break, a cut after \"p.m.\" or a top line" {
+  (first, late, changed, top_line) = each(
+    ("It is not safe, so {two}", "It is not safe. So {two}", "So {nine}", "Storm"),
+    (
+      "{closing} Nobody was on it. {repairs}",
+      "{closing} {repairs}",
+      "{closing} Repairs will begin in June.",
+      "Storm",
+    ),
+    (two, two, nine, "Panic when the wall fell on the people on the quay"),
+  )
+
+  with_reader((editor, ann) => {
+    withdraw(editor, post(editor, "coast", wall + [first]))
+    update = post(editor, "coast", wall + [changed])
+    mark_read(ann, post(editor, "hill", [top_line] + wall + [late]))
+    expect cards_of(ann) == [("new_paragraphs", update, [2])]
+  })
+}
+
+test "nor by boilerplate that's like the update" {
+  appeal = "Anyone who saw what happened should call the newsdesk today."
+  with_reader((editor, ann) => {
+    _ = list_boilerplate(editor, appeal)
+    _ = post(editor, "coast", wall)
+    update = post(editor, "coast", wall + [appeal.replace("newsdesk", "police")])
+    mark_read(ann, post(editor, "hill", wall + [appeal]))
+    expect cards_of(ann) == [("new_paragraphs", update, [2])]
   })
 }

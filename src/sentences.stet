@@ -51,9 +51,11 @@ fn last_words(sentences: [List<Word>], after: [Word]) -> List<Word> {
 // Returns the whole sentences of an article that follow a single letter's stop in this one.
 pub fn Sentence.tails_in(self, paragraphs: [Paragraph]) -> List<List<Word>> {
   if @part_starts.is_empty() { return [] }
-  paragraphs.flat_map(paragraph => paragraph.sentences.filter(whole => {
-    @part_starts.any(start => 0 < start < @words.size and @words[start..].starts_with(whole))
-  }))
+  paragraphs.flat_map(paragraph => paragraph.sentences.filter(whole => @has_tail(whole)))
+}
+
+pub fn Sentence.has_tail(self, whole: [Word]) -> Bool {
+  @part_starts.any(start => 0 < start < @words.size and @words[start..].starts_with(whole))
 }
 
 // A sentence's head is what's left once it ends in neither boilerplate nor one of `tails`. Only

@@ -167,6 +167,7 @@ pub fn State.count_top_lines(self, article: Str, wording: [Paragraph]) -> Size {
 pub fn State.load_versions(self, ids: [Text]) -> List<Version> {
   claim result.size == ids.size and every at, version in result {
     version.id == ids[at]
+      and @articles.row(ids[at])?.title == version.title
       and @wordings.row(ids[at])?.paragraphs == version.paragraphs
       and version.old_sentences == (@corrections.row(ids[at])?.old_sentences else [])
       and @bodies.row(ids[at]) is some(body)
@@ -179,7 +180,13 @@ pub fn State.load_versions(self, ids: [Text]) -> List<Version> {
 pub fn State.load_version(self, id: Str) -> Version {
   paragraphs = @wording_of(id)
   old_sentences = @corrections.read(id, correction => correction.old_sentences) else []
-  Version { id, top_lines: @count_top_lines(id, paragraphs), paragraphs, old_sentences }
+  Version {
+    id,
+    title: @article(id).title,
+    top_lines: @count_top_lines(id, paragraphs),
+    paragraphs,
+    old_sentences,
+  }
 }
 
 pub fn State.is_withdrawn(self, article: Str) -> Bool { @withdrawals.has(article) }
