@@ -58,10 +58,11 @@ pub fn learn_from(edit state: State, article: Str, now: Moment) {
   stock = stock_sentences(state, article)
   if stock.is_empty() { return }
 
-  lessons = stretches(state, article, stock).flat_map(lines => {
+  var lessons = List<Text>()
+  for lines in stretches(state, article, stock) {
     fresh = as_passages(lines).filter(text => not state.passages.has(Paragraph(text).id()))
-    if count_words(fresh) >= min_learned_words { fresh } else { [] }
-  })
+    if count_words(fresh) >= min_learned_words { lessons.append(fresh) }
+  }
 
   total = state.wording_of(article).sum(paragraph => paragraph.words().size)
   if is_the_story_itself(count_words(lessons), total) { return }

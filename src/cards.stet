@@ -1,6 +1,8 @@
 // Decides what one story's card shows to one subscriber.
+part proofs/cards
+
 import ./novelty { has_news, hides_nothing, is_unseen, new_paragraphs, Version }
-import ./sentences { head_size, plain_head_size, Sentence }
+import ./sentences { head_size, plain_head_size, same_head, Sentence }
 import ./wording { Paragraph, Run }
 
 // A position among the available versions, and positions among that version's paragraphs.
@@ -86,17 +88,36 @@ pub fn choose(
 pub fn fullness(version: Version, is_boilerplate: pure fn(Run) -> Bool) -> Int {
   claim result == own_words(version.paragraphs, is_boilerplate)
 
-  version.paragraphs.sum(paragraph => paragraph.own_sentences(is_boilerplate).sum(number => {
-    head_size(paragraph.sentences[number], paragraph.parts_of(number), [], is_boilerplate)
-  }))
+  version.paragraphs.sum(paragraph => count_own_words(paragraph, is_boilerplate))
+}
+
+fn count_own_words(paragraph: Paragraph, is_boilerplate: pure fn(Run) -> Bool) -> Int {
+  claim result == own_words_of(paragraph, is_boilerplate) by {
+    unfold own_words_of(paragraph, is_boilerplate)
+  }
+
+  own = paragraph.own_sentences(is_boilerplate)
+  var count = 0
+  for at, number in own {
+    invariant count
+      == own[..at].sum(done => words_before_boilerplate(paragraph, done, is_boilerplate))
+
+    count += head_size(paragraph.sentences[number], paragraph.parts_of(number), [], is_boilerplate)
+  }
+
+  count
 }
 
 pub spec fn own_words(paragraphs: [Paragraph], is_boilerplate: pure fn(Run) -> Bool) -> Int {
-  paragraphs.sum(paragraph => {
-    range_list(0, paragraph.sentences.size)
-      .filter(number => paragraph.own_words_in(number, is_boilerplate) > 0)
-      .sum(number => words_before_boilerplate(paragraph, number, is_boilerplate))
-  })
+  paragraphs.sum(paragraph => own_words_of(paragraph, is_boilerplate))
+}
+
+// This leaves out whole sentences of boilerplate, and any that follows a single letter's stop.
+spec fn own_words_of(paragraph: Paragraph, is_boilerplate: pure fn(Run) -> Bool) -> Int {
+  opaque
+  range_list(0, paragraph.sentences.size)
+    .filter(number => paragraph.own_words_in(number, is_boilerplate) > 0)
+    .sum(number => words_before_boilerplate(paragraph, number, is_boilerplate))
 }
 
 spec fn words_before_boilerplate(

@@ -13,10 +13,12 @@ import ./feed_rules {
   shows_all_news, shows_its_article, top_lines_of, version_of,
 }
 import ./history { History }
-import ./novelty { has_news }
+import ./novelty { has_news, same_news }
 import ./paging
 import ./privacy { differ_only_for_others, differ_only_for_others_or_in_mutes }
+import ./sentences { Sentence }
 import ./state { database, State }
+import ./wording { Run }
 
 // Someone who has read or muted nearly everything would otherwise search the whole archive to fill
 // a page.
@@ -325,8 +327,27 @@ fn card_for(state: State, subscriber: Str, story: Str) -> Card? {
   }
 }
 
-// `cards.choose`, for stored articles.
 fn choose(state: State, story: Str, available: [Text], seen: [Text]) -> cards.Card? {
+  // Only a version that's later than a sentence can reword it, so nothing later is asked about.
+  history = History(state, story, seen.last() else "")
+  choose_among(
+    state,
+    available,
+    seen,
+    run => state.is_boilerplate(run),
+    (sentence, id) => history.had_before(state, sentence, id),
+  )
+}
+
+// `cards.choose`, for stored articles.
+fn choose_among(
+  state: State,
+  available: [Text],
+  seen: [Text],
+  is_boilerplate: pure fn(Run) -> Bool,
+  had_before: pure fn(Sentence, Str) -> Bool,
+) -> cards.Card? {
+  proved require every run: Run { is_boilerplate(run) == state.is_boilerplate(run) }
   claim if result is some(card) { card.version < available.size }
   claim if seen.is_empty() and not available.is_empty() {
     result is some(card)
@@ -358,31 +379,19 @@ fn choose(state: State, story: Str, available: [Text], seen: [Text]) -> cards.Ca
   (offered, read) = (state.load_versions(available), state.load_versions(seen))
   prove read == seen.map(id => version_of(state, id))
   prove every at, id in available {
-    if brings_news(state, id, seen) {
-      has_news(offered[at], read, run => state.is_boilerplate(run))
-    }
-  }
-
-  // Only a version that's later than a sentence can reword it, so nothing later is asked about.
-  history = History(state, story, seen.last() else "")
-  chosen = try cards.choose(
-    offered,
-    read,
-    run => state.is_boilerplate(run),
-    (sentence, id) => history.had_before(state, sentence, id),
-  )
-  prove if seen.is_empty() {
-    every other in offered {
-      cards.own_words(other.paragraphs, run => state.is_boilerplate(run))
-        <= cards.own_words(offered[chosen.version].paragraphs, run => state.is_boilerplate(run))
-    }
+    if brings_news(state, id, seen) { has_news(offered[at], read, is_boilerplate) }
+  } by {
+    same_news(offered[at], read, is_boilerplate, run => state.is_boilerplate(run))
   }
 
   prove every at, id in available {
-    fullness_of(state, id)
-      == cards.own_words(offered[at].paragraphs, run => state.is_boilerplate(run))
+    fullness_of(state, id) == cards.own_words(offered[at].paragraphs, is_boilerplate)
+  } by {
+    cards.same_fullness(offered[at].paragraphs, is_boilerplate, run => state.is_boilerplate(run))
   }
 
+  chosen = try cards.choose(offered, read, is_boilerplate, had_before)
+  proof same_news(offered[chosen.version], read, is_boilerplate, run => state.is_boilerplate(run))
   chosen
 }
 

@@ -1,5 +1,7 @@
 // Decides which of an article's paragraphs are new to someone who has read other versions of it.
-import ./sentences { head_size, plain_head_size, plain_sentence, Sentence, sentence_at }
+part proofs/novelty
+
+import ./sentences { head_size, plain_head_size, plain_sentence, same_head, Sentence, sentence_at }
 import ./trims {
   is_broken_off, is_broken_off_at, is_read_among, is_trim, is_trim_of, is_verbatim,
   is_verbatim_from, leaves_room,
@@ -47,6 +49,10 @@ pub fn new_paragraphs(
   for at in reverse 0..version.paragraphs.size {
     invariant every done in at..version.paragraphs.size {
       if must_be_shown(version, done, seen, is_boilerplate) { found.has(done) }
+    }
+
+    invariant every done in at..version.paragraphs.size {
+      if is_new(version, done, seen, is_boilerplate, had_before) returns true { found.has(done) }
     }
 
     if at < version.top_lines and found.is_empty() { break }

@@ -31,11 +31,12 @@ pub spec fn is_broken_off_at(
   words = all_words(sentences)
   start = sentences[..number].sum(whole => whole.size) + word
   start <= words.size
+    and any before in sentence.before { is_negation(before) }
     and follows_negation(sentences[number], word)
     and every back in 1..=min(2, start) {
       if is_negation(words[start - back]) { sentence.before.ends_with(words[start - back..start]) }
     }
-    and (words[start..].starts_with(sentence.words)
+    and (sentence.words.is_prefix_of(words[start..])
       or (sentence.words.size >= 5 and is_trim_of(sentence.words, sentences[number][word..])))
 }
 

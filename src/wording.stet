@@ -165,10 +165,31 @@ pub fn Paragraph.own_sentences(self, is_boilerplate: pure fn(Run) -> Bool) -> Li
 
 // Whether these words would all be boilerplate, if they were a sentence by themselves.
 pub fn is_stock(words: [Word], is_boilerplate: pure fn(Run) -> Bool) -> Bool {
-  length = min(run_length, words.size)
+  claim result == is_all_covered(words, is_boilerplate)
+
+  if words.size < run_length { return words.is_empty() or is_boilerplate(hash_run(words)) }
+  var covered = 0
+  for at in 0..words.size - run_length + 1 {
+    invariant every word in 0..words.size {
+      (word < covered) == any done in 0..at {
+        done <= word < done + 5 and is_boilerplate(hash_run(words[done..done + 5]))
+      }
+    }
+
+    invariant 0 <= covered <= at + 4
+
+    if covered < at { return false }
+    if is_boilerplate(hash_run(words[at..at + run_length])) { covered = at + run_length }
+  }
+
+  covered == words.size
+}
+
+pub spec fn is_all_covered(words: [Word], is_boilerplate: pure fn(Run) -> Bool) -> Bool {
+  if words.size < 5 { return words.is_empty() or is_boilerplate(hash_run(words)) }
   every word in 0..words.size {
-    any at in max(word - length + 1, 0)..=min(word, words.size - length) {
-      is_boilerplate(hash_run(words[at..at + length]))
+    any at in 0..words.size - 4 {
+      at <= word < at + 5 and is_boilerplate(hash_run(words[at..at + 5]))
     }
   }
 }
