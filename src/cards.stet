@@ -1,7 +1,7 @@
 // Decides what one story's card shows to one subscriber.
 part proofs/cards
 
-import ./novelty { has_news, hides_nothing, is_unseen, new_paragraphs, Version }
+import ./novelty { has_news, hides_nothing, is_unseen, new_paragraphs, outlasts_reprints, Version }
 import ./sentences { head_size, plain_head_size, same_head, Sentence }
 import ./wording { Paragraph, Run }
 
@@ -57,6 +57,13 @@ pub fn choose(
     hides_nothing(card.paragraphs, available[card.version], seen, is_boilerplate)
   }
 
+  // A late reprint never hides another title's update.
+  claim every other in available {
+    every at in other.top_lines..other.paragraphs.size {
+      if outlasts_reprints(other, at, seen, is_boilerplate, had_before) { result is not none }
+    }
+  }
+
   // The later of two equally full versions wins, since it may be a correction. Searching for news
   // is the slow part, so it's only done for a version that could win.
   var best: Card? = none, most_words = 0
@@ -67,6 +74,12 @@ pub fn choose(
         and if seen.is_empty() {
           card.paragraphs == range_list(0, available[card.version].paragraphs.size)
         }
+    }
+
+    invariant best is not none or every done in at..available.size {
+      every position in available[done].top_lines..available[done].paragraphs.size {
+        not outlasts_reprints(available[done], position, seen, is_boilerplate, had_before)
+      }
     }
 
     if best is not none and fullness(version, is_boilerplate) <= most_words { continue }

@@ -16,8 +16,9 @@ import ./history { History }
 import ./novelty { has_news, same_news }
 import ./paging
 import ./privacy { differ_only_for_others, differ_only_for_others_or_in_mutes }
-import ./sentences { Sentence }
+import ./sentences { plain_sentence, Sentence }
 import ./state { database, State }
+import ./trims { have_same_words, is_read_among, same_words_are_read }
 import ./wording { Run }
 
 // Someone who has read or muted nearly everything would otherwise search the whole archive to fill

@@ -44,6 +44,11 @@ pub fn new_paragraphs(
   claim if has_news(version, seen, is_boilerplate) { not result.is_empty() }
   claim result.is_empty() or hides_nothing(result, version, seen, is_boilerplate)
 
+  // A late reprint hides nothing.
+  claim every at in version.top_lines..version.paragraphs.size {
+    if outlasts_reprints(version, at, seen, is_boilerplate, had_before) { result.has(at) }
+  }
+
   // Working upward spares a search for the top lines of each version that has no other news.
   var found = List<Size>()
   for at in reverse 0..version.paragraphs.size {
@@ -53,6 +58,10 @@ pub fn new_paragraphs(
 
     invariant every done in at..version.paragraphs.size {
       if is_new(version, done, seen, is_boilerplate, had_before) returns true { found.has(done) }
+    }
+
+    invariant every done in at..version.paragraphs.size {
+      if outlasts_reprints(version, done, seen, is_boilerplate, had_before) { found.has(done) }
     }
 
     if at < version.top_lines and found.is_empty() { break }
@@ -72,6 +81,7 @@ fn is_new(
   claim if result { is_unseen(version.paragraphs, at, seen, is_boilerplate) }
 
   claim if must_be_shown(version, at, seen, is_boilerplate) { result }
+  claim if outlasts_reprints(version, at, seen, is_boilerplate, had_before) { result }
 
   paragraph = version.paragraphs[at]
   if seen.last_where(other => other.paragraphs.has(paragraph)) is not none { return false }
@@ -105,6 +115,11 @@ fn is_known(
         any read in other.paragraphs { has_word(read, word) }
       }
     }
+  }
+
+  claim if result
+      and is_latest_but_for_reprints(sentence.words, version, seen, is_boilerplate, had_before) {
+    is_read(sentence, seen, is_boilerplate)
   }
 
   tails = seen.flat_map(other => sentence.tails_in(other.paragraphs))
@@ -157,6 +172,54 @@ spec fn is_latest(sentence: [Word], version: Version, seen: [Version]) -> Bool {
       if carried.words == sentence { other.id <= carried.since }
     }
   }
+}
+
+// Whether `other` is in another title, and says nothing that the story didn't have before
+// `version`, outside its top lines and boilerplate.
+spec fn is_late_reprint(
+  other: Version,
+  version: Version,
+  is_boilerplate: pure fn(Run) -> Bool,
+  had_before: pure fn(Sentence, Str) -> Bool,
+) -> Bool {
+  other.title != version.title and every at in other.top_lines..other.paragraphs.size {
+    every number in 0..other.paragraphs[at].sentences.size {
+      if other.paragraphs[at].own_words_in(number, is_boilerplate) > 0 {
+        had_before(plain_sentence(other.paragraphs, at, number), version.id)
+      }
+    }
+  }
+}
+
+// Whether this version wrote the sentence, and any later ones that were read are late reprints.
+spec fn is_latest_but_for_reprints(
+  sentence: [Word],
+  version: Version,
+  seen: [Version],
+  is_boilerplate: pure fn(Run) -> Bool,
+  had_before: pure fn(Sentence, Str) -> Bool,
+) -> Bool {
+  opaque
+  every carried in version.old_sentences { carried.words != sentence } and every other in seen {
+    other.id <= version.id or is_late_reprint(other, version, is_boilerplate, had_before)
+  }
+}
+
+// Whether the paragraph has such a sentence, that's neither boilerplate nor read.
+pub spec fn outlasts_reprints(
+  version: Version,
+  at: Int,
+  seen: [Version],
+  is_boilerplate: pure fn(Run) -> Bool,
+  had_before: pure fn(Sentence, Str) -> Bool,
+) -> Bool {
+  paragraph = version.paragraphs.get(at) else return false
+  every other in seen { not other.paragraphs.has(paragraph) }
+    and any number, sentence in paragraph.sentences {
+      paragraph.own_words_in(number, is_boilerplate) > 0
+        and is_latest_but_for_reprints(sentence, version, seen, is_boilerplate, had_before)
+        and not is_read(plain_sentence(version.paragraphs, at, number), seen, is_boilerplate)
+    }
 }
 
 // Whether the version has something below its top lines that mustn't be hidden.
@@ -375,6 +438,10 @@ fn Version.supersedes(
   is_boilerplate: pure fn(Run) -> Bool,
   had_before: pure fn(Sentence, Str) -> Bool,
 ) -> Bool {
+  claim if result and every carried in source.old_sentences { carried.words != sentence.words } {
+    @id > source.id and not is_late_reprint(self, source, is_boilerplate, had_before)
+  }
+
   written_in = source.first_to_have(sentence.words)
   if @id <= written_in { return false }
   (whole, head) = (Gist(sentence.words), Gist(sentence.head(tails, is_boilerplate).words))

@@ -1,7 +1,9 @@
 // Says what it is for a sentence to have been read already, for the claims in novelty.stet and
 // cards.stet. It describes what a sub-editor may do to a paragraph, and not how to detect that.
-import ./sentences { all_sentences, all_words, Sentence }
-import ./wording { is_negation, Paragraph, Word }
+part proofs/trims
+
+import ./sentences { all_sentences, all_words, last_two, plain_sentence, Sentence }
+import ./wording { counts_every_word, is_negation, Paragraph, Word }
 
 // Whether the sentence is word for word in the article, or is a trim of one of its sentences.
 pub spec fn is_read_among(sentence: Sentence, paragraphs: [Paragraph]) -> Bool {
@@ -94,4 +96,8 @@ pub proof fn leaves_room(sentence: [Word], whole: [Word], kept: [Int], at: Int) 
   claim whole.size - kept[at] >= sentence.size - at
 
   if at + 1 < sentence.size { leaves_room(sentence, whole, kept, at + 1) }
+}
+
+pub spec fn have_same_words(a: [Paragraph], b: [Paragraph]) -> Bool {
+  all_words(all_sentences(a)) == all_words(all_sentences(b))
 }

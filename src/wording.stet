@@ -133,7 +133,7 @@ pub fn Paragraph.cover(self, is_boilerplate: pure fn(Run) -> Bool) -> List<Bool>
   covered
 }
 
-proof fn counts_every_word(sentences: [List<Word>]) {
+pub proof fn counts_every_word(sentences: [List<Word>]) {
   claim sentences.flat_map(sentence => sentence).size == sentences.sum(sentence => sentence.size)
 
   if not sentences.is_empty() { counts_every_word(sentences[..sentences.size - 1]) }

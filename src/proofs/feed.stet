@@ -55,3 +55,31 @@ pub proof fn cards_ignore_other_stories_mutes(a: State, b: State, viewer: Str, s
   same_available(a, b, viewer, story)
   same_seen(a, b, viewer, story)
 }
+
+// A version with the same words, in the same order, as one that was read never brings the story
+// back, unless it's a correction that's owed.
+pub proof fn same_words_bring_nothing_back(
+  state: State,
+  viewer: Str,
+  story: Str,
+  id: Str,
+  read: Str,
+) {
+  require has_seen(state, viewer, story, read)
+  require state.wordings.row(id) is some(ours)
+    and state.wordings.row(read) is some(theirs)
+    and have_same_words(ours.paragraphs, theirs.paragraphs)
+  claim if card_for(state, viewer, story) returns some(card) {
+    card.article != id or card.status is not :new_paragraphs
+  }
+
+  paragraphs = state.wordings.row(id)?.paragraphs else []
+  others = state.wordings.row(read)?.paragraphs else []
+  prove every at in 0..paragraphs.size {
+    every number in 0..paragraphs[at].sentences.size {
+      is_read_among(plain_sentence(paragraphs, at, number), others)
+    }
+  } by {
+    same_words_are_read(paragraphs, others, at, number)
+  }
+}

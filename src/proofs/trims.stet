@@ -1,0 +1,68 @@
+// Lemmas about the terms in trims.stet.
+part of trims
+
+// Breaks alone never make a sentence new, wherever they are.
+pub proof fn same_words_are_read(ours: [Paragraph], theirs: [Paragraph], at: Int, number: Int) {
+  require 0 <= at < ours.size and 0 <= number < ours[at].sentences.size
+  require have_same_words(ours, theirs)
+  claim is_read_among(plain_sentence(ours, at, number), theirs)
+
+  sentences = ours[at].sentences
+  earlier = all_sentences(ours[..at]) + sentences[..number]
+  later = sentences[number + 1..] + all_sentences(ours[at + 1..])
+  prove all_sentences(ours)
+      == all_sentences(ours[..at]) + sentences + all_sentences(ours[at + 1..]) by {
+    splits_at(ours, at, paragraph => paragraph.sentences)
+  }
+
+  prove all_sentences(ours) == earlier + [sentences[number]] + later
+  prove all_sentences(ours)[..earlier.size] == earlier
+  splits_at(all_sentences(ours), earlier.size, whole => whole)
+  if not sentences[number].is_empty() {
+    is_read_in_place(
+      plain_sentence(ours, at, number),
+      all_sentences(theirs),
+      all_words(earlier).size,
+      0,
+    )
+  }
+}
+
+proof fn splits_at<T: Exact, U: Exact>(items: [T], at: Int, f: fn(T) -> List<U>) {
+  require 0 <= at < items.size
+  claim identical(
+    items.flat_map(f),
+    items[..at].flat_map(f) + f(items[at]) + items[at + 1..].flat_map(f),
+  )
+
+  prove identical(items, items[..at + 1] + items[at + 1..])
+
+  flat_map_join(items[..at + 1], items[at + 1..], f)
+}
+
+// This looks from `number` on for the sentence that has the word at `start`.
+proof fn is_read_in_place(sentence: Sentence, sentences: [List<Word>], start: Int, number: Int) {
+  require 0 <= number <= sentences.size
+    and 0 <= sentences[..number].sum(whole => whole.size) <= start
+  require start < start + sentence.words.size <= all_words(sentences).size
+  require all_words(sentences)[start..start + sentence.words.size] == sentence.words
+  require sentence.before == last_two(all_words(sentences)[..start])
+  decreases sentences.size - number
+  claim is_verbatim(sentence.words, sentences) or is_broken_off(sentence, sentences)
+
+  counts_every_word(sentences)
+  word = start - sentences[..number].sum(whole => whole.size)
+  if word >= sentences[number].size {
+    is_read_in_place(sentence, sentences, start, number + 1)
+  } else if follows_negation(sentences[number], word) {
+    splits_at(sentences, number, whole => whole)
+    counts_every_word(sentences[..number])
+    prove every back in 1..=min(2, word) {
+      sentence.before[sentence.before.size - back] == sentences[number][word - back]
+    }
+
+    prove is_broken_off_at(sentence, sentences, number, word)
+  } else {
+    prove is_verbatim_from(sentence.words, sentences, number, word)
+  }
+}
