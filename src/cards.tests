@@ -129,3 +129,11 @@ test "whole sentences and boilerplate are judged alike, however the one before t
     == has_news
   expect fullness(versions[1], run => known.has(run)) == Paragraph(own.join(" ")).words().size
 }
+
+// This fails by running out of time.
+test "it's quick when thousands of lines that end in a single letter are run together" {
+  lines = List.filled_by(9000, at => "At {at % 12} a.m.")
+  known = Set.of(lines.first_items(each(0, 12)).flat_map(text => Paragraph(text).marks()))
+  versions = as_versions([[chess] + lines, [chess, lines.reversed().join(" ")]])
+  expect choose(versions, versions[..1], run => known.has(run), (_, _) => false) is none
+}

@@ -438,6 +438,12 @@ fn Version.supersedes(
   is_boilerplate: pure fn(Run) -> Bool,
   had_before: pure fn(Sentence, Str) -> Bool,
 ) -> Bool {
+  claim if result {
+    @id > source.id or any carried in source.old_sentences {
+      carried.words == sentence.words and @id > carried.since
+    }
+  }
+
   claim if result and every carried in source.old_sentences { carried.words != sentence.words } {
     @id > source.id and not is_late_reprint(self, source, is_boilerplate, had_before)
   }

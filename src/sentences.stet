@@ -1,7 +1,7 @@
 // Takes a sentence out of its article, along with what's needed to judge whether it has been read.
 part proofs/sentences
 
-import ./wording { is_all_covered, is_stock, negation_reach, Paragraph, Run, Word }
+import ./wording { is_all_covered, is_stock, negation_reach, Paragraph, Run, run_length, Word }
 
 // `before` has the two words that come before it in its article, if there are that many.
 pub data Sentence { words: List<Word>, before: List<Word>, part_starts: List<Size> }
@@ -90,36 +90,76 @@ pub fn head_size(
 ) -> Size {
   claim result == plain_head_size(words, part_starts, tails, is_boilerplate)
 
+  if part_starts.is_empty() { return words.size }
+
+  // A timetable can be one sentence of thousands of parts, so only those where a tail could start
+  // are tried.
+  (starts, read) = (Set.of(part_starts), Set.of(tails))
+  stock_starts = part_starts.filter(start => {
+    start + run_length <= words.size and is_stock(words[start..start + run_length], is_boilerplate)
+  })
+
   var end: Size = words.size
   loop {
     invariant end <= words.size
       and plain_head_size(words[..end], part_starts, tails, is_boilerplate)
         == plain_head_size(words, part_starts, tails, is_boilerplate)
 
-    end = find_tail(words[..end], part_starts, tails, is_boilerplate) else return end
+    rest = words[..end]
+    likely = (copy stock_starts) + short_or_read_starts(rest, read)
+    prove every start in part_starts {
+      if is_tail(rest, start, tails, is_boilerplate) { likely.has(start) }
+    }
+
+    var cut = end
+    for at, start in likely {
+      invariant cut == end
+        or (cut < end and part_starts.has(cut) and is_tail(rest, cut, tails, is_boilerplate))
+      invariant every done in likely[..at] {
+        if part_starts.has(done) and is_tail(rest, done, tails, is_boilerplate) { cut <= done }
+      }
+
+      if start >= cut or not starts.has(start) { continue }
+      if is_stock(rest[start..], is_boilerplate) or read.has(rest[start..]) { cut = start }
+    }
+
+    prove longest_tail(rest, part_starts, tails, is_boilerplate) == cut
+    if cut == end { return end }
+    prove rest[..cut] == words[..cut]
+    end = cut
   }
 }
 
-// Returns where the longest tail starts, since that may have a single letter's stop of its own.
-fn find_tail(
-  words: [Word],
-  part_starts: [Size],
-  tails: [List<Word>],
-  is_boilerplate: pure fn(Run) -> Bool,
-) -> Size? {
-  claim result == part_starts.first_where(start => is_tail(words, start, tails, is_boilerplate))
-
-  endings = tails.filter(tail => words.ends_with(tail))
-  for at, start in part_starts {
-    invariant every done in 0..at { not is_tail(words, part_starts[done], tails, is_boilerplate) }
-
-    if start >= words.size { continue }
-    if endings.any(tail => tail == words[start..]) or is_stock(words[start..], is_boilerplate) {
-      return start
+// Returns the start of each ending of these words that's shorter than a run, or is one of `read`.
+fn short_or_read_starts(words: [Word], read: Set<List<Word>>) -> List<Size> {
+  claim every start: Size {
+    if start < words.size and (words.size - start < 5 or read.has(words[start..])) {
+      result.has(start)
     }
   }
 
-  none
+  var found = List<Size>()
+  for start in max(words.size - run_length + 1, 0)..words.size {
+    invariant every done: Size {
+      if words.size - 5 < done < start { found.has(done) }
+    }
+
+    found.push(start)
+  }
+
+  for tail in read {
+    invariant every start: Size {
+      if start < words.size
+          and (words.size - start < 5
+            or (read.has(words[start..]) and not _rest.has(words[start..]))) {
+        found.has(start)
+      }
+    }
+
+    if words.ends_with(tail) { found.push(words.size - tail.size) }
+  }
+
+  found
 }
 
 spec fn is_tail(
@@ -142,7 +182,33 @@ pub spec fn plain_head_size(
   decreases words.size
   claim 0 <= result <= words.size
 
-  cut = part_starts.first_where(start => is_tail(words, start, tails, is_boilerplate))
-    else return words.size
-  plain_head_size(words[..cut], part_starts, tails, is_boilerplate)
+  cut = longest_tail(words, part_starts, tails, is_boilerplate)
+  if cut == words.size {
+    cut
+  } else {
+    plain_head_size(words[..cut], part_starts, tails, is_boilerplate)
+  }
+}
+
+// Returns where it starts, or the end if there's none. A shorter one may be only part of it.
+spec fn longest_tail(
+  words: [Word],
+  part_starts: [Size],
+  tails: [List<Word>],
+  is_boilerplate: pure fn(Run) -> Bool,
+) -> Int {
+  opaque
+
+  claim 0 <= result <= words.size
+  claim result == words.size or any start in part_starts {
+    start == result and is_tail(words, start, tails, is_boilerplate)
+  }
+
+  claim every start in part_starts {
+    if is_tail(words, start, tails, is_boilerplate) { result <= start }
+  }
+
+  start = part_starts.last() else return words.size
+  others = longest_tail(words, part_starts[..part_starts.size - 1], tails, is_boilerplate)
+  if is_tail(words, start, tails, is_boilerplate) { min(start, others) } else { others }
 }

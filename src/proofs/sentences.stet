@@ -17,17 +17,7 @@ pub proof fn same_head(
     is_tail(words, start, tails, f) == is_tail(words, start, tails, g)
   }
 
-  same_first(
-    part_starts,
-    start => is_tail(words, start, tails, f),
-    start => is_tail(words, start, tails, g),
-  )
-  if part_starts.first_where(start => is_tail(words, start, tails, f)) is some(cut) {
-    same_head(words[..cut], part_starts, tails, f, g)
-  }
-}
-
-proof fn same_first(starts: [Size], f: fn(Size) -> Bool, g: fn(Size) -> Bool) {
-  require every start in starts { f(start) == g(start) }
-  claim starts.find_where(f) == starts.find_where(g)
+  cut = longest_tail(words, part_starts, tails, f)
+  prove cut == longest_tail(words, part_starts, tails, g)
+  if cut < words.size { same_head(words[..cut], part_starts, tails, f, g) }
 }
