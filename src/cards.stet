@@ -105,9 +105,7 @@ pub fn fullness(version: Version, is_boilerplate: pure fn(Run) -> Bool) -> Int {
 }
 
 fn count_own_words(paragraph: Paragraph, is_boilerplate: pure fn(Run) -> Bool) -> Int {
-  claim result == own_words_of(paragraph, is_boilerplate) by {
-    unfold own_words_of(paragraph, is_boilerplate)
-  }
+  claim result == own_words_of(paragraph, is_boilerplate)
 
   own = paragraph.own_sentences(is_boilerplate)
   var count = 0

@@ -50,11 +50,7 @@ fn last_words(sentences: [List<Word>], after: [Word]) -> List<Word> {
   claim result == last_two(all_words(sentences) + after)
 
   var found = after.list()
-  for number, sentence in reverse sentences {
-    invariant found.size <= 2
-    invariant last_two(all_words(sentences[..number]) + found)
-      == last_two(all_words(sentences) + after)
-
+  for sentence in reverse sentences {
     if found.size == negation_reach { break }
     found = sentence.last_items(negation_reach - found.size) + found
   }

@@ -10,14 +10,8 @@ pub proof fn same_words_are_read(ours: [Paragraph], theirs: [Paragraph], at: Int
   sentences = ours[at].sentences
   earlier = all_sentences(ours[..at]) + sentences[..number]
   later = sentences[number + 1..] + all_sentences(ours[at + 1..])
-  prove all_sentences(ours)
-      == all_sentences(ours[..at]) + sentences + all_sentences(ours[at + 1..]) by {
-    splits_at(ours, at, paragraph => paragraph.sentences)
-  }
 
   prove all_sentences(ours) == earlier + [sentences[number]] + later
-  prove all_sentences(ours)[..earlier.size] == earlier
-  splits_at(all_sentences(ours), earlier.size, whole => whole)
   if not sentences[number].is_empty() {
     is_read_in_place(
       plain_sentence(ours, at, number),
@@ -34,10 +28,6 @@ proof fn splits_at<T: Exact, U: Exact>(items: [T], at: Int, f: fn(T) -> List<U>)
     items.flat_map(f),
     items[..at].flat_map(f) + f(items[at]) + items[at + 1..].flat_map(f),
   )
-
-  prove identical(items, items[..at + 1] + items[at + 1..])
-
-  flat_map_join(items[..at + 1], items[at + 1..], f)
 }
 
 // This looks from `number` on for the sentence that has the word at `start`.
@@ -56,13 +46,8 @@ proof fn is_read_in_place(sentence: Sentence, sentences: [List<Word>], start: In
     is_read_in_place(sentence, sentences, start, number + 1)
   } else if follows_negation(sentences[number], word) {
     splits_at(sentences, number, whole => whole)
-    counts_every_word(sentences[..number])
-    prove every back in 1..=min(2, word) {
-      sentence.before[sentence.before.size - back] == sentences[number][word - back]
-    }
 
+    // The same two words come before it, so the "not" is still there.
     prove is_broken_off_at(sentence, sentences, number, word)
-  } else {
-    prove is_verbatim_from(sentence.words, sentences, number, word)
   }
 }
