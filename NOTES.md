@@ -77,8 +77,8 @@ Muting
 
 Matching
 - A run is five words in a row within a paragraph, or the whole of a shorter paragraph. Headlines,
-  case and punctuation don't count. Symbols such as £ do, and each character of a script that has no
-  spaces is a word.
+  case and punctuation don't count, apart from the case of a Turkish i. Symbols such as £ do, and each
+  character of a script that has no spaces is a word.
 - Two articles match if they share at least 8 runs (12 words), and half of the shorter one's runs.
   If they share under 200, those have to cover the start of the first two paragraphs of one of them.
 - They also match if they would with the top lines left out of both. A paragraph is a top line if it
@@ -87,9 +87,9 @@ Matching
   versions are.
 - Two corrections never match each other, whatever these rules say. A correction can match any other
   article, older or newer. What corrections share still counts toward learning boilerplate.
-- A sentence ends in an ellipsis, or any script's full stop, question mark or
-  exclamation mark, before any closing quotes, brackets or spaces. Words are counted as they are for
-  runs, so "twenty-one" is two.
+- A sentence ends in an ellipsis, or a full stop, question mark or exclamation mark that Unicode knows,
+  before any closing quotes or brackets. Within a paragraph, a space has to follow, except after `。`,
+  `！` or `？`. Words are counted as they are for runs, so "twenty-one" is two.
 - Within a paragraph, a sentence doesn't end at a single letter, a common English title such as
   "Dr.", or the likes of "Jan." and "No." before a number. An article keeps the sentences that it
   was split into when it was posted.
@@ -117,16 +117,18 @@ Boilerplate
   sentence or paragraph. Listing the same words again replaces the passage's text.
 - Sentences in a row, of 8 words or more in all, are learned once they're in three stories that have
   never been grouped together. Each sentence is counted by itself, in the articles that a post is
-  compared with. A dismissed passage isn't learned again, but can be listed.
+  compared with. One that's already boilerplate, or dismissed, ends the row and isn't counted. A
+  dismissed passage can be listed, but is learned again only within a longer sentence.
 - Such a row goes on across paragraph breaks, and past a paragraph with no words. What it has of each
   paragraph is one passage, but neighboring parts of under 8 words are the lines of a single passage.
 - A post teaches nothing if the sentences that it would teach come to over 80 words, and also to over
   three quarters of its words. A sentence counts each time that it appears, and the article's words
-  include its top lines and known boilerplate. Editors can list any text, and a passage that has
-  been learned stays until it's dismissed.
+  include its top lines and known boilerplate. That limit doesn't apply to what editors list, and a
+  passage that has been learned stays until it's dismissed.
 - Listing, learning or dismissing a passage regroups every article that has any part of it, newest
   first. That goes on in the background while the passage's `is_regrouping` is true.
-- Boilerplate is shown in an unread card. It doesn't make a version fuller or a paragraph new.
+- Boilerplate is shown in an unread card. A whole sentence of it doesn't make a version fuller or a
+  paragraph new.
 
 The feed
 - Stories are in the order of their newest available version, newest first.

@@ -1,5 +1,8 @@
 # Reviews
 
+Bugs 1, 3 and 7 have since been fixed, as have the late reprint and all of bug 6 but its credit with a
+colon. README.md gives the rest as limits.
+
 ## 2027-01-07, at 5858501
 
 I read all the code and ran the built server. I tried reprints with other breaks, punctuation and
