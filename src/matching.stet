@@ -49,6 +49,9 @@ pub fn Fingerprint.new(
   var runs = Set<Run>(), opening = List<List<Run>>(), full = 0
   for paragraph in paragraphs {
     invariant full == full_paragraphs(text) and is_opening(opening, text)
+    invariant every run in runs {
+      not is_boilerplate(run) and any each in paragraphs { each.plain_runs().has(run) }
+    }
 
     own = own_runs(paragraph, is_boilerplate)
     spec text += [own]
