@@ -173,13 +173,29 @@ fn print(sentences: [Phrases], period: Str) -> List<Text> {
   sentences.map(sentence => sentence.map(at => phrases[at]).join(" ").replace("^", period) + ".")
 }
 
-test "an abbreviation's period makes no difference to what's new" (
+// Takes off each whole sentence of `read` that ends this one after a single letter's stop.
+fn without_tails(sentence: Str, read: [Text]) -> Text {
+  for tail in read.sorted_by(each => -each.size) {
+    head = sentence.strip_suffix(" {tail}") else continue
+    if ["J.", "É.", "v."].any(letter => head.ends_with(letter)) { return without_tails(head, read) }
+  }
+
+  sentence
+}
+
+test "an abbreviation's period makes no difference, unless a read sentence follows a letter's" (
   earlier: [Phrases; 4],
   later: [Phrases; 4],
 ) {
-  expect news(print(later, each(".", "")), print(earlier, "."))
-    == news(print(later, ""), print(earlier, ""))
+  (read, plainly_read) = (print(earlier, "."), print(earlier, ""))
+  expected = news(print(later, ""), plainly_read)
+  expect news(print(later, ""), read) == expected
+
+  heads = print(later, ".").map(text => without_tails(text, read).replace(".", ""))
+  expect news(print(later, "."), read) == expected.filter(at => news(heads, plainly_read).has(at))
 }
+
+expect news(["Lee v. Fox Mr. Lee."], ["Lee v. Fox.", "Fox Mr. Lee."]).is_empty()
 
 const vocabulary: List<Text> = ["not", "no", "never", "boats", "may", "leave"]
 const gaps: List<Text> = [" ", ", ", ". ", "\n", ".\n", ".\n* * *\n"]
