@@ -50,7 +50,7 @@ pub fn Fingerprint.new(
   for paragraph in paragraphs {
     invariant full == full_paragraphs(text) and is_opening(opening, text)
     invariant every run in runs {
-      not is_boilerplate(run) and any each in paragraphs { each.plain_runs().has(run) }
+      not is_boilerplate(run) and any each in paragraphs { each.runs().has(run) }
     }
 
     own = own_runs(paragraph, is_boilerplate)
