@@ -1,5 +1,6 @@
 // These tests post reprints of one story on the real server, and look at what its readers are
 // shown.
+import json
 import server/scenarios { TestClient }
 import ./main
 import ./scenes {
@@ -193,5 +194,48 @@ test "nor by boilerplate that's like the update" {
     update = post(editor, "coast", wall + [appeal.replace("newsdesk", "police")])
     mark_read(ann, post(editor, "hill", wall + [appeal]))
     expect cards_of(ann) == [("new_paragraphs", update, [2])]
+  })
+}
+
+test "a correction that only cuts a word doesn't reach someone who read just a late reprint" {
+  mistake = "Police said that two hundred people had been rescued."
+  with_reader((editor, ann) => {
+    first = post(editor, "coast", wall + [mistake])
+    _ = correct(editor, first, wall + [mistake.replace("hundred ", "")])
+    hill = post(editor, "hill", wall + [mistake])
+    mark_read(ann, hill)
+    expect cards_of(ann).is_empty()
+    expect editor.get("/stories/{first}").json_at("versions.1.still_in") == json.encode([hill])
+  })
+}
+
+test "a late reprint's old wording is news to someone who read only a still later update" {
+  with_reader((editor, ann) => {
+    for text in [two, nine] { _ = post(editor, "coast", wall + [text]) }
+    hill = post(editor, "hill", wall + [two])
+    mark_read(ann, post(editor, "coast", wall + [nine]))
+    expect cards_of(ann) == [("new_paragraphs", hill, [2])]
+    mark_read(ann, hill)
+    expect cards_of(ann).is_empty()
+  })
+}
+
+// Hill's has 30 words, and coast's has 45 or 46.
+test "a reprint keeps two thirds of the words, and an excerpt keeps less" {
+  (berth, kind) = each(("a berth", "reprint"), ("a temporary berth", "excerpt"))
+  boats = "Fishing boats will land their catch further down the coast until {berth} is ready."
+  with_reader((editor, _) => {
+    _ = post(editor, "coast", wall + [boats, "Ends."])
+    expect kinds_of(editor, post(editor, "hill", wall + ["Ends."])) == ["original", kind]
+  })
+}
+
+// Hill's sentence keeps six of coast's nine words, or five.
+test "an older sentence is news unless a later one that was read keeps two thirds of it" {
+  verb = each("begin", "start")
+  with_reader((editor, ann) => {
+    coast = post(editor, "coast", wall + ["Repairs to the north quay will begin in May."])
+    mark_read(ann, post(editor, "hill", wall + ["Repairs to the south pier will {verb} in June."]))
+    expect cards_of(ann) == if verb == "begin" { [] } else { [("new_paragraphs", coast, [2])] }
   })
 }
