@@ -1,8 +1,8 @@
 // Builds a State, or a story's versions, for a test without a server.
-import ./novelty { Version }
 import ./state { Article, Body, ParagraphText, State }
 import ./stories
 import ./top_lines
+import ./versions { Version }
 import ./wording { Paragraph }
 
 // Posts articles in the title "coast", with the ids a, b, c and so on.

@@ -1,8 +1,10 @@
 // Decides what one story's card shows to one subscriber.
 part proofs/cards
 
-import ./novelty { has_news, hides_nothing, is_unseen, new_paragraphs, outlasts_reprints, Version }
+import ./novelty { new_paragraphs }
+import ./novelty_rules { has_news, hides_nothing, is_unseen, outlasts_reprints }
 import ./sentences { head_size, plain_head_size, same_head, Sentence }
+import ./versions { Version }
 import ./wording { Paragraph, Run }
 
 // A position among the available versions, and positions among that version's paragraphs.

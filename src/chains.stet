@@ -1,8 +1,8 @@
 // Compares a correction with the articles before it in its chain.
 import ./cards { Card }
 import ./feed_rules { follows_any, is_changed, is_owed_after }
-import ./novelty { OldSentence }
 import ./state { State }
+import ./versions { OldSentence }
 import ./wording { Paragraph, Run }
 
 // Returns those of a new correction's sentences that the chain from `original` already has.

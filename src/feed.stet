@@ -13,12 +13,12 @@ import ./feed_rules {
   shows_all_news, shows_its_article, top_lines_of, version_of,
 }
 import ./history { History }
-import ./novelty { has_news, same_news }
+import ./novelty_rules { has_news, same_news }
 import ./paging
 import ./privacy { differ_only_for_others, differ_only_for_others_or_in_mutes }
 import ./sentences { plain_sentence, Sentence }
 import ./state { database, State }
-import ./trims { have_same_words, is_read_among, same_words_are_read }
+import ./trim_rules { have_same_words, is_read_among, same_words_are_read }
 import ./wording { Run }
 
 // Someone who has read or muted nearly everything would otherwise search the whole archive to fill

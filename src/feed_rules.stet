@@ -2,11 +2,12 @@
 // rows.
 import ./cards
 import ./feed { Card }
-import ./novelty { has_news, hides_nothing, Version }
+import ./novelty_rules { has_news, hides_nothing }
 import ./sentences { plain_sentence }
 import ./state { State }
 import ./top_lines
-import ./trims { is_read_among }
+import ./trim_rules { is_read_among }
+import ./versions { Version }
 
 // Whether the article is a version of the story, in a title that the subscriber takes, and hasn't
 // been withdrawn.

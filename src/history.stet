@@ -1,8 +1,8 @@
 // Says whether a sentence only repeats or trims what a story had before one of its versions. That
 // includes the versions that are withdrawn, and those in every title.
-import ./novelty { has_either }
 import ./sentences { Sentence }
 import ./state { State }
+import ./trims { has_either }
 import ./wording { Word }
 
 // Both are oldest first. `since` has each different sentence, and the first version to have it.

@@ -1,8 +1,10 @@
 // Tells reprints, excerpts, updates and corrections apart.
 import ./cards { fullness }
 import ./matching { Fingerprint }
-import ./novelty { has_news, is_unseen, new_paragraphs, Version }
+import ./novelty { new_paragraphs }
+import ./novelty_rules { has_news, is_unseen }
 import ./overlaps { Overlaps }
+import ./versions { Version }
 import ./wording { Run }
 
 pub type Kind = original | reprint | excerpt | update | correction

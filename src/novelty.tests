@@ -1,4 +1,5 @@
 import ./samples { harbor, harbor_news, notice }
+import ./wording { Paragraph }
 
 // This has no top lines, so that a short first paragraph is judged like any other.
 fn version(id: Str, texts: [Text]) -> Version {

@@ -1,8 +1,8 @@
 // The stored data, and the rules that every change to it has to follow.
 import server/saved_state { Tx }
 import server/store
-import ./novelty { OldSentence, Version }
 import ./top_lines
+import ./versions { OldSentence, Version }
 import ./wording { anchors_of, marks_of_passage, Paragraph, Run }
 
 pub const editor_role = 1

@@ -1,103 +1,139 @@
-// Says what it is for a sentence to have been read already, for the claims in novelty.stet and
-// cards.stet. It describes what a sub-editor may do to a paragraph, and not how to detect that.
-part proofs/trims
+// Searches an article for a sentence, word for word or with some of its words cut.
+import ./sentences { Sentence }
+import ./trim_rules {
+  has_word, is_broken_off, is_broken_off_at, is_read_among, is_trim, is_trim_of, is_verbatim,
+  is_verbatim_from, leaves_room,
+}
+import ./wording { is_negated, is_negation, negation_reach, Paragraph, Word }
 
-import ./sentences { all_sentences, all_words, last_two, plain_sentence, Sentence }
-import ./wording { counts_every_word, is_negation, Paragraph, Word }
+// A sentence that's shorter than this could be picked out of a long one by chance.
+const min_cut_words = 5
 
-// Whether the sentence is word for word in the article, or is a trim of one of its sentences.
-pub spec fn is_read_among(sentence: Sentence, paragraphs: [Paragraph]) -> Bool {
-  sentence.words.is_empty()
-    or is_verbatim(sentence.words, all_sentences(paragraphs))
-    or (sentence.words.size >= 5 and any paragraph in paragraphs {
-      any whole in paragraph.sentences { is_trim_of(sentence.words, whole) }
-    })
-    or is_broken_off(sentence, all_sentences(paragraphs))
+// Whether an article has the sentence or its head, word for word or as a trim.
+pub fn has_either(paragraphs: [Paragraph], sentence: Sentence, head: Sentence) -> Bool {
+  head.words.is_empty() or has(paragraphs, head) or (head != sentence and has(paragraphs, sentence))
 }
 
-// Whether the sentence is what follows a new break just after a "not", which is still in its place.
-pub spec fn is_broken_off(sentence: Sentence, sentences: [List<Word>]) -> Bool {
-  any number in 0..sentences.size {
-    any word in 0..sentences[number].size { is_broken_off_at(sentence, sentences, number, word) }
-  }
-}
-
-pub spec fn is_broken_off_at(
-  sentence: Sentence,
-  sentences: [List<Word>],
-  number: Int,
-  word: Int,
-) -> Bool {
-  require 0 <= number < sentences.size and 0 <= word < sentences[number].size
-
-  words = all_words(sentences)
-  start = sentences[..number].sum(whole => whole.size) + word
-  start <= words.size
-    and any before in sentence.before { is_negation(before) }
-    and follows_negation(sentences[number], word)
-    and every back in 1..=min(2, start) {
-      if is_negation(words[start - back]) { sentence.before.ends_with(words[start - back..start]) }
+// Comparing sentences lets a reprint split, merge and trim paragraphs without their becoming new.
+pub fn has(paragraphs: [Paragraph], sentence: Sentence) -> Bool {
+  claim if not sentence.words.is_empty() { result == is_read_among(sentence, paragraphs) }
+  claim if result {
+    every word in sentence.words {
+      any paragraph in paragraphs { has_word(paragraph, word) }
     }
-    and (sentence.words.is_prefix_of(words[start..])
-      or (sentence.words.size >= 5 and is_trim_of(sentence.words, sentences[number][word..])))
-}
-
-// Whether these words are in a row, wherever sentences and paragraphs end, and leave out no "not"
-// that covers them. Merging a paragraph that has no full stop runs two sentences together.
-pub spec fn is_verbatim(sentence: [Word], sentences: [List<Word>]) -> Bool {
-  any number in 0..sentences.size {
-    any word in 0..sentences[number].size { is_verbatim_from(sentence, sentences, number, word) }
   }
-}
 
-pub spec fn is_verbatim_from(
-  sentence: [Word],
-  sentences: [List<Word>],
-  number: Int,
-  word: Int,
-) -> Bool {
-  require 0 <= number < sentences.size and word >= 0
-
-  words = sentences.flat_map(whole => whole)
-  start = sentences[..number].sum(whole => whole.size) + word
-  start + sentence.size <= words.size
-    and words[start..start + sentence.size] == sentence
-    and not follows_negation(sentences[number], word)
-}
-
-pub spec fn is_trim_of(sentence: [Word], whole: [Word]) -> Bool {
-  any kept: List<Int> { is_trim(sentence, whole, kept) }
-}
-
-// Whether the sentence is what's left of `whole` when all but the words at `kept` are cut. A word
-// that a "not" covered has to stay covered by one.
-pub spec fn is_trim(sentence: [Word], whole: [Word], kept: [Int]) -> Bool {
-  kept.size == sentence.size and is_in_order(kept) and every at, spot in kept {
-    0 <= spot < whole.size
-      and whole[spot] == sentence[at]
-      and if follows_negation(whole, spot) { follows_negation(sentence, at) }
+  words = sentence.words
+  if words.size >= min_cut_words
+      and paragraphs.any(paragraph => paragraph.sentences.any(whole => is_cut_from(words, whole))) {
+    return true
   }
-}
 
-spec fn is_in_order(spots: [Int]) -> Bool {
-  every later in 0..spots.size {
-    every earlier in 0..later { spots[earlier] < spots[later] }
+  // Most new sentences have a new word, which is much quicker to look for than a quote.
+  if not words.all(
+    word => paragraphs.any(paragraph => paragraph.sentences.any(whole => whole.has(word)))
+  ) {
+    return false
   }
+
+  sentences = paragraphs.flat_map(paragraph => paragraph.sentences)
+  is_quoted_from(words, sentences) or is_broken_from(sentence, sentences)
 }
 
-// Whether there's a "not" among the two words before this one.
-spec fn follows_negation(sentence: [Word], word: Int) -> Bool {
-  any at, before in sentence { word - 2 <= at < word and is_negation(before) }
+// Whether `whole` has the sentence's words in order. Cutting a "not" makes a new sentence.
+fn is_cut_from(sentence: [Word], whole: [Word]) -> Bool {
+  claim result == is_trim_of(sentence, whole)
+
+  var kept = 0
+  spec var taken = List<Int>()  // where the kept words were found, which shows that they're a trim
+  for at, word in whole {
+    invariant 0 <= kept <= sentence.size and is_trim(sentence[..kept], whole, taken)
+    invariant every spot in taken { spot < at }
+
+    // Taking each word as early as possible never passes the place where a trim took it.
+    invariant every spots: List<Int> {
+      if is_trim(sentence, whole, spots) and kept < sentence.size { spots[kept] >= at }
+    }
+
+    if whole.size - at < sentence.size - kept {
+      prove every spots: List<Int> {
+        if is_trim(sentence, whole, spots) { spots[kept] < at }
+      } by {
+        leaves_room(sentence, whole, spots, kept)
+      }
+
+      return false
+    }
+
+    if sentence.get(kept) == word and (is_negated(sentence, kept) or not is_negated(whole, at)) {
+      kept += 1
+      spec taken = taken + [at]
+    }
+  }
+
+  kept == sentence.size
 }
 
-// Each word of a trim has enough words after it for the rest.
-pub proof fn leaves_room(sentence: [Word], whole: [Word], kept: [Int], at: Int) {
-  require is_trim(sentence, whole, kept) and 0 <= at < sentence.size
-  claim whole.size - kept[at] >= sentence.size - at
+// Whether the sentence's words are in a row among these, and don't begin just after a "not".
+fn is_quoted_from(sentence: [Word], sentences: [List<Word>]) -> Bool {
+  claim result == is_verbatim(sentence, sentences)
 
-  if at + 1 < sentence.size { leaves_room(sentence, whole, kept, at + 1) }
+  words = sentences.flatten()
+  var start = 0
+  for number, whole in sentences {
+    invariant start == sentences[..number].sum(each => each.size)
+    invariant every done in 0..number {
+      every at in 0..sentences[done].size { not is_verbatim_from(sentence, sentences, done, at) }
+    }
+
+    for at in 0..whole.size {
+      invariant every done in 0..at { not is_verbatim_from(sentence, sentences, number, done) }
+
+      if words[start + at..].starts_with(sentence) and not is_negated(whole, at) { return true }
+    }
+
+    start += whole.size
+  }
+
+  false
 }
 
-pub spec fn have_same_words(a: [Paragraph], b: [Paragraph]) -> Bool {
-  all_words(all_sentences(a)) == all_words(all_sentences(b))
+// Whether the sentence begins just after a "not" in one of these, and still has that before it.
+fn is_broken_from(sentence: Sentence, sentences: [List<Word>]) -> Bool {
+  claim result == is_broken_off(sentence, sentences)
+
+  if not sentence.before.any(word => is_negation(word)) { return false }
+  words = sentences.flatten()
+  var start = 0
+  for number, whole in sentences {
+    invariant start == sentences[..number].sum(each => each.size)
+    invariant every done in 0..number {
+      every at in 0..sentences[done].size { not is_broken_off_at(sentence, sentences, done, at) }
+    }
+
+    for at in 0..whole.size {
+      invariant every done in 0..at { not is_broken_off_at(sentence, sentences, number, done) }
+
+      if not (is_negated(whole, at) and keeps_negations(sentence.before, words[..start + at])) {
+        continue
+      }
+
+      if words[start + at..].starts_with(sentence.words) { return true }
+      if sentence.words.size >= min_cut_words and is_cut_from(sentence.words, whole[at..]) {
+        return true
+      }
+    }
+
+    start += whole.size
+  }
+
+  false
+}
+
+// Whether `before` ends as `read` does, from each "not" among its last two words. One that's in an
+// earlier sentence counts, or "He said no. [No] boats may leave" would pass for a new break.
+fn keeps_negations(before: [Word], read: [Word]) -> Bool {
+  ending = read.last_items(negation_reach)
+  first = ending.find_where(word => is_negation(word)) else return true
+  before.ends_with(ending[first..])
 }

@@ -1,5 +1,5 @@
-// Lemmas about the terms in trims.stet.
-part of trims
+// Lemmas about the terms in trim_rules.stet.
+part of trim_rules
 
 // Breaks alone never make a sentence new, wherever they are.
 pub proof fn same_words_are_read(ours: [Paragraph], theirs: [Paragraph], at: Int, number: Int) {

@@ -1,5 +1,5 @@
-// Lemmas for novelty.stet.
-part of novelty
+// Lemmas about the terms in novelty_rules.stet.
+part of novelty_rules
 
 pub proof fn same_news(
   version: Version,
