@@ -2,7 +2,7 @@
 // includes the versions that are withdrawn, and those in every title.
 import ./sentences { Sentence }
 import ./state { State }
-import ./trims { has_either }
+import ./trims { is_repeat_or_trim_but_for_tails }
 import ./wording { Word }
 
 // Both are oldest first. `since` has each different sentence, and the first version to have it.
@@ -33,8 +33,10 @@ pub fn History.had_before(self, state: State, sentence: Sentence, article: Str) 
   head = sentence.head(tails, run => state.is_boilerplate(run))
   @could_have(head.words, article) and @versions.any(id => {
     if id >= article { return false }
-    state.wordings.read(id, wording => has_either(wording.paragraphs, sentence, head))
-      else panic("every article has a wording")
+    state.wordings.read(
+      id,
+      wording => is_repeat_or_trim_but_for_tails(sentence, head, wording.paragraphs),
+    ) else panic("every article has a wording")
   })
 }
 

@@ -13,7 +13,7 @@ test "the shortcut loses no sentence that an earlier version has" (versions: [[P
     sentence = sentence_at(later, 0, number)
     head = sentence.head(sentence.tails_in(state.wording_of("a")), _ => false)
     expect history.had_before(state, sentence, "b")
-      == has_either(state.wording_of("a"), sentence, head)
+      == is_repeat_or_trim_but_for_tails(sentence, head, state.wording_of("a"))
     expect not history.had_before(state, sentence, "a")
   }
 }

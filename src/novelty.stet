@@ -6,7 +6,7 @@ import ./novelty_rules {
 import ./rewordings { supersedes }
 import ./sentences { Sentence, sentence_at }
 import ./trim_rules { has_word }
-import ./trims { has_either }
+import ./trims { is_repeat_or_trim_but_for_tails }
 import ./versions { Version }
 import ./wording { Run }
 
@@ -112,7 +112,7 @@ fn is_known(
   tails = seen.flat_map(other => sentence.tails_in(other.paragraphs))
   head = sentence.head(tails, is_boilerplate)
   for other in reverse seen {
-    if has_either(other.paragraphs, sentence, head) { return true }
+    if is_repeat_or_trim_but_for_tails(sentence, head, other.paragraphs) { return true }
     if supersedes(other, sentence, tails, version, is_boilerplate, had_before) { return true }
   }
 

@@ -73,23 +73,29 @@ pub spec fn must_be_shown(
   seen: [Version],
   is_boilerplate: pure fn(Run) -> Bool,
 ) -> Bool {
-  has_unread_sentence(version, at, seen, is_boilerplate)
-    or has_fresh_word(version, at, seen, is_boilerplate)
+  has_unread_sentence(
+    version,
+    at,
+    seen,
+    is_boilerplate,
+    sentence => is_latest(sentence, version, seen),
+  ) or has_fresh_word(version, at, seen, is_boilerplate)
 }
 
-// Whether a sentence that isn't boilerplate, and is later than all that was read, was neither read
-// word for word, nor is a trim of one.
+// Whether the paragraph has a sentence that isn't boilerplate, that nothing can have reworded, and
+// that was neither read word for word, nor is a trim of one.
 spec fn has_unread_sentence(
   version: Version,
   at: Int,
   seen: [Version],
   is_boilerplate: pure fn(Run) -> Bool,
+  is_too_late_to_reword: fn([Word]) -> Bool,
 ) -> Bool {
   paragraph = version.paragraphs.get(at) else return false
   every other in seen { not other.paragraphs.has(paragraph) }
     and any number, sentence in paragraph.sentences {
       paragraph.own_words_in(number, is_boilerplate) > 0
-        and is_latest(sentence, version, seen)
+        and is_too_late_to_reword(sentence)
         and not is_read(plain_sentence(version.paragraphs, at, number), seen, is_boilerplate)
     }
 }
@@ -126,7 +132,8 @@ pub spec fn is_latest(sentence: [Word], version: Version, seen: [Version]) -> Bo
   }
 }
 
-// Whether the paragraph has such a sentence, that's neither boilerplate nor read.
+// Whether the paragraph has an unread sentence, and any later versions that were read are late
+// reprints.
 pub spec fn outlasts_reprints(
   version: Version,
   at: Int,
@@ -134,13 +141,9 @@ pub spec fn outlasts_reprints(
   is_boilerplate: pure fn(Run) -> Bool,
   had_before: pure fn(Sentence, Str) -> Bool,
 ) -> Bool {
-  paragraph = version.paragraphs.get(at) else return false
-  every other in seen { not other.paragraphs.has(paragraph) }
-    and any number, sentence in paragraph.sentences {
-      paragraph.own_words_in(number, is_boilerplate) > 0
-        and is_latest_but_for_reprints(sentence, version, seen, is_boilerplate, had_before)
-        and not is_read(plain_sentence(version.paragraphs, at, number), seen, is_boilerplate)
-    }
+  has_unread_sentence(version, at, seen, is_boilerplate, sentence => {
+    is_latest_but_for_reprints(sentence, version, seen, is_boilerplate, had_before)
+  })
 }
 
 // Whether this version wrote the sentence, and any later ones that were read are late reprints.

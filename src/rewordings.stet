@@ -1,7 +1,7 @@
 // Judges whether a later version has reworded a sentence.
 import ./novelty_rules { is_late_reprint }
 import ./sentences { head_size, Sentence, sentence_at }
-import ./trims { has }
+import ./trims { is_repeat_or_trim }
 import ./versions { Version }
 import ./wording { Run, Word }
 
@@ -33,7 +33,10 @@ pub fn supersedes(
       kept = head_size(words, paragraph.parts_of(number), tails, is_boilerplate)
       size = rewording_size(words, kept, whole, head) else continue
       later = sentence_at(version.paragraphs, at, number).first_words(size)
-      if version.first_to_have(words) <= written_in or has(source.paragraphs, later) { continue }
+      if version.first_to_have(words) <= written_in or is_repeat_or_trim(later, source.paragraphs) {
+        continue
+      }
+
       if version.title == source.title { return true }
       if not is_reprinted(version, at, number, written_in, is_boilerplate, had_before) {
         return true

@@ -9,13 +9,19 @@ import ./wording { is_negated, is_negation, negation_reach, Paragraph, Word }
 // A sentence that's shorter than this could be picked out of a long one by chance.
 const min_cut_words = 5
 
-// Whether an article has the sentence or its head, word for word or as a trim.
-pub fn has_either(paragraphs: [Paragraph], sentence: Sentence, head: Sentence) -> Bool {
-  head.words.is_empty() or has(paragraphs, head) or (head != sentence and has(paragraphs, sentence))
+// Whether the article has the sentence or its head, which is what's left once its tails are off.
+pub fn is_repeat_or_trim_but_for_tails(
+  sentence: Sentence,
+  head: Sentence,
+  paragraphs: [Paragraph],
+) -> Bool {
+  head.words.is_empty()
+    or is_repeat_or_trim(head, paragraphs)
+    or (head != sentence and is_repeat_or_trim(sentence, paragraphs))
 }
 
 // Comparing sentences lets a reprint split, merge and trim paragraphs without their becoming new.
-pub fn has(paragraphs: [Paragraph], sentence: Sentence) -> Bool {
+pub fn is_repeat_or_trim(sentence: Sentence, paragraphs: [Paragraph]) -> Bool {
   claim if not sentence.words.is_empty() { result == is_read_among(sentence, paragraphs) }
   claim if result {
     every word in sentence.words {
@@ -36,8 +42,7 @@ pub fn has(paragraphs: [Paragraph], sentence: Sentence) -> Bool {
     return false
   }
 
-  sentences = paragraphs.flat_map(paragraph => paragraph.sentences)
-  is_quoted_from(words, sentences) or is_broken_from(sentence, sentences)
+  is_quoted_from(sentence, paragraphs.flat_map(paragraph => paragraph.sentences))
 }
 
 // Whether `whole` has the sentence's words in order. Cutting a "not" makes a new sentence.
@@ -74,51 +79,37 @@ fn is_cut_from(sentence: [Word], whole: [Word]) -> Bool {
   kept == sentence.size
 }
 
-// Whether the sentence's words are in a row among these, and don't begin just after a "not".
-fn is_quoted_from(sentence: [Word], sentences: [List<Word>]) -> Bool {
-  claim result == is_verbatim(sentence, sentences)
+// Whether the sentence's words are in a row among these. If it starts just after a "not", it has to
+// keep that before it. It then follows a new break, and may be trimmed as well.
+fn is_quoted_from(sentence: Sentence, sentences: [List<Word>]) -> Bool {
+  claim result == (is_verbatim(sentence.words, sentences) or is_broken_off(sentence, sentences))
 
+  follows_negation = sentence.before.any(word => is_negation(word))
   words = sentences.flatten()
   var start = 0
   for number, whole in sentences {
     invariant start == sentences[..number].sum(each => each.size)
     invariant every done in 0..number {
-      every at in 0..sentences[done].size { not is_verbatim_from(sentence, sentences, done, at) }
+      every at in 0..sentences[done].size {
+        not is_verbatim_from(sentence.words, sentences, done, at)
+          and not is_broken_off_at(sentence, sentences, done, at)
+      }
     }
 
     for at in 0..whole.size {
-      invariant every done in 0..at { not is_verbatim_from(sentence, sentences, number, done) }
-
-      if words[start + at..].starts_with(sentence) and not is_negated(whole, at) { return true }
-    }
-
-    start += whole.size
-  }
-
-  false
-}
-
-// Whether the sentence begins just after a "not" in one of these, and still has that before it.
-fn is_broken_from(sentence: Sentence, sentences: [List<Word>]) -> Bool {
-  claim result == is_broken_off(sentence, sentences)
-
-  if not sentence.before.any(word => is_negation(word)) { return false }
-  words = sentences.flatten()
-  var start = 0
-  for number, whole in sentences {
-    invariant start == sentences[..number].sum(each => each.size)
-    invariant every done in 0..number {
-      every at in 0..sentences[done].size { not is_broken_off_at(sentence, sentences, done, at) }
-    }
-
-    for at in 0..whole.size {
-      invariant every done in 0..at { not is_broken_off_at(sentence, sentences, number, done) }
-
-      if not (is_negated(whole, at) and keeps_negations(sentence.before, words[..start + at])) {
-        continue
+      invariant every done in 0..at {
+        not is_verbatim_from(sentence.words, sentences, number, done)
+          and not is_broken_off_at(sentence, sentences, number, done)
       }
 
-      if words[start + at..].starts_with(sentence.words) { return true }
+      is_in_a_row = words[start + at..].starts_with(sentence.words)
+      if is_in_a_row and not is_negated(whole, at) { return true }
+
+      is_new_break = follows_negation
+        and is_negated(whole, at)
+        and keeps_negations(sentence.before, words[..start + at])
+      if not is_new_break { continue }
+      if is_in_a_row { return true }
       if sentence.words.size >= min_cut_words and is_cut_from(sentence.words, whole[at..]) {
         return true
       }

@@ -44,7 +44,16 @@ proof fn still_shown(
     same_head_of(plain_sentence(version.paragraphs, at, number), seen, f, g)
   }
 
-  prove if has_unread_sentence(version, at, seen, f) { has_unread_sentence(version, at, seen, g) }
+  prove if has_unread_sentence(
+    version,
+    at,
+    seen,
+    f,
+    sentence => is_latest(sentence, version, seen),
+  ) {
+    has_unread_sentence(version, at, seen, g, sentence => is_latest(sentence, version, seen))
+  }
+
   prove if has_fresh_word(version, at, seen, f) { has_fresh_word(version, at, seen, g) }
 }
 
