@@ -1,14 +1,15 @@
-// Judges whether a later version has reworded a sentence.
+// Judges whether a later version has reworded a sentence. Without this, someone who read an update
+// would then be shown what it replaced as news.
 import ./novelty_rules { is_late_reprint }
 import ./sentences { head_size, Sentence, sentence_at }
 import ./trims { is_repeat_or_trim }
 import ./versions { Version }
-import ./wording { Run, Word }
+import ./wording { Paragraph, Run, Word }
 
-// Whether this version rewrote the sentence with a later one. Otherwise someone who read an
-// update would then be shown what it replaced as news.
+// Whether `other` has a later wording of this sentence of `source`. `tails` are the whole sentences
+// that have been read, and that may come off its end.
 pub fn supersedes(
-  version: Version,
+  other: Version,
   sentence: Sentence,
   tails: [List<Word>],
   source: Version,
@@ -16,38 +17,28 @@ pub fn supersedes(
   had_before: pure fn(Sentence, Str) -> Bool,
 ) -> Bool {
   claim if result {
-    version.id > source.id or any carried in source.old_sentences {
-      carried.words == sentence.words and version.id > carried.since
+    other.id > source.id or any carried in source.old_sentences {
+      carried.words == sentence.words and other.id > carried.since
     }
   }
 
   claim if result and every carried in source.old_sentences { carried.words != sentence.words } {
-    version.id > source.id and not is_late_reprint(version, source, is_boilerplate, had_before)
+    other.id > source.id and not is_late_reprint(other, source, is_boilerplate, had_before)
   }
 
   written_in = source.first_to_have(sentence.words)
-  if version.id <= written_in { return false }
-  (whole, head) = (Gist(sentence.words), Gist(sentence.head(tails, is_boilerplate).words))
-  for at, paragraph in version.paragraphs {
-    for number, words in paragraph.sentences {
-      kept = head_size(words, paragraph.parts_of(number), tails, is_boilerplate)
-      size = rewording_size(words, kept, whole, head) else continue
-      later = sentence_at(version.paragraphs, at, number).first_words(size)
-      if version.first_to_have(words) <= written_in or is_repeat_or_trim(later, source.paragraphs) {
-        continue
-      }
+  if other.id <= written_in { return false }
+  any_rewording(other.paragraphs, sentence, tails, is_boilerplate, (at, number, rewording) => {
+    is_later = other.first_to_have(other.paragraphs[at].sentences[number]) > written_in
+    if not is_later or is_repeat_or_trim(rewording, source.paragraphs) { return false }
 
-      if version.title == source.title { return true }
-      if not is_reprinted(version, at, number, written_in, is_boilerplate, had_before) {
-        return true
-      }
-    }
-  }
-
-  false
+    // Within one title the later wording wins, even if it goes back to an old one.
+    other.title == source.title
+      or not is_reprinted(other, at, number, written_in, is_boilerplate, had_before)
+  })
 }
 
-// Whether one of this version's sentences only reprints what the story had before `article`. So do
+// Whether one of the version's sentences only reprints what the story had before `article`. So do
 // its top lines and boilerplate, if all the rest does.
 fn is_reprinted(
   version: Version,
@@ -68,13 +59,27 @@ fn is_reprinted(
   }
 }
 
-// A sentence's words in any order, and how many it has in all.
-data Gist { words: Set<Word>, size: Size }
+// Tries each sentence of these paragraphs that's much like this one. `is_wanted` is given its
+// paragraph's position, its number, and as much of it as is alike.
+fn any_rewording(
+  paragraphs: [Paragraph],
+  sentence: Sentence,
+  tails: [List<Word>],
+  is_boilerplate: pure fn(Run) -> Bool,
+  is_wanted: pure fn(Size, Size, Sentence) -> Bool,
+) -> Bool {
+  (whole, head) = (Gist(sentence.words), Gist(sentence.head(tails, is_boilerplate).words))
+  for at, paragraph in paragraphs {
+    for number, words in paragraph.sentences {
+      kept = head_size(words, paragraph.parts_of(number), tails, is_boilerplate)
+      size = rewording_size(words, kept, whole, head) else continue
+      if is_wanted(at, number, sentence_at(paragraphs, at, number).first_words(size)) {
+        return true
+      }
+    }
+  }
 
-fn Gist.new(words: [Word]) -> Gist { Gist { words: Set.of(words), size: words.size } }
-
-fn Gist.is_reworded_by(self, later: [Word]) -> Bool {
-  later.count(word => @words.has(word)) * 3 >= max(later.size, @size) * 2
+  false
 }
 
 // Returns how much of `later` rewords a sentence: its head, of `kept` words, or all of it. If both
@@ -83,4 +88,13 @@ fn rewording_size(later: [Word], kept: Size, whole: Gist, head: Gist) -> Size? {
   if head.is_reworded_by(later[..kept]) { return kept }
   has_one_tail = (kept < later.size) != (head.size < whole.size)
   if has_one_tail and whole.is_reworded_by(later) { later.size } else { none }
+}
+
+// A sentence's words in any order, and how many it has in all.
+data Gist { words: Set<Word>, size: Size }
+
+fn Gist.new(words: [Word]) -> Gist { Gist { words: Set.of(words), size: words.size } }
+
+fn Gist.is_reworded_by(self, later: [Word]) -> Bool {
+  later.count(word => @words.has(word)) * 3 >= max(later.size, @size) * 2
 }
