@@ -1,4 +1,5 @@
 // Builds a State, or a story's versions, for a test without a server.
+import ./boilerplate
 import ./state { Article, Body, ParagraphText, State }
 import ./stories
 import ./top_lines
@@ -9,6 +10,16 @@ import ./wording { Paragraph }
 pub fn archive(articles: [List<Text>]) -> State {
   var state = State {}
   for paragraphs in articles { post(edit state, paragraphs) }
+  state
+}
+
+// Returns an archive with no articles, in which these passages are boilerplate.
+pub fn listing(passages: [Text]) -> State {
+  var state = State {}
+  for text in passages {
+    _ = boilerplate.save(edit state, ParagraphText(text), :listed, Moment.epoch())
+  }
+
   state
 }
 

@@ -1,5 +1,6 @@
 import ./archives { archive, id_of, layout, post }
 import ./novelty { new_paragraphs }
+import ./readers { Reader }
 import ./samples { bakery, chess, comet, harbor, notice, preamble }
 import ./state { Ruling }
 
@@ -226,7 +227,7 @@ fn archive_with(passages: [Text], articles: [List<Text>]) -> State {
 fn news_with(passages: [Text], article: List<Text>) -> List<Size> {
   state = archive_with(passages, [harbor, article])
   versions = state.load_versions(["a", "b"])
-  new_paragraphs(versions[1], versions[..1], run => state.is_boilerplate(run), (_, _) => false)
+  new_paragraphs(versions[1], Reader { state, seen: versions[..1] })
 }
 
 test "a short passage isn't new at the end of a paragraph" {

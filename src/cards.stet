@@ -1,68 +1,60 @@
 // Decides what one story's card shows to one subscriber.
-part proofs/cards
-
 import ./novelty { new_paragraphs }
 import ./novelty_rules { has_news, hides_nothing, is_unseen, outlasts_reprints }
-import ./sentences { head_size, plain_head_size, same_head, Sentence }
+import ./readers { Reader }
+import ./sentences { Boilerplate, head_size, plain_head_size }
 import ./versions { Version }
-import ./wording { Paragraph, Run }
+import ./wording { Paragraph }
 
 // A position among the available versions, and positions among that version's paragraphs.
 pub data Card { version: Size, paragraphs: List<Size> }
 
-// `available` is oldest first, and `seen` is empty unless the subscriber has read the story.
-pub fn choose(
-  available: [Version],
-  seen: [Version],
-  is_boilerplate: pure fn(Run) -> Bool,
-  had_before: pure fn(Sentence, Str) -> Bool,
-) -> Card? {
+// `available` is oldest first, and the reader has seen nothing unless they've read the story.
+pub fn choose(available: [Version], reader: Reader) -> Card? {
   claim if result is some(card) { card.version < available.size }
 
   // An unread story gets a card, with the whole of the fullest version.
-  claim if seen.is_empty() and not available.is_empty() {
+  claim if reader.seen.is_empty() and not available.is_empty() {
     result is some(card)
       and card.paragraphs == range_list(0, available[card.version].paragraphs.size)
       and every other in available {
-        own_words(other.paragraphs, is_boilerplate)
-          <= own_words(available[card.version].paragraphs, is_boilerplate)
+        own_words(other.paragraphs, reader.state)
+          <= own_words(available[card.version].paragraphs, reader.state)
       }
   }
 
   // A story that's been read comes back only with paragraphs that haven't been seen.
-  claim if not seen.is_empty() and result is some(card) {
-    not card.paragraphs.is_empty() and every at in card.paragraphs {
-      is_unseen(available[card.version].paragraphs, at, seen, is_boilerplate)
-    }
+  claim if not reader.seen.is_empty() and result is some(card) {
+    not card.paragraphs.is_empty()
+      and every at in card.paragraphs { is_unseen(available[card.version].paragraphs, at, reader) }
   }
 
   // Top lines alone never bring it back.
-  claim if not seen.is_empty() and result is some(card) {
+  claim if not reader.seen.is_empty() and result is some(card) {
     any at in card.paragraphs { at >= available[card.version].top_lines }
   }
 
   // It does come back if any version has something new, and in the fullest such version.
   claim every other in available {
-    if not seen.is_empty()
-        and not new_paragraphs(other, seen, is_boilerplate, had_before).is_empty() {
+    if not reader.seen.is_empty() and not new_paragraphs(other, reader).is_empty() {
       result is some(card)
-        and own_words(other.paragraphs, is_boilerplate)
-          <= own_words(available[card.version].paragraphs, is_boilerplate)
+        and own_words(other.paragraphs, reader.state)
+          <= own_words(available[card.version].paragraphs, reader.state)
     }
   }
 
   claim every other in available {
-    if has_news(other, seen, is_boilerplate) { result is not none }
+    if has_news(other, reader) { result is not none }
   }
 
-  claim if not seen.is_empty() and result is some(card) {
-    hides_nothing(card.paragraphs, available[card.version], seen, is_boilerplate)
+  claim if not reader.seen.is_empty() and result is some(card) {
+    hides_nothing(card.paragraphs, available[card.version], reader)
   }
 
   // A late reprint never hides another title's update.
   claim every other in available {
     every at in other.top_lines..other.paragraphs.size {
-      if outlasts_reprints(other, at, seen, is_boilerplate, had_before) { result is not none }
+      if outlasts_reprints(other, at, reader) { result is not none }
     }
   }
 
@@ -72,72 +64,71 @@ pub fn choose(
   for at, version in reverse available {
     invariant if best is some(card) {
       card.version < available.size
-        and most_words == own_words(available[card.version].paragraphs, is_boilerplate)
-        and if seen.is_empty() {
+        and most_words == own_words(available[card.version].paragraphs, reader.state)
+        and if reader.seen.is_empty() {
           card.paragraphs == range_list(0, available[card.version].paragraphs.size)
         }
     }
 
     invariant best is not none or every done in at..available.size {
       every position in available[done].top_lines..available[done].paragraphs.size {
-        not outlasts_reprints(available[done], position, seen, is_boilerplate, had_before)
+        not outlasts_reprints(available[done], position, reader)
       }
     }
 
-    if best is not none and fullness(version, is_boilerplate) <= most_words { continue }
-    paragraphs = if seen.is_empty() {
+    if best is not none and fullness(version, reader.state) <= most_words { continue }
+    paragraphs = if reader.seen.is_empty() {
       List.filled_by(version.paragraphs.size, position => Size(position))
     } else {
-      new_paragraphs(version, seen, is_boilerplate, had_before)
+      new_paragraphs(version, reader)
     }
 
-    if paragraphs.is_empty() and not seen.is_empty() { continue }
+    if paragraphs.is_empty() and not reader.seen.is_empty() { continue }
     best = Card { version: at, paragraphs }
-    most_words = fullness(version, is_boilerplate)
+    most_words = fullness(version, reader.state)
   }
 
   best
 }
 
 // The number of words, leaving out boilerplate.
-pub fn fullness(version: Version, is_boilerplate: pure fn(Run) -> Bool) -> Int {
-  claim result == own_words(version.paragraphs, is_boilerplate)
+pub fn fullness(version: Version, boilerplate: any Boilerplate) -> Int {
+  claim result == own_words(version.paragraphs, boilerplate)
 
-  version.paragraphs.sum(paragraph => count_own_words(paragraph, is_boilerplate))
+  version.paragraphs.sum(paragraph => count_own_words(paragraph, boilerplate))
 }
 
-fn count_own_words(paragraph: Paragraph, is_boilerplate: pure fn(Run) -> Bool) -> Int {
-  claim result == own_words_of(paragraph, is_boilerplate)
+fn count_own_words(paragraph: Paragraph, boilerplate: any Boilerplate) -> Int {
+  claim result == own_words_of(paragraph, boilerplate)
 
-  own = paragraph.own_sentences(is_boilerplate)
+  own = paragraph.own_sentences(run => boilerplate.has_run(run))
   var count = 0
   for at, number in own {
-    invariant count
-      == own[..at].sum(done => words_before_boilerplate(paragraph, done, is_boilerplate))
+    invariant count == own[..at].sum(done => words_before_boilerplate(paragraph, done, boilerplate))
 
-    count += head_size(paragraph.sentences[number], paragraph.parts_of(number), [], is_boilerplate)
+    count += head_size(paragraph.sentences[number], paragraph.parts_of(number), [], boilerplate)
   }
 
   count
 }
 
-pub spec fn own_words(paragraphs: [Paragraph], is_boilerplate: pure fn(Run) -> Bool) -> Int {
-  paragraphs.sum(paragraph => own_words_of(paragraph, is_boilerplate))
+pub spec fn own_words(paragraphs: [Paragraph], boilerplate: any Boilerplate) -> Int {
+  paragraphs.sum(paragraph => own_words_of(paragraph, boilerplate))
 }
 
 // This leaves out whole sentences of boilerplate, and any that follows a single letter's stop.
-spec fn own_words_of(paragraph: Paragraph, is_boilerplate: pure fn(Run) -> Bool) -> Int {
+spec fn own_words_of(paragraph: Paragraph, boilerplate: any Boilerplate) -> Int {
   opaque
   range_list(0, paragraph.sentences.size)
-    .filter(number => paragraph.own_words_in(number, is_boilerplate) > 0)
-    .sum(number => words_before_boilerplate(paragraph, number, is_boilerplate))
+    .filter(number => paragraph.own_words_in(number, run => boilerplate.has_run(run)) > 0)
+    .sum(number => words_before_boilerplate(paragraph, number, boilerplate))
 }
 
 spec fn words_before_boilerplate(
   paragraph: Paragraph,
   number: Int,
-  is_boilerplate: pure fn(Run) -> Bool,
+  boilerplate: any Boilerplate,
 ) -> Int {
   words = paragraph.sentences.get(number) else return 0
-  plain_head_size(words, paragraph.parts_of(number), [], is_boilerplate)
+  plain_head_size(words, paragraph.parts_of(number), [], boilerplate)
 }

@@ -1,12 +1,15 @@
-import ./archives { as_versions }
+import ./archives { as_versions, listing }
 import ./samples { chess, harbor, harbor_news, notice }
 import ./wording { Paragraph }
+
+fn card_after(seen: [Version], available: [Version], listed: [Text] = []) -> Card? {
+  choose(available, Reader { state: listing(listed), seen })
+}
 
 // Returns the card for someone who can get all of these versions, and has read those at `read`.
 fn card(articles: [List<Text>], read: [Size]) -> Card? {
   versions = as_versions(articles)
-  known = Paragraph(notice).runs()
-  choose(versions, read.map(at => versions[at]), run => known.has(run), (_, _) => false)
+  card_after(read.map(at => versions[at]), versions, [notice])
 }
 
 test "an unread story shows the whole of its fullest version" {
@@ -58,34 +61,34 @@ fn live_blog() -> List<Version> {
 // This fails by running out of time.
 test "a live blog's card is quick for someone who stopped reading it halfway" {
   versions = live_blog()
-  chosen = choose(versions, versions[..150], _ => false, (_, _) => false)
+  chosen = card_after(versions[..150], versions)
   expect chosen == Card { version: 299, paragraphs: List.filled_by(150, at => Size(at)) }
 }
 
-type Reader = reads_all | skips_every_other | stops_early | starts_late
+type Habit = reads_all | skips_every_other | stops_early | starts_late
 
 // So does this. In a blog that's corrected, each entry is reworded in the version after its first.
 test "it's quick however the blog is kept and read" {
-  (reader, is_corrected) = (each(Reader.all), each(false, true))
+  (habit, is_corrected) = (each(Habit.all), each(false, true))
   var versions = live_blog()
   if is_corrected {
     for edit version in versions[..299] { version.paragraphs[0].sentences[0][7] = 0 }
   }
 
-  seen = versions.filter(version => match reader {
+  seen = versions.filter(version => match habit {
     :reads_all => true
     :skips_every_other => version.id[2] % 2 == 1
     :stops_early => version.id < "100"
     :starts_late => version.id >= "100"
   })
 
-  expected: Int? = if reader is :stops_early {
+  expected: Int? = if habit is :stops_early {
     if is_corrected { 201 } else { 200 }
   } else {
     none
   }
 
-  expect choose(versions, seen, _ => false, (_, _) => false)?.paragraphs.size == expected
+  expect card_after(seen, versions)?.paragraphs.size == expected
 }
 
 // So does this. No version has any news, so every one of them has to be searched.
@@ -99,7 +102,7 @@ test "it's quick when each reprint of a long story has its own byline and paragr
     top_lines: 1,
   })
 
-  expect choose(versions, versions[..1], _ => false, (_, _) => false) is none
+  expect card_after(versions[..1], versions) is none
 }
 
 const short_notice = "All rights reserved."
@@ -114,7 +117,7 @@ test "whole sentences and boilerplate are judged alike, however the one before t
   lines: [Line; 5],
   has_news: Bool,
 ) {
-  known = Set.of([notice, short_notice, credit].flat_map(text => Paragraph(text).marks()))
+  listed: List<Text> = [notice, short_notice, credit]
   read = List.filled_by(5, at => "Item number{at} was settled {ends[lines[at].end]}")
   var own = List<Text>(), padded = List<Text>()
   for at, line in lines {
@@ -125,15 +128,14 @@ test "whole sentences and boilerplate are judged alike, however the one before t
   }
 
   versions = as_versions([read, [padded.join(" ")]])
-  expect (choose(versions, versions[..1], run => known.has(run), (_, _) => false) is not none)
-    == has_news
-  expect fullness(versions[1], run => known.has(run)) == Paragraph(own.join(" ")).words().size
+  expect (card_after(versions[..1], versions, listed) is not none) == has_news
+  expect fullness(versions[1], listing(listed)) == Paragraph(own.join(" ")).words().size
 }
 
 // This fails by running out of time.
 test "it's quick when thousands of lines that end in a single letter are run together" {
   lines = List.filled_by(9000, at => "At {at % 12} a.m.")
-  known = Set.of(lines.first_items(each(0, 12)).flat_map(text => Paragraph(text).marks()))
+  listed = lines.first_items(each(0, 12))
   versions = as_versions([[chess] + lines, [chess, lines.reversed().join(" ")]])
-  expect choose(versions, versions[..1], run => known.has(run), (_, _) => false) is none
+  expect card_after(versions[..1], versions, listed) is none
 }

@@ -34,8 +34,7 @@ data Story is Json { id: Text, versions: List<Version> }
 fn describe(state: State, story: Str) -> Story {
   ids = state.versions_of(story)
   corrected = ids.map(id => state.source_of(id))
-  origins =
-    kinds.origins(corrected, at => state.load_version(ids[at]), run => state.is_boilerplate(run))
+  origins = kinds.origins(state, corrected, at => state.load_version(ids[at]))
   still_in = chains.still_in(state, ids)
   versions = List.filled_by(ids.size, at => {
     (id, article) = (ids[at], state.article(ids[at]))

@@ -13,13 +13,12 @@ import ./feed_rules {
   shows_all_news, shows_its_article, top_lines_of, version_of,
 }
 import ./history { History }
-import ./novelty_rules { has_news, same_news }
 import ./paging
 import ./privacy { differ_only_for_others, differ_only_for_others_or_in_mutes }
-import ./sentences { plain_sentence, Sentence }
+import ./readers { Reader }
+import ./sentences { plain_sentence }
 import ./state { database, State }
 import ./trim_rules { have_same_words, is_read_among, same_words_are_read }
-import ./wording { Run }
 
 // Someone who has read or muted nearly everything would otherwise search the whole archive to fill
 // a page.
@@ -328,27 +327,8 @@ fn card_for(state: State, subscriber: Str, story: Str) -> Card? {
   }
 }
 
-fn choose(state: State, story: Str, available: [Text], seen: [Text]) -> cards.Card? {
-  // Only a version that's later than a sentence can reword it, so nothing later is asked about.
-  history = History(state, story, seen.last() else "")
-  choose_among(
-    state,
-    available,
-    seen,
-    run => state.is_boilerplate(run),
-    (sentence, id) => history.had_before(state, sentence, id),
-  )
-}
-
 // `cards.choose`, for stored articles.
-fn choose_among(
-  state: State,
-  available: [Text],
-  seen: [Text],
-  is_boilerplate: pure fn(Run) -> Bool,
-  had_before: pure fn(Sentence, Str) -> Bool,
-) -> cards.Card? {
-  proved require every run: Run { is_boilerplate(run) == state.is_boilerplate(run) }
+fn choose(state: State, story: Str, available: [Text], seen: [Text]) -> cards.Card? {
   claim if result is some(card) { card.version < available.size }
   claim if seen.is_empty() and not available.is_empty() {
     result is some(card)
@@ -379,21 +359,10 @@ fn choose_among(
 
   (offered, read) = (state.load_versions(available), state.load_versions(seen))
   prove read == seen.map(id => version_of(state, id))
-  prove every at, id in available {
-    if brings_news(state, id, seen) { has_news(offered[at], read, is_boilerplate) }
-  } by {
-    same_news(offered[at], read, is_boilerplate, run => state.is_boilerplate(run))
-  }
 
-  prove every at, id in available {
-    fullness_of(state, id) == cards.own_words(offered[at].paragraphs, is_boilerplate)
-  } by {
-    cards.same_fullness(offered[at].paragraphs, is_boilerplate, run => state.is_boilerplate(run))
-  }
-
-  chosen = try cards.choose(offered, read, is_boilerplate, had_before)
-  proof same_news(offered[chosen.version], read, is_boilerplate, run => state.is_boilerplate(run))
-  chosen
+  // Only a version that's later than a sentence can reword it, so nothing later is asked about.
+  reader = Reader { state, seen: read, history: History(state, story, seen.last() else "") }
+  cards.choose(offered, reader)
 }
 
 fn describe(state: State, id: Str) -> OtherVersion {

@@ -3,6 +3,7 @@
 import ./cards
 import ./feed { Card }
 import ./novelty_rules { has_news, hides_nothing }
+import ./readers { Reader }
 import ./sentences { plain_sentence }
 import ./state { State }
 import ./top_lines
@@ -127,7 +128,7 @@ pub spec fn lists_other_versions(state: State, subscriber: Str, card: Card) -> B
 
 pub spec fn fullness_of(state: State, id: Str) -> Int {
   wording = state.wordings.row(id) else return 0
-  cards.own_words(wording.paragraphs, run => state.is_boilerplate(run))
+  cards.own_words(wording.paragraphs, state)
 }
 
 // Whether the paragraph has a sentence that isn't in, or a trim of, anything that's been read.
@@ -145,21 +146,18 @@ pub spec fn is_news(state: State, article: Str, position: Int, is_seen: fn(Text)
 
 pub spec fn brings_news(state: State, article: Str, seen: [Text]) -> Bool {
   opaque
-  has_news(
-    version_of(state, article),
-    seen.map(id => version_of(state, id)),
-    run => state.is_boilerplate(run),
-  )
+  has_news(version_of(state, article), Reader {
+    state,
+    seen: seen.map(id => version_of(state, id)),
+  })
 }
 
 pub spec fn shows_all_news(state: State, article: Str, shown: [Int], seen: [Text]) -> Bool {
   opaque
-  hides_nothing(
-    shown,
-    version_of(state, article),
-    seen.map(id => version_of(state, id)),
-    run => state.is_boilerplate(run),
-  )
+  hides_nothing(shown, version_of(state, article), Reader {
+    state,
+    seen: seen.map(id => version_of(state, id)),
+  })
 }
 
 pub spec fn version_of(state: State, id: Str) -> Version {

@@ -30,7 +30,7 @@ pub fn History.had_before(self, state: State, sentence: Sentence, article: Str) 
     none
   })
 
-  head = sentence.head(tails, run => state.is_boilerplate(run))
+  head = sentence.head(tails, state)
   @could_have(head.words, article) and @versions.any(id => {
     if id >= article { return false }
     state.wordings.read(

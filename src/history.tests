@@ -11,7 +11,7 @@ test "the shortcut loses no sentence that an earlier version has" (versions: [[P
   (history, later) = (History(state, "a", "b"), state.wording_of("b"))
   for number in 0..later[0].sentences.size {
     sentence = sentence_at(later, 0, number)
-    head = sentence.head(sentence.tails_in(state.wording_of("a")), _ => false)
+    head = sentence.head(sentence.tails_in(state.wording_of("a")), state)
     expect history.had_before(state, sentence, "b")
       == is_repeat_or_trim_but_for_tails(sentence, head, state.wording_of("a"))
     expect not history.had_before(state, sentence, "a")

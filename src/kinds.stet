@@ -4,8 +4,9 @@ import ./matching { Fingerprint }
 import ./novelty { new_paragraphs }
 import ./novelty_rules { has_news, is_unseen }
 import ./overlaps { Overlaps }
+import ./readers { Reader }
+import ./state { State }
 import ./versions { Version }
-import ./wording { Run }
 
 pub type Kind = original | reprint | excerpt | update | correction
 
@@ -14,20 +15,16 @@ pub data Origin { kind: Kind, source: Text? }
 
 // `corrected` has, for each of a story's versions, oldest first, the id of the article that it
 // corrects, if any. They're loaded as they're needed, since a long story's don't fit in a request.
-pub fn origins(
-  corrected: [Text?],
-  load: fn(Size) -> Version,
-  is_boilerplate: pure fn(Run) -> Bool,
-) -> List<Origin> {
+pub fn origins(state: State, corrected: [Text?], load: fn(Size) -> Version) -> List<Origin> {
   var found = List<Origin>(), earlier = Overlaps()
   for at in 0..corrected.size {
     version = load(at)
-    runs = Fingerprint(version.paragraphs, is_boilerplate).runs
+    runs = Fingerprint(version.paragraphs, run => state.is_boilerplate(run)).runs
     if corrected[at] is not none {
       found.push(Origin { kind: :correction, source: corrected[at] })
     } else if earlier.closest(runs) is some(closest) {
       source = load(closest)
-      found.push(Origin { kind: kind_of(version, source, is_boilerplate), source: source.id })
+      found.push(Origin { kind: kind_of(state, version, source), source: source.id })
     } else {
       found.push(Origin { kind: :original, source: none })
     }
@@ -39,20 +36,19 @@ pub fn origins(
 }
 
 // An update has something new for a reader of its source. A reprint keeps at least two thirds.
-fn kind_of(version: Version, source: Version, is_boilerplate: pure fn(Run) -> Bool) -> Kind {
+fn kind_of(state: State, version: Version, source: Version) -> Kind {
   claim if result is :update {
     any at in 0..version.paragraphs.size {
-      at >= version.top_lines and is_unseen(version.paragraphs, at, [source], is_boilerplate)
+      at >= version.top_lines
+        and is_unseen(version.paragraphs, at, Reader { state, seen: [source] })
     }
   }
 
-  claim if has_news(version, [source], is_boilerplate) { result is :update }
+  claim if has_news(version, Reader { state, seen: [source] }) { result is :update }
 
   // The source is the older, so it rewords nothing, whatever else the story had.
-  if not new_paragraphs(version, [source], is_boilerplate, (_, _) => false).is_empty() {
-    return :update
-  }
+  if not new_paragraphs(version, Reader { state, seen: [source] }).is_empty() { return :update }
 
-  is_most = fullness(version, is_boilerplate) * 3 >= fullness(source, is_boilerplate) * 2
+  is_most = fullness(version, state) * 3 >= fullness(source, state) * 2
   if is_most { :reprint } else { :excerpt }
 }

@@ -1,12 +1,10 @@
-import ./archives { as_versions }
+import ./archives { as_versions, listing }
 import ./matching { likeness }
 import ./samples { harbor, harbor_news, notice }
-import ./wording { Paragraph }
 
 fn labels(articles: [List<Text>]) -> List<Text> {
-  known = Paragraph(notice).runs()
   versions = as_versions(articles)
-  origins(articles.map(_ => none), at => versions[at], run => known.has(run))
+  origins(listing([notice]), articles.map(_ => none), at => versions[at])
     .map(origin => "{origin.kind.name} of {origin.source else "none"}")
 }
 
@@ -32,7 +30,7 @@ test "each source is the one that comparing every pair finds" (kept: [[Bool; 5];
   }))
 
   prints = versions.map(version => Fingerprint(version.paragraphs, _ => false))
-  for at, origin in origins(versions.map(_ => none), each => versions[each], _ => false) {
+  for at, origin in origins(listing([]), versions.map(_ => none), each => versions[each]) {
     closest = prints[..at].find_max_by(earlier => likeness(earlier, prints[at]))
     expect origin.source == closest.map(each => versions[each].id)
   }

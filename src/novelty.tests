@@ -1,3 +1,4 @@
+import ./archives { listing }
 import ./samples { harbor, harbor_news, notice }
 import ./wording { Paragraph }
 
@@ -7,19 +8,19 @@ fn version(id: Str, texts: [Text]) -> Version {
 }
 
 // What's new in a later version, for someone who has read an earlier one.
-fn news(later: [Text], earlier: [Text]) -> List<Size> {
-  known = Paragraph(notice).runs()
-  new_paragraphs(
-    version("2", later),
-    [version("1", earlier)],
-    run => known.has(run),
-    (_, _) => false,
-  )
+fn news(later: [Text], earlier: [Text], listed: [Text] = [notice]) -> List<Size> {
+  new_paragraphs(version("2", later), Reader {
+    state: listing(listed),
+    seen: [version("1", earlier)],
+  })
 }
 
 // The reverse: what's new in an earlier version, for someone who has read a later one.
-fn missed(earlier: [Text], later: [Text]) -> List<Size> {
-  new_paragraphs(version("1", earlier), [version("2", later)], _ => false, (_, _) => false)
+fn missed(earlier: [Text], later: [Text], listed: [Text] = []) -> List<Size> {
+  new_paragraphs(version("1", earlier), Reader {
+    state: listing(listed),
+    seen: [version("2", later)],
+  })
 }
 
 test "added paragraphs are new" {
@@ -250,16 +251,13 @@ test "they aren't if the letter has no stop, or what follows is only part of a s
 }
 
 test "a day isn't boilerplate because a passage has it after the same time" {
-  known = Paragraph("Our lines close at 9 p.m. Friday.").runs()
-  (read, later) = (version("1", ["{closing} Tuesday."]), version("2", ["{closing} Friday."]))
-  expect new_paragraphs(later, [read], run => known.has(run), (_, _) => false) == [0]
+  passage = "Our lines close at 9 p.m. Friday."
+  expect news(["{closing} Friday."], ["{closing} Tuesday."], listed: [passage]) == [0]
 }
 
 test "boilerplate after a single letter's stop neither makes a rewording nor hides one" {
-  known = Paragraph(notice).runs()
-  older = version("1", ["It shut at 9 p.m. {each("", notice)}"])
+  older = "It shut at 9 p.m. {each("", notice)}"
   (later, is_rewording) = each(("It shut at 10 p.m.", true), ("Help came by 8 a.m.", false))
-  read = version("2", ["{later} {each("", notice)}"])
-  expect new_paragraphs(older, [read], run => known.has(run), (_, _) => false).is_empty()
-    == is_rewording
+  read = "{later} {each("", notice)}"
+  expect missed([older], [read], listed: [notice]).is_empty() == is_rewording
 }

@@ -1,10 +1,12 @@
 // Takes a sentence out of its article, along with what's needed to judge whether it has been read.
-part proofs/sentences
-
 import ./wording { is_all_covered, is_stock, negation_reach, Paragraph, Run, run_length, Word }
 
 // `before` has the two words that come before it in its article, if there are that many.
 pub data Sentence { words: List<Word>, before: List<Word>, part_starts: List<Size> }
+
+// Whatever knows which runs are boilerplate. The prover can't tell that two closures agree within a
+// recursive term such as `plain_head_size`, so the code for heads takes this in place of one.
+pub trait Boilerplate { has_run(self, run: Run) -> Bool }
 
 // Returns a sentence of the paragraph at position `at`.
 pub fn sentence_at(paragraphs: [Paragraph], at: Size, number: Size) -> Sentence {
@@ -70,8 +72,8 @@ pub fn Sentence.has_tail(self, whole: [Word]) -> Bool {
 
 // A sentence's head is what's left once it ends in neither boilerplate nor one of `tails`. Only
 // whole parts come off, so that's all of most sentences.
-pub fn Sentence.head(self, tails: [List<Word>], is_boilerplate: pure fn(Run) -> Bool) -> Sentence {
-  @first_words(head_size(@words, @part_starts, tails, is_boilerplate))
+pub fn Sentence.head(self, tails: [List<Word>], boilerplate: any Boilerplate) -> Sentence {
+  @first_words(head_size(@words, @part_starts, tails, boilerplate))
 }
 
 pub fn Sentence.first_words(self, count: Size) -> Sentence {
@@ -82,9 +84,9 @@ pub fn head_size(
   words: [Word],
   part_starts: [Size],
   tails: [List<Word>],
-  is_boilerplate: pure fn(Run) -> Bool,
+  boilerplate: any Boilerplate,
 ) -> Size {
-  claim result == plain_head_size(words, part_starts, tails, is_boilerplate)
+  claim result == plain_head_size(words, part_starts, tails, boilerplate)
 
   if part_starts.is_empty() { return words.size }
 
@@ -92,34 +94,37 @@ pub fn head_size(
   // are tried.
   (starts, read) = (Set.of(part_starts), Set.of(tails))
   stock_starts = part_starts.filter(start => {
-    start + run_length <= words.size and is_stock(words[start..start + run_length], is_boilerplate)
+    start + run_length <= words.size
+      and is_stock(words[start..start + run_length], run => boilerplate.has_run(run))
   })
 
   var end: Size = words.size
   loop {
     invariant end <= words.size
-      and plain_head_size(words[..end], part_starts, tails, is_boilerplate)
-        == plain_head_size(words, part_starts, tails, is_boilerplate)
+      and plain_head_size(words[..end], part_starts, tails, boilerplate)
+        == plain_head_size(words, part_starts, tails, boilerplate)
 
     rest = words[..end]
     likely = (copy stock_starts) + short_or_read_starts(rest, read)
     prove every start in part_starts {
-      if is_tail(rest, start, tails, is_boilerplate) { likely.has(start) }
+      if is_tail(rest, start, tails, boilerplate) { likely.has(start) }
     }
 
     var cut = end
     for at, start in likely {
       invariant cut == end
-        or (cut < end and part_starts.has(cut) and is_tail(rest, cut, tails, is_boilerplate))
+        or (cut < end and part_starts.has(cut) and is_tail(rest, cut, tails, boilerplate))
       invariant every done in likely[..at] {
-        if part_starts.has(done) and is_tail(rest, done, tails, is_boilerplate) { cut <= done }
+        if part_starts.has(done) and is_tail(rest, done, tails, boilerplate) { cut <= done }
       }
 
       if start >= cut or not starts.has(start) { continue }
-      if is_stock(rest[start..], is_boilerplate) or read.has(rest[start..]) { cut = start }
+      if is_stock(rest[start..], run => boilerplate.has_run(run)) or read.has(rest[start..]) {
+        cut = start
+      }
     }
 
-    prove longest_tail(rest, part_starts, tails, is_boilerplate) == cut
+    prove longest_tail(rest, part_starts, tails, boilerplate) == cut
     if cut == end { return end }
     prove rest[..cut] == words[..cut]
     end = cut
@@ -162,27 +167,28 @@ spec fn is_tail(
   words: [Word],
   start: Size,
   tails: [List<Word>],
-  is_boilerplate: pure fn(Run) -> Bool,
+  boilerplate: any Boilerplate,
 ) -> Bool {
   opaque
   start < words.size
-    and (tails.has(words[start..]) or is_all_covered(words[start..], is_boilerplate))
+    and (tails.has(words[start..])
+      or is_all_covered(words[start..], run => boilerplate.has_run(run)))
 }
 
 pub spec fn plain_head_size(
   words: [Word],
   part_starts: [Size],
   tails: [List<Word>],
-  is_boilerplate: pure fn(Run) -> Bool,
+  boilerplate: any Boilerplate,
 ) -> Int {
   decreases words.size
   claim 0 <= result <= words.size
 
-  cut = longest_tail(words, part_starts, tails, is_boilerplate)
+  cut = longest_tail(words, part_starts, tails, boilerplate)
   if cut == words.size {
     cut
   } else {
-    plain_head_size(words[..cut], part_starts, tails, is_boilerplate)
+    plain_head_size(words[..cut], part_starts, tails, boilerplate)
   }
 }
 
@@ -191,20 +197,20 @@ spec fn longest_tail(
   words: [Word],
   part_starts: [Size],
   tails: [List<Word>],
-  is_boilerplate: pure fn(Run) -> Bool,
+  boilerplate: any Boilerplate,
 ) -> Int {
   opaque
 
   claim 0 <= result <= words.size
   claim result == words.size or any start in part_starts {
-    start == result and is_tail(words, start, tails, is_boilerplate)
+    start == result and is_tail(words, start, tails, boilerplate)
   }
 
   claim every start in part_starts {
-    if is_tail(words, start, tails, is_boilerplate) { result <= start }
+    if is_tail(words, start, tails, boilerplate) { result <= start }
   }
 
   start = part_starts.last() else return words.size
-  others = longest_tail(words, part_starts[..part_starts.size - 1], tails, is_boilerplate)
-  if is_tail(words, start, tails, is_boilerplate) { min(start, others) } else { others }
+  others = longest_tail(words, part_starts[..part_starts.size - 1], tails, boilerplate)
+  if is_tail(words, start, tails, boilerplate) { min(start, others) } else { others }
 }

@@ -1,6 +1,7 @@
 // The stored data, and the rules that every change to it has to follow.
 import server/saved_state { Tx }
 import server/store
+import ./sentences { Boilerplate }
 import ./top_lines
 import ./versions { OldSentence, Version }
 import ./wording { anchors_of, marks_of_passage, Paragraph, Run }
@@ -243,6 +244,10 @@ pub fn State.holders(self, anchors: [Run], is_wanted: fn(Text) -> Bool) -> Set<T
 }
 
 pub fn State.is_boilerplate(self, run: Run) -> Bool { @passages.count_by(it => it.run, run) > 0 }
+
+pub State is Boilerplate {
+  fn has_run(self, run: Run) -> Bool { @is_boilerplate(run) }
+}
 
 pub fn State.is_in_a_passage(self, run: Run) -> Bool {
   @is_boilerplate(run) or @passages.count_by(it => it.dismissed_run, run) > 0
