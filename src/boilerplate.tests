@@ -1,7 +1,9 @@
 import ./archives { archive, id_of, layout, post }
 import ./novelty { new_paragraphs }
 import ./readers { Reader }
-import ./samples { bakery, chess, comet, harbor, notice, preamble }
+import ./samples {
+  chess, comet, copyright, harbor, numbered_line, numbered_sentence, ovens, preamble,
+}
 import ./state { Ruling }
 
 const now = Moment.epoch()
@@ -20,21 +22,21 @@ fn finish_rechecks(edit state: State, max_words: Int = batch_words) -> Int {
 }
 
 test "listing a passage undoes the matches that rested on it, and dismissing it restores them" {
-  var state = archive([preamble + [chess], preamble + [bakery], preamble + [chess]])
+  var state = archive([preamble + [chess], preamble + [ovens], preamble + [chess]])
   expect layout(state) == "aaa"
-  _ = save(edit state, notice, :listed, now)
+  _ = save(edit state, copyright, :listed, now)
   expect finish_rechecks(edit state) == 1 and layout(state) == "aba"
-  _ = save(edit state, notice, :dismissed, now)
+  _ = save(edit state, copyright, :dismissed, now)
   expect finish_rechecks(edit state) == 1 and layout(state) == "aaa"
 }
 
 test "a recheck goes on in batches until it reaches the oldest article" {
-  var state = archive([preamble + [chess], preamble + [bakery]])
+  var state = archive([preamble + [chess], preamble + [ovens]])
   for number in 0..120 {
-    post(edit state, ["Item {number} is all that there is today.", notice])
+    post(edit state, ["Item {number} is all that there is today.", copyright])
   }
 
-  _ = save(edit state, notice, :listed, now)
+  _ = save(edit state, copyright, :listed, now)
   expect finish_rechecks(edit state, max_words: each(1, batch_words)) > 1
   expect layout(state).starts_with("abc")
 }
@@ -51,15 +53,15 @@ fn post_and_learn(edit state: State, paragraphs: List<Text>) -> List<Text> {
 }
 
 test "text is learned from its third story, even if it's only part of a paragraph" {
-  var state = archive([[chess, notice], [chess, notice]])
-  expect post_and_learn(edit state, [bakery, notice]).is_empty()
-  expect post_and_learn(edit state, ["{comet} {notice}"]) == [notice]
+  var state = archive([[chess, copyright], [chess, copyright]])
+  expect post_and_learn(edit state, [ovens, copyright]).is_empty()
+  expect post_and_learn(edit state, ["{comet} {copyright}"]) == [copyright]
 }
 
 test "learning a passage finds a match that it had hidden" {
-  var state = archive([[chess, notice], [harbor[0], harbor[1], chess], [bakery, notice]])
+  var state = archive([[chess, copyright], [harbor[0], harbor[1], chess], [ovens, copyright]])
   expect layout(state) == "abc"
-  expect post_and_learn(edit state, [comet, notice]) == [notice] and layout(state) == "aacd"
+  expect post_and_learn(edit state, [comet, copyright]) == [copyright] and layout(state) == "aacd"
 }
 
 test "a story's own text isn't learned, however often it's reprinted or separated" {
@@ -73,38 +75,34 @@ test "a story's own text isn't learned, however often it's reprinted or separate
 
 test "a short sentence isn't learned, and nor is a dismissed passage" {
   var state =
-    archive([[chess, "He died on Tuesday.", notice], [bakery, "He died on Tuesday.", notice]])
-  _ = save(edit state, notice, :dismissed, now)
-  expect post_and_learn(edit state, [comet, "He died on Tuesday.", notice]).is_empty()
+    archive([[chess, "He died on Tuesday.", copyright], [ovens, "He died on Tuesday.", copyright]])
+  _ = save(edit state, copyright, :dismissed, now)
+  expect post_and_learn(edit state, [comet, "He died on Tuesday.", copyright]).is_empty()
 }
 
 test "nor is a dismissed passage of short sentences, when a post also has one by itself" {
   (short, refrain) = ("Tell us your news.", "Tell us your news. Tell us your news.")
-  var state = archive([[chess, refrain], [bakery, refrain]])
+  var state = archive([[chess, refrain], [ovens, refrain]])
   _ = save(edit state, ParagraphText(refrain), :dismissed, now)
   expect post_and_learn(edit state, [comet, refrain, short]).is_empty()
 }
 
 test "a passage that's listed whole is found where it's printed as short lines" (seed: u8) {
-  lines = List.filled_by(3, line => List.filled_by(8, at => "w{seed}x{line}x{at}").join(" "))
-  var state = archive([lines + [chess], lines + [bakery]])
+  lines = List.filled_by(3, line => numbered_line("s{seed}x{line}", 8))
+  var state = archive([lines + [chess], lines + [ovens]])
   expect layout(state) == "aa"
   _ = save(edit state, ParagraphText(lines.join("\n")), :listed, now)
   _ = finish_rechecks(edit state)
   expect layout(state) == "ab"
 }
 
-fn sentence(name: Str, words: Size) -> Text {
-  List.filled_by(words, at => "{name}w{at}").join(" ") + "."
-}
-
 // Posts three stories that each have an opening of their own, and then the shared paragraphs.
 fn post_thrice(edit state: State, opening_words: Size, shared: List<Text>) -> List<Text> {
   for name in ["a", "b"] {
-    expect post_and_learn(edit state, [sentence(name, opening_words)] + shared).is_empty()
+    expect post_and_learn(edit state, [numbered_sentence(name, opening_words)] + shared).is_empty()
   }
 
-  post_and_learn(edit state, [sentence("c", opening_words)] + shared)
+  post_and_learn(edit state, [numbered_sentence("c", opening_words)] + shared)
 }
 
 // Four of these come to under 200 words, which would make the three one story.
@@ -115,7 +113,7 @@ test "shared text is learned unless it's long and most of the article" (
   lengths: [Length; 4],
   is_merged: Bool,
 ) {
-  sentences = List.filled_by(4, at => sentence("s{at}", lengths[at]))
+  sentences = List.filled_by(4, at => numbered_sentence("s{at}", lengths[at]))
   shared: List<Text> = if is_merged { [sentences.join(" ")] } else { sentences }
   words = lengths.sum()
 
@@ -136,12 +134,12 @@ test "shared text is learned unless it's long and most of the article" (
 test "80 words are learned, and so is three quarters of an article, but not more than both" {
   (opening, length, count) = each((1, 80, 1), (1, 81, 0), (30, 90, 1), (29, 90, 0))
   var state = State {}
-  expect post_thrice(edit state, opening, [sentence("s", length)]).size == count
+  expect post_thrice(edit state, opening, [numbered_sentence("s", length)]).size == count
 }
 
 test "known boilerplate counts among an article's words, but not among those that it teaches" {
   (length, count) = each((80, 1), (120, 1), (121, 0))
-  (footer, shared) = (sentence("f", 30), sentence("s", length))
+  (footer, shared) = (numbered_sentence("f", 30), numbered_sentence("s", length))
   var state = State {}
   _ = save(edit state, ParagraphText(footer), each(:listed, :dismissed), now)
   expect post_thrice(edit state, 10, [shared, footer]).size == count
@@ -149,12 +147,12 @@ test "known boilerplate counts among an article's words, but not among those tha
 
 test "a sentence counts each time that the article has it" {
   var state = State {}
-  expect post_thrice(edit state, 5, List.filled(3, sentence("s", 30))).is_empty()
+  expect post_thrice(edit state, 5, List.filled(3, numbered_sentence("s", 30))).is_empty()
 }
 
 test "an editor can list text that's too much of an article to be learned" {
   var state = State {}
-  text = sentence("s", 100)
+  text = numbered_sentence("s", 100)
   expect post_thrice(edit state, 5, [text]).is_empty()
   _ = save(edit state, ParagraphText(text), :listed, now)
   for _ in 0..2 { _ = post_and_learn(edit state, [text]) }
@@ -162,10 +160,10 @@ test "an editor can list text that's too much of an article to be learned" {
 }
 
 test "listing a passage undoes a match between briefs that each have only part of it" {
-  parts: List<Text> = [sentence("a", 11), sentence("b", 11)]
+  parts: List<Text> = [numbered_sentence("a", 11), numbered_sentence("b", 11)]
   var state = archive([parts, parts])
   for name in ["a", "b"] {
-    _ = save(edit state, ParagraphText(sentence(name, 20)), :listed, now)
+    _ = save(edit state, ParagraphText(numbered_sentence(name, 20)), :listed, now)
   }
 
   _ = finish_rechecks(edit state)
@@ -173,8 +171,8 @@ test "listing a passage undoes a match between briefs that each have only part o
 }
 
 test "listing a long passage undoes a match between long articles" {
-  footer = sentence("f", 250)
-  var state = archive([[chess, footer], [bakery, footer]])
+  footer = numbered_sentence("f", 250)
+  var state = archive([[chess, footer], [ovens, footer]])
   expect layout(state) == "aa"
   _ = save(edit state, ParagraphText(footer), :listed, now)
   _ = finish_rechecks(edit state)
@@ -194,7 +192,7 @@ fn outlasts_listing(text: Text, passages: [Text]) -> Bool {
 
 test "listing a long text a sentence at a time undoes the match that rested on it" {
   for name in ["a", "b", "c", "d", "e"] {
-    sentences = List.filled_by(36, at => sentence("{name}{at}", 6))
+    sentences = List.filled_by(36, at => numbered_sentence("{name}{at}", 6))
     expect not outlasts_listing(sentences.join(" "), sentences)
   }
 }
@@ -210,8 +208,8 @@ test "a match lasts just while 12 words in a row aren't boilerplate" (
   is_backward: Bool,
 ) {
   count = (if is_long { 220 } else { 60 }) / length
-  pieces = List.filled_by(count, at => sentence("s{seed}x{at}", length))
-  text = (pieces + [sentence("own", unlisted)]).join(" ")
+  pieces = List.filled_by(count, at => numbered_sentence("s{seed}x{at}", length))
+  text = (pieces + [numbered_sentence("own", unlisted)]).join(" ")
   listed = if is_backward { pieces.reversed() } else { pieces }
   expect outlasts_listing(text, listed) == (unlisted >= 12)
 }
@@ -236,7 +234,7 @@ test "a short passage isn't new at the end of a paragraph" {
 }
 
 test "the short lines of a footer that's listed whole aren't new" {
-  footer: List<Text> = [notice, "Printed in Wales.", "Subscribe today"]
+  footer: List<Text> = [copyright, "Printed in Wales.", "Subscribe today"]
   expect news_with([footer.join("\n")], harbor + footer).is_empty()
 }
 
@@ -252,7 +250,8 @@ data FooterLine { length: LineLength, has_stop: Bool, runs_on: Bool }
 fn lines_of(footer: [FooterLine]) -> List<Text> {
   List.filled_by(footer.size, at => {
     Text(
-      sentence("f{at}", footer[at].length).trim_suffix(if footer[at].has_stop { "" } else { "." })
+      numbered_sentence("f{at}", footer[at].length)
+        .trim_suffix(if footer[at].has_stop { "" } else { "." })
     )
   })
 }
@@ -297,7 +296,7 @@ test "a footer of eight words or more is learned, however it's laid out" (
   lines = lines_of(footer)
   var state = State {}
   for name in ["a", "b", "c"] {
-    var article = with_footer([sentence(name, 50)], footer, lines)
+    var article = with_footer([numbered_sentence(name, 50)], footer, lines)
     if has_ornament { article.insert(article.size - 1, "* * *") }
     _ = post_and_learn(edit state, article)
   }
@@ -322,7 +321,11 @@ test "short paragraphs that are learned together are dismissed together, and for
 test "short paragraphs aren't learned if the story comes between them" {
   var state = State {}
   for name in ["a", "b", "c"] {
-    article: List<Text> = [sentence("top", 7), sentence(name, 30), sentence("end", 7)]
+    article: List<Text> = [
+      numbered_sentence("top", 7),
+      numbered_sentence(name, 30),
+      numbered_sentence("end", 7),
+    ]
     expect post_and_learn(edit state, article).is_empty()
   }
 }

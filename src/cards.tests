@@ -1,5 +1,5 @@
 import ./archives { as_versions, listing }
-import ./samples { chess, harbor, harbor_news, notice }
+import ./samples { chess, copyright, harbor, harbor_news, numbered_line }
 import ./wording { Paragraph }
 
 fn card_after(seen: [Version], available: [Version], listed: [Text] = []) -> Card? {
@@ -9,7 +9,7 @@ fn card_after(seen: [Version], available: [Version], listed: [Text] = []) -> Car
 // Returns the card for someone who can get all of these versions, and has read those at `read`.
 fn card(articles: [List<Text>], read: [Size]) -> Card? {
   versions = as_versions(articles)
-  card_after(read.map(at => versions[at]), versions, [notice])
+  card_after(read.map(at => versions[at]), versions, [copyright])
 }
 
 test "an unread story shows the whole of its fullest version" {
@@ -19,7 +19,7 @@ test "an unread story shows the whole of its fullest version" {
 }
 
 test "boilerplate doesn't make a version fuller, and the later of two equals wins" {
-  expect card([[harbor[0], harbor[3]], [harbor[0], notice]], [])?.version == 0
+  expect card([[harbor[0], harbor[3]], [harbor[0], copyright]], [])?.version == 0
   expect card([harbor, harbor], [])?.version == 1
 }
 
@@ -43,13 +43,9 @@ test "a fourth line is news, and then the top lines above it are shown" {
     == Card { version: 1, paragraphs: [0, 1, 2, 3] }
 }
 
-fn entry(number: Int) -> Paragraph {
-  Paragraph(List.filled_by(15, at => "entry{number}word{at}").join(" "))
-}
-
 // A live blog, which is posted again with each entry.
 fn live_blog() -> List<Version> {
-  entries = List.filled_by(300, at => entry(at))
+  entries = List.filled_by(300, at => Paragraph(numbered_line("entry{at}", 15)))
   List.filled_by(300, at => Version {
     id: at.zero_pad(3),
     title: "coast",
@@ -93,7 +89,7 @@ test "it's quick however the blog is kept and read" {
 
 // So does this. No version has any news, so every one of them has to be searched.
 test "it's quick when each reprint of a long story has its own byline and paragraph breaks" {
-  sentences = List.filled_by(1000, at => entry(at).words())
+  sentences = List.filled_by(1000, at => Paragraph(numbered_line("entry{at}", 15)).words())
   versions = List.filled_by(30, at => Version {
     id: at.zero_pad(2),
     title: "coast",
@@ -105,7 +101,7 @@ test "it's quick when each reprint of a long story has its own byline and paragr
   expect card_after(versions[..1], versions) is none
 }
 
-const short_notice = "All rights reserved."
+const rights = "All rights reserved."
 const credit = "Published by J. Smith and Sons of London Limited."
 const ends: List<Text> = ["at 9 p.m.", "in the U.S.", "for Plan B.", "at noon."]
 
@@ -117,14 +113,14 @@ test "whole sentences and boilerplate are judged alike, however the one before t
   lines: [Line; 5],
   has_news: Bool,
 ) {
-  listed: List<Text> = [notice, short_notice, credit]
+  listed: List<Text> = [copyright, rights, credit]
   read = List.filled_by(5, at => "Item number{at} was settled {ends[lines[at].end]}")
   var own = List<Text>(), padded = List<Text>()
   for at, line in lines {
     text = if has_news and at == 2 { read[at].replace("settled", "dropped") } else { read[at] }
     if not line.is_kept and at != 2 { continue }
     own.push(text)
-    padded.push("{text} {["", notice, short_notice, credit][line.follower]}")
+    padded.push("{text} {["", copyright, rights, credit][line.follower]}")
   }
 
   versions = as_versions([read, [padded.join(" ")]])

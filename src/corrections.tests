@@ -3,18 +3,15 @@ import json { Json }
 import tasks
 import server/scenarios { kill, start, TestClient }
 import ./main
-import ./samples { bakery, bees, chess, comet, notice, quay }
+import ./samples { bees, chess, comet, copyright, flood, mistake, ovens, quay, truth }
 import ./scenes {
-  admin_settings, boilerplate_of, cards_of, kinds_of, mark_read, open_newsroom, post,
-  send_withdrawal, correct, list_boilerplate, rule_on, send_correction, stories_of, subscriber,
-  withdraw, others_of,
+  admin_settings, boilerplate_of, cards_of, correct, kinds_of, list_boilerplate, mark_read,
+  open_newsroom, others_of, post, rule_on, send_correction, send_withdrawal, stories_of, subscriber,
+  withdraw,
 }
 
 with scenarios
 
-const wall: List<Text> = quay[..2].list()
-const mistake = "Police said that two hundred people had been rescued."
-const truth = "Police said that two people had been rescued."
 const apology = "This report was untrue, and we apologise."
 
 // The scene is given an editor, and Ann and Bob, who take coast and hill.
@@ -37,7 +34,7 @@ fn still_in(editor: TestClient, article: Str) -> List<Text>? {
 
 test "a withdrawn article leaves every feed for good, but still counts as read" {
   with_readers((editor, ann, bob) => {
-    (a, r) = (post(editor, "coast", wall + [mistake]), post(editor, "hill", wall))
+    (a, r) = (post(editor, "coast", flood + [mistake]), post(editor, "hill", flood))
     mark_read(ann, a)
     for _ in 0..2 { withdraw(editor, a) }
     expect cards_of(ann).is_empty()
@@ -48,9 +45,9 @@ test "a withdrawn article leaves every feed for good, but still counts as read" 
     start([])
     expect cards_of(ann).is_empty() and cards_of(bob).is_empty()
 
-    c = correct(editor, a, wall + [truth])
+    c = correct(editor, a, flood + [truth])
     expect cards_of(ann) == [("corrected", c, [2])]
-    again = send_correction(editor, a, wall + [truth])
+    again = send_correction(editor, a, flood + [truth])
     expect again.status() == 409 and again.text_at("error") == "already_corrected"
     withdraw(editor, c)
     expect cards_of(ann).is_empty() and cards_of(bob).is_empty()
@@ -59,7 +56,7 @@ test "a withdrawn article leaves every feed for good, but still counts as read" 
 
 test "only an editor withdraws an article, or fetches it afterward" {
   with_readers((editor, ann, bob) => {
-    a = post(editor, "coast", wall)
+    a = post(editor, "coast", flood)
     mark_read(ann, a)
     expect send_withdrawal(ann, a).status() == 403
     expect send_withdrawal(editor, "nothing").status() == 404
@@ -71,7 +68,7 @@ test "only an editor withdraws an article, or fetches it afterward" {
       expect reader.put("/reads/{a}", "").status() == 404
     }
 
-    expect editor.get("/articles/{a}").json_at("paragraphs") == json.encode(wall)
+    expect editor.get("/articles/{a}").json_at("paragraphs") == json.encode(flood)
     expect editor.get("/stories/{a}").json_at("versions.0.is_withdrawn") == "true"
 
     expect editor.put("/subscriptions/coast", "").status() == 204
@@ -81,8 +78,8 @@ test "only an editor withdraws an article, or fetches it afterward" {
 
 test "a withdrawn article doesn't set its story's place" {
   with_readers((editor, ann, _) => {
-    (a, other) = (post(editor, "coast", wall), post(editor, "coast", bees))
-    withdraw(editor, post(editor, "hill", wall))
+    (a, other) = (post(editor, "coast", flood), post(editor, "coast", bees))
+    withdraw(editor, post(editor, "hill", flood))
     expect cards_of(ann) == [("unread", other, [0, 1]), ("unread", a, [0, 1])]
   })
 }
@@ -95,16 +92,19 @@ test "a withdrawn article still counts for grouping, labels and learning boilerp
     expect stories_of(editor) == [[whole, first, last]]
     expect kinds_of(editor, whole) == ["original", "excerpt", "excerpt"]
 
-    for brief in [chess, bakery, comet] { withdraw(editor, post(editor, "city", [brief, notice])) }
-    expect boilerplate_of(editor) == [notice]
+    for brief in [chess, ovens, comet] {
+      withdraw(editor, post(editor, "city", [brief, copyright]))
+    }
+
+    expect boilerplate_of(editor) == [copyright]
   })
 }
 
 test "a correction that only drops a paragraph and changes the headline brings nothing back" {
   with_readers((editor, ann, bob) => {
-    a = post(editor, "coast", wall + [mistake])
+    a = post(editor, "coast", flood + [mistake])
     mark_read(ann, a)
-    c = correct(editor, a, wall)
+    c = correct(editor, a, flood)
     expect cards_of(ann).is_empty() and cards_of(bob) == [("unread", c, [0, 1])]
     expect bob.get("/feed").text_at("cards.0.headline") == "Corrected"
     expect bob.get("/feed").text_at("cards.0.title") == "coast"
@@ -113,9 +113,9 @@ test "a correction that only drops a paragraph and changes the headline brings n
 
 test "a correction that's refused withdraws nothing" {
   with_readers((editor, ann, _) => {
-    a = post(editor, "coast", wall + [mistake])
-    expect send_correction(ann, a, wall).status() == 403
-    expect send_correction(editor, "nothing", wall).status() == 404
+    a = post(editor, "coast", flood + [mistake])
+    expect send_correction(ann, a, flood).status() == 403
+    expect send_correction(editor, "nothing", flood).status() == 404
     expect send_correction(editor, a, []).status() == 400
     expect send_correction(editor, a, [truth, " "]).status() == 400
     expect send_correction(editor, a, ["x".repeat(128 * 1024)]).status() == 413
@@ -125,10 +125,10 @@ test "a correction that's refused withdraws nothing" {
 
 test "a chain stays in one story, whatever it matches" {
   with_readers((editor, _, _) => {
-    (a, r) = (post(editor, "coast", wall + [mistake]), post(editor, "hill", wall))
+    (a, r) = (post(editor, "coast", flood + [mistake]), post(editor, "hill", flood))
     expect rule_on(editor, "/separations", a, r).status() == 200
     c = correct(editor, a, [apology])
-    d = correct(editor, c, wall)
+    d = correct(editor, c, flood)
     expect stories_of(editor) == [[a, c, d], [r]]
     expect kinds_of(editor, a) == ["original", "correction", "correction"]
     expect editor.get("/stories/{a}").text_at("versions.2.source") == c
@@ -145,7 +145,7 @@ test "a chain stays in one story, whatever it matches" {
 
 test "separating a correction takes its whole chain along, despite a join" {
   with_readers((editor, _, _) => {
-    (r, a) = (post(editor, "hill", wall), post(editor, "coast", wall))
+    (r, a) = (post(editor, "hill", flood), post(editor, "coast", flood))
     expect rule_on(editor, "/joins", r, a).status() == 200
     c = correct(editor, a, [apology])
     expect rule_on(editor, "/separations", r, c).status() == 200
@@ -155,7 +155,7 @@ test "separating a correction takes its whole chain along, despite a join" {
 
 test "of two corrections that are sent at once, only one is saved" {
   with_readers((editor, _, _) => {
-    a = post(editor, "coast", wall + [mistake])
+    a = post(editor, "coast", flood + [mistake])
     replies = simulate(only: [], () => tasks.map_index(3, at => {
       if at == 0 { send_withdrawal(editor, a) } else { send_correction(editor, a, [apology]) }
     }))
@@ -167,13 +167,13 @@ test "of two corrections that are sent at once, only one is saved" {
 
 test "an article is withdrawn just if its correction is saved, whatever fails" {
   with_readers((editor, _, bob) => {
-    a = post(editor, "coast", wall + [mistake])
+    a = post(editor, "coast", flood + [mistake])
     sender = editor.with_header("idempotency-key", "once")
-    _ = simulate(() => send_correction(sender, a, wall + [truth]))
+    _ = simulate(() => send_correction(sender, a, flood + [truth]))
     is_saved = kinds_of(editor, a).size == 2
     expect bob.get("/articles/{a}").status() == if is_saved { 404 } else { 200 }
 
-    retried = send_correction(sender, a, wall + [truth])
+    retried = send_correction(sender, a, flood + [truth])
     expect retried.status() == 201 and retried.text_at("story") == a
     expect stories_of(editor) == [[a, retried.text_at("id")]]
   })
@@ -181,9 +181,9 @@ test "an article is withdrawn just if its correction is saved, whatever fails" {
 
 test "a reader is shown what was corrected, though it's a trim, and others get the correction" {
   with_readers((editor, ann, bob) => {
-    a = post(editor, "coast", wall + [mistake])
+    a = post(editor, "coast", flood + [mistake])
     mark_read(ann, a)
-    c = correct(editor, a, wall + [truth])
+    c = correct(editor, a, flood + [truth])
     expect cards_of(ann) == [("corrected", c, [2])]
     mark_read(ann, c)
     expect cards_of(ann).is_empty()
@@ -203,13 +203,13 @@ test "a reader is shown what was corrected, though it's a trim, and others get t
 
 test "a correction is owed only to those who read its own chain" {
   with_readers((editor, ann, bob) => {
-    (a, r) = (post(editor, "coast", wall + [mistake]), post(editor, "hill", wall + [mistake]))
+    (a, r) = (post(editor, "coast", flood + [mistake]), post(editor, "hill", flood + [mistake]))
     mark_read(ann, r)
-    c = correct(editor, a, wall + [truth])
+    c = correct(editor, a, flood + [truth])
     expect cards_of(ann).is_empty() and cards_of(bob) == [("unread", r, [0, 1, 2])]
     expect still_in(editor, c) == some([r])
 
-    d = correct(editor, r, wall + [truth])
+    d = correct(editor, r, flood + [truth])
     expect still_in(editor, c) == some([]) and still_in(editor, d) == some([])
     expect cards_of(ann) == [("corrected", d, [2])]
     expect cards_of(bob) == [("unread", d, [0, 1, 2])] and others_of(bob) == [c]
@@ -218,7 +218,7 @@ test "a correction is owed only to those who read its own chain" {
 
 test "a corrected top line or minus sign is shown" {
   with_readers((editor, ann, _) => {
-    text = wall + ["It was 5 degrees at dawn."]
+    text = flood + ["It was 5 degrees at dawn."]
     a = post(editor, "coast", ["By Sam Lea"] + text)
     r = post(editor, "hill", text)
     mark_read(ann, a)
@@ -226,17 +226,17 @@ test "a corrected top line or minus sign is shown" {
     expect cards_of(ann) == [("corrected", c, [0])] and still_in(editor, c) == some([])
 
     mark_read(ann, c)
-    d = correct(editor, c, ["By Sam Lee"] + wall + ["It was -5 degrees at dawn."])
+    d = correct(editor, c, ["By Sam Lee"] + flood + ["It was -5 degrees at dawn."])
     expect cards_of(ann) == [("corrected", d, [3])] and still_in(editor, d) == some([r])
   })
 }
 
 test "a correction waits until its title is taken again" {
   with_readers((editor, ann, _) => {
-    a = post(editor, "coast", wall + [mistake])
+    a = post(editor, "coast", flood + [mistake])
     mark_read(ann, a)
     expect ann.delete("/subscriptions/coast").status() == 204
-    c = correct(editor, a, wall + [truth])
+    c = correct(editor, a, flood + [truth])
     expect cards_of(ann).is_empty()
 
     expect ann.put("/subscriptions/coast", "").status() == 204
@@ -246,10 +246,10 @@ test "a correction waits until its title is taken again" {
 
 test "the newest correction that's owed comes first, and before any fuller update" {
   with_readers((editor, ann, _) => {
-    (a, r) = (post(editor, "coast", wall + [mistake]), post(editor, "hill", wall + [mistake]))
+    (a, r) = (post(editor, "coast", flood + [mistake]), post(editor, "hill", flood + [mistake]))
     for id in [a, r] { mark_read(ann, id) }
-    _ = list_boilerplate(editor, notice)
-    (c, d) = (correct(editor, r, wall + [truth, notice]), correct(editor, a, [truth, apology]))
+    _ = list_boilerplate(editor, copyright)
+    (c, d) = (correct(editor, r, flood + [truth, copyright]), correct(editor, a, [truth, apology]))
     update = post(editor, "hill", quay)
     for (status, id, shown) in [
       ("corrected", d, [0, 1].list()),
@@ -266,16 +266,16 @@ test "the newest correction that's owed comes first, and before any fuller updat
 
 test "a reader who missed a correction is owed it in the next one" {
   with_readers((editor, ann, _) => {
-    a = post(editor, "coast", wall + [mistake])
+    a = post(editor, "coast", flood + [mistake])
     mark_read(ann, a)
-    d = correct(editor, correct(editor, a, wall + [truth]), wall + [truth])
+    d = correct(editor, correct(editor, a, flood + [truth]), flood + [truth])
     expect cards_of(ann) == [("corrected", d, [2])]
   })
 }
 
 test "an apology is owed, though the same one was read in another story" {
   with_readers((editor, ann, _) => {
-    for text in [wall, bees] {
+    for text in [flood, bees] {
       a = post(editor, "coast", text)
       mark_read(ann, a)
       c = correct(editor, a, [apology])
@@ -287,9 +287,9 @@ test "an apology is owed, though the same one was read in another story" {
 
 test "a read that races a correction is either refused or owed it" {
   with_readers((editor, ann, _) => {
-    a = post(editor, "coast", wall + [mistake])
+    a = post(editor, "coast", flood + [mistake])
     replies = simulate(only: [], () => tasks.map_index(2, at => {
-      if at == 0 { ann.put("/reads/{a}", "") } else { send_correction(editor, a, wall + [truth]) }
+      if at == 0 { ann.put("/reads/{a}", "") } else { send_correction(editor, a, flood + [truth]) }
     }))
 
     c = replies[1].text_at("id")
@@ -306,11 +306,11 @@ const june = "Repairs to the wall will begin in June."
 
 test "correcting an old article neither hides an update nor brings back what it replaced" {
   with_readers((editor, ann, bob) => {
-    a = post(editor, "coast", wall + [mistake, may])
-    r = post(editor, "hill", wall + [mistake, june])
+    a = post(editor, "coast", flood + [mistake, may])
+    r = post(editor, "hill", flood + [mistake, june])
     mark_read(ann, a)
     mark_read(bob, r)
-    c = correct(editor, a, wall + [truth, may])
+    c = correct(editor, a, flood + [truth, may])
     expect cards_of(bob).is_empty() and cards_of(ann) == [("corrected", c, [2])]
 
     mark_read(ann, c)
@@ -322,9 +322,9 @@ test "correcting an old article neither hides an update nor brings back what it 
 
 test "a sentence keeps its age if it's dropped and then put back, in any case or punctuation" {
   with_readers((editor, ann, bob) => {
-    (a, r) = (post(editor, "coast", wall + [may]), post(editor, "hill", wall + [june]))
+    (a, r) = (post(editor, "coast", flood + [may]), post(editor, "hill", flood + [june]))
     mark_read(bob, r)
-    d = correct(editor, correct(editor, a, wall), wall + [may.upper_ascii().replace(".", "!")])
+    d = correct(editor, correct(editor, a, flood), flood + [may.upper_ascii().replace(".", "!")])
     mark_read(ann, d)
     expect cards_of(bob).is_empty() and cards_of(ann) == [("new_paragraphs", r, [2])]
   })
@@ -332,10 +332,10 @@ test "a sentence keeps its age if it's dropped and then put back, in any case or
 
 test "a sentence that a correction rewords is as late as that correction" {
   with_readers((editor, ann, bob) => {
-    (a, r) = (post(editor, "coast", wall + [may]), post(editor, "hill", wall + [june]))
+    (a, r) = (post(editor, "coast", flood + [may]), post(editor, "hill", flood + [june]))
     mark_read(bob, r)
     july = june.replace("June", "July")
-    d = correct(editor, correct(editor, a, wall + [july]), wall + [july])
+    d = correct(editor, correct(editor, a, flood + [july]), flood + [july])
     mark_read(ann, d)
     expect cards_of(ann).is_empty() and cards_of(bob) == [("new_paragraphs", d, [2])]
   })
@@ -343,12 +343,12 @@ test "a sentence that a correction rewords is as late as that correction" {
 
 test "editors are shown each version that has a run of the mistake, as of now" {
   with_readers((editor, _, _) => {
-    merged = post(editor, "hill", [wall[0], "{wall[1]} {mistake.upper_ascii()}"])
-    a = post(editor, "coast", wall + [mistake])
-    _ = post(editor, "city", wall + ["Police said that two boats had been rescued."])
+    merged = post(editor, "hill", [flood[0], "{flood[1]} {mistake.upper_ascii()}"])
+    a = post(editor, "coast", flood + [mistake])
+    _ = post(editor, "city", flood + ["Police said that two boats had been rescued."])
     _ = post(editor, "city", bees + [mistake])
-    c = correct(editor, a, wall + [truth])
-    later = post(editor, "city", wall + ["In all, two hundred people had been counted."])
+    c = correct(editor, a, flood + [truth])
+    later = post(editor, "city", flood + ["In all, two hundred people had been counted."])
     expect still_in(editor, c) == some([merged, later])
 
     withdraw(editor, c)

@@ -1,4 +1,5 @@
 import tasks
+import ./samples { numbered_line }
 import ./state { Article, Body, Placement, Wording }
 import ./wording { Paragraph }
 
@@ -14,13 +15,10 @@ fn entries_in(shape: Shape, version: Size, entries: [Paragraph]) -> [Paragraph] 
   }
 }
 
-fn entry(number: Int) -> Paragraph {
-  Paragraph(List.filled_by(38, at => "entry{number}word{at}").join(" "))
-}
-
 // A story can be far larger than the memory that one request may use.
 test "describing a story takes less memory than one copy of its words" {
-  (shape, entries) = (each(Shape.all), List.filled_by(150, at => entry(at)))
+  (shape, entries) =
+    (each(Shape.all), List.filled_by(150, at => Paragraph(numbered_line("entry{at}", 38))))
   var state = State {}, words = 0
   for version in 0..entries.size {
     (id, paragraphs) = (version.zero_pad(3), entries_in(shape, version, entries).reversed())

@@ -1,6 +1,6 @@
 import ./archives
 import ./drafts { Edit, Line, Number, Para, Writer }
-import ./samples { bakery, bees, chess, comet, harbor }
+import ./samples { bees, chess, comet, harbor, ovens }
 
 fn archive(articles: [List<Text>]) -> State {
   var state = archives.archive(articles)
@@ -26,13 +26,13 @@ test "each story is on one page, in the place of its newest version" {
 }
 
 test "a page ends early after many read stories, and the next goes on from there" {
-  var state = archive([harbor, [bakery], [chess], [comet]])
+  var state = archive([harbor, [ovens], [chess], [comet]])
   for id in ["b", "c", "d"] { state.reads.put(("ann", id), Moment.epoch()) }
   expect pages(state, 20, 2) == ["", "a"]
 }
 
 test "muted stories take no room on a page, and many of them end it early" {
-  var state = archive([harbor, [bakery], [chess], [comet]])
+  var state = archive([harbor, [ovens], [chess], [comet]])
   for id in ["b", "c"] { state.mutes.put(("ann", id), Moment.epoch()) }
   expect pages(state, 2, 99) == ["da"]
   expect pages(state, 20, 2) == ["d", "a"]

@@ -1,16 +1,16 @@
 import ./archives { as_versions, listing }
 import ./matching { likeness }
-import ./samples { harbor, harbor_news, notice }
+import ./samples { copyright, harbor, harbor_news }
 
 fn labels(articles: [List<Text>]) -> List<Text> {
   versions = as_versions(articles)
-  origins(listing([notice]), articles.map(_ => none), at => versions[at])
+  origins(listing([copyright]), articles.map(_ => none), at => versions[at])
     .map(origin => "{origin.kind.name} of {origin.source else "none"}")
 }
 
 test "each version is compared with the earlier one that it's most like" {
   update = harbor + [harbor_news]
-  expect labels([harbor, harbor[..4].list(), [harbor[4]], update, update + [notice]])
+  expect labels([harbor, harbor[..4].list(), [harbor[4]], update, update + [copyright]])
     == ["original of none", "reprint of 0", "excerpt of 0", "update of 0", "reprint of 3"]
 }
 

@@ -6,12 +6,13 @@ import server/request_search
 import server/scenarios { anonymous, becomes_true, day, kill, start, wait }
 import server/two_worlds
 import ./samples {
-  bakery, bees, chess, comet, disclaimer, harbor, harbor_news, notice, preamble, quay,
+  bees, chess, comet, copyright, disclaimer, flood, harbor, harbor_news, numbered_line, ovens,
+  preamble, quay, repairs,
 }
 import ./scenes {
-  add_title, admin_settings, are_grouped, rule_on, article_json, log_in, open_newsroom, post,
-  sign_up, subscriber, list_boilerplate, feed_of, mark_read, boilerplate_of, stories_of, kinds_of,
-  correct, withdraw, mute,
+  add_title, admin_settings, are_grouped, article_json, boilerplate_of, correct, feed_of, kinds_of,
+  list_boilerplate, log_in, mark_read, mute, open_newsroom, post, rule_on, sign_up, stories_of,
+  subscriber, withdraw,
 }
 
 with scenarios
@@ -222,7 +223,6 @@ test "a story that's been read returns only with new paragraphs from a title tha
   })
 }
 
-const wall: List<Text> = quay[..2].list()
 const fair = "The fair opens on Friday. The parade is on Saturday."
 const long_fair = "The fair, now in its tenth year, opens on Friday. The parade, weather permitting, is on Saturday."
 
@@ -255,41 +255,39 @@ test "a changed word is news, though the next sentence has it" {
       "The tap water is safe to drink.",
     ),
   )
-  expect_news(wall + [read], wall + [changed], [changed])
+  expect_news(flood + [read], flood + [changed], [changed])
 }
 
 test "sentences that are trimmed or run together aren't news, unless they're both" {
   run_on = "The fair opens on Friday; the parade is on Saturday."
-  expect_news(wall + [long_fair], wall + [fair], [])
-  expect_news(wall + [fair], wall + [run_on], [])
-  expect_news(wall + [long_fair], wall + [run_on], [run_on])
+  expect_news(flood + [long_fair], flood + [fair], [])
+  expect_news(flood + [fair], flood + [run_on], [])
+  expect_news(flood + [long_fair], flood + [run_on], [run_on])
 }
 
 test "new top lines aren't news, but are shown in an unread card" {
   with_server(() => {
     (editor, ann) = (open_newsroom(), subscriber("ann", ["coast", "hill"]))
-    mark_read(ann, post(editor, "coast", ["By our harbour reporter"] + wall))
-    text = ["Weather", "From our own correspondent"] + wall
+    mark_read(ann, post(editor, "coast", ["By our harbour reporter"] + flood))
+    text = ["Weather", "From our own correspondent"] + flood
     reprint = post(editor, "hill", text)
     expect kinds_of(editor, reprint) == ["original", "reprint"] and feed_of(ann).is_empty()
     expect feed_of(subscriber("bob", ["coast", "hill"])) == [(reprint, text)]
   })
 }
 
-const repairs = "Repairs begin in May."
-
 test "a new top line is shown along with other news" {
   byline = "From our own correspondent"
-  expect_news(["By our harbour reporter"] + wall, [byline] + wall + [repairs], [byline, repairs])
+  expect_news(["By our harbour reporter"] + flood, [byline] + flood + [repairs], [byline, repairs])
 }
 
 test "a version with only a new top line is passed over for a less full one with news" {
   with_server(() => {
     (editor, ann) = (open_newsroom(), subscriber("ann", ["coast", "hill"]))
-    mark_read(ann, post(editor, "coast", wall))
+    mark_read(ann, post(editor, "coast", flood))
     byline = "By our harbour reporter with extra reporting from the county news desk"
-    _ = post(editor, "hill", [byline] + wall)
-    update = post(editor, "hill", wall + [repairs])
+    _ = post(editor, "hill", [byline] + flood)
+    update = post(editor, "hill", flood + [repairs])
     expect kinds_of(editor, update) == ["original", "reprint", "update"]
     expect feed_of(ann) == [(update, [repairs])]
 
@@ -300,8 +298,8 @@ test "a version with only a new top line is passed over for a less full one with
 
 test "a short line that isn't a top line is news" {
   (opening, signature) = ("The sea has come through at last.", "By Sam Lee")
-  expect_news(wall, [opening] + wall, [opening])
-  expect_news(wall, wall + [signature], [signature])
+  expect_news(flood, [opening] + flood, [opening])
+  expect_news(flood, flood + [signature], [signature])
 }
 
 test "an update that's posted as a card is marked read isn't lost" {
@@ -345,28 +343,28 @@ test "listed boilerplate makes no match, and doesn't bring a story back" {
   with_server(() => {
     (editor, ann) = (open_newsroom(), subscriber("ann", ["coast", "hill"]))
     expect list_boilerplate(editor, "* * *").status() == 400
-    id = list_boilerplate(editor, notice).text_at("id")
-    expect list_boilerplate(editor, notice.upper_ascii()).text_at("id") == id
+    id = list_boilerplate(editor, copyright).text_at("id")
+    expect list_boilerplate(editor, copyright.upper_ascii()).text_at("id") == id
 
-    (a, b) = (post(editor, "city", preamble + [chess]), post(editor, "city", preamble + [bakery]))
+    (a, b) = (post(editor, "city", preamble + [chess]), post(editor, "city", preamble + [ovens]))
     mark_read(ann, post(editor, "coast", harbor))
-    reprint = post(editor, "hill", harbor + [notice])
+    reprint = post(editor, "hill", harbor + [copyright])
     expect not are_grouped(editor, a, b) and feed_of(ann).is_empty()
 
     expect editor.delete("/boilerplate/{id}").text_at("status") == "dismissed"
-    expect are_grouped(editor, a, b) and feed_of(ann) == [(reprint, [notice])]
+    expect are_grouped(editor, a, b) and feed_of(ann) == [(reprint, [copyright])]
   })
 }
 
 test "a recheck that's too long for one request goes on after a crash" {
   with_server(() => {
     editor = open_newsroom()
-    (a, b) = (post(editor, "city", preamble + [chess]), post(editor, "city", preamble + [bakery]))
+    (a, b) = (post(editor, "city", preamble + [chess]), post(editor, "city", preamble + [ovens]))
     for letter in ["x", "y"] {
-      _ = post(editor, "coast", [List.filled_by(12_000, at => "{letter}{at}").join(" "), notice])
+      _ = post(editor, "coast", [numbered_line(letter, 12_000), copyright])
     }
 
-    expect list_boilerplate(editor, notice).json_at("is_regrouping") == "true"
+    expect list_boilerplate(editor, copyright).json_at("is_regrouping") == "true"
 
     kill()
     start([])
@@ -378,7 +376,7 @@ test "a recheck that's too long for one request goes on after a crash" {
 test "a footer is learned from three stories, and then doesn't bring one back" {
   with_server(() => {
     (editor, ann) = (open_newsroom(), subscriber("ann", ["coast", "hill"]))
-    for brief in [chess, bakery, comet] { _ = post(editor, "city", [brief, notice]) }
+    for brief in [chess, ovens, comet] { _ = post(editor, "city", [brief, copyright]) }
     expect becomes_true(
       1m,
       () => editor.get("/boilerplate").json_at("passages.0.is_regrouping") == "false",
@@ -387,7 +385,7 @@ test "a footer is learned from three stories, and then doesn't bring one back" {
     expect editor.get("/stories").int_at("stories.size") == 3
 
     mark_read(ann, post(editor, "coast", harbor))
-    _ = post(editor, "hill", harbor + [notice])
+    _ = post(editor, "hill", harbor + [copyright])
     expect feed_of(ann).is_empty()
   })
 }

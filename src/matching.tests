@@ -1,4 +1,4 @@
-import ./samples { bakery, bees, chess, harbor, harbor_news, notice }
+import ./samples { bees, chess, copyright, harbor, harbor_news, numbered_line, ovens }
 import ./top_lines
 
 fn fingerprint(texts: [Text], boilerplate: [Text] = []) -> Fingerprint {
@@ -28,10 +28,7 @@ fn matches(a: [Text], b: [Text], boilerplate: [Text] = []) -> Bool {
   is_found
 }
 
-// Returns a paragraph with this many runs, none of which is in a paragraph with another `word`.
-fn filler(word: Str, runs: Size) -> Text {
-  List.filled_by(runs + run_length - 1, at => "{word}{at}").join(" ")
-}
+fn line_of_runs(name: Str, runs: Size) -> Text { numbered_line(name, runs + run_length - 1) }
 
 test "reprints, excerpts and updates match" {
   expect matches(harbor, harbor.map(text => text.upper_ascii().replace(",", ";")))
@@ -39,7 +36,7 @@ test "reprints, excerpts and updates match" {
   expect matches(harbor, [harbor[2]])
   expect matches(harbor, [harbor_news] + harbor)
   expect matches(harbor, [harbor.join(" ")])
-  expect matches([harbor[0], harbor[1], bakery], [harbor[0], harbor[1], chess])
+  expect matches([harbor[0], harbor[1], ovens], [harbor[0], harbor[1], chess])
 }
 
 test "different stories don't match, even if one quotes the other" {
@@ -49,49 +46,53 @@ test "different stories don't match, even if one quotes the other" {
 }
 
 test "a match takes twelve words, and half of the shorter article" {
-  expect matches([filler("a", 8)], [filler("a", 8)])
-  expect not matches([filler("a", 7)], [filler("a", 7)])
-  shared: List<Text> = [filler("a", 10), filler("b", 10)]
-  expect matches(shared + [filler("c", 20)], shared + [filler("d", 99)])
-  expect not matches(shared + [filler("c", 21)], shared + [filler("d", 99)])
+  expect matches([line_of_runs("a", 8)], [line_of_runs("a", 8)])
+  expect not matches([line_of_runs("a", 7)], [line_of_runs("a", 7)])
+  shared: List<Text> = [line_of_runs("a", 10), line_of_runs("b", 10)]
+  expect matches(shared + [line_of_runs("c", 20)], shared + [line_of_runs("d", 99)])
+  expect not matches(shared + [line_of_runs("c", 21)], shared + [line_of_runs("d", 99)])
 }
 
 test "a shared footer isn't a match, even before it's known as boilerplate" {
-  expect not matches([chess, notice], [bakery, notice])
-  expect not matches(["{chess} {notice}"], ["{bakery} {notice}"])
-  expect not matches(["By our staff", chess, notice], ["By our staff", bakery, notice])
-  expect not matches(["Markets rose.", notice], ["It will snow.", notice])
+  expect not matches([chess, copyright], [ovens, copyright])
+  expect not matches(["{chess} {copyright}"], ["{ovens} {copyright}"])
+  expect not matches(["By our staff", chess, copyright], ["By our staff", ovens, copyright])
+  expect not matches(["Markets rose.", copyright], ["It will snow.", copyright])
 }
 
 test "nor is a shared introduction" {
-  expect not matches([notice, chess], [notice, bakery])
-  expect not matches([notice, chess], [bakery, notice])
-  expect not matches([harbor[0], chess, notice], [harbor[0], bakery, notice])
+  expect not matches([copyright, chess], [copyright, ovens])
+  expect not matches([copyright, chess], [ovens, copyright])
+  expect not matches([harbor[0], chess, copyright], [harbor[0], ovens, copyright])
 }
 
 test "a long story matches even if both versions have their own lead" {
-  expect matches([chess, filler("a", 200)], [bakery, filler("a", 200)])
-  expect not matches([chess, filler("a", 199)], [bakery, filler("a", 199)])
+  expect matches([chess, line_of_runs("a", 200)], [ovens, line_of_runs("a", 200)])
+  expect not matches([chess, line_of_runs("a", 199)], [ovens, line_of_runs("a", 199)])
 }
 
 test "top lines don't count against a match, even in the shorter article's size" {
-  lines: List<Text> = [filler("x", 8), filler("y", 8), filler("z", 8)]
-  (enough, too_little) = (filler("a", 8) + ".", filler("a", 7) + ".")
-  expect matches(lines + [enough], ["Staff report", enough, filler("b", 99)])
-  expect not matches(lines + [too_little], ["Staff report", too_little, filler("b", 99)])
+  lines: List<Text> = [line_of_runs("x", 8), line_of_runs("y", 8), line_of_runs("z", 8)]
+  (enough, too_little) = (line_of_runs("a", 8) + ".", line_of_runs("a", 7) + ".")
+  expect matches(lines + [enough], ["Staff report", enough, line_of_runs("b", 99)])
+  expect not matches(lines + [too_little], ["Staff report", too_little, line_of_runs("b", 99)])
 }
 
 test "top lines that are shared still count toward a match" {
-  line = filler("x", 4)
-  expect matches([line, filler("a", 4)], [line, filler("a", 4)])
-  expect not matches([line, filler("a", 4)], [filler("y", 4), filler("a", 4)])
+  line = line_of_runs("x", 4)
+  expect matches([line, line_of_runs("a", 4)], [line, line_of_runs("a", 4)])
+  expect not matches([line, line_of_runs("a", 4)], [line_of_runs("y", 4), line_of_runs("a", 4)])
 }
 
 test "known boilerplate doesn't count for a match, or against one" {
-  expect not matches([notice, chess], [notice, bakery], [notice])
-  expect not matches([notice], [notice], [notice])
-  expect not matches([notice, harbor[0], chess], [notice, harbor[0], bakery], [notice, harbor[0]])
-  (ours, theirs) = (filler("ours", 99), filler("theirs", 99))
+  expect not matches([copyright, chess], [copyright, ovens], [copyright])
+  expect not matches([copyright], [copyright], [copyright])
+  expect not matches(
+    [copyright, harbor[0], chess],
+    [copyright, harbor[0], ovens],
+    [copyright, harbor[0]],
+  )
+  (ours, theirs) = (line_of_runs("ours", 99), line_of_runs("theirs", 99))
   expect not matches([ours, chess], [theirs, chess])
   expect matches([ours, chess], [theirs, chess], [ours, theirs])
 }
@@ -101,8 +102,8 @@ test "passages of boilerplate don't match where they're joined" {
 }
 
 test "likeness is the share of runs that both have" {
-  whole = fingerprint([filler("a", 10), filler("b", 30)])
+  whole = fingerprint([line_of_runs("a", 10), line_of_runs("b", 30)])
   expect likeness(whole, whole) == 1_000_000
-  expect likeness(whole, fingerprint([filler("a", 10)])) == 250_000
+  expect likeness(whole, fingerprint([line_of_runs("a", 10)])) == 250_000
   expect likeness(fingerprint([]), fingerprint([])) == 0
 }

@@ -3,23 +3,13 @@ import json
 import tasks
 import server/scenarios { anonymous, checkpoint, kill, start, TestClient }
 import ./main
-import ./samples { chess, comet, notice, preamble }
+import ./samples { bakery, chess, comet, copyright, mayor, preamble }
 import ./scenes {
   admin_settings, cards_of, correct, list_boilerplate, mark_read, mute, open_newsroom, others_of,
   post, rule_on, stories_of, subscriber, unmute, withdraw,
 }
 
 with scenarios
-
-const bakery: List<Text> = [
-  "A bakery in Mill Lane was closed by inspectors on Friday after mice were found in its flour store, according to a former employee.",
-  "The owner, who has run the shop for thirty years, could not be reached for comment at his home or through his solicitor.",
-]
-
-const mayor: List<Text> = [
-  "The mayor claimed four thousand pounds in expenses for a conference in Lisbon that she never attended, papers seen by this magazine suggest.",
-  "Opposition councillors called for her to step aside while the district auditor looks into every claim made since the last election.",
-]
 
 const reopening = "The shop reopened on Monday after a second inspection found nothing wrong."
 
@@ -195,7 +185,7 @@ test "a mute stays with its article when boilerplate regroups it" {
     (a, b) = (post(editor, "coast", preamble + [chess]), post(editor, "hill", preamble + [comet]))
     mute(ann, b)
     expect cards_of(ann).is_empty()
-    expect list_boilerplate(editor, notice).status() == 200
+    expect list_boilerplate(editor, copyright).status() == 200
     expect stories_of(editor) == [[a], [b]] and cards_of(ann) == [("unread", a, [0, 1, 2])]
   })
 }

@@ -1,5 +1,5 @@
 import ./archives { listing }
-import ./samples { harbor, harbor_news, notice }
+import ./samples { closing, copyright, harbor, harbor_news, numbered_words, repairs }
 import ./wording { Paragraph }
 
 // This has no top lines, so that a short first paragraph is judged like any other.
@@ -8,7 +8,7 @@ fn version(id: Str, texts: [Text]) -> Version {
 }
 
 // What's new in a later version, for someone who has read an earlier one.
-fn news(later: [Text], earlier: [Text], listed: [Text] = [notice]) -> List<Size> {
+fn news(later: [Text], earlier: [Text], listed: [Text] = [copyright]) -> List<Size> {
   new_paragraphs(version("2", later), Reader {
     state: listing(listed),
     seen: [version("1", earlier)],
@@ -49,9 +49,9 @@ test "a short sentence isn't taken for a cut of a long one" {
 }
 
 test "boilerplate and ornaments aren't new" {
-  expect news(harbor + ["* * *", notice], harbor).is_empty()
-  expect news(["{harbor[0]} {notice}"], harbor).is_empty()
-  expect news(["{notice} Two sank."], harbor) == [0]
+  expect news(harbor + ["* * *", copyright], harbor).is_empty()
+  expect news(["{harbor[0]} {copyright}"], harbor).is_empty()
+  expect news(["{copyright} Two sank."], harbor) == [0]
 }
 
 test "a mistake isn't new to someone who has read its correction" {
@@ -66,14 +66,14 @@ test "what a later excerpt left out is new" {
 }
 
 test "nothing is new after any cuts that leave five words in each sentence" (kept: [Bool; 40]) {
-  words = List.filled_by(40, at => "word{at}")
+  words = numbered_words("a", 40)
   cut = List.filled_by(40, at => at).filter(at => kept[at] or at % 8 == 0).map(at => words[at])
   expect news([cut.join(" ")], [words.join(" ")]).is_empty()
 }
 
 // `kept` says which words of two sentences are left, as one sentence.
 test "a cut that draws on two sentences is new, unless its words are in a row" (kept: [Bool; 14]) {
-  words = List.filled_by(14, at => "word{at}")
+  words = numbered_words("a", 14)
   read = [words[..7].join(" "), words[7..].join(" ")].join(each(". ", "? ", ".” ", "。"))
   left = List.filled_by(14, at => at).filter(at => kept[at])
   [first, .., last] = left else return
@@ -151,11 +151,11 @@ test "nothing is new in the same text with other paragraph breaks" (lines: [Line
 
 test "a correction after an abbreviation is new, though its word is elsewhere in the article" {
   lead = "Mr. Smith counted 14 boats."
-  (mistake, correction) = each(
+  (first, changed) = each(
     ("The fine was paid by Mr. Jones.", "The fine was paid by Mr. Smith."),
     ("The inquiry opens on Jan. 12.", "The inquiry opens on Jan. 14."),
   )
-  expect news([lead, correction], [lead, mistake]) == [1]
+  expect news([lead, changed], [lead, first]) == [1]
 }
 
 test "a trim after an abbreviation isn't new" {
@@ -229,12 +229,9 @@ test "a new break makes no difference to whether a trim is new" (cut: [Choice; 2
   expect news(broken, read).is_empty() == news([left.join(" ")], read).is_empty()
 }
 
-const closing = "Police closed the quay at 9 p.m."
-const repairs = "Repairs will begin in May."
-
 test "the words before a single letter's stop are judged by themselves" {
   read: List<Text> = ["Police closed the north quay at 9 p.m. Nobody was on it.", repairs]
-  tail = each(repairs, notice)
+  tail = each(repairs, copyright)
   expect news(["{closing} {tail}"], read).is_empty()
   expect news(["{closing.replace("9", "10")} {tail}"], read) == [0]
 }
@@ -256,8 +253,8 @@ test "a day isn't boilerplate because a passage has it after the same time" {
 }
 
 test "boilerplate after a single letter's stop neither makes a rewording nor hides one" {
-  older = "It shut at 9 p.m. {each("", notice)}"
+  older = "It shut at 9 p.m. {each("", copyright)}"
   (later, is_rewording) = each(("It shut at 10 p.m.", true), ("Help came by 8 a.m.", false))
-  read = "{later} {each("", notice)}"
-  expect missed([older], [read], listed: [notice]).is_empty() == is_rewording
+  read = "{later} {each("", copyright)}"
+  expect missed([older], [read], listed: [copyright]).is_empty() == is_rewording
 }

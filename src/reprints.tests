@@ -3,17 +3,13 @@
 import json
 import server/scenarios { TestClient }
 import ./main
+import ./samples { closing, mistake, numbered_sentence, repairs, truth, wall }
 import ./scenes {
   admin_settings, boilerplate_of, cards_of, correct, kinds_of, list_boilerplate, mark_read,
   open_newsroom, post, stories_of, subscriber, withdraw,
 }
 
 with scenarios
-
-const wall: List<Text> = [
-  "The old harbor wall gave way on Tuesday night after three days of easterly gales.",
-  "Engineers from the county council will inspect the damage at low tide on Friday.",
-]
 
 // The scene is given an editor, and Ann, who takes coast and hill.
 fn with_reader(scene: fn(TestClient, TestClient)) {
@@ -43,10 +39,7 @@ test "a footer of short paragraphs is learned, and then isn't news" {
 
   with_reader((editor, ann) => {
     for story in 0..3 {
-      own = List.filled_by(
-        2,
-        at => List.filled_by(30, word => "s{story}p{at}w{word}").join(" ") + ".",
-      )
+      own = List.filled_by(2, at => numbered_sentence("s{story}p{at}", 30))
       mark_read(ann, post(editor, "hill", own + footer))
     }
 
@@ -95,9 +88,6 @@ test "cutting a negation is news, even if the sentence before it has another" {
     "{before}Boats may leave the harbor before noon.",
   )
 }
-
-const closing = "Police closed the quay at 9 p.m."
-const repairs = "Repairs will begin in May."
 
 test "a cut after a single letter's stop isn't news" {
   first = each(closing, "The stone will come from the U.S.")
@@ -198,10 +188,9 @@ test "nor by boilerplate that's like the update" {
 }
 
 test "a correction that only cuts a word doesn't reach someone who read just a late reprint" {
-  mistake = "Police said that two hundred people had been rescued."
   with_reader((editor, ann) => {
     first = post(editor, "coast", wall + [mistake])
-    _ = correct(editor, first, wall + [mistake.replace("hundred ", "")])
+    _ = correct(editor, first, wall + [truth])
     hill = post(editor, "hill", wall + [mistake])
     mark_read(ann, hill)
     expect cards_of(ann).is_empty()

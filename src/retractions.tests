@@ -1,6 +1,7 @@
 // These tests correct several articles to the same text, on the real server, in a simulation.
 import server/scenarios { TestClient }
 import ./main
+import ./samples { bakery, mayor }
 import ./scenes {
   admin_settings, boilerplate_of, cards_of, correct, list_boilerplate, mark_read, open_newsroom,
   post, rule_on, stories_of, subscriber,
@@ -8,17 +9,7 @@ import ./scenes {
 
 with scenarios
 
-const bakery: List<Text> = [
-  "A bakery in Mill Lane was closed by inspectors on Friday after mice were found in its flour store, according to a former employee.",
-  "The owner, who has run the shop for thirty years, could not be reached for comment at his home or through his solicitor.",
-]
-
-const mayor: List<Text> = [
-  "The mayor claimed four thousand pounds in expenses for a conference in Lisbon that she never attended, papers seen by this magazine suggest.",
-  "Opposition councillors called for her to step aside while the district auditor looks into every claim made since the last election.",
-]
-
-const notice = "This article has been withdrawn because it did not meet our editorial standards. We apologise to our readers and to those it named."
+const retraction_notice = "This article has been withdrawn because it did not meet our editorial standards. We apologise to our readers and to those it named."
 
 // The scene is given an editor, and Ann, who takes coast and hill.
 fn with_reader(scene: fn(TestClient, TestClient)) {
@@ -33,7 +24,7 @@ test "a second retraction reaches someone who has read the first" {
     for text in [bakery, mayor] {
       report = post(editor, "coast", text)
       mark_read(ann, report)
-      retraction = correct(editor, report, [notice])
+      retraction = correct(editor, report, [retraction_notice])
       expect cards_of(ann) == [("corrected", retraction, [0])]
       mark_read(ann, retraction)
     }
@@ -47,7 +38,7 @@ test "retractions in one title cost another title's readers no card" {
     cat = subscriber("cat", ["hill"])
     reports = [post(editor, "coast", bakery), post(editor, "coast", mayor)]
     (b, m) = (post(editor, "hill", bakery), post(editor, "hill", mayor))
-    for id in reports { _ = correct(editor, id, [notice]) }
+    for id in reports { _ = correct(editor, id, [retraction_notice]) }
     expect cards_of(cat) == [("unread", m, [0, 1]), ("unread", b, [0, 1])]
     for at in 0..2 {
       expect cat.get("/feed").json_at("cards.{at}.other_versions") == "[]"
@@ -59,8 +50,11 @@ test "notices that name their subjects don't match, with a top line or without" 
   with_reader((editor, ann) => {
     (b, m) = (post(editor, "coast", bakery), post(editor, "coast", mayor))
     for id in [b, m] { mark_read(ann, id) }
-    c = correct(editor, b, [notice.replace("those it named", "the bakery")])
-    d = correct(editor, m, ["Editor's note", notice.replace("those it named", "the mayor")])
+    c = correct(editor, b, [retraction_notice.replace("those it named", "the bakery")])
+    d = correct(editor, m, [
+      "Editor's note",
+      retraction_notice.replace("those it named", "the mayor"),
+    ])
     expect stories_of(editor) == [[b, c], [m, d]]
     expect cards_of(ann) == [("corrected", d, [0, 1]), ("corrected", c, [0])]
   })
@@ -71,8 +65,8 @@ test "a notice is learned from three retractions, and is still owed for each" {
     texts: List<List<Text>> = [bakery, mayor, ["The ferry sank."]]
     reports = texts.map(text => post(editor, "coast", text))
     for id in reports { mark_read(ann, id) }
-    ids = reports.map(id => correct(editor, id, [notice]))
-    expect stories_of(editor).size == 3 and boilerplate_of(editor) == [notice]
+    ids = reports.map(id => correct(editor, id, [retraction_notice]))
+    expect stories_of(editor).size == 3 and boilerplate_of(editor) == [retraction_notice]
     expect editor.get("/boilerplate").text_at("passages.0.status") == "learned"
     expect cards_of(ann)
       == [("corrected", ids[2], [0]), ("corrected", ids[1], [0]), ("corrected", ids[0], [0])]
@@ -83,7 +77,7 @@ test "a story that's retracted in two titles has one card" {
   with_reader((editor, ann) => {
     (a, r) = (post(editor, "coast", bakery), post(editor, "hill", bakery))
     for id in [a, r] { mark_read(ann, id) }
-    (c, d) = (correct(editor, a, [notice]), correct(editor, r, [notice]))
+    (c, d) = (correct(editor, a, [retraction_notice]), correct(editor, r, [retraction_notice]))
     expect stories_of(editor) == [[a, r, c, d]] and cards_of(ann) == [("corrected", d, [0])]
     mark_read(ann, d)
     expect cards_of(ann).is_empty()
@@ -115,7 +109,7 @@ test "a retraction is owed, though the same one was read in a story that it's be
     (b, m) = (post(editor, "coast", bakery), post(editor, "coast", mayor))
     roundup = post(editor, "city", bakery + mayor)
     mark_read(ann, m)
-    (c, d) = (correct(editor, b, [notice]), correct(editor, m, [notice]))
+    (c, d) = (correct(editor, b, [retraction_notice]), correct(editor, m, [retraction_notice]))
     mark_read(ann, c)
     expect stories_of(editor) == [[b, m, roundup, c, d]] and cards_of(ann).is_empty()
 
@@ -128,12 +122,12 @@ test "a retraction is owed, though the same one was read in a story that it's be
 
 test "a retraction is owed once listing its notice has parted its story from another" {
   with_reader((editor, ann) => {
-    _ = post(editor, "city", [notice])
+    _ = post(editor, "city", [retraction_notice])
     (b, m) = (post(editor, "coast", bakery), post(editor, "coast", mayor))
     mark_read(ann, m)
-    mark_read(ann, correct(editor, b, [notice]))
-    d = correct(editor, m, [notice])
-    expect list_boilerplate(editor, notice).status() == 200
+    mark_read(ann, correct(editor, b, [retraction_notice]))
+    d = correct(editor, m, [retraction_notice])
+    expect list_boilerplate(editor, retraction_notice).status() == 200
     expect stories_of(editor).size == 3 and cards_of(ann) == [("corrected", d, [0])]
   })
 }
@@ -152,10 +146,10 @@ test "a correction isn't owed to someone who read its text in an ordinary versio
 test "a newer article that has the notice brings retracted stories together, until it's listed" {
   with_reader((editor, _) => {
     (b, m) = (post(editor, "coast", bakery), post(editor, "coast", mayor))
-    (c, d) = (correct(editor, b, [notice]), correct(editor, m, [notice]))
-    ordinary = post(editor, "city", [notice])
+    (c, d) = (correct(editor, b, [retraction_notice]), correct(editor, m, [retraction_notice]))
+    ordinary = post(editor, "city", [retraction_notice])
     expect stories_of(editor) == [[b, m, c, d, ordinary]]
-    expect list_boilerplate(editor, notice).status() == 200
+    expect list_boilerplate(editor, retraction_notice).status() == 200
     expect stories_of(editor) == [[b, c], [m, d], [ordinary]]
   })
 }

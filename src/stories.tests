@@ -1,6 +1,6 @@
 import ./archives { archive, correct, id_of, layout, post }
 import ./boilerplate
-import ./samples { bees, harbor, harbor_news, notice }
+import ./samples { bees, copyright, harbor, harbor_news, numbered_words }
 import ./state { max_holders, ParagraphText }
 
 test "versions of a story are grouped under the first" {
@@ -14,13 +14,11 @@ test "the whole article brings two earlier excerpts together" {
   expect layout(state) == "aaa"
 }
 
-fn numbered(name: Str, count: Size) -> List<Text> { List.filled_by(count, at => "{name}w{at}") }
-
 // The two share 8 runs or more, but never 12 words in a row.
 test "a brief is grouped with its correction" {
   for length in 17..=23 {
-    for name in numbered("brief", 10) {
-      var words = numbered(name, length)
+    for name in numbered_words("brief", 10) {
+      var words = numbered_words(name, length)
       first = words.join(" ")
       words[length / 2] = "corrected"
       expect layout(archive([[first], [words.join(" ")]])) == "aa"
@@ -29,7 +27,7 @@ test "a brief is grouped with its correction" {
 }
 
 test "twelve words in a row lead to a long article, and from one" (seed: u8, start: u8) {
-  words = numbered("s{seed}", 300)
+  words = numbered_words("s{seed}", 300)
   (long, excerpt) = (words.join(" "), words[start..Int(start) + 12].join(" "))
   expect layout(archive([[long], [excerpt]])) == "aa"
     and layout(archive([[excerpt], [long]])) == "aa"
@@ -110,7 +108,7 @@ test "a correction finds an article, however many corrections have had its text 
 
 test "a match that an earlier release saved between corrections doesn't group them afresh" {
   var state = archive([harbor, bees, [harbor_news]])
-  for id in ["a", "b", "c"] { correct(edit state, id, [notice]) }
+  for id in ["a", "b", "c"] { correct(edit state, id, [copyright]) }
   for (a, b) in [("d", "e"), ("d", "f"), ("e", "f")] {
     state.matches.put((a, b), Match { likeness: 1_000_000 })
   }
@@ -129,7 +127,7 @@ type TopLines = List<TopLine> where it.size <= 3
 
 fn TopLine.text(self) -> Text {
   endings: [Str; 5] = ["", ":", " (pictured)", "”", ". Staff"]
-  words = List.filled_by(@length, at => "by{@author}x{at}")
+  words = numbered_words("by{@author}", @length)
   if @length < 2 { return "* {words.join("")} *" }
 
   // An ending may have a word of its own, which takes the last one's place.
