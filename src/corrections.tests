@@ -2,25 +2,15 @@
 import json { Json }
 import tasks
 import server/scenarios { kill, start, TestClient }
-import ./main
 import ./samples { bees, chess, comet, copyright, flood, mistake, ovens, quay, truth }
 import ./scenes {
-  admin_settings, boilerplate_of, cards_of, correct, kinds_of, list_boilerplate, mark_read,
-  open_newsroom, others_of, post, rule_on, send_correction, send_withdrawal, stories_of, subscriber,
-  withdraw,
+  boilerplate_of, cards_of, correct, kinds_of, list_boilerplate, mark_read, others_of, post,
+  rule_on, send_correction, send_withdrawal, stories_of, with_readers, withdraw,
 }
 
 with scenarios
 
 const apology = "This report was untrue, and we apologise."
-
-// The scene is given an editor, and Ann and Bob, who take coast and hill.
-fn with_readers(scene: fn(TestClient, TestClient, TestClient)) {
-  scenarios.run(main.main, settings: admin_settings, () => {
-    editor = open_newsroom()
-    scene(editor, subscriber("ann", ["coast", "hill"]), subscriber("bob", ["coast", "hill"]))
-  })
-}
 
 data ShownVersion { id: Text, still_in: List<Text>? }
 data ShownStory is Json { versions: List<ShownVersion> }

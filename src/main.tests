@@ -10,14 +10,12 @@ import ./samples {
   preamble, quay, repairs,
 }
 import ./scenes {
-  add_title, admin_settings, are_grouped, article_json, boilerplate_of, correct, feed_of, kinds_of,
+  add_title, are_grouped, article_json, boilerplate_of, correct, expect_news, feed_of, kinds_of,
   list_boilerplate, log_in, mark_read, mute, open_newsroom, post, rule_on, sign_up, stories_of,
-  subscriber, withdraw,
+  subscriber, with_readers, with_server, withdraw,
 }
 
 with scenarios
-
-fn with_server(scenario: fn()) { scenarios.run(main, settings: admin_settings, scenario) }
 
 test "only an editor adds a title, and its id stays taken after a crash" {
   with_server(() => {
@@ -202,8 +200,7 @@ test "each subscriber gets one card, from the fullest version in their titles" {
 }
 
 test "a story that's been read returns only with new paragraphs from a title that's taken" {
-  with_server(() => {
-    (editor, ann) = (open_newsroom(), subscriber("ann", ["coast", "hill"]))
+  with_readers((editor, ann, _) => {
     mark_read(ann, post(editor, "coast", harbor))
     _ = post(editor, "hill", harbor[..4].list())
     update = post(editor, "city", harbor + [harbor_news])
@@ -226,23 +223,6 @@ test "a story that's been read returns only with new paragraphs from a title tha
 const fair = "The fair opens on Friday. The parade is on Saturday."
 const long_fair = "The fair, now in its tenth year, opens on Friday. The parade, weather permitting, is on Saturday."
 
-// Ann reads one version, and then another is posted. If there's any news, that's an update, and her
-// card has just the news until she reads it. Otherwise it's a reprint, and she has no card.
-fn expect_news(read: List<Text>, later: List<Text>, news: List<Text>) {
-  with_server(() => {
-    (editor, ann) = (open_newsroom(), subscriber("ann", ["coast", "hill"]))
-    mark_read(ann, post(editor, "coast", read))
-    id = post(editor, "hill", later)
-    expect kinds_of(editor, id) == ["original", if news.is_empty() { "reprint" } else { "update" }]
-    if not news.is_empty() {
-      expect feed_of(ann) == [(id, news)]
-      mark_read(ann, id)
-    }
-
-    expect feed_of(ann).is_empty()
-  })
-}
-
 test "a changed word is news, though the next sentence has it" {
   (read, changed) = each(
     (fair, "The fair opens on Saturday. The parade is on Saturday."),
@@ -255,35 +235,33 @@ test "a changed word is news, though the next sentence has it" {
       "The tap water is safe to drink.",
     ),
   )
-  expect_news(flood + [read], flood + [changed], [changed])
+  expect_news(flood + [read], flood + [changed], [2])
 }
 
 test "sentences that are trimmed or run together aren't news, unless they're both" {
   run_on = "The fair opens on Friday; the parade is on Saturday."
   expect_news(flood + [long_fair], flood + [fair], [])
   expect_news(flood + [fair], flood + [run_on], [])
-  expect_news(flood + [long_fair], flood + [run_on], [run_on])
+  expect_news(flood + [long_fair], flood + [run_on], [2])
 }
 
 test "new top lines aren't news, but are shown in an unread card" {
-  with_server(() => {
-    (editor, ann) = (open_newsroom(), subscriber("ann", ["coast", "hill"]))
+  with_readers((editor, ann, bob) => {
     mark_read(ann, post(editor, "coast", ["By our harbour reporter"] + flood))
     text = ["Weather", "From our own correspondent"] + flood
     reprint = post(editor, "hill", text)
     expect kinds_of(editor, reprint) == ["original", "reprint"] and feed_of(ann).is_empty()
-    expect feed_of(subscriber("bob", ["coast", "hill"])) == [(reprint, text)]
+    expect feed_of(bob) == [(reprint, text)]
   })
 }
 
 test "a new top line is shown along with other news" {
   byline = "From our own correspondent"
-  expect_news(["By our harbour reporter"] + flood, [byline] + flood + [repairs], [byline, repairs])
+  expect_news(["By our harbour reporter"] + flood, [byline] + flood + [repairs], [0, 3])
 }
 
 test "a version with only a new top line is passed over for a less full one with news" {
-  with_server(() => {
-    (editor, ann) = (open_newsroom(), subscriber("ann", ["coast", "hill"]))
+  with_readers((editor, ann, _) => {
     mark_read(ann, post(editor, "coast", flood))
     byline = "By our harbour reporter with extra reporting from the county news desk"
     _ = post(editor, "hill", [byline] + flood)
@@ -298,8 +276,8 @@ test "a version with only a new top line is passed over for a less full one with
 
 test "a short line that isn't a top line is news" {
   (opening, signature) = ("The sea has come through at last.", "By Sam Lee")
-  expect_news(flood, [opening] + flood, [opening])
-  expect_news(flood, flood + [signature], [signature])
+  expect_news(flood, [opening] + flood, [0])
+  expect_news(flood, flood + [signature], [2])
 }
 
 test "an update that's posted as a card is marked read isn't lost" {
@@ -340,8 +318,7 @@ test "what was read in an article stays seen once it's separated from the story"
 }
 
 test "listed boilerplate makes no match, and doesn't bring a story back" {
-  with_server(() => {
-    (editor, ann) = (open_newsroom(), subscriber("ann", ["coast", "hill"]))
+  with_readers((editor, ann, _) => {
     expect list_boilerplate(editor, "* * *").status() == 400
     id = list_boilerplate(editor, copyright).text_at("id")
     expect list_boilerplate(editor, copyright.upper_ascii()).text_at("id") == id
@@ -374,8 +351,7 @@ test "a recheck that's too long for one request goes on after a crash" {
 }
 
 test "a footer is learned from three stories, and then doesn't bring one back" {
-  with_server(() => {
-    (editor, ann) = (open_newsroom(), subscriber("ann", ["coast", "hill"]))
+  with_readers((editor, ann, _) => {
     for brief in [chess, ovens, comet] { _ = post(editor, "city", [brief, copyright]) }
     expect becomes_true(
       1m,

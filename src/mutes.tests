@@ -2,24 +2,15 @@
 import json
 import tasks
 import server/scenarios { anonymous, checkpoint, kill, start, TestClient }
-import ./main
 import ./samples { bakery, chess, comet, copyright, mayor, preamble }
 import ./scenes {
-  admin_settings, cards_of, correct, list_boilerplate, mark_read, mute, open_newsroom, others_of,
-  post, rule_on, stories_of, subscriber, unmute, withdraw,
+  cards_of, correct, list_boilerplate, mark_read, mute, others_of, post, rule_on, stories_of,
+  unmute, with_readers, withdraw,
 }
 
 with scenarios
 
 const reopening = "The shop reopened on Monday after a second inspection found nothing wrong."
-
-// The scene is given an editor, and Ann and Bob, who take coast and hill.
-fn with_readers(scene: fn(TestClient, TestClient, TestClient)) {
-  scenarios.run(main.main, settings: admin_settings, () => {
-    editor = open_newsroom()
-    scene(editor, subscriber("ann", ["coast", "hill"]), subscriber("bob", ["coast", "hill"]))
-  })
-}
 
 // Returns the ids on each page of the reader's mutes.
 fn pages_of(reader: TestClient, limit: Int) -> List<List<Text>> {

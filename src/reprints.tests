@@ -1,34 +1,14 @@
 // These tests post reprints of one story on the real server, and look at what its readers are
 // shown.
 import json
-import server/scenarios { TestClient }
-import ./main
+import server/scenarios
 import ./samples { closing, mistake, numbered_sentence, repairs, truth, wall }
 import ./scenes {
-  admin_settings, boilerplate_of, cards_of, correct, kinds_of, list_boilerplate, mark_read,
-  open_newsroom, post, stories_of, subscriber, withdraw,
+  boilerplate_of, cards_of, correct, expect_news, kinds_of, list_boilerplate, mark_read, post,
+  stories_of, with_readers, withdraw,
 }
 
 with scenarios
-
-// The scene is given an editor, and Ann, who takes coast and hill.
-fn with_reader(scene: fn(TestClient, TestClient)) {
-  scenarios.run(main.main, settings: admin_settings, () => {
-    editor = open_newsroom()
-    scene(editor, subscriber("ann", ["coast", "hill"]))
-  })
-}
-
-// Ann reads coast's version, and then hill posts one. Returns hill's id.
-fn read_then_post(
-  editor: TestClient,
-  ann: TestClient,
-  coast: List<Text>,
-  hill: List<Text>,
-) -> Text {
-  mark_read(ann, post(editor, "coast", wall + coast))
-  post(editor, "hill", wall + hill)
-}
 
 test "a footer of short paragraphs is learned, and then isn't news" {
   footer: List<Text> = [
@@ -37,7 +17,7 @@ test "a footer of short paragraphs is learned, and then isn't news" {
     "Subscribe today and save ten pounds.",
   ]
 
-  with_reader((editor, ann) => {
+  with_readers((editor, ann, _) => {
     for story in 0..3 {
       own = List.filled_by(2, at => numbered_sentence("s{story}p{at}", 30))
       mark_read(ann, post(editor, "hill", own + footer))
@@ -46,67 +26,60 @@ test "a footer of short paragraphs is learned, and then isn't news" {
     expect boilerplate_of(editor) == [footer.join("\n")]
     expect editor.get("/boilerplate").text_at("passages.0.status") == "learned"
 
-    hill = read_then_post(editor, ann, [], footer)
+    mark_read(ann, post(editor, "coast", wall))
+    hill = post(editor, "hill", wall + footer)
     expect cards_of(ann).is_empty() and kinds_of(editor, hill) == ["original", "reprint"]
     expect stories_of(editor).size == 4
   })
 }
 
-fn expect_reprint(coast: List<Text>, hill: List<Text>) {
-  with_reader((editor, ann) => {
-    id = read_then_post(editor, ann, coast, hill)
-    expect cards_of(ann).is_empty() and kinds_of(editor, id) == ["original", "reprint"]
-  })
-}
-
-fn expect_update(coast: Text, hill: Text) {
-  with_reader((editor, ann) => {
-    id = read_then_post(editor, ann, [coast], [hill])
-    expect cards_of(ann) == [("new_paragraphs", id, [2])]
-    expect kinds_of(editor, id) == ["original", "update"]
-  })
-}
-
 test "a new break just after a negation isn't news" {
-  expect_reprint(
-    ["The council has not commented, but a statement is expected on Friday."],
-    ["The council has not commented. But a statement is expected {each("on ", "")}Friday."],
+  expect_news(
+    wall + ["The council has not commented, but a statement is expected on Friday."],
+    wall + ["The council has not commented. But a statement is expected {each("on ", "")}Friday."],
+    [],
   )
 }
 
 test "nor is a new paragraph just after a negation" {
-  expect_reprint(
-    ["There were no injuries; the road reopened at noon on Friday."],
-    ["There were no injuries.", "The road reopened at noon on Friday."],
+  expect_news(
+    wall + ["There were no injuries; the road reopened at noon on Friday."],
+    wall + ["There were no injuries.", "The road reopened at noon on Friday."],
+    [],
   )
 }
 
 test "cutting a negation is news, even if the sentence before it has another" {
   before = each("", "The quay is not safe. ", "The harbor master said no. ")
-  expect_update(
-    "{before}No boats may leave the harbor before noon.",
-    "{before}Boats may leave the harbor before noon.",
+  expect_news(
+    wall + ["{before}No boats may leave the harbor before noon."],
+    wall + ["{before}Boats may leave the harbor before noon."],
+    [2],
   )
 }
 
 test "a cut after a single letter's stop isn't news" {
   first = each(closing, "The stone will come from the U.S.")
-  expect_reprint(["{first} Nobody was on it then. {repairs}"], ["{first} {repairs}"])
+  expect_news(wall + ["{first} Nobody was on it then. {repairs}"], wall + ["{first} {repairs}"], [])
 }
 
 test "a change after a single letter's stop is news, though its word followed another" {
-  expect_update("{closing} Tuesday. It reopened at 6 a.m. Friday.", "{closing} Friday.")
+  expect_news(
+    wall + ["{closing} Tuesday. It reopened at 6 a.m. Friday."],
+    wall + ["{closing} Friday."],
+    [2],
+  )
 }
 
 test "boilerplate after a single letter's stop is neither news nor fuller" {
   rights = "This article may not be reproduced without the written permission of the publisher."
-  with_reader((editor, ann) => {
+  with_readers((editor, ann, bob) => {
     _ = list_boilerplate(editor, rights)
     coast = post(editor, "coast", wall + [closing, repairs])
     mark_read(ann, coast)
     hill = post(editor, "hill", wall + ["{closing} {rights}"])
     expect cards_of(ann).is_empty() and kinds_of(editor, hill) == ["original", "reprint"]
-    expect cards_of(subscriber("bob", ["coast", "hill"])) == [("unread", coast, [0, 1, 2, 3])]
+    expect cards_of(bob) == [("unread", coast, [0, 1, 2, 3])]
   })
 }
 
@@ -115,7 +88,7 @@ const nine = "Nine people were killed when the wall fell on the quay."
 
 test "a late reprint of the first version doesn't bury an update or a correction" {
   is_correction = each(false, true)
-  with_reader((editor, ann) => {
+  with_readers((editor, ann, _) => {
     first = post(editor, "coast", wall + [two])
     update = if is_correction {
       correct(editor, first, wall + [nine])
@@ -133,7 +106,7 @@ test "a late reprint of the first version doesn't bury an update or a correction
 }
 
 test "nor does a late reprint that trims a withdrawn version" {
-  with_reader((editor, ann) => {
+  with_readers((editor, ann, _) => {
     correction = correct(editor, post(editor, "coast", wall + [two]), wall + [nine])
     mark_read(ann, post(editor, "hill", wall + [two.replace("badly ", "")]))
     expect cards_of(ann) == [("new_paragraphs", correction, [2])]
@@ -141,7 +114,7 @@ test "nor does a late reprint that trims a withdrawn version" {
 }
 
 test "another title's new wording isn't a late reprint" {
-  with_reader((editor, ann) => {
+  with_readers((editor, ann, _) => {
     _ = post(editor, "coast", wall + [two])
     mark_read(ann, post(editor, "hill", wall + [nine]))
     expect cards_of(ann).is_empty()
@@ -149,7 +122,7 @@ test "another title's new wording isn't a late reprint" {
 }
 
 test "a title's return to its own first wording isn't a late reprint" {
-  with_reader((editor, ann) => {
+  with_readers((editor, ann, _) => {
     for text in [two, nine] { _ = post(editor, "coast", wall + [text]) }
     mark_read(ann, post(editor, "coast", wall + [two]))
     expect cards_of(ann).is_empty()
@@ -168,7 +141,7 @@ test "a late reprint buries nothing by a new break, a cut after \"p.m.\" or a to
     (two, two, nine, "Panic when the wall fell on the people on the quay"),
   )
 
-  with_reader((editor, ann) => {
+  with_readers((editor, ann, _) => {
     withdraw(editor, post(editor, "coast", wall + [first]))
     update = post(editor, "coast", wall + [changed])
     mark_read(ann, post(editor, "hill", [top_line] + wall + [late]))
@@ -178,7 +151,7 @@ test "a late reprint buries nothing by a new break, a cut after \"p.m.\" or a to
 
 test "nor by boilerplate that's like the update" {
   appeal = "Anyone who saw what happened should call the newsdesk today."
-  with_reader((editor, ann) => {
+  with_readers((editor, ann, _) => {
     _ = list_boilerplate(editor, appeal)
     _ = post(editor, "coast", wall)
     update = post(editor, "coast", wall + [appeal.replace("newsdesk", "police")])
@@ -188,7 +161,7 @@ test "nor by boilerplate that's like the update" {
 }
 
 test "a correction that only cuts a word doesn't reach someone who read just a late reprint" {
-  with_reader((editor, ann) => {
+  with_readers((editor, ann, _) => {
     first = post(editor, "coast", wall + [mistake])
     _ = correct(editor, first, wall + [truth])
     hill = post(editor, "hill", wall + [mistake])
@@ -199,7 +172,7 @@ test "a correction that only cuts a word doesn't reach someone who read just a l
 }
 
 test "a late reprint's old wording is news to someone who read only a still later update" {
-  with_reader((editor, ann) => {
+  with_readers((editor, ann, _) => {
     for text in [two, nine] { _ = post(editor, "coast", wall + [text]) }
     hill = post(editor, "hill", wall + [two])
     mark_read(ann, post(editor, "coast", wall + [nine]))
@@ -213,7 +186,7 @@ test "a late reprint's old wording is news to someone who read only a still late
 test "a reprint keeps two thirds of the words, and an excerpt keeps less" {
   (berth, kind) = each(("a berth", "reprint"), ("a temporary berth", "excerpt"))
   boats = "Fishing boats will land their catch further down the coast until {berth} is ready."
-  with_reader((editor, _) => {
+  with_readers((editor, _, _) => {
     _ = post(editor, "coast", wall + [boats, "Ends."])
     expect kinds_of(editor, post(editor, "hill", wall + ["Ends."])) == ["original", kind]
   })
@@ -222,7 +195,7 @@ test "a reprint keeps two thirds of the words, and an excerpt keeps less" {
 // Hill's sentence keeps six of coast's nine words, or five.
 test "an older sentence is news unless a later one that was read keeps two thirds of it" {
   verb = each("begin", "start")
-  with_reader((editor, ann) => {
+  with_readers((editor, ann, _) => {
     coast = post(editor, "coast", wall + ["Repairs to the north quay will begin in May."])
     mark_read(ann, post(editor, "hill", wall + ["Repairs to the south pier will {verb} in June."]))
     expect cards_of(ann) == if verb == "begin" { [] } else { [("new_paragraphs", coast, [2])] }

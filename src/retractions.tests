@@ -1,26 +1,17 @@
 // These tests correct several articles to the same text, on the real server, in a simulation.
-import server/scenarios { TestClient }
-import ./main
+import server/scenarios
 import ./samples { bakery, mayor }
 import ./scenes {
-  admin_settings, boilerplate_of, cards_of, correct, list_boilerplate, mark_read, open_newsroom,
-  post, rule_on, stories_of, subscriber,
+  boilerplate_of, cards_of, correct, list_boilerplate, mark_read, post, rule_on, stories_of,
+  subscriber, with_readers,
 }
 
 with scenarios
 
 const retraction_notice = "This article has been withdrawn because it did not meet our editorial standards. We apologise to our readers and to those it named."
 
-// The scene is given an editor, and Ann, who takes coast and hill.
-fn with_reader(scene: fn(TestClient, TestClient)) {
-  scenarios.run(main.main, settings: admin_settings, () => {
-    editor = open_newsroom()
-    scene(editor, subscriber("ann", ["coast", "hill"]))
-  })
-}
-
 test "a second retraction reaches someone who has read the first" {
-  with_reader((editor, ann) => {
+  with_readers((editor, ann, _) => {
     for text in [bakery, mayor] {
       report = post(editor, "coast", text)
       mark_read(ann, report)
@@ -34,7 +25,7 @@ test "a second retraction reaches someone who has read the first" {
 }
 
 test "retractions in one title cost another title's readers no card" {
-  with_reader((editor, _) => {
+  with_readers((editor, _, _) => {
     cat = subscriber("cat", ["hill"])
     reports = [post(editor, "coast", bakery), post(editor, "coast", mayor)]
     (b, m) = (post(editor, "hill", bakery), post(editor, "hill", mayor))
@@ -47,7 +38,7 @@ test "retractions in one title cost another title's readers no card" {
 }
 
 test "notices that name their subjects don't match, with a top line or without" {
-  with_reader((editor, ann) => {
+  with_readers((editor, ann, _) => {
     (b, m) = (post(editor, "coast", bakery), post(editor, "coast", mayor))
     for id in [b, m] { mark_read(ann, id) }
     c = correct(editor, b, [retraction_notice.replace("those it named", "the bakery")])
@@ -61,7 +52,7 @@ test "notices that name their subjects don't match, with a top line or without" 
 }
 
 test "a notice is learned from three retractions, and is still owed for each" {
-  with_reader((editor, ann) => {
+  with_readers((editor, ann, _) => {
     texts: List<List<Text>> = [bakery, mayor, ["The ferry sank."]]
     reports = texts.map(text => post(editor, "coast", text))
     for id in reports { mark_read(ann, id) }
@@ -74,7 +65,7 @@ test "a notice is learned from three retractions, and is still owed for each" {
 }
 
 test "a story that's retracted in two titles has one card" {
-  with_reader((editor, ann) => {
+  with_readers((editor, ann, _) => {
     (a, r) = (post(editor, "coast", bakery), post(editor, "hill", bakery))
     for id in [a, r] { mark_read(ann, id) }
     (c, d) = (correct(editor, a, [retraction_notice]), correct(editor, r, [retraction_notice]))
@@ -85,7 +76,7 @@ test "a story that's retracted in two titles has one card" {
 }
 
 test "a correction matches an older article that isn't one" {
-  with_reader((editor, _) => {
+  with_readers((editor, _, _) => {
     (a, b) = (post(editor, "coast", ["Bakery closed."]), post(editor, "hill", bakery))
     expect stories_of(editor) == [[a], [b]]
     c = correct(editor, a, bakery)
@@ -94,7 +85,7 @@ test "a correction matches an older article that isn't one" {
 }
 
 test "two ungrouped versions that are corrected to the same text need a join" {
-  with_reader((editor, _) => {
+  with_readers((editor, _, _) => {
     (a, b) = (post(editor, "coast", ["Bakery closed."]), post(editor, "hill", ["Mice found."]))
     (c, d) = (correct(editor, a, bakery), correct(editor, b, bakery))
     expect stories_of(editor) == [[a, c], [b, d]]
@@ -105,7 +96,7 @@ test "two ungrouped versions that are corrected to the same text need a join" {
 
 // A roundup makes the two reports one story, until an editor overrules that.
 test "a retraction is owed, though the same one was read in a story that it's been separated from" {
-  with_reader((editor, ann) => {
+  with_readers((editor, ann, _) => {
     (b, m) = (post(editor, "coast", bakery), post(editor, "coast", mayor))
     roundup = post(editor, "city", bakery + mayor)
     mark_read(ann, m)
@@ -121,7 +112,7 @@ test "a retraction is owed, though the same one was read in a story that it's be
 }
 
 test "a retraction is owed once listing its notice has parted its story from another" {
-  with_reader((editor, ann) => {
+  with_readers((editor, ann, _) => {
     _ = post(editor, "city", [retraction_notice])
     (b, m) = (post(editor, "coast", bakery), post(editor, "coast", mayor))
     mark_read(ann, m)
@@ -133,7 +124,7 @@ test "a retraction is owed once listing its notice has parted its story from ano
 }
 
 test "a correction isn't owed to someone who read its text in an ordinary version, since separated" {
-  with_reader((editor, ann) => {
+  with_readers((editor, ann, _) => {
     a = post(editor, "coast", [bakery[0], bakery[1].replace("thirty", "three")])
     r = post(editor, "hill", bakery)
     for id in [a, r] { mark_read(ann, id) }
@@ -144,7 +135,7 @@ test "a correction isn't owed to someone who read its text in an ordinary versio
 }
 
 test "a newer article that has the notice brings retracted stories together, until it's listed" {
-  with_reader((editor, _) => {
+  with_readers((editor, _, _) => {
     (b, m) = (post(editor, "coast", bakery), post(editor, "coast", mayor))
     (c, d) = (correct(editor, b, [retraction_notice]), correct(editor, m, [retraction_notice]))
     ordinary = post(editor, "city", [retraction_notice])

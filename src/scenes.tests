@@ -1,8 +1,38 @@
 // Steps for the tests that run the real server on a simulated network, disk and clock.
 import json
 import server/scenarios { Reply, TestClient, anonymous, as_user, becomes_true }
+import ./main
 
-pub const admin_settings: List<Text> = ["ADMIN_NAME=chief", "ADMIN_PASSWORD=chief password"]
+pub fn with_server(scene: fn()) {
+  scenarios.run(main.main, settings: ["ADMIN_NAME=chief", "ADMIN_PASSWORD=chief password"], scene)
+}
+
+// The scene is given an editor, and Ann and Bob, who take coast and hill.
+pub fn with_readers(scene: fn(TestClient, TestClient, TestClient)) {
+  with_server(() => {
+    editor = open_newsroom()
+    scene(editor, subscriber("ann", ["coast", "hill"]), subscriber("bob", ["coast", "hill"]))
+  })
+}
+
+// Ann reads one version, and then another is posted. If it has news at any positions, it's an
+// update, and her card has just those until she reads it. Otherwise it's a reprint, with no card.
+pub fn expect_news(read: List<Text>, later: List<Text>, positions: List<Int>) {
+  with_readers((editor, ann, _) => {
+    mark_read(ann, post(editor, "coast", read))
+    id = post(editor, "hill", later)
+    if positions.is_empty() {
+      expect kinds_of(editor, id) == ["original", "reprint"]
+    } else {
+      expect kinds_of(editor, id) == ["original", "update"]
+      expect cards_of(ann) == [("new_paragraphs", id, positions)]
+      expect feed_of(ann) == [(id, positions.map(at => later[at]))]
+      mark_read(ann, id)
+    }
+
+    expect cards_of(ann).is_empty()
+  })
+}
 
 pub fn sign_up(name: Str) -> TestClient {
   as_user(name).with_login(anonymous().post("/join", "name={name}&password={name}+password", :form))
