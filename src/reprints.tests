@@ -1,36 +1,76 @@
 // These tests post reprints of one story on the real server, and look at what its readers are
 // shown.
-import json
-import server/scenarios
-import ./samples { closing, mistake, numbered_sentence, repairs, truth, wall }
+import server/scenarios { kill, start }
+import ./samples { closing, flood, harbor, harbor_news, repairs, wall }
 import ./scenes {
-  boilerplate_of, cards_of, correct, expect_news, kinds_of, list_boilerplate, mark_read, post,
-  stories_of, with_readers, withdraw,
+  cards_of, expect_news, feed_of, kinds_of, list_boilerplate, mark_read, open_newsroom, post,
+  subscriber, with_readers, with_server,
 }
 
 with scenarios
 
-test "a footer of short paragraphs is learned, and then isn't news" {
-  footer: List<Text> = [
-    "Copyright 2027 Hill Magazine Limited.",
-    "All rights are reserved worldwide.",
-    "Subscribe today and save ten pounds.",
-  ]
+test "each subscriber gets one card, from the fullest version in their titles" {
+  with_server(() => {
+    editor = open_newsroom()
+    (whole, trimmed) = (post(editor, "coast", harbor), post(editor, "hill", harbor[..3].list()))
+    excerpt = post(editor, "city", [harbor[0]])
+    (ann, bo) = (subscriber("ann", ["coast", "hill", "city"]), subscriber("bo", ["hill", "city"]))
+    expect feed_of(ann) == [(whole, harbor)]
+    expect feed_of(bo) == [(trimmed, harbor[..3].list())]
+    expect feed_of(subscriber("cy", [])).is_empty()
 
-  with_readers((editor, ann, _) => {
-    for story in 0..3 {
-      own = List.filled_by(2, at => numbered_sentence("s{story}p{at}", 30))
-      mark_read(ann, post(editor, "hill", own + footer))
-    }
-
-    expect boilerplate_of(editor) == [footer.join("\n")]
-    expect editor.get("/boilerplate").text_at("passages.0.status") == "learned"
-
-    mark_read(ann, post(editor, "coast", wall))
-    hill = post(editor, "hill", wall + footer)
-    expect cards_of(ann).is_empty() and kinds_of(editor, hill) == ["original", "reprint"]
-    expect stories_of(editor).size == 4
+    card = bo.get("/feed")
+    expect card.text_at("cards.0.status") == "unread"
+      and card.int_at("cards.0.other_versions.size") == 1
+    expect card.text_at("cards.0.other_versions.0.article") == excerpt
+    expect bo.put("/reads/{whole}", "").status() == 404
   })
+}
+
+test "a story that's been read returns only with new paragraphs from a title that's taken" {
+  with_readers((editor, ann, _) => {
+    mark_read(ann, post(editor, "coast", harbor))
+    _ = post(editor, "hill", harbor[..4].list())
+    update = post(editor, "city", harbor + [harbor_news])
+    expect feed_of(ann).is_empty()
+
+    // What she read still counts once she has dropped its title.
+    _ = ann.delete("/subscriptions/coast")
+    _ = ann.put("/subscriptions/city", "")
+    expect feed_of(ann) == [(update, [harbor_news])]
+    expect ann.get("/feed").text_at("cards.0.status") == "new_paragraphs"
+    expect ann.get("/feed").int_at("cards.0.paragraphs.0.position") == 5
+
+    mark_read(ann, update)
+    kill()
+    start([])
+    expect feed_of(ann).is_empty()
+  })
+}
+
+const fair = "The fair opens on Friday. The parade is on Saturday."
+const long_fair = "The fair, now in its tenth year, opens on Friday. The parade, weather permitting, is on Saturday."
+
+test "a changed word is news, though the next sentence has it" {
+  (read, changed) = each(
+    (fair, "The fair opens on Saturday. The parade is on Saturday."),
+    (
+      "Smith was found guilty of fraud. Jones was found innocent of fraud.",
+      "Smith was found innocent of fraud.",
+    ),
+    (
+      "The tap water is not safe to drink. Bottled water is safe to drink.",
+      "The tap water is safe to drink.",
+    ),
+  )
+  expect_news(flood + [read], flood + [changed], [2])
+}
+
+test "sentences that are trimmed or run together aren't news, unless they're both" {
+  run_on = "The fair opens on Friday; the parade is on Saturday."
+  expect_news(flood + [long_fair], flood + [fair], [])
+  expect_news(flood + [fair], flood + [run_on], [])
+  expect_news(flood + [long_fair], flood + [run_on], [2])
 }
 
 test "a new break just after a negation isn't news" {
@@ -80,105 +120,6 @@ test "boilerplate after a single letter's stop is neither news nor fuller" {
     hill = post(editor, "hill", wall + ["{closing} {rights}"])
     expect cards_of(ann).is_empty() and kinds_of(editor, hill) == ["original", "reprint"]
     expect cards_of(bob) == [("unread", coast, [0, 1, 2, 3])]
-  })
-}
-
-const two = "Two people were badly hurt when the wall fell on the quay."
-const nine = "Nine people were killed when the wall fell on the quay."
-
-test "a late reprint of the first version doesn't bury an update or a correction" {
-  is_correction = each(false, true)
-  with_readers((editor, ann, _) => {
-    first = post(editor, "coast", wall + [two])
-    update = if is_correction {
-      correct(editor, first, wall + [nine])
-    } else {
-      post(editor, "coast", wall + [nine])
-    }
-
-    hill = post(editor, "hill", wall + [two])
-    expect cards_of(ann) == [("unread", hill, [0, 1, 2])]
-    mark_read(ann, hill)
-    expect cards_of(ann) == [("new_paragraphs", update, [2])]
-    mark_read(ann, update)
-    expect cards_of(ann).is_empty()
-  })
-}
-
-test "nor does a late reprint that trims a withdrawn version" {
-  with_readers((editor, ann, _) => {
-    correction = correct(editor, post(editor, "coast", wall + [two]), wall + [nine])
-    mark_read(ann, post(editor, "hill", wall + [two.replace("badly ", "")]))
-    expect cards_of(ann) == [("new_paragraphs", correction, [2])]
-  })
-}
-
-test "another title's new wording isn't a late reprint" {
-  with_readers((editor, ann, _) => {
-    _ = post(editor, "coast", wall + [two])
-    mark_read(ann, post(editor, "hill", wall + [nine]))
-    expect cards_of(ann).is_empty()
-  })
-}
-
-test "a title's return to its own first wording isn't a late reprint" {
-  with_readers((editor, ann, _) => {
-    for text in [two, nine] { _ = post(editor, "coast", wall + [text]) }
-    mark_read(ann, post(editor, "coast", wall + [two]))
-    expect cards_of(ann).is_empty()
-  })
-}
-
-test "a late reprint buries nothing by a new break, a cut after \"p.m.\" or a top line" {
-  (first, late, changed, top_line) = each(
-    ("It is not safe, so {two}", "It is not safe. So {two}", "So {nine}", "Storm"),
-    (
-      "{closing} Nobody was on it. {repairs}",
-      "{closing} {repairs}",
-      "{closing} Repairs will begin in June.",
-      "Storm",
-    ),
-    (two, two, nine, "Panic when the wall fell on the people on the quay"),
-  )
-
-  with_readers((editor, ann, _) => {
-    withdraw(editor, post(editor, "coast", wall + [first]))
-    update = post(editor, "coast", wall + [changed])
-    mark_read(ann, post(editor, "hill", [top_line] + wall + [late]))
-    expect cards_of(ann) == [("new_paragraphs", update, [2])]
-  })
-}
-
-test "nor by boilerplate that's like the update" {
-  appeal = "Anyone who saw what happened should call the newsdesk today."
-  with_readers((editor, ann, _) => {
-    _ = list_boilerplate(editor, appeal)
-    _ = post(editor, "coast", wall)
-    update = post(editor, "coast", wall + [appeal.replace("newsdesk", "police")])
-    mark_read(ann, post(editor, "hill", wall + [appeal]))
-    expect cards_of(ann) == [("new_paragraphs", update, [2])]
-  })
-}
-
-test "a correction that only cuts a word doesn't reach someone who read just a late reprint" {
-  with_readers((editor, ann, _) => {
-    first = post(editor, "coast", wall + [mistake])
-    _ = correct(editor, first, wall + [truth])
-    hill = post(editor, "hill", wall + [mistake])
-    mark_read(ann, hill)
-    expect cards_of(ann).is_empty()
-    expect editor.get("/stories/{first}").json_at("versions.1.still_in") == json.encode([hill])
-  })
-}
-
-test "a late reprint's old wording is news to someone who read only a still later update" {
-  with_readers((editor, ann, _) => {
-    for text in [two, nine] { _ = post(editor, "coast", wall + [text]) }
-    hill = post(editor, "hill", wall + [two])
-    mark_read(ann, post(editor, "coast", wall + [nine]))
-    expect cards_of(ann) == [("new_paragraphs", hill, [2])]
-    mark_read(ann, hill)
-    expect cards_of(ann).is_empty()
   })
 }
 
