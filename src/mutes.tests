@@ -2,7 +2,7 @@
 import json
 import tasks
 import server/scenarios { anonymous, checkpoint, kill, start, TestClient }
-import ./samples { bakery, chess, comet, copyright, mayor, preamble }
+import ./samples { bakery, chess, comet, copyright, mayor, preamble, wall }
 import ./scenes {
   cards_of, correct, list_boilerplate, mark_read, mute, others_of, post, rule_on, stories_of,
   unmute, with_readers, withdraw,
@@ -222,5 +222,19 @@ test "a muted story shows a correction that's owed, and nothing else" {
     expect cards_of(ann).is_empty()
     unmute(ann, b)
     expect cards_of(ann) == [("new_paragraphs", update, [2])]
+  })
+}
+
+test "a roundup spreads a mute, even once it's withdrawn, until the stories are separated" {
+  rooftops = "Rooftop beekeepers have had their best season in a decade, thanks to a wet May."
+  with_readers((editor, ann, _) => {
+    (muted, other) = (post(editor, "coast", wall), post(editor, "coast", [rooftops]))
+    mute(ann, muted)
+    roundup = post(editor, "hill", wall + [rooftops])
+    expect cards_of(ann).is_empty()
+    withdraw(editor, roundup)
+    expect cards_of(ann).is_empty()
+    expect rule_on(editor, "/separations", muted, other).status() == 200
+    expect cards_of(ann) == [("unread", other, [0])]
   })
 }

@@ -1,4 +1,5 @@
 // These tests list, learn and dismiss boilerplate on the real server, in a simulation.
+import json
 import server/scenarios { becomes_true }
 import ./samples {
   chess, comet, copyright, disclaimer, harbor, numbered_sentence, ovens, preamble, quay, wall,
@@ -42,6 +43,10 @@ test "a footer is learned from three stories, and then doesn't bring one back" {
   })
 }
 
+fn unrelated_text(story: Int) -> List<Text> {
+  List.filled_by(2, at => numbered_sentence("s{story}p{at}", 30))
+}
+
 test "a footer of short paragraphs is learned, and then isn't news" {
   footer: List<Text> = [
     "Copyright 2027 Hill Magazine Limited.",
@@ -51,8 +56,7 @@ test "a footer of short paragraphs is learned, and then isn't news" {
 
   with_readers((editor, ann, _) => {
     for story in 0..3 {
-      own = List.filled_by(2, at => numbered_sentence("s{story}p{at}", 30))
-      mark_read(ann, post(editor, "hill", own + footer))
+      mark_read(ann, post(editor, "hill", unrelated_text(story) + footer))
     }
 
     expect boilerplate_of(editor) == [footer.join("\n")]
@@ -106,5 +110,47 @@ test "boilerplate can be changed in a story with a great many versions" {
     }
 
     expect editor.get("/stories").int_at("stories.0.versions.size") == 135
+  })
+}
+
+test "listing a dismissed passage's words again keeps its id, and replaces its text" {
+  with_server(() => {
+    editor = open_newsroom()
+    id = list_boilerplate(editor, "All rights reserved.").text_at("id")
+    expect editor.delete("/boilerplate/{id}").status() == 200
+    _ = list_boilerplate(editor, "ALL RIGHTS RESERVED!")
+    expect boilerplate_of(editor) == ["ALL RIGHTS RESERVED!"]
+    listed = editor.get("/boilerplate")
+    expect listed.text_at("passages.0.id") == id and listed.text_at("passages.0.status") == "listed"
+    expect editor.delete("/boilerplate/nope").status() == 404
+  })
+}
+
+test "passages are listed in pages" {
+  texts: List<Text> = ["ALL RIGHTS RESERVED!", "Printed in Wales."]
+  with_server(() => {
+    editor = open_newsroom()
+    for text in texts { _ = list_boilerplate(editor, text) }
+    first = editor.get("/boilerplate?limit=1")
+    second = editor.get("/boilerplate?limit=1&from={first.text_at("next")}")
+    expect first.int_at("passages.size") == 1 and second.int_at("passages.size") == 1
+    expect [first, second].map(page => page.text_at("passages.0.text")).sorted() == texts
+    expect second.json_at("next") == "null"
+  })
+}
+
+test "a dismissed passage can be learned within a longer sentence" {
+  appeal = "Anyone who saw what happened should call the police today."
+  quoted = "Anyone who saw what happened should call the police today, officials said."
+  with_server(() => {
+    editor = open_newsroom()
+    id = list_boilerplate(editor, appeal).text_at("id")
+    expect editor.delete("/boilerplate/{id}").status() == 200
+    for story in 0..3 { _ = post(editor, "coast", unrelated_text(story) + [quoted]) }
+
+    listed = json.parse(editor.get("/boilerplate").body)
+    statuses =
+      listed.at("passages").items().map(each => (each.at("status").text(), each.at("text").text()))
+    expect statuses.sorted() == [("dismissed", appeal), ("learned", quoted)]
   })
 }

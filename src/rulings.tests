@@ -1,8 +1,9 @@
 // These tests review, separate and join stories on the real server, in a simulation.
 import server/scenarios
-import ./samples { bees, harbor, harbor_news }
+import ./samples { bees, harbor, harbor_news, wall }
 import ./scenes {
-  are_grouped, feed_of, mark_read, open_newsroom, post, rule_on, subscriber, with_server,
+  are_grouped, cards_of, feed_of, mark_read, open_newsroom, post, rule_on, sign_up, stories_of,
+  subscriber, with_readers, with_server,
 }
 
 with scenarios
@@ -84,5 +85,20 @@ test "what was read in an article stays seen once it's separated from the story"
     reprint = post(editor, "coast", harbor + [harbor_news])
     for id in [first, reprint] { _ = rule_on(editor, "/separations", id, update) }
     expect are_grouped(editor, first, reprint) and feed_of(ann).is_empty()
+  })
+}
+
+test "an editor's articles and separations outlast her account" {
+  with_readers((chief, ann, _) => {
+    eve = sign_up("eve")
+    expect chief.put("/editors/eve", "").status() == 204
+    (first, second) = (post(eve, "coast", wall), post(eve, "hill", wall))
+    expect rule_on(eve, "/separations", first, second).status() == 200
+    expect eve.delete("/me").status() == 204
+    expect eve.get("/titles").status() == 401
+
+    third = post(chief, "hill", wall)
+    expect stories_of(chief) == [[first, third], [second]]
+    expect cards_of(ann) == [("unread", third, [0, 1]), ("unread", second, [0, 1])]
   })
 }
