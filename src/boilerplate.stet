@@ -55,11 +55,11 @@ pub fn recheck(edit state: State, id: Str, now: Moment, max_words: Int = batch_w
 
 // Saves each stretch of sentences that a new article shares with enough unrelated stories.
 pub fn learn_from(edit state: State, article: Str, now: Moment) {
-  stock = stock_sentences(state, article)
-  if stock.is_empty() { return }
+  widespread = widespread_sentences(state, article)
+  if widespread.is_empty() { return }
 
   var lessons = List<Text>()
-  for lines in stretches(state, article, stock) {
+  for lines in stretches(state, article, widespread) {
     fresh = as_passages(lines).filter(text => not state.passages.has(Paragraph(text).id()))
     if count_words(fresh) >= min_learned_words { lessons.append(fresh) }
   }
@@ -71,14 +71,15 @@ pub fn learn_from(edit state: State, article: Str, now: Moment) {
 
 fn count_words(texts: [Text]) -> Int { texts.sum(text => Paragraph(text).words().size) }
 
-// Returns the stock sentences that are in a row, with a line for each paragraph that they're in.
+// Returns the widespread sentences that are in a row, with a line for each of their paragraphs.
 // A paragraph with no words, such as "* * *", doesn't end a stretch.
-fn stretches(state: State, article: Str, stock: Set<List<Word>>) -> List<List<Text>> {
+fn stretches(state: State, article: Str, widespread: Set<List<Word>>) -> List<List<Text>> {
   wording = state.wording_of(article)
   var found = List<List<Text>>(), lines = List<Text>()
   for position, paragraph in state.text_of(article) {
     if wording[position].words().is_empty() { continue }
-    rows = split_sentences(paragraph).split_where(text => not stock.has(Paragraph(text).words()))
+    rows =
+      split_sentences(paragraph).split_where(text => not widespread.has(Paragraph(text).words()))
     for at, row in rows {
       if at > 0 { found.push(replace(edit lines, [])) }
       if not row.is_empty() { lines.push(row.join(" ")) }
@@ -104,14 +105,15 @@ fn is_the_story_itself(shared_words: Int, article_words: Int) -> Bool {
   shared_words > max_footer_words and shared_words * 4 > article_words * 3
 }
 
+// Returns the article's sentences that enough unrelated stories have, and that no passage has yet.
 // This counts lineages and not stories, or separating two reprints from a story would turn its
 // whole text into boilerplate.
-fn stock_sentences(state: State, article: Str) -> Set<List<Word>> {
+fn widespread_sentences(state: State, article: Str) -> Set<List<Word>> {
   paragraphs = state.wording_of(article)
   own_lineage = state.placement(article).lineage
   var lineages = Map<List<Word>, Set<Text>>()
   for paragraph in paragraphs {
-    for number in paragraph.own_sentences(run => state.is_in_a_passage(run)) {
+    for number in paragraph.own_sentence_numbers(run => state.is_in_a_passage(run)) {
       lineages[paragraph.sentences[number]] = Set.of([own_lineage])
     }
   }

@@ -18,8 +18,8 @@ pub fn choose(available: [Version], reader: Reader) -> Card? {
     result is some(card)
       and card.paragraphs == range_list(0, available[card.version].paragraphs.size)
       and every other in available {
-        own_words(other.paragraphs, reader.state)
-          <= own_words(available[card.version].paragraphs, reader.state)
+        plain_fullness(other.paragraphs, reader.state)
+          <= plain_fullness(available[card.version].paragraphs, reader.state)
       }
   }
 
@@ -38,8 +38,8 @@ pub fn choose(available: [Version], reader: Reader) -> Card? {
   claim every other in available {
     if not reader.seen.is_empty() and not new_paragraphs(other, reader).is_empty() {
       result is some(card)
-        and own_words(other.paragraphs, reader.state)
-          <= own_words(available[card.version].paragraphs, reader.state)
+        and plain_fullness(other.paragraphs, reader.state)
+          <= plain_fullness(available[card.version].paragraphs, reader.state)
     }
   }
 
@@ -58,13 +58,13 @@ pub fn choose(available: [Version], reader: Reader) -> Card? {
     }
   }
 
-  // The later of two equally full versions wins, since it may be a correction. Searching for news
-  // is the slow part, so it's only done for a version that could win.
+  // The later of two equally full versions wins, since a word may have changed. Searching for
+  // news is the slow part, so it's only done for a version that could win.
   var best: Card? = none, most_words = 0
   for at, version in reverse available {
     invariant if best is some(card) {
       card.version < available.size
-        and most_words == own_words(available[card.version].paragraphs, reader.state)
+        and most_words == plain_fullness(available[card.version].paragraphs, reader.state)
         and if reader.seen.is_empty() {
           card.paragraphs == range_list(0, available[card.version].paragraphs.size)
         }
@@ -93,15 +93,15 @@ pub fn choose(available: [Version], reader: Reader) -> Card? {
 
 // The number of words, leaving out boilerplate.
 pub fn fullness(version: Version, boilerplate: any Boilerplate) -> Int {
-  claim result == own_words(version.paragraphs, boilerplate)
+  claim result == plain_fullness(version.paragraphs, boilerplate)
 
-  version.paragraphs.sum(paragraph => count_own_words(paragraph, boilerplate))
+  version.paragraphs.sum(paragraph => paragraph_fullness(paragraph, boilerplate))
 }
 
-fn count_own_words(paragraph: Paragraph, boilerplate: any Boilerplate) -> Int {
-  claim result == own_words_of(paragraph, boilerplate)
+fn paragraph_fullness(paragraph: Paragraph, boilerplate: any Boilerplate) -> Int {
+  claim result == plain_paragraph_fullness(paragraph, boilerplate)
 
-  own = paragraph.own_sentences(run => boilerplate.has_run(run))
+  own = paragraph.own_sentence_numbers(run => boilerplate.has_run(run))
   var count = 0
   for at, number in own {
     invariant count == own[..at].sum(done => words_before_boilerplate(paragraph, done, boilerplate))
@@ -112,15 +112,15 @@ fn count_own_words(paragraph: Paragraph, boilerplate: any Boilerplate) -> Int {
   count
 }
 
-pub spec fn own_words(paragraphs: [Paragraph], boilerplate: any Boilerplate) -> Int {
-  paragraphs.sum(paragraph => own_words_of(paragraph, boilerplate))
+pub spec fn plain_fullness(paragraphs: [Paragraph], boilerplate: any Boilerplate) -> Int {
+  paragraphs.sum(paragraph => plain_paragraph_fullness(paragraph, boilerplate))
 }
 
 // This leaves out whole sentences of boilerplate, and any that follows a single letter's stop.
-spec fn own_words_of(paragraph: Paragraph, boilerplate: any Boilerplate) -> Int {
+spec fn plain_paragraph_fullness(paragraph: Paragraph, boilerplate: any Boilerplate) -> Int {
   opaque
   range_list(0, paragraph.sentences.size)
-    .filter(number => paragraph.own_words_in(number, run => boilerplate.has_run(run)) > 0)
+    .filter(number => paragraph.has_own_word(number, run => boilerplate.has_run(run)))
     .sum(number => words_before_boilerplate(paragraph, number, boilerplate))
 }
 

@@ -63,11 +63,11 @@ test "a live blog's card is quick for someone who stopped reading it halfway" {
 
 type Habit = reads_all | skips_every_other | stops_early | starts_late
 
-// So does this. In a blog that's corrected, each entry is reworded in the version after its first.
+// So does this. In a blog that's revised, each entry is reworded in the version after its first.
 test "it's quick however the blog is kept and read" {
-  (habit, is_corrected) = (each(Habit.all), each(false, true))
+  (habit, is_revised) = (each(Habit.all), each(false, true))
   var versions = live_blog()
-  if is_corrected {
+  if is_revised {
     for edit version in versions[..299] { version.paragraphs[0].sentences[0][7] = 0 }
   }
 
@@ -79,7 +79,7 @@ test "it's quick however the blog is kept and read" {
   })
 
   expected: Int? = if habit is :stops_early {
-    if is_corrected { 201 } else { 200 }
+    if is_revised { 201 } else { 200 }
   } else {
     none
   }

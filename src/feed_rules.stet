@@ -128,7 +128,7 @@ pub spec fn lists_other_versions(state: State, subscriber: Str, card: Card) -> B
 
 pub spec fn fullness_of(state: State, id: Str) -> Int {
   wording = state.wordings.row(id) else return 0
-  cards.own_words(wording.paragraphs, state)
+  cards.plain_fullness(wording.paragraphs, state)
 }
 
 // Whether the paragraph has a sentence that isn't in, or a trim of, anything that's been read.

@@ -14,7 +14,7 @@ test "each version is compared with the earlier one that it's most like" {
     == ["original of none", "reprint of 0", "excerpt of 0", "update of 0", "reprint of 3"]
 }
 
-test "a correction is an update, though it's no longer" {
+test "a changed word makes an update, though the version is the same length" {
   expect labels([harbor, harbor.map(text => text.replace("four", "five"))])[1] == "update of 0"
 }
 

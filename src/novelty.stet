@@ -63,7 +63,7 @@ fn is_new(version: Version, at: Size, reader: Reader) -> Bool {
 
   paragraph = version.paragraphs[at]
   if reader.seen.last_where(other => other.paragraphs.has(paragraph)) is not none { return false }
-  paragraph.own_sentences(run => reader.state.is_boilerplate(run)).any(number => {
+  paragraph.own_sentence_numbers(run => reader.state.is_boilerplate(run)).any(number => {
     not is_known(sentence_at(version.paragraphs, at, number), version, reader)
   })
 }

@@ -38,7 +38,7 @@ test "restyled, moved, merged, split and trimmed paragraphs aren't new" {
     .is_empty()
 }
 
-test "a correction is new" {
+test "a changed word is new" {
   expect news([harbor[1].replace("Twelve", "Twenty")], harbor) == [0]
   expect news([harbor[2].replace("did not", "did")], harbor) == [0]
   expect news(["It will cost 5 million in all."], ["It will cost 1.5 million in all."]) == [0]
@@ -54,7 +54,7 @@ test "boilerplate and ornaments aren't new" {
   expect news(["{copyright} Two sank."], harbor) == [0]
 }
 
-test "a mistake isn't new to someone who has read its correction" {
+test "an old wording isn't new to someone who has read a later one" {
   expect missed(harbor, harbor.map(text => text.replace("Twelve", "Twenty"))).is_empty()
 }
 
@@ -149,7 +149,7 @@ test "nothing is new in the same text with other paragraph breaks" (lines: [Line
   expect news(lay_out(lines, 1), lay_out(lines, 0)).is_empty()
 }
 
-test "a correction after an abbreviation is new, though its word is elsewhere in the article" {
+test "a changed word after an abbreviation is new, though it's elsewhere in the article" {
   lead = "Mr. Smith counted 14 boats."
   (first, changed) = each(
     ("The fine was paid by Mr. Jones.", "The fine was paid by Mr. Smith."),

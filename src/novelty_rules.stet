@@ -60,7 +60,7 @@ spec fn has_unread_sentence(
   paragraph = version.paragraphs.get(at) else return false
   every other in reader.seen { not other.paragraphs.has(paragraph) }
     and any number, sentence in paragraph.sentences {
-      paragraph.own_words_in(number, run => reader.state.is_boilerplate(run)) > 0
+      paragraph.has_own_word(number, run => reader.state.is_boilerplate(run))
         and is_too_late_to_reword(sentence)
         and not is_read(plain_sentence(version.paragraphs, at, number), reader)
     }
@@ -69,7 +69,7 @@ spec fn has_unread_sentence(
 pub spec fn has_fresh_word(version: Version, at: Int, reader: Reader) -> Bool {
   paragraph = version.paragraphs.get(at) else return false
   any number, sentence in paragraph.sentences {
-    paragraph.own_words_in(number, run => reader.state.is_boilerplate(run)) > 0
+    paragraph.has_own_word(number, run => reader.state.is_boilerplate(run))
       and is_latest(sentence, version, reader.seen)
       and any word in head_of(plain_sentence(version.paragraphs, at, number), reader).words {
         every other in reader.seen {
@@ -111,7 +111,7 @@ pub spec fn is_latest_but_for_reprints(sentence: [Word], version: Version, reade
 pub spec fn is_late_reprint(other: Version, version: Version, reader: Reader) -> Bool {
   other.title != version.title and every at in other.top_lines..other.paragraphs.size {
     every number in 0..other.paragraphs[at].sentences.size {
-      if other.paragraphs[at].own_words_in(number, run => reader.state.is_boilerplate(run)) > 0 {
+      if other.paragraphs[at].has_own_word(number, run => reader.state.is_boilerplate(run)) {
         reader.story_had_before(plain_sentence(other.paragraphs, at, number), version.id)
       }
     }

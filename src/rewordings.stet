@@ -43,14 +43,14 @@ fn is_reprinted(version: Version, at: Size, number: Size, article: Str, reader: 
   if reader.story_had_before(sentence_at(version.paragraphs, at, number), article) { return true }
   if at >= version.top_lines
       and version.paragraphs[at]
-        .own_sentences(run => reader.state.is_boilerplate(run))
+        .own_sentence_numbers(run => reader.state.is_boilerplate(run))
         .has(number) {
     return false
   }
 
   every position in version.top_lines..version.paragraphs.size {
     version.paragraphs[position]
-      .own_sentences(run => reader.state.is_boilerplate(run))
+      .own_sentence_numbers(run => reader.state.is_boilerplate(run))
       .all(own => reader.story_had_before(sentence_at(version.paragraphs, position, own), article))
   }
 }

@@ -1,5 +1,7 @@
 // Takes a sentence out of its article, along with what's needed to judge whether it has been read.
-import ./wording { is_all_covered, is_stock, negation_reach, Paragraph, Run, run_length, Word }
+import ./wording {
+  is_all_boilerplate, is_all_covered, negation_reach, Paragraph, Run, run_length, Word,
+}
 
 // `before` has the two words that come before it in its article, if there are that many.
 pub data Sentence { words: List<Word>, before: List<Word>, part_starts: List<Size> }
@@ -93,9 +95,9 @@ pub fn head_size(
   // A timetable can be one sentence of thousands of parts, so only those where a tail could start
   // are tried.
   (starts, read) = (Set.of(part_starts), Set.of(tails))
-  stock_starts = part_starts.filter(start => {
+  boilerplate_starts = part_starts.filter(start => {
     start + run_length <= words.size
-      and is_stock(words[start..start + run_length], run => boilerplate.has_run(run))
+      and is_all_boilerplate(words[start..start + run_length], run => boilerplate.has_run(run))
   })
 
   var end: Size = words.size
@@ -105,7 +107,7 @@ pub fn head_size(
         == plain_head_size(words, part_starts, tails, boilerplate)
 
     rest = words[..end]
-    likely = (copy stock_starts) + short_or_read_starts(rest, read)
+    likely = (copy boilerplate_starts) + short_or_read_starts(rest, read)
     prove every start in part_starts {
       if is_tail(rest, start, tails, boilerplate) { likely.has(start) }
     }
@@ -119,7 +121,8 @@ pub fn head_size(
       }
 
       if start >= cut or not starts.has(start) { continue }
-      if is_stock(rest[start..], run => boilerplate.has_run(run)) or read.has(rest[start..]) {
+      if is_all_boilerplate(rest[start..], run => boilerplate.has_run(run))
+          or read.has(rest[start..]) {
         cut = start
       }
     }

@@ -223,7 +223,7 @@ pub fn State.corrections_of(self, original: Str) -> List<Text> {
   @corrections.all_with_key(it => it.original, original).keys()
 }
 
-// A stock phrase can be in much of the archive, so only its newest holders are looked at. A real
+// A common phrase can be in much of the archive, so only its newest holders are looked at. A real
 // match shares many anchors, and is found by the rarer ones.
 pub const max_holders = 25
 

@@ -15,12 +15,12 @@ test "the whole article brings two earlier excerpts together" {
 }
 
 // The two share 8 runs or more, but never 12 words in a row.
-test "a brief is grouped with its correction" {
+test "a brief is grouped with a version that changes one word" {
   for length in 17..=23 {
     for name in numbered_words("brief", 10) {
       var words = numbered_words(name, length)
       first = words.join(" ")
-      words[length / 2] = "corrected"
+      words[length / 2] = "changed"
       expect layout(archive([[first], [words.join(" ")]])) == "aa"
     }
   }

@@ -70,7 +70,7 @@ fn is_brief(paragraphs: [Paragraph]) -> Bool {
 }
 
 // The runs that an article is indexed by, and that others are looked up by. A brief needs them all,
-// since one corrected word can leave it no 12 in a row in common with its original.
+// since one changed word can leave it no 12 in a row in common with its original.
 pub fn anchors_of(paragraphs: [Paragraph]) -> List<Run> {
   needs_all = is_brief(paragraphs)
   paragraphs.flat_map(paragraph => if needs_all { paragraph.runs() } else { paragraph.anchors() })
@@ -146,15 +146,15 @@ fn is_in_marked_run(marks: [Bool], word: Size) -> Bool {
 }
 
 // Returns the number of each sentence that has any word that isn't boilerplate.
-pub fn Paragraph.own_sentences(self, is_boilerplate: pure fn(Run) -> Bool) -> List<Size> {
+pub fn Paragraph.own_sentence_numbers(self, is_boilerplate: pure fn(Run) -> Bool) -> List<Size> {
   claim result
-    == range_list(0, @sentences.size).filter(number => @own_words_in(number, is_boilerplate) > 0)
+    == range_list(0, @sentences.size).filter(number => @has_own_word(number, is_boilerplate))
 
   covered = @cover(is_boilerplate)
   var own = List<Size>(), start = 0
   for number, sentence in @sentences {
     invariant start == @start_of(number)
-    invariant own == range_list(0, number).filter(done => @own_words_in(done, is_boilerplate) > 0)
+    invariant own == range_list(0, number).filter(done => @has_own_word(done, is_boilerplate))
 
     if covered[start..start + sentence.size].has(false) { own.push(number) }
     start += sentence.size
@@ -164,7 +164,7 @@ pub fn Paragraph.own_sentences(self, is_boilerplate: pure fn(Run) -> Bool) -> Li
 }
 
 // Whether these words would all be boilerplate, if they were a sentence by themselves.
-pub fn is_stock(words: [Word], is_boilerplate: pure fn(Run) -> Bool) -> Bool {
+pub fn is_all_boilerplate(words: [Word], is_boilerplate: pure fn(Run) -> Bool) -> Bool {
   claim result == is_all_covered(words, is_boilerplate)
 
   if words.size < run_length { return words.is_empty() or is_boilerplate(hash_run(words)) }
@@ -194,15 +194,15 @@ pub spec fn is_all_covered(words: [Word], is_boilerplate: pure fn(Run) -> Bool) 
   }
 }
 
-// The number of words in the sentence, unless it's wholly boilerplate.
-pub spec fn Paragraph.own_words_in(self, number: Int, is_boilerplate: pure fn(Run) -> Bool) -> Int {
-  sentence = @sentences.get(number) else return 0
+// Whether the sentence has any word that isn't boilerplate.
+pub spec fn Paragraph.has_own_word(
+  self,
+  number: Int,
+  is_boilerplate: pure fn(Run) -> Bool,
+) -> Bool {
+  sentence = @sentences.get(number) else return false
   start = @start_of(number)
-  if every at in start..start + sentence.size { @is_covered(at, is_boilerplate) } {
-    0
-  } else {
-    sentence.size
-  }
+  any at in start..start + sentence.size { not @is_covered(at, is_boilerplate) }
 }
 
 spec fn Paragraph.start_of(self, number: Int) -> Int {
@@ -232,7 +232,7 @@ pub fn is_negation(word: Word) -> Bool { negations.has(word) }
 pub const negation_reach = 2
 
 pub fn is_negated(sentence: [Word], at: Size) -> Bool {
-  (at >= 1 and is_negation(sentence[at - 1])) or (at >= 2 and is_negation(sentence[at - 2]))
+  sentence[..at].last_items(negation_reach).any(word => is_negation(word))
 }
 
 fn hash_run(words: [Word]) -> Run {
@@ -268,8 +268,8 @@ const before_numbers: List<Text> = [
   "vol", "pp", "fig", "approx",
 ]
 
-// Whether `before` ends in an initial or the like. A mistake either way can hide a correction, but
-// these seldom end a sentence, so it leans toward yes.
+// Whether `before` ends in an initial or the like. A mistake either way can hide a changed word,
+// but these seldom end a sentence, so it leans toward yes.
 fn is_abbreviation(before: Str, after: Str) -> Bool {
   word = stopped_word(before) else return false
   is_single_letter(word)
