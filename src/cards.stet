@@ -1,54 +1,55 @@
 // Decides what one story's card shows to one subscriber.
 import ./novelty { new_paragraphs }
-import ./novelty_rules { has_news, hides_nothing, is_unseen, outlasts_reprints }
+import ./novelty_rules { hides_nothing, is_unseen, must_bring_back, outlasts_reprints }
 import ./readers { Reader }
 import ./sentences { Boilerplate, head_size, plain_head_size }
 import ./versions { Version }
 import ./wording { Paragraph }
 
-// A position among the available versions, and positions among that version's paragraphs.
-pub data Card { version: Size, paragraphs: List<Size> }
+// What a card is to show: which of the available versions, and which of its paragraphs.
+pub data Choice { version: Size, positions: List<Size> }
 
 // `available` is oldest first, and the reader has seen nothing unless they've read the story.
-pub fn choose(available: [Version], reader: Reader) -> Card? {
-  claim if result is some(card) { card.version < available.size }
+pub fn choose(available: [Version], reader: Reader) -> Choice? {
+  claim if result is some(choice) { choice.version < available.size }
 
   // An unread story gets a card, with the whole of the fullest version.
   claim if reader.seen.is_empty() and not available.is_empty() {
-    result is some(card)
-      and card.paragraphs == range_list(0, available[card.version].paragraphs.size)
+    result is some(choice)
+      and choice.positions == range_list(0, available[choice.version].paragraphs.size)
       and every other in available {
         plain_fullness(other.paragraphs, reader.state)
-          <= plain_fullness(available[card.version].paragraphs, reader.state)
+          <= plain_fullness(available[choice.version].paragraphs, reader.state)
       }
   }
 
   // A story that's been read comes back only with paragraphs that haven't been seen.
-  claim if not reader.seen.is_empty() and result is some(card) {
-    not card.paragraphs.is_empty()
-      and every at in card.paragraphs { is_unseen(available[card.version].paragraphs, at, reader) }
+  claim if not reader.seen.is_empty() and result is some(choice) {
+    not choice.positions.is_empty() and every at in choice.positions {
+      is_unseen(available[choice.version].paragraphs, at, reader)
+    }
   }
 
   // Top lines alone never bring it back.
-  claim if not reader.seen.is_empty() and result is some(card) {
-    any at in card.paragraphs { at >= available[card.version].top_lines }
+  claim if not reader.seen.is_empty() and result is some(choice) {
+    any at in choice.positions { at >= available[choice.version].top_lines }
   }
 
   // It does come back if any version has something new, and in the fullest such version.
   claim every other in available {
     if not reader.seen.is_empty() and not new_paragraphs(other, reader).is_empty() {
-      result is some(card)
+      result is some(choice)
         and plain_fullness(other.paragraphs, reader.state)
-          <= plain_fullness(available[card.version].paragraphs, reader.state)
+          <= plain_fullness(available[choice.version].paragraphs, reader.state)
     }
   }
 
   claim every other in available {
-    if has_news(other, reader) { result is not none }
+    if must_bring_back(other, reader) { result is not none }
   }
 
-  claim if not reader.seen.is_empty() and result is some(card) {
-    hides_nothing(card.paragraphs, available[card.version], reader)
+  claim if not reader.seen.is_empty() and result is some(choice) {
+    hides_nothing(choice.positions, available[choice.version], reader)
   }
 
   // A late reprint never hides another title's update.
@@ -60,13 +61,13 @@ pub fn choose(available: [Version], reader: Reader) -> Card? {
 
   // The later of two equally full versions wins, since a word may have changed. Searching for
   // news is the slow part, so it's only done for a version that could win.
-  var best: Card? = none, most_words = 0
+  var best: Choice? = none, most_words = 0
   for at, version in reverse available {
-    invariant if best is some(card) {
-      card.version < available.size
-        and most_words == plain_fullness(available[card.version].paragraphs, reader.state)
+    invariant if best is some(choice) {
+      choice.version < available.size
+        and most_words == plain_fullness(available[choice.version].paragraphs, reader.state)
         and if reader.seen.is_empty() {
-          card.paragraphs == range_list(0, available[card.version].paragraphs.size)
+          choice.positions == range_list(0, available[choice.version].paragraphs.size)
         }
     }
 
@@ -77,14 +78,14 @@ pub fn choose(available: [Version], reader: Reader) -> Card? {
     }
 
     if best is not none and fullness(version, reader.state) <= most_words { continue }
-    paragraphs = if reader.seen.is_empty() {
+    positions = if reader.seen.is_empty() {
       List.filled_by(version.paragraphs.size, position => Size(position))
     } else {
       new_paragraphs(version, reader)
     }
 
-    if paragraphs.is_empty() and not reader.seen.is_empty() { continue }
-    best = Card { version: at, paragraphs }
+    if positions.is_empty() and not reader.seen.is_empty() { continue }
+    best = Choice { version: at, positions }
     most_words = fullness(version, reader.state)
   }
 

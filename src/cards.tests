@@ -2,45 +2,45 @@ import ./archives { as_versions, listing }
 import ./samples { chess, copyright, harbor, harbor_news, numbered_line }
 import ./wording { Paragraph }
 
-fn card_after(seen: [Version], available: [Version], listed: [Text] = []) -> Card? {
+fn choice_after(seen: [Version], available: [Version], listed: [Text] = []) -> Choice? {
   choose(available, Reader { state: listing(listed), seen })
 }
 
-// Returns the card for someone who can get all of these versions, and has read those at `read`.
-fn card(articles: [List<Text>], read: [Size]) -> Card? {
+// Returns the choice for someone who can get all of these versions, and has read those at `read`.
+fn choice(articles: [List<Text>], read: [Size]) -> Choice? {
   versions = as_versions(articles)
-  card_after(read.map(at => versions[at]), versions, [copyright])
+  choice_after(read.map(at => versions[at]), versions, [copyright])
 }
 
 test "an unread story shows the whole of its fullest version" {
-  expect card([[harbor[0]], harbor, harbor[..2].list()], [])
-    == Card { version: 1, paragraphs: [0, 1, 2, 3, 4] }
-  expect card([], []) is none
+  expect choice([[harbor[0]], harbor, harbor[..2].list()], [])
+    == Choice { version: 1, positions: [0, 1, 2, 3, 4] }
+  expect choice([], []) is none
 }
 
 test "boilerplate doesn't make a version fuller, and the later of two equals wins" {
-  expect card([[harbor[0], harbor[3]], [harbor[0], copyright]], [])?.version == 0
-  expect card([harbor, harbor], [])?.version == 1
+  expect choice([[harbor[0], harbor[3]], [harbor[0], copyright]], [])?.version == 0
+  expect choice([harbor, harbor], [])?.version == 1
 }
 
 test "a story that's been read comes back only with what's new" {
-  expect card([harbor, harbor[..3].list()], [0]) is none
-  expect card([harbor, harbor[..3].list()], [1]) == Card { version: 0, paragraphs: [3, 4] }
+  expect choice([harbor, harbor[..3].list()], [0]) is none
+  expect choice([harbor, harbor[..3].list()], [1]) == Choice { version: 0, positions: [3, 4] }
 }
 
 test "a shorter version is used if the fullest has nothing new" {
   versions: List<List<Text>> = [harbor, [harbor[0], harbor_news], [harbor[1], harbor_news, chess]]
-  expect card(versions, [0]) == Card { version: 2, paragraphs: [1, 2] }
-  expect card(versions, [0, 2]) is none
+  expect choice(versions, [0]) == Choice { version: 2, positions: [1, 2] }
+  expect choice(versions, [0, 2]) is none
 }
 
 test "an older version's top lines don't bring a story back either" {
-  expect card([["Weather", "By Ann", "Pictures by Bo"] + harbor, harbor], [1]) is none
+  expect choice([["Weather", "By Ann", "Pictures by Bo"] + harbor, harbor], [1]) is none
 }
 
 test "a fourth line is news, and then the top lines above it are shown" {
-  expect card([harbor, ["Weather", "By Ann", "Pictures by Bo", "Two sank"] + harbor], [0])
-    == Card { version: 1, paragraphs: [0, 1, 2, 3] }
+  expect choice([harbor, ["Weather", "By Ann", "Pictures by Bo", "Two sank"] + harbor], [0])
+    == Choice { version: 1, positions: [0, 1, 2, 3] }
 }
 
 // A live blog, which is posted again with each entry.
@@ -57,8 +57,8 @@ fn live_blog() -> List<Version> {
 // This fails by running out of time.
 test "a live blog's card is quick for someone who stopped reading it halfway" {
   versions = live_blog()
-  chosen = card_after(versions[..150], versions)
-  expect chosen == Card { version: 299, paragraphs: List.filled_by(150, at => Size(at)) }
+  chosen = choice_after(versions[..150], versions)
+  expect chosen == Choice { version: 299, positions: List.filled_by(150, at => Size(at)) }
 }
 
 type Habit = reads_all | skips_every_other | stops_early | starts_late
@@ -84,7 +84,7 @@ test "it's quick however the blog is kept and read" {
     none
   }
 
-  expect card_after(seen, versions)?.paragraphs.size == expected
+  expect choice_after(seen, versions)?.positions.size == expected
 }
 
 // So does this. No version has any news, so every one of them has to be searched.
@@ -98,15 +98,15 @@ test "it's quick when each reprint of a long story has its own byline and paragr
     top_lines: 1,
   })
 
-  expect card_after(versions[..1], versions) is none
+  expect choice_after(versions[..1], versions) is none
 }
 
 const rights = "All rights reserved."
 const credit = "Published by J. Smith and Sons of London Limited."
 const ends: List<Text> = ["at 9 p.m.", "in the U.S.", "for Plan B.", "at noon."]
 
-type Choice = Int where 0 <= it < 4
-data Line { end: Choice, is_kept: Bool, follower: Choice }
+type Pick = Int where 0 <= it < 4
+data Line { end: Pick, is_kept: Bool, follower: Pick }
 
 // The first version has a paragraph for each sentence, and the second has just one.
 test "whole sentences and boilerplate are judged alike, however the one before them ends" (
@@ -124,7 +124,7 @@ test "whole sentences and boilerplate are judged alike, however the one before t
   }
 
   versions = as_versions([read, [padded.join(" ")]])
-  expect (card_after(versions[..1], versions, listed) is not none) == has_news
+  expect (choice_after(versions[..1], versions, listed) is not none) == has_news
   expect fullness(versions[1], listing(listed)) == Paragraph(own.join(" ")).words().size
 }
 
@@ -133,5 +133,5 @@ test "it's quick when thousands of lines that end in a single letter are run tog
   lines = List.filled_by(9000, at => "At {at % 12} a.m.")
   listed = lines.first_items(each(0, 12))
   versions = as_versions([[chess] + lines, [chess, lines.reversed().join(" ")]])
-  expect card_after(versions[..1], versions, listed) is none
+  expect choice_after(versions[..1], versions, listed) is none
 }

@@ -1,5 +1,5 @@
 // Compares a correction with the articles before it in its chain.
-import ./cards { Card }
+import ./cards { Choice }
 import ./feed_rules { follows_any, is_changed, is_owed_after }
 import ./state { State }
 import ./versions { OldSentence }
@@ -20,21 +20,21 @@ pub fn old_sentences(state: State, original: Str, paragraphs: [Paragraph]) -> Li
   found
 }
 
-// Returns the card for the newest correction that's owed to someone who has read `seen`.
+// Chooses the newest correction that's owed to someone who has read `seen`.
 // `available` is oldest first.
-pub fn owed_card(state: State, available: [Text], seen: [Text]) -> Card? {
+pub fn choose_owed(state: State, available: [Text], seen: [Text]) -> Choice? {
   claim every at, id in available {
     if is_owed_after(state, id, other => seen.has(other)) {
-      result is some(card) and at <= card.version
+      result is some(choice) and at <= choice.version
     }
   }
 
-  claim if result is some(card) {
-    card.version < available.size
-      and is_owed_after(state, available[card.version], other => seen.has(other))
+  claim if result is some(choice) {
+    choice.version < available.size
+      and is_owed_after(state, available[choice.version], other => seen.has(other))
       and every position: Int {
-        card.paragraphs.any(shown => shown == position)
-          == is_changed(state, available[card.version], position, other => seen.has(other))
+        choice.positions.any(shown => shown == position)
+          == is_changed(state, available[choice.version], position, other => seen.has(other))
       }
   }
 
@@ -43,15 +43,15 @@ pub fn owed_card(state: State, available: [Text], seen: [Text]) -> Card? {
   read = paragraphs_in(state, seen)
   for at, id in reverse available {
     if not corrects_any(state, id, seen) { continue }
-    paragraphs = positions_outside(state, id, read)
+    positions = positions_outside(state, id, read)
     prove every position: Int {
-      paragraphs.any(shown => shown == position)
+      positions.any(shown => shown == position)
         == is_changed(state, id, position, other => seen.has(other))
     }
 
-    if not paragraphs.is_empty() {
-      prove is_changed(state, id, paragraphs[0], other => seen.has(other))
-      return Card { version: at, paragraphs }
+    if not positions.is_empty() {
+      prove is_changed(state, id, positions[0], other => seen.has(other))
+      return Choice { version: at, positions }
     }
   }
 

@@ -5,12 +5,12 @@ import json { Json }
 import server/http { Request, Response, SignedIn }
 import server/verbs { Verbs }
 import ./access { is_available }
-import ./cards
+import ./cards { Choice }
 import ./chains
 import ./feed_rules {
-  brings_news, can_get, fullness_of, has_been_told, has_muted, has_read, has_seen, is_changed,
-  is_newest_first, is_news, is_on_page, is_owed, is_owed_after, is_place_of, lists_other_versions,
-  shows_all_news, shows_its_article, top_lines_of, version_of,
+  can_get, fullness_of, has_been_told, has_muted, has_read, has_seen, hides_nothing_in_store,
+  is_changed, is_newest_first, is_on_page, is_owed, is_owed_after, is_place_of, is_unseen_in_store,
+  lists_other_versions, must_bring_back_in_store, shows_its_article, top_lines_of, version_of,
 }
 import ./history { History }
 import ./paging
@@ -259,7 +259,12 @@ fn card_for(state: State, subscriber: Str, story: Str) -> Card? {
   // Otherwise, one that's been read shows something, and nothing that the subscriber has seen.
   claim if result is some(card) and card.status is :new_paragraphs {
     not card.paragraphs.is_empty() and every shown in card.paragraphs {
-      is_news(state, card.article, shown.position, id => has_seen(state, subscriber, story, id))
+      is_unseen_in_store(
+        state,
+        card.article,
+        shown.position,
+        id => has_seen(state, subscriber, story, id),
+      )
     }
   }
 
@@ -272,7 +277,7 @@ fn card_for(state: State, subscriber: Str, story: Str) -> Card? {
   // that the subscriber hasn't read word for word, and that isn't a trim of one that they have.
   claim if seen_versions(state, subscriber, story) returns read {
     every id: Text {
-      if can_get(state, subscriber, story, id) and brings_news(state, id, read) {
+      if can_get(state, subscriber, story, id) and must_bring_back_in_store(state, id, read) {
         result is not none or has_muted(state, subscriber, story)
       }
     }
@@ -281,7 +286,12 @@ fn card_for(state: State, subscriber: Str, story: Str) -> Card? {
   // A card from such a version has every paragraph with such a sentence, top lines included.
   claim if seen_versions(state, subscriber, story) returns read {
     if not read.is_empty() and result is some(card) and card.status is not :corrected {
-      shows_all_news(state, card.article, card.paragraphs.map(shown => shown.position), read)
+      hides_nothing_in_store(
+        state,
+        card.article,
+        card.paragraphs.map(shown => shown.position),
+        read,
+      )
     }
   }
 
@@ -300,61 +310,45 @@ fn card_for(state: State, subscriber: Str, story: Str) -> Card? {
     }
   }
 
-  // A mute doesn't hide a correction that's owed, since the subscriber has read the mistake.
-  owed = chains.owed_card(state, available, told)
-  if owed is none and is_muted(state, subscriber, story) { return none }
-  chosen = try (owed else choose(state, story, available, seen))
-  id = available[chosen.version]
-  (article, text) = (state.article(id), state.text_of(id))
-  Card {
-    story,
-    status: if owed is not none {
-      :corrected
-    } else if seen.is_empty() {
-      :unread
-    } else {
-      :new_paragraphs
-    },
-    article: id,
-    title: article.title,
-    headline: article.headline,
-    posted_at: article.posted_at,
-    paragraphs: chosen.paragraphs.map(position => ShownParagraph {
-      position,
-      text: text[position],
-    }),
-    other_versions: available.filter(other => other != id).map(other => describe(state, other)),
+  // A correction that's owed comes before a mute, since the subscriber has read the mistake.
+  if chains.choose_owed(state, available, told) is some(owed) {
+    return make_card(state, story, :corrected, available, owed)
   }
+
+  if is_muted(state, subscriber, story) { return none }
+  fullest = try choose_fullest(state, story, available, seen)
+  status: Status = if seen.is_empty() { :unread } else { :new_paragraphs }
+  make_card(state, story, status, available, fullest)
 }
 
-// `cards.choose`, for stored articles.
-fn choose(state: State, story: Str, available: [Text], seen: [Text]) -> cards.Card? {
-  claim if result is some(card) { card.version < available.size }
+// Loads the story, and chooses its fullest version that has something to show.
+fn choose_fullest(state: State, story: Str, available: [Text], seen: [Text]) -> Choice? {
+  claim if result is some(choice) { choice.version < available.size }
   claim if seen.is_empty() and not available.is_empty() {
-    result is some(card)
-      and state.wordings.row(available[card.version]) is some(wording)
-      and card.paragraphs == range_list(0, wording.paragraphs.size)
+    result is some(choice)
+      and state.wordings.row(available[choice.version]) is some(wording)
+      and choice.positions == range_list(0, wording.paragraphs.size)
       and every id in available {
-        fullness_of(state, id) <= fullness_of(state, available[card.version])
+        fullness_of(state, id) <= fullness_of(state, available[choice.version])
       }
   }
 
-  claim if not seen.is_empty() and result is some(card) {
-    not card.paragraphs.is_empty() and every position in card.paragraphs {
-      is_news(state, available[card.version], position, id => seen.has(id))
+  claim if not seen.is_empty() and result is some(choice) {
+    not choice.positions.is_empty() and every position in choice.positions {
+      is_unseen_in_store(state, available[choice.version], position, id => seen.has(id))
     }
   }
 
-  claim if not seen.is_empty() and result is some(card) {
-    any position in card.paragraphs { position >= top_lines_of(state, available[card.version]) }
+  claim if not seen.is_empty() and result is some(choice) {
+    any position in choice.positions { position >= top_lines_of(state, available[choice.version]) }
   }
 
   claim every id in available {
-    if brings_news(state, id, seen) { result is not none }
+    if must_bring_back_in_store(state, id, seen) { result is not none }
   }
 
-  claim if not seen.is_empty() and result is some(card) {
-    shows_all_news(state, available[card.version], card.paragraphs, seen)
+  claim if not seen.is_empty() and result is some(choice) {
+    hides_nothing_in_store(state, available[choice.version], choice.positions, seen)
   }
 
   (offered, read) = (state.load_versions(available), state.load_versions(seen))
@@ -363,6 +357,21 @@ fn choose(state: State, story: Str, available: [Text], seen: [Text]) -> cards.Ca
   // Only a version that's later than a sentence can reword it, so nothing later is asked about.
   reader = Reader { state, seen: read, history: History(state, story, seen.last() else "") }
   cards.choose(offered, reader)
+}
+
+fn make_card(state: State, story: Str, status: Status, available: [Text], choice: Choice) -> Card {
+  id = available[choice.version]
+  (article, text) = (state.article(id), state.text_of(id))
+  Card {
+    story,
+    status,
+    article: id,
+    title: article.title,
+    headline: article.headline,
+    posted_at: article.posted_at,
+    paragraphs: choice.positions.map(position => ShownParagraph { position, text: text[position] }),
+    other_versions: available.filter(other => other != id).map(other => describe(state, other)),
+  }
 }
 
 fn describe(state: State, id: Str) -> OtherVersion {

@@ -2,7 +2,7 @@
 // rows.
 import ./cards
 import ./feed { Card }
-import ./novelty_rules { has_news, hides_nothing }
+import ./novelty_rules { hides_nothing, must_bring_back }
 import ./readers { Reader }
 import ./sentences { plain_sentence }
 import ./state { State }
@@ -131,8 +131,14 @@ pub spec fn fullness_of(state: State, id: Str) -> Int {
   cards.plain_fullness(wording.paragraphs, state)
 }
 
-// Whether the paragraph has a sentence that isn't in, or a trim of, anything that's been read.
-pub spec fn is_news(state: State, article: Str, position: Int, is_seen: fn(Text) -> Bool) -> Bool {
+// The terms that end in `_in_store` are those of novelty_rules.stet, for stored articles. This one
+// asks only for a sentence that, as a whole, isn't in or a trim of anything that's been read.
+pub spec fn is_unseen_in_store(
+  state: State,
+  article: Str,
+  position: Int,
+  is_seen: fn(Text) -> Bool,
+) -> Bool {
   state.wordings.row(article) is some(wording)
     and wording.paragraphs.get(position) is some(paragraph)
     and any number in 0..paragraph.sentences.size {
@@ -144,15 +150,15 @@ pub spec fn is_news(state: State, article: Str, position: Int, is_seen: fn(Text)
     }
 }
 
-pub spec fn brings_news(state: State, article: Str, seen: [Text]) -> Bool {
+pub spec fn must_bring_back_in_store(state: State, article: Str, seen: [Text]) -> Bool {
   opaque
-  has_news(version_of(state, article), Reader {
+  must_bring_back(version_of(state, article), Reader {
     state,
     seen: seen.map(id => version_of(state, id)),
   })
 }
 
-pub spec fn shows_all_news(state: State, article: Str, shown: [Int], seen: [Text]) -> Bool {
+pub spec fn hides_nothing_in_store(state: State, article: Str, shown: [Int], seen: [Text]) -> Bool {
   opaque
   hides_nothing(shown, version_of(state, article), Reader {
     state,

@@ -2,7 +2,7 @@
 import ./cards { fullness }
 import ./matching { Fingerprint }
 import ./novelty { new_paragraphs }
-import ./novelty_rules { has_news, is_unseen }
+import ./novelty_rules { is_unseen, must_bring_back }
 import ./overlaps { Overlaps }
 import ./readers { Reader }
 import ./state { State }
@@ -44,7 +44,7 @@ fn kind_of(state: State, version: Version, source: Version) -> Kind {
     }
   }
 
-  claim if has_news(version, Reader { state, seen: [source] }) { result is :update }
+  claim if must_bring_back(version, Reader { state, seen: [source] }) { result is :update }
 
   // The source is the older, so it rewords nothing, whatever else the story had.
   if not new_paragraphs(version, Reader { state, seen: [source] }).is_empty() { return :update }

@@ -1,7 +1,7 @@
 // Decides which of an article's paragraphs are new to someone who has read other versions of it.
 import ./novelty_rules {
-  has_fresh_word, has_news, head_of, hides_nothing, is_latest, is_latest_but_for_reprints, is_read,
-  is_unseen, must_be_shown, outlasts_reprints,
+  has_fresh_word, head_of, hides_nothing, is_latest, is_latest_but_for_reprints, is_read, is_unseen,
+  must_be_shown, must_bring_back, outlasts_reprints,
 }
 import ./readers { Reader }
 import ./rewordings { supersedes }
@@ -22,7 +22,7 @@ pub fn new_paragraphs(version: Version, reader: Reader) -> List<Size> {
 
   claim result.is_empty() or any at in result { at >= version.top_lines }
 
-  claim if has_news(version, reader) { not result.is_empty() }
+  claim if must_bring_back(version, reader) { not result.is_empty() }
   claim result.is_empty() or hides_nothing(result, version, reader)
 
   // A late reprint hides nothing.

@@ -1,5 +1,9 @@
 // The terms that the claims in novelty.stet use, which say what a reader has seen of a story, and
 // what mustn't be hidden from them.
+//
+// They bound a card from both sides. It may show a paragraph only if that `is_unseen`, and has to
+// show one that `must_be_shown`. Between the two are boilerplate, and older sentences that a later
+// version may have reworded.
 import ./readers { Reader }
 import ./sentences { plain_head_size, plain_sentence, Sentence }
 import ./trim_rules { has_word, is_read_among }
@@ -30,7 +34,7 @@ pub spec fn head_of(sentence: Sentence, reader: Reader) -> Sentence {
 }
 
 // Whether the version has something below its top lines that mustn't be hidden.
-pub spec fn has_news(version: Version, reader: Reader) -> Bool {
+pub spec fn must_bring_back(version: Version, reader: Reader) -> Bool {
   any at in 0..version.paragraphs.size {
     at >= version.top_lines and must_be_shown(version, at, reader)
   }
