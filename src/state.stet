@@ -1,4 +1,6 @@
 // The stored data, and the rules that every change to it has to follow.
+part state_queries, state_rules, proofs/state
+
 import server/saved_state { Tx }
 import server/store
 import ./sentences { Boilerplate }
@@ -144,237 +146,8 @@ pub State is store.Tables
 
 pub const database = saved_state.Database<State>.new()
 
-pub fn State.article(self, id: Str) -> Article {
-  @articles.get(id) else panic("articles are never removed")
-}
-
-pub fn State.text_of(self, article: Str) -> List<Text> {
-  (@bodies.get(article) else panic("every article has a body")).paragraphs
-}
-
-pub fn State.wording_of(self, article: Str) -> List<Paragraph> {
-  (@wordings.get(article) else panic("every article has a wording")).paragraphs
-}
-
-// A wording has no punctuation, so this needs the article's text too.
-pub fn State.count_top_lines(self, article: Str, wording: [Paragraph]) -> Size {
-  claim @bodies.row(article) is some(body)
-    and result == top_lines.plain_count(body.paragraphs, wording)
-
-  @bodies.read(article, body => top_lines.count(body.paragraphs, wording))
-    else panic("every article has a body")
-}
-
-pub fn State.load_versions(self, ids: [Text]) -> List<Version> {
-  claim result.size == ids.size and every at, version in result {
-    version.id == ids[at]
-      and @articles.row(ids[at])?.title == version.title
-      and @wordings.row(ids[at])?.paragraphs == version.paragraphs
-      and version.old_sentences == (@corrections.row(ids[at])?.old_sentences else [])
-      and @bodies.row(ids[at]) is some(body)
-      and version.top_lines == top_lines.plain_count(body.paragraphs, version.paragraphs)
-  }
-
-  ids.map(id => @load_version(id))
-}
-
-pub fn State.load_version(self, id: Str) -> Version {
-  paragraphs = @wording_of(id)
-  old_sentences = @corrections.read(id, correction => correction.old_sentences) else []
-  Version {
-    id,
-    title: @article(id).title,
-    top_lines: @count_top_lines(id, paragraphs),
-    paragraphs,
-    old_sentences,
-  }
-}
-
-pub fn State.is_withdrawn(self, article: Str) -> Bool { @withdrawals.has(article) }
-
 pub fn State.withdraw(edit self, article: Str, now: Moment) {
   if not @is_withdrawn(article) { @withdrawals.insert(article, now) }
-}
-
-pub fn State.is_corrected(self, article: Str) -> Bool {
-  @corrections.count_by(it => it.source, article) > 0
-}
-
-pub fn State.is_correction(self, article: Str) -> Bool { @corrections.has(article) }
-
-// Returns the article that this one corrects, if it's a correction.
-pub fn State.source_of(self, article: Str) -> Text? {
-  @corrections.read(article, correction => correction.source)
-}
-
-// Returns the first article in this one's chain, which is itself unless it's a correction.
-pub fn State.original_of(self, article: Str) -> Text {
-  claim result == @original_row(article)
-
-  @corrections.read(article, correction => correction.original) else article
-}
-
-// Returns the rest of the chain that this article is the first of, oldest first.
-pub fn State.corrections_of(self, original: Str) -> List<Text> {
-  claim every id: Text {
-    result.has(id) == (@corrections.row(id)?.original == original)
-  }
-
-  @corrections.all_with_key(it => it.original, original).keys()
-}
-
-// A common phrase can be in much of the archive, so only its newest holders are looked at. A real
-// match shares many anchors, and is found by the rarer ones.
-pub const max_holders = 25
-
-// Returns the wanted articles that have any of these anchors. Others don't count toward the limit.
-pub fn State.holders(self, anchors: [Run], is_wanted: fn(Text) -> Bool) -> Set<Text> {
-  var found = Set<Text>()
-  for anchor in anchors {
-    var taken = 0
-    for row in @wordings.all_with_key(it => it.anchor, anchor).reversed() {
-      if not is_wanted(row.key()) { continue }
-      found.add(row.key())
-      taken += 1
-      if taken == max_holders { break }
-    }
-  }
-
-  found
-}
-
-pub fn State.is_boilerplate(self, run: Run) -> Bool { @passages.count_by(it => it.run, run) > 0 }
-
-pub State is Boilerplate {
-  fn has_run(self, run: Run) -> Bool { @is_boilerplate(run) }
-}
-
-pub fn State.is_in_a_passage(self, run: Run) -> Bool {
-  @is_boilerplate(run) or @passages.count_by(it => it.dismissed_run, run) > 0
-}
-
-pub fn State.placement(self, article: Str) -> Placement {
-  @placements.get(article) else panic("every article is in a story")
-}
-
-pub fn State.story_of(self, article: Str) -> Text { @placement(article).story }
-
-// Returns the articles in this one's lineage, including itself.
-pub fn State.relatives_of(self, article: Str) -> List<Text> {
-  @placements.all_with_key(it => it.lineage, @placement(article).lineage).keys()
-}
-
-// Returns a story's articles, oldest first.
-pub fn State.versions_of(self, story: Str) -> List<Text> {
-  claim every id in result { @story_row(id) == story }
-  claim every id: Text {
-    if @story_row(id) == story { result.has(id) }
-  }
-
-  claim every later in 0..result.size {
-    every earlier in 0..later { result[earlier] < result[later] }
-  }
-
-  @placements.all_with_key(it => it.story, story).keys()
-}
-
-pub fn State.matches_of(self, article: Str) -> List<((Text, Text), Match)> {
-  claim every row in result { @matches.row(row.0) is not none }
-  claim every pair: (Text, Text) {
-    if @matches.row(pair) is not none and (pair.0 == article or pair.1 == article) {
-      any row in result { row.0 == pair }
-    }
-  }
-
-  @matches.all_with_key(it => it.article, article).to_list()
-}
-
-pub fn State.separations_of(self, article: Str) -> List<(Text, Text)> {
-  claim every pair in result { @separations.row(pair) is not none }
-  claim every pair: (Text, Text) {
-    if @separations.row(pair) is not none and (pair.0 == article or pair.1 == article) {
-      result.has(pair)
-    }
-  }
-
-  @separations.all_with_key(it => it.article, article).keys()
-}
-
-pub fn State.joins_of(self, article: Str) -> List<((Text, Text), Ruling)> {
-  claim every row in result { @joins.row(row.0) is not none }
-  claim every pair: (Text, Text) {
-    if @joins.row(pair) is not none and (pair.0 == article or pair.1 == article) {
-      any row in result { row.0 == pair }
-    }
-  }
-
-  @joins.all_with_key(it => it.article, article).to_list()
-}
-
-fn State.are_apart(self, pair: (Text, Text)) -> Bool { @story_of(pair.0) != @story_of(pair.1) }
-
-// Whether this article is in one story with its original, or with all of its corrections.
-fn State.is_united(self, article: Str) -> Bool {
-  story = @story_of(article)
-  @story_of(@original_of(article)) == story
-    and @corrections_of(article).all(id => @story_of(id) == story)
-}
-
-pub spec fn State.story_row(self, article: Str) -> Text? { @placements.row(article)?.story }
-
-pub spec fn State.keeps_apart(self, a: Str, b: Str) -> Bool {
-  @placements.row(a) is some(first)
-    and @placements.row(b) is some(second)
-    and first.story != second.story
-}
-
-pub spec fn State.keeps_separations(self) -> Bool {
-  every pair: (Text, Text) {
-    if @separations.row(pair) is not none { @keeps_apart(pair.0, pair.1) }
-  }
-}
-
-pub proof fn new_state_keeps_separations() { claim State {}.keeps_separations() }
-
-pub spec fn State.original_row(self, article: Str) -> Text {
-  @corrections.row(article)?.original else article
-}
-
-pub spec fn State.is_with_original(self, article: Str) -> Bool {
-  @story_row(article) == @story_row(@original_row(article))
-}
-
-// Whether each correction has the same original as the article that it corrects.
-pub spec fn State.has_whole_chains(self) -> Bool {
-  every id: Text {
-    if @corrections.row(id) is some(correction) {
-      @articles.row(correction.source) is not none
-        and @original_row(correction.source) == correction.original
-    }
-  }
-}
-
-pub spec fn State.keeps_chains(self) -> Bool {
-  @has_whole_chains() and every id: Text { @is_with_original(id) }
-}
-
-pub proof fn new_state_keeps_chains() { claim State {}.keeps_chains() }
-
-pub proof fn a_correction_is_in_its_sources_story(state: State, id: Str) {
-  require state.keeps_chains()
-  claim if state.corrections.row(id) is some(correction) {
-    state.story_row(id) == state.story_row(correction.source)
-  }
-}
-
-pub fn State.titles_taken_by(self, subscriber: Str) -> List<Text> {
-  claim every title: Text {
-    result.has(title) == (@subscriptions.row((subscriber, title)) is not none)
-  }
-
-  claim result.strictly_sorted((a, b) => a < b)
-
-  @subscriptions.all().under(subscriber).keys().map(((_, title)) => title)
 }
 
 // This and `unmute` change nothing but that one mute, so one that's removed leaves no trace.
@@ -390,12 +163,6 @@ pub fn State.unmute(edit self, subscriber: Str, article: Str) {
   claim @differs_only_in_mute(old self, (subscriber, article))
 
   @mutes.remove((subscriber, article))
-}
-
-pub spec fn State.differs_only_in_mute(self, before: State, key: (Text, Text)) -> Bool {
-  identical(self, State { ..before, mutes: @mutes }) and every other: (Text, Text) {
-    if other != key { @mutes.row(other) == before.mutes.row(other) }
-  }
 }
 
 // The library calls this as the member who has left. An editor's articles and rulings stay.
@@ -504,4 +271,13 @@ pub State is saved_state.Stored {
     kept_only_own = tx.keeps_rule("subscribers change only their own rows", only_own)
     proved require kept_only_own
   }
+}
+
+fn State.are_apart(self, pair: (Text, Text)) -> Bool { @story_of(pair.0) != @story_of(pair.1) }
+
+// Whether this article is in one story with its original, or with all of its corrections.
+fn State.is_united(self, article: Str) -> Bool {
+  story = @story_of(article)
+  @story_of(@original_of(article)) == story
+    and @corrections_of(article).all(id => @story_of(id) == story)
 }
