@@ -175,105 +175,138 @@ pub fn State.remove_member(edit self, edit tx: Tx, _member_id: Str) {
 pub State is saved_state.Stored {
   keeps_members = true
 
-  // This runs after every change. If a rule is broken, nothing is saved.
+  // This runs after every change. If a rule is broken, nothing is saved. `guard_rule` and
+  // `keeps_rule` both see to that, and differ only in how a rule is proved.
   fn rules(before: State, after: State, edit tx: Tx) {
-    // A new table won't compile until it's listed here.
-    State {
-      titles,
-      articles,
-      bodies,
-      wordings,
-      placements,
-      withdrawals,
-      corrections,
-      matches,
-      separations,
-      joins,
-      passages,
-      subscriptions,
-      reads,
-      mutes,
-    } = after
+    // This one isn't proved, since a proof doesn't know what role a route's caller has.
+    tx.guard_rule("only editors change what's published", is_allowed_for(tx.role, before, after))
 
-    // The job that carries on a recheck has no role. It may regroup, and note how far it has got.
-    is_editor = tx.role >= editor_role
-    is_rechecking = not passages.all_old_rows(before.passages, passage => passage.recheck is none)
-    only_editors = titles.all_changes(before.titles, (_, _, _) => is_editor)
-      and articles.all_changes(before.articles, (_, _, _) => is_editor)
-      and bodies.all_changes(before.bodies, (_, _, _) => is_editor)
-      and wordings.all_changes(before.wordings, (_, _, _) => is_editor)
-      and placements.all_changes(before.placements, (_, _, _) => is_editor or is_rechecking)
-      and withdrawals.all_changes(before.withdrawals, (_, _, _) => is_editor)
-      and corrections.all_changes(before.corrections, (_, _, _) => is_editor)
-      and matches.all_changes(before.matches, (_, _, _) => is_editor or is_rechecking)
-      and passages.all_changes(before.passages, (_, was, now) => {
-        is_editor or (was?.text == now?.text and was?.status == now?.status)
-      })
-      and separations.all_changes(before.separations, (_, _, _) => is_editor)
-      and joins.all_changes(before.joins, (_, _, _) => is_editor)
-    tx.guard_rule("only editors change what's published", only_editors)
-
-    // What a subscriber has seen is worked out from the articles that they've read.
-    text_is_fixed = bodies.all_old_rows(before.bodies, _ => false)
-      and wordings.all_old_rows(before.wordings, _ => false)
-    kept_text = tx.keeps_rule("an article's text never changes", text_is_fixed)
+    // These are proved for every route and job, whatever the data was before.
+    kept_text = tx.keeps_rule("an article's text never changes", text_is_fixed(before, after))
     proved require kept_text
 
-    stays_withdrawn = withdrawals.all_old_rows(before.withdrawals, _ => false)
-    kept_withdrawal = tx.keeps_rule("a withdrawal is final", stays_withdrawn)
-    proved require kept_withdrawal
+    kept_withdrawals = tx.keeps_rule("a withdrawal is final", withdrawals_are_final(before, after))
+    proved require kept_withdrawals
 
-    replaces_source = corrections.all_changes(before.corrections, (_, was, now) => {
-      was is none and now is some(correction) and withdrawals.has(correction.source)
-    })
-
-    kept_correction =
-      tx.keeps_rule("a correction is final, and withdraws its source", replaces_source)
-    proved require kept_correction
-
-    // A passage that was removed could be learned afresh, so this refuses that too.
-    not_relearned = passages.all_changes(before.passages, (_, was, now) => {
-      was is none or was?.status == now?.status or now?.status is some(:listed | :dismissed)
-    })
-
-    kept_ruling =
-      tx.keeps_rule("a passage that an editor has ruled on isn't learned", not_relearned)
-    proved require kept_ruling
-
-    is_final = tx.keeps_rule(
-      "a separation is final",
-      separations.all_old_rows(before.separations, _ => false),
+    kept_corrections = tx.keeps_rule(
+      "a correction is final, and withdraws its source",
+      corrections_replace_sources(before, after),
     )
-    proved require is_final
+    proved require kept_corrections
 
-    stay_apart = separations.all_changes(before.separations, (pair, _, _) => after.are_apart(pair))
-      and placements.all_changes(before.placements, (id, _, _) => {
-        after.separations_of(id).all(pair => after.are_apart(pair))
-      })
+    kept_passages = tx.keeps_rule(
+      "a passage that an editor has ruled on isn't learned",
+      nothing_is_relearned(before, after),
+    )
+    proved require kept_passages
 
+    kept_separations = tx.keeps_rule("a separation is final", separations_are_final(before, after))
+    proved require kept_separations
+
+    kept_own_rows = tx.keeps_rule(
+      "subscribers change only their own rows",
+      changes_only_rows_of(tx.user_id, before, after),
+    )
+    proved require kept_own_rows
+
+    // These can only be proved of data that followed them already, which `keeps_rule` can't assume.
+    // So the proof also shows that the data still does afterward.
+    stay_apart = separated_stay_apart(before, after)
+    stay_together = chains_stay_together(before, after)
     tx.guard_rule("separated articles are in different stories", stay_apart)
+    tx.guard_rule("a chain is in one story", stay_together)
     if not tx.skips_proof {
       proved require if before.keeps_separations() { after.keeps_separations() }
       proved require if before.keeps_separations() { stay_apart }
-    }
-
-    stay_together = corrections.all_changes(before.corrections, (id, _, _) => after.is_united(id))
-      and placements.all_changes(before.placements, (id, _, _) => after.is_united(id))
-    tx.guard_rule("a chain is in one story", stay_together)
-    if not tx.skips_proof {
       proved require if before.keeps_chains() { after.keeps_chains() }
       proved require if before.keeps_chains() { stay_together }
     }
-
-    only_own = subscriptions.all_changes(before.subscriptions, ((id, _), _, _) => id == tx.user_id)
-      and reads.all_changes(before.reads, ((id, _), _, _) => id == tx.user_id)
-      and mutes.all_changes(before.mutes, ((id, _), _, _) => id == tx.user_id)
-    kept_only_own = tx.keeps_rule("subscribers change only their own rows", only_own)
-    proved require kept_only_own
   }
 }
 
+fn is_allowed_for(role: Int, before: State, after: State) -> Bool {
+  // A new table won't compile until it's listed here. The last three are subscribers' own.
+  State {
+    titles,
+    articles,
+    bodies,
+    wordings,
+    placements,
+    withdrawals,
+    corrections,
+    matches,
+    separations,
+    joins,
+    passages,
+    subscriptions: _,
+    reads: _,
+    mutes: _,
+  } = after
+
+  // The job that carries on a recheck has no role. It may regroup, and note how far it has got.
+  is_editor = role >= editor_role
+  is_rechecking = not passages.all_old_rows(before.passages, passage => passage.recheck is none)
+  titles.all_changes(before.titles, (_, _, _) => is_editor)
+    and articles.all_changes(before.articles, (_, _, _) => is_editor)
+    and bodies.all_changes(before.bodies, (_, _, _) => is_editor)
+    and wordings.all_changes(before.wordings, (_, _, _) => is_editor)
+    and placements.all_changes(before.placements, (_, _, _) => is_editor or is_rechecking)
+    and withdrawals.all_changes(before.withdrawals, (_, _, _) => is_editor)
+    and corrections.all_changes(before.corrections, (_, _, _) => is_editor)
+    and matches.all_changes(before.matches, (_, _, _) => is_editor or is_rechecking)
+    and passages.all_changes(before.passages, (_, was, now) => {
+      is_editor or (was?.text == now?.text and was?.status == now?.status)
+    })
+    and separations.all_changes(before.separations, (_, _, _) => is_editor)
+    and joins.all_changes(before.joins, (_, _, _) => is_editor)
+}
+
+// What a subscriber has seen is worked out from the articles that they've read.
+fn text_is_fixed(before: State, after: State) -> Bool {
+  after.bodies.all_old_rows(before.bodies, _ => false)
+    and after.wordings.all_old_rows(before.wordings, _ => false)
+}
+
+fn withdrawals_are_final(before: State, after: State) -> Bool {
+  after.withdrawals.all_old_rows(before.withdrawals, _ => false)
+}
+
+fn corrections_replace_sources(before: State, after: State) -> Bool {
+  after.corrections.all_changes(before.corrections, (_, was, now) => {
+    was is none and now is some(correction) and after.withdrawals.has(correction.source)
+  })
+}
+
+// A passage that was removed could be learned afresh, so this refuses that too.
+fn nothing_is_relearned(before: State, after: State) -> Bool {
+  after.passages.all_changes(before.passages, (_, was, now) => {
+    was is none or was?.status == now?.status or now?.status is some(:listed | :dismissed)
+  })
+}
+
+fn separations_are_final(before: State, after: State) -> Bool {
+  after.separations.all_old_rows(before.separations, _ => false)
+}
+
+fn changes_only_rows_of(member: Str, before: State, after: State) -> Bool {
+  after.subscriptions.all_changes(before.subscriptions, ((id, _), _, _) => id == member)
+    and after.reads.all_changes(before.reads, ((id, _), _, _) => id == member)
+    and after.mutes.all_changes(before.mutes, ((id, _), _, _) => id == member)
+}
+
+fn separated_stay_apart(before: State, after: State) -> Bool {
+  after.separations.all_changes(before.separations, (pair, _, _) => after.are_apart(pair))
+    and after.placements.all_changes(before.placements, (id, _, _) => {
+      after.separations_of(id).all(pair => after.are_apart(pair))
+    })
+}
+
 fn State.are_apart(self, pair: (Text, Text)) -> Bool { @story_of(pair.0) != @story_of(pair.1) }
+
+fn chains_stay_together(before: State, after: State) -> Bool {
+  after.corrections.all_changes(before.corrections, (id, _, _) => after.is_united(id))
+    and after.placements.all_changes(before.placements, (id, _, _) => after.is_united(id))
+}
 
 // Whether this article is in one story with its original, or with all of its corrections.
 fn State.is_united(self, article: Str) -> Bool {
