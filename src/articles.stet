@@ -2,10 +2,11 @@
 import error
 import json { Json }
 import server/http { Created, Request, Response, SignedIn, Staff }
+import server/saved_state { Tx }
 import server/verbs { Verbs }
 import ./access
 import ./boilerplate
-import ./state { Article, Body, database, Headline, ParagraphText, TitleId }
+import ./state { Article, Body, database, Headline, ParagraphText, State, TitleId }
 import ./stories
 
 // This has room for about 20,000 words. Much more couldn't be compared in the time that one change
@@ -23,7 +24,6 @@ pub fn add_routes(edit router: http.Router<Text>) {
 
 type Paragraphs = List<ParagraphText> where not it.is_empty(), "can't be empty"
 data NewArticle is Json { title: TitleId, headline: Headline, paragraphs: Paragraphs }
-data Posted is Json { id: Text, story: Text }
 
 fn post(editor: Staff<Text>, request: Request, new: NewArticle) -> Response {
   database.write(request, editor, (state, tx) => {
@@ -31,11 +31,7 @@ fn post(editor: Staff<Text>, request: Request, new: NewArticle) -> Response {
       fail error.bad_request("there's no such title", code: "unknown_title")
     }
 
-    id = tx.new_id()
-    article = Article { title: new.title, headline: new.headline, posted_at: tx.now }
-    stories.add_article(edit state, id, article, Body { paragraphs: new.paragraphs })
-    boilerplate.learn_from(edit state, id, tx.now)
-    Created(Posted { id, story: state.story_of(id) }).respond()
+    publish(edit state, edit tx, new.title, new.headline, new.paragraphs)
   })
 }
 
@@ -48,15 +44,30 @@ fn correct(editor: Staff<Text>, request: Request, new: NewCorrection) -> Respons
       fail error.conflict("that article has already been corrected", code: "already_corrected")
     }
 
-    id = tx.new_id()
-    article = Article { title, headline: new.headline, posted_at: tx.now }
-    stories.add_correction(edit state, id, new.article, article, Body {
-      paragraphs: new.paragraphs,
-    })
-
-    boilerplate.learn_from(edit state, id, tx.now)
-    Created(Posted { id, story: state.story_of(id) }).respond()
+    publish(edit state, edit tx, title, new.headline, new.paragraphs, corrects: new.article)
   })
+}
+
+data Posted is Json { id: Text, story: Text }
+
+fn publish(
+  edit state: State,
+  edit tx: Tx,
+  title: Str,
+  headline: Headline,
+  paragraphs: Paragraphs,
+  corrects: Str? = none,
+) -> Response {
+  id = tx.new_id()
+  (article, body) = (Article { title, headline, posted_at: tx.now }, Body { paragraphs })
+  if corrects is some(source) {
+    stories.add_correction(edit state, id, source, article, body)
+  } else {
+    stories.add_article(edit state, id, article, body)
+  }
+
+  boilerplate.learn_from(edit state, id, tx.now)
+  Created(Posted { id, story: state.story_of(id) }).respond()
 }
 
 data NewWithdrawal is Json { article: Text }

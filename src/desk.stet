@@ -2,7 +2,6 @@
 import error
 import json { Json }
 import server/http { Request, Response, Staff }
-import server/saved_state { Tx }
 import server/verbs { Verbs }
 import ./chains
 import ./kinds { Kind }
@@ -74,45 +73,52 @@ fn list(_: Staff<Text>, request: Request, wanted: paging.Wanted) -> StoryPage {
 
 data TwoArticles is Json { a: Text, b: Text }
 
-fn TwoArticles.check(self, state: State) {
-  error.check(@a != @b, "name two different articles", code: "same_article")
-  if not (state.articles.has(@a) and state.articles.has(@b)) { fail error.not_found() }
-}
-
-fn new_ruling(edit tx: Tx) -> Ruling {
-  Ruling { id: tx.new_id(), editor: tx.user_id, made_at: tx.now }
-}
-
 data Separated is Json { a: Story, b: Story }
 
 fn separate(editor: Staff<Text>, request: Request, pair: TwoArticles) -> Response {
-  saved = database.write(request, editor, (state, tx) => {
-    pair.check(state)
-    if state.original_of(pair.a) == state.original_of(pair.b) {
-      fail error.conflict("an article and its corrections stay together", code: "same_chain")
-    }
-
-    stories.separate(edit state, pair.a, pair.b, new_ruling(edit tx))
-    http.empty(204)
-  })
-
-  if saved.status != 204 { return saved }
-  database.read(request, state => {
+  rule_on(editor, request, pair, save_separation, state => {
     (a, b) = (state.story_of(pair.a), state.story_of(pair.b))
     http.json_of(200, Separated { a: describe(state, a), b: describe(state, b) })
   })
 }
 
-fn join(editor: Staff<Text>, request: Request, pair: TwoArticles) -> Response {
-  saved = database.write(request, editor, (state, tx) => {
-    pair.check(state)
-    if not stories.join(edit state, pair.a, pair.b, new_ruling(edit tx)) {
-      fail error.conflict("that would group articles that have been separated", code: "separated")
-    }
+fn save_separation(edit state: State, pair: TwoArticles, ruling: Ruling) {
+  if state.original_of(pair.a) == state.original_of(pair.b) {
+    fail error.conflict("an article and its corrections stay together", code: "same_chain")
+  }
 
+  stories.separate(edit state, pair.a, pair.b, ruling)
+}
+
+fn join(editor: Staff<Text>, request: Request, pair: TwoArticles) -> Response {
+  rule_on(editor, request, pair, save_join, state => {
+    http.json_of(200, describe(state, state.story_of(pair.a)))
+  })
+}
+
+fn save_join(edit state: State, pair: TwoArticles, ruling: Ruling) {
+  if not stories.join(edit state, pair.a, pair.b, ruling) {
+    fail error.conflict("that would group articles that have been separated", code: "separated")
+  }
+}
+
+// Describing a large story takes longer than a change to the store may. So the change only saves
+// the ruling, and a read then makes the reply. A claim in main.stet keeps it that way.
+fn rule_on(
+  editor: Staff<Text>,
+  request: Request,
+  pair: TwoArticles,
+  save: pure fn(edit State, TwoArticles, Ruling) fails error.Error,
+  reply: pure fn(State) -> Response,
+) -> Response {
+  saved = database.write(request, editor, (state, tx) => {
+    error.check(pair.a != pair.b, "name two different articles", code: "same_article")
+    if not (state.articles.has(pair.a) and state.articles.has(pair.b)) { fail error.not_found() }
+    save(edit state, pair, Ruling { id: tx.new_id(), editor: tx.user_id, made_at: tx.now })
     http.empty(204)
   })
 
+  // The 204 only says that the ruling was saved. Any other reply from the store is passed on.
   if saved.status != 204 { return saved }
-  database.read(request, state => http.json_of(200, describe(state, state.story_of(pair.a))))
+  database.read(request, state => reply(state))
 }
