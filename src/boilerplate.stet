@@ -55,18 +55,31 @@ pub fn recheck(edit state: State, id: Str, now: Moment, max_words: Int = batch_w
 
 // Saves each stretch of sentences that a new article shares with enough unrelated stories.
 pub fn learn_from(edit state: State, article: Str, now: Moment) {
+  // It leaves alone every passage that was there.
+  claim every id: Text {
+    if (old state).passages.row(id) is some(passage) { state.passages.row(id) == passage }
+  }
+
   widespread = widespread_sentences(state, article)
   if widespread.is_empty() { return }
 
   var lessons = List<Text>()
   for lines in stretches(state, article, widespread) {
+    invariant every text in lessons { state.passages.row(Paragraph(text).id()) is none }
+
     fresh = as_passages(lines).filter(text => not state.passages.has(Paragraph(text).id()))
     if count_words(fresh) >= min_learned_words { lessons.append(fresh) }
   }
 
   total = state.wording_of(article).sum(paragraph => paragraph.words().size)
   if is_the_story_itself(count_words(lessons), total) { return }
-  for text in lessons { _ = save(edit state, ParagraphText(text), :learned, now) }
+  for text in lessons {
+    invariant every id: Text {
+      if (old state).passages.row(id) is some(passage) { state.passages.row(id) == passage }
+    }
+
+    _ = save(edit state, ParagraphText(text), :learned, now)
+  }
 }
 
 fn count_words(texts: [Text]) -> Int { texts.sum(text => Paragraph(text).words().size) }
