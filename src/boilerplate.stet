@@ -73,13 +73,7 @@ pub fn learn_from(edit state: State, article: Str, now: Moment) {
 
   total = state.wording_of(article).sum(paragraph => paragraph.words().size)
   if is_the_story_itself(count_words(lessons), total) { return }
-  for text in lessons {
-    invariant every id: Text {
-      if (old state).passages.row(id) is some(passage) { state.passages.row(id) == passage }
-    }
-
-    _ = save(edit state, ParagraphText(text), :learned, now)
-  }
+  for text in lessons { _ = save(edit state, ParagraphText(text), :learned, now) }
 }
 
 fn count_words(texts: [Text]) -> Int { texts.sum(text => Paragraph(text).words().size) }

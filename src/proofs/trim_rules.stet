@@ -22,14 +22,6 @@ pub proof fn same_words_are_read(ours: [Paragraph], theirs: [Paragraph], at: Int
   }
 }
 
-proof fn splits_at<T: Exact, U: Exact>(items: [T], at: Int, f: fn(T) -> List<U>) {
-  require 0 <= at < items.size
-  claim identical(
-    items.flat_map(f),
-    items[..at].flat_map(f) + f(items[at]) + items[at + 1..].flat_map(f),
-  )
-}
-
 // This looks from `number` on for the sentence that has the word at `start`.
 proof fn is_read_in_place(sentence: Sentence, sentences: [List<Word>], start: Int, number: Int) {
   require 0 <= number <= sentences.size
@@ -45,8 +37,6 @@ proof fn is_read_in_place(sentence: Sentence, sentences: [List<Word>], start: In
   if word >= sentences[number].size {
     is_read_in_place(sentence, sentences, start, number + 1)
   } else if follows_negation(sentences[number], word) {
-    splits_at(sentences, number, whole => whole)
-
     // The same two words come before it, so the "not" is still there.
     prove is_broken_off_at(sentence, sentences, number, word)
   }
