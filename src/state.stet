@@ -178,10 +178,11 @@ pub State is saved_state.Stored {
   // This runs after every change. If a rule is broken, nothing is saved. `guard_rule` and
   // `keeps_rule` both see to that, and differ only in how a rule is proved.
   fn rules(before: State, after: State, edit tx: Tx) {
-    // This one isn't proved, since a proof doesn't know what role a route's caller has.
-    tx.guard_rule("only editors change what's published", is_allowed_for(tx.role, before, after))
-
     // These are proved for every route and job, whatever the data was before.
+    kept_roles =
+      tx.keeps_rule("only editors change what's published", is_allowed_for(tx.role, before, after))
+    proved require kept_roles
+
     kept_text = tx.keeps_rule("an article's text never changes", text_is_fixed(before, after))
     proved require kept_text
 
