@@ -102,7 +102,7 @@ fn is_quoted_from(sentence: Sentence, sentences: [List<Word>]) -> Bool {
           and not is_broken_off_at(sentence, sentences, number, done)
       }
 
-      is_in_a_row = words[start + at..].starts_with(sentence.words)
+      is_in_a_row = is_at_start(sentence.words, words[start + at..])
       if is_in_a_row and not is_negated(whole, at) { return true }
 
       is_new_break = follows_negation
@@ -119,6 +119,11 @@ fn is_quoted_from(sentence: Sentence, sentences: [List<Word>]) -> Bool {
   }
 
   false
+}
+
+// The first word rules out most places, and is much quicker to compare than the whole sentence.
+fn is_at_start(sentence: [Word], words: [Word]) -> Bool {
+  sentence.is_empty() or (words.first() == sentence[0] and words.starts_with(sentence))
 }
 
 // Whether `before` ends as `read` does, from each "not" among its last two words. One that's in an
