@@ -4,7 +4,7 @@ README.md explains the terms. "I" is a subscriber.
 
 ## Rules that must always hold
 1. Two articles that an editor has separated are never grouped again, even through a third.
-2. An article and its corrections are always in one story.
+2. An article and its successive corrections, which are called a chain, are always in one story.
 3. Shared boilerplate alone never makes a match, with top lines or without.
 4. What two corrections share never, by itself, puts them in one story.
 5. A reprint that differs only in its top lines is in the same story as its original, if the rest
@@ -42,7 +42,7 @@ Withdrawing and correcting
 - A withdrawn article counts for grouping, labels and learning boilerplate, and as read for those who
   read it.
 - Any article can be corrected, even a withdrawn one or a correction, but a second try gets 409
-  `already_corrected`. An article and its successive corrections are a chain.
+  `already_corrected`.
 - In judging whether a correction is owed, what I've read includes a version that has since been moved
   out of the story, unless it's a correction, but not an article that was never in it.
 - A `corrected` card shows its paragraphs even if they're trims, top lines or boilerplate.
