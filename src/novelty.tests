@@ -1,5 +1,5 @@
 import ./archives { listing }
-import ./samples { closing, copyright, harbor, harbor_news, numbered_words, repairs }
+import ./samples { closing, copyright, harbor, harbor_news, numbered_line, numbered_words, repairs }
 import ./wording { Paragraph }
 
 // This has no top lines, so that a short first paragraph is judged like any other.
@@ -134,7 +134,7 @@ data Line { length: Length, ending: Ending, breaks_before: [Bool; 2] }
 fn lay_out(lines: [Line], edition: Size) -> List<Text> {
   var paragraphs = List<Text>()
   for number, line in lines {
-    text = List.filled_by(line.length, at => "w{number}x{at}").join(" ") + endings[line.ending]
+    text = numbered_line("line{number}", line.length) + endings[line.ending]
     if number == 0 or line.breaks_before[edition] {
       paragraphs.push(text)
     } else {
